@@ -1,0 +1,23 @@
+# Notes
+
+## Open questions
+SPEC.md is a brief, so these were decided here. The owner may want to decide otherwise.
+
+- **What is the machine?** None was supplied, so README.md invents one, with its image and a text
+  format for traces.
+- **What is the weighted total?** Each trace has a whole-number weight, such as how often that launch
+  happens. The total is the sum of each trace's weight times the pages that it touches.
+- **Which pages does a trace touch?** Every page that holds a byte of a function that it lists. Data
+  isn't counted, since traces list only functions.
+- **What if a trace names a function that the image lacks?** It's refused, since a count that
+  skipped it wouldn't be exact for the supplied trace.
+- **May one launch get slower?** Yes, if the weighted total goes down. The report shows each launch.
+
+## Rules that must always hold
+1. Every function appears in the new image exactly once, with its name and its instructions.
+2. Every reference still reaches the same target: calls, branches, addresses in the code, pointers
+   in the data, and the entry point.
+3. Page counts are exact for the supplied traces, including functions that straddle pages.
+4. The original order is kept unless the weighted total goes down.
+5. A damaged image or trace file is refused with a message, and nothing is written.
+6. A hundred thousand functions take seconds.
