@@ -1,0 +1,157 @@
+// A program for the machine, and the rules that make it safe to move its functions.
+//
+// An image is mapped at address 0, so an address is also an offset in its file. The code follows
+// the header, and is all functions, with no gaps. So the code is the same size in any order, and
+// the data after it never moves.
+
+import ./machine { Address, word_size }
+
+must not panic
+
+pub const code_start = 24
+
+// The code and the data have to end within the machine's 32-bit addresses.
+const memory_size = (1 << 32) - word_size
+
+// A position in Image.functions. A function keeps its id when it moves.
+pub type Id = u32
+
+// A function is the bytes from `start` up to, but not including, `end`.
+pub data Function { name: Text, start: Address, end: Address }
+  where start < end, start % word_size == 0, end % word_size == 0
+
+pub fn Function.size(self) -> Int { Int(@end) - @start }
+
+pub type Image {
+  pub readonly entry: Address,
+  pub readonly code: List<u32>,
+  pub readonly pointers: List<Address>,  // Data that may hold the addresses of code.
+  pub readonly constants: List<u8>,      // Data that doesn't.
+  pub readonly functions: List<Function>,
+  pub readonly order: List<Id>,  // The functions, from the lowest address to the highest.
+}
+  claim code_start + word_size * (@code.size + @pointers.size) + @constants.size <= memory_size
+
+// What an image is made from. The symbols name the functions in the order that they have in `code`.
+pub data Parts {
+  entry: Address,
+  code: List<u32>,
+  pointers: List<Address> = [],
+  constants: List<u8> = [],
+  symbols: List<Symbol>,
+}
+
+pub data Symbol { name: Text, size: u32 }
+
+pub type Invalid =
+  | too_large
+  | bad_name(Int)
+  | repeated_name(Text)
+  | bad_size(Text)
+  | sizes_differ
+  | no_return(Text)
+  | stray_jump(Int)
+  | bad_entry
+
+Invalid is Shown {
+  fn text(self) -> Text {
+    match self {
+      :too_large => "the code and data don't fit in 32-bit addresses"
+      :bad_name(number) => "function number {number} has a name that a trace couldn't list"
+      :repeated_name(name) => "two functions are named {name}"
+      :bad_size(name) => "the size of {name} isn't a positive multiple of 4"
+      :sizes_differ => "the functions' sizes don't add up to the size of the code"
+      :no_return(name) => "{name} doesn't end with a return, so it would run into its neighbor"
+      :stray_jump(at) => "the call or branch at address {at} leads outside the code"
+      :bad_entry => "the entry point isn't an instruction"
+    }
+  }
+}
+
+pub fn Image.new(take parts: Parts) -> Image fails Invalid {
+  Parts { entry, code, pointers, constants, symbols } = take parts
+  if code_start + word_size * (code.size + pointers.size) + constants.size > memory_size {
+    fail :too_large
+  }
+
+  check_names(symbols)
+  functions = place(symbols, code)
+  check_jumps(code)
+  if entry % word_size != 0 or not is_in_code(entry, code.size) { fail :bad_entry }
+
+  order = List.filled_by(functions.size, id => Id(id))
+  Image { entry, code, pointers, constants, functions, order }
+}
+
+// Returns the instructions of one of the image's functions.
+pub fn Image.body(self, function: Function) -> [u32] {
+  require code_start <= function.start, function.end <= code_start + word_size * @code.size
+
+  @code[index_of(function.start)..index_of(function.end)]
+}
+
+// Converts between an index in the code and the address of that instruction.
+pub fn address_of(index: Int) -> Address {
+  require 0 <= index <= (memory_size - code_start) / word_size
+
+  Address(code_start + word_size * index)
+}
+
+pub fn index_of(address: Address) -> Int { (Int(address) - code_start) / word_size }
+
+pub fn is_in_code(address: Address, code_words: Size) -> Bool {
+  code_start <= address < code_start + word_size * code_words
+}
+
+// A trace lists one name on each line, and `#` begins a comment there.
+fn is_name(name: Str) -> Bool {
+  for char in name.chars {
+    if char.is_space() or char.is_unsafe_to_print() { return false }
+  }
+
+  not name.is_empty() and not name.starts_with("#")
+}
+
+fn check_names(symbols: [Symbol]) fails Invalid {
+  var names = Set<Str>()
+  for index, symbol in symbols {
+    if not is_name(symbol.name) { fail :bad_name(index + 1) }
+    if not names.add(symbol.name) { fail :repeated_name(symbol.name) }
+  }
+}
+
+// Divides the code among the symbols.
+fn place(symbols: [Symbol], code: [u32]) -> List<Function> fails Invalid {
+  require code.size <= (memory_size - code_start) / word_size
+  claim if succeeds { result.size <= code.size }
+
+  code_end = address_of(code.size)
+  var functions = List<Function>(), start = address_of(0)
+  for symbol in symbols {
+    invariant address_of(0) + word_size * functions.size <= start <= code_end
+
+    if symbol.size == 0 or symbol.size % word_size != 0 { fail :bad_size(symbol.name) }
+    if symbol.size > code_end - start { fail :sizes_differ }
+    end = start + symbol.size
+
+    // Running off the end would be a reference to the next function that no relinking could keep.
+    if code[index_of(end) - 1] != machine.return_word { fail :no_return(symbol.name) }
+    functions.push(Function { name: symbol.name, start, end })
+    start = end
+  }
+
+  if start != code_end { fail :sizes_differ }
+  functions
+}
+
+fn check_jumps(code: [u32]) fails Invalid {
+  require code.size <= (memory_size - code_start) / word_size
+
+  for index, word in code {
+    if machine.kind(word) is :call | :branch
+        and machine.target(word, address_of(index)) is some(target)
+        and not is_in_code(target, code.size) {
+      fail :stray_jump(address_of(index))
+    }
+  }
+}
