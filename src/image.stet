@@ -4,9 +4,9 @@
 // the header, and is all functions, with no gaps. So the code is the same size in any order, and
 // the data after it never moves.
 
-import ./machine { Address, word_size }
+part relink
 
-must not panic
+import ./machine { Address, word_size }
 
 pub const code_start = 24
 
@@ -69,6 +69,8 @@ Invalid is Shown {
 }
 
 pub fn Image.new(take parts: Parts) -> Image fails Invalid {
+  claim never panics
+
   Parts { entry, code, pointers, constants, symbols } = take parts
   if code_start + word_size * (code.size + pointers.size) + constants.size > memory_size {
     fail :too_large
