@@ -1,0 +1,44 @@
+fn parsed(text: [u8]) -> List<Trace> {
+  names = ["main", "draw", "trace"]
+  parse(text, names.map(name => Function { name, start: 24, end: 28 }))
+}
+
+test "traces have a name, a weight and functions" {
+  expect parsed("trace cold 70\nmain\ndraw\ntrace empty 0\ntrace warm 5\ndraw\n") == [
+    Trace { name: "cold", weight: 70, functions: [0, 1] },
+    Trace { name: "empty", weight: 0, functions: [] },
+    Trace { name: "warm", weight: 5, functions: [1] },
+  ]
+  expect parsed("") == []
+}
+
+test "comments, blank lines, spacing, CR LF and a byte-order mark are ignored" {
+  expect parsed("\u{feff}# launches\r\n\r\n trace\tcold  1 \r\n  main\r\n  # more\ndraw")
+    == [Trace { name: "cold", weight: 1, functions: [0, 1] }]
+}
+
+test "a function that's named again is listed once in each trace" {
+  expect parsed("trace a 1\ndraw\nmain\ndraw\ntrace b 1\ndraw\ndraw").map(trace => trace.functions)
+    == [[1, 0], [1]]
+}
+
+test "a function may be named trace" {
+  expect parsed("trace trace 1\ntrace") == [Trace { name: "trace", weight: 1, functions: [2] }]
+}
+
+test "a mistake is reported with its line" {
+  expect parsed("\nmain") fails BadLine { number: 2, problem: :no_header }
+  expect parsed("trace a 1\n\nmian") fails BadLine { number: 3, problem: :unknown_function("mian") }
+  expect parsed(each("trace a", "main draw", "trace a 1 main")) fails BadLine {
+    number: 1,
+    problem: :bad_header,
+  }
+
+  expect parsed([0xff]) fails BadLine { number: 1, problem: :not_utf8 }
+}
+
+test "a weight is a whole number that fits in 63 bits" {
+  expect parsed("trace a 9223372036854775807")[0].weight == Int.max_value()
+  weight = each("-1", "1.5", "x", "9223372036854775808")
+  expect parsed("trace a {weight}") fails BadLine { number: 1, problem: :bad_weight }
+}
