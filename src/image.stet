@@ -85,9 +85,11 @@ pub fn Image.new(take parts: Parts) -> Image fails Invalid {
   Image { entry, code, pointers, constants, functions, order }
 }
 
+pub fn Image.code_end(self) -> Int { code_start + word_size * @code.size }
+
 // Returns the instructions of one of the image's functions.
 pub fn Image.body(self, function: Function) -> [u32] {
-  require code_start <= function.start, function.end <= code_start + word_size * @code.size
+  require code_start <= function.start, function.end <= @code_end()
 
   @code[index_of(function.start)..index_of(function.end)]
 }

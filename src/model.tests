@@ -1,5 +1,5 @@
-// A slow and obvious linker, written from the format in README.md. It shares no code with the
-// program. Its input refers to functions by number, so it can be linked in any order.
+// A slow and obvious linker and page counter, written from the format in README.md. They share no
+// code with the program. A Source refers to functions by number, so it can be linked in any order.
 
 // Numbers wrap around to a function, an instruction or a byte that exists.
 pub data Place { function: u8, instruction: u8 }
@@ -72,6 +72,16 @@ pub fn Source.link(self, order: [Int]) -> List<u8> {
   }
 
   file
+}
+
+pub fn Source.pages_touched(self, order: [Int], used: [Int], page_size: Int) -> Int {
+  var pages = Set<Int>()
+  for function in used {
+    start = @start_of(function, order)
+    for byte in start..start + @size_of(function) { pages.add(byte / page_size) }
+  }
+
+  pages.size
 }
 
 fn put(edit file: List<u8>, number: Int) { file.put_le32(u32.wrap(number)) }
