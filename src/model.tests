@@ -37,7 +37,9 @@ pub fn Source.link(self, order: [Int]) -> List<u8> {
 
   var file = copy "WREN".bytes
   put(edit file, @address_of(@entry, order))
-  for count in [code_size / 4, @pointers.size, @constants.size, order.size] { put(edit file, count) }
+  for count in [code_size / 4, @pointers.size, @constants.size, order.size] {
+    put(edit file, count)
+  }
 
   for function in order {
     for instruction in @bodies[function] {
