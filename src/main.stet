@@ -7,11 +7,13 @@ import ./image { Image }
 import ./image_file
 import ./pages { PageSize }
 import ./report { Column }
+import ./sample
 import ./traces { Trace }
 
 // Orders a program's functions so that its launches touch few pages.
 type Command =
-  | pages(image: cli.File, traces: cli.File, PagesOptions)  // count the pages that traces touch
+  | pages(image: cli.File, traces: cli.File, PagesOptions)    // count the pages that traces touch
+  | sample(image: cli.File, traces: cli.File, SampleOptions)  // write a made-up app and its traces
 
 const default_page_size = 4096
 
@@ -19,7 +21,14 @@ data PagesOptions {
   page_size: PageSize = default_page_size,  // in bytes
 }
 
+data SampleOptions {
+  functions: sample.FunctionCount = 100_000,  // how many functions the app has
+  launches: Size = 200,                       // how many traces to write
+  seed: Int = 1,                              // another seed gives another app
+}
+
 Command is cli.Cli
+SampleOptions is cli.Cli
 PagesOptions is cli.Cli { page_size as "--page-size BYTES" }
 
 // An input that was read, but isn't valid.
@@ -44,9 +53,16 @@ fn count_pages(image_name: cli.File, traces_name: cli.File, options: PagesOption
   print(report.page_table(launches, [Column { title: "pages", counts }]))
 }
 
+fn write_sample(image_name: cli.File, traces_name: cli.File, options: SampleOptions) {
+  made = sample.make(options.functions, options.launches, options.seed)
+  io.save(image_name.path(), image_file.encode(made.program))
+  io.save(traces_name.path(), made.traces)
+}
+
 fn run(command: Command) {
   match command {
     :pages(image_name, traces_name, options) => count_pages(image_name, traces_name, options)
+    :sample(image_name, traces_name, options) => write_sample(image_name, traces_name, options)
   }
 }
 

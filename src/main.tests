@@ -43,6 +43,13 @@ test "pages prints each trace's count and the weighted total" with scenarios {
   })
 }
 
+test "sample writes files that the tool can read" with scenarios {
+  with_tool(() => {
+    expect run_command("sample made made.traces --functions 30 --launches 2") == CommandResult {}
+    expect run_command("pages made made.traces").stdout.contains("search-1")
+  })
+}
+
 test "an invalid input exits with 1" with scenarios {
   with_tool(() => {
     expect run_command("pages traces traces") == refusal(1, "traces: this isn't a Wren image")
