@@ -6,16 +6,24 @@ import system
 import ./image { Image }
 import ./image_file
 import ./pages { PageSize }
+import ./partition
+import ./reorder
 import ./report { Column }
 import ./sample
 import ./traces { Trace }
 
 // Orders a program's functions so that its launches touch few pages.
 type Command =
+  | order(image: cli.File, traces: cli.File, OrderOptions)    // relink an image in a better order
   | pages(image: cli.File, traces: cli.File, PagesOptions)    // count the pages that traces touch
   | sample(image: cli.File, traces: cli.File, SampleOptions)  // write a made-up app and its traces
 
 const default_page_size = 4096
+
+data OrderOptions {
+  out: cli.File,                            // where to write the new image
+  page_size: PageSize = default_page_size,  // in bytes
+}
 
 data PagesOptions {
   page_size: PageSize = default_page_size,  // in bytes
@@ -29,6 +37,7 @@ data SampleOptions {
 
 Command is cli.Cli
 SampleOptions is cli.Cli
+OrderOptions is cli.Cli { out as "-o --out FILE", page_size as "--page-size BYTES" }
 PagesOptions is cli.Cli { page_size as "--page-size BYTES" }
 
 // An input that was read, but isn't valid.
@@ -46,6 +55,20 @@ fn read_traces(file: cli.File, program: Image) -> List<Trace> {
 
 fn print(text: Str) { io.with_stdout(add => add(text)) }
 
+fn reorder_image(image_name: cli.File, traces_name: cli.File, options: OrderOptions) {
+  out = options.out.path()
+  if io.is_same_file(out, image_name.path()) or io.is_same_file(out, traces_name.path()) {
+    fail cli.invalid("fnorder", "--out is one of the inputs")
+  }
+
+  program = read_image(image_name)
+  launches = read_traces(traces_name, program)
+  proposed = partition.propose(program, launches, options.page_size)
+  outcome = reorder.adopt_if_better(program, proposed, launches, options.page_size)
+  io.save(out, image_file.encode(outcome.program))
+  print(report.comparison(launches, outcome))
+}
+
 fn count_pages(image_name: cli.File, traces_name: cli.File, options: PagesOptions) {
   program = read_image(image_name)
   launches = read_traces(traces_name, program)
@@ -61,6 +84,7 @@ fn write_sample(image_name: cli.File, traces_name: cli.File, options: SampleOpti
 
 fn run(command: Command) {
   match command {
+    :order(image_name, traces_name, options) => reorder_image(image_name, traces_name, options)
     :pages(image_name, traces_name, options) => count_pages(image_name, traces_name, options)
     :sample(image_name, traces_name, options) => write_sample(image_name, traces_name, options)
   }
@@ -71,6 +95,7 @@ fn main() -> u8 {
   run(command) catch e {
     return match e {
       BadInput(bad) => io.report(1, "fnorder: {system.unquoted_line(bad.message)}")
+      cli.Error(error) => cli.report(error)
       io.Error(error) => io.report(2, "fnorder: {error}")
     }
   }

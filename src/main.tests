@@ -1,6 +1,9 @@
 // These tests run the real main on a simulated machine.
 
-import server/scenarios { CommandResult, run_command, start_command, write_file }
+import server/scenarios {
+  CommandResult, check_all_or_nothing, read_file_bytes, run_command, start_command, write_file,
+}
+import ./image_file
 import ./model
 
 // Six functions of 16 bytes, from address 24. Each calls the one two after it.
@@ -29,6 +32,95 @@ fn refusal(exit_code: Int, message: Str) -> CommandResult {
   CommandResult { exit_code, stderr: "fnorder: {message}\n" }
 }
 
+// Returns the numbers of the functions in a saved image, in their order there.
+fn order_in(path: Str) -> List<Int> {
+  program = image_file.decode(read_file_bytes(path) else panic("{path} is missing"))
+  program.functions.map(function => function.name[1..].to_int() else panic("a name is f0, f1…"))
+}
+
+test "order writes the relinked image and compares the counts" with scenarios {
+  with_tool(() => {
+    expected = """
+      trace           weight  before  after
+      home                 3       4      3
+      search               1       2      2
+      weighted total              14     11
+      reordered: the weighted total fell by 21.4%
+
+      """
+    expect run_command("order app traces -o new --page-size 32")
+      == CommandResult { stdout: expected }
+    expect read_file_bytes("new") == small_app().link(order_in("new"))
+    expect run_command("pages new traces --page-size 32").stdout.ends_with(" 11\n")
+  })
+}
+
+test "if nothing is gained, the new image is the old one, byte for byte" with scenarios {
+  with_tool(() => {
+    write_file("traces", each(small_traces, "", "trace empty 5\n"))
+    result = run_command("order app traces -o new")
+    expect result.exit_code == 0
+    expect result.stdout.ends_with("\nkept the original order: no better one was found\n")
+    expect read_file_bytes("new") == read_file_bytes("app")
+  })
+}
+
+data DrawnTrace { weight: u8, numbers: List<u8> }
+
+test "the image and the counts match the plain linker's" (
+  source: model.Source,
+  drawn: List<DrawnTrace>,
+) with scenarios {
+  original = source.original_order()
+  used = drawn.map(trace => trace.numbers.map(number => Int(number) % original.size))
+  var text = ""
+  for index, trace in drawn {
+    text.add("trace t{index} {trace.weight}\n")
+    for function in used[index] { text.add("f{function}\n") }
+  }
+
+  with_tool(() => {
+    write_file("app", source.link(original))
+    write_file("traces", text)
+    lines = run_command("order app traces -o new --page-size 32").stdout
+      .lines()
+      .map(line => { line.words().list().join(" ") })
+
+    order = order_in("new")
+    expect order.sorted() == original
+    expect read_file_bytes("new") == source.link(order)
+
+    var total_before = 0, total_after = 0
+    for index, trace in drawn {
+      before = source.pages_touched(original, used[index], 32)
+      after = source.pages_touched(order, used[index], 32)
+      expect lines[1 + index] == "t{index} {trace.weight} {before} {after}"
+      total_before += Int(trace.weight) * before
+      total_after += Int(trace.weight) * after
+    }
+
+    expect lines[1 + drawn.size] == "weighted total {total_before} {total_after}"
+    expect total_after < total_before or order == original
+  })
+}
+
+test "an input is never overwritten" with scenarios {
+  with_tool(() => {
+    out = each("app", "./traces")
+    had = read_file_bytes(out)
+    result = run_command("order app traces -o {out} --page-size 32")
+    expect result.exit_code == 2 and result.stderr.contains("--out is one of the inputs")
+    expect read_file_bytes(out) == had
+  })
+}
+
+test "whatever fails, the output is the old file or the whole new one" with scenarios {
+  with_tool(() => {
+    write_file("new", "an earlier image")
+    check_all_or_nothing("order app traces -o new --page-size 32")
+  })
+}
+
 test "pages prints each trace's count and the weighted total" with scenarios {
   with_tool(() => {
     expected = """
@@ -50,13 +142,16 @@ test "sample writes files that the tool can read" with scenarios {
   })
 }
 
-test "an invalid input exits with 1" with scenarios {
+test "an invalid input exits with 1, and nothing is written" with scenarios {
   with_tool(() => {
     expect run_command("pages traces traces") == refusal(1, "traces: this isn't a Wren image")
 
     write_file("stale", "trace home 1\nf6\n")
     expect run_command("pages app stale")
       == refusal(1, "stale: line 2: the image has no function named f6")
+
+    expect run_command(each("order traces traces -o new", "order app stale -o new")).exit_code == 1
+    expect read_file_bytes("new") is none
   })
 }
 

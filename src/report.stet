@@ -2,9 +2,30 @@
 
 import unicode
 import ./pages { Counts }
+import ./reorder { Outcome }
 import ./traces { Trace }
 
 pub data Column { title: Text, counts: Counts }
+
+pub fn comparison(launches: [Trace], outcome: Outcome) -> Text {
+  columns = [
+    Column { title: "before", counts: outcome.before },
+    Column { title: "after", counts: outcome.after },
+  ]
+
+  page_table(launches, columns) + verdict(outcome)
+}
+
+fn verdict(outcome: Outcome) -> Text {
+  if not outcome.is_improved() { return "kept the original order: no better one was found\n" }
+  before = outcome.before.weighted_total
+  tenths = 1000 * (before - outcome.after.weighted_total) / before
+  if tenths == 0 {
+    return "reordered: the weighted total fell by less than 0.1%\n"
+  }
+
+  "reordered: the weighted total fell by {tenths / 10}.{tenths % 10}%\n"
+}
 
 // Returns a row for each trace and one for the weighted total, with a column for each count.
 pub fn page_table(launches: [Trace], columns: [Column]) -> Text {

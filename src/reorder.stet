@@ -1,0 +1,36 @@
+// Decides whether a proposed order is used.
+
+import ./image { Id, Image }
+import ./pages { Counts, PageSize }
+import ./traces { Trace }
+
+// `after` counts the pages of `program`, whether or not that's a new image.
+pub data Outcome { program: Image, before: Counts, after: Counts }
+
+pub fn Outcome.is_improved(self) -> Bool { @after.weighted_total < @before.weighted_total }
+
+pub fn adopt_if_better(
+  take original: Image,
+  order: [Id],
+  launches: [Trace],
+  page_size: PageSize,
+) -> Outcome {
+  claim pages.are_exact(result.before, old original, launches, page_size)
+  claim pages.are_exact(result.after, result.program, launches, page_size)
+
+  // The original is kept unless the weighted total goes down.
+  claim result.after.weighted_total < result.before.weighted_total
+    or identical(result.program, old original)
+
+  // Launching never gets slower overall.
+  claim result.after.weighted_total <= result.before.weighted_total
+
+  before = pages.count(original, launches, page_size)
+  relinked = original.relinked(order)
+  after = pages.count(relinked, launches, page_size)
+  if after.weighted_total < before.weighted_total {
+    Outcome { program: relinked, before, after }
+  } else {
+    Outcome { program: original, before, after: before }
+  }
+}
