@@ -5,6 +5,7 @@ import io
 import system
 import ./image { Image }
 import ./image_file
+import ./listing
 import ./pages { PageSize }
 import ./partition
 import ./reorder
@@ -14,8 +15,9 @@ import ./traces { Trace }
 
 // Orders a program's functions so that its launches touch few pages.
 type Command =
-  | order(image: cli.File, traces: cli.File, OrderOptions)    // relink an image in a better order
-  | pages(image: cli.File, traces: cli.File, PagesOptions)    // count the pages that traces touch
+  | order(image: cli.File, traces: cli.File, OrderOptions)  // relink an image in a better order
+  | pages(image: cli.File, traces: cli.File, PagesOptions)  // count the pages that traces touch
+  | list(image: cli.File)  // print an image's functions and references
   | sample(image: cli.File, traces: cli.File, SampleOptions)  // write a made-up app and its traces
 
 const default_page_size = 4096
@@ -76,6 +78,11 @@ fn count_pages(image_name: cli.File, traces_name: cli.File, options: PagesOption
   print(report.page_table(launches, [Column { title: "pages", counts }]))
 }
 
+fn list_image(image_name: cli.File) {
+  program = read_image(image_name)
+  io.with_stdout(add => listing.write(program, add))
+}
+
 fn write_sample(image_name: cli.File, traces_name: cli.File, options: SampleOptions) {
   made = sample.make(options.functions, options.launches, options.seed)
   io.save(image_name.path(), image_file.encode(made.program))
@@ -86,6 +93,7 @@ fn run(command: Command) {
   match command {
     :order(image_name, traces_name, options) => reorder_image(image_name, traces_name, options)
     :pages(image_name, traces_name, options) => count_pages(image_name, traces_name, options)
+    :list(image_name) => list_image(image_name)
     :sample(image_name, traces_name, options) => write_sample(image_name, traces_name, options)
   }
 }

@@ -135,6 +135,24 @@ test "pages prints each trace's count and the weighted total" with scenarios {
   })
 }
 
+test "list names each reference's target" with scenarios {
+  with_tool(() => {
+    write_file("app", model.Source { ..small_app(), bodies: small_app().bodies[..2] }.link([1, 0]))
+    expected = """
+      entry f0+0
+      function f1 24 16
+      call f1+4 f1+0
+      address f1+8 56
+      function f0 40 16
+      call f0+4 f0+0
+      address f0+8 56
+      pointer 0 f1+4
+
+      """
+    expect run_command("list app") == CommandResult { stdout: expected }
+  })
+}
+
 test "sample writes files that the tool can read" with scenarios {
   with_tool(() => {
     expect run_command("sample made made.traces --functions 30 --launches 2") == CommandResult {}
