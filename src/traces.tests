@@ -42,3 +42,27 @@ test "a weight is a whole number that fits in 63 bits" {
   weight = each("-1", "1.5", "x", "9223372036854775808")
   expect parsed("trace a {weight}") fails BadLine { number: 1, problem: :bad_weight }
 }
+
+table Line | text: Str {
+  header   | "trace a 1"
+  indented | " trace b 2"
+  main     | "main"
+  padded   | "trace "
+  comment  | "# trace c 3"
+  blank    | ""
+}
+
+test "cutting the file into pieces changes nothing" (lines: List<Line>) {
+  text = "trace first 1\n" + lines.map(line => line.text).join("\n")
+  ids = Map.of_pairs([("main".bytes, Id(0)), ("trace".bytes, Id(2))])
+  expect parsed(text) == parse_piece(text, ids, 3)
+
+  // The first mistake is the one that's reported, whichever piece it's in.
+  number = text.count("\n") + 2
+  _ = parsed(text + "\nmian\ntrace last 1\ndarw") catch bad {
+    expect bad == BadLine { number, problem: :unknown_function("mian") }
+    return
+  }
+
+  panic("the mistake wasn't reported")
+}
