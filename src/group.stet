@@ -8,9 +8,13 @@ import ./traces { Trace }
 
 pub data Member { id: Id, size: u32 }
 
+// The share of the functions that a trace uses, in the groups just before and after this one.
+pub data Neighbors { before: F64 = 0.0, after: F64 = 0.0 }
+
 pub type Group {
   pub readonly members: List<Member> = [],
   pub readonly weights: List<F64> = [],  // One for each trace.
+  pub neighbors: List<Neighbors> = [],   // The same.
 
   // The traces that use member m are uses[bounds[m]..bounds[m + 1]].
   uses: List<u32> = [],
@@ -33,7 +37,11 @@ pub fn Group.of_traced(functions: [Function], launches: [Trace]) -> Group {
   traced.retain(id => not users[id].is_empty())
   traced.sort_with((a, b) => users[a] < users[b])
 
-  var group = Group { weights: heaviest_first.map(index => F64(launches[index].weight)) }
+  var group = Group {
+    weights: heaviest_first.map(index => F64(launches[index].weight)),
+    neighbors: heaviest_first.map(_ => Neighbors {}),
+  }
+
   for id in traced {
     group.members.push(Member { id, size: u32(functions[id].size()) })
     group.uses.extend(users[id])
@@ -54,7 +62,11 @@ pub fn Group.subgroup(self, members: [Int], kept_traces: [Int]) -> Group {
   var renumbered = List<u32?>.filled(@weights.size, none)
   for number, trace in kept_traces { renumbered[trace] = u32(number) }
 
-  var group = Group { weights: kept_traces.map(trace => @weights[trace]) }
+  var group = Group {
+    weights: kept_traces.map(trace => @weights[trace]),
+    neighbors: kept_traces.map(trace => @neighbors[trace]),
+  }
+
   for member in members {
     group.members.push(@members[member])
     for trace in @traces_of(member) {

@@ -39,6 +39,7 @@ pub fn Split.of(group: Group) -> Split {
     if not split.improve(group, steps) { break }
   }
 
+  if split.is_backward(group) { split.turn_around() }
   split
 }
 
@@ -53,7 +54,39 @@ pub fn Split.half(self, group: Group, side: Side) -> Group {
     if 0 < count[Int(side)] < members.size { kept_traces.push(trace) }
   }
 
-  group.subgroup(members, kept_traces)
+  // The other half becomes a neighbor.
+  var half = group.subgroup(members, kept_traces)
+  other_size = @sides.size - members.size
+  for number, trace in kept_traces {
+    share = F64(@counts[trace][Int(side.other)]) / F64(other_size)
+    match side {
+      :left => half.neighbors[number].after = share
+      :right => half.neighbors[number].before = share
+    }
+  }
+
+  half
+}
+
+// Whether each half is more like the neighbor on the far side. The cost is the same either way
+// round, but a half shares a page with its neighbor.
+fn Split.is_backward(self, group: Group) -> Bool {
+  left_size = @sides.count(side => side is :left)
+  right_size = @sides.size - left_size
+  var agreement = 0.0
+  for trace, count in @counts {
+    lean = F64(count[0]) / F64(left_size) - F64(count[1]) / F64(right_size)
+    pull = group.neighbors[trace].before - group.neighbors[trace].after
+    agreement += group.weights[trace] * lean * pull
+  }
+
+  agreement < 0.0
+}
+
+fn Split.turn_around(edit self) {
+  for edit side in @sides { side = side.other }
+  for edit count in @counts { count.reverse() }
+  @bytes.reverse()
 }
 
 // Cuts the group between the two members that are nearest to its middle byte.

@@ -1,3 +1,4 @@
+import ./group { Neighbors }
 import ./image { Function, Id }
 import ./traces { Trace }
 
@@ -57,6 +58,26 @@ test "the heavier trace is the one that's kept together" {
 
   reweighted = group_of(drawn, [50, 50, 1, 1])
   expect Split.of(reweighted).half(reweighted, :left).ids() == group.ids()[..16]
+}
+
+test "a half goes beside the neighbor that its traces use" {
+  drawn = List.filled_by(4, id => Drawn { words: 9, used_by: [id < 2, id >= 2, id == 1, false] })
+  var group = group_of(drawn, [7, 6, 5, 0])
+  expect Split.of(group).half(group, :left).ids() == [0, 1]
+
+  group.neighbors[0].after = 0.5
+  expect Split.of(group).half(group, :left).ids() == [2, 3]
+}
+
+test "a half learns how much of the other half each trace uses" {
+  drawn = List.filled_by(8, id => {
+    Drawn { words: 9, used_by: [id < 4, id >= 4, 2 <= id <= 4, false] }
+  })
+
+  group = group_of(drawn, [50, 50, 1, 0])
+  split = Split.of(group)
+  expect split.half(group, :left).neighbors == [Neighbors { after: 0.25 }]
+  expect split.half(group, :right).neighbors == [Neighbors { before: 0.5 }]
 }
 
 test "a split has every member once, is balanced, and costs no more than it began with" (
