@@ -4,7 +4,7 @@
 // the header, and is all functions, with no gaps. So the code is the same size in any order, and
 // the data after it never moves.
 
-part relink
+part relink, same_program, proofs/code_size
 
 import ./machine { Address, word_size }
 
@@ -12,6 +12,7 @@ pub const code_start = 24
 
 // The code and the data have to end within the machine's 32-bit addresses.
 const memory_size = (1 << 32) - word_size
+const max_code_words = (memory_size - code_start) / word_size
 
 // A position in Image.functions. A function keeps its id when it moves.
 pub type Id = u32
@@ -31,6 +32,40 @@ pub type Image {
   pub readonly order: List<Id>,  // The functions, from the lowest address to the highest.
 }
   claim code_start + word_size * (@code.size + @pointers.size) + @constants.size <= memory_size
+  claim has_each_once(@order, @functions.size)
+  claim is_packed(@functions, @order, code_start + word_size * @code.size)
+  claim every function in @functions {
+    code_start <= function.start and function.end <= code_start + word_size * @code.size
+  }
+
+pub spec fn has_each_once(order: [Id], count: Int) -> Bool {
+  order.size == count
+    and every id in order { id < count }
+    and every id in 0..count {
+      any k in 0..order.size { order[k] == id }
+    }
+    and every j in 0..order.size {
+      every k in 0..j { order[k] != order[j] }
+    }
+}
+
+// Whether the functions, in this order, fill the code up to `end` with no gap or overlap.
+spec fn is_packed(functions: [Function], order: [Id], end: Int) -> Bool {
+  every id in order { id < functions.size }
+    and every k in 0..order.size {
+      functions[order[k]].start == end_of_first(k, functions, order)
+    }
+    and end == end_of_first(order.size, functions, order)
+}
+
+// Where the first `count` functions in the order end.
+spec fn end_of_first(count: Int, functions: [Function], order: [Id]) -> Int {
+  if 0 < count <= order.size and order[count - 1] < functions.size {
+    functions[order[count - 1]].end
+  } else {
+    code_start
+  }
+}
 
 // What an image is made from. The symbols name the functions in the order that they have in `code`.
 pub data Parts {
@@ -82,6 +117,7 @@ pub fn Image.new(take parts: Parts) -> Image fails Invalid {
   if entry % word_size != 0 or not is_in_code(entry, code.size) { fail :bad_entry }
 
   order = List.filled_by(functions.size, id => Id(id))
+  prove every id in 0..functions.size { order[id] == id }
   Image { entry, code, pointers, constants, functions, order }
 }
 
@@ -96,7 +132,7 @@ pub fn Image.body(self, function: Function) -> [u32] {
 
 // Converts between an index in the code and the address of that instruction.
 pub fn address_of(index: Int) -> Address {
-  require 0 <= index <= (memory_size - code_start) / word_size
+  require 0 <= index <= max_code_words
 
   Address(code_start + word_size * index)
 }
@@ -126,13 +162,15 @@ fn check_names(symbols: [Symbol]) fails Invalid {
 
 // Divides the code among the symbols.
 fn place(symbols: [Symbol], code: [u32]) -> List<Function> fails Invalid {
-  require code.size <= (memory_size - code_start) / word_size
+  require code.size <= max_code_words
   claim if succeeds { result.size <= code.size }
+  claim if succeeds { are_in_a_row(result, code_start + word_size * code.size) }
 
   code_end = address_of(code.size)
   var functions = List<Function>(), start = address_of(0)
   for symbol in symbols {
     invariant address_of(0) + word_size * functions.size <= start <= code_end
+    invariant are_in_a_row(functions, start)
 
     if symbol.size == 0 or symbol.size % word_size != 0 { fail :bad_size(symbol.name) }
     if symbol.size > code_end - start { fail :sizes_differ }
@@ -148,8 +186,16 @@ fn place(symbols: [Symbol], code: [u32]) -> List<Function> fails Invalid {
   functions
 }
 
+spec fn are_in_a_row(functions: [Function], end: Int) -> Bool {
+  every k, function in functions {
+    function.start == (if k == 0 { code_start } else { Int(functions[k - 1].end) })
+      and code_start <= function.start
+      and function.end <= end
+  } and end == if functions.last() is some(last) { Int(last.end) } else { code_start }
+}
+
 fn check_jumps(code: [u32]) fails Invalid {
-  require code.size <= (memory_size - code_start) / word_size
+  require code.size <= max_code_words
 
   for index, word in code {
     if machine.kind(word) is :call | :branch

@@ -35,6 +35,13 @@ pub fn kind(word: u32) -> Kind {
 
 // Returns what a word refers to when it's at the address `at`, or none if it's plain.
 pub fn target(word: u32, at: Address) -> Address? {
+  claim if word % 4 == 0 { result is none }
+  claim if word % 4 is 1 | 2 {
+    result is some(to) and to == (at + word - word % 4) % (1 << 32)
+  }
+
+  claim if word % 4 == 3 { result is some(to) and to == word - 3 }
+
   operand = word & ~kind_mask
   match kind(word) {
     :plain => none

@@ -15,12 +15,19 @@ pub fn adopt_if_better(
   launches: [Trace],
   page_size: PageSize,
 ) -> Outcome {
+  claim image.is_same_program(old original, result.program)
   claim pages.are_exact(result.before, old original, launches, page_size)
   claim pages.are_exact(result.after, result.program, launches, page_size)
 
   // The original is kept unless the weighted total goes down.
   claim result.after.weighted_total < result.before.weighted_total
     or identical(result.program, old original)
+
+  // A better order is never passed over.
+  claim if pages.count((old original).relinked(order), launches, page_size).weighted_total
+      < result.before.weighted_total {
+    result.program.order == order
+  }
 
   // Launching never gets slower overall.
   claim result.after.weighted_total <= result.before.weighted_total
