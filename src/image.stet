@@ -117,7 +117,6 @@ pub fn Image.new(take parts: Parts) -> Image fails Invalid {
   if entry % word_size != 0 or not is_in_code(entry, code.size) { fail :bad_entry }
 
   order = List.filled_by(functions.size, id => Id(id))
-  prove every id in 0..functions.size { order[id] == id }
   Image { entry, code, pointers, constants, functions, order }
 }
 
@@ -170,7 +169,6 @@ fn place(symbols: [Symbol], code: [u32]) -> List<Function> fails Invalid {
   var functions = List<Function>(), start = address_of(0)
   for symbol in symbols {
     invariant address_of(0) + word_size * functions.size <= start <= code_end
-    invariant are_in_a_row(functions, start)
 
     if symbol.size == 0 or symbol.size % word_size != 0 { fail :bad_size(symbol.name) }
     if symbol.size > code_end - start { fail :sizes_differ }

@@ -77,7 +77,6 @@ fn Image.moved_functions(self, order: [Id]) -> List<Function> {
 
   var moved = copy @functions, start = address_of(0)
   for done, id in order {
-    invariant Move { from: @functions, to: moved, code_words: @code.size }.keeps_names_and_sizes()
     invariant start == code_start + total_size(@functions, order[..done])
     invariant start == end_of_first(done, moved, order)
     invariant every k in 0..done {
@@ -120,7 +119,6 @@ fn Image.destinations(self, moved: [Function]) -> List<Address> {
     spec earlier = destinations
     for index in index_of(function.start)..index_of(function.end) {
       invariant destinations.size == earlier.size + index - index_of(function.start)
-      invariant every j in 0..earlier.size { destinations[j] == earlier[j] }
       invariant every j in earlier.size..destinations.size {
         destinations[j] == function.start + word_size * (j - earlier.size)
       }

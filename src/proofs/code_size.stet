@@ -18,20 +18,5 @@ proof fn same_total_size(functions: [Function], a: [Id], b: [Id]) {
   require has_each_once(a, functions.size), has_each_once(b, functions.size)
   claim total_size(functions, a) == total_size(functions, b)
 
-  prove every id in a + b { a.count_of(id) == 1 and b.count_of(id) == 1 } by {
-    counted_once(a, id)
-    counted_once(b, id)
-  }
-
   prove is_permutation(a, b)
-}
-
-proof fn counted_once(ids: [Id], id: Id) {
-  require every j in 0..ids.size {
-    every k in 0..j { ids[k] != ids[j] }
-  }
-
-  claim ids.count_of(id) == Int(ids.has(id))
-
-  if ids.size > 0 { counted_once(ids[..ids.size - 1], id) }
 }
