@@ -24,11 +24,11 @@ const default_page_size = 4096
 
 data OrderOptions {
   out: cli.File,                            // where to write the new image
-  page_size: PageSize = default_page_size,  // in bytes
+  page_size: PageSize = default_page_size,  // the size of a page
 }
 
 data PagesOptions {
-  page_size: PageSize = default_page_size,  // in bytes
+  page_size: PageSize = default_page_size,  // the size of a page
 }
 
 data SampleOptions {
@@ -86,6 +86,12 @@ fn list_image(image_name: cli.File) {
 fn write_sample(image_name: cli.File, traces_name: cli.File, options: SampleOptions) {
   made = sample.make(options.functions, options.launches, options.seed)
   io.save(image_name.path(), image_file.encode(made.program))
+
+  // Two names can only be compared once the file exists.
+  if io.is_same_file(image_name.path(), traces_name.path()) {
+    fail cli.invalid("fnorder", "IMAGE and TRACES are the same file")
+  }
+
   io.save(traces_name.path(), made.traces)
 }
 

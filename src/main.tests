@@ -157,6 +157,9 @@ test "sample writes files that the tool can read" with scenarios {
   with_tool(() => {
     expect run_command("sample made made.traces --functions 30 --launches 2") == CommandResult {}
     expect run_command("pages made made.traces").stdout.contains("search-1")
+
+    expect run_command("sample one ./one --functions 30")
+      == refusal(2, "IMAGE and TRACES are the same file (see --help)")
   })
 }
 
