@@ -132,11 +132,16 @@ pub fn Image.body(self, function: Function) -> [u32] {
 // Converts between an index in the code and the address of that instruction.
 pub fn address_of(index: Int) -> Address {
   require 0 <= index <= max_code_words
+  claim result == 24 + 4 * index  // As the format says.
 
   Address(code_start + word_size * index)
 }
 
-pub fn index_of(address: Address) -> Int { (Int(address) - code_start) / word_size }
+pub fn index_of(address: Address) -> Int {
+  claim if address >= 24 { 24 + 4 * result <= address < 28 + 4 * result }
+
+  (Int(address) - code_start) / word_size
+}
 
 pub fn is_in_code(address: Address, code_words: Size) -> Bool {
   code_start <= address < code_start + word_size * code_words
