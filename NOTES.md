@@ -21,3 +21,14 @@ SPEC.md is a brief, so these were decided here. The owner may want to decide oth
 4. The original order is kept unless the weighted total goes down.
 5. A damaged image or trace file is refused with a message, and nothing is written.
 6. A hundred thousand functions take seconds.
+
+## Other rules
+- `--out` may not be one of the inputs. It's replaced whole or not at all, before the report is
+  printed. `sample` replaces its two files too, and fails if they're the same file.
+- A page size is a power of two from 4 to 2^30, and a weight is from 0 to 2^63 - 1.
+- In a trace, the order of the functions doesn't matter, and nor does naming one twice. Traces may
+  be empty or share a name.
+- Blank lines, space around a line, CR LF and a byte-order mark are ignored in a trace file. Only its
+  first mistake is reported.
+- Functions that no weighted trace uses keep their order among themselves.
+- The report's percentage is rounded down.
