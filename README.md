@@ -72,7 +72,7 @@ its constants, or work out one function's address from another's, since no relin
 
 Functions that no weighted trace uses go last. The rest are sorted by which traces use them, and cut
 into two halves of about the same size. Functions are swapped between the halves while that gathers
-traces on one side (src/split.stet). Then each half is divided in the same way, in parallel, until
+traces on one side (src/plain/split.stet). Then each half is divided in the same way, in parallel, until
 it lies in one page or no trace tells its functions apart. It's a heuristic, so a better order may
 exist. The same input always gives the same output.
 

@@ -6,12 +6,12 @@ import system
 import ./image { Image }
 import ./image_file
 import ./listing
-import ./pages { PageSize }
-import ./partition
-import ./reorder
+import ./plain/pages { PageSize }
+import ./plain/partition
+import ./plain/reorder
 import ./report { Column }
 import ./sample
-import ./traces { Trace }
+import ./plain/traces { Trace }
 
 // Orders a program's functions so that its launches touch few pages.
 type Command =

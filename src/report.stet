@@ -1,9 +1,9 @@
 // Formats page counts for people to read.
 
 import unicode
-import ./pages { Counts }
-import ./reorder { Outcome }
-import ./traces { Trace }
+import ./plain/pages { Counts }
+import ./plain/reorder { Outcome }
+import ./plain/traces { Trace }
 
 pub data Column { title: Text, counts: Counts }
 

@@ -1,4 +1,4 @@
-import ./traces
+import ./plain/traces
 
 test "a sample's traces fit its image" {
   function_count = each(1, 2, 700)

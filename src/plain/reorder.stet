@@ -1,6 +1,6 @@
 // Decides whether a proposed order is used.
 
-import ./image { Id, Image }
+import /src/image { Id, Image }
 import ./pages { Counts, PageSize }
 import ./traces { Trace }
 

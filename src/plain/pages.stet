@@ -1,7 +1,7 @@
 // Counts the pages of an image that traces touch.
 
 import parallel
-import ./image { Function, Id, Image }
+import /src/image { Function, Id, Image }
 import ./traces { Trace }
 
 pub type PageSize = Int

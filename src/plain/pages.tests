@@ -1,6 +1,6 @@
-import ./image { Parts, Symbol }
-import ./image_file
-import ./model
+import /src/image { Parts, Symbol }
+import /src/image_file
+import /src/model
 
 // The functions are at 24..32, 32..64, 64..68, 68..164 and 164..168.
 fn five_functions() -> Image {

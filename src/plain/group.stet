@@ -3,7 +3,7 @@
 // A group numbers its own members and traces from 0, and keeps only the traces that tell its
 // members apart. So its tables shrink with each halving, and soon fit in the processor's cache.
 
-import ./image { Function, Id }
+import /src/image { Function, Id }
 import ./traces { Trace }
 
 pub data Member { id: Id, size: u32 }

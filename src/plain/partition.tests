@@ -1,5 +1,5 @@
-import ./image { Parts, Symbol }
-import ./sample
+import /src/image { Parts, Symbol }
+import /src/sample
 import ./traces
 
 fn image_with_sizes(sizes: [u32]) -> Image {

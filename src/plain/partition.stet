@@ -5,7 +5,7 @@
 
 import parallel
 import ./group { Group }
-import ./image { Id, Image }
+import /src/image { Id, Image }
 import ./pages { PageSize }
 import ./split { Split }
 import ./traces { Trace }

@@ -1,5 +1,5 @@
 import ./group { Neighbors }
-import ./image { Function, Id }
+import /src/image { Function, Id }
 import ./traces { Trace }
 
 data Drawn { words: u8, used_by: [Bool; 4] }

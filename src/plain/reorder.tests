@@ -1,4 +1,4 @@
-import ./image { Parts, Symbol }
+import /src/image { Parts, Symbol }
 
 // With pages of 8 bytes, each page holds two of the four functions.
 fn order_kept(proposed: [Id], weights: [Int; 2]) -> List<Id> {

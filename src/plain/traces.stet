@@ -8,7 +8,7 @@
 // A `trace` line gives a name and a weight, and each line after it names one function.
 
 import parallel
-import ./image { Function, Id }
+import /src/image { Function, Id }
 
 // Enough to keep the cores busy when some pieces are longer than others.
 const piece_count = 16
