@@ -11,7 +11,7 @@ import ./machine { Address, word_size }
 pub const code_start = 24
 
 // The code and the data have to end within the machine's 32-bit addresses.
-const memory_size = (1 << 32) - word_size
+pub const memory_size = (1 << 32) - word_size
 const max_code_words = (memory_size - code_start) / word_size
 
 // A position in Image.functions. A function keeps its id when it moves.
@@ -148,7 +148,7 @@ pub fn is_in_code(address: Address, code_words: Size) -> Bool {
 }
 
 // A trace lists one name on each line, and `#` begins a comment there.
-fn is_name(name: Str) -> Bool {
+pub fn is_name(name: Str) -> Bool {
   for char in name.chars {
     if char.is_space() or char.is_unsafe_to_print() { return false }
   }

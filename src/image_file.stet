@@ -11,7 +11,7 @@ import cursor
 import ./image { Image, Parts, Symbol }
 import ./machine { word_size }
 
-const magic = "WREN"
+pub const magic = "WREN"
 
 pub type Damaged = not_an_image | truncated | name_not_utf8(Int) | trailing_bytes
 

@@ -59,3 +59,16 @@ pub fn reference(of_kind: Kind, at: Address, to: Address) -> u32 {
   operand = if of_kind is :address { to } else { to -% at }
   operand + of_kind.bits
 }
+
+// Whether a word is a call or a branch. Unlike `kind`, this takes no branch, so it suits a vector.
+pub inline fn is_jump(word: u32) -> Bool {
+  claim result == (kind(word) is :call | :branch)
+
+  ((word & kind_mask) == Kind.call.bits) | ((word & kind_mask) == Kind.branch.bits)
+}
+
+pub inline fn operand_of(word: u32) -> u32 {
+  claim result == word - word % 4
+
+  word & ~kind_mask
+}

@@ -1,0 +1,48 @@
+// A file that several cores can read at once, a piece at a time, so that it's never all in memory.
+
+import io
+
+// A smaller file is read whole. So is a pipe, which can only be read once.
+const min_size_for_pieces = 64 * 1024
+
+pub type Input = whole(List<u8>) | in_pieces(io.File, opened: io.Stat)
+
+pub fn open(path: Path) -> Input {
+  if io.stat(path) is some(stat) and stat.kind is :file and stat.size >= min_size_for_pieces {
+    :in_pieces(io.open(path), stat)
+  } else {
+    :whole(io.read(path))
+  }
+}
+
+pub fn Input.size(self) -> Size {
+  match self {
+    :whole(bytes) => bytes.size
+    :in_pieces(_, opened) => opened.size
+  }
+}
+
+pub fn Input.bytes(self, from: Size, to: Size) -> List<u8> {
+  require from <= to <= @size()
+
+  match self {
+    :whole(bytes) => copy bytes[from..to]
+    :in_pieces(file, _) => file.read_exact(from, to - from) else fail file.error(:changed)
+  }
+}
+
+pub fn Input.fill(self, at: Size, edit buffer: [u8]) {
+  require at + buffer.size <= @size()
+
+  match self {
+    :whole(bytes) => buffer.copy_from(bytes[at..at + buffer.size])
+    :in_pieces(file, _) => if file.read_at(at, edit buffer) < buffer.size {
+      fail file.error(:changed)
+    }
+  }
+}
+
+// Fails if the pieces that were read may have come from different versions of the file.
+pub fn Input.check_unchanged(self) {
+  if self is :in_pieces(file, opened) and file.stat() != opened { fail file.error(:changed) }
+}

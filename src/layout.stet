@@ -1,0 +1,136 @@
+// Checks an image's file and finds where its parts are, without keeping the code in memory.
+//
+// This only tells a valid image from an invalid one. For the reason, it asks image_file.decode.
+
+import cores
+import parallel
+import ./image { code_start }
+import ./image_file
+import ./input { Input }
+import ./machine { Address, word_size }
+import ./names { Names, Slot }
+
+// The file is read in pieces of this many functions, which usually fit in a core's cache.
+pub const piece_functions = 512
+
+const symbol_header_size = 8
+
+// Function `id` is the bytes from starts[id] to starts[id + 1], and its symbol is found likewise.
+pub type Layout {
+  pub readonly header: List<u8>,
+  pub readonly starts: List<Address>,
+  pub readonly pointers_end: Address,
+  pub readonly symbol_starts: List<Size>,
+  pub readonly slots: List<Slot>,  // Each function's place in the table of names.
+}
+
+pub fn Layout.count(self) -> Size { @slots.size }
+
+pub fn Layout.code_end(self) -> Address { @starts[@count()] }
+
+pub fn Layout.size_of(self, id: Int) -> u32 { @starts[id + 1] - @starts[id] }
+
+data Refused {}
+
+pub fn read_from(file: Input) -> (Layout, Names) {
+  read_valid(file) catch Refused(_) {
+    bytes = file.bytes(0, file.size())
+    file.check_unchanged()
+    _ = image_file.decode(bytes)
+    panic("the image was refused, but it decodes")
+  }
+}
+
+fn read_valid(file: Input) -> (Layout, Names) {
+  if file.size() < code_start { fail Refused {} }
+  header = file.bytes(0, code_start)
+  entry = header.load_le32(4)
+  code_end = code_start + word_size * Int(header.load_le32(8))
+  pointers_end = code_end + word_size * Int(header.load_le32(12))
+  data_end = pointers_end + header.load_le32(16)
+  if not header.starts_with(image_file.magic)
+      or data_end > min(file.size(), image.memory_size)
+      or entry % word_size != 0
+      or not code_start <= entry < code_end {
+    fail Refused {}
+  }
+
+  symbols = file.bytes(data_end, file.size())
+  (starts, symbol_starts) = walk(symbols, data_end, header.load_le32(20), Address(code_end))
+  count = starts.size - 1
+  parallel.each_index(count, id => {
+    if not is_name(name_in(symbols, symbol_starts, id)) { fail Refused {} }
+  })
+
+  (table_of_names, slots) = names.index(count, id => name_in(symbols, symbol_starts, id)) catch _ {
+    fail Refused {}
+  }
+
+  _ = cores.map(piece_firsts(count), first => {
+    bounds = starts[first..].first_items(piece_functions + 1)
+    code = file.bytes(bounds[0], bounds[bounds.size - 1])
+    if not is_valid_code(code, bounds, Address(code_end)) { fail Refused {} }
+  })
+
+  layout = Layout { header, starts, pointers_end: Address(pointers_end), symbol_starts, slots }
+  (layout, table_of_names)
+}
+
+// The first function of each piece.
+pub fn piece_firsts(count: Size) -> List<Size> {
+  List.filled_by(count.ceil_div(piece_functions), piece => piece * piece_functions)
+}
+
+// Returns where each function and each symbol starts in the file, and where the last ones end.
+fn walk(
+  symbols: [u8],
+  offset: Size,
+  count: Size,
+  code_end: Address,
+) -> (List<Address>, List<Size>) {
+  if count > symbols.size / symbol_header_size { fail Refused {} }
+  var starts = List.filled(count + 1, Address(0)), symbol_starts = List<Size>.filled(count + 1, 0)
+  var start = code_start, at = 0
+  for id in 0..count {
+    (starts[id], symbol_starts[id]) = (Address(start), offset + at)
+    if at > symbols.size - symbol_header_size { fail Refused {} }
+    size = symbols.load_le32(at)
+    start += size
+    at += symbol_header_size + Int(symbols.load_le32(at + 4))
+    if size == 0 or size % word_size != 0 or start > code_end { fail Refused {} }
+  }
+
+  if start != code_end or at != symbols.size { fail Refused {} }
+  (starts[count], symbol_starts[count]) = (code_end, offset + at)
+  (starts, symbol_starts)
+}
+
+fn name_in(symbols: [u8], symbol_starts: [Size], id: Int) -> [u8] {
+  offset = symbol_starts[0]
+  symbols[symbol_starts[id] - offset + symbol_header_size..symbol_starts[id + 1] - offset]
+}
+
+const visible_ascii = ascii_set_where(byte => byte is '!'..='~')
+
+fn is_name(name: [u8]) -> Bool {
+  if name.skip(0, visible_ascii) == name.size { return not name.is_empty() and name[0] != '#' }
+  name.utf8() is some(text) and image.is_name(text)
+}
+
+// Whether the functions between these bounds end with a return, and jump only within the code.
+simd fn is_valid_code(code: [u8], bounds: [Address], code_end: Address) -> Bool {
+  start = bounds[0]
+  for end in bounds[1..] {
+    if code.load_le32(Int(end - start) - word_size) != machine.return_word { return false }
+  }
+
+  // A distance wraps around, and so an address before the code counts as one far past its start.
+  var farthest: u32 = 0, at = start - code_start
+  for index in 0..code.size / word_size {
+    word = code.load_le32(word_size * index)
+    farthest = max(farthest, if machine.is_jump(word) { at +% machine.operand_of(word) } else { 0 })
+    at +%= word_size
+  }
+
+  farthest < code_end - code_start
+}

@@ -1,0 +1,67 @@
+import ./model
+import ./sample
+
+// The two readers have to accept the same files, and find the same functions in them.
+fn expect_same_as_decode(bytes: [u8]) {
+  program = image_file.decode(bytes) catch _ {
+    expect read_valid(:whole(copy bytes)) fails Refused {}
+    return
+  }
+
+  (layout, found) = read_from(:whole(copy bytes))
+  expect layout.count() == program.functions.size and layout.code_end() == program.code_end()
+  expect layout.pointers_end == program.code_end() + 4 * program.pointers.size
+  for id, function in program.functions {
+    expect layout.starts[id] == function.start and layout.size_of(id) == function.size()
+    expect bytes[layout.symbol_starts[id] + 8..layout.symbol_starts[id + 1]] == function.name.bytes
+    expect found.find(function.name) == layout.slots[id]
+  }
+}
+
+test "an image is read as the plain decoder reads it, whatever is changed" (
+  source: model.Source,
+  changes: List<(u16, u8)>,
+) {
+  bytes = source.link(source.original_order())
+  expect_same_as_decode(bytes)
+  for (position, byte) in changes {
+    var changed = copy bytes
+    changed[Int(position) % bytes.size] = byte
+    expect_same_as_decode(changed)
+  }
+}
+
+test "every cut, and each telling change to a byte, is judged as the plain decoder judges it" {
+  place = model.Place { function: 1, instruction: 1 }
+  bodies: List<List<model.Instruction>> = [[:call(place), :branch(place)], [:plain(1)]]
+  bytes = model.Source { bodies, entry: place, pointers: [:null], constants: [7] }.link([0, 1])
+  expect_same_as_decode(bytes + [0])
+  for position, was in bytes {
+    expect_same_as_decode(bytes[..position])
+    for byte in [0, ' ', '#', 0x7f, 0xff, was +% 1, was -% 1, was +% 4, was -% 4] {
+      var changed = copy bytes
+      changed[position] = byte
+      expect_same_as_decode(changed)
+    }
+  }
+}
+
+test "a mistake is found in any piece, and reported in the plain decoder's words" {
+  program = sample.make(2 * piece_functions + 1, 0, 1).program
+  var bytes = image_file.encode(program)
+  expect_same_as_decode(bytes)
+
+  function = program.functions[each(0, piece_functions - 1, piece_functions, 2 * piece_functions)]
+  bytes.store_le32(Int(function.end) - 4, 4)
+  expect read_from(:whole(bytes)) fails image.Invalid.no_return(_)
+}
+
+fn accepts(name: Str) -> Bool { is_name(name) }
+
+test accepts {
+  "Cart::größe<T>#2" => true
+  ""                 => false
+  "#größe"           => false
+  "a\u{a0}b"         => false
+  "a\u{202e}b"       => false
+}
