@@ -1,0 +1,89 @@
+import ./image { Function }
+import ./plain/traces as plain
+
+const all_names: List<Text> = [
+  "main",
+  "trace",
+  "größe",
+  "n".repeat(32),
+  "n".repeat(33),
+  "n".repeat(99),
+]
+
+type Reading = traces(List<(Text, Int, List<Int>)>) | refused(Text)
+
+fn plain_reading(text: [u8]) -> Reading {
+  functions = all_names.map(name => Function { name, start: 24, end: 28 })
+  traces = plain.parse(text, functions) catch bad { return :refused("{bad}") }
+  :traces(
+    traces.map(trace => (trace.name, trace.weight, trace.functions.map(id => Int(id)).sorted()))
+  )
+}
+
+fn reading(text: [u8], sizes: Sizes) -> Reading {
+  (known, slots) = names.index(all_names.size, id => all_names[id].bytes)
+  traces = read_from(:whole(copy text), known, sizes) catch BadLine(bad) {
+    return :refused("{bad}")
+  }
+
+  :traces(traces.map(trace => {
+    var ids = List<Int>()
+    for part in trace.parts {
+      var cursor = part.cursor()
+      _ = cursor.visit_before(known.slot_count(), slot => {
+        ids.push_unique(slots.find(Slot(slot)) else panic("no function has this slot"))
+      })
+    }
+
+    (trace.launch.name, trace.launch.weight, ids.sorted())
+  }))
+}
+
+type Line = header(u8) | function(u8) | padded(u8) | windows(u8) | comment | blank
+
+fn Line.text(self) -> Text {
+  match self {
+    :header(weight) => "{" ".repeat(weight % 2)}trace t{weight}\t{weight}"
+    :function(id) => all_names[Int(id) % all_names.size]
+    :padded(id) => " {all_names[Int(id) % all_names.size]}\t"
+    :windows(id) => "{all_names[Int(id) % all_names.size]}\r"
+    :comment => "# trace c 3"
+    :blank => ""
+  }
+}
+
+const mistakes: List<List<u8>> = [
+  copy "mian".bytes,
+  copy "main\u{0}".bytes,
+  copy "\u{feff}main".bytes,
+  copy "n".repeat(34).bytes,
+  copy "trace a".bytes,
+  copy "trace a -1".bytes,
+  copy "trace a 9223372036854775808".bytes,
+  [0xff],
+]
+
+test "a file is read as the plain reader reads it, wherever it's cut" (
+  lines: List<Line>,
+  piece: u8,
+  buffer: u8,
+  opening: u8,
+  mistake: (u8, u8),
+) {
+  sizes = Sizes { piece: Int(piece) + 1, buffer: Int(buffer) + 1 }
+  start = ["trace first 1\n", "\u{feff}trace first 1\r\n", "", "\u{feff}"][opening % 4]
+  var texts = lines.map(line => line.text().into_bytes())
+  valid = concat([start, texts.join("\n")])
+  expect reading(valid, sizes) == plain_reading(valid)
+  expect reading(valid, Sizes {}) == plain_reading(valid)
+
+  texts.insert(Int(mistake.0) % (texts.size + 1), mistakes[Int(mistake.1) % mistakes.size])
+  invalid = concat([start, texts.join("\n"), "\ndarw\n"])
+  expect reading(invalid, sizes) == plain_reading(invalid)
+}
+
+test "a line may be longer than a piece, and than the search for its end" {
+  text = "trace a 9223372036854775807\n#{"x".repeat(20_000)}\nmain\n{" ".repeat(9000)}trace"
+  expect reading(text, Sizes { piece: each(5000, 30_000), buffer: 100 })
+    == :traces([("a", Int.max_value(), [0, 1])])
+}
