@@ -1,4 +1,4 @@
-// The command line. This is the only module that reads or writes anything.
+// The command line.
 
 import cli
 import io
@@ -6,12 +6,16 @@ import system
 import ./image { Image }
 import ./image_file
 import ./listing
-import ./plain/pages { PageSize }
+import ./input { Input }
+import ./layout { Layout }
+import ./pages { PageSize }
 import ./plain/partition
 import ./plain/reorder
 import ./report { Column }
 import ./sample
-import ./plain/traces { Trace }
+import ./plain/traces as plain_traces { Trace }
+import ./traces
+import ./usage { Usage }
 
 // Orders a program's functions so that its launches touch few pages.
 type Command =
@@ -52,7 +56,31 @@ fn read_image(file: cli.File) -> Image {
 
 fn read_traces(file: cli.File, program: Image) -> List<Trace> {
   text = io.read(file.path())
-  traces.parse(text, program.functions) catch e { fail BadInput { message: "{file.text()}: {e}" } }
+  plain_traces.parse(text, program.functions) catch e {
+    fail BadInput { message: "{file.text()}: {e}" }
+  }
+}
+
+fn bad_input(file: cli.File, reason: Str) -> BadInput {
+  BadInput { message: "{file.text()}: {reason}" }
+}
+
+fn read_inputs(program: Input, image_name: cli.File, traces_name: cli.File) -> (Layout, Usage) {
+  (parts, known) = layout.read_from(program) catch e {
+    match e {
+      io.Error(error) => fail error
+      image.Invalid(reason) => fail bad_input(image_name, "{reason}")
+      image_file.Damaged(reason) => fail bad_input(image_name, "{reason}")
+    }
+  }
+
+  program.check_unchanged()
+  slot_count = known.slot_count()
+  launches = traces.read_from(input.open(traces_name.path()), known) catch traces.BadLine(bad) {
+    fail bad_input(traces_name, "{bad}")
+  }
+
+  (parts, Usage.of(launches, slot_count))
 }
 
 fn print(text: Str) { io.with_stdout(add => add(text)) }
@@ -68,14 +96,19 @@ fn reorder_image(image_name: cli.File, traces_name: cli.File, options: OrderOpti
   proposed = partition.propose(program, launches, options.page_size)
   outcome = reorder.adopt_if_better(program, proposed, launches, options.page_size)
   io.save(out, image_file.encode(outcome.program))
-  print(report.comparison(launches, outcome))
+  print(
+    report.comparison(
+      launches.map(trace => traces.Launch { name: trace.name, weight: trace.weight }),
+      outcome.before,
+      outcome.after,
+    )
+  )
 }
 
 fn count_pages(image_name: cli.File, traces_name: cli.File, options: PagesOptions) {
-  program = read_image(image_name)
-  launches = read_traces(traces_name, program)
-  counts = pages.count(program, launches, options.page_size)
-  print(report.page_table(launches, [Column { title: "pages", counts }]))
+  (parts, used) = read_inputs(input.open(image_name.path()), image_name, traces_name)
+  counts = pages.count(used, parts.slots, parts.starts, options.page_size)
+  print(report.page_table(used.launches, [Column { title: "pages", counts }]))
 }
 
 fn list_image(image_name: cli.File) {

@@ -1,25 +1,19 @@
 // Formats page counts for people to read.
 
 import unicode
-import ./plain/pages { Counts }
-import ./plain/reorder { Outcome }
-import ./plain/traces { Trace }
+import ./pages { Counts }
+import ./traces { Launch }
 
 pub data Column { title: Text, counts: Counts }
 
-pub fn comparison(launches: [Trace], outcome: Outcome) -> Text {
-  columns = [
-    Column { title: "before", counts: outcome.before },
-    Column { title: "after", counts: outcome.after },
-  ]
-
-  page_table(launches, columns) + verdict(outcome)
+pub fn comparison(launches: [Launch], before: Counts, after: Counts) -> Text {
+  columns = [Column { title: "before", counts: before }, Column { title: "after", counts: after }]
+  page_table(launches, columns) + verdict(before.weighted_total, after.weighted_total)
 }
 
-fn verdict(outcome: Outcome) -> Text {
-  if not outcome.is_improved() { return "kept the original order: no better one was found\n" }
-  before = outcome.before.weighted_total
-  tenths = 1000 * (before - outcome.after.weighted_total) / before
+fn verdict(before: i128, after: i128) -> Text {
+  if after >= before { return "kept the original order: no better one was found\n" }
+  tenths = 1000 * (before - after) / before
   if tenths == 0 {
     return "reordered: the weighted total fell by less than 0.1%\n"
   }
@@ -28,7 +22,7 @@ fn verdict(outcome: Outcome) -> Text {
 }
 
 // Returns a row for each trace and one for the weighted total, with a column for each count.
-pub fn page_table(launches: [Trace], columns: [Column]) -> Text {
+pub fn page_table(launches: [Launch], columns: [Column]) -> Text {
   var rows = [row("trace", "weight", columns.map(column => column.title))].list()
   for index, trace in launches {
     cells = columns.map(column => "{column.counts.by_trace[index]}")

@@ -2,13 +2,8 @@
 
 import parallel
 import /src/image { Function, Id, Image }
+import /src/pages as fast { Counts, PageSize }
 import ./traces { Trace }
-
-pub type PageSize = Int
-  where 4 <= it <= 1 << 30 and it.is_power_of_two(), "must be a power of two from 4 to 2^30"
-
-// How many pages each trace touches, and the sum of those times the traces' weights.
-pub data Counts { by_trace: List<Size>, weighted_total: i128 }
 
 pub fn count(program: Image, launches: [Trace], page_size: PageSize) -> Counts {
   claim are_exact(result, program, launches, page_size)

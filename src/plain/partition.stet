@@ -6,7 +6,7 @@
 import parallel
 import ./group { Group }
 import /src/image { Id, Image }
-import ./pages { PageSize }
+import /src/pages as fast { PageSize }
 import ./split { Split }
 import ./traces { Trace }
 

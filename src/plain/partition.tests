@@ -1,5 +1,6 @@
 import /src/image { Parts, Symbol }
 import /src/sample
+import ./pages
 import ./traces
 
 fn image_with_sizes(sizes: [u32]) -> Image {

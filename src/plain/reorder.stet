@@ -1,13 +1,12 @@
 // Decides whether a proposed order is used.
 
 import /src/image { Id, Image }
-import ./pages { Counts, PageSize }
+import /src/pages as fast { Counts, PageSize }
+import ./pages
 import ./traces { Trace }
 
 // `after` counts the pages of `program`, whether or not that's a new image.
 pub data Outcome { program: Image, before: Counts, after: Counts }
-
-pub fn Outcome.is_improved(self) -> Bool { @after.weighted_total < @before.weighted_total }
 
 pub fn adopt_if_better(
   take original: Image,
