@@ -56,17 +56,10 @@ pub fn Group.of_traced(parts: Layout, used: Usage) -> Group {
     members: ids.map(id => Member { id, size: parts.size_of(id) }),
     neighbors: List.filled(used.weights.size, Neighbors {}),
     weights,
-    totals: tally(entries, band_count),
+    totals: bands.tally(entries, band_count),
     entries,
     bounds,
   }
-}
-
-// How many of the entries have each trace.
-pub simd fn tally(entries: [Entry], band_count: Size) -> List<Tally> {
-  var counts = List.filled(band_count, [u32(0); band_size])
-  for entry in entries { bands.add(edit counts[entry.band], entry.bits, 1) }
-  counts
 }
 
 // A function's place in the sort, as far as one of its entries decides that.

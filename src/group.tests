@@ -19,7 +19,7 @@ fn expect_same(group: Group, expected: plain.Group) {
     == expected.members.map(member => (member.id, member.size))
   expect List.filled_by(group.trace_count(), trace => group.weights[trace / 64][trace % 64])
     == expected.weights
-  expect group.totals == tally(group.entries, group.weights.size)
+  expect group.totals == bands.tally(group.entries, group.weights.size)
   for member in 0..group.members.size {
     expect group.traces_of(member) == expected.traces_of(member)
   }
@@ -34,7 +34,7 @@ test "the traced functions, and any subgroup of them, are the plain version's" (
   var rng = random.new(recipe.seed)
   for share in [0.02, 0.5] {
     members = List.filled_by(group.members.size, member => member).filter(_ => rng.chance(share))
-    counts = tally(members.flat_map(member => copy group.entries_of(member)), group.weights.size)
+    counts = bands.tally(members.flat_map(member => copy group.entries_of(member)), group.weights.size)
     kept = List
       .filled_by(group.trace_count(), trace => trace)
       .filter(trace => 0 < counts[trace / 64][trace % 64] < members.size)
