@@ -34,7 +34,8 @@ test "the traced functions, and any subgroup of them, are the plain version's" (
   var rng = random.new(recipe.seed)
   for share in [0.02, 0.5] {
     members = List.filled_by(group.members.size, member => member).filter(_ => rng.chance(share))
-    counts = bands.tally(members.flat_map(member => copy group.entries_of(member)), group.weights.size)
+    counts =
+      bands.tally(members.flat_map(member => copy group.entries_of(member)), group.weights.size)
     kept = List
       .filled_by(group.trace_count(), trace => trace)
       .filter(trace => 0 < counts[trace / 64][trace % 64] < members.size)

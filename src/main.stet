@@ -5,16 +5,17 @@ import io
 import system
 import ./image { Image }
 import ./image_file
-import ./listing
 import ./input { Input }
 import ./layout { Layout }
+import ./linker
+import ./listing
+import ./output
 import ./pages { PageSize }
-import ./plain/partition
-import ./plain/reorder
+import ./partition
+import ./reorder { Outcome }
 import ./report { Column }
 import ./sample
-import ./plain/traces as plain_traces { Trace }
-import ./traces
+import ./traces { Launch, Trace }
 import ./usage { Usage }
 
 // Orders a program's functions so that its launches touch few pages.
@@ -49,23 +50,16 @@ PagesOptions is cli.Cli { page_size as "--page-size BYTES" }
 // An input that was read, but isn't valid.
 data BadInput { message: Text }
 
-fn read_image(file: cli.File) -> Image {
-  bytes = io.read(file.path())
-  image_file.decode(bytes) catch e { fail BadInput { message: "{file.text()}: {e}" } }
-}
-
-fn read_traces(file: cli.File, program: Image) -> List<Trace> {
-  text = io.read(file.path())
-  plain_traces.parse(text, program.functions) catch e {
-    fail BadInput { message: "{file.text()}: {e}" }
-  }
-}
-
 fn bad_input(file: cli.File, reason: Str) -> BadInput {
   BadInput { message: "{file.text()}: {reason}" }
 }
 
-fn read_inputs(program: Input, image_name: cli.File, traces_name: cli.File) -> (Layout, Usage) {
+// Also returns how many slots there are. The table of names is large, and is freed on return.
+fn read_inputs(
+  program: Input,
+  image_name: cli.File,
+  traces_name: cli.File,
+) -> (Layout, List<Trace>, Size) {
   (parts, known) = layout.read_from(program) catch e {
     match e {
       io.Error(error) => fail error
@@ -75,12 +69,11 @@ fn read_inputs(program: Input, image_name: cli.File, traces_name: cli.File) -> (
   }
 
   program.check_unchanged()
-  slot_count = known.slot_count()
-  launches = traces.read_from(input.open(traces_name.path()), known) catch traces.BadLine(bad) {
+  found = traces.read_from(input.open(traces_name.path()), known) catch traces.BadLine(bad) {
     fail bad_input(traces_name, "{bad}")
   }
 
-  (parts, Usage.of(launches, slot_count))
+  (parts, found, known.slot_count())
 }
 
 fn print(text: Str) { io.with_stdout(add => add(text)) }
@@ -91,24 +84,40 @@ fn reorder_image(image_name: cli.File, traces_name: cli.File, options: OrderOpti
     fail cli.invalid("fnorder", "--out is one of the inputs")
   }
 
-  program = read_image(image_name)
-  launches = read_traces(traces_name, program)
-  proposed = partition.propose(program, launches, options.page_size)
-  outcome = reorder.adopt_if_better(program, proposed, launches, options.page_size)
-  io.save(out, image_file.encode(outcome.program))
-  print(
-    report.comparison(
-      launches.map(trace => traces.Launch { name: trace.name, weight: trace.weight }),
-      outcome.before,
-      outcome.after,
-    )
-  )
+  program = input.open(image_name.path())
+  (parts, found, slot_count) = read_inputs(program, image_name, traces_name)
+  (launches, outcome) = choose_order(parts, Usage.of(found, slot_count), options.page_size)
+  output.save(out, (take empty) => {
+    written = if outcome.placed is some(placed) {
+      linker.write_relinked(program, parts, placed, empty)
+    } else {
+      linker.write_copy(program, empty)
+    }
+
+    // The image has been read twice, and only the first reading was checked.
+    program.check_unchanged()
+    written
+  })
+
+  print(report.comparison(launches, outcome.before, outcome.after))
+}
+
+// This takes `used`, so that it's freed before the image is written.
+fn choose_order(parts: Layout, take used: Usage, page_size: PageSize) -> (List<Launch>, Outcome) {
+  proposed = partition.propose(parts, used, page_size)
+  (used.launches, reorder.adopt_if_better(parts, proposed, used, page_size))
 }
 
 fn count_pages(image_name: cli.File, traces_name: cli.File, options: PagesOptions) {
-  (parts, used) = read_inputs(input.open(image_name.path()), image_name, traces_name)
+  (parts, found, slot_count) = read_inputs(input.open(image_name.path()), image_name, traces_name)
+  used = Usage.of(found, slot_count)
   counts = pages.count(used, parts.slots, parts.starts, options.page_size)
   print(report.page_table(used.launches, [Column { title: "pages", counts }]))
+}
+
+fn read_image(file: cli.File) -> Image {
+  bytes = io.read(file.path())
+  image_file.decode(bytes) catch e { fail bad_input(file, "{e}") }
 }
 
 fn list_image(image_name: cli.File) {

@@ -5,6 +5,9 @@ import server/scenarios {
 }
 import ./image_file
 import ./model
+import ./plain/partition as plain_partition
+import ./plain/reorder as plain_reorder
+import ./plain/traces as plain_traces
 
 // Six functions of 16 bytes, from address 24. Each calls the one two after it.
 fn small_app() -> model.Source {
@@ -101,6 +104,22 @@ test "the image and the counts match the plain linker's" (
 
     expect lines[1 + drawn.size] == "weighted total {total_before} {total_after}"
     expect total_after < total_before or order == original
+  })
+}
+
+test "files that are read in pieces give the plain version's image and report" with scenarios {
+  made = sample.make(2000, 40, 1)
+  text = each(made.traces, "")
+  launches = plain_traces.parse(text, made.program.functions)
+  proposed = plain_partition.propose(made.program, launches, 4096)
+  expected = plain_reorder.adopt_if_better(made.program, proposed, launches, 4096)
+  named = launches.map(trace => Launch { name: trace.name, weight: trace.weight })
+  with_tool(() => {
+    write_file("app", image_file.encode(made.program))
+    write_file("traces", text)
+    expect run_command("order app traces -o new")
+      == CommandResult { stdout: report.comparison(named, expected.before, expected.after) }
+    expect read_file_bytes("new") == image_file.encode(expected.program)
   })
 }
 

@@ -175,7 +175,10 @@ simd fn Split.improve(edit self, group: Group, steps: [F64], edit scratch: Scrat
     }
   }
 
-  for move in scratch.moves[best_move_count..] { @make(Move { ..move, from: 1 - move.from }, group) }
+  for move in scratch.moves[best_move_count..] {
+    @make(Move { ..move, from: 1 - move.from }, group)
+  }
+
   best_move_count > 0
 }
 
