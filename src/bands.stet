@@ -3,36 +3,37 @@
 pub const band_size = 64
 
 // Bit k is set if trace 64 * band + k uses the owner. Each owner's entries are in the order of
-// their bands, and a band that doesn't use it has none. So few traces or many, they take little
-// room.
+// their bands, and a band that doesn't use it has none. So they take little room even if most
+// traces use few functions.
 pub data Entry { bits: u64, band: u32, owner: u32 }
 
 // A count for each trace of a band.
 pub type Tally = [u32; band_size]
 
 // Adds to the count of each trace whose bit is set.
-pub inline fn add(edit totals: Tally, bits: u64, amount: u32) {
+pub inline fn add(edit counts: Tally, bits: u64, amount: u32) {
   for part in 0..4 {
-    some_bits = u32((bits >> (16 * part)) & 0xffff)
-    var counts = [u32(0); 16]
-    for k in 0..16 { counts[k] = totals[16 * part + k] }
-    for k in 0..16 {
-      counts[k] += if (some_bits >> k) & 1 != 0 { amount } else { 0 }
-    }
-
-    for k in 0..16 { totals[16 * part + k] = counts[k] }
+    amounts = spread(bits >> (16 * part), amount)
+    for k in 0..16 { counts[16 * part + k] += amounts[k] }
   }
 }
 
 // Takes 1 from the count of each trace whose bit is set.
 pub inline fn remove(edit counts: Tally, bits: u64) {
   for part in 0..4 {
-    some_bits = u32((bits >> (16 * part)) & 0xffff)
-    var row = [u32(0); 16]
-    for k in 0..16 { row[k] = counts[16 * part + k] }
-    for k in 0..16 { row[k] -= (some_bits >> k) & 1 }
-    for k in 0..16 { counts[16 * part + k] = row[k] }
+    amounts = spread(bits >> (16 * part), 1)
+    for k in 0..16 { counts[16 * part + k] -= amounts[k] }
   }
+}
+
+// Returns the amount in each lane whose bit is set. Apart from the sum, this is one instruction.
+inline fn spread(bits: u64, amount: u32) -> [u32; 16] {
+  var amounts = [amount; 16]
+  for k in 0..16 {
+    amounts[k] = if bits & (u64(1) << k) != 0 { amounts[k] } else { 0 }
+  }
+
+  amounts
 }
 
 // How many of the entries have each trace.

@@ -61,13 +61,18 @@ pub simd fn Candidates.new(group: Group) -> Candidates {
   var tiles = List<Tile>(), blocks = List<Block>()
   tiles.reserve_exact(tile_count)
   blocks.reserve_exact(
-    min(tile_count * group.weights.size, group.entries.size / min_entries_per_block)
+    min(tile_count * group.bands.size, group.entries.size / min_entries_per_block)
   )
-  var present = List.filled(group.weights.size.ceil_div(64), u64(0))
-  var block_of = List<Size>.filled(group.weights.size, 0)
+  var is_present = List.filled(group.bands.size.ceil_div(64), [false; 64])
+  var present = List.filled(is_present.size, u64(0))
+  var block_of = List<Size>.filled(group.bands.size, 0)
   for tile in 0..tile_count {
     entries = entries_in(group, tile)
-    for entry in entries { present[entry.band / 64] |= u64(1) << Int(entry.band % 64) }
+    for entry in entries { is_present[entry.band / 64][entry.band % 64] = true }
+    for index, edit flags in is_present {
+      present[index] = masks.bitmask_x64(k => flags[k])
+      flags = [false; 64]
+    }
 
     first_block = blocks.size
     if present.sum(bits => bits.count_ones()) * min_entries_per_block <= entries.size {
@@ -88,7 +93,6 @@ pub simd fn Candidates.new(group: Group) -> Candidates {
       for edit block in blocks[first_block..] { block.summarize() }
     }
 
-    present.fill(0)
     tiles.push(Tile { first_block, end_block: blocks.size })
   }
 
@@ -167,12 +171,22 @@ simd fn Candidates.settle(edit self, side: Int, pulls: [Pulls]) {
 
 // Updates the tournament after a change to one tile.
 inline fn Candidates.replay(edit self, tile: Size, side: Int) {
-  var node = @winners.size / 2 + tile
-  @winners[node][side] = @tiles[tile].best(tile, side)
+  var node = @winners.size / 2 + tile, best = @tiles[tile].best(tile, side)
   while node > 1 {
+    @winners[node][side] = best
+    rival = @winners[node ^ 1][side]
+
+    // This picks without a branch, and the later of the two wins a tie.
+    lost = -Int((rival.gain > best.gain) | ((rival.gain == best.gain) & (node % 2 == 0)))
+    best = Candidate {
+      gain: max(best.gain, rival.gain),
+      member: (rival.member & lost) | (best.member & ~lost),
+    }
+
     node /= 2
-    @play(node, side)
   }
+
+  @winners[1][side] = best
 }
 
 inline fn Candidates.play(edit self, node: Size, side: Int) {
@@ -193,7 +207,9 @@ inline fn Tile.best(self, index: Size, side: Int) -> Candidate {
 
   var gain = nobody.gain
   for k in 0..8 { gain = max(gain, most[k]) }
-  ties = masks.bitmask_x32(k => @gains[k] == gain) & waiting
+  low_ties = masks.bitmask_x16(k => @gains[k] == gain)
+  high_ties = masks.bitmask_x16(k => @gains[16 + k] == gain)
+  ties = (u32(low_ties) | (u32(high_ties) << 16)) & waiting
   Candidate { gain, member: index * tile_size + ties.bit_width() - 1 }
 }
 

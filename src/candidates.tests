@@ -6,7 +6,7 @@ fn expect_sorted_queues(group: Group, seed: Int) {
   var rng = random.new(seed), candidates = Candidates(group)
   for share_on_right in [0.0, 0.01, 0.5] {
     // Tenths make many sums that are equal but for their rounding.
-    var pulls = List.filled(group.weights.size, [[0.0; 64]; 2])
+    var pulls = List.filled(group.bands.size, [[0.0; 64]; 2])
     for edit both in pulls {
       for edit values in both {
         for edit value in values { value = F64(rng.below(7) - 4) / 10.0 }

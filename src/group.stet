@@ -1,6 +1,6 @@
 // A group of functions that's waiting to be ordered, and the traces that use them.
 //
-// A group numbers its own members and traces from 0, and keeps only the traces that tell its
+// A group numbers its own members and traces, and keeps only the traces that tell its
 // members apart. So its tables shrink with each halving, and soon fit in the processor's cache.
 
 import masks
@@ -8,25 +8,38 @@ import parallel
 import ./bands { Entry, Tally, band_size }
 import ./image { Id }
 import ./layout { Layout }
+import ./packing { Packing }
 import ./usage { Usage }
 
 pub data Member { id: Id, size: u32 }
 
-// The share of the functions that a trace uses, in the groups just before and after this one.
-pub data Neighbors { before: F64 = 0.0, after: F64 = 0.0 }
+// What's known about each of 64 traces. One that isn't live is in no entry, and has a total of 0.
+pub data Band {
+  live: u64 = 0,
+  weights: [F64; band_size] = [0.0; band_size],
+  totals: Tally = [0; band_size],  // How many members each trace uses.
+
+  // The share of the functions that each uses, in the groups just before and after this one.
+  shares: [[F64; band_size]; 2] = [[0.0; band_size]; 2],
+}
 
 pub type Group {
   pub readonly members: List<Member>,
-  pub neighbors: List<Neighbors>,                // One for each trace.
-  pub readonly weights: List<[F64; band_size]>,  // One for each band.
-  pub readonly totals: List<Tally>,              // How many members each trace uses.
+  pub readonly bands: List<Band>,
 
   // Member m owns entries[bounds[m]..bounds[m + 1]].
   pub readonly entries: List<Entry>,
   pub readonly bounds: List<Size>,
 }
 
-pub fn Group.trace_count(self) -> Size { @neighbors.size }
+pub simd fn Group.largest_total(self) -> u32 {
+  var largest: u32 = 0
+  for band in @bands {
+    for k in 0..band_size { largest = max(largest, band.totals[k]) }
+  }
+
+  largest
+}
 
 pub inline fn Group.entries_of(self, member: Size) -> [Entry] {
   @entries[@bounds[member]..@bounds[member + 1]]
@@ -39,9 +52,6 @@ pub fn Group.of_traced(parts: Layout, used: Usage) -> Group {
   ids = sorted_by_traces(parts, used, band_count)
   slots = ids.map(id => parts.slots[id])
 
-  var weights = List.filled(band_count, [0.0; band_size])
-  for trace, weight in used.weights { weights[trace / band_size][trace % band_size] = weight }
-
   var entries = List<Entry>(), bounds: List<Size> = [0]
   for member, slot in slots {
     used.prefetch_ahead(slots, member)
@@ -52,14 +62,15 @@ pub fn Group.of_traced(parts: Layout, used: Usage) -> Group {
     bounds.push(entries.size)
   }
 
-  Group {
-    members: ids.map(id => Member { id, size: parts.size_of(id) }),
-    neighbors: List.filled(used.weights.size, Neighbors {}),
-    weights,
-    totals: bands.tally(entries, band_count),
-    entries,
-    bounds,
+  var traces = bands.tally(entries, band_count).map(totals => Band { totals })
+  for trace, weight in used.weights {
+    edit band = traces[trace / band_size]
+    band.live |= u64(1) << (trace % band_size)
+    band.weights[trace % band_size] = weight
   }
+
+  members = ids.map(id => Member { id, size: parts.size_of(id) })
+  Group { members, bands: traces, entries, bounds }
 }
 
 // A function's place in the sort, as far as one of its entries decides that.
@@ -137,62 +148,82 @@ inline fn is_before(a: Rank, b: Rank) -> Bool {
 }
 
 // Returns the group of just these members, in order, without the traces that use all or none of
-// them. `counts` says how many of them each trace uses, and `neighbors_of` is given its old number.
-pub fn Group.subgroup(
-  self,
-  members: [u32],
-  counts: [Tally],
-  neighbors_of: fn(Size) -> Neighbors,
-) -> Group {
-  var packings = List<Packing>(), trace_count: Size = 0
-  packings.reserve_exact(counts.size)
-  for band_counts in counts {
-    kept = used_by_some(band_counts, u32(members.size))
-    packings.push(Packing(kept, trace_count))
-    trace_count += kept.count_ones()
-  }
+// them. `counts` says how many of them each trace uses. The members that are left out become the
+// group's neighbor: the one before it if `others` is 0, and the one after it if that's 1.
+pub simd fn Group.subgroup(self, members: [u32], counts: [Tally], others: Int) -> Group {
+  require 0 <= others <= 1
 
-  band_count = trace_count.ceil_div(band_size)
-  var weights = List.filled(band_count, [0.0; band_size])
-  var totals = List.filled(band_count, [u32(0); band_size])
-  var neighbors = List.filled(trace_count, Neighbors {}), number: Size = 0
-  for band, packing in packings {
-    var kept = packing.kept
-    while kept != 0 {
-      k = masks.first_set_bit(kept)
-      weights[number / band_size][number % band_size] = @weights[band][k]
-      totals[number / band_size][number % band_size] = counts[band][k]
-      neighbors[number] = neighbors_of(band * band_size + k)
-      number += 1
-      kept = masks.clear_first_set_bit(kept)
+  (size, other_size) = (u32(members.size), F64(@members.size - members.size))
+  var traces = List<Band>(), fates = List<Fate>(), trace_count = 0
+  traces.reserve_exact(@bands.size)
+  for index, old_band in @bands {
+    kept = counts[index]
+    live = masks.bitmask_x64(k => (kept[k] > 0) & (kept[k] < size))
+    fates.push(Fate { live, band: u32(traces.size) })
+    if live == 0 { continue }
+
+    trace_count += live.count_ones()
+    traces.push(old_band)
+    edit band = traces[traces.size - 1]
+    band.live = live
+    for k in 0..band_size {
+      band.shares[others][k] = F64(old_band.totals[k] - kept[k]) / other_size
+    }
+
+    for k in 0..band_size {
+      band.totals[k] = if kept[k] < size { kept[k] } else { 0 }
     }
   }
 
-  (entries, bounds) = @repacked(members, packings, band_count)
-  Group {
-    members: members.map(member => @members[member]),
-    neighbors,
-    weights,
-    totals,
-    entries,
-    bounds,
+  // Renumbering the traces is slow, so it waits until it would save a third of the bands.
+  picked = members.map(member => @members[member])
+  if trace_count > 0 and 3 * trace_count.ceil_div(band_size) <= 2 * traces.size {
+    (entries, bounds) = @packed_entries(members, fates)
+    Group { members: picked, bands: packed_bands(traces, trace_count), entries, bounds }
+  } else {
+    (entries, bounds) = @masked_entries(members, fates)
+    Group { members: picked, bands: traces, entries, bounds }
   }
 }
 
-simd fn used_by_some(counts: Tally, member_count: u32) -> u64 {
-  masks.bitmask_x64(k => (counts[k] > 0) & (counts[k] < member_count))
+// Which of a band's traces a subgroup keeps, and the band's number there if they aren't renumbered.
+data Fate { live: u64, band: u32 }
+
+const no_entry = Entry { bits: 0, band: 0, owner: 0 }
+
+fn Group.entry_count(self, members: [u32]) -> Size {
+  members.sum(member => @bounds[Int(member) + 1] - @bounds[member])
 }
 
-// Returns the members' entries with their traces renumbered, and the bounds of those.
-simd fn Group.repacked(
-  self,
-  members: [u32],
-  packings: [Packing],
-  band_count: Size,
-) -> (List<Entry>, List<Size>) {
-  old_count = members.sum(member => @bounds[member + 1] - @bounds[member])
-  room = min(2 * old_count, members.size * band_count) + 1
-  var entries = List.filled(room, Entry { bits: 0, band: 0, owner: 0 })
+// Returns the members' entries without the traces that are dropped, and the bounds of those.
+fn Group.masked_entries(self, members: [u32], fates: [Fate]) -> (List<Entry>, List<Size>) {
+  var entries = List.filled(@entry_count(members), no_entry)
+  var bounds = List<Size>.filled(members.size + 1, 0), count: Size = 0
+  for number, member in members {
+    owner = u32(number)
+    for entry in @entries_of(member) {
+      fate = fates[entry.band]
+      entries[count] = Entry { bits: entry.bits & fate.live, band: fate.band, owner }
+      count += Int(entry.bits & fate.live != 0)
+    }
+
+    bounds[number + 1] = count
+  }
+
+  entries.truncate(count)
+  (entries, bounds)
+}
+
+// The same, but with the traces renumbered so that there are no gaps between them.
+simd fn Group.packed_entries(self, members: [u32], fates: [Fate]) -> (List<Entry>, List<Size>) {
+  var packings = List<Packing>(), trace_count: Size = 0
+  for fate in fates {
+    packings.push(Packing(fate.live, trace_count))
+    trace_count += fate.live.count_ones()
+  }
+
+  room = min(2 * @entry_count(members), members.size * trace_count.ceil_div(band_size)) + 1
+  var entries = List.filled(room, no_entry)
   var bounds = List<Size>.filled(members.size + 1, 0), count: Size = 0
   for number, member in members {
     // This is the entry that's being filled. It's always stored, but only counted if it has a bit.
@@ -220,43 +251,20 @@ simd fn Group.repacked(
   (entries, bounds)
 }
 
-// How to close up the traces of a band that are kept, and where they then go. They may spill from
-// one new band into the next.
-data Packing {
-  kept: u64,
-  movers: [u64; 6],  // The bits that move down by 1, by 2, by 4 and so on.
-  shift: Int where 0 <= it < band_size,
-  low_band: u32,
-  high_band: u32,
-}
-
-// This is the parallel prefix method of Hacker's Delight, section 7-4.
-fn Packing.new(kept: u64, first_number: Size) -> Packing {
-  var movers = [u64(0); 6], remaining = kept, holes = ~kept <<% 1
-  for step in 0..6 {
-    var odd = holes
-    for doubling in 0..6 { odd ^= odd <<% (1 << doubling) }
-    movers[step] = odd & remaining
-    remaining = (remaining ^ movers[step]) | (movers[step] >> (1 << step))
-    holes &= ~odd
+fn packed_bands(sparse: [Band], trace_count: Size) -> List<Band> {
+  var packed = List.filled(trace_count.ceil_div(band_size), Band {}), number: Size = 0
+  for old_band in sparse {
+    var live = old_band.live
+    while live != 0 {
+      (from, to) = (live.trailing_zeros(), number % band_size)
+      edit band = packed[number / band_size]
+      band.live |= u64(1) << to
+      (band.weights[to], band.totals[to]) = (old_band.weights[from], old_band.totals[from])
+      for side in 0..2 { band.shares[side][to] = old_band.shares[side][from] }
+      number += 1
+      live &= live - 1
+    }
   }
 
-  Packing {
-    kept,
-    movers,
-    shift: first_number % band_size,
-    low_band: u32(first_number / band_size),
-    high_band: u32((first_number + max(kept.count_ones() - 1, 0)) / band_size),
-  }
-}
-
-// Returns the bits for the low band and for the high one.
-inline fn Packing.apply(self, bits: u64) -> (u64, u64) {
-  var packed = bits & @kept
-  for step in 0..6 {
-    moving = packed & @movers[step]
-    packed = (packed ^ moving) | (moving >> (1 << step))
-  }
-
-  (packed <<% @shift, (packed >> 1) >> (63 - @shift))
+  packed
 }

@@ -2,12 +2,12 @@ import random
 import ./cases { Case, Recipe }
 import ./plain/group as plain
 
-fn Group.traces_of(self, member: Size) -> List<u32> {
-  var traces = List<u32>()
-  for entry in @entries_of(member) {
-    expect entry.owner == member and entry.bits != 0
+// The band and the bit of each live trace, in order.
+fn Group.live_traces(self) -> List<(Int, Int)> {
+  var traces = List<(Int, Int)>()
+  for index, band in @bands {
     for k in 0..64 {
-      if (entry.bits >> k) & 1 == 1 { traces.push(entry.band * 64 + u32(k)) }
+      if (band.live >> k) & 1 == 1 { traces.push((index, k)) }
     }
   }
 
@@ -15,13 +15,23 @@ fn Group.traces_of(self, member: Size) -> List<u32> {
 }
 
 fn expect_same(group: Group, expected: plain.Group) {
+  live = group.live_traces()
   expect group.members.map(member => (member.id, member.size))
     == expected.members.map(member => (member.id, member.size))
-  expect List.filled_by(group.trace_count(), trace => group.weights[trace / 64][trace % 64])
-    == expected.weights
-  expect group.totals == bands.tally(group.entries, group.weights.size)
+  expect live.map(((band, k)) => group.bands[band].weights[k]) == expected.weights
+  expect group.bands.map(band => band.totals) == bands.tally(group.entries, group.bands.size)
   for member in 0..group.members.size {
-    expect group.traces_of(member) == expected.traces_of(member)
+    var entries = List<Entry>()
+    for trace in expected.traces_of(member) {
+      (band, k) = live[trace]
+      if entries.last()?.band != u32(band) {
+        entries.push(Entry { bits: 0, band: u32(band), owner: u32(member) })
+      }
+
+      entries[entries.size - 1].bits |= u64(1) << k
+    }
+
+    expect group.entries_of(member) == entries
   }
 }
 
@@ -34,17 +44,21 @@ test "the traced functions, and any subgroup of them, are the plain version's" (
   var rng = random.new(recipe.seed)
   for share in [0.02, 0.5] {
     members = List.filled_by(group.members.size, member => member).filter(_ => rng.chance(share))
+    if members.size == group.members.size { continue }
     counts =
-      bands.tally(members.flat_map(member => copy group.entries_of(member)), group.weights.size)
+      bands.tally(members.flat_map(member => copy group.entries_of(member)), group.bands.size)
     kept = List
-      .filled_by(group.trace_count(), trace => trace)
+      .filled_by(expected.weights.size, trace => trace)
       .filter(trace => 0 < counts[trace / 64][trace % 64] < members.size)
-    subgroup = group.subgroup(members.map(member => u32(member)), counts, trace => Neighbors {
-      before: F64(trace),
-    })
-
+    subgroup = group.subgroup(members.map(member => u32(member)), counts, 1)
     expect_same(subgroup, expected.subgroup(members, kept))
-    expect subgroup.neighbors.map(neighbors => neighbors.before) == kept.map(trace => F64(trace))
+    for number, (band, k) in subgroup.live_traces() {
+      trace = kept[number]
+      others = group.bands[trace / 64].totals[trace % 64] - counts[trace / 64][trace % 64]
+      expect subgroup.bands[band].shares[0][k] == 0.0
+      expect subgroup.bands[band].shares[1][k]
+        == F64(others) / F64(group.members.size - members.size)
+    }
   }
 }
 

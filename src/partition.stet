@@ -8,7 +8,8 @@ import ./group { Group }
 import ./image { Id }
 import ./layout { Layout }
 import ./pages { PageSize }
-import ./split { Side, Split }
+import ./savings { Costs, Side }
+import ./split { Split }
 import ./usage { Usage }
 
 // A smaller group takes too little time to be worth another thread.
@@ -20,14 +21,14 @@ type Run = settled(List<Id>) | unsettled(Group, start: Int)
 // The functions that no weighted trace uses come last, in the order that they had.
 pub fn propose(parts: Layout, used: Usage, page_size: PageSize) -> List<Id> {
   traced = Group.of_traced(parts, used)
-  steps = split.cost_steps(traced)
+  costs = Costs(traced)
   bytes = traced.members.sum(member => Int(member.size))
   var order = List<Id>()
   order.reserve_exact(parts.count())
   if is_settled(traced.members.size, image.code_start, bytes, page_size) {
     for member in traced.members { order.push(member.id) }
   } else {
-    arrange(:unsettled(traced, image.code_start), page_size, steps, edit order)
+    arrange(:unsettled(traced, image.code_start), page_size, costs, edit order)
   }
 
   var is_placed = List.filled(parts.count(), false)
@@ -45,35 +46,35 @@ fn is_settled(member_count: Size, start: Int, bytes: Int, page_size: PageSize) -
 }
 
 // Adds a run's functions to the order.
-fn arrange(take run: Run, page_size: PageSize, steps: [F64], edit order: List<Id>) {
+fn arrange(take run: Run, page_size: PageSize, costs: Costs, edit order: List<Id>) {
   match take run {
     :settled(ids) => order.extend(ids)
     :unsettled(group, start) => {
       is_large = group.members.size >= min_parallel_members
-      (left, right) = halves(group, start, page_size, steps)
+      (left, right) = halves(group, start, page_size, costs)
       if is_large {
         var first = left, second = right
         (_, later) = parallel.both_complete(
-          () => arrange(replace(edit first, :settled([])), page_size, steps, edit order),
+          () => arrange(replace(edit first, :settled([])), page_size, costs, edit order),
           () => {
             var ids = List<Id>()
-            arrange(replace(edit second, :settled([])), page_size, steps, edit ids)
+            arrange(replace(edit second, :settled([])), page_size, costs, edit ids)
             ids
           },
         )
 
         order.extend(later)
       } else {
-        arrange(left, page_size, steps, edit order)
-        arrange(right, page_size, steps, edit order)
+        arrange(left, page_size, costs, edit order)
+        arrange(right, page_size, costs, edit order)
       }
     }
   }
 }
 
 // This takes the group, so that it's freed before its halves are divided in turn.
-fn halves(take group: Group, start: Int, page_size: PageSize, steps: [F64]) -> (Run, Run) {
-  halved = Split.of(group, steps)
+fn halves(take group: Group, start: Int, page_size: PageSize, costs: Costs) -> (Run, Run) {
+  halved = Split.of(group, costs)
   middle = start + halved.bytes[0]
   if group.members.size >= min_parallel_members {
     parallel.both_complete(
@@ -89,7 +90,7 @@ fn half(group: Group, halved: Split, side: Side, start: Int, page_size: PageSize
   members = halved.members(side)
   if not is_settled(members.size, start, halved.bytes[side], page_size) {
     subgroup = halved.half(group, side, members)
-    if subgroup.trace_count() > 0 { return :unsettled(subgroup, start) }
+    if not subgroup.bands.is_empty() { return :unsettled(subgroup, start) }
   }
 
   :settled(members.map(member => group.members[member].id))

@@ -7,42 +7,32 @@
 import masks
 import ./bands { Tally, band_size }
 import ./candidates { Candidates, Pulls, tile_size }
-import ./group { Group, Neighbors }
+import ./group { Group }
+import ./savings { Costs, Move, Side, Trial, batch_size }
 
 const max_rounds = 10
 const patience = 16
 const slack_divisor = 16
 
-// The left side is 0, and the right is 1.
-pub type Side = Int where 0 <= it <= 1
-
 pub type Split {
   sides: List<[u32; 2]>,         // For each tile and side, a bit for each member that's there.
-  counts: [List<Tally>; 2],      // For each side, how many of each trace's functions are there.
+  lefts: List<Tally>,            // How many of each trace's functions are on the left.
   pub readonly bytes: [Int; 2],  // The size of each side.
   limit: Int,                    // The most bytes that a side of a balanced split may have.
 }
 
-// steps[n] is what a side's cost rises by, for a weight of 1, as a trace's count there reaches n.
-// They serve the group and all of its subgroups.
-pub fn cost_steps(group: Group) -> List<F64> {
-  most = group.totals.map(tally => tally.max() else 0).max() else 0
-  List.filled_by(Int(most) + 2, n => if n == 0 { 0.0 } else { F64(n).sqrt() - F64(n - 1).sqrt() })
-}
-
 // What the rounds of one split reuse.
-data Scratch { queues: Candidates, pulls: List<Pulls>, moves: List<Move> }
-
-data Move { member: Size, from: Side }
+data Scratch { queues: Candidates, trial: Trial, pulls: List<Pulls>, moves: List<Move> }
 
 // Neither half is empty.
-pub fn Split.of(group: Group, steps: [F64]) -> Split {
+pub fn Split.of(group: Group, costs: Costs) -> Split {
   require group.members.size >= 2
 
   var split = Split.in_the_middle(group)
   var scratch = Scratch {
     queues: Candidates(group),
-    pulls: List.filled(group.weights.size, [[0.0; band_size]; 2]),
+    trial: Trial(group),
+    pulls: List.filled(group.bands.size, [[0.0; band_size]; 2]),
     moves: [],
   }
 
@@ -57,11 +47,11 @@ pub fn Split.of(group: Group, steps: [F64]) -> Split {
       }
     }
 
-    if round == end or not split.improve(group, steps, edit scratch) { break }
+    if round == end or not split.improve(group, costs, edit scratch) { break }
     round += 1
   }
 
-  if split.is_backward(group) { split.turn_around() }
+  if split.is_backward(group) { split.turn_around(group) }
   split
 }
 
@@ -82,39 +72,44 @@ pub fn Split.members(self, side: Side) -> List<u32> {
 
 fn Split.size_of(self, side: Side) -> Size { @sides.sum(both => both[side].count_ones()) }
 
-// Returns the group of one side, given its members. The other half becomes its neighbor.
+// Returns the group of one side, given its members.
 pub fn Split.half(self, group: Group, side: Side, members: [u32]) -> Group {
-  other_size = F64(@size_of(1 - side))
-  other_counts = @counts[1 - side]
-  group.subgroup(members, @counts[side], trace => {
-    share = F64(other_counts[trace / band_size][trace % band_size]) / other_size
-    had = group.neighbors[trace]
-    if side == 0 { Neighbors { ..had, after: share } } else { Neighbors { ..had, before: share } }
-  })
+  if side == 0 {
+    group.subgroup(members, @lefts, 1)
+  } else {
+    group.subgroup(members, @rights(group), 0)
+  }
+}
+
+simd fn Split.rights(self, group: Group) -> List<Tally> {
+  var rights = copy @lefts
+  for index, edit counts in rights {
+    for k in 0..band_size { counts[k] = group.bands[index].totals[k] - counts[k] }
+  }
+
+  rights
 }
 
 // Whether each half is more like the neighbor on the far side.
 simd fn Split.is_backward(self, group: Group) -> Bool {
   (left_size, right_size) = (F64(@size_of(0)), F64(@size_of(1)))
-  var agreement = 0.0, leans = [0.0; band_size]
-  for band, weights in group.weights {
-    (left, right) = (@counts[0][band], @counts[1][band])
-    near = group.neighbors.chunk_up_to(band, band_size)
-    for k in 0..min(near.size.round_up(8), band_size) {
-      leans[k] = F64(left[k]) / left_size - F64(right[k]) / right_size
+  var agreement = 0.0, terms = [0.0; band_size]
+  for index, band in group.bands {
+    lefts = @lefts[index]
+    for k in 0..band_size {
+      lean = F64(lefts[k]) / left_size - F64(band.totals[k] - lefts[k]) / right_size
+      terms[k] = band.weights[k] * lean * (band.shares[0][k] - band.shares[1][k])
     }
 
-    for k, neighbors in near {
-      agreement += weights[k] * leans[k] * (neighbors.before - neighbors.after)
-    }
+    for k in 0..band.live.bit_width() { agreement += terms[k] }
   }
 
   agreement < 0.0
 }
 
-fn Split.turn_around(edit self) {
+fn Split.turn_around(edit self, group: Group) {
   for edit both in @sides { both.reverse() }
-  @counts.reverse()
+  @lefts = @rights(group)
   @bytes.reverse()
 }
 
@@ -133,16 +128,12 @@ simd fn Split.in_the_middle(group: Group) -> Split {
     [on_left, members_before(size, tile) & ~on_left]
   })
 
-  left_counts = bands.tally(group.entries[..group.bounds[cut]], group.weights.size)
-  var right_counts = copy group.totals
-  for band, edit counts in right_counts {
-    for k in 0..band_size { counts[k] -= left_counts[band][k] }
-  }
+  lefts = bands.tally(group.entries[..group.bounds[cut]], group.bands.size)
 
   // A small group needs room to move a typical function, and a huge function may leave no even cut.
   slack = total / min(slack_divisor, size)
   limit = max(min(total / 2 + slack, total - 1), max(left, total - left))
-  Split { sides, counts: [left_counts, right_counts], bytes: [left, total - left], limit }
+  Split { sides, lefts, bytes: [left, total - left], limit }
 }
 
 // The bits of a tile's members that come before `end`.
@@ -150,85 +141,70 @@ fn members_before(end: Size, tile: Size) -> u32 {
   u32((u64(1) << (end - tile * tile_size).clamp(0, tile_size)) - 1)
 }
 
-// Makes one round of swaps, and returns whether that lowered the cost. Moves go on while they look
-// promising, even at a loss, and are then undone back to the best balanced split.
-simd fn Split.improve(edit self, group: Group, steps: [F64], edit scratch: Scratch) -> Bool {
-  @find_pulls(group, steps, edit scratch.pulls)
+// Makes one round of swaps, and returns whether that lowered the cost. Moves are tried while they
+// look promising, even at a loss, and then those up to the best balanced split are made.
+simd fn Split.improve(edit self, group: Group, costs: Costs, edit scratch: Scratch) -> Bool {
+  scratch.trial.restart(group, @lefts, costs, edit scratch.pulls)
   scratch.queues.restart(group, @sides, scratch.pulls)
   scratch.moves.clear()
-  var gain = 0.0, best_gain = 0.0, best_move_count = 0, misses = 0
+  var gain = 0.0, best_gain = 0.0, best_move_count = 0, misses = 0, left_bytes = @bytes[0]
   while misses < patience {
-    from = @side_to_move_from(scratch.queues)
-    candidate = scratch.queues.first(from)
-    if not candidate.exists() { break }
-    move = Move { member: candidate.member, from }
-    scratch.queues.remove_first(from, scratch.pulls)
-    scratch.moves.push(move)
-    gain += @saving(move, group, steps)
-    @make(move, group)
-    if not @is_balanced() { continue }
+    // Which member moves next doesn't depend on what the last one saved.
+    first = scratch.moves.size
+    var ends_balanced = [false; batch_size]
+    for lane in 0..batch_size {
+      from = @side_to_move_from(left_bytes, scratch.queues)
+      candidate = scratch.queues.first(from)
+      if not candidate.exists() { break }
+      scratch.moves.push(Move { member: candidate.member, from })
+      left_bytes += (2 * from - 1) * group.members[candidate.member].size
+      ends_balanced[lane] = @is_balanced(left_bytes)
+      scratch.queues.remove_first(from, scratch.pulls)
+    }
 
-    if gain > best_gain {
-      (best_gain, best_move_count, misses) = (gain, scratch.moves.size, 0)
-    } else {
-      misses += 1
+    count = scratch.moves.size - first
+    if count == 0 { break }
+    saved = scratch.trial.make(scratch.moves[first..], group, costs)
+    for lane in 0..count {
+      gain += saved[lane]
+      if not ends_balanced[lane] or misses == patience { continue }
+
+      if gain > best_gain {
+        (best_gain, best_move_count, misses) = (gain, first + lane + 1, 0)
+      } else {
+        misses += 1
+      }
     }
   }
 
-  for move in scratch.moves[best_move_count..] {
-    @make(Move { ..move, from: 1 - move.from }, group)
-  }
-
+  for move in scratch.moves[..best_move_count] { @make(move, group) }
   best_move_count > 0
 }
 
-inline fn Split.is_balanced(self) -> Bool { max(@bytes[0], @bytes[1]) <= @limit }
-
-// A trace's pull on a side where it has no function is never used.
-inline fn Split.find_pulls(self, group: Group, steps: [F64], edit pulls: [Pulls]) {
-  for band, edit both in pulls {
-    (left, right, weights) = (@counts[0][band], @counts[1][band], group.weights[band])
-    for k in 0..min(band_size, group.trace_count() - band * band_size) {
-      both[0][k] = weights[k] * (steps[left[k]] - steps[Int(right[k]) + 1])
-      both[1][k] = weights[k] * (steps[right[k]] - steps[Int(left[k]) + 1])
-    }
-  }
+inline fn Split.is_balanced(self, left_bytes: Int) -> Bool {
+  max(left_bytes, @bytes[0] + @bytes[1] - left_bytes) <= @limit
 }
 
-// The side with the better candidate moves next, unless one side is already too heavy.
-inline fn Split.side_to_move_from(self, queues: Candidates) -> Side {
+// The side with the better candidate moves next, unless one side would be too heavy already.
+inline fn Split.side_to_move_from(self, left_bytes: Int, queues: Candidates) -> Side {
   (left, right) = (queues.first(0), queues.first(1))
-  is_free = @is_balanced() & left.exists() & right.exists()
-  Int(if is_free { left.gain <= right.gain } else { @bytes[0] <= @bytes[1] })
-}
-
-// How much the cost would fall if the move were made.
-inline fn Split.saving(self, move: Move, group: Group, steps: [F64]) -> F64 {
-  next_steps = steps[1..]
-  var saving = 0.0
-  for entry in group.entries_of(move.member) {
-    (here, there) = (@counts[move.from][entry.band], @counts[1 - move.from][entry.band])
-    weights = group.weights[entry.band]
-    var bits = entry.bits
-    while bits != 0 {
-      k = bits.trailing_zeros()
-      saving += weights[k] * (steps[here[k]] - next_steps[there[k]])
-      bits &= bits - 1
-    }
-  }
-
-  saving
+  is_free = @is_balanced(left_bytes) & left.exists() & right.exists()
+  is_right_heavier = 2 * left_bytes <= @bytes[0] + @bytes[1]
+  Int((is_free & (left.gain <= right.gain)) | ((not is_free) & is_right_heavier))
 }
 
 inline fn Split.make(edit self, move: Move, group: Group) {
-  (from, to) = (move.from, 1 - move.from)
   for entry in group.entries_of(move.member) {
-    bands.remove(edit @counts[from][entry.band], entry.bits)
-    bands.add(edit @counts[to][entry.band], entry.bits, 1)
+    edit counts = @lefts[entry.band]
+    if move.from == 0 {
+      bands.remove(edit counts, entry.bits)
+    } else {
+      bands.add(edit counts, entry.bits, 1)
+    }
   }
 
   size = group.members[move.member].size
-  @bytes[from] -= size
-  @bytes[to] += size
+  @bytes[move.from] -= size
+  @bytes[1 - move.from] += size
   for edit bits in @sides[move.member / tile_size] { bits ^= u32(1) << (move.member % tile_size) }
 }
