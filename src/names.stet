@@ -6,6 +6,7 @@
 
 import masks
 import parallel
+import cpu/simd512
 
 pub type Slot = u32
 
@@ -29,8 +30,8 @@ fn long_key(start: Size, size: Size) -> Key { [0, u64(start), u64(size), 2] }
 // How many bytes have to follow the text that's passed to `find_lines`. They may be anything.
 pub const margin = 64
 
-// How many lines ahead of its comparison a slot is fetched.
-const lead = 32
+// Lines are hashed this many at a time, in vectors.
+const batch_size = 64
 
 pub type Names {
   shape: Shape,
@@ -49,7 +50,7 @@ pub data Repeated {}
 // Returns the table, and each name's slot. No name may be empty or hold a line feed.
 pub fn index(count: Size, name: pure fn(Int) -> [u8]) -> (Names, List<Slot>) fails Repeated {
   shape = Shape.holding(count)
-  hashes = parallel.filled_by(count, id => hash(name(id)))
+  hashes = parallel.filled_by(count, id => hash(probe_of(name(id))))
   var ids = List.filled(shape.shards(), List<u32>())
   for id, code in hashes { ids[shape.bucket(code) / buckets_per_shard].push(u32(id)) }
 
@@ -88,8 +89,9 @@ pub fn Names.slot_count(self) -> Size { @keys.size + @strays.size }
 
 pub fn Names.find(self, name: [u8]) -> Slot? {
   if name.is_empty() { return none }
-  slot = @slot_for(hash(name))
-  is_there = if name.size > key_size { @has_long(slot, name) } else { @keys[slot] == key_of(name) }
+  probe = probe_of(name)
+  slot = @slot_for(hash(probe))
+  is_there = if name.size > key_size { @has_long(slot, name) } else { @keys[slot] == probe }
   if is_there { slot } else { @strays.get(name) }
 }
 
@@ -105,33 +107,89 @@ pub simd fn Names.find_lines(
 ) {
   require bounds.size == slots.size + 1
 
-  var wanted = [free_key; lead]
-  for step in 0..slots.size + lead {
-    if step >= lead {
-      line = step - lead
-      if not are_equal(@keys[slots[line]], wanted[step % lead])
-          and not @has_long(slots[line], line_at(text, bounds[line], bounds[line + 1])) {
+  // A batch's slots are fetched as the batch before it is compared with its own.
+  var wanted = [[free_key; batch_size]; 2], fetched = [Slot(0); batch_size]
+  for batch in 0..=slots.size.ceil_div(batch_size) {
+    first = min(batch * batch_size, slots.size)
+    end = min(first + batch_size, slots.size)
+    probes_of(text, bounds[first..end + 1], edit wanted[batch % 2])
+    @slots_for(wanted[batch % 2], end - first, edit fetched)
+    slots[first..end].copy_from(fetched[..end - first])
+
+    earlier = max(batch - 1, 0) * batch_size
+    var unequal = @compare(slots[earlier..first], wanted[1 - batch % 2], fetched)
+    while unequal != 0 {
+      line = earlier + masks.first_set_bit(unequal)
+      if not @has_long(slots[line], line_at(text, bounds[line], bounds[line + 1])) {
         misses.push(line)
       }
-    }
 
-    if step < slots.size {
-      start = bounds[step]
-      line = line_at(text, start, bounds[step + 1])
-      var code: u64 = 0
-      if line.size <= key_size {
-        key = key_at(text[start..start + key_size], line.size)
-        wanted[step % lead] = key
-        code = mix(key)
-      } else {
-        wanted[step % lead] = [0; 4]
-        code = hash(line)
-      }
-
-      slots[step] = @slot_for(code)
-      @keys.prefetch(slots[step])
+      unequal = masks.clear_first_set_bit(unequal)
     }
   }
+}
+
+simd fn probes_of(text: [u8], bounds: [Size], edit probes: [Key; batch_size]) {
+  require 1 <= bounds.size <= batch_size + 1
+
+  for index in 0..bounds.size - 1 {
+    start = bounds[index]
+    bytes = text[start..start + key_size + 1]
+    var size = bounds[index + 1] - start - 1
+    if 0 < size <= key_size + 1 { size -= Int(bytes[size - 1] == '\r') }
+    if 0 <= size <= key_size {
+      probes[index] = key_at(bytes[..key_size], size)
+    } else {
+      probes[index] = probe_of(line_at(text, start, bounds[index + 1]))
+    }
+  }
+}
+
+simd fn Names.slots_for(
+  self,
+  probes: [Key; batch_size],
+  count: Size,
+  edit slots: [Slot; batch_size],
+) {
+  require count <= batch_size
+
+  simd512.enable()
+  var codes = [u64(0); batch_size]
+  for row in 0..batch_size / 8 {
+    var sums = [u64(0); 8]
+    for word in 0..4 {
+      var words = [u64(0); 8]
+      for k in 0..8 { words[k] = probes[8 * row + k][word] }
+      for k in 0..8 { sums[k] +%= product(words[k], word) }
+    }
+
+    for k in 0..8 { codes[8 * row + k] = scramble(sums[k]) }
+  }
+
+  (shape, pilots) = (@shape, @pilots[..])
+  var buckets = [u64(0); batch_size], chosen = [u8(0); batch_size]
+  for k in 0..batch_size { buckets[k] = shape.bucket(codes[k]) }
+  for k, bucket in buckets[..count] { chosen[k] = pilots[bucket] }
+  for k in 0..batch_size { slots[k] = shape.slot(codes[k], chosen[k]) }
+}
+
+// Returns a bit for each slot that doesn't hold its probe, and starts to fetch the next slots.
+simd fn Names.compare(
+  self,
+  slots: [Slot],
+  probes: [Key; batch_size],
+  next: [Slot; batch_size],
+) -> u64 {
+  require slots.size <= batch_size
+
+  keys = @keys[..]
+  var unequal: u64 = 0
+  for k, slot in slots {
+    keys.prefetch(next[k])
+    if not are_equal(keys[slot], probes[k]) { unequal |= u64(1) << k }
+  }
+
+  unequal
 }
 
 // Sets `bounds` to 0, and then the offset after each line feed in the first `size` bytes.
@@ -163,8 +221,11 @@ fn Names.has_long(self, slot: Slot, name: [u8]) -> Bool {
 }
 
 inline fn Names.slot_for(self, code: u64) -> Slot {
-  bucket = @shape.bucket(code)
-  Slot(bucket / buckets_per_shard * @shape.slots_per_shard + @shape.spot(code, @pilots[bucket]))
+  @shape.slot(code, @pilots[@shape.bucket(code)])
+}
+
+inline fn Shape.slot(self, code: u64, pilot: u8) -> Slot {
+  Slot(@bucket(code) / buckets_per_shard * @slots_per_shard + @spot(code, pilot))
 }
 
 // A tenth of the slots stay free, so that the last buckets still find room.
@@ -178,18 +239,18 @@ fn Shape.shards(self) -> Size { Int(@buckets).ceil_div(buckets_per_shard) }
 
 fn Shape.slots(self) -> Size { @shards() * @slots_per_shard }
 
-inline fn Shape.bucket(self, code: u64) -> Size { Int(((code >> 32) * @buckets) >> 32) }
+inline fn Shape.bucket(self, code: u64) -> u64 { ((code >> 32) * @buckets) >> 32 }
 
 // Where a pilot sends a hash, within its shard.
-inline fn Shape.spot(self, code: u64, pilot: u8) -> Size {
-  mixed = (code ^ (u64(pilot) *% 0x517c_c1b7_2722_0a95)) *% 0x9e37_79b9_7f4a_7c15
-  Int(((mixed >> 32) * @slots_per_shard) >> 32)
+inline fn Shape.spot(self, code: u64, pilot: u8) -> u64 {
+  mixed = ((code & 0xffff_ffff) ^ ((u64(pilot) * 0x2722_0a95) & 0xffff_ffff)) * 0x9e37_79b1
+  ((mixed & 0xffff_ffff) * @slots_per_shard) >> 32
 }
 
 // Chooses one shard's pilots. Returns the id in each of its slots, and the ids that got none.
 fn place(ids: [u32], hashes: [u64], shape: Shape, edit pilots: [u8]) -> (List<u32?>, List<u32>) {
   var entries = ids.map(id => (hashes[id], id))
-  entries.sort_by_int(entry => shape.bucket(entry.0))
+  entries.sort_by_int(entry => Int(shape.bucket(entry.0)))
 
   // The fullest buckets are the hardest to fit, so they go first.
   var buckets = entries.chunks_by(entry => shape.bucket(entry.0))
@@ -269,24 +330,37 @@ inline fn are_equal(a: Key, b: Key) -> Bool {
   difference == 0
 }
 
-fn hash(name: [u8]) -> u64 {
-  if name.size <= key_size { return mix(key_of(name)) }
+// What's hashed to look up a name: its key if it's short, and otherwise a digest that's no key.
+fn probe_of(name: [u8]) -> Key {
+  if name.size <= key_size { return key_of(name) }
 
   // The last piece overlaps the one before it.
-  var code = u64(name.size)
+  var digest: u64 = 0
   for at in 0..name.size by key_size {
-    var key = key_at(name[min(at, name.size - key_size)..][..key_size], key_size)
-    key[0] ^= code
-    code = mix(key)
+    piece = key_at(name[min(at, name.size - key_size)..][..key_size], key_size)
+    digest = hash(piece) +% digest.rotate_left(29)
   }
 
-  code
+  [0, digest, u64(name.size), 3]
 }
 
-inline fn mix(key: Key) -> u64 {
-  low = fold(key[0] ^ 0xa076_1d64_78bd_642f, key[1] ^ 0xe703_7ed1_a0b4_28db)
-  high = fold(key[2] ^ 0x8ebc_6af0_9c88_c6e3, key[3] ^ 0x5899_65cc_7537_4cc3)
-  low ^ high
+const salts: Key = [
+  0xa076_1d64_78bd_642f, 0xe703_7ed1_a0b4_28db, 0x8ebc_6af0_9c88_c6e3, 0x5899_65cc_7537_4cc3,
+]
+
+// This adds up the products of each word's halves, as UMAC does, since vectors can do that quickly.
+inline fn hash(probe: Key) -> u64 {
+  var sum: u64 = 0
+  for word in 0..4 { sum +%= product(probe[word], word) }
+  scramble(sum)
 }
 
-inline fn fold(a: u64, b: u64) -> u64 { (a *% b) ^ a.mul_high(b) }
+inline fn product(bits: u64, word: Int) -> u64 {
+  salted = bits ^ salts[word]
+  (salted & 0xffff_ffff) * (salted >> 32)
+}
+
+inline fn scramble(sum: u64) -> u64 {
+  mixed = (sum ^ (sum >> 32)) *% 0x9e37_79b9_7f4a_7c15
+  mixed ^ (mixed >> 32)
+}

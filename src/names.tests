@@ -38,8 +38,8 @@ test "a table of several shards has few strays" {
 }
 
 test "names that have the same hash are still told apart" {
-  // These bytes cancel a constant in `mix`, so the next eight don't affect the hash.
-  prefix = (u64(0xa076_1d64_78bd_642f) ^ line_feeds).le_bytes()
+  // These bytes cancel half of a salt, so the next four don't affect the hash.
+  prefix = (salts[0] ^ line_feeds).le_bytes()[..4].list()
   all = List.filled_by(50, id => concat([prefix, "{id}"]))
   (names, slots) = index(all.size, id => all[id])
   expect names.strays.size == all.size and Set.of(slots).size == all.size
