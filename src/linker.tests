@@ -6,7 +6,8 @@ import ./sample
 fn relinked(bytes: [u8], order: [Id], sizes: Sizes) -> List<u8> {
   file = Input.whole(copy bytes)
   (parts, _) = layout.read_from(file)
-  out = write_relinked(file, parts, Placement(parts, copy order), :memory([]), sizes)
+  var out = Output.memory([])
+  write_relinked(file, parts, Placement(parts, copy order), sizes, edit out)
   :memory(written) = out else panic("the output was replaced")
   written
 }

@@ -87,16 +87,15 @@ fn reorder_image(image_name: cli.File, traces_name: cli.File, options: OrderOpti
   program = input.open(image_name.path())
   (parts, found, slot_count) = read_inputs(program, image_name, traces_name)
   (launches, outcome) = choose_order(parts, Usage.of(found, slot_count), options.page_size)
-  output.save(out, (take empty) => {
-    written = if outcome.placed is some(placed) {
-      linker.write_relinked(program, parts, placed, empty)
+  output.save(out, (edit new_file) => {
+    if outcome.placed is some(placed) {
+      linker.write_relinked(program, parts, placed, linker.Sizes {}, edit new_file)
     } else {
-      linker.write_copy(program, empty)
+      linker.write_copy(program, edit new_file)
     }
 
     // The image has been read twice, and only the first reading was checked.
     program.check_unchanged()
-    written
   })
 
   print(report.comparison(launches, outcome.before, outcome.after))

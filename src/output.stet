@@ -1,4 +1,6 @@
-// Saves a file whole or not at all, as any core adds to it.
+// Saves a file whole or not at all. Unlike the function that io.save_with passes, an Output can be
+// added to while other cores work. Add to it only on main's core: there the runtime starts the disk
+// early, and elsewhere the final sync has the whole file to wait for.
 
 import file_changes { Writer }
 import io
@@ -12,18 +14,19 @@ pub fn Output.add(edit self, bytes: [u8]) {
   }
 }
 
-// `fill` has to return the Output that it's given.
-pub fn save(path: Path, fill: fn(take Output) -> Output fails io.Error) {
+pub fn save(path: Path, fill: fn(edit Output) fails io.Error) {
   var has_begun = false
   file_changes.save_by_writer(path, (edit writer) => {
     has_begun = true
-    :file(filled) = take fill(:file(writer.take())) else panic("the output was replaced")
-    writer = filled
+    var out = Output.file(writer.take())
+    fill(edit out)
+    if take out is :file(filled) { writer = filled }
   }) catch e {
     if has_begun or e.reason is not :invalid { fail e }
 
     // A device, such as /dev/null, can only be written in one call.
-    :memory(bytes) = fill(:memory([])) else panic("the output was replaced")
-    io.save(path, bytes)
+    var out = Output.memory([])
+    fill(edit out)
+    if out is :memory(bytes) { io.save(path, bytes) }
   }
 }
