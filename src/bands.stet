@@ -1,5 +1,7 @@
 // Traces are handled in bands of 64, so that one word says which of a band's traces use a function.
 
+import parallel
+
 pub const band_size = 64
 
 // Bit k is set if trace 64 * band + k uses the owner. Each owner's entries are in the order of
@@ -37,7 +39,23 @@ inline fn spread(bits: u64, amount: u32) -> [u32; 16] {
 }
 
 // How many of the entries have each trace.
-pub simd fn tally(entries: [Entry], band_count: Size) -> List<Tally> {
+pub fn tally(entries: [Entry], band_count: Size) -> List<Tally> {
+  if entries.size < min_parallel_entries { return tally_part(entries, band_count) }
+  parts = entries.chunks(entries.size.ceil_div(part_count)).list()
+  var counts = List.filled(band_count, [u32(0); band_size])
+  for part in parallel.map(parts, part => tally_part(part, band_count)) {
+    for band, edit sums in counts {
+      for k in 0..band_size { sums[k] += part[band][k] }
+    }
+  }
+
+  counts
+}
+
+const min_parallel_entries = 100_000
+const part_count = 8
+
+simd fn tally_part(entries: [Entry], band_count: Size) -> List<Tally> {
   var counts = List.filled(band_count, [u32(0); band_size])
   for entry in entries { add(edit counts[entry.band], entry.bits, 1) }
   counts

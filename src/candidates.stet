@@ -9,6 +9,7 @@
 // gains, and they're only worked out if that bound comes to the front.
 
 import masks
+import parallel
 import ./bands { Entry, band_size }
 import ./group { Group }
 
@@ -26,8 +27,11 @@ const rounding_margin = 1.0 / 65536.0
 // For each side, what each trace of a band gains if one of its functions leaves that side.
 pub type Pulls = [[F64; band_size]; 2]
 
-// One band's word for each member of a tile, and the traces that use any or all of those members.
-data Block { words: [u64; tile_size], any_bits: u64, all_bits: u64, band: u32 }
+// One band's word for each member of a tile.
+type Words = [u64; tile_size]
+
+// The traces of that band that use any of the tile's members, and those that use all of them.
+data Block { any_bits: u64, all_bits: u64, band: u32 }
 
 // The member that's next to move. Its gain is kept as an Int that sorts as the float does.
 pub data Candidate { gain: Int, member: Int }
@@ -39,72 +43,96 @@ const nobody = Candidate { gain: Int.min_value(), member: 0 }
 
 pub fn Candidate.exists(self) -> Bool { @gain != nobody.gain }
 
-data Tile {
-  gains: [Int; tile_size] = [0; tile_size],
-  waiting: [u32; 2] = [0, 0],  // For each side, a bit for each member that's still in its queue.
-  is_scored: Bool = false,
-  first_block: Size,
-  end_block: Size,
+// `waiting` has a bit for each member that's still in each side's queue. The tile's blocks are
+// those from `first_block` up to `end_block` in its section.
+data Tile { waiting: [u32; 2], is_scored: Bool, first_block: u32, end_block: u32 }
+
+// The tiles of a large group are in sections of this many, which are worked on in parallel.
+const section_tiles = 256
+
+data Section {
+  tiles: List<Tile>,
+  gains: List<[Int; tile_size]>,  // One for each tile.
+  blocks: List<Block>,
+  words: List<Words>,  // One for each block.
 }
 
 pub type Candidates {
-  tiles: List<Tile>,
-  blocks: List<Block>,
+  sections: List<Section>,
 
   // A knockout tournament for each side. Node n has the better of nodes 2n and 2n + 1, and the
   // second half has each tile's best.
   winners: List<[Candidate; 2]>,
 }
 
-pub simd fn Candidates.new(group: Group) -> Candidates {
+pub fn Candidates.new(group: Group) -> Candidates {
   tile_count = group.members.size.ceil_div(tile_size)
-  var tiles = List<Tile>(), blocks = List<Block>()
-  tiles.reserve_exact(tile_count)
-  blocks.reserve_exact(
-    min(tile_count * group.bands.size, group.entries.size / min_entries_per_block)
-  )
-  var is_present = List.filled(group.bands.size.ceil_div(64), [false; 64])
-  var present = List.filled(is_present.size, u64(0))
-  var block_of = List<Size>.filled(group.bands.size, 0)
-  for tile in 0..tile_count {
-    entries = entries_in(group, tile)
-    for entry in entries { is_present[entry.band / 64][entry.band % 64] = true }
-    for index, edit flags in is_present {
-      present[index] = masks.bitmask_x64(k => flags[k])
-      flags = [false; 64]
-    }
-
-    first_block = blocks.size
-    if present.sum(bits => bits.count_ones()) * min_entries_per_block <= entries.size {
-      for index, word in present {
-        var bits = word
-        while bits != 0 {
-          band = 64 * index + masks.first_set_bit(bits)
-          block_of[band] = blocks.size
-          blocks.push(Block { words: [0; tile_size], any_bits: 0, all_bits: 0, band: u32(band) })
-          bits = masks.clear_first_set_bit(bits)
-        }
-      }
-
-      for entry in entries {
-        blocks[block_of[entry.band]].words[entry.owner % tile_size] = entry.bits
-      }
-
-      for edit block in blocks[first_block..] { block.summarize() }
-    }
-
-    tiles.push(Tile { first_block, end_block: blocks.size })
+  sections = if tile_count <= section_tiles {
+    [Section(group, 0, tile_count)].list()
+  } else {
+    parallel.filled_by(tile_count.ceil_div(section_tiles), index => {
+      Section(group, index * section_tiles, min((index + 1) * section_tiles, tile_count))
+    })
   }
 
   leaf_count = 1 << (tile_count - 1).bit_width()
-  Candidates { tiles, blocks, winners: List.filled(2 * leaf_count, [nobody; 2]) }
+  Candidates { sections, winners: List.filled(2 * leaf_count, [nobody; 2]) }
 }
 
-inline fn Block.summarize(edit self) {
+simd fn Section.new(group: Group, first_tile: Size, end_tile: Size) -> Section {
+  var tiles = List<Tile>(), blocks = List<Block>()
+  tiles.reserve_exact(end_tile - first_tile)
+  var is_present = List.filled(group.bands.size.ceil_div(64), [false; 64])
+  for tile in first_tile..end_tile {
+    entries = entries_in(group, tile)
+    for entry in entries { is_present[entry.band / 64][entry.band % 64] = true }
+
+    first_block = blocks.size
+    for index, edit flags in is_present {
+      var bits = masks.bitmask_x64(k => flags[k])
+      flags = [false; 64]
+      while bits != 0 {
+        blocks.push(Block {
+          any_bits: 0,
+          all_bits: 0,
+          band: u32(64 * index + bits.trailing_zeros()),
+        })
+
+        bits &= bits - 1
+      }
+    }
+
+    if (blocks.size - first_block) * min_entries_per_block > entries.size {
+      blocks.truncate(first_block)
+    }
+
+    tiles.push(Tile {
+      waiting: [0, 0],
+      is_scored: false,
+      first_block: u32(first_block),
+      end_block: u32(blocks.size),
+    })
+  }
+
+  var words = List.filled(blocks.size, [u64(0); tile_size])
+  var block_of = List.filled(group.bands.size, u32(0))
+  for index, tile in tiles {
+    if tile.first_block == tile.end_block { continue }
+    for block in tile.first_block..tile.end_block { block_of[blocks[block].band] = u32(block) }
+    for entry in entries_in(group, first_tile + index) {
+      words[block_of[entry.band]][entry.owner % tile_size] = entry.bits
+    }
+  }
+
+  for index, edit block in blocks { block.summarize(words[index]) }
+  Section { gains: List.filled(tiles.size, [0; tile_size]), tiles, blocks, words }
+}
+
+inline fn Block.summarize(edit self, words: Words) {
   var any_bits: u64 = 0, all_bits = u64.max_value()
   for k in 0..tile_size {
-    any_bits |= @words[k]
-    all_bits &= @words[k]
+    any_bits |= words[k]
+    all_bits &= words[k]
   }
 
   (@any_bits, @all_bits) = (any_bits, all_bits)
@@ -117,28 +145,58 @@ inline fn entries_in(group: Group, tile: Size) -> [Entry] {
 }
 
 // Queues every member for a new round. `sides` has a bit for each member of each tile on each side.
-pub simd fn Candidates.restart(edit self, group: Group, sides: [[u32; 2]], pulls: [Pulls]) {
+pub fn Candidates.restart(edit self, group: Group, sides: [[u32; 2]], pulls: [Pulls]) {
   leaf_count = @winners.size / 2
-  for index in 0..@tiles.size {
-    edit tile = @tiles[index]
-    (tile.waiting, tile.is_scored) = (sides[index], false)
-    blocks = @blocks[tile.first_block..tile.end_block]
-    is_bounded = sides.size >= min_tiles_for_bounds and not blocks.is_empty()
-    if not is_bounded { tile.score(blocks, entries_in(group, index), pulls) }
-    for side in 0..2 {
-      @winners[leaf_count + index][side] = if is_bounded and tile.waiting[side] != 0 {
-        Candidate { gain: sortable(bound(blocks, pulls, side)), member: unscored(index) }
-      } else {
-        tile.best(index, side)
-      }
-    }
+  edit leaves = @winners[leaf_count..]
+  edit sections = @sections[..]
+  if sections.size == 1 {
+    sections[0].restart(0, group, sides, pulls, edit leaves)
+  } else {
+    parallel.each_index(sections.size, index => {
+      sections[index].restart(
+        index * section_tiles,
+        group,
+        sides,
+        pulls,
+        edit leaves.chunk(index, section_tiles),
+      )
+    })
   }
 
   for node in reverse 1..leaf_count {
     for side in 0..2 { @play(node, side) }
   }
 
-  for side in 0..2 { @settle(side, pulls) }
+  for side in 0..2 {
+    if @first(side).member < 0 { @settle(side, pulls) }
+  }
+}
+
+simd fn Section.restart(
+  edit self,
+  first_tile: Size,
+  group: Group,
+  sides: [[u32; 2]],
+  pulls: [Pulls],
+  edit leaves: [[Candidate; 2]],
+) {
+  for index in 0..@tiles.size {
+    number = first_tile + index
+    (@tiles[index].waiting, @tiles[index].is_scored) = (sides[number], false)
+    blocks = @blocks[@tiles[index].first_block..@tiles[index].end_block]
+    if sides.size >= min_tiles_for_bounds and not blocks.is_empty() {
+      for side in 0..2 {
+        leaves[index][side] = if sides[number][side] == 0 {
+          nobody
+        } else {
+          Candidate { gain: sortable(bound(blocks, pulls, side)), member: unscored(number) }
+        }
+      }
+    } else {
+      @score(index, entries_in(group, number), pulls)
+      for side in 0..2 { leaves[index][side] = @best(number, side) }
+    }
+  }
 }
 
 // Returns the member that would gain most, or the last of those that tie.
@@ -149,8 +207,10 @@ pub simd fn Candidates.remove_first(edit self, side: Int, pulls: [Pulls]) {
   require 0 <= side < 2
 
   member = Size(@first(side).member)
-  @tiles[member / tile_size].waiting[side] &= ~(u32(1) << (member % tile_size))
-  @replay(member / tile_size, side)
+  tile = member / tile_size
+  edit waiting = @sections[tile / section_tiles].tiles[tile % section_tiles].waiting[side]
+  waiting &= ~(u32(1) << (member % tile_size))
+  @replay(tile, side)
   if @first(side).member < 0 { @settle(side, pulls) }
 }
 
@@ -159,19 +219,19 @@ simd fn Candidates.settle(edit self, side: Int, pulls: [Pulls]) {
   require 0 <= side < 2
 
   while @first(side).member < 0 {
-    index = -1 - @first(side).member
-    edit tile = @tiles[index]
-    if not tile.is_scored {
-      tile.score(@blocks[tile.first_block..tile.end_block], [], pulls)
+    tile = Size(-1 - @first(side).member)
+    edit section = @sections[tile / section_tiles]
+    if not section.tiles[tile % section_tiles].is_scored {
+      section.score(tile % section_tiles, [], pulls)
     }
 
-    @replay(index, side)
+    @replay(tile, side)
   }
 }
 
 // Updates the tournament after a change to one tile.
 inline fn Candidates.replay(edit self, tile: Size, side: Int) {
-  var node = @winners.size / 2 + tile, best = @tiles[tile].best(tile, side)
+  var node = @winners.size / 2 + tile, best = @sections[tile / section_tiles].best(tile, side)
   while node > 1 {
     @winners[node][side] = best
     rival = @winners[node ^ 1][side]
@@ -194,28 +254,32 @@ inline fn Candidates.play(edit self, node: Size, side: Int) {
   @winners[node][side] = @winners[2 * node + Int(is_later)][side]
 }
 
-inline fn Tile.best(self, index: Size, side: Int) -> Candidate {
-  waiting = @waiting[side]
+// `tile` is the tile's number in the whole group.
+inline fn Section.best(self, tile: Size, side: Int) -> Candidate {
+  (waiting, gains) = (@tiles[tile % section_tiles].waiting[side], @gains[tile % section_tiles])
   if waiting == 0 { return nobody }
   var most = [nobody.gain; 8]
   for row in 0..4 {
     lanes = u64(waiting >> (8 * row))
     for k in 0..8 {
-      most[k] = if lanes & (u64(1) << k) != 0 { max(most[k], @gains[8 * row + k]) } else { most[k] }
+      most[k] = if lanes & (u64(1) << k) != 0 { max(most[k], gains[8 * row + k]) } else { most[k] }
     }
   }
 
   var gain = nobody.gain
   for k in 0..8 { gain = max(gain, most[k]) }
-  low_ties = masks.bitmask_x16(k => @gains[k] == gain)
-  high_ties = masks.bitmask_x16(k => @gains[16 + k] == gain)
+  low_ties = masks.bitmask_x16(k => gains[k] == gain)
+  high_ties = masks.bitmask_x16(k => gains[16 + k] == gain)
   ties = (u32(low_ties) | (u32(high_ties) << 16)) & waiting
-  Candidate { gain, member: index * tile_size + ties.bit_width() - 1 }
+  Candidate { gain, member: tile * tile_size + ties.bit_width() - 1 }
 }
 
 // Works out every member's gain. This has to come before any of them leaves its queue.
-simd fn Tile.score(edit self, blocks: [Block], entries: [Entry], pulls: [Pulls]) {
-  on_right = @waiting[1]
+simd fn Section.score(edit self, index: Size, entries: [Entry], pulls: [Pulls]) {
+  tile = @tiles[index]
+  (blocks, words) =
+    (@blocks[tile.first_block..tile.end_block], @words[tile.first_block..tile.end_block])
+  on_right = tile.waiting[1]
   var sums = [0.0; tile_size]
   if blocks.is_empty() {
     for entry in entries {
@@ -229,33 +293,34 @@ simd fn Tile.score(edit self, blocks: [Block], entries: [Entry], pulls: [Pulls])
 
       sums[lane] = sum
     }
-  } else if @waiting[0] == 0 or on_right == 0 {
+  } else if tile.waiting[0] == 0 or on_right == 0 {
     side = Int(on_right != 0)
-    sums = sum_blocks(blocks, pulls, (both, trace, _) => both[side][trace])
+    sums = sum_blocks(blocks, words, pulls, (both, trace, _) => both[side][trace])
   } else {
     var is_right = [u64(0); tile_size]
     for k in 0..tile_size { is_right[k] = u64(on_right) & (u64(1) << k) }
-    sums = sum_blocks(blocks, pulls, (both, trace, lane) => {
+    sums = sum_blocks(blocks, words, pulls, (both, trace, lane) => {
       (left, right) = (both[0][trace], both[1][trace])
       if is_right[lane] != 0 { right } else { left }
     })
   }
 
-  for k in 0..tile_size { @gains[k] = sortable(sums[k]) }
-  @is_scored = true
+  for k in 0..tile_size { @gains[index][k] = sortable(sums[k]) }
+  @tiles[index].is_scored = true
 }
 
 inline fn sum_blocks(
   blocks: [Block],
+  all_words: [Words],
   pulls: [Pulls],
   pull: fn(Pulls, masks.Lane64, masks.Lane32) -> F64,
 ) -> [F64; tile_size] {
   var sums = [[0.0; 8]; 4]
-  for block in blocks {
+  for index, block in blocks {
     both = pulls[block.band]
     var words = [[u64(0); 8]; 4], remaining = block.any_bits
     for row in 0..4 {
-      for k in 0..8 { words[row][k] = block.words[8 * row + k] }
+      for k in 0..8 { words[row][k] = all_words[index][8 * row + k] }
     }
 
     while remaining != 0 {

@@ -11,6 +11,9 @@ import ./layout { Layout }
 import ./packing { Packing }
 import ./usage { Usage }
 
+// How many functions are enough to be worth a core's attention.
+const part_size = 1024
+
 pub data Member { id: Id, size: u32 }
 
 // What's known about each of 64 traces. One that isn't live is in no entry, and has a total of 0.
@@ -49,18 +52,25 @@ pub inline fn Group.entries_of(self, member: Size) -> [Entry] {
 // use them, heaviest first, which is a much better start for swapping than the image's order.
 pub fn Group.of_traced(parts: Layout, used: Usage) -> Group {
   band_count = used.weights.size.ceil_div(band_size)
-  ids = sorted_by_traces(parts, used, band_count)
-  slots = ids.map(id => parts.slots[id])
+  ranks = sorted_by_traces(parts, used, band_count)
+  var bounds = List<Size>.filled(ranks.size + 1, 0)
+  for member, rank in ranks { bounds[member + 1] = bounds[member] + rank.entry_count }
 
-  var entries = List<Entry>(), bounds: List<Size> = [0]
-  for member, slot in slots {
-    used.prefetch_ahead(slots, member)
-    for entry in used.entries_of(slot) {
-      if entry.band < band_count { entries.push(Entry { ..entry, owner: u32(member) }) }
+  var entries = List.filled(bounds[ranks.size], no_entry)
+  cuts: List<Int> = List.filled_by(
+    ranks.size.ceil_div(part_size) + 1,
+    part => bounds[min(part * part_size, ranks.size)],
+  )
+  parallel.parts(edit entries, cuts, (part, edit its_entries) => {
+    slots = ranks.chunk_up_to(part, part_size).map(rank => parts.slots[rank.id])
+    for index, slot in slots {
+      used.prefetch_ahead(slots, index)
+      member = part * part_size + index
+      for depth, entry in used.entries_of(slot)[..ranks[member].entry_count] {
+        its_entries[bounds[member] - cuts[part] + depth] = Entry { ..entry, owner: u32(member) }
+      }
     }
-
-    bounds.push(entries.size)
-  }
+  })
 
   var traces = bands.tally(entries, band_count).map(totals => Band { totals })
   for trace, weight in used.weights {
@@ -69,37 +79,40 @@ pub fn Group.of_traced(parts: Layout, used: Usage) -> Group {
     band.weights[trace % band_size] = weight
   }
 
-  members = ids.map(id => Member { id, size: parts.size_of(id) })
+  members = parallel.map(ranks, rank => Member { id: rank.id, size: parts.size_of(rank.id) })
   Group { members, bands: traces, entries, bounds }
 }
 
 // A function's place in the sort, as far as one of its entries decides that.
-data Rank { major: u64, minor: u64, id: Id }
+data Rank { major: u64, minor: u64, id: Id, entry_count: u32 }
 
-// Sorts the functions as a dictionary would sort their lists of traces.
-fn sorted_by_traces(parts: Layout, used: Usage, band_count: Size) -> List<Id> {
+// Sorts the traced functions as a dictionary would sort their lists of traces.
+fn sorted_by_traces(parts: Layout, used: Usage, band_count: Size) -> List<Rank> {
   var ranks = parallel.filled_by(parts.count(), id => {
     used.prefetch_ahead(parts.slots, id)
-    rank_of(Id(id), used.entries_of(parts.slots[id]), 0, band_count)
+    entries = used.entries_of(parts.slots[id])
+    var count = entries.size
+    while count > 0 and entries[count - 1].band >= band_count { count -= 1 }
+    rank_of(Id(id), entries[..count], 0)
   })
 
-  ranks.retain(rank => rank.minor != 0)
+  ranks.retain(rank => rank.entry_count > 0)
   parallel.sort_with(edit ranks, (a, b) => is_before(a, b))
 
   var ties: List<Int> = [0]
   for index in 1..ranks.size {
-    if is_before(ranks[index - 1], ranks[index]) and index >= ties[ties.size - 1] + 1024 {
+    if is_before(ranks[index - 1], ranks[index]) and index >= ties[ties.size - 1] + part_size {
       ties.push(index)
     }
   }
 
   ties.push(ranks.size)
-  parallel.parts(edit ranks, ties, (_, edit part) => break_ties(edit part, parts, used, band_count))
-  ranks.map(rank => rank.id)
+  parallel.parts(edit ranks, ties, (_, edit part) => break_ties(edit part, parts, used))
+  ranks
 }
 
 // Takes ranks that are sorted by their first entries, and sorts those that tie by their later ones.
-fn break_ties(edit ranks: [Rank], parts: Layout, used: Usage, band_count: Size) {
+fn break_ties(edit ranks: [Rank], parts: Layout, used: Usage) {
   var runs = [(0, ranks.size, 0)].list()
   while runs.pop() is some((start, end, depth)) {
     var from = start
@@ -108,7 +121,8 @@ fn break_ties(edit ranks: [Rank], parts: Layout, used: Usage, band_count: Size) 
       while to < end and not is_before(ranks[from], ranks[to]) { to += 1 }
       if to - from > 1 and ranks[from].has_more() {
         for edit rank in ranks[from..to] {
-          rank = rank_of(rank.id, used.entries_of(parts.slots[rank.id]), depth + 1, band_count)
+          rank =
+            rank_of(rank.id, used.entries_of(parts.slots[rank.id])[..rank.entry_count], depth + 1)
         }
 
         ranks[from..to].sort_with((a, b) => is_before(a, b))
@@ -123,13 +137,10 @@ fn break_ties(edit ranks: [Rank], parts: Layout, used: Usage, band_count: Size) 
 // The first trace that only one of two lists has puts that list first, unless the other has ended.
 // So the rank is the band, then a 0 for each trace that's in the list or after its end, and then
 // the list's length. It's all zero if there's no such entry.
-inline fn rank_of(id: Id, entries: [Entry], depth: Size, band_count: Size) -> Rank {
-  if depth >= entries.size or entries[depth].band >= band_count {
-    return Rank { major: 0, minor: 0, id }
-  }
-
-  entry = entries[depth]
-  has_more = depth + 1 < entries.size and entries[depth + 1].band < band_count
+inline fn rank_of(id: Id, entries: [Entry], depth: Size) -> Rank {
+  entry_count = u32(entries.size)
+  entry = entries.get(depth) else return Rank { major: 0, minor: 0, id, entry_count }
+  has_more = depth + 1 < entries.size
   before_end = if has_more {
     u64.max_value()
   } else {
@@ -138,7 +149,12 @@ inline fn rank_of(id: Id, entries: [Entry], depth: Size, band_count: Size) -> Ra
 
   gaps = (~entry.bits & before_end).reverse_bits()
   length = u64(2 * entry.bits.count_ones() + Int(has_more))
-  Rank { major: (u64(entry.band) << 32) | (gaps >> 32), minor: (gaps <<% 32) | length, id }
+  Rank {
+    major: (u64(entry.band) << 32) | (gaps >> 32),
+    minor: (gaps <<% 32) | length,
+    id,
+    entry_count,
+  }
 }
 
 fn Rank.has_more(self) -> Bool { @minor % 2 == 1 }

@@ -11,7 +11,6 @@ import ./linker
 import ./listing
 import ./output
 import ./pages { PageSize }
-import ./partition
 import ./reorder { Outcome }
 import ./report { Column }
 import ./sample
@@ -103,8 +102,7 @@ fn reorder_image(image_name: cli.File, traces_name: cli.File, options: OrderOpti
 
 // This takes `used`, so that it's freed before the image is written.
 fn choose_order(parts: Layout, take used: Usage, page_size: PageSize) -> (List<Launch>, Outcome) {
-  proposed = partition.propose(parts, used, page_size)
-  (used.launches, reorder.adopt_if_better(parts, proposed, used, page_size))
+  (used.launches, reorder.choose(parts, used, page_size))
 }
 
 fn count_pages(image_name: cli.File, traces_name: cli.File, options: PagesOptions) {

@@ -6,11 +6,9 @@
 import parallel
 import ./group { Group }
 import ./image { Id }
-import ./layout { Layout }
 import ./pages { PageSize }
 import ./savings { Costs, Side }
 import ./split { Split }
-import ./usage { Usage }
 
 // A smaller group takes too little time to be worth another thread.
 const min_parallel_members = 512
@@ -19,19 +17,18 @@ const min_parallel_members = 512
 type Run = settled(List<Id>) | unsettled(Group, start: Int)
 
 // The functions that no weighted trace uses come last, in the order that they had.
-pub fn propose(parts: Layout, used: Usage, page_size: PageSize) -> List<Id> {
-  traced = Group.of_traced(parts, used)
+pub fn propose(take traced: Group, function_count: Size, page_size: PageSize) -> List<Id> {
   costs = Costs(traced)
   bytes = traced.members.sum(member => Int(member.size))
   var order = List<Id>()
-  order.reserve_exact(parts.count())
+  order.reserve_exact(function_count)
   if is_settled(traced.members.size, image.code_start, bytes, page_size) {
     for member in traced.members { order.push(member.id) }
   } else {
     arrange(:unsettled(traced, image.code_start), page_size, costs, edit order)
   }
 
-  var is_placed = List.filled(parts.count(), false)
+  var is_placed = List.filled(function_count, false)
   for id in order { is_placed[id] = true }
   for id, placed in is_placed {
     if not placed { order.push(Id(id)) }

@@ -2,7 +2,7 @@ import ./cases { Case, Recipe }
 import ./plain/partition as plain
 
 fn expect_plain_order(case: Case, page_size: PageSize) {
-  expect propose(case.parts, case.used, page_size)
+  expect propose(Group.of_traced(case.parts, case.used), case.parts.count(), page_size)
     == plain.propose(case.program, case.launches, page_size)
 }
 

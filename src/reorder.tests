@@ -6,7 +6,8 @@ test "any order is counted, and used or not, as in the plain version" (recipe: R
   case = Case.drawn(recipe)
   var order = copy case.program.order, rng = random.new(recipe.seed)
   rng.shuffle(edit order[..min(each(2, 256), order.size)])
-  outcome = adopt_if_better(case.parts, order, case.used, 64)
+  before = pages.count(case.used, case.parts.slots, case.parts.starts, 64)
+  outcome = adopt_if_better(case.parts, before, order, case.used, 64)
   expected = plain.adopt_if_better(case.program, order, case.launches, 64)
   expect outcome.before == expected.before and outcome.after == expected.after
   expect (outcome.placed?.order else case.program.order) == expected.program.order
