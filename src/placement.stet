@@ -85,16 +85,23 @@ pub inline fn Placement.destination(self, address: Address) -> Address {
 data Reference { offset: u32, target: Address }
 
 // Mends the code of the functions from position `first` on, which has been copied as it was.
-// The targets are scattered. Each lookup has a short loop of its own, so that cache misses overlap.
+// The targets are scattered, so each pass over them fetches what the next one looks up.
 pub simd fn Placement.mend(self, edit code: [u8], first: Size, parts: Layout) {
   references = @references_in(code, first, parts)
-  regions = references.map(reference => @region_of(reference.target))
-  distances = regions.map(region => @distances[region])
+  regions = references.map(reference => {
+    region = @region_of(reference.target)
+    @distances.prefetch(region)
+    region
+  })
+
   base = @starts[first]
   for index, reference in references {
     word = code.load_le32(reference.offset)
     origin = u32(Int(machine.is_jump(word))) * (base + reference.offset)
-    code.store_le32(reference.offset, (reference.target +% distances[index] -% origin) | (word % 4))
+    code.store_le32(
+      reference.offset,
+      (reference.target +% @distances[regions[index]] -% origin) | (word % 4),
+    )
   }
 }
 
@@ -113,11 +120,9 @@ simd fn Placement.references_in(self, code: [u8], first: Size, parts: Layout) ->
         at = offset + word_size * masks.first_set_bit(unvisited)
         word = code.load_le32(start + at)
         origin = u32(Int(machine.is_jump(word))) * Address(old_start + at)
-        found.push(Reference {
-          offset: u32(start + at),
-          target: machine.operand_of(word) +% origin,
-        })
-
+        target = machine.operand_of(word) +% origin
+        @stretches.prefetch(target / stretch_size)
+        found.push(Reference { offset: u32(start + at), target })
         unvisited = masks.clear_first_set_bit(unvisited)
       }
     }

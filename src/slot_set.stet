@@ -17,52 +17,64 @@ pub fn Packer.new(slot_count: Size) -> Packer {
 
 // Returns the set of these slots, and leaves the list empty.
 pub fn Packer.pack(edit self, edit slots: List<Slot>) -> SlotSet {
-  // Sorting a few slots is quicker than scanning all the marks.
-  if 16 * slots.size < @marks.size { slots.sort() } else { sort_by_marks(edit slots, edit @marks) }
+  @gaps.grow_to(5 * slots.size + 8, 0)
 
-  @gaps.grow_to(5 * slots.size, 0)
-  size = write_gaps(slots, edit @gaps)
+  // Sorting a few slots is quicker than scanning all the marks.
+  size = if 16 * slots.size < @marks.size {
+    slots.sort()
+    write_sorted(slots, edit @gaps)
+  } else {
+    write_by_marking(slots, edit @marks, edit @gaps)
+  }
+
   slots.clear()
   SlotSet { gaps: copy @gaps[..size] }
 }
 
-// Also drops the slots that are repeated.
-simd fn sort_by_marks(edit slots: List<Slot>, edit marks: [u64]) {
-  for slot in slots { marks[slot / 64] |= u64(1) << Int(slot % 64) }
-
-  slots.grow_by(8, 0)
-  edit sorted = slots[..]
-  var count: Size = 0
-  for index, edit mark in marks {
-    var bits = replace(edit mark, 0), at = count
-    count += bits.count_ones()
-
-    // Eight are written whether or not there are that many, so that the branch is predictable.
-    loop {
-      edit next = sorted[at..at + 8]
-      for k in 0..8 {
-        next[k] = Slot(64 * index + masks.first_set_bit(bits))
-        bits = masks.clear_first_set_bit(bits)
-      }
-
-      if bits == 0 { break }
-      at += 8
-    }
+fn write_sorted(slots: [Slot], edit gaps: [u8]) -> Size {
+  var size: Size = 0, last: Slot = 0
+  for slot in slots {
+    size = write_gap(slot - last, size, edit gaps)
+    last = slot
   }
 
-  slots.truncate(count)
+  size
 }
 
-fn write_gaps(sorted: [Slot], edit gaps: [u8]) -> Size {
-  var size: Size = 0, last: Slot = 0
-  for slot in sorted {
-    gap = slot - last
-    last = slot
-    gaps[size] = u8(min(gap, long_gap))
-    size += 1
-    if gap >= long_gap {
-      gaps.store_le32(size, gap)
-      size += 4
+// Returns where the next gap goes.
+inline fn write_gap(gap: Int, at: Size, edit gaps: [u8]) -> Size {
+  if gap < long_gap {
+    gaps[at] = u8(gap)
+    return at + 1
+  }
+
+  gaps[at] = long_gap
+  gaps.store_le32(at + 1, u32(gap))
+  at + 5
+}
+
+simd fn write_by_marking(slots: [Slot], edit marks: [u64], edit gaps: [u8]) -> Size {
+  for slot in slots { marks[slot / 64] |= u64(1) << Int(slot % 64) }
+
+  var size: Size = 0, last = 0
+  for index, edit mark in marks {
+    var bits = replace(edit mark, 0)
+    if bits == 0 { continue }
+    size = write_gap(64 * index + bits.trailing_zeros() - last, size, edit gaps)
+    last = 64 * index + bits.bit_width() - 1
+
+    // Six more gaps are written whether or not there are that many, so that this seldom repeats.
+    loop {
+      count = min(bits.count_ones() - 1, 6)
+      var places = u64(bits.trailing_zeros())
+      for k in 1..=6 {
+        bits = masks.clear_first_set_bit(bits)
+        places |= u64(masks.first_set_bit(bits)) << (8 * k)
+      }
+
+      gaps.store_le64(size, (places >> 8) - (places & 0xffff_ffff_ffff))
+      size += count
+      if masks.clear_first_set_bit(bits) == 0 { break }
     }
   }
 
