@@ -4,10 +4,29 @@ import parallel
 
 pub const band_size = 64
 
-// Bit k is set if trace 64 * band + k uses the owner. Each owner's entries are in the order of
-// their bands, and a band that doesn't use it has none. So they take little room even if most
-// traces use few functions.
-pub data Entry { bits: u64, band: u32, owner: u32 }
+// Members of a group are handled in tiles of 32 in a row. A member's place in its tile is its lane.
+pub const tile_size = 32
+
+// Which traces of one band use a function. A function's entries are in the order of their bands,
+// and a band that doesn't use it has none. So they take little room even if most traces use few
+// functions. The fields are packed into 12 bytes, since entries are most of the program's memory.
+pub type Entry { halves: [u32; 2], band_and_lane: u32 }
+
+pub const no_entry = Entry { halves: [0, 0], band_and_lane: 0 }
+
+pub inline fn Entry.new(bits: u64, band: Size, member: Size) -> Entry {
+  Entry {
+    halves: [u32(bits & 0xffff_ffff), u32(bits >> 32)],
+    band_and_lane: u32(band * tile_size + member % tile_size),
+  }
+}
+
+// Bit k is set if trace 64 * band + k uses the function.
+pub inline fn Entry.bits(self) -> u64 { u64(@halves[0]) | (u64(@halves[1]) << 32) }
+
+pub inline fn Entry.band(self) -> Size { @band_and_lane / tile_size }
+
+pub inline fn Entry.lane(self) -> Size { @band_and_lane % tile_size }
 
 // A count for each trace of a band.
 pub type Tally = [u32; band_size]
@@ -57,6 +76,6 @@ const part_count = 8
 
 simd fn tally_part(entries: [Entry], band_count: Size) -> List<Tally> {
   var counts = List.filled(band_count, [u32(0); band_size])
-  for entry in entries { add(edit counts[entry.band], entry.bits, 1) }
+  for entry in entries { add(edit counts[entry.band()], entry.bits(), 1) }
   counts
 }

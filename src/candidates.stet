@@ -10,10 +10,8 @@
 
 import masks
 import parallel
-import ./bands { Entry, band_size }
+import ./bands { Entry, band_size, tile_size }
 import ./group { Group }
-
-pub const tile_size = 32
 
 // In a smaller group, bounds rule out too few tiles to pay for themselves.
 const min_tiles_for_bounds = 64
@@ -50,11 +48,18 @@ data Tile { waiting: [u32; 2], is_scored: Bool, first_block: u32, end_block: u32
 // The tiles of a large group are in sections of this many, which are worked on in parallel.
 const section_tiles = 256
 
+// In a larger group few tiles are ever scored, so their words aren't worth keeping.
+const max_members_to_keep_words = 32 * 1024
+
 data Section {
   tiles: List<Tile>,
   gains: List<[Int; tile_size]>,  // One for each tile.
   blocks: List<Block>,
-  words: List<Words>,  // One for each block.
+
+  // There are words for every block, or else just room for any one tile's.
+  words: List<Words>,
+  keeps_words: Bool,
+  block_of: List<u32>,  // Scratch space, by band.
 }
 
 pub type Candidates {
@@ -67,10 +72,11 @@ pub type Candidates {
 
 pub fn Candidates.new(group: Group) -> Candidates {
   tile_count = group.members.size.ceil_div(tile_size)
-  sections = if tile_count <= section_tiles {
-    [Section(group, 0, tile_count)].list()
+  var sections = List<Section>()
+  if tile_count <= section_tiles {
+    sections.push(Section(group, 0, tile_count))
   } else {
-    parallel.filled_by(tile_count.ceil_div(section_tiles), index => {
+    sections = parallel.filled_by(tile_count.ceil_div(section_tiles), index => {
       Section(group, index * section_tiles, min((index + 1) * section_tiles, tile_count))
     })
   }
@@ -85,7 +91,7 @@ simd fn Section.new(group: Group, first_tile: Size, end_tile: Size) -> Section {
   var is_present = List.filled(group.bands.size.ceil_div(64), [false; 64])
   for tile in first_tile..end_tile {
     entries = entries_in(group, tile)
-    for entry in entries { is_present[entry.band / 64][entry.band % 64] = true }
+    for entry in entries { is_present[entry.band() / 64][entry.band() % 64] = true }
 
     first_block = blocks.size
     for index, edit flags in is_present {
@@ -114,18 +120,43 @@ simd fn Section.new(group: Group, first_tile: Size, end_tile: Size) -> Section {
     })
   }
 
-  var words = List.filled(blocks.size, [u64(0); tile_size])
-  var block_of = List.filled(group.bands.size, u32(0))
-  for index, tile in tiles {
-    if tile.first_block == tile.end_block { continue }
-    for block in tile.first_block..tile.end_block { block_of[blocks[block].band] = u32(block) }
-    for entry in entries_in(group, first_tile + index) {
-      words[block_of[entry.band]][entry.owner % tile_size] = entry.bits
+  keeps_words = group.members.size <= max_members_to_keep_words
+  var section = Section {
+    gains: List.filled(tiles.size, [0; tile_size]),
+    words: List.filled(if keeps_words { blocks.size } else { 0 }, [u64(0); tile_size]),
+    keeps_words,
+    block_of: List.filled(group.bands.size, u32(0)),
+    tiles,
+    blocks,
+  }
+
+  for index in 0..section.tiles.size {
+    first = section.set_words(index, entries_in(group, first_tile + index))
+    tile = section.tiles[index]
+    for k, edit block in section.blocks[tile.first_block..tile.end_block] {
+      block.summarize(section.words[first + k])
     }
   }
 
-  for index, edit block in blocks { block.summarize(words[index]) }
-  Section { gains: List.filled(tiles.size, [0; tile_size]), tiles, blocks, words }
+  section
+}
+
+// Puts a tile's entries in the words of its blocks, and returns where the first of those is.
+inline fn Section.set_words(edit self, index: Size, entries: [Entry]) -> Size {
+  tile = @tiles[index]
+  blocks = @blocks[tile.first_block..tile.end_block]
+  if blocks.is_empty() { return 0 }
+  if not @keeps_words {
+    @words.clear()
+    @words.grow_to(blocks.size, [0; tile_size])
+  }
+
+  first: Size = if @keeps_words { tile.first_block } else { 0 }
+  edit words = @words[first..first + blocks.size]
+  edit block_of = @block_of[..]
+  for k, block in blocks { block_of[block.band] = u32(k) }
+  for entry in entries { words[block_of[entry.band()]][entry.lane()] = entry.bits() }
+  first
 }
 
 inline fn Block.summarize(edit self, words: Words) {
@@ -168,7 +199,7 @@ pub fn Candidates.restart(edit self, group: Group, sides: [[u32; 2]], pulls: [Pu
   }
 
   for side in 0..2 {
-    if @first(side).member < 0 { @settle(side, pulls) }
+    if @first(side).member < 0 { @settle(side, group, pulls) }
   }
 }
 
@@ -203,7 +234,7 @@ simd fn Section.restart(
 pub inline fn Candidates.first(self, side: Int) -> Candidate { @winners[1][side] }
 
 // Removes a side's first candidate. The pulls are those that the round began with.
-pub simd fn Candidates.remove_first(edit self, side: Int, pulls: [Pulls]) {
+pub simd fn Candidates.remove_first(edit self, side: Int, group: Group, pulls: [Pulls]) {
   require 0 <= side < 2
 
   member = Size(@first(side).member)
@@ -211,18 +242,18 @@ pub simd fn Candidates.remove_first(edit self, side: Int, pulls: [Pulls]) {
   edit waiting = @sections[tile / section_tiles].tiles[tile % section_tiles].waiting[side]
   waiting &= ~(u32(1) << (member % tile_size))
   @replay(tile, side)
-  if @first(side).member < 0 { @settle(side, pulls) }
+  if @first(side).member < 0 { @settle(side, group, pulls) }
 }
 
 // Scores tiles until a side's winner is a member and not a bound.
-simd fn Candidates.settle(edit self, side: Int, pulls: [Pulls]) {
+simd fn Candidates.settle(edit self, side: Int, group: Group, pulls: [Pulls]) {
   require 0 <= side < 2
 
   while @first(side).member < 0 {
     tile = Size(-1 - @first(side).member)
     edit section = @sections[tile / section_tiles]
     if not section.tiles[tile % section_tiles].is_scored {
-      section.score(tile % section_tiles, [], pulls)
+      section.score(tile % section_tiles, entries_in(group, tile), pulls)
     }
 
     @replay(tile, side)
@@ -277,15 +308,15 @@ inline fn Section.best(self, tile: Size, side: Int) -> Candidate {
 // Works out every member's gain. This has to come before any of them leaves its queue.
 simd fn Section.score(edit self, index: Size, entries: [Entry], pulls: [Pulls]) {
   tile = @tiles[index]
-  (blocks, words) =
-    (@blocks[tile.first_block..tile.end_block], @words[tile.first_block..tile.end_block])
+  first: Size = if @keeps_words { tile.first_block } else { @set_words(index, entries) }
+  (blocks, words) = (@blocks[tile.first_block..tile.end_block], @words[first..])
   on_right = tile.waiting[1]
   var sums = [0.0; tile_size]
   if blocks.is_empty() {
     for entry in entries {
-      lane = Int(entry.owner % tile_size)
-      values = pulls[entry.band][(on_right >> lane) & 1]
-      var bits = entry.bits, sum = sums[lane]
+      lane = entry.lane()
+      values = pulls[entry.band()][(on_right >> lane) & 1]
+      var bits = entry.bits(), sum = sums[lane]
       while bits != 0 {
         sum += values[masks.first_set_bit(bits)]
         bits = masks.clear_first_set_bit(bits)

@@ -21,7 +21,7 @@ fn expect_sorted_queues(group: Group, seed: Int) {
       var gain = 0.0
       for entry in group.entries_of(member) {
         for k in 0..64 {
-          if (entry.bits >> k) & 1 == 1 { gain += pulls[entry.band][side][k] }
+          if (entry.bits() >> k) & 1 == 1 { gain += pulls[entry.band()][side][k] }
         }
       }
 
@@ -38,7 +38,7 @@ fn expect_sorted_queues(group: Group, seed: Int) {
       }
 
       expect candidates.first(side) == Candidate { gain: sortable(gain), member }
-      candidates.remove_first(side, pulls)
+      candidates.remove_first(side, group, pulls)
     }
   }
 }

@@ -5,7 +5,7 @@
 
 import masks
 import parallel
-import ./bands { Entry, Tally, band_size }
+import ./bands { Entry, Tally, band_size, no_entry }
 import ./image { Id }
 import ./layout { Layout }
 import ./packing { Packing }
@@ -67,7 +67,7 @@ pub fn Group.of_traced(parts: Layout, used: Usage) -> Group {
       used.prefetch_ahead(slots, index)
       member = part * part_size + index
       for depth, entry in used.entries_of(slot)[..ranks[member].entry_count] {
-        its_entries[bounds[member] - cuts[part] + depth] = Entry { ..entry, owner: u32(member) }
+        its_entries[bounds[member] - cuts[part] + depth] = Entry(entry.bits(), entry.band(), member)
       }
     }
   })
@@ -92,7 +92,7 @@ fn sorted_by_traces(parts: Layout, used: Usage, band_count: Size) -> List<Rank> 
     used.prefetch_ahead(parts.slots, id)
     entries = used.entries_of(parts.slots[id])
     var count = entries.size
-    while count > 0 and entries[count - 1].band >= band_count { count -= 1 }
+    while count > 0 and entries[count - 1].band() >= band_count { count -= 1 }
     rank_of(Id(id), entries[..count], 0)
   })
 
@@ -144,13 +144,13 @@ inline fn rank_of(id: Id, entries: [Entry], depth: Size) -> Rank {
   before_end = if has_more {
     u64.max_value()
   } else {
-    u64.max_value() >> entry.bits.leading_zeros()
+    u64.max_value() >> entry.bits().leading_zeros()
   }
 
-  gaps = (~entry.bits & before_end).reverse_bits()
-  length = u64(2 * entry.bits.count_ones() + Int(has_more))
+  gaps = (~entry.bits() & before_end).reverse_bits()
+  length = u64(2 * entry.bits().count_ones() + Int(has_more))
   Rank {
-    major: (u64(entry.band) << 32) | (gaps >> 32),
+    major: (u64(entry.band()) << 32) | (gaps >> 32),
     minor: (gaps <<% 32) | length,
     id,
     entry_count,
@@ -205,28 +205,24 @@ pub simd fn Group.subgroup(self, members: [u32], counts: [Tally], others: Int) -
 // Which of a band's traces a subgroup keeps, and the band's number there if they aren't renumbered.
 data Fate { live: u64, band: u32 }
 
-const no_entry = Entry { bits: 0, band: 0, owner: 0 }
-
 fn Group.entry_count(self, members: [u32]) -> Size {
   members.sum(member => @bounds[Int(member) + 1] - @bounds[member])
 }
 
 // Returns the members' entries without the traces that are dropped, and the bounds of those.
 fn Group.masked_entries(self, members: [u32], fates: [Fate]) -> (List<Entry>, List<Size>) {
-  var entries = List.filled(@entry_count(members), no_entry)
-  var bounds = List<Size>.filled(members.size + 1, 0), count: Size = 0
+  var entries = List<Entry>(), bounds = List<Size>.filled(members.size + 1, 0)
+  entries.reserve_exact(@entry_count(members))
   for number, member in members {
-    owner = u32(number)
     for entry in @entries_of(member) {
-      fate = fates[entry.band]
-      entries[count] = Entry { bits: entry.bits & fate.live, band: fate.band, owner }
-      count += Int(entry.bits & fate.live != 0)
+      fate = fates[entry.band()]
+      bits = entry.bits() & fate.live
+      if bits != 0 { entries.push(Entry(bits, fate.band, number)) }
     }
 
-    bounds[number + 1] = count
+    bounds[number + 1] = entries.size
   }
 
-  entries.truncate(count)
   (entries, bounds)
 }
 
@@ -244,19 +240,18 @@ simd fn Group.packed_entries(self, members: [u32], fates: [Fate]) -> (List<Entry
   for number, member in members {
     // This is the entry that's being filled. It's always stored, but only counted if it has a bit.
     var bits: u64 = 0, band: u32 = 0
-    owner = u32(number)
     for entry in @entries_of(member) {
-      packing = packings[entry.band]
-      (low, high) = packing.apply(entry.bits)
+      packing = packings[entry.band()]
+      (low, high) = packing.apply(entry.bits())
       is_same = packing.low_band == band
       count += Int((not is_same) & (bits != 0))
       bits = (if is_same { bits } else { 0 }) | low
-      entries[count] = Entry { bits, band: packing.low_band, owner }
+      entries[count] = Entry(bits, packing.low_band, number)
 
       does_spill = packing.high_band != packing.low_band
       count += Int(does_spill & (bits != 0))
       (bits, band) = (if does_spill { high } else { bits }, packing.high_band)
-      entries[count] = Entry { bits, band, owner }
+      entries[count] = Entry(bits, band, number)
     }
 
     count += Int(bits != 0)

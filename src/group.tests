@@ -24,11 +24,8 @@ fn expect_same(group: Group, expected: plain.Group) {
     var entries = List<Entry>()
     for trace in expected.traces_of(member) {
       (band, k) = live[trace]
-      if entries.last()?.band != u32(band) {
-        entries.push(Entry { bits: 0, band: u32(band), owner: u32(member) })
-      }
-
-      entries[entries.size - 1].bits |= u64(1) << k
+      had = if entries.last()?.band() == band { entries.pop()?.bits() else 0 } else { 0 }
+      entries.push(Entry(had | (u64(1) << k), band, member))
     }
 
     expect group.entries_of(member) == entries

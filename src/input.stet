@@ -42,6 +42,12 @@ pub fn Input.fill(self, at: Size, edit buffer: [u8]) {
   }
 }
 
+// Reads into the start of a buffer, which grows if it has to. That spares clearing a new list.
+pub fn Input.load(self, from: Size, to: Size, edit buffer: List<u8>) {
+  buffer.grow_to(to - from, 0)
+  @fill(from, edit buffer[..to - from])
+}
+
 // Fails if the pieces that were read may have come from different versions of the file.
 pub fn Input.check_unchanged(self) {
   if self is :in_pieces(file, opened) and file.stat() != opened { fail file.error(:changed) }

@@ -13,6 +13,9 @@ import ./names { Names, Slot }
 // The file is read in pieces of this many functions, which usually fit in a core's cache.
 pub const piece_functions = 512
 
+// A core takes this many pieces at a time, and reads them all through one buffer.
+pub const pieces_per_job = 16
+
 const symbol_header_size = 8
 
 // Function `id` is the bytes from starts[id] to starts[id + 1], and its symbol is found likewise.
@@ -66,10 +69,14 @@ fn read_valid(file: Input) -> (Layout, Names) {
     fail Refused {}
   }
 
-  _ = cores.map(piece_firsts(count), first => {
-    bounds = starts[first..].first_items(piece_functions + 1)
-    code = file.bytes(bounds[0], bounds[bounds.size - 1])
-    if not is_valid_code(code, bounds, Address(code_end)) { fail Refused {} }
+  _ = cores.map(piece_firsts(count).chunks(pieces_per_job).list(), firsts => {
+    var buffer = List<u8>()
+    for first in firsts {
+      bounds = starts[first..].first_items(piece_functions + 1)
+      (from, to) = (bounds[0], bounds[bounds.size - 1])
+      file.load(from, to, edit buffer)
+      if not is_valid_code(buffer[..to - from], bounds, Address(code_end)) { fail Refused {} }
+    }
   })
 
   layout = Layout { header, starts, pointers_end: Address(pointers_end), symbol_starts, slots }

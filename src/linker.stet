@@ -10,7 +10,7 @@ import io
 import parallel
 import ./image { Id }
 import ./input { Input }
-import ./layout { Layout, piece_functions }
+import ./layout { Layout, piece_functions, pieces_per_job }
 import ./machine { word_size }
 import ./output { Output }
 import ./placement { Placement }
@@ -94,12 +94,20 @@ fn write_in_order(
   var ready = List.filled(batch_chunks, List<u8>()), next = List.filled(batch_chunks, List<u8>())
   for window in chunks.chunks(window_chunks) {
     (first, end) = (window[0].first, window[window.size - 1].end)
-    pieces = cores.map(layout.piece_firsts(placed.order.size), first_id => {
-      positions = placed.positions[first_id..].first_items(piece_functions)
-      is_wanted = positions.map(position => (first <= position) & (position < end))
-      keep(old_file, is_wanted, k => start_of(first_id + k))
-    })
+    jobs = cores.map(
+      layout.piece_firsts(placed.order.size).chunks(pieces_per_job).list(),
+      first_ids => {
+        var buffer = List<u8>()
+        first_ids.map(first_id => {
+          positions = placed.positions[first_id..].first_items(piece_functions)
+          is_wanted = positions.map(position => (first <= position) & (position < end))
+          keep(old_file, is_wanted, k => start_of(first_id + k), edit buffer)
+        })
+      },
+    )
 
+    var pieces = List<Kept>()
+    for job in take jobs { pieces.append(job) }
     for batch in window.chunks(batch_chunks) {
       _ = parallel.both_complete(
         () => for bytes in ready { out.add(bytes) },
@@ -149,7 +157,12 @@ fn chunks_of(order: [Id], start_of: pure fn(Int) -> Size, least_size: Size) -> L
 }
 
 // Reads the functions of one piece that are wanted.
-fn keep(old_file: Input, is_wanted: [Bool], start_of: fn(Int) -> Size) -> Kept {
+fn keep(
+  old_file: Input,
+  is_wanted: [Bool],
+  start_of: fn(Int) -> Size,
+  edit buffer: List<u8>,
+) -> Kept {
   var wanted = List<Size>.filled(is_wanted.size, 0), count: Size = 0
   var offsets = List<Size>.filled(is_wanted.size + 1, 0), size: Size = 0
   for k, is_kept in is_wanted {
@@ -161,11 +174,11 @@ fn keep(old_file: Input, is_wanted: [Bool], start_of: fn(Int) -> Size) -> Kept {
 
   if count == 0 { return Kept {} }
   base = start_of(wanted[0])
-  all = old_file.bytes(base, start_of(wanted[count - 1] + 1))
+  old_file.load(base, start_of(wanted[count - 1] + 1), edit buffer)
   var bytes = List<u8>()
   bytes.reserve_exact(size)
   for k in wanted[..count] {
-    bytes.extend(all[start_of(k) - base..start_of(k + 1) - base])
+    bytes.extend(buffer[start_of(k) - base..start_of(k + 1) - base])
   }
 
   Kept { bytes, offsets }

@@ -54,13 +54,13 @@ simd fn count_run(
     first_page = max(Int(starts[k]), from) >> shift
     last_page = (min(Int(starts[k + 1]), to) - 1) >> shift
     for entry in used.entries_of(slots[k]) {
-      edit touch = latest[entry.band]
+      edit touch = latest[entry.band()]
       counted = if touch.page == first_page { touch.bits } else { 0 }
-      bands.add(edit tallies[entry.band], entry.bits & ~counted, 1)
-      touch = Touch { page: last_page, bits: entry.bits | counted }
+      bands.add(edit tallies[entry.band()], entry.bits() & ~counted, 1)
+      touch = Touch { page: last_page, bits: entry.bits() | counted }
       if last_page > first_page {
-        bands.add(edit tallies[entry.band], entry.bits, u32(last_page - first_page))
-        touch.bits = entry.bits
+        bands.add(edit tallies[entry.band()], entry.bits(), u32(last_page - first_page))
+        touch.bits = entry.bits()
       }
     }
   }

@@ -138,9 +138,9 @@ pub inline fn Trial.make(
 simd fn counted_sum(move: Move, group: Group, steps: [F64], edit lefts: [Tally]) -> F64 {
   var sum = 0.0
   for entry in group.entries_of(move.member) {
-    band = group.bands[entry.band]
-    edit counts = lefts[entry.band]
-    var bits = entry.bits
+    band = group.bands[entry.band()]
+    edit counts = lefts[entry.band()]
+    var bits = entry.bits()
     while bits != 0 {
       k = bits.trailing_zeros()
       left = Int(counts[k]) + move.from
@@ -164,7 +164,7 @@ simd fn tabled_sums(
   var froms = [u16(0); batch_size]
   for lane, move in moves {
     froms[lane] = u16(move.from)
-    for entry in group.entries_of(move.member) { states[entry.band].words[lane] = entry.bits }
+    for entry in group.entries_of(move.member) { states[entry.band()].words[lane] = entry.bits() }
   }
 
   // A move that lacks a trace looks up cell 0 for it, and so adds 0.0.

@@ -5,8 +5,8 @@
 // Rounding decides between moves that would otherwise tie, so each sum has to keep its order.
 
 import masks
-import ./bands { Tally, band_size }
-import ./candidates { Candidates, Pulls, tile_size }
+import ./bands { Tally, band_size, tile_size }
+import ./candidates { Candidates, Pulls }
 import ./group { Group }
 import ./savings { Costs, Move, Side, Trial, batch_size }
 
@@ -159,7 +159,7 @@ simd fn Split.improve(edit self, group: Group, costs: Costs, edit scratch: Scrat
       scratch.moves.push(Move { member: candidate.member, from })
       left_bytes += (2 * from - 1) * group.members[candidate.member].size
       ends_balanced[lane] = @is_balanced(left_bytes)
-      scratch.queues.remove_first(from, scratch.pulls)
+      scratch.queues.remove_first(from, group, scratch.pulls)
     }
 
     count = scratch.moves.size - first
@@ -195,11 +195,11 @@ inline fn Split.side_to_move_from(self, left_bytes: Int, queues: Candidates) -> 
 
 inline fn Split.make(edit self, move: Move, group: Group) {
   for entry in group.entries_of(move.member) {
-    edit counts = @lefts[entry.band]
+    edit counts = @lefts[entry.band()]
     if move.from == 0 {
-      bands.remove(edit counts, entry.bits)
+      bands.remove(edit counts, entry.bits())
     } else {
-      bands.add(edit counts, entry.bits, 1)
+      bands.add(edit counts, entry.bits(), 1)
     }
   }
 

@@ -21,7 +21,7 @@ pub type Usage {
 }
 
 // The entries of a block's slot s are entries[bounds[s]..bounds[s + 1]].
-data Block { entries: List<Entry>, bounds: List<Size> }
+data Block { entries: List<Entry>, bounds: List<u32> }
 
 pub fn Usage.of(take traces: List<Trace>, slot_count: Size) -> Usage {
   launches = traces.map(trace => trace.launch)
@@ -65,7 +65,7 @@ pub inline fn Usage.prefetch_ahead(self, slots: [Slot], k: Size) {
   @blocks[later / block_slots].bounds.prefetch(later % block_slots)
   block = @blocks[sooner / block_slots]
   block.entries.prefetch(block.bounds[sooner % block_slots])
-  block.entries.prefetch(block.bounds[sooner % block_slots + 1] - 1)
+  block.entries.prefetch(Int(block.bounds[sooner % block_slots + 1]) - 1)
 }
 
 // One band's traces, first as sets with their bits, and then as a word for each slot that they use.
@@ -108,7 +108,7 @@ inline fn Column.take_words(edit self, edit words: [u64; block_slots]) {
 
 fn Block.across(columns: [Column], block: Size) -> Block {
   // Each bound starts at the end of its slot's entries, and moves back as they're filled in.
-  var bounds = List<Size>.filled(block_slots + 1, 0)
+  var bounds = List.filled(block_slots + 1, u32(0))
   for column in columns {
     for place in column.places[column.bounds[block]..column.bounds[block + 1]] {
       bounds[place] += 1
@@ -116,12 +116,12 @@ fn Block.across(columns: [Column], block: Size) -> Block {
   }
 
   for place in 0..block_slots { bounds[place + 1] += bounds[place] }
-  var entries = List.filled(bounds[block_slots], Entry { bits: 0, band: 0, owner: 0 })
+  var entries = List.filled(bounds[block_slots], bands.no_entry)
   for band, column in reverse columns {
     for index in column.bounds[block]..column.bounds[block + 1] {
       place = column.places[index]
       bounds[place] -= 1
-      entries[bounds[place]] = Entry { bits: column.words[index], band: u32(band), owner: 0 }
+      entries[bounds[place]] = Entry(column.words[index], band, 0)
     }
   }
 
