@@ -1,6 +1,7 @@
 // The command line.
 
 import cli
+import cores
 import io
 import system
 import ./image { Image }
@@ -53,12 +54,16 @@ fn bad_input(file: cli.File, reason: Str) -> BadInput {
   BadInput { message: "{file.text()}: {reason}" }
 }
 
+// For a smaller image, huge pages of memory only take more of it.
+const min_size_for_huge_pages = 64 << 20
+
 // Also returns how many slots there are. The table of names is large, and is freed on return.
 fn read_inputs(
   program: Input,
   image_name: cli.File,
   traces_name: cli.File,
 ) -> (Layout, List<Trace>, Size) {
+  if program.size() >= min_size_for_huge_pages { cores.use_huge_pages() }
   (parts, known) = layout.read_from(program) catch e {
     match e {
       io.Error(error) => fail error

@@ -40,7 +40,7 @@ BadLine is Shown {
 }
 
 // These are only parameters so that tests can make them tiny.
-pub data Sizes { piece: Size = 4 << 20, buffer: Size = 64 << 10 } where piece > 0, buffer > 0
+pub data Sizes { piece: Size = 4 << 20, buffer: Size = 128 << 10 } where piece > 0, buffer > 0
 
 const byte_order_mark = "\u{feff}"
 
