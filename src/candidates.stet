@@ -18,6 +18,7 @@ const min_tiles_for_bounds = 64
 
 // A tile whose blocks would be emptier than this is summed from its entries instead.
 const min_entries_per_block = 4
+const min_bits_per_block = 16
 
 // A bound is loosened by this share, which is more than rounding could add over 2^32 traces.
 const rounding_margin = 1.0 / 65536.0
@@ -91,7 +92,11 @@ simd fn Section.new(group: Group, first_tile: Size, end_tile: Size) -> Section {
   var is_present = List.filled(group.bands.size.ceil_div(64), [false; 64])
   for tile in first_tile..end_tile {
     entries = entries_in(group, tile)
-    for entry in entries { is_present[entry.band() / 64][entry.band() % 64] = true }
+    var bit_count = 0
+    for entry in entries {
+      is_present[entry.band() / 64][entry.band() % 64] = true
+      bit_count += entry.bits().count_ones()
+    }
 
     first_block = blocks.size
     for index, edit flags in is_present {
@@ -108,7 +113,9 @@ simd fn Section.new(group: Group, first_tile: Size, end_tile: Size) -> Section {
       }
     }
 
-    if (blocks.size - first_block) * min_entries_per_block > entries.size {
+    block_count = blocks.size - first_block
+    if entries.size < block_count * min_entries_per_block
+        or bit_count < block_count * min_bits_per_block {
       blocks.truncate(first_block)
     }
 
