@@ -51,6 +51,10 @@ pub fn Case.drawn(recipe: Recipe) -> Case {
     }
   }
 
+  Case.of(blank_image(symbols), text)
+}
+
+pub fn blank_image(symbols: [Symbol]) -> Image {
   code = List.filled(symbols.sum(symbol => Int(symbol.size)) / 4, u32(0))
-  Case.of(Image(Parts { entry: 24, code, symbols }), text)
+  Image(Parts { entry: 24, code, symbols })
 }

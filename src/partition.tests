@@ -1,4 +1,6 @@
+import random
 import ./cases { Case, Recipe }
+import ./image { Symbol }
 import ./plain/partition as plain
 
 fn expect_plain_order(case: Case, page_size: PageSize) {
@@ -14,4 +16,21 @@ test "the order is the plain version's" (recipe: Recipe) {
 test "the order is the plain version's for an app that's large enough for bounds and threads" {
   set_time_limit(120s)
   expect_plain_order(Case.sample(8000, each(8, 150), 3), 4096)
+}
+
+test "the order is the plain version's for a group that's too large to keep its words" {
+  set_time_limit(120s)
+  var rng = random.new(1), text = ""
+  symbols = List.filled_by(34_000, id => Symbol { name: "f{id}", size: u32(4 + 4 * rng.below(3)) })
+
+  // Each weight has a band of its own, which a few large traces share with many empty ones.
+  for number in 0..4 * 64 {
+    text.add("trace t {1 + number / 64}\n")
+    if number % 16 != 0 { continue }
+    for symbol in symbols {
+      if rng.chance(0.35) { text.add("{symbol.name}\n") }
+    }
+  }
+
+  expect_plain_order(Case.of(cases.blank_image(symbols), text), 1 << 17)
 }

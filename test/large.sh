@@ -38,3 +38,21 @@ sed '1d;$d' report | awk '{ print $(NF - 1), $NF }' | cmp expected -
 
 # The launches touch under an eighth of the pages that they did.
 test "$(tail -n 1 after)" -lt "$(($(tail -n 1 before) / 8))"
+
+# The order is the one that the plain version in src/plain gives.
+test "$(cksum < new.img)" = '434803545 32932058'
+
+# A pipe can only be read once, and a device can't be replaced.
+cat old.img | "$PROGRAM" order /dev/stdin traces --out piped.img | cmp report -
+cmp new.img piped.img
+cat traces | "$PROGRAM" order old.img /dev/stdin --out /dev/null | cmp report -
+
+# Nothing is written if the image changes after it's checked, which is before the traces are opened.
+mkfifo late
+timeout 20 sh -c 'exec > late; printf x >> old.img; cat traces' &
+code=0
+"$PROGRAM" order old.img late --out changed.img 2> error || code=$?
+wait
+test "$code" = 2
+grep -q changed error
+test ! -e changed.img
