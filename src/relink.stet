@@ -1,4 +1,5 @@
-// Moves an image's functions, and mends every reference to them.
+// Moves an image's functions, and mends every reference to them. This is the plain, proved version
+// that the tests compare linker.stet with. The command doesn't run it.
 
 part of image
 

@@ -32,7 +32,7 @@ fn adopt_if_better(
   page_size: PageSize,
 ) -> Outcome {
   // The original is kept unless the weighted total goes down.
-  tested claim if result.placed is none {
+  claim if result.placed is none {
     result.after == result.before
   } else {
     result.after.weighted_total < result.before.weighted_total

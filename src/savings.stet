@@ -29,6 +29,7 @@ pub type Costs {
   tabled: List<F64>,
 }
 
+// Numbers each pair of how many functions a trace uses, and how many of those are on the left.
 fn cell(total: Int, left: Int) -> Int { total * (total + 1) / 2 + left }
 
 // Returns the costs for a group and all of its subgroups.
@@ -88,6 +89,7 @@ pub simd fn Trial.restart(
       edit cells = tabled[index].cells
       left = lefts[index]
       for k in 0..band_size {
+        // This is `cell`, in types that are narrow enough for vectors.
         total = u32(u16(band.totals[k]))
         cells[k] = u16(total * (total + 1) / 2 + left[k])
       }
@@ -179,6 +181,9 @@ simd fn tabled_sums(
       for k in 0..32 { cells[k] = state.cells[32 * half + k] }
       for lane in 0..batch_size {
         bits = state.words[lane] >> (32 * half)
+
+        // A move to the left raises its cells before the lookup. One to the right lowers them
+        // after.
         var before = [froms[lane]; 32], after = [1 - froms[lane]; 32]
         for k in 0..32 {
           before[k] = if bits & (u64(1) << k) != 0 { before[k] } else { 0 }
