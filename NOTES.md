@@ -25,6 +25,8 @@ SPEC.md is a brief, so these were decided here. The owner may want to decide oth
 ## Other rules
 - `--out` may not be one of the inputs. It's replaced whole or not at all, before the report is
   printed. `sample` replaces its two files too, and fails if they're the same file.
+- `order` and `pages` read a file of 64 KB or more in pieces, and `order` reads the image twice. If
+  such a file changes meanwhile, they exit with 2 and write nothing.
 - A page size is a power of two from 4 to 2^30, and a weight is from 0 to 2^63 - 1.
 - In a trace, the order of the functions doesn't matter, and nor does naming one twice. Traces may
   be empty or share a name.

@@ -76,15 +76,32 @@ traces on one side (src/plain/split.stet). Then each half is divided in the same
 it lies in one page or no trace tells its functions apart. It's a heuristic, so a better order may
 exist. The same input always gives the same output.
 
+There are two versions of the reading, ordering, counting and relinking, and they give the same
+answers. The plain one (src/plain and src/relink.stet) is the one to read first, and only the tests
+run it. The command runs the fast one, which reads its files in pieces and keeps traces as bits. To
+change the ordering, change both.
+
 | Functions | Traces | Lines of traces | Time on 4 cores | Memory |
 |-:|-:|-:|-:|-:|
-| 100,000 | 200 | 1.1 million | 0.7 s | 115 MB |
-| 100,000 | 1,000 | 5.6 million | 1.8 s | 230 MB |
-| 1,000,000 | 200 | 12 million | 9 s | 1 GB |
+| 100,000 | 200 | 1.1 million | 0.1 s | 42 MB |
+| 100,000 | 1,000 | 5.6 million | 0.2 s | 45 MB |
+| 500,000 | 1,000 | 31 million | 1.1 s | 103 MB |
+| 1,000,000 | 200 | 12 million | 1.1 s | 166 MB |
+
+Those are on a processor with AVX-512. With AVX2 the third, which slow/large_app.sh runs, takes about
+a third longer. An input that's a pipe is held in memory whole.
 
 ## What's proved, and what's tested
 
-These are proved of images in memory, for every run that finishes:
+This is proved of the code that the command runs:
+- It chooses the new order only if its count of the weighted total is lower than its count for the
+  original. That those counts are exact is only tested.
+- No file can crash the plain decoder of images, short of running out of memory. `list` uses that
+  decoder, but `order` and `pages` use it only to say what's wrong with an image.
+
+That the proposed order has each function once is checked on every run, before it's used.
+
+These are proved only of the plain version, for images in memory and every run that finishes:
 - Every function appears exactly once, with its name, its size and its plain instructions, and with
   no gap or overlap. The constants are unchanged.
 - Every call, branch, loaded address and pointer, and the entry point, reaches the same offset in the
@@ -93,12 +110,10 @@ These are proved of images in memory, for every run that finishes:
 - The original is kept unless the weighted total goes down, and a proposed order that lowers it is
   always used.
 
-It's also proved that no file can crash the code that decodes an image, short of running out of
-memory.
+That the fast version agrees with the plain one is only tested, on generated apps and traces: it has
+to refuse the same files, and give the same order, counts and image.
 
-That the proposed order has each function once is checked on every run, before it's used.
-
-The rest is only tested: that images are read and written correctly and bad ones refused, reading
+The rest is only tested too: that images are read and written correctly and bad ones refused, reading
 traces, the printed report and listing, saving all or nothing, and how good and fast the ordering is.
 The tests compare whole runs with a separate plain linker and page counter (src/model.tests), and
 test/large.sh checks a run on 100,000 functions.
