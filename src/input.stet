@@ -15,6 +15,15 @@ pub fn open(path: Path) -> Input {
   }
 }
 
+// Whether all that has been read of the file so far agrees with `contents`. Another program may
+// write to a file at any time, so claims about what's read have this as their condition.
+pub spec fn Input.holds(self, contents: [u8]) -> Bool {
+  match self {
+    :whole(bytes) => bytes == contents
+    :in_pieces(file, opened) => opened.size == contents.size and io.holds(file.name, contents)
+  }
+}
+
 pub fn Input.size(self) -> Size {
   match self {
     :whole(bytes) => bytes.size
@@ -24,6 +33,10 @@ pub fn Input.size(self) -> Size {
 
 pub fn Input.bytes(self, from: Size, to: Size) -> List<u8> {
   require from <= to <= @size()
+  claim if succeeds { result.size == to - from }
+  claim every contents: List<u8> {
+    if succeeds and @holds(contents) { result == contents[from..to] }
+  }
 
   match self {
     :whole(bytes) => copy bytes[from..to]
@@ -33,6 +46,9 @@ pub fn Input.bytes(self, from: Size, to: Size) -> List<u8> {
 
 pub fn Input.fill(self, at: Size, edit buffer: [u8]) {
   require at + buffer.size <= @size()
+  claim every contents: List<u8> {
+    if succeeds and @holds(contents) { buffer == contents[at..at + buffer.size] }
+  }
 
   match self {
     :whole(bytes) => buffer.copy_from(bytes[at..at + buffer.size])
@@ -44,6 +60,12 @@ pub fn Input.fill(self, at: Size, edit buffer: [u8]) {
 
 // Reads into the start of a buffer, which grows if it has to. That spares clearing a new list.
 pub fn Input.load(self, from: Size, to: Size, edit buffer: List<u8>) {
+  require from <= to <= @size()
+  claim buffer.size >= to - from
+  claim every contents: List<u8> {
+    if succeeds and @holds(contents) { buffer[..to - from] == contents[from..to] }
+  }
+
   buffer.grow_to(to - from, 0)
   @fill(from, edit buffer[..to - from])
 }

@@ -2,8 +2,11 @@
 //
 // This only tells a valid image from an invalid one. For the reason, it asks image_file.decode.
 
+part proofs/layout
+
 import cores
 import parallel
+import ./format { word_at }
 import ./image { code_start }
 import ./image_file
 import ./input { Input }
@@ -26,6 +29,22 @@ pub type Layout {
   pub readonly symbol_starts: List<Size>,
   pub readonly slots: List<Slot>,  // Each function's place in the table of names.
 }
+  claim @header.size == code_start
+  claim @starts.size == @slots.size + 1 and format.are_starts(@starts)
+  claim @symbol_starts.size == @slots.size + 1 and format.is_rising(@symbol_starts)
+  claim @starts[@slots.size] <= @pointers_end <= @symbol_starts[0]
+  claim @pointers_end % word_size == 0
+
+// Whether this is where the parts of that file are.
+pub spec fn Layout.describes(self, file: [u8]) -> Bool {
+  opaque
+  format.is_well_formed(file)
+    and file.size >= code_start
+    and @header == file[..code_start]
+    and @starts == format.function_starts(file)
+    and @pointers_end == format.pointers_end(file)
+    and every k in 0..@symbol_starts.size { @symbol_starts[k] == format.symbol_start(file, k) }
+}
 
 pub fn Layout.count(self) -> Size { @slots.size }
 
@@ -36,6 +55,11 @@ pub fn Layout.size_of(self, id: Int) -> u32 { @starts[id + 1] - @starts[id] }
 data Refused {}
 
 pub fn read_from(file: Input) -> (Layout, Names) {
+  claim never uses files except [files.read]
+  claim every contents: List<u8> {
+    if succeeds and file.holds(contents) { result.0.describes(contents) }
+  }
+
   read_valid(file) catch Refused(_) {
     bytes = file.bytes(0, file.size())
     file.check_unchanged()
@@ -45,6 +69,10 @@ pub fn read_from(file: Input) -> (Layout, Names) {
 }
 
 fn read_valid(file: Input) -> (Layout, Names) {
+  claim every contents: List<u8> {
+    if succeeds and file.holds(contents) { result.0.describes(contents) }
+  }
+
   if file.size() < code_start { fail Refused {} }
   header = file.bytes(0, code_start)
   entry = header.load_le32(4)
@@ -69,18 +97,28 @@ fn read_valid(file: Input) -> (Layout, Names) {
     fail Refused {}
   }
 
+  check_code(file, starts)
+  layout = Layout { header, starts, pointers_end: Address(pointers_end), symbol_starts, slots }
+  prove every contents: List<u8> {
+    if file.holds(contents) { layout.describes(contents) }
+  } by {
+    walked_file(contents, layout)
+  }
+
+  (layout, table_of_names)
+}
+
+fn check_code(file: Input, starts: [Address]) {
+  count = starts.size - 1
   _ = cores.map(piece_firsts(count).chunks(pieces_per_job).list(), firsts => {
     var buffer = List<u8>()
     for first in firsts {
       bounds = starts[first..].first_items(piece_functions + 1)
       (from, to) = (bounds[0], bounds[bounds.size - 1])
       file.load(from, to, edit buffer)
-      if not is_valid_code(buffer[..to - from], bounds, Address(code_end)) { fail Refused {} }
+      if not is_valid_code(buffer[..to - from], bounds, starts[count]) { fail Refused {} }
     }
   })
-
-  layout = Layout { header, starts, pointers_end: Address(pointers_end), symbol_starts, slots }
-  (layout, table_of_names)
 }
 
 // The first function of each piece.
@@ -95,10 +133,49 @@ fn walk(
   count: Size,
   code_end: Address,
 ) -> (List<Address>, List<Size>) {
+  claim if succeeds {
+    result.0.size == count + 1
+      and result.1.size == count + 1
+      and format.are_starts(result.0)
+      and format.is_rising(result.1)
+      and result.0[count] == code_end
+      and result.1[0] == offset
+      and result.1[count] == offset + symbols.size
+      and every k in 0..count {
+        is_symbol(symbols, offset, result.0[k], result.0[k + 1], result.1[k], result.1[k + 1])
+      }
+  }
+
   if count > symbols.size / symbol_header_size { fail Refused {} }
   var starts = List.filled(count + 1, Address(0)), symbol_starts = List<Size>.filled(count + 1, 0)
   var start = code_start, at = 0
   for id in 0..count {
+    invariant starts.size == count + 1 and symbol_starts.size == count + 1
+    invariant start % word_size == 0 and start >= code_start and at >= 0
+    invariant if id == 0 {
+      start == code_start and at == 0
+    } else {
+      starts[0] == code_start
+        and symbol_starts[0] == offset
+        and is_symbol(symbols, offset, starts[id - 1], start, symbol_starts[id - 1], offset + at)
+    }
+
+    invariant every k in 0..id - 1 {
+      is_symbol(symbols, offset, starts[k], starts[k + 1], symbol_starts[k], symbol_starts[k + 1])
+    }
+
+    invariant every k in 0..id {
+      code_start <= starts[k] < start
+        and starts[k] % word_size == 0
+        and symbol_starts[k] < offset + at
+    }
+
+    invariant every j in 0..id {
+      every i in 0..j {
+        starts[i] < starts[j] and symbol_starts[i] < symbol_starts[j]
+      }
+    }
+
     (starts[id], symbol_starts[id]) = (Address(start), offset + at)
     if at > symbols.size - symbol_header_size { fail Refused {} }
     size = symbols.load_le32(at)

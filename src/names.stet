@@ -49,6 +49,8 @@ pub data Repeated {}
 
 // Returns the table, and each name's slot. No name may be empty or hold a line feed.
 pub fn index(count: Size, name: pure fn(Int) -> [u8]) -> (Names, List<Slot>) fails Repeated {
+  claim if succeeds { result.1.size == count }
+
   shape = Shape.holding(count)
   hashes = parallel.filled_by(count, id => hash(probe_of(name(id))))
   var ids = List.filled(shape.shards(), List<u32>())

@@ -1,0 +1,80 @@
+// What the bytes of an image's file mean, as README.md gives it. None of this is compiled: these
+// are the words in which claims speak of a file. Its functions are numbered in the code's order.
+
+// The number whose lowest byte is at `at`.
+pub spec fn word_at(file: [u8], at: Int) -> u32 {
+  if 0 <= at <= file.size - 4 { file.load_le32(at) } else { 0 }
+}
+
+pub spec fn entry(file: [u8]) -> u32 { word_at(file, 4) }
+
+pub spec fn code_end(file: [u8]) -> Int { 24 + 4 * Int(word_at(file, 8)) }
+
+pub spec fn pointers_end(file: [u8]) -> Int { code_end(file) + 4 * Int(word_at(file, 12)) }
+
+pub spec fn constants_end(file: [u8]) -> Int { pointers_end(file) + word_at(file, 16) }
+
+pub spec fn function_count(file: [u8]) -> Int { word_at(file, 20) }
+
+// Where the k-th symbol begins, and so where the one before it ends.
+pub spec fn symbol_start(file: [u8], k: Int) -> Int {
+  opaque
+
+  decreases k
+
+  if k <= 0 { return constants_end(file) }
+  earlier = symbol_start(file, k - 1)
+  earlier + 8 + word_at(file, earlier + 4)
+}
+
+// Where the k-th function begins, and so where the one before it ends.
+pub spec fn function_start(file: [u8], k: Int) -> Int {
+  opaque
+
+  decreases k
+
+  if k <= 0 { return 24 }
+  function_start(file, k - 1) + word_at(file, symbol_start(file, k - 1))
+}
+
+// Where each function begins, and then where the last one ends.
+pub spec fn function_starts(file: [u8]) -> List<Int> {
+  opaque
+
+  claim result.size == function_count(file) + 1
+  claim every k in 0..result.size { result[k] == function_start(file, k) }
+
+  range_list(0, function_count(file) + 1).map(k => function_start(file, k))
+}
+
+pub spec fn name(file: [u8], k: Int) -> [u8] {
+  opaque
+  (from, to) = (symbol_start(file, k) + 8, symbol_start(file, k + 1))
+  if 0 <= from <= to <= file.size { file[from..to] } else { [] }
+}
+
+// Whether the parts fill the file, and the functions fill the code, each with whole instructions.
+pub spec fn is_well_formed(file: [u8]) -> Bool {
+  opaque
+  24 <= constants_end(file) <= min(file.size, (1 << 32) - 4)
+    and file[..4] == "WREN".bytes
+    and symbol_start(file, function_count(file)) == file.size
+    and function_start(file, function_count(file)) == code_end(file)
+    and every k in 0..function_count(file) { is_size(word_at(file, symbol_start(file, k))) }
+}
+
+pub spec fn is_size(size: Int) -> Bool { size > 0 and size % 4 == 0 }
+
+pub spec fn is_rising(numbers: [Int]) -> Bool {
+  every j in 0..numbers.size {
+    every i in 0..j { numbers[i] < numbers[j] }
+  }
+}
+
+// Whether these could be where an image's functions begin, and then where the last one ends.
+pub spec fn are_starts(starts: [Int]) -> Bool {
+  starts.size > 0
+    and starts[0] == 24
+    and is_rising(starts)
+    and every start in starts { 24 <= start < 1 << 32 and start % 4 == 0 }
+}
