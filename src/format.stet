@@ -63,6 +63,11 @@ pub spec fn is_well_formed(file: [u8]) -> Bool {
     and every k in 0..function_count(file) { is_size(word_at(file, symbol_start(file, k))) }
 }
 
+// Where a word that's at the address `at` leads, unless it's a plain instruction.
+pub spec fn target(word: u32, at: Int) -> Int {
+  if word % 4 == 3 { word - 3 } else { (at + word - word % 4) % (1 << 32) }
+}
+
 pub spec fn is_size(size: Int) -> Bool { size > 0 and size % 4 == 0 }
 
 pub spec fn is_rising(numbers: [Int]) -> Bool {

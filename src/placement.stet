@@ -1,11 +1,15 @@
 // Where each function goes in a new order, and so where each reference has to lead.
 
+part proofs/placement
+
 import masks
 import parallel
 import cpu/simd512
+import ./format { word_at }
 import ./image { Id, code_start }
 import ./layout { Layout }
 import ./machine { Address, word_size }
+import ./relinking { Move, moved_start }
 
 const stretch_size = 64 * word_size
 
@@ -17,6 +21,29 @@ pub type Placement {
   distances: List<u32>,                // What to add to an address in each region, modulo 2^32.
   stretches: List<Stretch>,
   code_end: Address,
+  pub readonly old_starts: ProofOnly<List<Address>>,
+}
+  claim format.are_starts(@old_starts) and format.are_starts(@starts)
+  claim @old_starts.size == @order.size + 1 and @starts.size == @order.size + 1
+  claim @code_end == @old_starts[@order.size] and @code_end == @starts[@order.size]
+  claim are_inverse(@order, @positions)
+  claim keeps_sizes(@old_starts, @starts, @order)
+  claim are_distances(@distances, @old_starts, @starts, @positions)
+  claim are_stretches(@stretches, @old_starts)
+
+pub spec fn Placement.move(self) -> Move { Move { from: @old_starts, to: @starts, order: @order } }
+
+// Whether positions[id] is where each id is in the order, which then has each exactly once.
+pub spec fn are_inverse(order: [Id], positions: [u32]) -> Bool {
+  positions.size == order.size
+    and every position, id in order { id < order.size and positions[id] == position }
+    and every id, position in positions { position < order.size and order[position] == id }
+}
+
+pub spec fn keeps_sizes(from: [Int], to: [Int], order: [Id]) -> Bool {
+  to.size == order.size + 1 and every position, id in order {
+    id + 1 < from.size and to[position + 1] - to[position] == from[id + 1] - from[id]
+  }
 }
 
 // For 64 words of the old image, a bit for each that begins a region, and the region before those.
@@ -25,15 +52,33 @@ data Stretch { beginnings: [u32; 2], earlier_region: u32 }
 
 pub fn Placement.new(parts: Layout, take order: List<Id>) -> Placement {
   require image.is_order_of(order, parts.count())
+  claim result.order == order and result.old_starts == parts.starts
 
+  proof relinking.packed_in_order(parts.starts, order)
   var positions = List.filled(order.size, u32(0)), starts = List.filled(order.size + 1, Address(0))
   var start = Address(code_start)
   for position, id in order {
+    invariant positions.size == order.size and starts.size == order.size + 1
+    invariant start == moved_start(parts.starts, order, position)
+      and start % word_size == 0
+      and start >= code_start
+    invariant every k in 0..position {
+      positions[order[k]] == k and starts[k] == moved_start(parts.starts, order, k)
+    }
+
+    invariant every k in 0..position {
+      code_start <= starts[k] < start and starts[k] % word_size == 0
+    }
+
+    invariant format.is_rising(starts[..position])
+
     (positions[id], starts[position]) = (u32(position), start)
     start += parts.size_of(id)
   }
 
   starts[order.size] = start
+  prove are_inverse(order, positions)
+  prove keeps_sizes(parts.starts, starts, order)
   distances = parallel.filled_by(order.size + 2, region => {
     if 0 < region <= order.size {
       starts[positions[region - 1]] -% parts.starts[region - 1]
@@ -42,43 +87,104 @@ pub fn Placement.new(parts: Layout, take order: List<Id>) -> Placement {
     }
   })
 
-  Placement { order, positions, starts, distances, stretches: stretches_of(parts), code_end: start }
+  Placement {
+    order,
+    positions,
+    starts,
+    distances,
+    stretches: stretches_of(parts.starts),
+    code_end: start,
+    old_starts: proof_only(parts.starts),
+  }
 }
 
-fn stretches_of(parts: Layout) -> List<Stretch> {
-  var stretches = List.filled(parts.code_end() / stretch_size + 1, Stretch {
+fn stretches_of(starts: [Address]) -> List<Stretch> {
+  proved require format.are_starts(starts)
+  claim are_stretches(result, starts)
+
+  var stretches = List.filled(starts[starts.size - 1] / stretch_size + 1, Stretch {
     beginnings: [0, 0],
     earlier_region: 0,
   })
 
   stretches.parallel_chunks(16 * 1024, (first, edit part) => {
-    (from, to) = (first * stretch_size, (first + part.size) * stretch_size)
-    var region = parts.starts.partition_point(start => start < from)
-    for start in parts.starts[region..parts.starts.partition_point(start => start < to)] {
-      word = Int(start / word_size % 64)
-      part[Int(start / stretch_size) - first].beginnings[word / 32] |= u32(1) << (word % 32)
+    invariant every index in 0..min(first, stretches.size) {
+      is_stretch(stretches[index], starts, index * stretch_size)
     }
 
-    for edit stretch in part {
-      stretch.earlier_region = u32(region)
-      region += stretch.beginnings.sum(bits => bits.count_ones())
-    }
+    fill_stretches(starts, first, edit part)
   })
 
   stretches
 }
 
+fn fill_stretches(starts: [Address], first: Size, edit part: [Stretch]) {
+  proved require format.are_starts(starts)
+  claim every index, stretch in part { is_stretch(stretch, starts, (first + index) * stretch_size) }
+
+  var region = starts.partition_point(start => start < first * stretch_size)
+  for index in 0..part.size {
+    invariant is_region(starts, (first + index) * stretch_size - 1, region)
+    invariant every k in 0..index { is_stretch(part[k], starts, (first + k) * stretch_size) }
+
+    from = (first + index) * stretch_size
+    earlier_region = u32(region)
+    var bits: u64 = 0
+    while region < starts.size and starts[region] < from + stretch_size {
+      invariant earlier_region <= region <= starts.size
+      invariant region == starts.size or starts[region] >= from
+      invariant region == 0 or starts[region - 1] < from + stretch_size
+      invariant every word in 0..64 {
+        if has_bit(bits, word) { region > 0 and from + word_size * word <= starts[region - 1] }
+      }
+
+      invariant every word in 0..64 {
+        if region == starts.size or from + word_size * word < starts[region] {
+          is_region(starts, from + word_size * word, earlier_region + bits_through(bits, word))
+        } else {
+          earlier_region + bits_through(bits, word) == region
+        }
+      }
+
+      word = (starts[region] - from) / word_size
+      proof one_more_bit(bits, word)
+      bits |= u64(1) << word
+      region += 1
+    }
+
+    part[index] = Stretch { beginnings: [u32(bits & 0xffff_ffff), u32(bits >> 32)], earlier_region }
+    prove part[index].bits() == bits
+  }
+}
+
+inline fn Stretch.bits(self) -> u64 { u64(@beginnings[0]) | (u64(@beginnings[1]) << 32) }
+
+// How many of the bits from 0 to `last` are set.
+inline fn bits_through(bits: u64, last: Int) -> Int {
+  require 0 <= last < 64
+
+  (bits <<% (63 - last)).count_ones()
+}
+
 inline fn Placement.region_of(self, address: Address) -> u32 {
+  claim is_region(@old_starts, address, result)
+
   // Everything from the end of the code on is one region.
   inside = min(address, @code_end)
   stretch = @stretches[inside / stretch_size]
-  beginnings = u64(stretch.beginnings[0]) | (u64(stretch.beginnings[1]) << 32)
-  stretch.earlier_region + u32((beginnings <<% (63 - Int(inside / word_size % 64))).count_ones())
+  prove is_stretch(stretch, @old_starts, inside / stretch_size * stretch_size)
+  region = stretch.earlier_region + u32(bits_through(stretch.bits(), Int(inside / word_size % 64)))
+  prove is_region(@old_starts, inside - inside % word_size, region)
+  region
 }
 
 // Returns where the byte at an address goes. Only code moves.
 pub inline fn Placement.destination(self, address: Address) -> Address {
-  address +% @distances[@region_of(address)]
+  claim @move().keeps_target(address, result)
+
+  region = @region_of(address)
+  proof region_moves(self, address, region)
+  address +% @distances[region]
 }
 
 // A word that refers to something that may have moved.
