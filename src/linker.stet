@@ -38,8 +38,8 @@ pub fn write_relinked(
   header.store_le32(4, placed.destination(header.load_le32(4)))
   out.add(header)
 
-  write_in_order(old_file, placed, id => parts.starts[id], sizes, edit out, (edit code, first) => {
-    placed.mend(edit code, first, parts)
+  write_in_order(old_file, placed, id => parts.starts[id], sizes, edit out, (edit code, chunk) => {
+    placed.mend(edit code, chunk.first, chunk.end)
   })
 
   read_chunks(old_file, parts.code_end(), parts.pointers_end, sizes, (edit pointers) => {
@@ -80,14 +80,14 @@ data Chunk { first: Size, end: Size }
 data Kept { bytes: List<u8> = [], offsets: List<Size> = [] }
 
 // Writes a part of the file that has some bytes for each function, from start_of(id) to the next's.
-// `mend` gets each chunk, and the position of its first function.
+// `mend` gets each chunk's bytes.
 fn write_in_order(
   old_file: Input,
   placed: Placement,
   start_of: pure fn(Int) -> Size,
   sizes: Sizes,
   edit out: Output,
-  mend: pure fn(edit [u8], Size),
+  mend: pure fn(edit [u8], Chunk),
 ) {
   chunks = chunks_of(placed.order, start_of, sizes.chunk)
   window_chunks = max(sizes.window / sizes.chunk, chunks.size.ceil_div(most_windows))
@@ -115,7 +115,7 @@ fn write_in_order(
           bytes.clear()
           if batch.get(index) is some(chunk) {
             assemble(placed.order[chunk.first..chunk.end], pieces, edit bytes)
-            mend(edit bytes, chunk.first)
+            mend(edit bytes, chunk)
           }
         }),
       )

@@ -1,6 +1,6 @@
 // Where each function goes in a new order, and so where each reference has to lead.
 
-part proofs/placement
+part proofs/placement, proofs/mending
 
 import masks
 import parallel
@@ -190,10 +190,24 @@ pub inline fn Placement.destination(self, address: Address) -> Address {
 // A word that refers to something that may have moved.
 data Reference { offset: u32, target: Address }
 
-// Mends the code of the functions from position `first` on, which has been copied as it was.
+// Mends the code of the functions from position `first` up to `end`, which was copied as it was.
 // The targets are scattered, so each pass over them fetches what the next one looks up.
-pub simd fn Placement.mend(self, edit code: [u8], first: Size, parts: Layout) {
-  references = @references_in(code, first, parts)
+pub simd fn Placement.mend(self, edit code: [u8], first: Size, end: Size) {
+  require first <= end <= @order.size, code.size == @starts[end] - @starts[first]
+  claim every position in first..end {
+    every at in Int(@starts[position])..@starts[position + 1] {
+      if at % word_size == 0 {
+        @move().keeps_word(
+          word_at(old code, at - @starts[first]),
+          at - @starts[position] + @old_starts[@order[position]],
+          word_at(code, at - @starts[first]),
+          at,
+        )
+      }
+    }
+  }
+
+  references = @references_in(code, first, end)
   regions = references.map(reference => {
     region = @region_of(reference.target)
     @distances.prefetch(region)
@@ -202,39 +216,142 @@ pub simd fn Placement.mend(self, edit code: [u8], first: Size, parts: Layout) {
 
   base = @starts[first]
   for index, reference in references {
+    invariant every later in index..references.size {
+      word_at(code, references[later].offset) == word_at(old code, references[later].offset)
+    }
+
+    invariant every offset in 0..code.size {
+      offset % word_size != 0
+        or @keeps(base + offset, word_at(old code, offset), word_at(code, offset))
+        or any later in index..references.size { references[later].offset == offset }
+    }
+
     word = code.load_le32(reference.offset)
-    origin = u32(Int(machine.is_jump(word))) * (base + reference.offset)
-    code.store_le32(
-      reference.offset,
-      (reference.target +% @distances[regions[index]] -% origin) | (word % 4),
+    mended = aimed(word, base + reference.offset, reference.target +% @distances[regions[index]])
+    proof aimed_is_kept(
+      self,
+      base + reference.offset,
+      word,
+      reference.target,
+      regions[index],
+      mended,
     )
+    store_word(edit code, reference.offset, mended)
+  }
+
+  prove every position in first..end {
+    every at in Int(@starts[position])..@starts[position + 1] {
+      @old_address(at) == at - @starts[position] + @old_starts[@order[position]]
+        and (at % word_size != 0
+          or @keeps(base + (at - base), word_at(old code, at - base), word_at(code, at - base)))
+    }
+  } by {
+    old_addresses(self, position)
   }
 }
 
+// Returns a word of the same kind that leads to `target` when it's at the address `at`.
+inline fn aimed(word: u32, at: Address, target: Address) -> u32 {
+  claim if word % 4 != 0 and at % word_size == 0 and target % word_size == 0 {
+    result % 4 == word % 4 and format.target(result, at) == target
+  }
+
+  (target -% origin(word, at)) | (word % 4)
+}
+
+// What a word's operand is added to when it's at the address `at`.
+inline fn origin(word: u32, at: Address) -> Address {
+  claim result == if word % 4 is 1 | 2 { at } else { 0 }
+
+  u32(Int(machine.is_jump(word))) * at
+}
+
+pub inline fn store_word(edit bytes: [u8], at: Int, word: u32) {
+  proved require at % word_size == 0
+  claim word_at(bytes, at) == word
+  claim every other in 0..bytes.size {
+    if other % word_size == 0 and other != at { word_at(bytes, other) == word_at(old bytes, other) }
+  }
+
+  bytes.store_le32(at, word)
+}
+
 // Leaves out a function's jumps within itself, since their distances don't change.
-simd fn Placement.references_in(self, code: [u8], first: Size, parts: Layout) -> List<Reference> {
+simd fn Placement.references_in(self, code: [u8], first: Size, end: Size) -> List<Reference> {
+  require first <= end <= @order.size, code.size == @starts[end] - @starts[first]
+  claim @are_references(result, code, @starts[first], code.size)
+
   simd512.enable()
-  var found = List<Reference>(), position = first, start: Size = 0
+  var found = List<Reference>(), start: Size = 0
   found.reserve(code.size / 16)
-  while start < code.size {
-    old_start = parts.starts[@order[position]]
+  for position in first..end {
+    invariant start == @starts[position] - @starts[first]
+    invariant @are_references(found, code, @starts[first], start)
+
+    old_start = @starts[position] -% @distances[Int(@order[position]) + 1]
+    prove old_start == @old_starts[@order[position]]
     size = @starts[position + 1] - @starts[position]
-    if position + 8 < @order.size { parts.starts.prefetch(@order[position + 8]) }
-    for offset in 0..Int(size) by 64 * word_size {
+    if position + 8 < @order.size { @distances.prefetch(Int(@order[position + 8]) + 1) }
+    var offset = 0
+    while offset < size {
+      invariant offset >= 0 and offset % word_size == 0
+      invariant @are_references(found, code, @starts[first], start + min(offset, size))
+
       var unvisited = outward_bits(code[start + offset..], u32(offset), size)
+      spec var next = 0
+      prove every k in 0..64 {
+        has_bit(unvisited, k) == leads_out(code, start, size, offset + word_size * k)
+      }
+
       while unvisited != 0 {
+        invariant 0 <= next <= 64 and offset + word_size * next <= size
+        invariant every k in 0..64 {
+          has_bit(unvisited, k)
+            == (k >= next and leads_out(code, start, size, offset + word_size * k))
+        }
+
+        invariant @are_references(found, code, @starts[first], start + offset + word_size * next)
+
         at = offset + word_size * masks.first_set_bit(unvisited)
         word = code.load_le32(start + at)
-        origin = u32(Int(machine.is_jump(word))) * Address(old_start + at)
-        target = machine.operand_of(word) +% origin
+        target = machine.operand_of(word) +% origin(word, Address(old_start + at))
         @stretches.prefetch(target / stretch_size)
+        proof skipped_words(
+          self,
+          found,
+          code,
+          first,
+          position,
+          offset,
+          next,
+          masks.first_set_bit(unvisited),
+        )
+        proof old_addresses(self, position)
+        prove @old_address(@starts[first] + start + at) == old_start + at
+        proof one_more_reference(self, found, code, @starts[first], Reference {
+          offset: u32(start + at),
+          target,
+        })
+
         found.push(Reference { offset: u32(start + at), target })
+        spec next = masks.first_set_bit(unvisited) + 1
         unvisited = masks.clear_first_set_bit(unvisited)
       }
+
+      proof skipped_words(
+        self,
+        found,
+        code,
+        first,
+        position,
+        offset,
+        next,
+        min(64, (size - offset) / word_size),
+      )
+      offset += 64 * word_size
     }
 
     start += size
-    position += 1
   }
 
   found
@@ -243,21 +360,45 @@ simd fn Placement.references_in(self, code: [u8], first: Size, parts: Layout) ->
 // Returns a bit for each of the next 64 words of a function, from `offset`, that may lead out of
 // it.
 inline fn outward_bits(rest: [u8], offset: u32, size: u32) -> u64 {
+  proved require offset < size,
+    offset % word_size == 0,
+    size % word_size == 0,
+    size - offset <= rest.size
+  claim every k in 0..64 {
+    has_bit(result, k)
+      == (offset + word_size * k < size
+        and is_outward(word_at(rest, word_size * k), u32(offset + word_size * k), size))
+  }
+
   count = Int(size - offset) / word_size
   var bits: u64 = 0
   if rest.size >= 64 * word_size {
     for row in 0..4 {
+      invariant every k in 0..64 {
+        has_bit(bits, k)
+          == (k < 16 * row
+            and is_outward(word_at(rest, word_size * k), offset +% u32(word_size * k), size))
+      }
+
       row_bits = masks.bitmask_x16(k => {
         at = word_size * (16 * row + k)
         is_outward(rest.load_le32(at), offset +% u32(at), size)
       })
 
+      proof joined_bits(bits, row_bits, row)
       bits |= u64(row_bits) << (16 * row)
     }
 
+    proof first_bits(bits, count)
     bits & (u64.max_value() >> max(64 - count, 0))
   } else {
     for k in 0..count {
+      invariant every j in 0..64 {
+        has_bit(bits, j)
+          == (j < k
+            and is_outward(word_at(rest, word_size * j), offset +% u32(word_size * j), size))
+      }
+
       bits |= u64(Int(is_outward(rest.load_le32(word_size * k), offset + u32(word_size * k), size)))
         << k
     }
