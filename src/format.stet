@@ -83,3 +83,8 @@ pub spec fn are_starts(starts: [Int]) -> Bool {
     and is_rising(starts)
     and every start in starts { 24 <= start < 1 << 32 and start % 4 == 0 }
 }
+
+pub proof fn words_of_a_part(file: [u8], from: Int, to: Int) {
+  require 0 <= from <= to <= file.size
+  claim every at in 0..to - from - 3 { word_at(file[from..to], at) == word_at(file, from + at) }
+}

@@ -1,15 +1,15 @@
 import random
 import ./image_file
 import ./model
+import ./output
 import ./sample
 
 fn relinked(bytes: [u8], order: [Id], sizes: Sizes) -> List<u8> {
   file = Input.whole(copy bytes)
   (parts, _) = layout.read_from(file)
-  var out = Output.memory([])
-  write_relinked(file, parts, Placement(parts, copy order), sizes, edit out)
-  :memory(written) = out else panic("the output was replaced")
-  written
+  output.in_memory(
+    (edit out) => write_relinked(file, parts, Placement(parts, copy order), sizes, edit out)
+  )
 }
 
 test "relinking gives what linking the source in that order would" (

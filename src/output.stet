@@ -5,28 +5,45 @@
 import file_changes { Writer }
 import io
 
-pub type Output = file(Writer) | memory(List<u8>)
+pub type Output { sink: Sink, pub readonly written: ProofOnly<List<u8>> = proof_only([]) }
+  claim if @sink is :memory(all) { all == @written }
+
+type Sink = file(Writer) | memory(List<u8>)
 
 pub fn Output.add(edit self, bytes: [u8]) {
-  match edit self {
+  claim if succeeds { @written == old @written + bytes }
+
+  // What's recorded as written is what the file was given.
+  claim before Writer.add(_, data) { data == bytes }
+  claim if succeeds and @sink is :file(_) { Writer.add.calls.size == 1 and Writer.add returned _ }
+
+  match edit @sink {
     :file(writer) => writer.add(bytes)
     :memory(all) => all.extend(bytes)
   }
+
+  @written = proof_only(@written + bytes)
+}
+
+// Returns all that `fill` adds.
+pub fn in_memory(fill: fn(edit Output) fails io.Error) -> List<u8> {
+  var out = Output { sink: :memory([]) }
+  fill(edit out)
+  :memory(bytes) = take out.sink else panic("the output was replaced")
+  bytes
 }
 
 pub fn save(path: Path, fill: fn(edit Output) fails io.Error) {
   var has_begun = false
   file_changes.save_by_writer(path, (edit writer) => {
     has_begun = true
-    var out = Output.file(writer.take())
+    var out = Output { sink: :file(writer.take()) }
     fill(edit out)
-    if take out is :file(filled) { writer = filled }
+    if take out.sink is :file(filled) { writer = filled }
   }) catch e {
     if has_begun or e.reason is not :invalid { fail e }
 
     // A device, such as /dev/null, can only be written in one call.
-    var out = Output.memory([])
-    fill(edit out)
-    if out is :memory(bytes) { io.save(path, bytes) }
+    io.save(path, in_memory(fill))
   }
 }

@@ -33,6 +33,12 @@ pub type Placement {
 
 pub spec fn Placement.move(self) -> Move { Move { from: @old_starts, to: @starts, order: @order } }
 
+pub proof fn has_each_once(placed: Placement) {
+  claim image.has_each_once(placed.order, placed.order.size)
+
+  prove every id in 0..placed.order.size { placed.order[placed.positions[id]] == id }
+}
+
 // Whether positions[id] is where each id is in the order, which then has each exactly once.
 pub spec fn are_inverse(order: [Id], positions: [u32]) -> Bool {
   positions.size == order.size

@@ -1,0 +1,221 @@
+// Why the sections that the linker writes make a file that's the old one, relinked.
+
+part of linker
+
+// What's written, apart from the constants.
+spec data Sections { header: List<u8>, code: List<u8>, pointers: List<u8>, symbols: List<u8> }
+
+spec fn is_header(move: Move, before: [u8], after: [u8]) -> Bool {
+  relinking.are_equal(before, after, 0, 4)
+    and move.keeps_target(word_at(before, 4), word_at(after, 4))
+    and relinking.are_equal(before, after, 8, code_start)
+    and after.size == code_start
+}
+
+spec fn keeps_pointers(move: Move, before: [u8], after: [u8]) -> Bool {
+  opaque
+  after.size == before.size and before.size % word_size == 0 and every at in 0..before.size {
+    if at % word_size == 0 { move.keeps_target(word_at(before, at), word_at(after, at)) }
+  }
+}
+
+proof fn pointers_join(move: Move, a: [u8], new_a: [u8], b: [u8], new_b: [u8]) {
+  require keeps_pointers(move, a, new_a), keeps_pointers(move, b, new_b)
+  claim keeps_pointers(move, a + b, new_a + new_b)
+
+  prove every at in 0..a.size - 3 {
+    word_at(a + b, at) == word_at(a, at) and word_at(new_a + new_b, at) == word_at(new_a, at)
+  }
+
+  prove every at in a.size..a.size + b.size {
+    word_at(a + b, at) == word_at(b, at - a.size)
+      and word_at(new_a + new_b, at) == word_at(new_b, at - a.size)
+  }
+}
+
+proof fn sections_make_the_file(
+  before: [u8],
+  after: [u8],
+  written: Sections,
+  parts: Layout,
+  code: Move,
+  symbols: Move,
+) {
+  spec code_end = parts.starts[parts.slots.size]
+  spec constants_end = parts.symbol_starts[0]
+  spec count = parts.slots.size
+
+  require parts.describes(before), constants_end <= before.size
+  require is_packing(code), code.from == parts.starts, format.are_starts(code.to)
+  require is_packing(symbols), symbols.from == parts.symbol_starts, symbols.order == code.order
+  require is_header(code, parts.header, written.header)
+  require is_run(:code, code, before, written.code, 0, count)
+  require keeps_pointers(code, before[code_end..parts.pointers_end], written.pointers)
+  require is_run(:symbols, symbols, before, written.symbols, 0, count)
+  require after
+    == written.header
+      + written.code
+      + written.pointers
+      + before[parts.pointers_end..constants_end]
+      + written.symbols
+
+  claim relinking.is_relinked(before, after, code.order)
+
+  unfold parts.describes(before)
+  unfold format.is_well_formed(before)
+  prove count == format.function_count(before) and code_end == format.code_end(before)
+  prove constants_end == format.constants_end(before) and parts.symbol_starts[count] == before.size
+  prove written.code.size == code_end - code_start
+    and written.pointers.size == parts.pointers_end - code_end
+  prove written.symbols.size == before.size - constants_end
+  prove after.size == before.size
+  prove after[..code_start] == written.header and after[code_start..code_end] == written.code
+  prove after[code_end..parts.pointers_end] == written.pointers
+    and after[constants_end..] == written.symbols
+  prove relinking.are_equal(before, after, parts.pointers_end, constants_end)
+  same_header(code, before, after)
+  moved_symbols(before, after, code, symbols)
+  prove Move {
+    from: format.function_starts(before),
+    to: format.function_starts(after),
+    order: code.order,
+  } == code
+
+  prove every k in 0..count { code.keeps_function(k, before, after) } by {
+    moved_function(before, after, code, k)
+  }
+
+  moved_pointers(code, before, after, code_end, parts.pointers_end)
+  unfold relinking.is_relinked(before, after, code.order)
+}
+
+proof fn same_header(move: Move, before: [u8], after: [u8]) {
+  require min(before.size, after.size) >= code_start,
+    is_header(move, before[..code_start], after[..code_start])
+  claim relinking.are_equal(before, after, 0, 4), relinking.are_equal(before, after, 8, 24)
+  claim move.keeps_target(format.entry(before), format.entry(after))
+  claim every at in 8..21 { word_at(after, at) == word_at(before, at) }
+
+  format.words_of_a_part(before, 0, code_start)
+  format.words_of_a_part(after, 0, code_start)
+  prove every at in 8..24 {
+    before[at] == before[..code_start][8..24][at - 8]
+      and after[at] == after[..code_start][8..24][at - 8]
+  }
+}
+
+proof fn moved_pointers(move: Move, before: [u8], after: [u8], from: Int, to: Int) {
+  require 0 <= from <= to <= min(before.size, after.size), from % word_size == 0
+  require keeps_pointers(move, before[from..to], after[from..to])
+  claim every at in from..to {
+    if at % 4 == 0 { move.keeps_target(word_at(before, at), word_at(after, at)) }
+  }
+
+  prove every at in from..to - 3 {
+    word_at(before, at) == word_at(before[from..to], at - from)
+      and word_at(after, at) == word_at(after[from..to], at - from)
+  }
+}
+
+proof fn moved_function(before: [u8], after: [u8], code: Move, k: Int) {
+  spec count = code.order.size
+
+  require is_packing(code), format.are_starts(code.to), code.to[count] <= after.size, 0 <= k < count
+  require is_run(:code, code, before, after[code_start..code.to[count]], 0, count)
+
+  claim code.keeps_function(k, before, after)
+
+  (start, end) = (code.to[k], code.to[k + 1])
+  prove part(after[code_start..code.to[count]], start - code_start, end - code_start)
+    == after[start..end]
+  prove is_new_body(:code, code, before, k, after[start..end])
+  unfold is_new_body(:code, code, before, k, after[start..end])
+  prove every offset in 0..end - start {
+    if offset % 4 == 0 {
+      word_at(after, start + offset) == word_at(after[start..end], offset)
+    }
+  }
+}
+
+// Reading the new symbols finds the functions where they were put.
+proof fn moved_symbols(before: [u8], after: [u8], code: Move, symbols: Move) {
+  spec count = format.function_count(before)
+
+  require format.is_well_formed(before),
+    after.size == before.size,
+    relinking.are_equal(before, after, 0, 4)
+  require every at in 8..21 { word_at(after, at) == word_at(before, at) }
+  require is_packing(code), code.from == format.function_starts(before)
+  require is_packing(symbols), symbols.order == code.order
+  require every k in 0..count + 1 { symbols.from[k] == format.symbol_start(before, k) }
+  require 0 <= symbols.to[0] <= after.size,
+    is_run(:symbols, symbols, before, after[symbols.to[0]..], 0, count)
+
+  claim format.is_well_formed(after), format.function_starts(after) == code.to
+  claim every k, id in code.order { format.name(after, k) == format.name(before, id) }
+
+  prove format.constants_end(after) == format.constants_end(before)
+    and format.code_end(after) == format.code_end(before)
+  prove format.function_count(after) == count
+  prove symbols.to[count] == after.size
+  prove every k in 0..count {
+    is_same_symbol(before, symbols.from[code.order[k]], after, symbols.to[k])
+  } by {
+    moved_symbol(before, after, symbols, k)
+  }
+
+  prove every k in 0..count + 1 {
+    format.symbol_start(after, k) == symbols.to[k] and format.function_start(after, k) == code.to[k]
+  } by {
+    if k > 0 {
+      id = code.order[k - 1]
+      prove is_same_symbol(before, symbols.from[id], after, symbols.to[k - 1])
+      unfold format.symbol_start(after, k)
+      unfold format.function_start(after, k)
+      unfold format.symbol_start(before, id + 1)
+      unfold format.function_start(before, id + 1)
+    }
+  }
+
+  prove every k in 0..count {
+    format.is_size(word_at(after, format.symbol_start(after, k)))
+  } by {
+    prove is_same_symbol(before, symbols.from[code.order[k]], after, symbols.to[k])
+    prove format.is_size(word_at(before, format.symbol_start(before, code.order[k])))
+  }
+
+  prove every k, id in code.order { format.name(after, k) == format.name(before, id) } by {
+    prove is_same_symbol(before, symbols.from[id], after, symbols.to[k])
+    unfold format.symbol_start(before, id + 1)
+    unfold format.name(after, k)
+    unfold format.name(before, id)
+  }
+}
+
+spec fn is_same_symbol(before: [u8], from: Int, after: [u8], to: Int) -> Bool {
+  word_at(after, to) == word_at(before, from)
+    and word_at(after, to + 4) == word_at(before, from + 4)
+    and is_copy(after, to + 8, before, from + 8, from + 8 + word_at(before, from + 4))
+}
+
+proof fn moved_symbol(before: [u8], after: [u8], symbols: Move, k: Int) {
+  spec count = symbols.order.size
+
+  require is_packing(symbols), 0 <= k < count, 0 <= symbols.to[0] <= after.size
+  require every j in 0..count + 1 { symbols.from[j] == format.symbol_start(before, j) }
+  require is_run(:symbols, symbols, before, after[symbols.to[0]..], 0, count)
+
+  claim is_same_symbol(before, symbols.from[symbols.order[k]], after, symbols.to[k])
+
+  (id, base, start, end) = (symbols.order[k], symbols.to[0], symbols.to[k], symbols.to[k + 1])
+  from = symbols.from[id]
+  unfold format.symbol_start(before, id + 1)
+  prove base <= start and end <= after.size and end - start == 8 + word_at(before, from + 4)
+  prove part(after[base..], start - base, end - base) == after[start..end]
+  prove is_old_body(symbols.from, before, id, after[start..end])
+  format.words_of_a_part(after, start, end)
+  format.words_of_a_part(before, from, from + end - start)
+  prove word_at(after[start..end], 0) == word_at(before, from)
+    and word_at(after[start..end], 4) == word_at(before, from + 4)
+  prove after[start + 8..end] == after[start..end][8..]
+}
