@@ -1,3 +1,10 @@
+fn visit_before(edit cursor: Cursor, end: Int, visit: fn(Int)) {
+  while cursor.slot < end {
+    visit(cursor.slot)
+    cursor.advance()
+  }
+}
+
 test "a set has the slots that it was given, in order" (drawn: List<List<u16>>, cut: u16) {
   // The larger count makes the packer sort, and the smaller makes it mark.
   slot_count = each(600, 1 << 16)
@@ -7,9 +14,10 @@ test "a set has the slots that it was given, in order" (drawn: List<List<u16>>, 
     expected = Set.of(slots).keys().sorted()
     set = packer.pack(edit slots)
     var cursor = set.cursor()
-    had_any = cursor.visit_before(cut, slot => visited.push_unique(Slot(slot)))
+    had_any = cursor.slot < cut
+    visit_before(edit cursor, cut, slot => visited.push_unique(Slot(slot)))
     expect visited == expected.filter(slot => slot < cut) and had_any == not visited.is_empty()
-    _ = cursor.visit_before(slot_count, slot => visited.push_unique(Slot(slot)))
+    visit_before(edit cursor, slot_count, slot => visited.push_unique(Slot(slot)))
     expect visited == expected and slots.is_empty()
   }
 }
@@ -19,6 +27,6 @@ test "full words, and gaps on both sides of the longest that fits in a byte" {
   var slots = expected.reversed(), packer = Packer(895), visited = List<Slot>()
   set = packer.pack(edit slots)
   var cursor = set.cursor()
-  _ = cursor.visit_before(895, slot => visited.push(Slot(slot)))
+  visit_before(edit cursor, 895, slot => visited.push(Slot(slot)))
   expect visited == expected
 }

@@ -30,9 +30,10 @@ fn reading(text: [u8], sizes: Sizes) -> Reading {
     var ids = List<Int>()
     for part in trace.parts {
       var cursor = part.cursor()
-      _ = cursor.visit_before(known.slot_count(), slot => {
-        ids.push_unique(slots.find(Slot(slot)) else panic("no function has this slot"))
-      })
+      while cursor.slot < known.slot_count() {
+        ids.push_unique(slots.find(Slot(cursor.slot)) else panic("no function has this slot"))
+        cursor.advance()
+      }
     }
 
     (trace.launch.name, trace.launch.weight, ids.sorted())

@@ -6,7 +6,7 @@ import masks
 import parallel
 import ./bands { Entry, band_size }
 import ./names { Slot }
-import ./slot_set { SlotSet }
+import ./slot_set { Cursor, SlotSet }
 import ./traces { Launch, Trace }
 
 // A word for each slot of a block fits in a core's first cache.
@@ -83,14 +83,33 @@ simd fn Column.merge_sets(edit self, block_count: Size) {
     var is_used = false
     for index, edit cursor in cursors {
       bit = sets[index].0
-      is_used |= cursor.visit_before((block + 1) * block_slots, slot => {
-        words[slot & (block_slots - 1)] |= bit
-      })
+      is_used |= mark_block(edit cursor, block, bit, edit words)
     }
 
     if is_used { @take_words(edit words) }
     @bounds.push(u32(@words.size))
   }
+}
+
+// Sets a bit in the word of each of the cursor's slots in a block. Returns whether there were any.
+inline fn mark_block(
+  edit cursor: Cursor,
+  block: Size,
+  bit: u64,
+  edit words: [u64; block_slots],
+) -> Bool {
+  end = (block + 1) * block_slots
+  if cursor.slot >= end { return false }
+
+  // A copy stays in registers.
+  var moving = copy cursor
+  while moving.slot < end {
+    words[moving.slot & (block_slots - 1)] |= bit
+    moving.advance()
+  }
+
+  cursor = moving
+  true
 }
 
 // Leaves the words all zero.
