@@ -15,6 +15,8 @@ pub type Entry { halves: [u32; 2], band_and_lane: u32 }
 pub const no_entry = Entry { halves: [0, 0], band_and_lane: 0 }
 
 pub inline fn Entry.new(bits: u64, band: Size, member: Size) -> Entry {
+  claim result.bits() == bits and result.band() == band
+
   Entry {
     halves: [u32(bits & 0xffff_ffff), u32(bits >> 32)],
     band_and_lane: u32(band * tile_size + member % tile_size),
@@ -27,6 +29,18 @@ pub inline fn Entry.bits(self) -> u64 { u64(@halves[0]) | (u64(@halves[1]) << 32
 pub inline fn Entry.band(self) -> Size { @band_and_lane / tile_size }
 
 pub inline fn Entry.lane(self) -> Size { @band_and_lane % tile_size }
+
+pub spec fn has_trace(entries: [Entry], number: Int) -> Bool {
+  any entry in entries {
+    entry.band() == number / band_size and has_bit(entry.bits(), number % band_size)
+  }
+}
+
+pub spec fn are_in_order(entries: [Entry]) -> Bool {
+  every j in 0..entries.size {
+    every i in 0..j { entries[i].band() < entries[j].band() }
+  }
+}
 
 // A count for each trace of a band.
 pub type Tally = [u32; band_size]

@@ -167,6 +167,7 @@ pub spec fn Cursor.has(self, slot: Slot) -> Bool {
 const no_more = 1 << 32
 
 pub fn SlotSet.cursor(self) -> Cursor {
+  claim result.slot >= 0
   claim every slot: Slot { result.has(slot) == @has(slot) }
 
   (slot, at) = step(@gaps, 0, 0)
@@ -174,6 +175,7 @@ pub fn SlotSet.cursor(self) -> Cursor {
 }
 
 pub inline fn Cursor.advance(edit self) {
+  claim @slot >= min(old @slot, no_more)
   claim every slot: Slot { (old self).has(slot) == (slot == old @slot or @has(slot)) }
 
   (@slot, @at) = step(@gaps, @at, @slot)

@@ -22,6 +22,10 @@ pub data Launch { name: Text, weight: Weight }
 // A trace has a part for each piece of the file that it's in. Parts may overlap.
 pub data Trace { launch: Launch, parts: List<SlotSet> }
 
+pub spec fn Trace.has(self, slot: Slot) -> Bool {
+  any part in @parts { part.has(slot) }
+}
+
 pub type Problem = not_utf8 | bad_header | bad_weight | no_header | unknown_function(Text)
 pub data BadLine { number: Int, problem: Problem }
 

@@ -2,9 +2,12 @@
 //
 // Here traces are numbered heaviest first, and those of no weight begin a band of their own.
 
+part proofs/columns, proofs/blocks
+
 import masks
 import parallel
 import ./bands { Entry, band_size }
+import ./format
 import ./names { Slot }
 import ./slot_set { Cursor, SlotSet }
 import ./traces { Launch, Trace }
@@ -18,44 +21,114 @@ pub type Usage {
   pub readonly weights: List<F64>,      // By number, for the traces that have any.
   pub readonly band_count: Size,
   blocks: List<Block>,
+  pub readonly traces: ProofOnly<List<Trace>>,  // What it was made from.
+}
+  claim @launches == @traces.map(trace => trace.launch) and @numbers.size == @traces.size
+  claim every index, block in @blocks {
+    every place in 0..block_slots {
+      are_entries(block.entries_at(place), @traces, @numbers, index * block_slots + place)
+    }
+  }
+
+// Whether these entries have a trace's bit just if it uses the slot, and are in the bands' order.
+pub spec fn are_entries(entries: [Entry], traces: [Trace], numbers: [Size], slot: Int) -> Bool {
+  opaque
+  bands.are_in_order(entries) and numbers.size == traces.size and every index, trace in traces {
+    bands.has_trace(entries, numbers[index]) == (0 <= slot < 1 << 32 and trace.has(Slot(slot)))
+  }
 }
 
 // The entries of a block's slot s are entries[bounds[s]..bounds[s + 1]].
 data Block { entries: List<Entry>, bounds: List<u32> }
 
 pub fn Usage.of(take traces: List<Trace>, slot_count: Size) -> Usage {
+  claim result.traces == traces
+
+  spec given = traces
   launches = traces.map(trace => trace.launch)
-  var heaviest_first = List.filled_by(launches.size, index => index)
-  heaviest_first.sort_by(index => -launches[index].weight)
-
-  var numbers = List<Size>.filled(launches.size, 0), weights = List<F64>()
-  for rank, index in heaviest_first {
-    weight = launches[index].weight
-    if weight > 0 { weights.push(F64(weight)) }
-    numbers[index] = if weight > 0 {
-      rank
-    } else {
-      rank - weights.size + weights.size.round_up(band_size)
-    }
-  }
-
+  (numbers, weights) = number(launches)
   band_count = if numbers.max() is some(last) { last / band_size + 1 } else { 0 }
-  var columns = List.filled_by(band_count, _ => Column {})
-  for index, edit trace in traces {
-    bit = u64(1) << (numbers[index] % band_size)
-    edit sets = columns[numbers[index] / band_size].sets
-    for part in take trace.parts.take() { sets.push((bit, part)) }
+  var lanes = List.filled(band_count * band_size, List<SlotSet>())
+  for index in 0..traces.size {
+    invariant traces.size == given.size and lanes.size == band_count * band_size
+    invariant every k in 0..index { lanes[numbers[k]] == given[k].parts }
+    invariant every k in index..traces.size { traces[k].parts == given[k].parts }
+
+    lanes[numbers[index]] = traces[index].parts.take()
   }
 
   block_count = slot_count.ceil_div(block_slots)
-  columns.parallel_each((_, edit column) => column.merge_sets(block_count))
+  spec all_lanes = lanes
+  var columns = List.filled_by(band_count, _ => Column {})
+  parallel.each_index(band_count, band => {
+    invariant columns.size == band_count and lanes.size == all_lanes.size
+    invariant every k in band * band_size..lanes.size { lanes[k] == all_lanes[k] }
+    invariant every k in 0..band {
+      is_column(columns[k], all_lanes[k * band_size..(k + 1) * band_size], block_count)
+    }
+
+    columns[band] = Column.of(edit lanes.chunk(band, band_size), block_count)
+  })
+
   blocks = parallel.filled_by(block_count, block => Block.across(columns, block))
-  Usage { launches, numbers, weights, band_count, blocks }
+  prove every index, block in blocks {
+    every place in 0..block_slots {
+      are_entries(block.entries_at(place), given, numbers, index * block_slots + place)
+    }
+  } by {
+    block_has_the_traces(block, index, columns, all_lanes, given, numbers, block_count)
+  }
+
+  Usage { launches, numbers, weights, band_count, blocks, traces: proof_only(given) }
+}
+
+// Returns each launch's number, and the weights that aren't 0, by number.
+fn number(launches: [Launch]) -> (List<Size>, List<F64>) {
+  claim result.0.size == launches.size
+  claim every j in 0..launches.size {
+    every i in 0..j { result.0[i] != result.0[j] }
+  }
+
+  var heaviest_first: List<Size> = List.filled_by(launches.size, index => index)
+  spec unsorted = heaviest_first
+  heaviest_first.sort_by(index => -launches[index].weight)
+  prove every i in 0..launches.size { unsorted[i] == i and heaviest_first.has(i) }
+
+  var numbers = List<Size>.filled(launches.size, 0), weights = List<F64>(), next: Size = 0
+  for rank, index in heaviest_first {
+    invariant numbers.size == launches.size
+    invariant every k in 0..rank {
+      heaviest_first[k] < numbers.size and numbers[heaviest_first[k]] < next
+    }
+
+    invariant every j in 0..rank {
+      every i in 0..rank {
+        heaviest_first[i] == heaviest_first[j]
+          or numbers[heaviest_first[i]] != numbers[heaviest_first[j]]
+      }
+    }
+
+    weight = launches[index].weight
+    if weight > 0 {
+      weights.push(F64(weight))
+    } else if next == weights.size {
+      next = next.round_up(band_size)
+    }
+
+    numbers[index] = next
+    next += 1
+  }
+
+  (numbers, weights)
 }
 
 pub inline fn Usage.entries_of(self, slot: Slot) -> [Entry] {
+  claim are_entries(result, @traces, @numbers, slot)
+
   block = @blocks[slot / block_slots]
-  block.entries[block.bounds[slot % block_slots]..block.bounds[slot % block_slots + 1]]
+  entries = block.entries[block.bounds[slot % block_slots]..block.bounds[slot % block_slots + 1]]
+  prove entries == block.entries_at(slot % block_slots)
+  entries
 }
 
 // Slots are in no useful order, so a loop that has reached slots[k] should fetch some later ones.
@@ -68,42 +141,133 @@ pub inline fn Usage.prefetch_ahead(self, slots: [Slot], k: Size) {
   block.entries.prefetch(Int(block.bounds[sooner % block_slots + 1]) - 1)
 }
 
-// One band's traces, first as sets with their bits, and then as a word for each slot that they use.
+// One band's traces, as a word for each slot that they use.
 data Column {
-  sets: List<(u64, SlotSet)> = [],
   words: List<u64> = [],
   places: List<u16> = [],   // Each word's slot, within its block.
   bounds: List<u32> = [0],  // Where each block's words begin.
+  // By block and place, even those that are 0.
+  all_words: ProofOnly<List<List<u64>>> = proof_only([]),
 }
 
-simd fn Column.merge_sets(edit self, block_count: Size) {
-  sets = @sets.take()
-  var cursors = sets.map(pair => pair.1.cursor()), words = [u64(0); block_slots]
-  for block in 0..block_count {
-    var is_used = false
-    for index, edit cursor in cursors {
-      bit = sets[index].0
-      is_used |= mark_block(edit cursor, block, bit, edit words)
+// Takes the parts of each of a band's traces, so that they're freed as it goes.
+simd fn Column.of(edit lanes: [List<SlotSet>], block_count: Size) -> Column {
+  require lanes.size == band_size, block_count * block_slots <= 1 << 32
+  claim is_column(result, old lanes, block_count)
+
+  var sets = List<(u64, SlotSet)>()
+  for lane in 0..band_size {
+    invariant every k in lane..band_size { lanes[k] == (old lanes)[k] }
+    invariant every k in 0..band_size {
+      every slot: Slot {
+        any_set_has(sets, k, slot) == (k < lane and lane_has((old lanes)[k], slot))
+      }
     }
 
-    if is_used { @take_words(edit words) }
-    @bounds.push(u32(@words.size))
+    add_lane(lanes[lane].take(), lane, edit sets)
   }
+
+  var cursors = sets.map(pair => pair.1.cursor()), words = [u64(0); block_slots], column = Column {}
+  for block in 0..block_count {
+    invariant are_at(cursors, sets, block * block_slots)
+    invariant every word in words { word == 0 }
+    invariant column.is_whole() and column.all_words.size == block
+    invariant every k in 0..block { are_words(column.all_words[k], sets, sets.size, k) }
+
+    var is_used = false
+    for index in 0..cursors.size {
+      invariant cursors.size == sets.size
+      invariant every k in 0..sets.size {
+        is_at(cursors[k], sets[k].1, (block + Int(k < index)) * block_slots)
+      }
+
+      invariant are_words(words, sets, index, block)
+      invariant is_used or every word in words { word == 0 }
+
+      spec earlier = words
+      is_used |= mark_block(
+        edit cursors[index],
+        proof_only(sets[index].1),
+        block,
+        sets[index].0,
+        edit words,
+      )
+      proof one_more_set(earlier, words, sets, index, block)
+    }
+
+    column.add_block(is_used, edit words)
+  }
+
+  column
+}
+
+fn add_lane(take parts: List<SlotSet>, lane: Int, edit sets: List<(u64, SlotSet)>) {
+  require 0 <= lane < band_size
+  claim every k in 0..band_size {
+    every slot: Slot {
+      any_set_has(sets, k, slot)
+        == (any_set_has(old sets, k, slot) or (k == lane and lane_has(parts, slot)))
+    }
+  }
+
+  spec given = parts
+  bit = u64(1) << lane
+  for index, part in take parts {
+    invariant sets.size == old sets.size + index
+    invariant every k in 0..old sets.size { sets[k] == (old sets)[k] }
+    invariant every k in 0..index { sets[old sets.size + k] == (bit, given[k]) }
+    invariant every k in old sets.size..sets.size { sets[k] == (bit, given[k - old sets.size]) }
+
+    sets.push((bit, part))
+  }
+
+  prove every k in 0..band_size { has_bit(bit, k) == (k == lane) }
 }
 
 // Sets a bit in the word of each of the cursor's slots in a block. Returns whether there were any.
 inline fn mark_block(
   edit cursor: Cursor,
+  set: ProofOnly<SlotSet>,
   block: Size,
   bit: u64,
   edit words: [u64; block_slots],
 ) -> Bool {
+  spec start = block * block_slots
+  require (block + 1) * block_slots <= 1 << 32
+  proved require is_at(cursor, set, block * block_slots)
+  claim is_at(cursor, set, start + block_slots)
+  claim every place in 0..block_slots {
+    words[place]
+      == if set.has(Slot(start + place)) { (old words)[place] | bit } else { (old words)[place] }
+  }
+
+  claim result or words == old words
+
   end = (block + 1) * block_slots
   if cursor.slot >= end { return false }
 
   // A copy stays in registers.
   var moving = copy cursor
   while moving.slot < end {
+    invariant moving.slot >= start
+    invariant every slot: Slot {
+      if moving.has(slot) {
+        (old cursor).has(slot)
+      } else {
+        slot < end or not (old cursor).has(slot)
+      }
+    }
+
+    invariant every place in 0..block_slots {
+      if not set.has(Slot(start + place)) {
+        words[place] == (old words)[place]
+      } else {
+        words[place] == (old words)[place] | bit
+          or (words[place] == (old words)[place] and moving.has(Slot(start + place)))
+      }
+    }
+
+    prove moving.has(Slot(moving.slot))
     words[moving.slot & (block_slots - 1)] |= bit
     moving.advance()
   }
@@ -112,37 +276,159 @@ inline fn mark_block(
   true
 }
 
-// Leaves the words all zero.
-inline fn Column.take_words(edit self, edit words: [u64; block_slots]) {
-  for first in 0..block_slots by 64 {
+// Adds the words that aren't 0, if `is_used` says that there are any. Leaves them all 0.
+inline fn Column.add_block(edit self, is_used: Bool, edit words: [u64; block_slots]) {
+  proved require @is_whole(), is_used or every word in words { word == 0 }
+  claim @is_whole() and @all_words == old @all_words + [old words]
+  claim every word in words { word == 0 }
+
+  spec start = @words.size
+  if is_used { take_words(edit words, edit @words, edit @places) }
+  @bounds.push(u32(@words.size))
+  @all_words = proof_only(@all_words + [old words])
+  prove is_row(@words[start..], @places[start..], old words, block_slots)
+  proof one_more_row(old self, self)
+}
+
+inline fn take_words(
+  edit words: [u64; block_slots],
+  edit taken: List<u64>,
+  edit places: List<u16>,
+) {
+  proved require places.size == taken.size
+  claim (old taken).is_prefix_of(taken) and (old places).is_prefix_of(places)
+  claim is_row(taken[old taken.size..], places[old taken.size..], old words, block_slots)
+  claim every word in words { word == 0 }
+
+  spec var new_words: List<u64> = []
+  spec var new_places: List<u16> = []
+  for row in 0..block_slots / 64 {
+    invariant taken == old taken + new_words and places == old places + new_places
+    invariant is_row(new_words, new_places, old words, 64 * row)
+    invariant every place in 0..block_slots {
+      words[place] == if place < 64 * row { 0 } else { (old words)[place] }
+    }
+
+    first = 64 * row
     var used = masks.bitmask_x64(k => words[first + k] != 0)
+    spec var next = first
     while used != 0 {
+      invariant first <= next <= first + 64
+      invariant taken == old taken + new_words and places == old places + new_places
+      invariant is_row(new_words, new_places, old words, next)
+      invariant every place in 0..block_slots {
+        words[place] == if place < next { 0 } else { (old words)[place] }
+      }
+
+      invariant every k in 0..64 {
+        has_bit(used, k) == (first + k >= next and (old words)[first + k] != 0)
+      }
+
       place = first + masks.first_set_bit(used)
-      @words.push(replace(edit words[place], 0))
-      @places.push(u16(place))
+      prove every k in next..place { not has_bit(used, k - first) and (old words)[k] == 0 }
+      proof row_skips(new_words, new_places, old words, next, place)
+      proof row_grows(new_words, new_places, old words, place)
+      spec new_words = new_words + [words[place]]
+      spec new_places = new_places + [u16(place)]
+      spec next = place + 1
+      taken.push(replace(edit words[place], 0))
+      places.push(u16(place))
       used = masks.clear_first_set_bit(used)
     }
+
+    prove every k in next..first + 64 { not has_bit(used, k - first) and (old words)[k] == 0 }
+    proof row_skips(new_words, new_places, old words, next, first + 64)
   }
+
+  prove taken[old taken.size..] == new_words and places[old taken.size..] == new_places
 }
 
 fn Block.across(columns: [Column], block: Size) -> Block {
+  claim if are_whole(columns, block) {
+    every place in 0..block_slots {
+      lists_bands(result.entries_at(place), columns, block, place, 0)
+    }
+  }
+
   // Each bound starts at the end of its slot's entries, and moves back as they're filled in.
   var bounds = List.filled(block_slots + 1, u32(0))
-  for column in columns {
-    for place in column.places[column.bounds[block]..column.bounds[block + 1]] {
-      bounds[place] += 1
-    }
+  for band, column in reverse columns {
+    invariant bounds.size == block_slots + 1
+    invariant if are_whole(columns, block) { are_counts(bounds, columns, block, band) }
+
+    spec earlier = bounds
+    count_places(column.places[column.bounds[block]..column.bounds[block + 1]], edit bounds)
+    proof if are_whole(columns, block) { one_more_count(earlier, bounds, columns, block, band) }
   }
 
-  for place in 0..block_slots { bounds[place + 1] += bounds[place] }
+  spec counts = bounds
+  for place in 0..block_slots {
+    invariant bounds.size == block_slots + 1 and bounds[0] == counts[0]
+    invariant every k in 0..place { bounds[k + 1] == bounds[k] + counts[k + 1] }
+    invariant every k in place + 1..block_slots + 1 { bounds[k] == counts[k] }
+    invariant every j in 0..place + 1 {
+      every i in 0..j { bounds[i] <= bounds[j] }
+    }
+
+    bounds[place + 1] += bounds[place]
+  }
+
+  spec ends = bounds
   var entries = List.filled(bounds[block_slots], bands.no_entry)
   for band, column in reverse columns {
-    for index in column.bounds[block]..column.bounds[block + 1] {
-      place = column.places[index]
-      bounds[place] -= 1
-      entries[bounds[place]] = Entry(column.words[index], band, 0)
+    invariant if are_whole(columns, block) {
+      is_filling(entries, bounds, ends, columns, block, band)
+    }
+
+    (from, to) = (column.bounds[block], column.bounds[block + 1])
+    spec (old_entries, old_bounds) = (entries, bounds)
+    prepend(column.words[from..to], column.places[from..to], band, edit entries, edit bounds)
+    proof if are_whole(columns, block) {
+      one_more_band(old_entries, old_bounds, entries, bounds, ends, columns, block, band)
     }
   }
 
-  Block { entries, bounds }
+  made = Block { entries, bounds }
+  proof if are_whole(columns, block) { is_filled(made, ends, columns, block) }
+  made
+}
+
+inline fn count_places(places: [u16], edit counts: [u32]) {
+  claim if format.is_rising(places) {
+    every place in 0..counts.size {
+      counts[place] == (old counts)[place] + Int(is_listed(places, places.size, place))
+    }
+  }
+
+  for done, place in places {
+    invariant if format.is_rising(places) {
+      every k in 0..counts.size {
+        counts[k] == (old counts)[k] + Int(is_listed(places, done, k))
+      }
+    }
+
+    counts[place] += 1
+  }
+}
+
+// Puts each word just before its place's bound, and moves that back.
+inline fn prepend(
+  words: [u64],
+  places: [u16],
+  band: Size,
+  edit entries: [Entry],
+  edit bounds: [u32],
+) {
+  claim if has_room(places, old bounds) {
+    has_prepended(words, places, places.size, band, old entries, old bounds, entries, bounds)
+  }
+
+  for index, place in places {
+    invariant if has_room(places, old bounds) {
+      has_prepended(words, places, index, band, old entries, old bounds, entries, bounds)
+    }
+
+    bounds[place] -= 1
+    entries[bounds[place]] = Entry(words[index], band, 0)
+  }
 }
