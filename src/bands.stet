@@ -47,8 +47,20 @@ pub type Tally = [u32; band_size]
 
 // Adds to the count of each trace whose bit is set.
 pub inline fn add(edit counts: Tally, bits: u64, amount: u32) {
+  claim every k in 0..band_size {
+    counts[k] == (old counts)[k] + if has_bit(bits, k) { amount } else { 0 }
+  }
+
   for part in 0..4 {
+    invariant every k in 0..band_size {
+      counts[k] == (old counts)[k] + if k < 16 * part and has_bit(bits, k) { amount } else { 0 }
+    }
+
     amounts = spread(bits >> (16 * part), amount)
+    prove every k in 0..16 {
+      has_bit(bits >> (16 * part), k) == has_bit(bits, 16 * part + k)
+    }
+
     for k in 0..16 { counts[16 * part + k] += amounts[k] }
   }
 }
@@ -63,6 +75,10 @@ pub inline fn remove(edit counts: Tally, bits: u64) {
 
 // Returns the amount in each lane whose bit is set. Apart from the sum, this is one instruction.
 inline fn spread(bits: u64, amount: u32) -> [u32; 16] {
+  claim every k in 0..16 {
+    result[k] == if has_bit(bits, k) { amount } else { 0 }
+  }
+
   var amounts = [amount; 16]
   for k in 0..16 {
     amounts[k] = if bits & (u64(1) << k) != 0 { amounts[k] } else { 0 }
