@@ -29,8 +29,12 @@ pub spec fn are_exact(
     and every index, trace in traces {
       counts.by_trace[index] == pages_touched(uses(trace, slots), starts, page_size)
     }
-    and counts.weighted_total == range_list(0, traces.size)
-      .sum(index => traces[index].launch.weight * counts.by_trace[index])
+    and counts.weighted_total == weighted_total(traces, slots, starts, page_size)
+}
+
+pub spec fn weighted_total(traces: [Trace], slots: [Slot], starts: [Int], page_size: Int) -> Int {
+  opaque
+  traces.sum(trace => trace.launch.weight * pages_touched(uses(trace, slots), starts, page_size))
 }
 
 pub spec fn uses(trace: Trace, slots: [Slot]) -> List<Bool> {
@@ -69,15 +73,14 @@ pub fn count(used: Usage, slots: [Slot], starts: [Address], page_size: PageSize)
   })
 
   spec spans = Spans.of(starts, page_size)
-  var by_trace = List<Size>(), weighted_total: i128 = 0
+  var by_trace = List<Size>(), total: i128 = 0
   for index, number in used.numbers {
     invariant by_trace.size == index
     invariant every k in 0..index {
       by_trace[k] == pages_touched(uses(used.traces[k], slots), starts, page_size)
     }
 
-    invariant weighted_total
-      == range_list(0, index).sum(k => used.traces[k].launch.weight * by_trace[k])
+    invariant total == weighted_total(used.traces[..index], slots, starts, page_size)
 
     spec is_used = uses(used.traces[index], slots)
     var pages: Size = 0
@@ -90,10 +93,10 @@ pub fn count(used: Usage, slots: [Slot], starts: [Address], page_size: PageSize)
 
     proof all_pages_counted(is_used, starts, page_size, run_count * run_pages)
     by_trace.push(pages)
-    weighted_total += i128(used.launches[index].weight) * pages
+    total += i128(used.launches[index].weight) * pages
   }
 
-  Counts { by_trace, weighted_total }
+  Counts { by_trace, weighted_total: total }
 }
 
 // The traces of a band that are known to touch a page.

@@ -59,6 +59,7 @@ data Stretch { beginnings: [u32; 2], earlier_region: u32 }
 pub fn Placement.new(parts: Layout, take order: List<Id>) -> Placement {
   require image.is_order_of(order, parts.count())
   claim result.order == order and result.old_starts == parts.starts
+  claim result.starts == relinking.moved_starts(parts.starts, order)
 
   proof relinking.packed_in_order(parts.starts, order)
   var positions = List.filled(order.size, u32(0)), starts = List.filled(order.size + 1, Address(0))

@@ -15,7 +15,7 @@ spec fn is_packing(move: Move) -> Bool {
 
 spec fn packing(from: [Int], order: [Id]) -> Move {
   opaque
-  Move { from, to: range_list(0, from.size).map(k => relinking.moved_start(from, order, k)), order }
+  Move { from, to: relinking.moved_starts(from, order), order }
 }
 
 proof fn packs(from: [Int], order: [Id]) {

@@ -13,6 +13,13 @@ pub spec fn moved_start(starts: [Int], order: [Id], position: Int) -> Int {
   starts[0] + order[..position].sum(id => size_in(starts, id))
 }
 
+pub spec fn moved_starts(starts: [Int], order: [Id]) -> List<Int> {
+  claim result.size == starts.size
+    and every k in 0..starts.size { result[k] == moved_start(starts, order, k) }
+
+  range_list(0, starts.size).map(k => moved_start(starts, order, k))
+}
+
 pub proof fn packed_in_order(starts: [Int], order: [Id]) {
   require image.has_each_once(order, starts.size - 1)
   claim moved_start(starts, order, 0) == starts[0]
