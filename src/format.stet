@@ -68,6 +68,22 @@ pub spec fn target(word: u32, at: Int) -> Int {
   if word % 4 == 3 { word - 3 } else { (at + word - word % 4) % (1 << 32) }
 }
 
+pub spec fn is_name(bytes: [u8]) -> Bool {
+  opaque
+  is_utf8(bytes) and bytes.size > 0 and bytes[0] != '#' and are_visible(utf8_chars(bytes))
+}
+
+pub spec fn are_visible(points: [Int]) -> Bool {
+  every point in points { is_visible(point) }
+}
+
+pub spec fn is_visible(point: Int) -> Bool {
+  0 <= point < 1 << 32
+    and Char.of(u32(point)) is some(char)
+    and not char.is_space()
+    and not char.is_unsafe_to_print()
+}
+
 pub spec fn is_size(size: Int) -> Bool { size > 0 and size % 4 == 0 }
 
 pub spec fn is_rising(numbers: [Int]) -> Bool {
@@ -87,4 +103,18 @@ pub spec fn are_starts(starts: [Int]) -> Bool {
 pub proof fn words_of_a_part(file: [u8], from: Int, to: Int) {
   require 0 <= from <= to <= file.size
   claim every at in 0..to - from - 3 { word_at(file[from..to], at) == word_at(file, from + at) }
+}
+
+pub proof fn names_have_no_spaces(name: [u8]) {
+  require is_name(name)
+  claim name.size > 0 and name[0] != '#' and every byte in name { not byte.is_space() }
+
+  prove every at, byte in name { not byte.is_space() } by {
+    if byte.is_space() {
+      prove byte < 128 and not is_visible(byte)
+      utf8_chars_cut(name, at)
+      prove utf8_chars(name[at..])[0] == byte
+      prove utf8_chars(name)[utf8_chars(name[..at]).size] == byte
+    }
+  }
 }

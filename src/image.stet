@@ -6,6 +6,7 @@
 
 part relink, same_program, proofs/code_size
 
+import ./format
 import ./machine { Address, word_size }
 
 pub const code_start = 24
@@ -149,7 +150,12 @@ pub fn is_in_code(address: Address, code_words: Size) -> Bool {
 
 // A trace lists one name on each line, and `#` begins a comment there.
 pub fn is_name(name: Str) -> Bool {
+  claim result == format.is_name(name.bytes)
+
   for char in name.chars {
+    invariant format.are_visible(utf8_chars(name.bytes))
+      == format.are_visible(utf8_chars(_rest.bytes))
+
     if char.is_space() or char.is_unsafe_to_print() { return false }
   }
 

@@ -89,14 +89,9 @@ fn read_valid(file: Input) -> (Layout, Names) {
   symbols = file.bytes(data_end, file.size())
   (starts, symbol_starts) = walk(symbols, data_end, header.load_le32(20), Address(code_end))
   count = starts.size - 1
-  parallel.each_index(count, id => {
-    if not is_name(name_in(symbols, symbol_starts, id)) { fail Refused {} }
-  })
-
-  (table_of_names, slots) = names.index(count, id => name_in(symbols, symbol_starts, id)) catch _ {
-    fail Refused {}
-  }
-
+  all_names = List.filled_by(count, id => name_in(symbols, symbol_starts, id))
+  if parallel.find_where(all_names, name => not is_name(name)) is not none { fail Refused {} }
+  (table_of_names, slots) = names.index(all_names) catch _ { fail Refused {} }
   check_code(file, starts)
   layout = Layout { header, starts, pointers_end: Address(pointers_end), symbol_starts, slots }
   prove every contents: List<u8> {
@@ -197,7 +192,10 @@ fn name_in(symbols: [u8], symbol_starts: [Size], id: Int) -> [u8] {
 const visible_ascii = ascii_set_where(byte => byte is '!'..='~')
 
 fn is_name(name: [u8]) -> Bool {
+  claim if result { names.fits_a_line(name) }
+
   if name.skip(0, visible_ascii) == name.size { return not name.is_empty() and name[0] != '#' }
+  proof if format.is_name(name) { format.names_have_no_spaces(name) }
   name.utf8() is some(text) and image.is_name(text)
 }
 

@@ -3,10 +3,16 @@
 // The table is a perfect hash. A name's hash picks a bucket, and each bucket has a pilot: a number
 // that was chosen so that mixing it into the hashes sends the bucket's names to free slots. A slot
 // holds a short name itself. Traces are kept as slots, so a lookup never has to fetch an id.
+//
+// Nothing trusts the pilots. Each name is looked up in the finished table, and gets the slot where
+// it's found.
+
+part proofs/keys, proofs/lookups
 
 import masks
 import parallel
 import cpu/simd512
+import ./format
 
 pub type Slot = u32
 
@@ -34,67 +40,192 @@ pub const margin = 64
 const batch_size = 64
 
 pub type Names {
-  shape: Shape,
-  pilots: List<u8>,
-  keys: List<Key>,
-  long_names: List<List<u8>>,
+  hashed: Table,
 
   // The few names whose bucket no pilot suits. Their slots come after the table's.
   strays: Map<List<u8>, Slot>,
+
+  // What it was made from, and each name's slot.
+  pub readonly all: ProofOnly<List<List<u8>>>,
+  pub readonly slots: ProofOnly<List<Slot>>,
 }
+  claim is_index(@hashed, @strays, @all, @slots)
+
+data Table { shape: Shape, pilots: List<u8>, keys: List<Key>, long_names: List<List<u8>> }
+  where pilots.size == shape.buckets, keys.size == shape.slots(), long_names.size == shape.shards()
 
 data Shape { buckets: u32, slots_per_shard: u32 }
+  where 1 <= buckets <= max_names / names_per_bucket + 1,
+    1 <= slots_per_shard <= max_slots_per_shard
+
+// An image has no room for more functions.
+const max_names = 1 << 30
+const max_slots_per_shard = buckets_per_shard * names_per_bucket * 10 / 9
 
 pub data Repeated {}
 
-// Returns the table, and each name's slot. No name may be empty or hold a line feed.
-pub fn index(count: Size, name: pure fn(Int) -> [u8]) -> (Names, List<Slot>) fails Repeated {
-  claim if succeeds { result.1.size == count }
+// Whether a line of a trace file could be just this.
+pub spec fn fits_a_line(name: [u8]) -> Bool {
+  name.size > 0 and every byte in name { byte != '\n' }
+}
 
-  shape = Shape.holding(count)
-  hashes = parallel.filled_by(count, id => hash(probe_of(name(id))))
+pub spec fn are_distinct(all: [List<u8>]) -> Bool {
+  every j in 0..all.size {
+    every i in 0..j { all[i] != all[j] }
+  }
+}
+
+// Whether this is one of the names, and that's its slot.
+pub spec fn Names.has(self, name: [u8], slot: Slot) -> Bool {
+  any id in 0..min(@all.size, @slots.size) { @all[id] == name and @slots[id] == slot }
+}
+
+pub proof fn slots_are_distinct(known: Names) {
+  claim known.slots.size == known.all.size and are_distinct(known.all)
+  claim every j in 0..known.slots.size {
+    every i in 0..j { known.slots[i] != known.slots[j] }
+  }
+}
+
+// Returns the table, and each name's slot.
+pub fn index(all: [[u8]]) -> (Names, List<Slot>) fails Repeated {
+  require all.size <= max_names
+  proved require every name in all { fits_a_line(name) }
+  claim never panics
+  claim succeeds == are_distinct(all)
+  claim if succeeds {
+    result.0.all == all and result.0.slots == result.1 and result.1.size == all.size
+  }
+
+  var hashed = Table.of(all)
+  found = parallel.map(all, name => hashed.find(name))
+  spec made = hashed
+  var is_taken = List.filled(hashed.keys.size, false)
+  var strays = Map<List<u8>, Slot>()
+  var slots = List<Slot>()
+  slots.reserve_exact(all.size)
+  for id, name in all {
+    invariant slots.size == id and is_taken.size == hashed.keys.size and strays.size <= id
+    invariant are_distinct(all[..id])
+    invariant every k in 0..id {
+      if found[k] is some(slot) {
+        slots[k] == slot and is_taken[slot]
+      } else {
+        strays.get(all[k]) == slots[k]
+          and hashed.keys.size <= slots[k] < hashed.keys.size + strays.size
+      }
+    }
+
+    invariant every slot, taken in is_taken {
+      not taken or any k in 0..id { found[k] == Slot(slot) }
+    }
+
+    invariant every stray, slot in strays {
+      any k in 0..id { all[k] == stray and slots[k] == slot }
+    }
+
+    invariant every j in 0..id {
+      every i in 0..j { slots[i] != slots[j] }
+    }
+
+    prove every k in 0..id {
+      if all[k] == name { found[k] == found[id] }
+    }
+
+    if found[id] is some(slot) {
+      prove every k in 0..id {
+        if found[k] == slot { all[k] == name }
+      } by {
+        one_name_a_slot(hashed, slot, all[k], name)
+      }
+
+      if is_taken[slot] { fail Repeated {} }
+      is_taken[slot] = true
+      slots.push(slot)
+    } else {
+      if strays.has(name) { fail Repeated {} }
+      slots.push(Slot(hashed.keys.size + strays.size))
+      strays[copy name] = slots[id]
+    }
+  }
+
+  hashed.free_others(is_taken)
+  proof freeing_makes_an_index(made, hashed, is_taken, strays, all, found, slots)
+  (Names { hashed, strays, all: proof_only(all), slots: proof_only(slots) }, slots)
+}
+
+fn Table.of(all: [[u8]]) -> Table {
+  require all.size <= max_names
+  claim never panics
+
+  shape = Shape.holding(all.size)
+  hashes = parallel.map(all, name => hash(probe_of(name)))
   var ids = List.filled(shape.shards(), List<u32>())
-  for id, code in hashes { ids[shape.bucket(code) / buckets_per_shard].push(u32(id)) }
+  for id, code in hashes {
+    invariant ids.size == shape.shards()
+    invariant every list in ids {
+      list.size <= id and every other in list { other < id }
+    }
+
+    invariant every shard, list in ids {
+      every other in list { shape.bucket(hashes[other]) / buckets_per_shard == shard }
+    }
+
+    ids[shape.bucket(code) / buckets_per_shard].push(u32(id))
+  }
 
   var keys = List.filled(shape.slots(), [u64(0); 4]), pilots = List.filled(shape.buckets, u8(0))
-  var long_names = List.filled(ids.size, List<u8>()), unplaced = List.filled(ids.size, List<u32>())
+  var long_names = List.filled(ids.size, List<u8>())
   slots_per_shard = Int(shape.slots_per_shard)
   parallel.each_index(ids.size, shard => {
-    (owners, left_over) =
-      place(ids[shard], hashes, shape, edit pilots.chunk_up_to(shard, buckets_per_shard))
-    unplaced[shard] = left_over
+    owners = place(ids[shard], hashes, shape, edit pilots.chunk_up_to(shard, buckets_per_shard))
     edit shard_keys = keys.chunk(shard, slots_per_shard)
     edit shard_names = long_names[shard]
     for slot, owner in owners {
-      shard_keys[slot] = if owner is some(id) {
-        stored_key(name(id), edit shard_names)
-      } else {
-        free_key
-      }
+      if owner is some(id) { shard_keys[slot] = stored_key(all[id], edit shard_names) }
     }
   })
 
-  var names = Names { shape, pilots, keys, long_names, strays: Map() }
-  var slots = parallel.map(hashes, code => names.slot_for(code))
-
-  // Two of the same name have the same hash, so no pilot can separate them.
-  for id in unplaced.flatten() {
-    if names.strays.has(name(id)) { fail Repeated {} }
-    slots[id] = Slot(names.slot_count())
-    names.strays[copy name(id)] = slots[id]
-  }
-
-  (names, slots)
+  Table { shape, pilots, keys, long_names }
 }
 
-pub fn Names.slot_count(self) -> Size { @keys.size + @strays.size }
+fn Table.free_others(edit self, is_taken: [Bool]) {
+  require is_taken.size == @keys.size
+  claim @shape == old @shape and @pilots == old @pilots and @long_names == old @long_names
+  claim every slot, taken in is_taken {
+    @keys[slot] == if taken { (old @keys)[slot] } else { free_key }
+  }
+
+  for slot, taken in is_taken {
+    if not taken { @keys[slot] = free_key }
+  }
+}
+
+pub fn Names.slot_count(self) -> Size { @hashed.keys.size + @strays.size }
 
 pub fn Names.find(self, name: [u8]) -> Slot? {
+  claim if fits_a_line(name) and result is some(slot) { @has(name, slot) }
+  claim if result is none { not @all.has(name) }
+  claim if name.is_empty() { result is none }
+
   if name.is_empty() { return none }
+  slot = @hashed.find(name) else return @strays.get(name)
+  proof if fits_a_line(name) { match_is_a_name(self, slot, name) }
+  slot
+}
+
+fn Table.find(self, name: [u8]) -> Slot? {
+  claim never panics
+  claim result == if @matches(@home(name), name) { some(@home(name)) } else { none }
+
   probe = probe_of(name)
   slot = @slot_for(hash(probe))
+  proof if name.size <= key_size and is_key(@keys[slot], name) {
+    one_key_a_name(@keys[slot], probe, name)
+  }
+
   is_there = if name.size > key_size { @has_long(slot, name) } else { @keys[slot] == probe }
-  if is_there { slot } else { @strays.get(name) }
+  if is_there { slot } else { none }
 }
 
 // Looks up many lines at once, so that their cache misses overlap. Line i runs from bounds[i] to
@@ -108,38 +239,130 @@ pub simd fn Names.find_lines(
   edit misses: List<Size>,
 ) {
   require bounds.size == slots.size + 1
+  proved require are_lines(text, bounds), misses.is_empty()
+  claim format.is_rising(misses) and every line in misses { line < slots.size }
+  claim every line in 0..slots.size {
+    misses.has(line) or @has(line_of(text, bounds, line), slots[line])
+  }
 
   // A batch's slots are fetched as the batch before it is compared with its own.
   var wanted = [[free_key; batch_size]; 2], fetched = [Slot(0); batch_size]
-  for batch in 0..=slots.size.ceil_div(batch_size) {
+  for batch in 0..slots.size.ceil_div(batch_size) + 1 {
+    spec done = min(max(batch - 1, 0) * batch_size, slots.size)
+
+    invariant format.is_rising(misses) and every line in misses { line < done }
+    invariant every line in 0..done {
+      misses.has(line) or @has(line_of(text, bounds, line), slots[line])
+    }
+
+    invariant every line in done..min(batch * batch_size, slots.size) {
+      is_probe(wanted[1 - batch % 2][line - done], line_of(text, bounds, line))
+    }
+
     first = min(batch * batch_size, slots.size)
     end = min(first + batch_size, slots.size)
-    probes_of(text, bounds[first..end + 1], edit wanted[batch % 2])
-    @slots_for(wanted[batch % 2], end - first, edit fetched)
+    probes_of(text, bounds, first, end, edit wanted[batch % 2])
+    @hashed.slots_for(wanted[batch % 2], end - first, edit fetched)
     slots[first..end].copy_from(fetched[..end - first])
 
     earlier = max(batch - 1, 0) * batch_size
-    var unequal = @compare(slots[earlier..first], wanted[1 - batch % 2], fetched)
-    while unequal != 0 {
-      line = earlier + masks.first_set_bit(unequal)
-      if not @has_long(slots[line], line_at(text, bounds[line], bounds[line + 1])) {
-        misses.push(line)
+    unequal = @hashed.compare(slots[earlier..first], wanted[1 - batch % 2], fetched)
+    prove every k in 0..first - earlier {
+      has_bit(unequal, k) or @has(line_of(text, bounds, earlier + k), slots[earlier + k])
+    } by {
+      if not has_bit(unequal, k) {
+        line_fits(text, bounds, earlier + k)
+        equal_key_is_a_name(self, slots[earlier + k], line_of(text, bounds, earlier + k))
       }
-
-      unequal = masks.clear_first_set_bit(unequal)
     }
+
+    @add_misses(text, bounds, slots, earlier, first, unequal, edit misses)
   }
 }
 
-simd fn probes_of(text: [u8], bounds: [Size], edit probes: [Key; batch_size]) {
-  require 1 <= bounds.size <= batch_size + 1
+// Takes a bit for each line from `first` whose key isn't in its slot, as a long name's never is.
+inline fn Names.add_misses(
+  self,
+  text: [u8],
+  bounds: [Size],
+  slots: [Slot],
+  first: Size,
+  end: Size,
+  unequal: u64,
+  edit misses: List<Size>,
+) {
+  proved require are_lines(text, bounds),
+    first <= end <= first + 64,
+    end <= slots.size,
+    bounds.size == slots.size + 1
+  proved require format.is_rising(misses), every line in misses { line < first }
+  proved require every k in end - first..64 { not has_bit(unequal, k) }
+  claim format.is_rising(misses) and every line in misses { line < end }
+  claim every line in old misses { misses.has(line) }
+  claim every line in first..end {
+    not has_bit(unequal, line - first)
+      or misses.has(line)
+      or @has(line_of(text, bounds, line), slots[line])
+  }
 
+  var left = unequal
+  spec var next = first
+  while left != 0 {
+    invariant first <= next <= end
+    invariant every k in 0..64 {
+      has_bit(left, k) == (first + k >= next and has_bit(unequal, k))
+    }
+
+    invariant format.is_rising(misses) and every line in misses { line < next }
+    invariant every line in old misses { misses.has(line) }
+    invariant every line in first..next {
+      not has_bit(unequal, line - first)
+        or misses.has(line)
+        or @has(line_of(text, bounds, line), slots[line])
+    }
+
+    line = first + masks.first_set_bit(left)
+    prove every skipped in next..line { not has_bit(left, skipped - first) }
+    proof line_fits(text, bounds, line)
+    if @hashed.has_long(slots[line], line_at(text, bounds[line], bounds[line + 1])) {
+      proof match_is_a_name(self, slots[line], line_of(text, bounds, line))
+    } else {
+      misses.push(line)
+    }
+
+    spec next = line + 1
+    left = masks.clear_first_set_bit(left)
+  }
+
+  prove every skipped in next..end { not has_bit(left, skipped - first) }
+}
+
+// Works out the probes of the lines from `first` up to `end`.
+simd fn probes_of(
+  text: [u8],
+  all_bounds: [Size],
+  first: Size,
+  end: Size,
+  edit probes: [Key; batch_size],
+) {
+  require first <= end <= first + batch_size, end < all_bounds.size
+  proved require are_lines(text, all_bounds)
+  claim every line in first..end {
+    is_probe(probes[line - first], line_of(text, all_bounds, line))
+  }
+
+  bounds = all_bounds[first..end + 1]
   for index in 0..bounds.size - 1 {
+    invariant every line in first..first + index {
+      is_probe(probes[line - first], line_of(text, all_bounds, line))
+    }
+
     start = bounds[index]
     bytes = text[start..start + key_size + 1]
     var size = bounds[index + 1] - start - 1
     if 0 < size <= key_size + 1 { size -= Int(bytes[size - 1] == '\r') }
     if 0 <= size <= key_size {
+      prove bytes[..key_size][..size] == line_of(text, all_bounds, first + index)
       probes[index] = key_at(bytes[..key_size], size)
     } else {
       probes[index] = probe_of(line_at(text, start, bounds[index + 1]))
@@ -147,7 +370,7 @@ simd fn probes_of(text: [u8], bounds: [Size], edit probes: [Key; batch_size]) {
   }
 }
 
-simd fn Names.slots_for(
+simd fn Table.slots_for(
   self,
   probes: [Key; batch_size],
   count: Size,
@@ -176,17 +399,24 @@ simd fn Names.slots_for(
 }
 
 // Returns a bit for each slot that doesn't hold its probe, and starts to fetch the next slots.
-simd fn Names.compare(
+simd fn Table.compare(
   self,
   slots: [Slot],
   probes: [Key; batch_size],
   next: [Slot; batch_size],
 ) -> u64 {
   require slots.size <= batch_size
+  claim every k in 0..64 {
+    has_bit(result, k) == (k < slots.size and not @has_key(slots[k], probes[k]))
+  }
 
   keys = @keys[..]
   var unequal: u64 = 0
   for k, slot in slots {
+    invariant every j in 0..64 {
+      has_bit(unequal, j) == (j < k and not @has_key(slots[j], probes[j]))
+    }
+
     keys.prefetch(next[k])
     if not are_equal(keys[slot], probes[k]) { unequal |= u64(1) << k }
   }
@@ -197,17 +427,70 @@ simd fn Names.compare(
 // Sets `bounds` to 0, and then the offset after each line feed in the first `size` bytes.
 pub simd fn find_line_bounds(text: [u8], size: Size, edit bounds: List<Size>) {
   require size + margin <= text.size
+  claim bounds.size > 0 and bounds[0] == 0 and has_every_line(text, bounds, size)
 
   bounds.clear()
   bounds.push(0)
-  for at in 0..size by 64 {
+  for row in 0..size.ceil_div(64) {
+    invariant bounds.size > 0
+      and bounds[0] == 0
+      and has_every_line(text, bounds, min(64 * row, size))
+
+    at = 64 * row
     var feeds = masks.bitmask_x64(k => text[at + k] == '\n')
     if size - at < 64 { feeds &= (u64(1) << (size - at)) - 1 }
+    spec var next = at
     while feeds != 0 {
-      bounds.push(at + masks.first_set_bit(feeds) + 1)
+      invariant at <= next <= min(at + 64, size)
+      invariant every k in 0..64 {
+        has_bit(feeds, k) == (next <= at + k < size and text[at + k] == '\n')
+      }
+
+      invariant bounds.size > 0 and bounds[0] == 0 and has_every_line(text, bounds, next)
+
+      feed = at + masks.first_set_bit(feeds)
+      prove every skipped in next..feed {
+        not has_bit(feeds, skipped - at) and text[skipped] != '\n'
+      }
+
+      bounds.push(feed + 1)
+      spec next = feed + 1
       feeds = masks.clear_first_set_bit(feeds)
     }
+
+    prove every skipped in next..min(at + 64, size) {
+      not has_bit(feeds, skipped - at) and text[skipped] != '\n'
+    }
   }
+}
+
+// Whether the text from each bound to the next is one line, with its line feed.
+pub spec fn are_lines(text: [u8], bounds: [Size]) -> Bool {
+  every line in 0..bounds.size - 1 { is_line(text, bounds[line], bounds[line + 1]) }
+}
+
+pub spec fn is_line(text: [u8], start: Int, next: Int) -> Bool {
+  0 <= start < next <= text.size
+    and text[next - 1] == '\n'
+    and every at in start..next - 1 { text[at] != '\n' }
+}
+
+spec fn has_every_line(text: [u8], bounds: [Size], end: Int) -> Bool {
+  are_lines(text, bounds)
+    and bounds.last() is some(last)
+    and last <= end <= text.size
+    and every at in last..end { text[at] != '\n' }
+    and format.is_rising(bounds)
+}
+
+// A line, without its LF or CR LF.
+pub spec fn line_of(text: [u8], bounds: [Size], line: Int) -> [u8] {
+  if not (0 <= line < bounds.size - 1 and bounds[line] < bounds[line + 1] <= text.size) {
+    return []
+  }
+
+  (start, end) = (bounds[line], bounds[line + 1] - 1)
+  if start < end and text[end - 1] == '\r' { text[start..end - 1] } else { text[start..end] }
 }
 
 inline fn line_at(text: [u8], start: Size, next: Size) -> [u8] {
@@ -215,14 +498,30 @@ inline fn line_at(text: [u8], start: Size, next: Size) -> [u8] {
   line.strip_suffix("\r") else line
 }
 
-fn Names.has_long(self, slot: Slot, name: [u8]) -> Bool {
-  key = @keys[slot]
-  name.size > key_size
-    and key == long_key(Size.of(key[1]) else 0, name.size)
-    and @long_names[slot / @shape.slots_per_shard][Int(key[1])..][..name.size] == name
+fn Table.has_long(self, slot: Slot, name: [u8]) -> Bool {
+  require slot < @keys.size
+  claim never panics
+  claim result == (name.size > key_size and @matches(slot, name))
+
+  name.size > key_size and @long_name(slot) == name
 }
 
-inline fn Names.slot_for(self, code: u64) -> Slot {
+// Returns none if the slot's key isn't a long name's.
+fn Table.long_name(self, slot: Slot) -> [u8]? {
+  require slot < @keys.size
+  claim never panics
+  claim if result is not none { @keys[slot][0] == 0 and @keys[slot][3] == 2 }
+
+  key = @keys[slot]
+  (start, size) = (try Size.of(key[1]), try Size.of(key[2]))
+  if key != long_key(start, size) { return none }
+  @long_names[slot / @shape.slots_per_shard].slice(start, start + size)
+}
+
+inline fn Table.slot_for(self, code: u64) -> Slot {
+  claim never panics
+  claim result < @keys.size
+
   @shape.slot(code, @pilots[@shape.bucket(code)])
 }
 
@@ -232,6 +531,8 @@ inline fn Shape.slot(self, code: u64, pilot: u8) -> Slot {
 
 // A tenth of the slots stay free, so that the last buckets still find room.
 fn Shape.holding(count: Size) -> Shape {
+  require count <= max_names
+
   buckets = count / names_per_bucket + 1
   slots_per_shard = min(buckets, buckets_per_shard) * names_per_bucket * 10 / 9
   Shape { buckets: u32(buckets), slots_per_shard: u32(slots_per_shard) }
@@ -245,12 +546,22 @@ inline fn Shape.bucket(self, code: u64) -> u64 { ((code >> 32) * @buckets) >> 32
 
 // Where a pilot sends a hash, within its shard.
 inline fn Shape.spot(self, code: u64, pilot: u8) -> u64 {
+  claim result < @slots_per_shard
+
   mixed = ((code & 0xffff_ffff) ^ ((u64(pilot) * 0x2722_0a95) & 0xffff_ffff)) * 0x9e37_79b1
   ((mixed & 0xffff_ffff) * @slots_per_shard) >> 32
 }
 
-// Chooses one shard's pilots. Returns the id in each of its slots, and the ids that got none.
-fn place(ids: [u32], hashes: [u64], shape: Shape, edit pilots: [u8]) -> (List<u32?>, List<u32>) {
+// Chooses one shard's pilots. Returns the id in each of its slots. Some ids may get none.
+fn place(ids: [u32], hashes: [u64], shape: Shape, edit pilots: [u8]) -> List<u32?> {
+  proved require ids.size <= max_names
+  proved require every id in ids {
+    id < hashes.size and shape.bucket(hashes[id]) % buckets_per_shard < pilots.size
+  }
+
+  claim never panics
+  claim result.size == shape.slots_per_shard and are_below(result, hashes.size)
+
   var entries = ids.map(id => (hashes[id], id))
   entries.sort_by_int(entry => Int(shape.bucket(entry.0)))
 
@@ -258,20 +569,36 @@ fn place(ids: [u32], hashes: [u64], shape: Shape, edit pilots: [u8]) -> (List<u3
   var buckets = entries.chunks_by(entry => shape.bucket(entry.0))
   buckets.sort_by_int(bucket => -bucket.size)
 
-  var owners = List<u32?>.filled(shape.slots_per_shard, none), left_over = List<u32>()
+  var owners = List<u32?>.filled(shape.slots_per_shard, none)
   for bucket in buckets {
+    invariant owners.size == shape.slots_per_shard and are_below(owners, hashes.size)
+
+    prove bucket.size > 0 and every entry in bucket {
+      entries.has(entry) and ids.has(entry.1) and entry.0 == hashes[entry.1]
+    }
+
     if take_spots(bucket, shape, edit owners) is some(pilot) {
       pilots[shape.bucket(bucket[0].0) % buckets_per_shard] = pilot
-    } else {
-      for (_, id) in bucket { left_over.push(id) }
     }
   }
 
-  (owners, left_over)
+  owners
+}
+
+spec fn are_below(owners: [u32?], count: Int) -> Bool {
+  every owner in owners {
+    if owner is some(id) { id < count }
+  }
 }
 
 // Returns the first pilot that gives each of a bucket's names a free slot, and takes those slots.
 fn take_spots(bucket: [(u64, u32)], shape: Shape, edit owners: [u32?]) -> u8? {
+  proved require owners.size == shape.slots_per_shard
+  claim never panics
+  claim every spot, owner in owners {
+    owner is none or owner == (old owners)[spot] or any entry in bucket { owner == entry.1 }
+  }
+
   for number in 0..256 {
     pilot = u8(number)
     var clashes = 0
@@ -309,17 +636,20 @@ const kept_bytes: List<Key> = List.filled_by(key_size + 1, size => {
 // Returns the key of the first `size` bytes.
 inline fn key_at(bytes: [u8], size: Size) -> Key {
   require bytes.size == key_size, size <= key_size
+  claim is_key(result, bytes[..size])
 
   var key = [u64(0); 4]
   for k in 0..4 {
     key[k] = (bytes.load_le64(8 * k) ^ line_feeds) & kept_bytes[size][k]
   }
 
+  prove every k in 0..4 { is_key_word(key[k], bytes[..size], k) } by { masked_word(bytes, size, k) }
   key
 }
 
 fn key_of(name: [u8]) -> Key {
   require name.size <= key_size
+  claim is_key(result, name)
 
   var padded = [u8(0); key_size]
   padded[..name.size].copy_from(name)
@@ -327,6 +657,8 @@ fn key_of(name: [u8]) -> Key {
 }
 
 inline fn are_equal(a: Key, b: Key) -> Bool {
+  claim result == (a == b)
+
   var difference: u64 = 0
   for k in 0..4 { difference |= a[k] ^ b[k] }
   difference == 0
@@ -334,6 +666,9 @@ inline fn are_equal(a: Key, b: Key) -> Bool {
 
 // What's hashed to look up a name: its key if it's short, and otherwise a digest that's no key.
 fn probe_of(name: [u8]) -> Key {
+  claim never panics
+  claim is_probe(result, name)
+
   if name.size <= key_size { return key_of(name) }
 
   // The last piece overlaps the one before it.

@@ -1,4 +1,4 @@
-fn index_of(all: [Text]) -> (Names, List<Slot>) { index(all.size, id => all[id].bytes) }
+fn index_of(all: [Text]) -> (Names, List<Slot>) { index(all.map(name => name.bytes)) }
 
 // Looks up each line as a reader of traces does.
 fn Names.find_each(self, lines: [Text], ending: Str) -> List<Slot?> {
@@ -32,7 +32,7 @@ test "each name has its own slot, and nothing else has one" (drawn: List<(u8, u8
 test "a table of several shards has few strays" {
   all = List.filled_by(20_000, id => "{"module.".repeat(id % 7)}f{id}")
   (names, slots) = index_of(all)
-  expect names.shape.shards() > 1 and names.strays.size < 100
+  expect names.hashed.shape.shards() > 1 and names.strays.size < 100
   expect Set.of(slots).size == all.size
   for id, found in names.find_each(all, "\n") { expect found == slots[id] }
 }
@@ -41,7 +41,7 @@ test "names that have the same hash are still told apart" {
   // These bytes cancel half of a salt, so the next four don't affect the hash.
   prefix = (salts[0] ^ line_feeds).le_bytes()[..4].list()
   all = List.filled_by(50, id => concat([prefix, "{id}"]))
-  (names, slots) = index(all.size, id => all[id])
+  (names, slots) = index(all.map(name => name[..]))
   expect names.strays.size == all.size and Set.of(slots).size == all.size
   for id, name in all { expect names.find(name) == slots[id] }
   expect names.find(concat([prefix, "50"])) is none
