@@ -53,6 +53,15 @@ pub spec fn name(file: [u8], k: Int) -> [u8] {
   if 0 <= from <= to <= file.size { file[from..to] } else { [] }
 }
 
+pub spec fn names(file: [u8]) -> List<List<u8>> {
+  opaque
+
+  claim result.size == function_count(file)
+  claim every k in 0..result.size { result[k] == name(file, k) }
+
+  range_list(0, function_count(file)).map(k => name(file, k))
+}
+
 // Whether the parts fill the file, and the functions fill the code, each with whole instructions.
 pub spec fn is_well_formed(file: [u8]) -> Bool {
   opaque

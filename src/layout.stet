@@ -57,7 +57,13 @@ data Refused {}
 pub fn read_from(file: Input) -> (Layout, Names) {
   claim never uses files except [files.read]
   claim every contents: List<u8> {
-    if succeeds and file.holds(contents) { result.0.describes(contents) }
+    if succeeds and file.holds(contents) {
+      result.0.describes(contents) and result.1.all == format.names(contents)
+    }
+  }
+
+  claim if succeeds {
+    result.1.slots == result.0.slots and every name in result.1.all { format.is_name(name) }
   }
 
   read_valid(file) catch Refused(_) {
@@ -70,7 +76,13 @@ pub fn read_from(file: Input) -> (Layout, Names) {
 
 fn read_valid(file: Input) -> (Layout, Names) {
   claim every contents: List<u8> {
-    if succeeds and file.holds(contents) { result.0.describes(contents) }
+    if succeeds and file.holds(contents) {
+      result.0.describes(contents) and result.1.all == format.names(contents)
+    }
+  }
+
+  claim if succeeds {
+    result.1.slots == result.0.slots and every name in result.1.all { format.is_name(name) }
   }
 
   if file.size() < code_start { fail Refused {} }
@@ -98,6 +110,12 @@ fn read_valid(file: Input) -> (Layout, Names) {
     if file.holds(contents) { layout.describes(contents) }
   } by {
     walked_file(contents, layout)
+  }
+
+  prove every contents: List<u8> {
+    if file.holds(contents) { all_names == format.names(contents) }
+  } by {
+    if file.holds(contents) { walked_names(contents, layout, all_names) }
   }
 
   (layout, table_of_names)
@@ -192,10 +210,12 @@ fn name_in(symbols: [u8], symbol_starts: [Size], id: Int) -> [u8] {
 const visible_ascii = ascii_set_where(byte => byte is '!'..='~')
 
 fn is_name(name: [u8]) -> Bool {
+  claim result == format.is_name(name)
   claim if result { names.fits_a_line(name) }
 
-  if name.skip(0, visible_ascii) == name.size { return not name.is_empty() and name[0] != '#' }
   proof if format.is_name(name) { format.names_have_no_spaces(name) }
+  proof if name.skip(0, visible_ascii) == name.size { ascii_is_visible(name) }
+  if name.skip(0, visible_ascii) == name.size { return not name.is_empty() and name[0] != '#' }
   name.utf8() is some(text) and image.is_name(text)
 }
 

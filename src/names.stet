@@ -428,6 +428,7 @@ simd fn Table.compare(
 pub simd fn find_line_bounds(text: [u8], size: Size, edit bounds: List<Size>) {
   require size + margin <= text.size
   claim bounds.size > 0 and bounds[0] == 0 and has_every_line(text, bounds, size)
+  claim are_lines(text, bounds) and every bound in bounds { bound <= size }
 
   bounds.clear()
   bounds.push(0)

@@ -51,3 +51,35 @@ proof fn walked_file(file: [u8], parts: Layout) {
   prove format.is_well_formed(file)
   prove parts.starts == format.function_starts(file)
 }
+
+proof fn walked_names(file: [u8], parts: Layout, all: [List<u8>]) {
+  spec offset = parts.symbol_starts[0]
+
+  require parts.describes(file),
+    all.size == parts.slots.size,
+    parts.symbol_starts[all.size] == file.size
+  require every k, name in all {
+    parts.symbol_starts[k] + symbol_header_size <= parts.symbol_starts[k + 1]
+      and name
+        == file[offset..][
+          parts.symbol_starts[k] - offset + symbol_header_size..parts.symbol_starts[k + 1] - offset
+        ]
+  }
+
+  claim all == format.names(file)
+
+  unfold parts.describes(file)
+  prove every k, name in all { name == format.name(file, k) } by { unfold format.name(file, k) }
+}
+
+proof fn ascii_is_visible(name: [u8]) {
+  require every byte in name { byte is '!'..='~' }
+  decreases name.size
+  claim is_utf8(name) and format.are_visible(utf8_chars(name))
+
+  if name.size > 0 {
+    ascii_is_visible(name[1..])
+    prove format.is_visible(name[0])
+    prove utf8_chars(name) == [Int(name[0])] + utf8_chars(name[1..])
+  }
+}
