@@ -8,6 +8,13 @@ const min_size_for_pieces = 64 * 1024
 pub type Input = whole(List<u8>) | in_pieces(io.File, opened: io.Stat)
 
 pub fn open(path: Path) -> Input {
+  claim if succeeds {
+    match result {
+      :whole(bytes) => any io.read(from, _) returned got { from == path and got == bytes }
+      :in_pieces(file, _) => file.name == path.display()
+    }
+  }
+
   if io.stat(path) is some(stat) and stat.kind is :file and stat.size >= min_size_for_pieces {
     :in_pieces(io.open(path), stat)
   } else {
@@ -22,6 +29,11 @@ pub spec fn Input.holds(self, contents: [u8]) -> Bool {
     :whole(bytes) => bytes == contents
     :in_pieces(file, opened) => opened.size == contents.size and io.holds(file.name, contents)
   }
+}
+
+// The same, for the file that was opened by this path.
+pub spec fn holds(path: Path, contents: [u8]) -> Bool {
+  every open(from) returned file { from != path or file.holds(contents) }
 }
 
 pub fn Input.size(self) -> Size {

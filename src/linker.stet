@@ -51,6 +51,7 @@ pub fn write_relinked(
   claim every contents: List<u8> {
     if succeeds and old_file.holds(contents) and parts.describes(contents) {
       relinking.is_relinked(contents, out.written, placed.order)
+        and format.function_starts(out.written) == placed.starts
     }
   }
 
@@ -81,6 +82,7 @@ pub fn write_relinked(
   prove every contents: List<u8> {
     if old_file.holds(contents) and parts.describes(contents) {
       relinking.is_relinked(contents, out.written, placed.order)
+        and format.function_starts(out.written) == placed.starts
     }
   } by {
     if old_file.holds(contents) and parts.describes(contents) {

@@ -11,7 +11,8 @@ import ./layout { Layout }
 import ./linker
 import ./listing
 import ./output
-import ./pages { PageSize }
+import ./pages { Counts, PageSize }
+import ./promises { Comparison }
 import ./reorder { Outcome }
 import ./report { Column }
 import ./sample
@@ -63,6 +64,14 @@ fn read_inputs(
   image_name: cli.File,
   traces_name: cli.File,
 ) -> (Layout, List<Trace>, Size) {
+  claim every bytes: List<u8> {
+    every text: List<u8> {
+      if succeeds and program.holds(bytes) and input.holds(traces_name.path(), text) {
+        promises.are_read_from(result.0, result.1, bytes, text)
+      }
+    }
+  }
+
   if program.size() >= min_size_for_huge_pages { cores.use_huge_pages() }
   (parts, known) = layout.read_from(program) catch e {
     match e {
@@ -82,7 +91,28 @@ fn read_inputs(
 
 fn print(text: Str) { io.with_stdout(add => add(text)) }
 
-fn reorder_image(image_name: cli.File, traces_name: cli.File, options: OrderOptions) {
+// Also returns what was saved, for the claim to speak of.
+fn reorder_image(
+  image_name: cli.File,
+  traces_name: cli.File,
+  options: OrderOptions,
+) -> (Comparison, ProofOnly<List<u8>>) {
+  // Every function appears exactly once, and every reference reaches the same target. The counts
+  // are exact, and the original is kept unless the weighted total goes down.
+  claim every old_image: List<u8> {
+    every text: List<u8> {
+      if succeeds
+          and input.holds(image_name.path(), old_image)
+          and input.holds(traces_name.path(), text) {
+        promises.is_reordered(old_image, text, options.page_size, result.1, result.0)
+      }
+    }
+  }
+
+  // Only --out is written, and not until both inputs have been accepted.
+  claim before output.save(path, _) { path == options.out.path() and read_inputs returned _ }
+  claim never uses files except [files.read, output.save, output.Output.add]
+
   out = options.out.path()
   if io.is_same_file(out, image_name.path()) or io.is_same_file(out, traces_name.path()) {
     fail cli.invalid("fnorder", "--out is one of the inputs")
@@ -90,8 +120,44 @@ fn reorder_image(image_name: cli.File, traces_name: cli.File, options: OrderOpti
 
   program = input.open(image_name.path())
   (parts, found, slot_count) = read_inputs(program, image_name, traces_name)
+  spec listed = found
   (launches, outcome) = choose_order(parts, Usage.of(found, slot_count), options.page_size)
-  output.save(out, (edit new_file) => {
+  written = save_image(out, program, parts, outcome)
+  spec chosen = outcome
+  told = Comparison { launches, before: outcome.before, after: outcome.after }
+  prove every old_image: List<u8> {
+    every text: List<u8> {
+      if promises.are_read_from(parts, listed, old_image, text)
+          and promises.is_written_for(chosen, old_image, written) {
+        promises.is_reordered(old_image, text, options.page_size, written, told)
+      }
+    }
+  } by {
+    if promises.are_read_from(parts, listed, old_image, text)
+        and promises.is_written_for(chosen, old_image, written) {
+      promises.outcome_is_right(
+        parts, listed, chosen, old_image, text, written, told, options.page_size,
+      )
+    }
+  }
+
+  (told, written)
+}
+
+// This takes `used`, so that it's freed before the image is written.
+fn choose_order(parts: Layout, take used: Usage, page_size: PageSize) -> (List<Launch>, Outcome) {
+  (used.launches, reorder.choose(parts, used, page_size))
+}
+
+fn save_image(path: Path, program: Input, parts: Layout, outcome: Outcome) -> ProofOnly<List<u8>> {
+  proved require if outcome.placed is some(placed) { placed.old_starts == parts.starts }
+  claim every bytes: List<u8> {
+    if succeeds and program.holds(bytes) and parts.describes(bytes) {
+      promises.is_written_for(outcome, bytes, result)
+    }
+  }
+
+  output.save(path, (edit new_file) => {
     if outcome.placed is some(placed) {
       linker.write_relinked(program, parts, placed, linker.Sizes {}, edit new_file)
     } else {
@@ -101,20 +167,42 @@ fn reorder_image(image_name: cli.File, traces_name: cli.File, options: OrderOpti
     // The image has been read twice, and only the first reading was checked.
     program.check_unchanged()
   })
-
-  print(report.comparison(launches, outcome.before, outcome.after))
 }
 
-// This takes `used`, so that it's freed before the image is written.
-fn choose_order(parts: Layout, take used: Usage, page_size: PageSize) -> (List<Launch>, Outcome) {
-  (used.launches, reorder.choose(parts, used, page_size))
-}
+fn count_pages(
+  image_name: cli.File,
+  traces_name: cli.File,
+  options: PagesOptions,
+) -> (List<Launch>, Counts) {
+  // The counts are exact.
+  claim every bytes: List<u8> {
+    every text: List<u8> {
+      if succeeds
+          and input.holds(image_name.path(), bytes)
+          and input.holds(traces_name.path(), text) {
+        promises.are_exact(result.0, result.1, bytes, text, options.page_size)
+      }
+    }
+  }
 
-fn count_pages(image_name: cli.File, traces_name: cli.File, options: PagesOptions) {
+  claim never uses files except [files.read]
+
   (parts, found, slot_count) = read_inputs(input.open(image_name.path()), image_name, traces_name)
   used = Usage.of(found, slot_count)
   counts = pages.count(used, parts.slots, parts.starts, options.page_size)
-  print(report.page_table(used.launches, [Column { title: "pages", counts }]))
+  prove every bytes: List<u8> {
+    every text: List<u8> {
+      if promises.are_read_from(parts, used.traces, bytes, text) {
+        promises.are_exact(used.launches, counts, bytes, text, options.page_size)
+      }
+    }
+  } by {
+    if promises.are_read_from(parts, used.traces, bytes, text) {
+      promises.original_is_counted(parts, used.traces, bytes, text, counts, options.page_size)
+    }
+  }
+
+  (used.launches, counts)
 }
 
 fn read_image(file: cli.File) -> Image {
@@ -141,8 +229,14 @@ fn write_sample(image_name: cli.File, traces_name: cli.File, options: SampleOpti
 
 fn run(command: Command) {
   match command {
-    :order(image_name, traces_name, options) => reorder_image(image_name, traces_name, options)
-    :pages(image_name, traces_name, options) => count_pages(image_name, traces_name, options)
+    :order(image_name, traces_name, options) => {
+      (told, _) = reorder_image(image_name, traces_name, options)
+      print(report.comparison(told.launches, told.before, told.after))
+    }
+    :pages(image_name, traces_name, options) => {
+      (launches, counts) = count_pages(image_name, traces_name, options)
+      print(report.page_table(launches, [Column { title: "pages", counts }]))
+    }
     :list(image_name) => list_image(image_name)
     :sample(image_name, traces_name, options) => write_sample(image_name, traces_name, options)
   }

@@ -33,17 +33,23 @@ pub fn in_memory(fill: fn(edit Output) fails io.Error) -> List<u8> {
   bytes
 }
 
-pub fn save(path: Path, fill: fn(edit Output) fails io.Error) {
-  var has_begun = false
+// Returns what the file was given, for claims to speak of.
+pub fn save(path: Path, fill: fn(edit Output) fails io.Error) -> ProofOnly<List<u8>> {
+  var has_begun = false, written: ProofOnly<List<u8>> = proof_only([])
   file_changes.save_by_writer(path, (edit writer) => {
     has_begun = true
     var out = Output { sink: :file(writer.take()) }
     fill(edit out)
+    written = out.written
     if take out.sink is :file(filled) { writer = filled }
   }) catch e {
     if has_begun or e.reason is not :invalid { fail e }
 
     // A device, such as /dev/null, can only be written in one call.
-    io.save(path, in_memory(fill))
+    bytes = in_memory(fill)
+    io.save(path, bytes)
+    written = proof_only(bytes)
   }
+
+  written
 }

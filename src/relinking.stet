@@ -25,6 +25,26 @@ pub spec fn is_relinked(before: [u8], after: [u8], order: [Id]) -> Bool {
     and are_equal(before, after, pointers_end, format.constants_end(before))
 }
 
+// No function is lost, repeated or renamed.
+pub proof fn names_move(before: [u8], after: [u8], order: [Id]) {
+  require is_relinked(before, after, order)
+  claim function_count(after) == function_count(before)
+    and image.has_each_once(order, function_count(before))
+  claim every k, id in order { format.names(after)[k] == format.names(before)[id] }
+
+  unfold is_relinked(before, after, order)
+  same_counts(before, after)
+}
+
+proof fn same_counts(before: [u8], after: [u8]) {
+  require are_equal(before, after, 8, 24)
+  claim every at in 8..21 { word_at(after, at) == word_at(before, at) }
+
+  prove every at in 8..24 {
+    before[at] == before[8..24][at - 8] and after[at] == after[8..24][at - 8]
+  }
+}
+
 pub spec fn are_equal(a: [u8], b: [u8], from: Int, to: Int) -> Bool {
   0 <= from <= to <= min(a.size, b.size) and a[from..to] == b[from..to]
 }

@@ -60,6 +60,7 @@ proof fn sections_make_the_file(
       + written.symbols
 
   claim relinking.is_relinked(before, after, code.order)
+    and format.function_starts(after) == code.to
 
   unfold parts.describes(before)
   unfold format.is_well_formed(before)
