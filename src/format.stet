@@ -1,6 +1,8 @@
 // What the bytes of an image's file mean, as README.md gives it. None of this is compiled: these
 // are the words in which claims speak of a file. Its functions are numbered in the code's order.
 
+part proofs/format
+
 // The number whose lowest byte is at `at`.
 pub spec fn word_at(file: [u8], at: Int) -> u32 {
   if 0 <= at <= file.size - 4 { file.load_le32(at) } else { 0 }
@@ -62,6 +64,36 @@ pub spec fn names(file: [u8]) -> List<List<u8>> {
   range_list(0, function_count(file)).map(k => name(file, k))
 }
 
+// Whether a file is an image. Any other is damaged, and has to be refused.
+pub spec fn is_valid(file: [u8]) -> Bool {
+  opaque
+  is_well_formed(file)
+    and entry(file) % 4 == 0
+    and 24 <= entry(file) < code_end(file)
+    and every each in names(file) { is_name(each) }
+    and are_distinct(names(file))
+    and has_valid_code(file, 0, function_count(file))
+}
+
+pub spec fn are_distinct(all: [List<u8>]) -> Bool {
+  every j in 0..all.size {
+    every i in 0..j { all[i] != all[j] }
+  }
+}
+
+// Whether the functions from `first` up to `end` end with a return, and jump only within the code.
+pub spec fn has_valid_code(file: [u8], first: Int, end: Int) -> Bool {
+  opaque
+  every k in first..end { word_at(file, function_start(file, k + 1) - 4) == 0 }
+    and every at in function_start(file, first)..function_start(file, end) {
+      if at % 4 == 0 { stays_in_code(word_at(file, at), at, code_end(file)) }
+    }
+}
+
+pub spec fn stays_in_code(word: u32, at: Int, end: Int) -> Bool {
+  word % 4 is 0 | 3 or 24 <= target(word, at) < end
+}
+
 // Whether the parts fill the file, and the functions fill the code, each with whole instructions.
 pub spec fn is_well_formed(file: [u8]) -> Bool {
   opaque
@@ -107,23 +139,4 @@ pub spec fn are_starts(starts: [Int]) -> Bool {
     and starts[0] == 24
     and is_rising(starts)
     and every start in starts { 24 <= start < 1 << 32 and start % 4 == 0 }
-}
-
-pub proof fn words_of_a_part(file: [u8], from: Int, to: Int) {
-  require 0 <= from <= to <= file.size
-  claim every at in 0..to - from - 3 { word_at(file[from..to], at) == word_at(file, from + at) }
-}
-
-pub proof fn names_have_no_spaces(name: [u8]) {
-  require is_name(name)
-  claim name.size > 0 and name[0] != '#' and every byte in name { not byte.is_space() }
-
-  prove every at, byte in name { not byte.is_space() } by {
-    if byte.is_space() {
-      prove byte < 128 and not is_visible(byte)
-      utf8_chars_cut(name, at)
-      prove utf8_chars(name[at..])[0] == byte
-      prove utf8_chars(name)[utf8_chars(name[..at]).size] == byte
-    }
-  }
 }

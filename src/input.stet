@@ -5,9 +5,12 @@ import io
 // A smaller file is read whole. So is a pipe, which can only be read once.
 const min_size_for_pieces = 64 * 1024
 
-pub type Input = whole(List<u8>) | in_pieces(io.File, opened: io.Stat)
+pub type Input = whole(List<u8>) | in_pieces(io.File, opened: Opened)
+
+type Opened = io.Stat where 0 <= it.size <= Size.max_items()
 
 pub fn open(path: Path) -> Input {
+  claim never panics
   claim if succeeds {
     match result {
       :whole(bytes) => any io.read(from, _) returned got { from == path and got == bytes }
@@ -16,7 +19,7 @@ pub fn open(path: Path) -> Input {
   }
 
   if io.stat(path) is some(stat) and stat.kind is :file and stat.size >= min_size_for_pieces {
-    :in_pieces(io.open(path), stat)
+    :in_pieces(io.open(path), Opened.of(stat) else fail io.error(path, :too_large))
   } else {
     :whole(io.read(path))
   }

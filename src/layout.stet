@@ -18,6 +18,7 @@ pub const piece_functions = 512
 
 // A core takes this many pieces at a time, and reads them all through one buffer.
 pub const pieces_per_job = 16
+pub const job_functions = pieces_per_job * piece_functions
 
 const symbol_header_size = 8
 
@@ -75,10 +76,17 @@ pub fn read_from(file: Input) -> (Layout, Names) {
 }
 
 fn read_valid(file: Input) -> (Layout, Names) {
+  claim never panics
   claim every contents: List<u8> {
     if succeeds and file.holds(contents) {
-      result.0.describes(contents) and result.1.all == format.names(contents)
+      format.is_valid(contents)
+        and result.0.describes(contents)
+        and result.1.all == format.names(contents)
     }
+  }
+
+  claim every contents: List<u8> {
+    if fails Refused and file.holds(contents) { not format.is_valid(contents) }
   }
 
   claim if succeeds {
@@ -91,6 +99,18 @@ fn read_valid(file: Input) -> (Layout, Names) {
   code_end = code_start + word_size * Int(header.load_le32(8))
   pointers_end = code_end + word_size * Int(header.load_le32(12))
   data_end = pointers_end + header.load_le32(16)
+  count = header.load_le32(20)
+  prove every contents: List<u8> {
+    if file.holds(contents) {
+      entry == format.entry(contents)
+        and code_end == format.code_end(contents)
+        and pointers_end == format.pointers_end(contents)
+        and data_end == format.constants_end(contents)
+        and count == format.function_count(contents)
+        and header.starts_with(image_file.magic) == (contents[..4] == "WREN".bytes)
+    }
+  }
+
   if not header.starts_with(image_file.magic)
       or data_end > min(file.size(), image.memory_size)
       or entry % word_size != 0
@@ -99,44 +119,115 @@ fn read_valid(file: Input) -> (Layout, Names) {
   }
 
   symbols = file.bytes(data_end, file.size())
-  (starts, symbol_starts) = walk(symbols, data_end, header.load_le32(20), Address(code_end))
-  count = starts.size - 1
-  all_names = List.filled_by(count, id => name_in(symbols, symbol_starts, id))
-  if parallel.find_where(all_names, name => not is_name(name)) is not none { fail Refused {} }
-  (table_of_names, slots) = names.index(all_names) catch _ { fail Refused {} }
-  check_code(file, starts)
+  prove every contents: List<u8> {
+    if file.holds(contents) and format.is_valid(contents) {
+      are_symbols_of(contents, symbols, data_end, count, code_end)
+    }
+  }
+
+  (starts, symbol_starts) = walk(symbols, data_end, count, Address(code_end))
+  all_names = names_in(symbols, symbol_starts)
+  prove every contents: List<u8> {
+    if file.holds(contents) {
+      is_walked(contents, starts, symbol_starts) and all_names == format.names(contents)
+    }
+  } by {
+    if file.holds(contents) {
+      walked_file(contents, starts, symbol_starts)
+      walked_names(contents, starts, symbol_starts, all_names)
+    }
+  }
+
+  (table_of_names, slots) = index_names(all_names) else fail Refused {}
+  if not has_valid_code(file, starts) { fail Refused {} }
   layout = Layout { header, starts, pointers_end: Address(pointers_end), symbol_starts, slots }
-  prove every contents: List<u8> {
-    if file.holds(contents) { layout.describes(contents) }
-  } by {
-    walked_file(contents, layout)
-  }
-
-  prove every contents: List<u8> {
-    if file.holds(contents) { all_names == format.names(contents) }
-  } by {
-    if file.holds(contents) { walked_names(contents, layout, all_names) }
-  }
-
   (layout, table_of_names)
 }
 
-fn check_code(file: Input, starts: [Address]) {
-  count = starts.size - 1
-  _ = cores.map(piece_firsts(count).chunks(pieces_per_job).list(), firsts => {
-    var buffer = List<u8>()
-    for first in firsts {
-      bounds = starts[first..].first_items(piece_functions + 1)
-      (from, to) = (bounds[0], bounds[bounds.size - 1])
-      file.load(from, to, edit buffer)
-      if not is_valid_code(buffer[..to - from], bounds, starts[count]) { fail Refused {} }
-    }
-  })
+fn index_names(all: [[u8]]) -> (Names, List<Slot>)? {
+  require all.size <= names.max_names
+  claim never panics
+  claim (result is not none)
+    == (format.are_distinct(all) and every name in all { format.is_name(name) })
+  claim if result is some((known, slots)) {
+    known.all == all and known.slots == slots and slots.size == all.size
+  }
+
+  if parallel.find_where(all, name => not is_name(name)) is not none { return none }
+  names.index(all) catch _ { none }
 }
 
-// The first function of each piece.
-pub fn piece_firsts(count: Size) -> List<Size> {
-  List.filled_by(count.ceil_div(piece_functions), piece => piece * piece_functions)
+fn has_valid_code(file: Input, starts: [Address]) -> Bool {
+  proved require format.are_starts(starts), starts[starts.size - 1] <= file.size()
+  claim never panics
+  claim every contents: List<u8> {
+    if succeeds and file.holds(contents) and are_starts_of(contents, starts) {
+      result == format.has_valid_code(contents, 0, starts.size - 1)
+    }
+  }
+
+  count = starts.size - 1
+  firsts: List<Size> = List.filled_by(count.ceil_div(job_functions), job => job * job_functions)
+  verdicts = cores.map(firsts, first => has_valid_job(file, starts, first))
+  prove every job in 0..verdicts.size { firsts[job] == job * job_functions }
+  prove every contents: List<u8> {
+    if file.holds(contents) {
+      every job in 0..verdicts.size { is_verdict(contents, starts, firsts[job], verdicts[job]) }
+    }
+  }
+
+  prove every contents: List<u8> {
+    if file.holds(contents) and are_starts_of(contents, starts) {
+      verdicts.all(is_valid => is_valid) == format.has_valid_code(contents, 0, count)
+    }
+  } by {
+    if file.holds(contents) and are_starts_of(contents, starts) {
+      verdicts_join(contents, starts, verdicts, verdicts.size)
+      prove verdicts[..verdicts.size] == verdicts
+    }
+  }
+
+  verdicts.all(is_valid => is_valid)
+}
+
+// Checks one job's functions, from `first` on.
+fn has_valid_job(file: Input, starts: [Address], first: Size) -> Bool {
+  proved require format.are_starts(starts), starts[starts.size - 1] <= file.size()
+  claim never panics
+  claim every contents: List<u8> {
+    if succeeds and file.holds(contents) { is_verdict(contents, starts, first, result) }
+  }
+
+  count = starts.size - 1
+  end = min(first + job_functions, count)
+  var buffer = List<u8>(), piece = first, is_valid = true
+  while piece < end {
+    invariant first <= piece and (piece == first or piece <= end)
+    invariant every contents: List<u8> {
+      if file.holds(contents) and are_starts_of(contents, starts) {
+        is_valid == format.has_valid_code(contents, first, piece)
+      }
+    }
+
+    next = min(piece + piece_functions, end)
+    (from, to) = (starts[piece], starts[next])
+    file.load(from, to, edit buffer)
+    is_valid &= is_valid_code(buffer[..to - from], starts[piece..next + 1], starts[count])
+    prove every contents: List<u8> {
+      if file.holds(contents) and are_starts_of(contents, starts) {
+        is_valid == format.has_valid_code(contents, first, next)
+      }
+    } by {
+      if file.holds(contents) and are_starts_of(contents, starts) {
+        piece_of_the_file(contents, starts, piece, next)
+        format.valid_code_joins(contents, first, piece, next)
+      }
+    }
+
+    piece = next
+  }
+
+  is_valid
 }
 
 // Returns where each function and each symbol starts in the file, and where the last ones end.
@@ -146,6 +237,13 @@ fn walk(
   count: Size,
   code_end: Address,
 ) -> (List<Address>, List<Size>) {
+  require offset + symbols.size <= Size.largest(), code_end >= code_start
+  claim never panics
+  claim every file: List<u8> {
+    if are_symbols_of(file, symbols, offset, count, code_end) { succeeds }
+  }
+
+  claim if succeeds { count <= names.max_names }
   claim if succeeds {
     result.0.size == count + 1
       and result.1.size == count + 1
@@ -159,10 +257,23 @@ fn walk(
       }
   }
 
+  prove every file: List<u8> {
+    if are_symbols_of(file, symbols, offset, count, code_end) { 8 * count <= symbols.size }
+  } by {
+    format.starts_rise(file, 0, count)
+  }
+
   if count > symbols.size / symbol_header_size { fail Refused {} }
   var starts = List.filled(count + 1, Address(0)), symbol_starts = List<Size>.filled(count + 1, 0)
   var start = code_start, at = 0
   for id in 0..count {
+    invariant code_start + word_size * id <= start <= code_end and at <= symbols.size + (1 << 33)
+    invariant every file: List<u8> {
+      if are_symbols_of(file, symbols, offset, count, code_end) {
+        start == format.function_start(file, id) and offset + at == format.symbol_start(file, id)
+      }
+    }
+
     invariant starts.size == count + 1 and symbol_starts.size == count + 1
     invariant start % word_size == 0 and start >= code_start and at >= 0
     invariant if id == 0 {
@@ -189,8 +300,25 @@ fn walk(
       }
     }
 
-    (starts[id], symbol_starts[id]) = (Address(start), offset + at)
+    prove every file: List<u8> {
+      if are_symbols_of(file, symbols, offset, count, code_end) {
+        is_symbol(
+          symbols,
+          offset,
+          start,
+          format.function_start(file, id + 1),
+          offset + at,
+          format.symbol_start(file, id + 1),
+        )
+          and format.is_size(word_at(symbols, at))
+          and format.function_start(file, id + 1) <= code_end
+      }
+    } by {
+      if are_symbols_of(file, symbols, offset, count, code_end) { format.is_inside(file, id) }
+    }
+
     if at > symbols.size - symbol_header_size { fail Refused {} }
+    (starts[id], symbol_starts[id]) = (Address(start), offset + at)
     size = symbols.load_le32(at)
     start += size
     at += symbol_header_size + Int(symbols.load_le32(at + 4))
@@ -202,14 +330,34 @@ fn walk(
   (starts, symbol_starts)
 }
 
-fn name_in(symbols: [u8], symbol_starts: [Size], id: Int) -> [u8] {
+fn names_in(symbols: [u8], symbol_starts: [Size]) -> List<[u8]> {
+  proved require symbol_starts.size > 0,
+    every k in 0..symbol_starts.size - 1 {
+      symbol_starts[0] <= symbol_starts[k]
+        and symbol_starts[k] + symbol_header_size
+          <= symbol_starts[k + 1]
+          <= symbol_starts[0] + symbols.size
+    }
+
+  claim never panics
+  claim result.size == symbol_starts.size - 1 and every k, name in result {
+    name
+      == symbols[
+        symbol_starts[k] - symbol_starts[0] + symbol_header_size
+          ..symbol_starts[k + 1] - symbol_starts[0]
+      ]
+  }
+
   offset = symbol_starts[0]
-  symbols[symbol_starts[id] - offset + symbol_header_size..symbol_starts[id + 1] - offset]
+  List.filled_by(symbol_starts.size - 1, id => {
+    symbols[symbol_starts[id] - offset + symbol_header_size..symbol_starts[id + 1] - offset]
+  })
 }
 
 const visible_ascii = ascii_set_where(byte => byte is '!'..='~')
 
 fn is_name(name: [u8]) -> Bool {
+  claim never panics
   claim result == format.is_name(name)
   claim if result { names.fits_a_line(name) }
 
@@ -221,16 +369,35 @@ fn is_name(name: [u8]) -> Bool {
 
 // Whether the functions between these bounds end with a return, and jump only within the code.
 simd fn is_valid_code(code: [u8], bounds: [Address], code_end: Address) -> Bool {
+  proved require bounds.size > 1,
+    format.is_rising(bounds),
+    every bound in bounds { code_start <= bound <= code_end and bound % word_size == 0 }
+  proved require code.size == bounds[bounds.size - 1] - bounds[0]
+  claim never panics
+  claim result == is_valid_piece(code, bounds, code_end)
+
   start = bounds[0]
-  for end in bounds[1..] {
-    if code.load_le32(Int(end - start) - word_size) != machine.return_word { return false }
+  for k in 1..bounds.size {
+    invariant every j in 1..k { word_at(code, bounds[j] - start - word_size) == 0 }
+
+    if code.load_le32(Int(bounds[k] - start) - word_size) != machine.return_word { return false }
   }
 
   // A distance wraps around, and so an address before the code counts as one far past its start.
   var farthest: u32 = 0, at = start - code_start
   for index in 0..code.size / word_size {
+    invariant at == start - code_start + word_size * index
+    invariant (farthest < code_end - code_start) == every offset in 0..word_size * index {
+      if offset % word_size == 0 {
+        format.stays_in_code(word_at(code, offset), start + offset, code_end)
+      }
+    }
+
     word = code.load_le32(word_size * index)
-    farthest = max(farthest, if machine.is_jump(word) { at +% machine.operand_of(word) } else { 0 })
+    distance = if machine.is_jump(word) { at +% machine.operand_of(word) } else { 0 }
+    prove (distance < code_end - code_start)
+      == format.stays_in_code(word_at(code, word_size * index), start + word_size * index, code_end)
+    farthest = max(farthest, distance)
     at +%= word_size
   }
 

@@ -12,7 +12,7 @@ import parallel
 import ./format { word_at }
 import ./image { Id, code_start }
 import ./input { Input }
-import ./layout { Layout, piece_functions, pieces_per_job }
+import ./layout { Layout, job_functions, piece_functions, pieces_per_job }
 import ./machine { word_size }
 import ./output { Output }
 import ./placement { Placement }
@@ -25,8 +25,6 @@ pub data Sizes { chunk: Size = 128 << 10, window: Size = 20 << 20 }
 
 const most_windows = 4
 const batch_chunks = 16
-
-const job_functions = pieces_per_job * piece_functions
 
 pub fn write_copy(old_file: Input, edit out: Output) {
   claim never uses files except [files.read, Output.add]

@@ -12,7 +12,7 @@ part proofs/keys, proofs/lookups
 import masks
 import parallel
 import cpu/simd512
-import ./format
+import ./format { are_distinct }
 
 pub type Slot = u32
 
@@ -59,7 +59,7 @@ data Shape { buckets: u32, slots_per_shard: u32 }
     1 <= slots_per_shard <= max_slots_per_shard
 
 // An image has no room for more functions.
-const max_names = 1 << 30
+pub const max_names = 1 << 30
 const max_slots_per_shard = buckets_per_shard * names_per_bucket * 10 / 9
 
 pub data Repeated {}
@@ -67,12 +67,6 @@ pub data Repeated {}
 // Whether a line of a trace file could be just this.
 pub spec fn fits_a_line(name: [u8]) -> Bool {
   name.size > 0 and every byte in name { byte != '\n' }
-}
-
-pub spec fn are_distinct(all: [List<u8>]) -> Bool {
-  every j in 0..all.size {
-    every i in 0..j { all[i] != all[j] }
-  }
 }
 
 // Whether this is one of the names, and that's its slot.

@@ -27,3 +27,12 @@ expect_text err 'no such file or folder'
 
 expect_exit 0 "$PROGRAM" --help
 expect_text out usage
+
+# A file that's mostly a hole may be larger than any list. Few file systems allow one, but tmpfs does.
+if huge=$(mktemp -p /dev/shm 2> /dev/null); then
+  trap 'rm -f "$huge"' EXIT
+  if truncate -s 100P "$huge" 2> /dev/null; then
+    expect_exit 2 "$PROGRAM" pages "$huge" traces
+    expect_text err 'too large'
+  fi
+fi
