@@ -4,7 +4,7 @@
 // the header, and is all functions, with no gaps. So the code is the same size in any order, and
 // the data after it never moves.
 
-part relink, same_program, proofs/code_size
+part relink, same_program, proofs/code_size, proofs/parts
 
 import ./format
 import ./machine { Address, word_size }
@@ -106,6 +106,8 @@ Invalid is Shown {
 
 pub fn Image.new(take parts: Parts) -> Image fails Invalid {
   claim never panics
+  claim succeeds == are_valid(parts)
+  claim if succeeds { result.is_made_of(parts) }
 
   Parts { entry, code, pointers, constants, symbols } = take parts
   if code_start + word_size * (code.size + pointers.size) + constants.size > memory_size {
@@ -163,8 +165,16 @@ pub fn is_name(name: Str) -> Bool {
 }
 
 fn check_names(symbols: [Symbol]) fails Invalid {
+  claim succeeds == are_named(symbols)
+
   var names = Set<Str>()
   for index, symbol in symbols {
+    invariant are_named(symbols[..index])
+    invariant every k in 0..index { names.has(symbols[k].name) }
+    invariant every name in names {
+      any k in 0..index { symbols[k].name == name }
+    }
+
     if not is_name(symbol.name) { fail :bad_name(index + 1) }
     if not names.add(symbol.name) { fail :repeated_name(symbol.name) }
   }
@@ -174,13 +184,25 @@ fn check_names(symbols: [Symbol]) fails Invalid {
 fn place(symbols: [Symbol], code: [u32]) -> List<Function> fails Invalid {
   require code.size <= max_code_words
   claim if succeeds { result.size <= code.size }
+  claim succeeds == divide(symbols, code)
+  claim if succeeds { result.size == symbols.size and are_placed(result, symbols) }
   claim if succeeds { are_in_a_row(result, code_start + word_size * code.size) }
 
   code_end = address_of(code.size)
   var functions = List<Function>(), start = address_of(0)
-  for symbol in symbols {
+  for done, symbol in symbols {
+    invariant functions.size == done
+      and are_placed(functions, symbols)
+      and start == start_of(symbols, done)
+    invariant every k in 0..done {
+      format.is_size(symbols[k].size)
+        and code.get((start_of(symbols, k + 1) - code_start) / word_size - 1) == 0
+    }
+
     invariant address_of(0) + word_size * functions.size <= start <= code_end
 
+    proof unfold start_of(symbols, done + 1)
+    proof later_starts(symbols, done + 1)
     if symbol.size == 0 or symbol.size % word_size != 0 { fail :bad_size(symbol.name) }
     if symbol.size > code_end - start { fail :sizes_differ }
     end = start + symbol.size
@@ -205,8 +227,13 @@ spec fn are_in_a_row(functions: [Function], end: Int) -> Bool {
 
 fn check_jumps(code: [u32]) fails Invalid {
   require code.size <= max_code_words
+  claim succeeds == stays_in(code)
 
   for index, word in code {
+    invariant every k in 0..index {
+      format.stays_in_code(code[k], code_start + word_size * k, code_start + word_size * code.size)
+    }
+
     if machine.kind(word) is :call | :branch
         and machine.target(word, address_of(index)) is some(target)
         and not is_in_code(target, code.size) {

@@ -7,7 +7,10 @@
 //   constants  any bytes
 //   symbols    for each function, in the code's order: its size, its name's size, and its name
 
+part proofs/decoding
+
 import cursor
+import ./format { word_at }
 import ./image { Image, Parts, Symbol }
 import ./machine { word_size }
 
@@ -26,39 +29,116 @@ Damaged is Shown {
   }
 }
 
+// Whether the file has this image, with its functions in the image's order.
+pub spec fn is_file_of(file: [u8], program: Image) -> Bool {
+  opaque
+  format.is_well_formed(file)
+    and has_data(file, program.entry, program.code, program.pointers, program.constants)
+    and format.function_count(file) == program.order.size
+    and every k, id in program.order {
+      program.functions.get(id) is some(function)
+        and function.name.bytes == format.name(file, k)
+        and function.start == format.function_start(file, k)
+        and function.end == format.function_start(file, k + 1)
+    }
+}
+
+spec fn has_data(file: [u8], entry: u32, code: [u32], pointers: [u32], constants: [u8]) -> Bool {
+  format.entry(file) == entry
+    and has_words(file, 24, format.code_end(file), code)
+    and has_words(file, format.code_end(file), format.pointers_end(file), pointers)
+    and format.constants_end(file) <= file.size
+    and file[format.pointers_end(file)..format.constants_end(file)] == constants
+}
+
+spec fn has_words(file: [u8], from: Int, to: Int, words: [u32]) -> Bool {
+  to == from + word_size * words.size
+    and every index, word in words { word_at(file, from + word_size * index) == word }
+}
+
 pub fn decode(bytes: [u8]) -> Image {
   claim never panics
+  claim succeeds == format.is_valid(bytes)
+  claim if succeeds { is_file_of(bytes, result) }
 
   after_magic = bytes.strip_prefix(magic) else fail Damaged.not_an_image
   var input = cursor.new(after_magic)
-  parts = read_parts(edit input) catch cursor.Error(_) { fail Damaged.truncated }
+  parts = read_parts(edit input, proof_only(bytes)) catch cursor.Error(_) { fail Damaged.truncated }
   if not input.is_at_end() { fail Damaged.trailing_bytes }
-  Image(parts)
+  proof parts_of_a_file(bytes, parts)
+  spec found = parts
+  program = Image(parts)
+  proof image_of_a_file(bytes, found, program)
+  program
 }
 
 // Nothing is allocated for a count until the bytes that it counts have been found.
-fn read_parts(edit input: cursor.Cursor) -> Parts {
+fn read_parts(edit input: cursor.Cursor, file: ProofOnly<List<u8>>) -> Parts {
+  proved require file.size >= 4 and input.rest == file[4..]
+  claim if format.is_valid(file) { succeeds }
+  claim if succeeds {
+    has_parts(file, result)
+      and is_at(input.rest, file, format.symbol_start(file, result.symbols.size))
+  }
+
   entry = input.le32()
   instruction_count = input.le32()
   pointer_count = input.le32()
   constants_size = input.le32()
   function_count = input.le32()
 
-  code = read_words(edit input, instruction_count)
-  pointers = read_words(edit input, pointer_count)
+  code = read_words(edit input, instruction_count, file, proof_only(24))
+  pointers = read_words(edit input, pointer_count, file, proof_only(format.code_end(file)))
   constants = copy input.bytes(constants_size)
-  var symbols = List<Symbol>()
-  for number in 1..=Int(function_count) {
-    size = input.le32()
-    name_size = input.le32()
-    name = input.bytes(name_size).utf8() else fail Damaged.name_not_utf8(number)
-    symbols.push(Symbol { name, size })
-  }
-
+  prove has_data(file, entry, code, pointers, constants)
+  symbols = read_symbols(edit input, function_count, file)
   Parts { entry, code, pointers, constants, symbols }
 }
 
-fn read_words(edit input: cursor.Cursor, count: u32) -> List<u32> {
+fn read_symbols(edit input: cursor.Cursor, count: u32, file: ProofOnly<List<u8>>) -> List<Symbol> {
+  proved require count == format.function_count(file),
+    is_at(input.rest, file, format.constants_end(file))
+  claim if format.is_valid(file) { succeeds }
+  claim if succeeds {
+    result.size == count
+      and has_symbols(file, result)
+      and is_at(input.rest, file, format.symbol_start(file, count))
+  }
+
+  var symbols = List<Symbol>()
+  for k in 0..Int(count) {
+    invariant symbols.size == k
+      and has_symbols(file, symbols)
+      and is_at(input.rest, file, format.symbol_start(file, k))
+
+    spec at = format.symbol_start(file, k)
+    proof if format.is_valid(file) { valid_symbol(file, k) }
+    proof unfold format.symbol_start(file, k + 1)
+    proof unfold format.name(file, k)
+    size = input.le32()
+    name_size = input.le32()
+    bytes = input.bytes(name_size)
+    prove bytes == format.name(file, k)
+    name = bytes.utf8() else fail Damaged.name_not_utf8(k + 1)
+    symbols.push(Symbol { name, size })
+  }
+
+  symbols
+}
+
+fn read_words(
+  edit input: cursor.Cursor,
+  count: u32,
+  file: ProofOnly<List<u8>>,
+  at: ProofOnly<Int>,
+) -> List<u32> {
+  spec end = at + word_size * count
+  proved require is_at(input.rest, file, at)
+  claim succeeds == (end <= file.size)
+  claim if succeeds {
+    has_words(file, at, end, result) and is_at(input.rest, file, end)
+  }
+
   input.bytes(word_size * Int(count)).load_le32s(word => word)
 }
 

@@ -5,6 +5,7 @@
 part proofs/layout
 
 import cores
+import io
 import parallel
 import ./format { word_at }
 import ./image { code_start }
@@ -55,12 +56,28 @@ pub fn Layout.size_of(self, id: Int) -> u32 { @starts[id + 1] - @starts[id] }
 
 data Refused {}
 
+// Two readings of the file differed, though its size and times are as they were.
+pub data Changed {}
+
 pub fn read_from(file: Input) -> (Layout, Names) {
+  claim never panics
   claim never uses files except [files.read]
   claim every contents: List<u8> {
     if succeeds and file.holds(contents) {
-      result.0.describes(contents) and result.1.all == format.names(contents)
+      format.is_valid(contents)
+        and result.0.describes(contents)
+        and result.1.all == format.names(contents)
     }
+  }
+
+  // A valid image is accepted, unless it can't be read.
+  claim every contents: List<u8> {
+    if format.is_valid(contents) and file.holds(contents) { succeeds or fails io.Error }
+  }
+
+  // The two checkers only disagree if they were given different bytes.
+  claim every contents: List<u8> {
+    if file.holds(contents) { never fails Changed }
   }
 
   claim if succeeds {
@@ -71,7 +88,7 @@ pub fn read_from(file: Input) -> (Layout, Names) {
     bytes = file.bytes(0, file.size())
     file.check_unchanged()
     _ = image_file.decode(bytes)
-    panic("the image was refused, but it decodes")
+    fail Changed {}
   }
 }
 

@@ -76,6 +76,7 @@ fn read_inputs(
   (parts, known) = layout.read_from(program) catch e {
     match e {
       io.Error(error) => fail error
+      layout.Changed(_) => fail io.error(image_name.path(), :changed)
       image.Invalid(reason) => fail bad_input(image_name, "{reason}")
       image_file.Damaged(reason) => fail bad_input(image_name, "{reason}")
     }

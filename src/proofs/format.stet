@@ -62,3 +62,12 @@ pub proof fn valid_code_joins(file: [u8], first: Int, middle: Int, end: Int) {
   starts_rise(file, first, middle)
   starts_rise(file, middle, end)
 }
+
+pub proof fn starts_are_aligned(file: [u8]) {
+  require is_well_formed(file)
+  claim every k in 0..function_count(file) + 1 { function_start(file, k) % 4 == 0 }
+
+  prove every k in 0..function_count(file) + 1 { function_start(file, k) % 4 == 0 } by {
+    if k > 0 { is_inside(file, k - 1) }
+  }
+}
