@@ -7,11 +7,11 @@
 //   constants  any bytes
 //   symbols    for each function, in the code's order: its size, its name's size, and its name
 
-part proofs/decoding
+part proofs/decoding, proofs/encoding
 
 import cursor
 import ./format { word_at }
-import ./image { Image, Parts, Symbol }
+import ./image { Function, Image, Parts, Symbol }
 import ./machine { word_size }
 
 pub const magic = "WREN"
@@ -143,22 +143,58 @@ fn read_words(
 }
 
 pub fn encode(program: Image) -> List<u8> {
+  claim is_file_of(result, program)
+
   var bytes = copy magic.bytes
   bytes.put_le32(program.entry)
   bytes.put_le32(u32(program.code.size))
   bytes.put_le32(u32(program.pointers.size))
   bytes.put_le32(u32(program.constants.size))
   bytes.put_le32(u32(program.order.size))
+  prove has_header(bytes, program)
 
-  bytes.put_le32s(program.code, word => word)
-  bytes.put_le32s(program.pointers, pointer => pointer)
+  put_words(edit bytes, program.code)
+  put_words(edit bytes, program.pointers)
   bytes.extend(program.constants)
-  for id in program.order {
-    function = program.functions[id]
-    bytes.put_le32(u32(function.size()))
-    bytes.put_le32(u32(function.name.size))
-    bytes.extend(function.name)
+  prove has_header(bytes, program)
+  prove has_data(bytes, program.entry, program.code, program.pointers, program.constants)
+  spec head = bytes
+  spec var starts: List<Int> = [bytes.size]
+  for done, id in program.order {
+    invariant head.is_prefix_of(bytes)
+      and starts.size == done + 1
+      and starts[0] == head.size
+      and starts[done] == bytes.size
+    invariant every k in 0..done {
+      has_symbol(bytes, starts[k], starts[k + 1], program.functions[program.order[k]])
+    }
+
+    spec earlier = bytes
+    put_symbol(edit bytes, program.functions[id])
+    prove every k in 0..done {
+      has_symbol(bytes, starts[k], starts[k + 1], program.functions[program.order[k]])
+    } by {
+      symbol_stays(earlier, bytes, starts[k], starts[k + 1], program.functions[program.order[k]])
+    }
+
+    spec starts = starts + [bytes.size]
   }
 
+  proof encoded_file(head, bytes, starts, program)
   bytes
+}
+
+fn put_words(edit bytes: List<u8>, words: [u32]) {
+  claim (old bytes).is_prefix_of(bytes) and has_words(bytes, old bytes.size, bytes.size, words)
+  claim every at in 0..old bytes.size - 3 { word_at(bytes, at) == word_at(old bytes, at) }
+
+  bytes.put_le32s(words, word => word)
+}
+
+fn put_symbol(edit bytes: List<u8>, function: Function) {
+  claim (old bytes).is_prefix_of(bytes) and has_symbol(bytes, old bytes.size, bytes.size, function)
+
+  bytes.put_le32(u32(function.size()))
+  bytes.put_le32(u32(function.name.size))
+  bytes.extend(function.name)
 }

@@ -33,7 +33,7 @@ pub spec fn is_reordered(
     }
 }
 
-// Whether these are the trace file's launches, and the pages of this image that they touch.
+// Whether both files are valid, and these are the launches and the pages that they touch.
 pub spec fn are_exact(
   launches: [Launch],
   counts: Counts,
@@ -43,7 +43,9 @@ pub spec fn are_exact(
 ) -> Bool {
   opaque
   headers = trace_format.headers(trace_format.lines(text))
-  launches.size == headers.size
+  format.is_valid(file)
+    and trace_format.is_valid(text, format.names(file))
+    and launches.size == headers.size
     and counts.by_trace.size == headers.size
     and every index, launch in launches {
       trace_format.says(headers[index], launch.name.bytes, launch.weight)

@@ -1,6 +1,6 @@
 // What it means for one file to be another with its functions moved. None of this is compiled.
 
-part proofs/same_total
+part proofs/same_total, proofs/still_valid
 
 import ./format { function_count, word_at }
 import ./image { Id }
@@ -23,6 +23,27 @@ pub spec fn is_relinked(before: [u8], after: [u8], order: [Id]) -> Bool {
       if at % 4 == 0 { move.keeps_target(word_at(before, at), word_at(after, at)) }
     }
     and are_equal(before, after, pointers_end, format.constants_end(before))
+}
+
+// What's written can be read back: the readers accept just the files that are valid.
+pub proof fn stays_valid(before: [u8], after: [u8], order: [Id]) {
+  require format.is_valid(before), is_relinked(before, after, order)
+  claim format.is_valid(after)
+
+  move = Move { from: format.function_starts(before), to: format.function_starts(after), order }
+  (count, end) = (function_count(before), format.code_end(before))
+  unfold is_relinked(before, after, order)
+  unfold format.is_valid(before)
+  same_counts(before, after)
+  names_move(before, after, order)
+  prove format.code_end(after) == end and function_count(after) == count
+  fills_the_code(before)
+  fills_the_code(after)
+  target_stays_inside(move, end, format.entry(before), format.entry(after))
+  prove every name in format.names(after) { format.is_name(name) }
+  prove format.are_distinct(format.names(after))
+  code_stays_valid(before, after, move)
+  unfold format.is_valid(after)
 }
 
 // No function is lost, repeated or renamed.

@@ -71,3 +71,15 @@ proof fn later_starts(symbols: [Symbol], k: Int) {
     unfold start_of(symbols, k + 1)
   }
 }
+
+pub proof fn are_packed(program: Image) {
+  spec count = program.order.size
+  claim every id in program.order { id < program.functions.size }
+  claim every k, id in program.order {
+    program.functions[id].start
+      == if k == 0 { code_start } else { Int(program.functions[program.order[k - 1]].end) }
+  }
+
+  claim program.code_end()
+    == if count == 0 { code_start } else { Int(program.functions[program.order[count - 1]].end) }
+}

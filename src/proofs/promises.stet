@@ -5,7 +5,8 @@ part of promises
 // Whether the layout and the traces are what these two files say.
 pub spec fn are_read_from(parts: Layout, found: [Trace], file: [u8], text: [u8]) -> Bool {
   opaque
-  parts.describes(file)
+  format.is_valid(file)
+    and parts.describes(file)
     and traces.are_read_from(found, trace_format.lines(text), format.names(file), parts.slots)
 }
 
@@ -41,6 +42,7 @@ proof fn counts_are_exact(
   counts: Counts,
   page_size: Int,
 ) {
+  require format.is_valid(file)
   require traces.are_read_from(found, trace_format.lines(text), format.names(file), slots)
   require pages.are_exact(counts, found, slots, format.function_starts(file), page_size)
   claim are_exact(found.map(trace => trace.launch), counts, file, text, page_size)
@@ -79,6 +81,7 @@ pub proof fn outcome_is_right(
   if outcome.placed is some(placed) {
     slots = reorder.slots_in(placed.order, parts)
     prove relinking.is_relinked(old_image, new_image, placed.order)
+    relinking.stays_valid(old_image, new_image, placed.order)
     moved_names(
       found,
       trace_format.lines(text),

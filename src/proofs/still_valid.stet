@@ -1,0 +1,110 @@
+// Why a relinked image's jumps still stay in its code, and its functions still end with a return.
+
+part of relinking
+
+spec fn fill(starts: [Int], end: Int) -> Bool {
+  starts.size > 0
+    and starts[0] == 24
+    and starts[starts.size - 1] == end
+    and every start in starts { 24 <= start <= end and start % 4 == 0 }
+    and every k in 1..starts.size { starts[k - 1] < starts[k] }
+}
+
+proof fn fills_the_code(file: [u8]) {
+  require format.is_well_formed(file)
+  claim fill(format.function_starts(file), format.code_end(file))
+
+  starts = format.function_starts(file)
+  format.starts_are_aligned(file)
+  prove every k in 1..starts.size { 24 <= starts[k - 1] < starts[k] <= format.code_end(file) } by {
+    format.is_inside(file, k - 1)
+  }
+}
+
+// The function that has an address.
+spec fn function_at(starts: [Int], address: Int) -> Int {
+  opaque
+
+  decreases starts.size
+  claim if starts.size > 0 and starts[0] <= address < starts[starts.size - 1] {
+    0 <= result < starts.size - 1 and starts[result] <= address < starts[result + 1]
+  }
+
+  if starts.size < 2 { return 0 }
+  if starts[starts.size - 2] <= address {
+    starts.size - 2
+  } else {
+    function_at(starts[..starts.size - 1], address)
+  }
+}
+
+spec fn Move.is_within(self, end: Int) -> Bool {
+  @is_whole()
+    and fill(@from, end)
+    and fill(@to, end)
+    and image.has_each_once(@order, @order.size)
+    and every k, id in @order { @to[k + 1] - @to[k] == @from[id + 1] - @from[id] }
+}
+
+proof fn target_stays_inside(move: Move, end: Int, before: Int, after: Int) {
+  require move.is_within(end), move.keeps_target(before, after), 24 <= before < end
+  claim 24 <= after < end and after % 4 == before % 4
+
+  unfold image.has_each_once(move.order, move.order.size)
+  id = function_at(move.from, before)
+  prove any k in 0..move.order.size { move.order[k] == id }
+  if move.order.find_where(other => other == id) is some(k) {
+    prove after - move.to[k] == before - move.from[id]
+  }
+}
+
+proof fn code_stays_valid(before: [u8], after: [u8], move: Move) {
+  spec end = format.code_end(before)
+  spec count = move.order.size
+
+  require move.from == format.function_starts(before), move.to == format.function_starts(after)
+  require move.is_within(end),
+    format.code_end(after) == end,
+    format.has_valid_code(before, 0, count)
+  require every k in 0..count { move.keeps_function(k, before, after) }
+
+  claim format.has_valid_code(after, 0, count)
+
+  unfold format.has_valid_code(before, 0, count)
+  prove format.function_start(before, 0) == 24 and format.function_start(before, count) == end
+  prove format.function_start(after, 0) == 24 and format.function_start(after, count) == end
+  prove every k in 0..count { word_at(after, format.function_start(after, k + 1) - 4) == 0 } by {
+    id = move.order[k]
+    prove word_at(before, format.function_start(before, id + 1) - 4) == 0
+    kept_word(before, after, move, k, move.to[k + 1] - move.to[k] - 4)
+  }
+
+  prove every at in 24..end {
+    if at % 4 == 0 { format.stays_in_code(word_at(after, at), at, end) }
+  } by {
+    if at % 4 == 0 {
+      k = function_at(move.to, at)
+      from = move.from[move.order[k]] + at - move.to[k]
+      kept_word(before, after, move, k, at - move.to[k])
+      prove format.stays_in_code(word_at(before, from), from, end)
+      unfold move.keeps_word(word_at(before, from), from, word_at(after, at), at)
+      if word_at(before, from) % 4 is 1 | 2 {
+        target_stays_inside(
+          move,
+          end,
+          format.target(word_at(before, from), from),
+          format.target(word_at(after, at), at),
+        )
+      }
+    }
+  }
+}
+
+proof fn kept_word(before: [u8], after: [u8], move: Move, k: Int, offset: Int) {
+  require move.is_whole(), 0 <= k < move.order.size, move.keeps_function(k, before, after)
+  require 0 <= offset < move.to[k + 1] - move.to[k], offset % 4 == 0
+
+  spec from = move.from[move.order[k]] + offset
+  spec to = move.to[k] + offset
+  claim move.keeps_word(word_at(before, from), from, word_at(after, to), to)
+}
