@@ -3,9 +3,12 @@
 // A group numbers its own members and traces, and keeps only the traces that tell its
 // members apart. So its tables shrink with each halving, and soon fit in the processor's cache.
 
+part proofs/ranks
+
 import masks
 import parallel
 import ./bands { Entry, Tally, band_size, no_entry }
+import ./format
 import ./image { Id }
 import ./layout { Layout }
 import ./packing { Packing }
@@ -33,6 +36,13 @@ pub type Group {
   // Member m owns entries[bounds[m]..bounds[m + 1]].
   pub readonly entries: List<Entry>,
   pub readonly bounds: List<Size>,
+}
+  claim image.are_different(@ids())
+
+pub spec fn Group.ids(self) -> List<Id> { @members.map(member => member.id) }
+
+pub spec fn Group.ids_of(self, members: [u32]) -> List<Id> {
+  members.map(member => @ids().get(member) else 0)
 }
 
 pub simd fn Group.largest_total(self) -> u32 {
@@ -80,6 +90,7 @@ pub fn Group.of_traced(parts: Layout, used: Usage) -> Group {
   }
 
   members = parallel.map(ranks, rank => Member { id: rank.id, size: parts.size_of(rank.id) })
+  prove members.map(member => member.id) == ids_of(ranks)
   Group { members, bands: traces, entries, bounds }
 }
 
@@ -88,6 +99,8 @@ data Rank { major: u64, minor: u64, id: Id, entry_count: u32 }
 
 // Sorts the traced functions as a dictionary would sort their lists of traces.
 fn sorted_by_traces(parts: Layout, used: Usage, band_count: Size) -> List<Rank> {
+  claim image.are_different(ids_of(result))
+
   var ranks = parallel.filled_by(parts.count(), id => {
     used.prefetch_ahead(parts.slots, id)
     entries = used.entries_of(parts.slots[id])
@@ -96,36 +109,57 @@ fn sorted_by_traces(parts: Layout, used: Usage, band_count: Size) -> List<Rank> 
     rank_of(Id(id), entries[..count], 0)
   })
 
+  prove every id, rank in ranks { rank.id == id }
   ranks.retain(rank => rank.entry_count > 0)
+  prove image.are_different(ids_of(ranks))
+  spec traced = ranks
   parallel.sort_with(edit ranks, (a, b) => is_before(a, b))
+  proof same_ids(ranks, traced)
 
   var ties: List<Int> = [0]
   for index in 1..ranks.size {
+    invariant ties.size > 0 and ties[0] == 0
+
     if is_before(ranks[index - 1], ranks[index]) and index >= ties[ties.size - 1] + part_size {
       ties.push(index)
     }
   }
 
   ties.push(ranks.size)
-  parallel.parts(edit ranks, ties, (_, edit part) => break_ties(edit part, parts, used))
+  spec sorted = ranks
+  parallel.parts(edit ranks, ties, (number, edit part) => {
+    invariant ranks.size == sorted.size and number < ties.size
+    invariant every k in 0..number { has_same_ids(ranks, sorted, ties[k], ties[k + 1]) }
+    invariant every k in 0..number + 1 { ties[k] <= ties[number] }
+    invariant ranks[ties[number]..] == sorted[ties[number]..]
+
+    break_ties(edit part, parts, used)
+  })
+
+  proof parts_are_reordered(ranks, sorted, ties, ties.size - 1)
+  prove ranks[..ranks.size] == ranks and sorted[..ranks.size] == sorted
+  proof still_different(ids_of(ranks), ids_of(traced))
   ranks
 }
 
 // Takes ranks that are sorted by their first entries, and sorts those that tie by their later ones.
 fn break_ties(edit ranks: [Rank], parts: Layout, used: Usage) {
+  claim are_reordered(ranks, old ranks)
+
   var runs = [(0, ranks.size, 0)].list()
   while runs.pop() is some((start, end, depth)) {
+    invariant is_permutation(ids_of(ranks), ids_of(old ranks))
+
     var from = start
     while from < end {
+      invariant is_permutation(ids_of(ranks), ids_of(old ranks))
+
       var to = from + 1
       while to < end and not is_before(ranks[from], ranks[to]) { to += 1 }
       if to - from > 1 and ranks[from].has_more() {
-        for edit rank in ranks[from..to] {
-          rank =
-            rank_of(rank.id, used.entries_of(parts.slots[rank.id])[..rank.entry_count], depth + 1)
-        }
-
-        ranks[from..to].sort_with((a, b) => is_before(a, b))
+        spec earlier = ranks
+        sort_deeper(edit ranks[from..to], depth + 1, parts, used)
+        proof part_is_reordered(earlier, ranks, from, to)
         runs.push((from, to, depth + 1))
       }
 
@@ -134,10 +168,26 @@ fn break_ties(edit ranks: [Rank], parts: Layout, used: Usage) {
   }
 }
 
+// Sorts ranks by their entries at this depth.
+fn sort_deeper(edit ranks: [Rank], depth: Size, parts: Layout, used: Usage) {
+  claim is_permutation(ids_of(ranks), ids_of(old ranks))
+
+  for edit rank in ranks {
+    rank = rank_of(rank.id, used.entries_of(parts.slots[rank.id])[..rank.entry_count], depth)
+  }
+
+  spec unsorted = ranks
+  prove ids_of(unsorted) == ids_of(old ranks)
+  ranks.sort_with((a, b) => is_before(a, b))
+  proof same_ids(ranks, unsorted)
+}
+
 // The first trace that only one of two lists has puts that list first, unless the other has ended.
 // So the rank is the band, then a 0 for each trace that's in the list or after its end, and then
 // the list's length. It's all zero if there's no such entry.
 inline fn rank_of(id: Id, entries: [Entry], depth: Size) -> Rank {
+  claim result.id == id
+
   entry_count = u32(entries.size)
   entry = entries.get(depth) else return Rank { major: 0, minor: 0, id, entry_count }
   has_more = depth + 1 < entries.size
@@ -168,6 +218,8 @@ inline fn is_before(a: Rank, b: Rank) -> Bool {
 // group's neighbor: the one before it if `others` is 0, and the one after it if that's 1.
 pub simd fn Group.subgroup(self, members: [u32], counts: [Tally], others: Int) -> Group {
   require 0 <= others <= 1
+  proved require format.is_rising(members)
+  claim result.ids() == @ids_of(members) and every member in members { member < @members.size }
 
   (size, other_size) = (u32(members.size), F64(@members.size - members.size))
   var traces = List<Band>(), fates = List<Fate>(), trace_count = 0
@@ -193,6 +245,8 @@ pub simd fn Group.subgroup(self, members: [u32], counts: [Tally], others: Int) -
 
   // Renumbering the traces is slow, so it waits until it would save a third of the bands.
   picked = members.map(member => @members[member])
+  prove picked.map(member => member.id) == @ids_of(members)
+  proof picked_ids(self, members)
   if trace_count > 0 and 3 * trace_count.ceil_div(band_size) <= 2 * traces.size {
     (entries, bounds) = @packed_entries(members, fates)
     Group { members: picked, bands: packed_bands(traces, trace_count), entries, bounds }

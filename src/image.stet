@@ -50,6 +50,12 @@ pub spec fn has_each_once(order: [Id], count: Int) -> Bool {
     }
 }
 
+pub spec fn are_different(ids: [Id]) -> Bool {
+  every j in 0..ids.size {
+    every k in 0..j { ids[k] != ids[j] }
+  }
+}
+
 // Whether the functions, in this order, fill the code up to `end` with no gap or overlap.
 spec fn is_packed(functions: [Function], order: [Id], end: Int) -> Bool {
   every id in order { id < functions.size }

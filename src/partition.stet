@@ -1,11 +1,11 @@
 // Proposes an order for the functions, by recursive balanced partitioning.
 //
-// This is a heuristic, and nothing trusts it. The order is checked to have each function once, and
+// This is a heuristic. The order is proved to have each function once, and
 // exact page counts decide whether it's used.
 
 import parallel
 import ./group { Group }
-import ./image { Id }
+import ./image { Id, are_different }
 import ./pages { PageSize }
 import ./savings { Costs, Side }
 import ./split { Split }
@@ -16,25 +16,82 @@ const min_parallel_members = 512
 // A run of the order. It's settled if every order of its functions would touch the same pages.
 type Run = settled(List<Id>) | unsettled(Group, start: Int)
 
+spec fn Run.ids(self) -> List<Id> {
+  match self {
+    :settled(ids) => ids
+    :unsettled(group, _) => group.ids()
+  }
+}
+
+// Whether these are some of those ids, with none twice.
+spec fn are_among(ids: [Id], all: [Id]) -> Bool {
+  are_different(ids) and every id in ids { all.has(id) }
+}
+
+spec fn are_apart(a: [Id], b: [Id]) -> Bool {
+  every id in a { not b.has(id) }
+}
+
+proof fn halves_join(all: [Id], left: [Id], right: [Id], first: [Id], second: [Id]) {
+  require are_among(left, all), are_among(right, all), are_apart(left, right)
+  require are_among(first, left), are_among(second, right)
+  claim are_among(first + second, all)
+
+  prove every i in 0..first.size {
+    every j in 0..second.size { first[i] != second[j] }
+  }
+}
+
 // The functions that no weighted trace uses come last, in the order that they had.
 pub fn propose(take traced: Group, function_count: Size, page_size: PageSize) -> List<Id> {
+  claim image.has_each_once(result, function_count)
+
   costs = Costs(traced)
   bytes = traced.members.sum(member => Int(member.size))
   var order = List<Id>()
   order.reserve_exact(function_count)
   if is_settled(traced.members.size, image.code_start, bytes, page_size) {
-    for member in traced.members { order.push(member.id) }
+    for done, member in traced.members {
+      invariant order == traced.ids()[..done]
+
+      order.push(member.id)
+    }
   } else {
     arrange(:unsettled(traced, image.code_start), page_size, costs, edit order)
   }
 
+  add_the_rest(edit order, function_count)
+  order
+}
+
+fn add_the_rest(edit order: List<Id>, function_count: Size) {
+  proved require are_different(order)
+  claim image.has_each_once(order, function_count)
+
   var is_placed = List.filled(function_count, false)
-  for id in order { is_placed[id] = true }
+  for done, id in order {
+    invariant is_placed.size == function_count
+      and every k in 0..done { order[k] < function_count and is_placed[order[k]] }
+    invariant every other, placed in is_placed {
+      not placed or any k in 0..done { order[k] == other }
+    }
+
+    is_placed[id] = true
+  }
+
   for id, placed in is_placed {
+    invariant are_different(order)
+      and every other in order { other < function_count and (other < id or is_placed[other]) }
+    invariant every other in 0..function_count {
+      if other < id or is_placed[other] {
+        any k in 0..order.size { order[k] == other }
+      }
+    }
+
     if not placed { order.push(Id(id)) }
   }
 
-  order
+  proof image.as_many(order, function_count)
 }
 
 // Whether these are a single function, or lie in one page.
@@ -44,11 +101,16 @@ fn is_settled(member_count: Size, start: Int, bytes: Int, page_size: PageSize) -
 
 // Adds a run's functions to the order.
 fn arrange(take run: Run, page_size: PageSize, costs: Costs, edit order: List<Id>) {
+  claim (old order).is_prefix_of(order)
+  claim if are_different(run.ids()) { are_among(order[old order.size..], run.ids()) }
+
+  spec all = run.ids()
   match take run {
     :settled(ids) => order.extend(ids)
     :unsettled(group, start) => {
       is_large = group.members.size >= min_parallel_members
       (left, right) = halves(group, start, page_size, costs)
+      spec (left_ids, right_ids) = (left.ids(), right.ids())
       if is_large {
         var first = left, second = right
         (_, later) = parallel.both_complete(
@@ -60,10 +122,22 @@ fn arrange(take run: Run, page_size: PageSize, costs: Costs, edit order: List<Id
           },
         )
 
+        spec earlier = order[old order.size..]
+        proof halves_join(all, left_ids, right_ids, earlier, later)
         order.extend(later)
+        prove order[old order.size..] == earlier + order[old order.size + earlier.size..]
       } else {
         arrange(left, page_size, costs, edit order)
+        spec earlier = order
         arrange(right, page_size, costs, edit order)
+        proof halves_join(
+          all,
+          left_ids,
+          right_ids,
+          earlier[old order.size..],
+          order[earlier.size..],
+        )
+        prove order[old order.size..] == earlier[old order.size..] + order[earlier.size..]
       }
     }
   }
@@ -71,9 +145,12 @@ fn arrange(take run: Run, page_size: PageSize, costs: Costs, edit order: List<Id
 
 // This takes the group, so that it's freed before its halves are divided in turn.
 fn halves(take group: Group, start: Int, page_size: PageSize, costs: Costs) -> (Run, Run) {
+  claim are_among(result.0.ids(), group.ids()) and are_among(result.1.ids(), group.ids())
+  claim are_apart(result.0.ids(), result.1.ids())
+
   halved = Split.of(group, costs)
   middle = start + halved.bytes[0]
-  if group.members.size >= min_parallel_members {
+  both = if group.members.size >= min_parallel_members {
     parallel.both_complete(
       () => half(group, halved, 0, start, page_size),
       () => half(group, halved, 1, middle, page_size),
@@ -81,9 +158,17 @@ fn halves(take group: Group, start: Int, page_size: PageSize, costs: Costs) -> (
   } else {
     (half(group, halved, 0, start, page_size), half(group, halved, 1, middle, page_size))
   }
+
+  proof split.no_member_is_on_both_sides(halved)
+  both
 }
 
 fn half(group: Group, halved: Split, side: Side, start: Int, page_size: PageSize) -> Run {
+  claim are_different(result.ids())
+  claim every id in result.ids() {
+    any member: u32 { halved.has(side, member) and group.ids().get(member) == id }
+  }
+
   members = halved.members(side)
   if not is_settled(members.size, start, halved.bytes[side], page_size) {
     subgroup = halved.half(group, side, members)

@@ -58,6 +58,7 @@ data Stretch { beginnings: [u32; 2], earlier_region: u32 }
 
 pub fn Placement.new(parts: Layout, take order: List<Id>) -> Placement {
   require image.is_order_of(order, parts.count())
+  proved require image.has_each_once(order, parts.count())
   claim result.order == order and result.old_starts == parts.starts
   claim result.starts == relinking.moved_starts(parts.starts, order)
 

@@ -59,6 +59,7 @@ pub fn choose(parts: Layout, used: Usage, page_size: PageSize) -> Outcome {
 
 // Also returns the original's counts, since the first halving leaves most cores idle.
 fn propose(parts: Layout, used: Usage, page_size: PageSize) -> (List<Id>, Counts) {
+  claim image.has_each_once(result.0, parts.count())
   claim pages.are_exact(result.1, used.traces, parts.slots, parts.starts, page_size)
 
   var traced: Group? = Group.of_traced(parts, used)
@@ -75,6 +76,7 @@ fn adopt_if_better(
   used: Usage,
   page_size: PageSize,
 ) -> Outcome {
+  proved require image.has_each_once(order, parts.count())
   proved require pages.are_exact(before, used.traces, parts.slots, parts.starts, page_size)
   claim result.is_right(parts, used.traces, page_size)
   claim result.uses_if_better(order, parts, used.traces, page_size)

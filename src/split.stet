@@ -7,6 +7,7 @@
 import masks
 import ./bands { Tally, band_size, tile_size }
 import ./candidates { Candidates, Pulls }
+import ./format
 import ./group { Group }
 import ./savings { Costs, Move, Side, Trial, batch_size }
 
@@ -19,6 +20,19 @@ pub type Split {
   lefts: List<Tally>,            // How many of each trace's functions are on the left.
   pub readonly bytes: [Int; 2],  // The size of each side.
   limit: Int,                    // The most bytes that a side of a balanced split may have.
+}
+  claim every both in @sides { both[0] & both[1] == 0 }
+
+pub spec fn Split.has(self, side: Side, member: u32) -> Bool {
+  @sides.get(member / tile_size) is some(both) and has_bit(both[side], member % tile_size)
+}
+
+pub proof fn no_member_is_on_both_sides(halved: Split) {
+  claim every member: u32 { not (halved.has(0, member) and halved.has(1, member)) }
+
+  prove every both in halved.sides {
+    every lane in 0..tile_size { not (has_bit(both[0], lane) and has_bit(both[1], lane)) }
+  }
 }
 
 // What the rounds of one split reuse.
@@ -57,11 +71,24 @@ pub fn Split.of(group: Group, costs: Costs) -> Split {
 
 // Returns the members on one side, in order.
 pub fn Split.members(self, side: Side) -> List<u32> {
+  claim format.is_rising(result) and every member in result { @has(side, member) }
+
   var members = List<u32>()
   members.reserve_exact(@size_of(side))
   for tile, both in @sides {
+    invariant format.is_rising(members)
+      and every member in members { member < tile * tile_size and @has(side, member) }
+
     var bits = u64(both[side])
     while bits != 0 {
+      invariant every lane in 0..64 {
+        if has_bit(bits, lane) { lane < tile_size and has_bit(both[side], lane) }
+      }
+
+      invariant format.is_rising(members) and every member in members {
+        member < tile * tile_size + min(masks.first_set_bit(bits), tile_size) and @has(side, member)
+      }
+
       members.push(u32(tile * tile_size + masks.first_set_bit(bits)))
       bits = masks.clear_first_set_bit(bits)
     }
@@ -74,6 +101,10 @@ fn Split.size_of(self, side: Side) -> Size { @sides.sum(both => both[side].count
 
 // Returns the group of one side, given its members.
 pub fn Split.half(self, group: Group, side: Side, members: [u32]) -> Group {
+  proved require format.is_rising(members)
+  claim result.ids() == group.ids_of(members)
+    and every member in members { member < group.members.size }
+
   if side == 0 {
     group.subgroup(members, @lefts, 1)
   } else {
@@ -206,5 +237,8 @@ inline fn Split.make(edit self, move: Move, group: Group) {
   size = group.members[move.member].size
   @bytes[move.from] -= size
   @bytes[1 - move.from] += size
-  for edit bits in @sides[move.member / tile_size] { bits ^= u32(1) << (move.member % tile_size) }
+  edit both = @sides[move.member / tile_size]
+  bit = u32(1) << (move.member % tile_size)
+  both[move.from] &= ~bit
+  both[1 - move.from] |= bit
 }

@@ -20,3 +20,18 @@ proof fn same_total_size(functions: [Function], a: [Id], b: [Id]) {
 
   prove is_permutation(a, b)
 }
+
+// A list that has every id below `count`, no other and none twice, has that many.
+pub proof fn as_many(order: [Id], count: Int) {
+  require count >= 0, are_different(order), every id in order { id < count }
+  require every id in 0..count {
+    any k in 0..order.size { order[k] == id }
+  }
+
+  claim has_each_once(order, count)
+
+  pigeonhole_in_range(order, id => Int(id), 0, count)
+  places = range_list(0, count).map(id => order.find_where(other => other == id) else 0)
+  prove every id in 0..count { 0 <= places[id] < order.size and order[places[id]] == id }
+  pigeonhole_in_range(places, place => place, 0, order.size)
+}
