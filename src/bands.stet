@@ -57,9 +57,6 @@ pub inline fn add(edit counts: Tally, bits: u64, amount: u32) {
     }
 
     amounts = spread(bits >> (16 * part), amount)
-    prove every k in 0..16 {
-      has_bit(bits >> (16 * part), k) == has_bit(bits, 16 * part + k)
-    }
 
     for k in 0..16 { counts[16 * part + k] += amounts[k] }
   }

@@ -118,8 +118,6 @@ fn sorted_by_traces(parts: Layout, used: Usage, band_count: Size) -> List<Rank> 
 
   var ties: List<Int> = [0]
   for index in 1..ranks.size {
-    invariant ties.size > 0 and ties[0] == 0
-
     if is_before(ranks[index - 1], ranks[index]) and index >= ties[ties.size - 1] + part_size {
       ties.push(index)
     }
@@ -128,17 +126,13 @@ fn sorted_by_traces(parts: Layout, used: Usage, band_count: Size) -> List<Rank> 
   ties.push(ranks.size)
   spec sorted = ranks
   parallel.parts(edit ranks, ties, (number, edit part) => {
-    invariant ranks.size == sorted.size and number < ties.size
     invariant every k in 0..number { has_same_ids(ranks, sorted, ties[k], ties[k + 1]) }
     invariant every k in 0..number + 1 { ties[k] <= ties[number] }
-    invariant ranks[ties[number]..] == sorted[ties[number]..]
 
     break_ties(edit part, parts, used)
   })
 
   proof parts_are_reordered(ranks, sorted, ties, ties.size - 1)
-  prove ranks[..ranks.size] == ranks and sorted[..ranks.size] == sorted
-  proof still_different(ids_of(ranks), ids_of(traced))
   ranks
 }
 
@@ -152,14 +146,10 @@ fn break_ties(edit ranks: [Rank], parts: Layout, used: Usage) {
 
     var from = start
     while from < end {
-      invariant is_permutation(ids_of(ranks), ids_of(old ranks))
-
       var to = from + 1
       while to < end and not is_before(ranks[from], ranks[to]) { to += 1 }
       if to - from > 1 and ranks[from].has_more() {
-        spec earlier = ranks
         sort_deeper(edit ranks[from..to], depth + 1, parts, used)
-        proof part_is_reordered(earlier, ranks, from, to)
         runs.push((from, to, depth + 1))
       }
 
@@ -176,10 +166,7 @@ fn sort_deeper(edit ranks: [Rank], depth: Size, parts: Layout, used: Usage) {
     rank = rank_of(rank.id, used.entries_of(parts.slots[rank.id])[..rank.entry_count], depth)
   }
 
-  spec unsorted = ranks
-  prove ids_of(unsorted) == ids_of(old ranks)
   ranks.sort_with((a, b) => is_before(a, b))
-  proof same_ids(ranks, unsorted)
 }
 
 // The first trace that only one of two lists has puts that list first, unless the other has ended.
@@ -245,8 +232,6 @@ pub simd fn Group.subgroup(self, members: [u32], counts: [Tally], others: Int) -
 
   // Renumbering the traces is slow, so it waits until it would save a third of the bands.
   picked = members.map(member => @members[member])
-  prove picked.map(member => member.id) == @ids_of(members)
-  proof picked_ids(self, members)
   if trace_count > 0 and 3 * trace_count.ceil_div(band_size) <= 2 * traces.size {
     (entries, bounds) = @packed_entries(members, fates)
     Group { members: picked, bands: packed_bands(traces, trace_count), entries, bounds }

@@ -175,7 +175,6 @@ fn check_names(symbols: [Symbol]) fails Invalid {
 
   var names = Set<Str>()
   for index, symbol in symbols {
-    invariant are_named(symbols[..index])
     invariant every k in 0..index { names.has(symbols[k].name) }
     invariant every name in names {
       any k in 0..index { symbols[k].name == name }
@@ -207,8 +206,6 @@ fn place(symbols: [Symbol], code: [u32]) -> List<Function> fails Invalid {
 
     invariant address_of(0) + word_size * functions.size <= start <= code_end
 
-    proof unfold start_of(symbols, done + 1)
-    proof later_starts(symbols, done + 1)
     if symbol.size == 0 or symbol.size % word_size != 0 { fail :bad_size(symbol.name) }
     if symbol.size > code_end - start { fail :sizes_differ }
     end = start + symbol.size
@@ -236,10 +233,6 @@ fn check_jumps(code: [u32]) fails Invalid {
   claim succeeds == stays_in(code)
 
   for index, word in code {
-    invariant every k in 0..index {
-      format.stays_in_code(code[k], code_start + word_size * k, code_start + word_size * code.size)
-    }
-
     if machine.kind(word) is :call | :branch
         and machine.target(word, address_of(index)) is some(target)
         and not is_in_code(target, code.size) {

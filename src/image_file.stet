@@ -66,9 +66,7 @@ pub fn decode(bytes: [u8]) -> Image {
   parts = read_parts(edit input, proof_only(bytes)) catch cursor.Error(_) { fail Damaged.truncated }
   if not input.is_at_end() { fail Damaged.trailing_bytes }
   proof parts_of_a_file(bytes, parts)
-  spec found = parts
   program = Image(parts)
-  proof image_of_a_file(bytes, found, program)
   program
 }
 
@@ -90,7 +88,6 @@ fn read_parts(edit input: cursor.Cursor, file: ProofOnly<List<u8>>) -> Parts {
   code = read_words(edit input, instruction_count, file, proof_only(24))
   pointers = read_words(edit input, pointer_count, file, proof_only(format.code_end(file)))
   constants = copy input.bytes(constants_size)
-  prove has_data(file, entry, code, pointers, constants)
   symbols = read_symbols(edit input, function_count, file)
   Parts { entry, code, pointers, constants, symbols }
 }
@@ -114,11 +111,9 @@ fn read_symbols(edit input: cursor.Cursor, count: u32, file: ProofOnly<List<u8>>
     spec at = format.symbol_start(file, k)
     proof if format.is_valid(file) { valid_symbol(file, k) }
     proof unfold format.symbol_start(file, k + 1)
-    proof unfold format.name(file, k)
     size = input.le32()
     name_size = input.le32()
     bytes = input.bytes(name_size)
-    prove bytes == format.name(file, k)
     name = bytes.utf8() else fail Damaged.name_not_utf8(k + 1)
     symbols.push(Symbol { name, size })
   }
@@ -157,7 +152,6 @@ pub fn encode(program: Image) -> List<u8> {
   put_words(edit bytes, program.pointers)
   bytes.extend(program.constants)
   prove has_header(bytes, program)
-  prove has_data(bytes, program.entry, program.code, program.pointers, program.constants)
   spec head = bytes
   spec var starts: List<Int> = [bytes.size]
   for done, id in program.order {
@@ -165,9 +159,6 @@ pub fn encode(program: Image) -> List<u8> {
       and starts.size == done + 1
       and starts[0] == head.size
       and starts[done] == bytes.size
-    invariant every k in 0..done {
-      has_symbol(bytes, starts[k], starts[k + 1], program.functions[program.order[k]])
-    }
 
     spec earlier = bytes
     put_symbol(edit bytes, program.functions[id])

@@ -220,11 +220,6 @@ fn has_valid_job(file: Input, starts: [Address], first: Size) -> Bool {
   var buffer = List<u8>(), piece = first, is_valid = true
   while piece < end {
     invariant first <= piece and (piece == first or piece <= end)
-    invariant every contents: List<u8> {
-      if file.holds(contents) and are_starts_of(contents, starts) {
-        is_valid == format.has_valid_code(contents, first, piece)
-      }
-    }
 
     next = min(piece + piece_functions, end)
     (from, to) = (starts[piece], starts[next])
@@ -237,7 +232,6 @@ fn has_valid_job(file: Input, starts: [Address], first: Size) -> Bool {
     } by {
       if file.holds(contents) and are_starts_of(contents, starts) {
         piece_of_the_file(contents, starts, piece, next)
-        format.valid_code_joins(contents, first, piece, next)
       }
     }
 
@@ -291,7 +285,6 @@ fn walk(
       }
     }
 
-    invariant starts.size == count + 1 and symbol_starts.size == count + 1
     invariant start % word_size == 0 and start >= code_start and at >= 0
     invariant if id == 0 {
       start == code_start and at == 0
@@ -412,8 +405,6 @@ simd fn is_valid_code(code: [u8], bounds: [Address], code_end: Address) -> Bool 
 
     word = code.load_le32(word_size * index)
     distance = if machine.is_jump(word) { at +% machine.operand_of(word) } else { 0 }
-    prove (distance < code_end - code_start)
-      == format.stays_in_code(word_at(code, word_size * index), start + word_size * index, code_end)
     farthest = max(farthest, distance)
     at +%= word_size
   }

@@ -55,7 +55,6 @@ pub fn write_relinked(
 
   var header = copy parts.header
   header.store_le32(4, placed.destination(header.load_le32(4)))
-  prove is_header(placed.move(), parts.header, header)
   out.add(header)
 
   (code, symbols) = (Section(:code, parts, placed), Section(:symbols, parts, placed))
@@ -74,8 +73,6 @@ pub fn write_relinked(
     symbols: out.written[with_constants.size..],
   }
 
-  prove with_code == header + written.code
-  prove with_pointers == with_code + written.pointers
   prove out.written == with_constants + written.symbols
   prove every contents: List<u8> {
     if old_file.holds(contents) and parts.describes(contents) {
@@ -97,11 +94,6 @@ fn copy_range(old_file: Input, from: Size, to: Size, sizes: Sizes, edit out: Out
 
   var start = from
   while start < to {
-    invariant from <= start <= to
-    invariant every contents: List<u8> {
-      if old_file.holds(contents) { out.written == old out.written + contents[from..start] }
-    }
-
     end = min(start + sizes.chunk, to)
     out.add(old_file.bytes(start, end))
     start = end
@@ -127,8 +119,6 @@ fn write_pointers(
   var start = from
   spec var made: List<u8> = []
   while start < to {
-    invariant from <= start <= to and start % word_size == 0
-    invariant out.written == old out.written + made
     invariant every contents: List<u8> {
       if old_file.holds(contents) { keeps_pointers(placed.move(), contents[from..start], made) }
     }
@@ -144,15 +134,12 @@ fn write_pointers(
     } by {
       if old_file.holds(contents) {
         pointers_join(placed.move(), contents[from..start], made, contents[start..end], pointers)
-        prove contents[from..end] == contents[from..start] + contents[start..end]
       }
     }
 
     spec made = made + pointers
     start = end
   }
-
-  prove out.written[old out.written.size..] == made
 }
 
 fn mend_pointers(placed: Placement, edit pointers: [u8]) {
@@ -195,7 +182,6 @@ fn Section.new(kind: Kind, parts: Layout, placed: Placement) -> Section {
     result.move.from == parts.symbol_starts
   }
 
-  proof placement.has_each_once(placed)
   proof packs(parts.symbol_starts, placed.order)
   Section {
     kind,
@@ -230,27 +216,17 @@ fn Section.write(self, old_file: Input, sizes: Sizes, edit out: Output) {
   spec var made: List<u8> = []
   prove joined(ready) == []
   while chunk < chunk_count {
-    invariant chunk <= chunk_count and ready.size == batch_chunks and next.size == batch_chunks
+    // All that's been made is written, or is in the batch that's ready.
     invariant out.written + joined(ready) == old out.written + made
     invariant every contents: List<u8> {
       if old_file.holds(contents) { is_run(@kind, @move, contents, made, 0, cuts[chunk]) }
     }
 
     window_end = min(chunk + window_chunks, chunk_count)
-    spec first = cuts[chunk]
     window = @read_window(old_file, cuts[chunk], cuts[window_end])
     while chunk < window_end {
-      invariant chunk <= window_end
-        and first <= cuts[chunk]
-        and ready.size == batch_chunks
-        and next.size == batch_chunks
+      // The writing stays one batch behind.
       invariant out.written + joined(ready) == old out.written + made
-      invariant every contents: List<u8> {
-        if old_file.holds(contents) {
-          is_run(@kind, @move, contents, made, 0, cuts[chunk])
-            and has_window(@move, contents, window, first, cuts[window_end])
-        }
-      }
 
       batch_end = min(chunk + batch_chunks, window_end)
       _ = parallel.both_complete(
@@ -276,17 +252,12 @@ fn Section.write(self, old_file: Input, sizes: Sizes, edit out: Output) {
   }
 
   add_all(ready, edit out)
-  prove out.written[old out.written.size..] == made
 }
 
 fn add_all(batch: [List<u8>], edit out: Output) {
   claim if succeeds { out.written == old out.written + joined(batch) }
 
-  for index, bytes in batch {
-    invariant out.written == old out.written + joined(batch[..index])
-
-    out.add(bytes)
-  }
+  for bytes in batch { out.add(bytes) }
 }
 
 // Cuts the new order into chunks of at least this size. Returns the positions that bound them.
@@ -297,7 +268,6 @@ fn Section.chunk_cuts(self, least_size: Size) -> List<Size> {
   var cuts: List<Size> = [0], size = 0
   for position, id in @placed.order {
     invariant cuts.size > 0 and cuts[0] == 0 and are_cuts(cuts, position)
-    invariant position < @placed.order.size or cuts[cuts.size - 1] == position
 
     size += @start_of(Int(id) + 1) - @start_of(id)
     if size >= least_size or position + 1 == @placed.order.size {
@@ -322,15 +292,10 @@ fn Section.fill_batch(self, cuts: [Size], window: Window, edit batch: [List<u8>]
 
   last = cuts.size - 1
   batch.parallel_each((index, edit bytes) => {
-    invariant every k in 0..index {
-      is_chunk(@kind, @move, window, batch[k], cuts[min(k, last)], cuts[min(k + 1, last)])
-    }
-
     @fill_chunk(cuts[min(index, last)], cuts[min(index + 1, last)], window, edit bytes)
   })
 
   proof chunks_join(@kind, @move, window, batch, cuts, batch.size)
-  prove batch[..batch.size] == batch
 }
 
 // Sets `bytes` to what's written for the functions from position `first` up to `end`.
@@ -366,8 +331,6 @@ fn Window.assemble(self, ids: [Id], edit bytes: List<u8>) {
   // Finding them all first lets the cache misses overlap.
   bodies = ids.map(id => @find(id))
   for index, body in bodies {
-    invariant bytes == old bytes + ids[..index].flat_map(id => @body(id))
-
     if bodies.get(index + 8) is some(later) {
       for line in 0..4 { later.prefetch(64 * line) }
     }
@@ -402,8 +365,6 @@ fn Section.read_window(self, old_file: Input, first: Size, end: Size) -> Window 
     }
   }
 
-  prove jobs.size == @placed.positions.size.ceil_div(job_functions)
-  prove every job in 0..jobs.size { first_ids[job] == job * job_functions }
   window = Window { jobs }
   prove every contents: List<u8> {
     if old_file.holds(contents) { has_window(@move, contents, window, first, end) }

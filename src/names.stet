@@ -74,13 +74,6 @@ pub spec fn Names.has(self, name: [u8], slot: Slot) -> Bool {
   any id in 0..min(@all.size, @slots.size) { @all[id] == name and @slots[id] == slot }
 }
 
-pub proof fn slots_are_distinct(known: Names) {
-  claim known.slots.size == known.all.size and are_distinct(known.all)
-  claim every j in 0..known.slots.size {
-    every i in 0..j { known.slots[i] != known.slots[j] }
-  }
-}
-
 // Returns the table, and each name's slot.
 pub fn index(all: [[u8]]) -> (Names, List<Slot>) fails Repeated {
   require all.size <= max_names
@@ -156,7 +149,6 @@ fn Table.of(all: [[u8]]) -> Table {
   hashes = parallel.map(all, name => hash(probe_of(name)))
   var ids = List.filled(shape.shards(), List<u32>())
   for id, code in hashes {
-    invariant ids.size == shape.shards()
     invariant every list in ids {
       list.size <= id and every other in list { other < id }
     }
@@ -244,7 +236,6 @@ pub simd fn Names.find_lines(
   for batch in 0..slots.size.ceil_div(batch_size) + 1 {
     spec done = min(max(batch - 1, 0) * batch_size, slots.size)
 
-    invariant format.is_rising(misses) and every line in misses { line < done }
     invariant every line in 0..done {
       misses.has(line) or @has(line_of(text, bounds, line), slots[line])
     }
@@ -265,7 +256,6 @@ pub simd fn Names.find_lines(
       has_bit(unequal, k) or @has(line_of(text, bounds, earlier + k), slots[earlier + k])
     } by {
       if not has_bit(unequal, k) {
-        line_fits(text, bounds, earlier + k)
         equal_key_is_a_name(self, slots[earlier + k], line_of(text, bounds, earlier + k))
       }
     }
@@ -302,13 +292,11 @@ inline fn Names.add_misses(
   var left = unequal
   spec var next = first
   while left != 0 {
-    invariant first <= next <= end
     invariant every k in 0..64 {
       has_bit(left, k) == (first + k >= next and has_bit(unequal, k))
     }
 
     invariant format.is_rising(misses) and every line in misses { line < next }
-    invariant every line in old misses { misses.has(line) }
     invariant every line in first..next {
       not has_bit(unequal, line - first)
         or misses.has(line)
@@ -316,8 +304,6 @@ inline fn Names.add_misses(
     }
 
     line = first + masks.first_set_bit(left)
-    prove every skipped in next..line { not has_bit(left, skipped - first) }
-    proof line_fits(text, bounds, line)
     if @hashed.has_long(slots[line], line_at(text, bounds[line], bounds[line + 1])) {
       proof match_is_a_name(self, slots[line], line_of(text, bounds, line))
     } else {
@@ -327,8 +313,6 @@ inline fn Names.add_misses(
     spec next = line + 1
     left = masks.clear_first_set_bit(left)
   }
-
-  prove every skipped in next..end { not has_bit(left, skipped - first) }
 }
 
 // Works out the probes of the lines from `first` up to `end`.
@@ -347,16 +331,11 @@ simd fn probes_of(
 
   bounds = all_bounds[first..end + 1]
   for index in 0..bounds.size - 1 {
-    invariant every line in first..first + index {
-      is_probe(probes[line - first], line_of(text, all_bounds, line))
-    }
-
     start = bounds[index]
     bytes = text[start..start + key_size + 1]
     var size = bounds[index + 1] - start - 1
     if 0 < size <= key_size + 1 { size -= Int(bytes[size - 1] == '\r') }
     if 0 <= size <= key_size {
-      prove bytes[..key_size][..size] == line_of(text, all_bounds, first + index)
       probes[index] = key_at(bytes[..key_size], size)
     } else {
       probes[index] = probe_of(line_at(text, start, bounds[index + 1]))
@@ -407,10 +386,6 @@ simd fn Table.compare(
   keys = @keys[..]
   var unequal: u64 = 0
   for k, slot in slots {
-    invariant every j in 0..64 {
-      has_bit(unequal, j) == (j < k and not @has_key(slots[j], probes[j]))
-    }
-
     keys.prefetch(next[k])
     if not are_equal(keys[slot], probes[k]) { unequal |= u64(1) << k }
   }
@@ -441,8 +416,6 @@ pub simd fn find_line_bounds(text: [u8], size: Size, edit bounds: List<Size>) {
         has_bit(feeds, k) == (next <= at + k < size and text[at + k] == '\n')
       }
 
-      invariant bounds.size > 0 and bounds[0] == 0 and has_every_line(text, bounds, next)
-
       feed = at + masks.first_set_bit(feeds)
       prove every skipped in next..feed {
         not has_bit(feeds, skipped - at) and text[skipped] != '\n'
@@ -451,10 +424,6 @@ pub simd fn find_line_bounds(text: [u8], size: Size, edit bounds: List<Size>) {
       bounds.push(feed + 1)
       spec next = feed + 1
       feeds = masks.clear_first_set_bit(feeds)
-    }
-
-    prove every skipped in next..min(at + 64, size) {
-      not has_bit(feeds, skipped - at) and text[skipped] != '\n'
     }
   }
 }
@@ -566,8 +535,6 @@ fn place(ids: [u32], hashes: [u64], shape: Shape, edit pilots: [u8]) -> List<u32
 
   var owners = List<u32?>.filled(shape.slots_per_shard, none)
   for bucket in buckets {
-    invariant owners.size == shape.slots_per_shard and are_below(owners, hashes.size)
-
     prove bucket.size > 0 and every entry in bucket {
       entries.has(entry) and ids.has(entry.1) and entry.0 == hashes[entry.1]
     }

@@ -76,10 +76,6 @@ pub fn count(used: Usage, slots: [Slot], starts: [Address], page_size: PageSize)
   var by_trace = List<Size>(), total: i128 = 0
   for index, number in used.numbers {
     invariant by_trace.size == index
-    invariant every k in 0..index {
-      by_trace[k] == pages_touched(uses(used.traces[k], slots), starts, page_size)
-    }
-
     invariant total == weighted_total(used.traces[..index], slots, starts, page_size)
 
     spec is_used = uses(used.traces[index], slots)
@@ -124,11 +120,8 @@ simd fn count_run(
   var latest = List.filled(used.band_count, Touch { page: -1, bits: 0 })
   shift = page_size.trailing_zeros()
   proof spans_of_starts(starts, page_size)
-  proof shift_divides(page_size)
   first = starts[1..].partition_point(end => (Int(end) - 1) >> shift < from)
   end = starts[..slots.size].partition_point(start => Int(start) >> shift < to)
-  prove first == 0 or spans.lasts[first - 1] < from
-  prove first == slots.size or spans.lasts[first] >= from
   prove end == 0 or spans.firsts[end - 1] < to
   prove end == slots.size or spans.firsts[end] >= to
   prove first <= end
@@ -141,7 +134,7 @@ simd fn count_run(
   }
 
   for k in first..end {
-    invariant tallies.size == used.band_count and latest.size == used.band_count
+    // No page has been noted past the last function's, so only this one's first can be met twice.
     invariant every touch in latest {
       touch.page < from or (k > 0 and touch.page <= spans.lasts[k - 1])
     }
@@ -165,7 +158,6 @@ simd fn count_run(
       }
     } by {
       if number < used.band_count * band_size {
-        prove bands.has_trace(entries, number) == uses(used.traces[index], slots)[k]
         one_more_function(
           spans,
           uses(used.traces[index], slots),
@@ -284,10 +276,6 @@ inline fn count_band(
     and touch.page == last_page
 
   counted = if touch.page == first_page { touch.bits } else { 0 }
-  prove every k in 0..64 {
-    has_bit(bits & ~counted, k) == (has_bit(bits, k) and not has_bit(counted, k))
-      and has_bit(bits | counted, k) == (has_bit(bits, k) or has_bit(counted, k))
-  }
 
   bands.add(edit tally, bits & ~counted, 1)
   touch = Touch { page: last_page, bits: bits | counted }

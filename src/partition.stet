@@ -32,16 +32,6 @@ spec fn are_apart(a: [Id], b: [Id]) -> Bool {
   every id in a { not b.has(id) }
 }
 
-proof fn halves_join(all: [Id], left: [Id], right: [Id], first: [Id], second: [Id]) {
-  require are_among(left, all), are_among(right, all), are_apart(left, right)
-  require are_among(first, left), are_among(second, right)
-  claim are_among(first + second, all)
-
-  prove every i in 0..first.size {
-    every j in 0..second.size { first[i] != second[j] }
-  }
-}
-
 // The functions that no weighted trace uses come last, in the order that they had.
 pub fn propose(take traced: Group, function_count: Size, page_size: PageSize) -> List<Id> {
   claim image.has_each_once(result, function_count)
@@ -70,8 +60,6 @@ fn add_the_rest(edit order: List<Id>, function_count: Size) {
 
   var is_placed = List.filled(function_count, false)
   for done, id in order {
-    invariant is_placed.size == function_count
-      and every k in 0..done { order[k] < function_count and is_placed[order[k]] }
     invariant every other, placed in is_placed {
       not placed or any k in 0..done { order[k] == other }
     }
@@ -82,11 +70,6 @@ fn add_the_rest(edit order: List<Id>, function_count: Size) {
   for id, placed in is_placed {
     invariant are_different(order)
       and every other in order { other < function_count and (other < id or is_placed[other]) }
-    invariant every other in 0..function_count {
-      if other < id or is_placed[other] {
-        any k in 0..order.size { order[k] == other }
-      }
-    }
 
     if not placed { order.push(Id(id)) }
   }
@@ -104,13 +87,11 @@ fn arrange(take run: Run, page_size: PageSize, costs: Costs, edit order: List<Id
   claim (old order).is_prefix_of(order)
   claim if are_different(run.ids()) { are_among(order[old order.size..], run.ids()) }
 
-  spec all = run.ids()
   match take run {
     :settled(ids) => order.extend(ids)
     :unsettled(group, start) => {
       is_large = group.members.size >= min_parallel_members
       (left, right) = halves(group, start, page_size, costs)
-      spec (left_ids, right_ids) = (left.ids(), right.ids())
       if is_large {
         var first = left, second = right
         (_, later) = parallel.both_complete(
@@ -122,22 +103,10 @@ fn arrange(take run: Run, page_size: PageSize, costs: Costs, edit order: List<Id
           },
         )
 
-        spec earlier = order[old order.size..]
-        proof halves_join(all, left_ids, right_ids, earlier, later)
         order.extend(later)
-        prove order[old order.size..] == earlier + order[old order.size + earlier.size..]
       } else {
         arrange(left, page_size, costs, edit order)
-        spec earlier = order
         arrange(right, page_size, costs, edit order)
-        proof halves_join(
-          all,
-          left_ids,
-          right_ids,
-          earlier[old order.size..],
-          order[earlier.size..],
-        )
-        prove order[old order.size..] == earlier[old order.size..] + order[earlier.size..]
       }
     }
   }

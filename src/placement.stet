@@ -66,7 +66,6 @@ pub fn Placement.new(parts: Layout, take order: List<Id>) -> Placement {
   var positions = List.filled(order.size, u32(0)), starts = List.filled(order.size + 1, Address(0))
   var start = Address(code_start)
   for position, id in order {
-    invariant positions.size == order.size and starts.size == order.size + 1
     invariant start == moved_start(parts.starts, order, position)
       and start % word_size == 0
       and start >= code_start
@@ -116,10 +115,6 @@ fn stretches_of(starts: [Address]) -> List<Stretch> {
   })
 
   stretches.parallel_chunks(16 * 1024, (first, edit part) => {
-    invariant every index in 0..min(first, stretches.size) {
-      is_stretch(stretches[index], starts, index * stretch_size)
-    }
-
     fill_stretches(starts, first, edit part)
   })
 
@@ -132,14 +127,10 @@ fn fill_stretches(starts: [Address], first: Size, edit part: [Stretch]) {
 
   var region = starts.partition_point(start => start < first * stretch_size)
   for index in 0..part.size {
-    invariant is_region(starts, (first + index) * stretch_size - 1, region)
-    invariant every k in 0..index { is_stretch(part[k], starts, (first + k) * stretch_size) }
-
     from = (first + index) * stretch_size
     earlier_region = u32(region)
     var bits: u64 = 0
     while region < starts.size and starts[region] < from + stretch_size {
-      invariant earlier_region <= region <= starts.size
       invariant region == starts.size or starts[region] >= from
       invariant region == 0 or starts[region - 1] < from + stretch_size
       invariant every word in 0..64 {
@@ -294,7 +285,6 @@ simd fn Placement.references_in(self, code: [u8], first: Size, end: Size) -> Lis
   found.reserve(code.size / 16)
   for position in first..end {
     invariant start == @starts[position] - @starts[first]
-    invariant @are_references(found, code, @starts[first], start)
 
     old_start = @starts[position] -% @distances[Int(@order[position]) + 1]
     prove old_start == @old_starts[@order[position]]
@@ -312,13 +302,10 @@ simd fn Placement.references_in(self, code: [u8], first: Size, end: Size) -> Lis
       }
 
       while unvisited != 0 {
-        invariant 0 <= next <= 64 and offset + word_size * next <= size
         invariant every k in 0..64 {
           has_bit(unvisited, k)
             == (k >= next and leads_out(code, start, size, offset + word_size * k))
         }
-
-        invariant @are_references(found, code, @starts[first], start + offset + word_size * next)
 
         at = offset + word_size * masks.first_set_bit(unvisited)
         word = code.load_le32(start + at)
@@ -393,11 +380,9 @@ inline fn outward_bits(rest: [u8], offset: u32, size: u32) -> u64 {
         is_outward(rest.load_le32(at), offset +% u32(at), size)
       })
 
-      proof joined_bits(bits, row_bits, row)
       bits |= u64(row_bits) << (16 * row)
     }
 
-    proof first_bits(bits, count)
     bits & (u64.max_value() >> max(64 - count, 0))
   } else {
     for k in 0..count {

@@ -33,17 +33,11 @@ pub proof fn stays_valid(before: [u8], after: [u8], order: [Id]) {
   move = Move { from: format.function_starts(before), to: format.function_starts(after), order }
   (count, end) = (function_count(before), format.code_end(before))
   unfold is_relinked(before, after, order)
-  unfold format.is_valid(before)
   same_counts(before, after)
   names_move(before, after, order)
-  prove format.code_end(after) == end and function_count(after) == count
   fills_the_code(before)
-  fills_the_code(after)
   target_stays_inside(move, end, format.entry(before), format.entry(after))
-  prove every name in format.names(after) { format.is_name(name) }
-  prove format.are_distinct(format.names(after))
   code_stays_valid(before, after, move)
-  unfold format.is_valid(after)
 }
 
 // No function is lost, repeated or renamed.
@@ -52,18 +46,11 @@ pub proof fn names_move(before: [u8], after: [u8], order: [Id]) {
   claim function_count(after) == function_count(before)
     and image.has_each_once(order, function_count(before))
   claim every k, id in order { format.names(after)[k] == format.names(before)[id] }
-
-  unfold is_relinked(before, after, order)
-  same_counts(before, after)
 }
 
 proof fn same_counts(before: [u8], after: [u8]) {
   require are_equal(before, after, 8, 24)
   claim every at in 8..21 { word_at(after, at) == word_at(before, at) }
-
-  prove every at in 8..24 {
-    before[at] == before[8..24][at - 8] and after[at] == after[8..24][at - 8]
-  }
 }
 
 pub spec fn are_equal(a: [u8], b: [u8], from: Int, to: Int) -> Bool {

@@ -90,7 +90,6 @@ fn adopt_if_better(
 
   placed = Placement(parts, order)
   slots = parallel.map(placed.order, id => parts.slots[id])
-  prove slots == slots_in(placed.order, parts)
   after = pages.count(used, slots, placed.starts, page_size)
   if after.weighted_total < before.weighted_total {
     Outcome { placed, before, after }

@@ -44,10 +44,7 @@ fn write_sorted(slots: [Slot], edit gaps: [u8]) -> Size {
   claim every slot: Slot { reaches(gaps[..result], 0, slot) == slots.has(slot) }
 
   var size: Size = 0, last: Slot = 0
-  for done, slot in slots {
-    invariant size <= gaps.size and ends_at(gaps[..size], 0, last)
-    invariant every other: Slot { reaches(gaps[..size], 0, other) == slots[..done].has(other) }
-
+  for slot in slots {
     size = write_gap(last, slot, size, edit gaps)
     last = slot
   }
@@ -91,11 +88,6 @@ simd fn write_by_marking(slots: [Slot], edit marks: [u64], edit gaps: [u8]) -> S
   spec marked = marks
   var size: Size = 0, last = 0
   for index in 0..marks.size {
-    invariant every k in 0..marks.size {
-      marks[k] == if k < index { 0 } else { marked[k] }
-    }
-
-    invariant size <= gaps.size and ends_at(gaps[..size], 0, last)
     invariant every slot: Slot {
       reaches(gaps[..size], 0, slot) == (slot < 64 * index and is_marked(marked, slot))
     }
@@ -131,12 +123,10 @@ inline fn write_mark(last: Int, first: Int, mark: u64, at: Size, edit gaps: [u8]
     for _ in 0..6 {
       invariant has_written((old gaps)[..at], gaps, size, first, mark, latest)
         and is_rest(mark, latest, bits)
-      invariant bits == 0 or place == latest
 
       spec earlier = gaps[..size]
       next = masks.first_set_bit(bits)
       gaps[size] = u8.wrap(next - place)
-      prove gaps[..size] == earlier
       proof if bits != 0 {
         one_more_gap(earlier, gaps[..size + 1], first + place, first + next)
       }

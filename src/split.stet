@@ -29,10 +29,6 @@ pub spec fn Split.has(self, side: Side, member: u32) -> Bool {
 
 pub proof fn no_member_is_on_both_sides(halved: Split) {
   claim every member: u32 { not (halved.has(0, member) and halved.has(1, member)) }
-
-  prove every both in halved.sides {
-    every lane in 0..tile_size { not (has_bit(both[0], lane) and has_bit(both[1], lane)) }
-  }
 }
 
 // What the rounds of one split reuse.

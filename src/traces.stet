@@ -100,9 +100,6 @@ pub fn read_from(file: Input, known: Names, sizes: Sizes = Sizes {}) -> List<Tra
 
   has_mark = file.bytes(0, min(byte_order_mark.size, file.size())) == byte_order_mark.bytes
   text_start = if has_mark { byte_order_mark.size } else { 0 }
-  prove every contents: List<u8> {
-    if file.holds(contents) { text_start == trace_format.text_start(contents) }
-  }
 
   pieces = read_pieces(file, cut_evenly(text_start, file.size(), sizes.piece), known, sizes.buffer)
   file.check_unchanged()
@@ -138,7 +135,6 @@ fn read_pieces(file: Input, cuts: [Size], known: Names, buffer_size: Size) -> Li
     index => read_piece(file, cuts[0], cuts[index], cuts[index + 1], known, buffer_size),
   )
 
-  prove every k in 0..pieces.size { indexes[k] == k }
   prove every contents: List<u8> {
     if file.holds(contents) {
       every k in 0..pieces.size {
@@ -168,9 +164,6 @@ fn join(take pieces: List<Piece>, known: ProofOnly<Names>) -> List<Trace> {
   spec all = pieces
   var traces = List<Trace>(), lines_before = 0
   for index, piece in take pieces {
-    invariant are_joined(traces, known, all_lines(all[..index]))
-    invariant every k in 0..index { all[k].mistake is none }
-
     if traces.is_empty() and piece.first_line_without_header is some(number) {
       fail BadLine { number: lines_before + number, problem: :no_header }
     }
@@ -180,10 +173,8 @@ fn join(take pieces: List<Piece>, known: ProofOnly<Names>) -> List<Trace> {
     spec before = traces
     add_piece(piece, edit traces)
     proof one_more_piece(known, before, all_lines(all[..index]), all[index], traces)
-    prove all_lines(all[..index + 1]) == all_lines(all[..index]) + all[index].lines
   }
 
-  prove all[..all.size] == all
   proof joined_are_the_traces(traces, known, all_lines(all))
   traces
 }
@@ -192,10 +183,7 @@ fn add_piece(take piece: Piece, edit traces: List<Trace>) {
   proved require piece.sets.size == piece.launches.size + 1
   claim has_added(old traces, piece, piece.sets.size, traces)
 
-  spec whole = piece
   for index, set in take piece.sets {
-    invariant has_added(old traces, whole, index, traces)
-
     if not set.is_empty() { traces[traces.size - 1].add(set) }
     if piece.launches.get(index) is some(launch) { traces.push(Trace { launch, parts: [] }) }
   }
@@ -221,7 +209,6 @@ fn next_line(file: Input, start: Size, end: Size) -> Size {
 
   var at = start - 1
   while at < end {
-    invariant start - 1 <= at <= end
     invariant every contents: List<u8> {
       if file.holds(contents) {
         every earlier in start - 1..at { contents[earlier] != '\n' }
@@ -268,6 +255,8 @@ fn read_piece(
 
   while at < end {
     invariant at >= start and piece.is_right(known, used)
+
+    // Each pass ends at the start of a line, and has seen every line before that.
     invariant every contents: List<u8> {
       if file.holds(contents) and text_start == trace_format.text_start(contents) {
         (at >= end or is_line_start(contents, at))
@@ -357,7 +346,6 @@ fn Piece.add_lines(
   } by {
     if not misses.has(line) {
       is_no_header(known, names.line_of(text, bounds, line), slots[line])
-      found_line(text, bounds, line)
     }
   }
 
@@ -367,7 +355,6 @@ fn Piece.add_lines(
     invariant from == if index == 0 { 0 } else { misses[index - 1] + 1 }
     invariant @is_right(known, used) and @lines == old @lines + trimmed_lines(text, bounds, 0, from)
 
-    prove every line in from..miss { not misses.has(line) }
     @add_functions(
       slots[from..miss],
       proof_only(trimmed_lines(text, bounds, from, miss)),
@@ -376,20 +363,15 @@ fn Piece.add_lines(
     )
     proof missed_line(text, bounds, miss)
     @add_line(text[bounds[miss]..bounds[miss + 1]].trim(), known, edit packer, edit used)
-    proof trimmed_lines_join(text, bounds, from, miss)
-    proof trimmed_lines_join(text, bounds, miss, miss + 1)
-    prove trimmed_lines(text, bounds, miss, miss + 1) == [trimmed_line(text, bounds, miss)]
     from = miss + 1
   }
 
-  prove every line in from..slots.size { not misses.has(line) }
   @add_functions(
     slots[from..],
     proof_only(trimmed_lines(text, bounds, from, slots.size)),
     known,
     edit used,
   )
-  proof trimmed_lines_join(text, bounds, from, slots.size)
 }
 
 // Adds a line for each slot.
@@ -427,7 +409,6 @@ fn Piece.add_line(edit self, line: [u8], known: Names, edit packer: Packer, edit
   }
 
   proof other_line(known, @lines, line)
-  proof unfold @is_right(known, used)
   if not line.is_empty() and line[0] != '#' {
     @launches.push(parse_header(line))
     @sets.push(packer.pack(edit used))

@@ -49,19 +49,12 @@ pub fn Usage.of(take traces: List<Trace>, slot_count: Size) -> Usage {
   (numbers, weights) = number(launches)
   band_count = if numbers.max() is some(last) { last / band_size + 1 } else { 0 }
   var lanes = List.filled(band_count * band_size, List<SlotSet>())
-  for index in 0..traces.size {
-    invariant traces.size == given.size and lanes.size == band_count * band_size
-    invariant every k in 0..index { lanes[numbers[k]] == given[k].parts }
-    invariant every k in index..traces.size { traces[k].parts == given[k].parts }
-
-    lanes[numbers[index]] = traces[index].parts.take()
-  }
+  for index in 0..traces.size { lanes[numbers[index]] = traces[index].parts.take() }
 
   block_count = slot_count.ceil_div(block_slots)
   spec all_lanes = lanes
   var columns = List.filled_by(band_count, _ => Column {})
   parallel.each_index(band_count, band => {
-    invariant columns.size == band_count and lanes.size == all_lanes.size
     invariant every k in band * band_size..lanes.size { lanes[k] == all_lanes[k] }
     invariant every k in 0..band {
       is_column(columns[k], all_lanes[k * band_size..(k + 1) * band_size], block_count)
@@ -90,13 +83,10 @@ fn number(launches: [Launch]) -> (List<Size>, List<F64>) {
   }
 
   var heaviest_first: List<Size> = List.filled_by(launches.size, index => index)
-  spec unsorted = heaviest_first
   heaviest_first.sort_by(index => -launches[index].weight)
-  prove every i in 0..launches.size { unsorted[i] == i and heaviest_first.has(i) }
 
   var numbers = List<Size>.filled(launches.size, 0), weights = List<F64>(), next: Size = 0
   for rank, index in heaviest_first {
-    invariant numbers.size == launches.size
     invariant every k in 0..rank {
       heaviest_first[k] < numbers.size and numbers[heaviest_first[k]] < next
     }
@@ -127,7 +117,6 @@ pub inline fn Usage.entries_of(self, slot: Slot) -> [Entry] {
 
   block = @blocks[slot / block_slots]
   entries = block.entries[block.bounds[slot % block_slots]..block.bounds[slot % block_slots + 1]]
-  prove entries == block.entries_at(slot % block_slots)
   entries
 }
 
@@ -157,7 +146,6 @@ simd fn Column.of(edit lanes: [List<SlotSet>], block_count: Size) -> Column {
 
   var sets = List<(u64, SlotSet)>()
   for lane in 0..band_size {
-    invariant every k in lane..band_size { lanes[k] == (old lanes)[k] }
     invariant every k in 0..band_size {
       every slot: Slot {
         any_set_has(sets, k, slot) == (k < lane and lane_has((old lanes)[k], slot))
@@ -169,22 +157,17 @@ simd fn Column.of(edit lanes: [List<SlotSet>], block_count: Size) -> Column {
 
   var cursors = sets.map(pair => pair.1.cursor()), words = [u64(0); block_slots], column = Column {}
   for block in 0..block_count {
-    invariant are_at(cursors, sets, block * block_slots)
-    invariant every word in words { word == 0 }
     invariant column.is_whole() and column.all_words.size == block
     invariant every k in 0..block { are_words(column.all_words[k], sets, sets.size, k) }
 
     var is_used = false
     for index in 0..cursors.size {
-      invariant cursors.size == sets.size
       invariant every k in 0..sets.size {
         is_at(cursors[k], sets[k].1, (block + Int(k < index)) * block_slots)
       }
 
       invariant are_words(words, sets, index, block)
-      invariant is_used or every word in words { word == 0 }
 
-      spec earlier = words
       is_used |= mark_block(
         edit cursors[index],
         proof_only(sets[index].1),
@@ -192,7 +175,6 @@ simd fn Column.of(edit lanes: [List<SlotSet>], block_count: Size) -> Column {
         sets[index].0,
         edit words,
       )
-      proof one_more_set(earlier, words, sets, index, block)
     }
 
     column.add_block(is_used, edit words)
@@ -214,14 +196,10 @@ fn add_lane(take parts: List<SlotSet>, lane: Int, edit sets: List<(u64, SlotSet)
   bit = u64(1) << lane
   for index, part in take parts {
     invariant sets.size == old sets.size + index
-    invariant every k in 0..old sets.size { sets[k] == (old sets)[k] }
     invariant every k in 0..index { sets[old sets.size + k] == (bit, given[k]) }
-    invariant every k in old sets.size..sets.size { sets[k] == (bit, given[k - old sets.size]) }
 
     sets.push((bit, part))
   }
-
-  prove every k in 0..band_size { has_bit(bit, k) == (k == lane) }
 }
 
 // Sets a bit in the word of each of the cursor's slots in a block. Returns whether there were any.
@@ -249,7 +227,6 @@ inline fn mark_block(
   // A copy stays in registers.
   var moving = copy cursor
   while moving.slot < end {
-    invariant moving.slot >= start
     invariant every slot: Slot {
       if moving.has(slot) {
         (old cursor).has(slot)
@@ -267,7 +244,6 @@ inline fn mark_block(
       }
     }
 
-    prove moving.has(Slot(moving.slot))
     words[moving.slot & (block_slots - 1)] |= bit
     moving.advance()
   }
@@ -282,12 +258,9 @@ inline fn Column.add_block(edit self, is_used: Bool, edit words: [u64; block_slo
   claim @is_whole() and @all_words == old @all_words + [old words]
   claim every word in words { word == 0 }
 
-  spec start = @words.size
   if is_used { take_words(edit words, edit @words, edit @places) }
   @bounds.push(u32(@words.size))
   @all_words = proof_only(@all_words + [old words])
-  prove is_row(@words[start..], @places[start..], old words, block_slots)
-  proof one_more_row(old self, self)
 }
 
 inline fn take_words(
@@ -305,9 +278,6 @@ inline fn take_words(
   for row in 0..block_slots / 64 {
     invariant taken == old taken + new_words and places == old places + new_places
     invariant is_row(new_words, new_places, old words, 64 * row)
-    invariant every place in 0..block_slots {
-      words[place] == if place < 64 * row { 0 } else { (old words)[place] }
-    }
 
     first = 64 * row
     var used = masks.bitmask_x64(k => words[first + k] != 0)
@@ -325,9 +295,6 @@ inline fn take_words(
       }
 
       place = first + masks.first_set_bit(used)
-      prove every k in next..place { not has_bit(used, k - first) and (old words)[k] == 0 }
-      proof row_skips(new_words, new_places, old words, next, place)
-      proof row_grows(new_words, new_places, old words, place)
       spec new_words = new_words + [words[place]]
       spec new_places = new_places + [u16(place)]
       spec next = place + 1
@@ -335,12 +302,7 @@ inline fn take_words(
       places.push(u16(place))
       used = masks.clear_first_set_bit(used)
     }
-
-    prove every k in next..first + 64 { not has_bit(used, k - first) and (old words)[k] == 0 }
-    proof row_skips(new_words, new_places, old words, next, first + 64)
   }
-
-  prove taken[old taken.size..] == new_words and places[old taken.size..] == new_places
 }
 
 fn Block.across(columns: [Column], block: Size) -> Block {
@@ -353,19 +315,15 @@ fn Block.across(columns: [Column], block: Size) -> Block {
   // Each bound starts at the end of its slot's entries, and moves back as they're filled in.
   var bounds = List.filled(block_slots + 1, u32(0))
   for band, column in reverse columns {
-    invariant bounds.size == block_slots + 1
     invariant if are_whole(columns, block) { are_counts(bounds, columns, block, band) }
 
-    spec earlier = bounds
     count_places(column.places[column.bounds[block]..column.bounds[block + 1]], edit bounds)
-    proof if are_whole(columns, block) { one_more_count(earlier, bounds, columns, block, band) }
   }
 
   spec counts = bounds
   for place in 0..block_slots {
     invariant bounds.size == block_slots + 1 and bounds[0] == counts[0]
     invariant every k in 0..place { bounds[k + 1] == bounds[k] + counts[k + 1] }
-    invariant every k in place + 1..block_slots + 1 { bounds[k] == counts[k] }
     invariant every j in 0..place + 1 {
       every i in 0..j { bounds[i] <= bounds[j] }
     }
@@ -389,7 +347,6 @@ fn Block.across(columns: [Column], block: Size) -> Block {
   }
 
   made = Block { entries, bounds }
-  proof if are_whole(columns, block) { is_filled(made, ends, columns, block) }
   made
 }
 
@@ -400,15 +357,7 @@ inline fn count_places(places: [u16], edit counts: [u32]) {
     }
   }
 
-  for done, place in places {
-    invariant if format.is_rising(places) {
-      every k in 0..counts.size {
-        counts[k] == (old counts)[k] + Int(is_listed(places, done, k))
-      }
-    }
-
-    counts[place] += 1
-  }
+  for place in places { counts[place] += 1 }
 }
 
 // Puts each word just before its place's bound, and moves that back.

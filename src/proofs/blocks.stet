@@ -23,17 +23,6 @@ spec fn count_from(columns: [Column], block: Int, place: Int, band: Int) -> Int 
   Int(columns[band].word(block, place) != 0) + count_from(columns, block, place, band + 1)
 }
 
-proof fn count_shrinks(columns: [Column], block: Int, place: Int, band: Int) {
-  require 0 <= band <= columns.size
-  decreases band
-  claim count_from(columns, block, place, band) <= count_from(columns, block, place, 0)
-
-  if band > 0 {
-    count_shrinks(columns, block, place, band - 1)
-    unfold count_from(columns, block, place, band - 1)
-  }
-}
-
 spec fn are_counts(counts: [u32], columns: [Column], block: Int, band: Int) -> Bool {
   counts.size == block_slots + 1
     and counts[block_slots] == 0
@@ -70,30 +59,6 @@ proof fn row_facts(column: Column, block: Int) {
 
   claim every place in 0..block_slots {
     is_listed(places, places.size, place) == (column.word(block, place) != 0)
-  }
-
-  prove is_row(column.row_words(block), places, column.all_words[block], block_slots)
-}
-
-proof fn one_more_count(before: [u32], after: [u32], columns: [Column], block: Int, band: Int) {
-  require 0 <= band < columns.size, columns[band].has_row(block)
-
-  spec places = columns[band].row_places(block)
-
-  require are_counts(before, columns, block, band + 1), after.size == before.size
-  require if format.is_rising(places) {
-    every place in 0..after.size {
-      after[place] == before[place] + Int(is_listed(places, places.size, place))
-    }
-  }
-
-  claim are_counts(after, columns, block, band)
-
-  row_facts(columns[band], block)
-  prove every place in 0..block_slots {
-    after[place] == count_from(columns, block, place, band)
-  } by {
-    unfold count_from(columns, block, place, band)
   }
 }
 
@@ -209,28 +174,17 @@ proof fn one_more_band(
   claim is_filling(entries, bounds, ends, columns, block, band)
 
   row_facts(columns[band], block)
-  unfold is_filling(old_entries, old_bounds, ends, columns, block, band + 1)
   prove every place in 0..block_slots {
     count_from(columns, block, place, band)
         == count_from(columns, block, place, band + 1) + Int(columns[band].word(block, place) != 0)
       and count_from(columns, block, place, band) <= count_from(columns, block, place, 0)
-  } by {
-    unfold count_from(columns, block, place, band)
-    count_shrinks(columns, block, place, band)
   }
 
   // Each word goes in its own place's room.
   prove every place in places {
     (if place == 0 { 0 } else { Int(ends[place - 1]) }) < old_bounds[place] <= ends[place]
-  } by {
-    prove is_listed(places, places.size, place)
   }
 
-  prove every j in 0..places.size {
-    every i in 0..j { old_bounds[places[i]] < old_bounds[places[j]] }
-  }
-
-  prove has_room(places, old_bounds)
   prove every place in 0..block_slots {
     bounds[place] + count_from(columns, block, place, band) == ends[place]
   }
@@ -239,18 +193,10 @@ proof fn one_more_band(
     lists_bands(entries[bounds[place]..ends[place]], columns, block, place, band)
   } by {
     (from, to) = (old_bounds[place], ends[place])
-    prove (if place == 0 { 0 } else { Int(ends[place - 1]) }) <= from <= to <= entries.size
-    prove every k in 0..places.size { not from < old_bounds[places[k]] <= to }
-    prove every at in Int(from)..to { entries[at] == old_entries[at] }
     prove entries[from..to] == old_entries[from..to]
     if columns[band].word(block, place) != 0 {
-      prove is_listed(places, places.size, place)
-      prove entries[from - 1].bits() == columns[band].word(block, place)
-        and entries[from - 1].band() == band
       prove entries[from - 1..to] == [entries[from - 1]] + entries[from..to]
       one_more_entry(entries[from - 1], entries[from..to], columns, block, place, band)
-    } else {
-      no_more_entries(entries[from..to], columns, block, place, band)
     }
   }
 }
@@ -266,29 +212,6 @@ proof fn one_more_entry(
   require 0 <= band < columns.size, lists_bands(rest, columns, block, place, band + 1)
   require first.band() == band, first.bits() == columns[band].word(block, place)
   claim lists_bands([first] + rest, columns, block, place, band)
-
-  prove ([first] + rest)[0] == first
-    and every k in 0..rest.size { ([first] + rest)[k + 1] == rest[k] }
-}
-
-proof fn no_more_entries(rest: [Entry], columns: [Column], block: Int, place: Int, band: Int) {
-  require 0 <= band < columns.size,
-    lists_bands(rest, columns, block, place, band + 1),
-    columns[band].word(block, place) == 0
-  claim lists_bands(rest, columns, block, place, band)
-}
-
-proof fn is_filled(made: Block, ends: [u32], columns: [Column], block: Int) {
-  require is_filling(made.entries, made.bounds, ends, columns, block, 0)
-  claim every place in 0..block_slots {
-    lists_bands(made.entries_at(place), columns, block, place, 0)
-  }
-
-  unfold is_filling(made.entries, made.bounds, ends, columns, block, 0)
-  prove every place in 0..block_slots { made.bounds[place + 1] == ends[place] }
-  prove every place in 0..block_slots {
-    made.entries_at(place) == made.entries[made.bounds[place]..ends[place]]
-  }
 }
 
 proof fn block_has_the_traces(
@@ -326,18 +249,12 @@ proof fn block_has_the_traces(
     are_entries(made.entries_at(place), traces, numbers, block * block_slots + place)
   } by {
     (entries, slot) = (made.entries_at(place), block * block_slots + place)
-    prove lists_bands(entries, columns, block, place, 0)
-    unfold lists_bands(entries, columns, block, place, 0)
     prove every index, trace in traces {
       bands.has_trace(entries, numbers[index]) == (0 <= slot < 1 << 32 and trace.has(Slot(slot)))
     } by {
       (band, lane) = (numbers[index] / band_size, numbers[index] % band_size)
       its_lanes = lanes[band * band_size..(band + 1) * band_size]
       prove is_column(columns[band], its_lanes, block_count) and its_lanes[lane] == trace.parts
-      prove slot < 1 << 32
-        and has_bit(columns[band].word(block, place), lane) == lane_has(its_lanes[lane], Slot(slot))
-      prove bands.has_trace(entries, numbers[index])
-        == has_bit(columns[band].word(block, place), lane)
     }
   }
 }

@@ -32,6 +32,5 @@ pub proof fn as_many(order: [Id], count: Int) {
 
   pigeonhole_in_range(order, id => Int(id), 0, count)
   places = range_list(0, count).map(id => order.find_where(other => other == id) else 0)
-  prove every id in 0..count { 0 <= places[id] < order.size and order[places[id]] == id }
   pigeonhole_in_range(places, place => place, 0, order.size)
 }

@@ -16,10 +16,6 @@ spec fn is_at(cursor: Cursor, set: SlotSet, start: Int) -> Bool {
     and every slot: Slot { cursor.has(slot) == (slot >= start and set.has(slot)) }
 }
 
-spec fn are_at(cursors: [Cursor], sets: [(u64, SlotSet)], start: Int) -> Bool {
-  cursors.size == sets.size and every k in 0..sets.size { is_at(cursors[k], sets[k].1, start) }
-}
-
 // Whether these words have the bits of the first `count` sets, for each slot of a block.
 spec fn are_words(words: [u64], sets: [(u64, SlotSet)], count: Int, block: Int) -> Bool {
   opaque
@@ -33,27 +29,6 @@ spec fn are_words(words: [u64], sets: [(u64, SlotSet)], count: Int, block: Int) 
         }
       }
     }
-}
-
-proof fn one_more_set(before: [u64], after: [u64], sets: [(u64, SlotSet)], index: Int, block: Int) {
-  require are_words(before, sets, index, block), 0 <= index < sets.size, after.size == before.size
-  require every place in 0..block_slots {
-    after[place]
-      == if sets[index].1.has(Slot(block * block_slots + place)) {
-        before[place] | sets[index].0
-      } else {
-        before[place]
-      }
-  }
-
-  claim are_words(after, sets, index + 1, block)
-
-  prove every place in 0..block_slots {
-    every lane in 0..band_size {
-      has_bit(before[place] | sets[index].0, lane)
-        == (has_bit(before[place], lane) or has_bit(sets[index].0, lane))
-    }
-  }
 }
 
 // Whether these are the words that aren't 0, of those before the place `end`, and their places.
@@ -70,23 +45,6 @@ spec fn is_listed(places: [u16], count: Int, place: Int) -> Bool {
   any k in 0..min(count, places.size) { places[k] == place }
 }
 
-proof fn row_skips(words: [u64], places: [u16], all: [u64], from: Int, to: Int) {
-  require is_row(words, places, all, from),
-    0 <= from <= to <= all.size,
-    every place in from..to { all[place] == 0 }
-  claim is_row(words, places, all, to)
-}
-
-proof fn row_grows(words: [u64], places: [u16], all: [u64], place: Int) {
-  require is_row(words, places, all, place),
-    0 <= place < min(all.size, block_slots),
-    all[place] != 0
-  claim is_row(words + [all[place]], places + [u16(place)], all, place + 1)
-
-  prove (places + [u16(place)])[places.size] == place
-  prove every k in 0..places.size { (places + [u16(place)])[k] == places[k] }
-}
-
 // Whether the column has a row for each block.
 spec fn Column.is_whole(self) -> Bool {
   @bounds.size == @all_words.size + 1
@@ -101,35 +59,6 @@ spec fn Column.has_row(self, block: Int) -> Bool {
   (from, to) = (@bounds[block], @bounds[block + 1])
   from <= to <= min(@words.size, @places.size)
     and is_row(@words[from..to], @places[from..to], @all_words[block], block_slots)
-}
-
-proof fn one_more_row(before: Column, after: Column) {
-  spec count = before.all_words.size
-
-  require before.is_whole(),
-    before.words.is_prefix_of(after.words),
-    before.places.is_prefix_of(after.places)
-  require after.words.size < 1 << 32, after.bounds == before.bounds + [u32(after.words.size)]
-  require after.all_words.size == count + 1, after.all_words[..count] == before.all_words
-  require is_row(
-    after.words[before.words.size..],
-    after.places[before.words.size..],
-    after.all_words[count],
-    block_slots,
-  )
-
-  claim after.is_whole()
-
-  prove after.places.size == after.words.size
-  prove after.has_row(count)
-  prove every block in 0..count { after.has_row(block) } by {
-    prove before.has_row(block)
-    (from, to) = (before.bounds[block], before.bounds[block + 1])
-    prove from <= to <= before.words.size
-    prove after.words[from..to] == before.words[from..to]
-      and after.places[from..to] == before.places[from..to]
-    prove after.all_words[block] == before.all_words[block]
-  }
 }
 
 spec fn Column.word(self, block: Int, place: Int) -> u64 {

@@ -23,7 +23,6 @@ proof fn valid_symbol(file: [u8], k: Int) {
   require format.is_valid(file), 0 <= k < format.function_count(file)
   claim format.symbol_start(file, k + 1) <= file.size and is_utf8(format.name(file, k))
 
-  format.is_inside(file, k)
   prove format.is_name(format.names(file)[k])
 }
 
@@ -31,13 +30,6 @@ proof fn same_starts(file: [u8], symbols: [Symbol]) {
   require has_symbols(file, symbols)
   claim every k in 0..symbols.size + 1 {
     image.start_of(symbols, k) == format.function_start(file, k)
-  }
-
-  prove every k in 0..symbols.size + 1 {
-    image.start_of(symbols, k) == format.function_start(file, k)
-  } by {
-    unfold image.start_of(symbols, k)
-    unfold format.function_start(file, k)
   }
 }
 
@@ -51,17 +43,8 @@ proof fn parts_of_a_file(file: [u8], parts: Parts) {
   (count, names) = (parts.symbols.size, format.names(file))
   same_starts(file, parts.symbols)
   prove every k, symbol in parts.symbols { names[k] == symbol.name.bytes }
-  prove image.are_named(parts.symbols)
-    == (format.are_distinct(names) and every name in names { format.is_name(name) })
-  if image.are_valid(parts) {
-    unfold image.are_valid(parts)
-    prove every k in 0..count { format.is_size(parts.symbols[k].size) }
-    prove format.is_well_formed(file)
-  }
 
   if format.is_well_formed(file) { code_of_a_file(file, parts) }
-  unfold image.are_valid(parts)
-  unfold format.is_valid(file)
 }
 
 proof fn code_of_a_file(file: [u8], parts: Parts) {
@@ -78,25 +61,10 @@ proof fn code_of_a_file(file: [u8], parts: Parts) {
     if at % 4 == 0 { word_at(file, at) == parts.code[(at - 24) / 4] }
   }
 
-  prove image.stays_in(parts.code) == every at in 24..end {
-    if at % 4 == 0 { format.stays_in_code(word_at(file, at), at, end) }
-  }
-
   format.starts_are_aligned(file)
   prove every k in 0..count {
     format.is_size(parts.symbols[k].size)
       and parts.code.get((image.start_of(parts.symbols, k + 1) - 24) / 4 - 1)
         == word_at(file, format.function_start(file, k + 1) - 4)
-  } by {
-    format.is_inside(file, k)
   }
-
-  unfold format.has_valid_code(file, 0, count)
-}
-
-proof fn image_of_a_file(file: [u8], parts: Parts, program: Image) {
-  require has_parts(file, parts), format.is_well_formed(file), program.is_made_of(parts)
-  claim is_file_of(file, program)
-
-  same_starts(file, parts.symbols)
 }

@@ -25,8 +25,6 @@ spec fn has_symbol(file: [u8], at: Int, next: Int, function: Function) -> Bool {
 proof fn symbol_stays(file: [u8], longer: [u8], at: Int, next: Int, function: Function) {
   require file.is_prefix_of(longer), has_symbol(file, at, next, function)
   claim has_symbol(longer, at, next, function)
-
-  format.words_of_a_part(longer, 0, file.size)
 }
 
 proof fn encoded_file(head: [u8], file: [u8], starts: [Int], program: Image) {
@@ -42,22 +40,11 @@ proof fn encoded_file(head: [u8], file: [u8], starts: [Int], program: Image) {
 
   claim is_file_of(file, program)
 
-  prove file[..head.size] == head
   format.words_of_a_part(file, 0, head.size)
-  prove every at in 0..head.size - 3 { word_at(file, at) == word_at(head, at) }
-  prove has_header(file, program)
-  prove has_data(file, program.entry, program.code, program.pointers, program.constants)
-  image.are_packed(program)
   prove every k in 0..count + 1 {
     format.symbol_start(file, k) == starts[k]
       and format.function_start(file, k)
         == if k == 0 { 24 } else { Int(program.functions[program.order[k - 1]].end) }
-  } by {
-    unfold format.symbol_start(file, k)
-    unfold format.function_start(file, k)
-    if k > 0 {
-      unfold has_symbol(file, starts[k - 1], starts[k], program.functions[program.order[k - 1]])
-    }
   }
 
   prove every k, id in program.order {
@@ -65,8 +52,5 @@ proof fn encoded_file(head: [u8], file: [u8], starts: [Int], program: Image) {
       and program.functions[id].name.bytes == format.name(file, k)
   } by {
     unfold has_symbol(file, starts[k], starts[k + 1], program.functions[id])
-    unfold format.name(file, k)
   }
-
-  prove format.is_well_formed(file)
 }

@@ -34,12 +34,7 @@ proof fn gaps_join(gaps: [u8], start: Int, last: Int, more: [u8], slot: Int) {
     reaches(gaps + more, start, other) == (other == slot or reaches(gaps, start, other))
   }
 
-  if first_gap(gaps) is some((gap, size)) {
-    prove first_gap(gaps + more) == (gap, size) and (gaps + more)[size..] == gaps[size..] + more
-    gaps_join(gaps[size..], start + gap, last, more, slot)
-  } else {
-    prove gaps + more == more
-  }
+  if first_gap(gaps) is some((gap, size)) { gaps_join(gaps[size..], start + gap, last, more, slot) }
 }
 
 proof fn one_more_gap(before: [u8], after: [u8], last: Int, slot: Int) {
@@ -49,8 +44,6 @@ proof fn one_more_gap(before: [u8], after: [u8], last: Int, slot: Int) {
   claim every other: Slot {
     reaches(after, 0, other) == (other == slot or reaches(before, 0, other))
   }
-
-  prove after == before + after[before.size..]
 
   gaps_join(before, 0, last, after[before.size..], slot)
 }

@@ -26,7 +26,7 @@ proof fn masked_word(bytes: [u8], size: Int, k: Int) {
   require bytes.size == key_size, 0 <= size <= key_size, 0 <= k < 4
   claim is_key_word((bytes.load_le64(8 * k) ^ line_feeds) & kept_bytes[size][k], bytes[..size], k)
 
-  prove kept_bytes[size][k] == low_bytes(size - 8 * k) by { cases size, k }
+  prove kept_bytes[size][k] == low_bytes(size - 8 * k)
 
   loaded_word_has_bytes(bytes, 8 * k)
   prove every j in 0..8 {
@@ -49,8 +49,6 @@ proof fn key_bytes(key: Key, name: [u8]) {
   claim every at in 0..key_size {
     byte_of(key[at / 8], at % 8) == if at < name.size { name[at] ^ '\n' } else { 0 }
   }
-
-  prove every at in 0..key_size { is_key_word(key[at / 8], name, at / 8) }
 }
 
 proof fn one_name_a_key(key: Key, a: [u8], b: [u8]) {
@@ -72,10 +70,7 @@ proof fn one_key_a_name(a: Key, b: Key, name: [u8]) {
   require is_key(a, name), is_key(b, name)
   claim a == b
 
-  prove every k in 0..4 { a[k] == b[k] } by {
-    prove is_key_word(a[k], name, k) and is_key_word(b[k], name, k)
-    same_bytes(a[k], b[k])
-  }
+  prove every k in 0..4 { a[k] == b[k] } by { same_bytes(a[k], b[k]) }
 }
 
 proof fn same_bytes(a: u64, b: u64) {
@@ -89,11 +84,4 @@ proof fn first_word(key: Key, name: [u8]) {
   claim if name.is_empty() { key[0] == 0 and key[3] == 0 } else { key[0] != 0 }
 
   prove is_key_word(key[0], name, 0) and is_key_word(key[3], name, 3)
-
-  if name.is_empty() {
-    same_bytes(key[0], 0)
-    same_bytes(key[3], 0)
-  } else {
-    prove byte_of(key[0], 0) == name[0] ^ '\n' and name[0] ^ '\n' != 0
-  }
 }

@@ -64,8 +64,6 @@ proof fn walked_file(file: [u8], starts: [Int], symbol_starts: [Int]) {
   }
 
   prove every k in 0..count { format.is_size(word_at(file, format.symbol_start(file, k))) }
-  prove format.is_well_formed(file)
-  prove starts == format.function_starts(file)
 }
 
 proof fn walked_names(file: [u8], starts: [Int], symbol_starts: [Int], all: [List<u8>]) {
@@ -82,8 +80,6 @@ proof fn walked_names(file: [u8], starts: [Int], symbol_starts: [Int], all: [Lis
   }
 
   claim all == format.names(file)
-
-  prove every k, name in all { name == format.name(file, k) } by { unfold format.name(file, k) }
 }
 
 spec fn is_valid_piece(code: [u8], bounds: [Int], code_end: Int) -> Bool {
@@ -109,22 +105,7 @@ proof fn piece_of_the_file(file: [u8], starts: [Int], first: Int, end: Int) {
   ) == format.has_valid_code(file, first, end)
 
   (from, to, bounds) = (starts[first], starts[end], starts[first..end + 1])
-  code = file[from..to]
   format.words_of_a_part(file, from, to)
-  prove from == format.function_start(file, first) and to == format.function_start(file, end)
-  prove every at in from..to - 3 { word_at(file, at) == word_at(code, at - from) }
-  prove every k in first..end {
-    word_at(file, format.function_start(file, k + 1) - 4)
-      == word_at(code, bounds[k + 1 - first] - from - word_size)
-  }
-
-  prove every k in 1..bounds.size {
-    word_at(file, format.function_start(file, first + k - 1 + 1) - 4)
-      == word_at(code, bounds[k] - from - word_size)
-  }
-
-  unfold is_valid_piece(code, bounds, starts[starts.size - 1])
-  unfold format.has_valid_code(file, first, end)
 }
 
 // Whether this is the truth about the job from `first`, in a file that has these starts.
@@ -152,7 +133,6 @@ proof fn verdicts_join(file: [u8], starts: [Int], verdicts: [Bool], count: Int) 
   if count > 0 {
     verdicts_join(file, starts, verdicts, count - 1)
     prove is_verdict(file, starts, (count - 1) * job_functions, verdicts[count - 1])
-    format.valid_code_joins(file, 0, (count - 1) * job_functions, end)
   }
 }
 
@@ -161,9 +141,5 @@ proof fn ascii_is_visible(name: [u8]) {
   decreases name.size
   claim is_utf8(name) and format.are_visible(utf8_chars(name))
 
-  if name.size > 0 {
-    ascii_is_visible(name[1..])
-    prove format.is_visible(name[0])
-    prove utf8_chars(name) == [Int(name[0])] + utf8_chars(name[1..])
-  }
+  if name.size > 0 { ascii_is_visible(name[1..]) }
 }

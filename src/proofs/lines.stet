@@ -19,43 +19,10 @@ spec fn trimmed_line(text: [u8], bounds: [Size], line: Int) -> [u8] {
   text[bounds[line]..bounds[line + 1] - 1].trim()
 }
 
-proof fn trimmed_lines_join(text: [u8], bounds: [Size], middle: Int, to: Int) {
-  require 0 <= middle <= to
-  claim trimmed_lines(text, bounds, 0, to)
-    == trimmed_lines(text, bounds, 0, middle) + trimmed_lines(text, bounds, middle, to)
-}
-
-proof fn trim_drops_a_space(bytes: [u8]) {
-  require bytes.size > 0, bytes[bytes.size - 1].is_space()
-  claim bytes.trim() == bytes[..bytes.size - 1].trim()
-}
-
-// A line that's a name, once its line ending is dropped, has nothing more to trim.
-proof fn found_line(text: [u8], bounds: [Size], line: Int) {
-  require names.are_lines(text, bounds),
-    0 <= line < bounds.size - 1,
-    format.is_name(names.line_of(text, bounds, line))
-  claim trimmed_line(text, bounds, line) == names.line_of(text, bounds, line)
-
-  name = names.line_of(text, bounds, line)
-  whole = text[bounds[line]..bounds[line + 1] - 1]
-  format.names_have_no_spaces(name)
-  prove name.trim() == name
-  if whole.size > name.size {
-    prove whole[..whole.size - 1] == name
-    trim_drops_a_space(whole)
-  }
-}
-
 proof fn missed_line(text: [u8], bounds: [Size], line: Int) {
   require names.are_lines(text, bounds), 0 <= line < bounds.size - 1
   claim text[bounds[line]..bounds[line + 1]].trim() == trimmed_line(text, bounds, line)
   claim every byte in trimmed_line(text, bounds, line) { byte != '\n' }
-
-  whole = text[bounds[line]..bounds[line + 1]]
-  prove whole[..whole.size - 1] == text[bounds[line]..bounds[line + 1] - 1]
-  trim_drops_a_space(whole)
-  prove every byte in whole[..whole.size - 1] { byte != '\n' }
 }
 
 proof fn lines_join(file: [u8], from: Int, middle: Int, to: Int) {
@@ -69,8 +36,6 @@ proof fn lines_join(file: [u8], from: Int, middle: Int, to: Int) {
 proof fn no_lines(file: [u8], from: Int, to: Int) {
   require every at in from..to { not is_line_start(file, at) }
   claim lines_between(file, from, to) == []
-
-  prove range_list(from, to).filter(at => is_line_start(file, at)) == []
 }
 
 // Whether the buffer has the file's bytes from `at`, and then a line feed if they reach its end.
@@ -100,20 +65,11 @@ proof fn buffered_lines(
   claim lines_between(file, at, min(at + bounds[count], end))
     == trimmed_lines(buffer, bounds, 0, count)
 
-  if count == 0 {
-    no_lines(file, at, at)
-  } else {
+  if count == 0 {} else {
     (from, to) = (bounds[count - 1], bounds[count])
-    prove names.is_line(buffer, from, to)
-    if count > 1 { prove names.is_line(buffer, bounds[count - 2], from) }
     buffered_lines(buffer, size, bounds, count - 1, file, at, end)
-    prove every k in at + from..at + to - 1 { file[k] == buffer[k - at] and file[k] != '\n' }
-    prove at + to - 1 == file.size or file[at + to - 1] == buffer[to - 1]
-    prove file[at + from..at + to - 1] == buffer[from..to - 1]
     one_line(file, at + from, at + to - 1, min(at + to, end))
     lines_join(file, at, at + from, min(at + to, end))
-    trimmed_lines_join(buffer, bounds, count - 1, count)
-    prove trimmed_lines(buffer, bounds, count - 1, count) == [buffer[from..to - 1].trim()]
   }
 }
 
@@ -124,12 +80,7 @@ proof fn one_line(file: [u8], start: Int, feed: Int, to: Int) {
 
   lines_join(file, start, start + 1, to)
   no_lines(file, start + 1, to)
-  prove range_list(start, start + 1) == [start]
   prove lines_between(file, start, start + 1) == [trace_format.line_at(file, start)]
-  rest = file[start..]
-  prove feed == file.size or rest[feed - start] == '\n'
-  prove (rest.find_where(byte => byte == '\n') else rest.size) == feed - start
-  prove rest[..feed - start] == file[start..feed]
 }
 
 proof fn pieces_cover(file: [u8], pieces: [Piece], starts: [Size], count: Int) {
@@ -142,9 +93,7 @@ proof fn pieces_cover(file: [u8], pieces: [Piece], starts: [Size], count: Int) {
   decreases count
   claim all_lines(pieces[..count]) == lines_between(file, starts[0], starts[count])
 
-  if count == 0 {
-    no_lines(file, starts[0], starts[0])
-  } else {
+  if count == 0 {} else {
     pieces_cover(file, pieces, starts, count - 1)
     lines_join(file, starts[0], starts[count - 1], starts[count])
   }
@@ -178,6 +127,5 @@ proof fn pieces_have_all_lines(file: [u8], pieces: [Piece], cuts: [Size]) {
 
   if cuts[0] == trace_format.text_start(file) and every piece in pieces { piece.mistake is none } {
     pieces_cover(file, pieces, cuts, pieces.size)
-    prove pieces[..pieces.size] == pieces
   }
 }

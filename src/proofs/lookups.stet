@@ -55,8 +55,6 @@ proof fn one_name_a_slot(hashed: Table, slot: Slot, a: [u8], b: [u8]) {
   }
 
   if hashed.matches(slot, a) and hashed.matches(slot, b) and fits_a_line(a) and fits_a_line(b) {
-    if a.size <= key_size { first_word(hashed.keys[slot], a) }
-    if b.size <= key_size { first_word(hashed.keys[slot], b) }
     if max(a.size, b.size) <= key_size { one_name_a_key(hashed.keys[slot], a, b) }
   }
 }
@@ -66,8 +64,6 @@ proof fn match_is_a_name(known: Names, slot: Slot, name: [u8]) {
   claim known.has(name, slot)
 
   if name.size <= key_size { first_word(known.hashed.keys[slot], name) }
-  prove known.hashed.keys[slot] != free_key
-  unfold is_index(known.hashed, known.strays, known.all, known.slots)
   if known.slots.find(slot) is some(id) { one_name_a_slot(known.hashed, slot, name, known.all[id]) }
 }
 
@@ -78,20 +74,10 @@ proof fn equal_key_is_a_name(known: Names, slot: Slot, line: [u8]) {
   claim known.has(line, slot)
 
   key = known.hashed.keys[slot]
-  if line.size <= key_size { first_word(key, line) }
-  prove key != free_key
-  unfold is_index(known.hashed, known.strays, known.all, known.slots)
   if known.slots.find(slot) is some(id) {
-    prove known.hashed.matches(slot, known.all[id]) and fits_a_line(known.all[id])
     if known.all[id].size <= key_size { first_word(key, known.all[id]) }
-    prove 0 < line.size <= key_size
     match_is_a_name(known, slot, line)
   }
-}
-
-proof fn line_fits(text: [u8], bounds: [Size], line: Int) {
-  require are_lines(text, bounds), 0 <= line < bounds.size - 1
-  claim every byte in line_of(text, bounds, line) { byte != '\n' }
 }
 
 proof fn freeing_makes_an_index(
@@ -139,10 +125,4 @@ proof fn freeing_makes_an_index(
   }
 
   claim is_index(after, strays, all, slots)
-
-  prove every id, name in all {
-    if found[id] is not none {
-      after.home(name) == before.home(name) and after.matches(slots[id], name)
-    }
-  }
 }

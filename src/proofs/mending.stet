@@ -63,9 +63,6 @@ proof fn one_more_reference(
   require placed.are_references(found, code, base, next.offset),
     placed.is_reference(next, code, base)
   claim placed.are_references(found + [next], code, base, next.offset + word_size)
-
-  prove (found + [next])[found.size] == next
-  prove every j in 0..found.size { (found + [next])[j] == found[j] }
 }
 
 // Whether the function of `size` bytes at `start` in the code has a word at `offset` that may lead
@@ -104,12 +101,6 @@ proof fn skipped_words(
     }
   } by {
     if at % word_size == 0 {
-      prove not leads_out(
-        code,
-        start,
-        size,
-        offset + word_size * ((at - start - offset) / word_size),
-      )
       inward_is_kept(placed, position, at - start, word_at(code, at))
     }
   }
@@ -127,13 +118,10 @@ proof fn inward_is_kept(placed: Placement, position: Int, offset: Int, word: u32
 
   old_addresses(placed, position)
   old_start = placed.old_starts[placed.order[position]]
-  prove placed.old_address(start + offset) == old_start + offset
   if word % 4 != 0 {
     inside = (offset + word - word % 4) % (1 << 32)
-    prove inside < size and word % 4 != 3
     prove format.target(word, old_start + offset) == old_start + inside
     prove format.target(word, start + offset) == start + inside
-    prove placed.move().keeps_target(old_start + inside, start + inside)
   }
 }
 
@@ -152,19 +140,4 @@ proof fn aimed_is_kept(
   claim placed.keeps(at, before, after)
 
   region_moves(placed, target, region)
-}
-
-proof fn joined_bits(bits: u64, row_bits: u16, row: Int) {
-  require 0 <= row < 4
-  claim every k in 0..64 {
-    has_bit(bits | (u64(row_bits) << (16 * row)), k)
-      == (has_bit(bits, k) or has_bit(row_bits, k - 16 * row))
-  }
-}
-
-proof fn first_bits(bits: u64, count: Int) {
-  require count > 0
-  claim every k in 0..64 {
-    has_bit(bits & (u64.max_value() >> max(64 - count, 0)), k) == (k < count and has_bit(bits, k))
-  }
 }

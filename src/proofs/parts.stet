@@ -60,26 +60,3 @@ pub spec fn are_placed(functions: [Function], symbols: [Symbol]) -> Bool {
       and function.end == start_of(symbols, k + 1)
   }
 }
-
-proof fn later_starts(symbols: [Symbol], k: Int) {
-  require 0 <= k <= symbols.size
-  decreases symbols.size - k
-  claim start_of(symbols, k) <= start_of(symbols, symbols.size)
-
-  if k < symbols.size {
-    later_starts(symbols, k + 1)
-    unfold start_of(symbols, k + 1)
-  }
-}
-
-pub proof fn are_packed(program: Image) {
-  spec count = program.order.size
-  claim every id in program.order { id < program.functions.size }
-  claim every k, id in program.order {
-    program.functions[id].start
-      == if k == 0 { code_start } else { Int(program.functions[program.order[k - 1]].end) }
-  }
-
-  claim program.code_end()
-    == if count == 0 { code_start } else { Int(program.functions[program.order[count - 1]].end) }
-}

@@ -58,19 +58,9 @@ proof fn uses_join(known: Names, a: [List<u8>], b: [List<u8>], count: Int) {
       == (uses(known, a, count, slot) or uses(known, b, count - headers(a).size, slot))
   }
 
-  prove every n in 0..a.size { (a + b)[..n] == a[..n] and (a + b)[n] == a[n] }
   prove every n in 0..b.size {
     (a + b)[a.size + n] == b[n]
       and headers((a + b)[..a.size + n]).size == headers(a).size + headers(b[..n]).size
-  } by {
-    prove (a + b)[..a.size + n] == a + b[..n]
-  }
-
-  prove every n in a.size..a.size + b.size {
-    (a + b)[n] == b[n - a.size]
-      and headers((a + b)[..n]).size == headers(a).size + headers(b[..n - a.size]).size
-  } by {
-    prove (a + b)[..n] == a + b[..n - a.size]
   }
 }
 
@@ -80,13 +70,6 @@ proof fn is_no_header(known: Names, line: [u8], slot: Slot) {
   claim not is_header(line) and not trace_format.is_ignored(line)
 
   format.names_have_no_spaces(line)
-}
-
-proof fn one_slot_a_name(known: Names, line: [u8], slot: Slot) {
-  require known.has(line, slot)
-  claim every other: Slot { known.has(line, other) == (other == slot) }
-
-  names.slots_are_distinct(known)
 }
 
 proof fn more_functions(
@@ -110,16 +93,10 @@ proof fn more_functions(
 
   prove every k, line in lines {
     every other: Slot { known.has(line, other) == (other == slots[k]) }
-  } by {
-    one_slot_a_name(known, line, slots[k])
   }
 
   prove headers(lines) == []
-  prove every n in 0..lines.size { headers(lines[..n]).size == 0 }
-  prove every slot: Slot { uses(known, lines, 0, slot) == slots.has(slot) }
-  prove headers(after.lines) == headers(before.lines)
 
-  unfold before.is_right(known, used)
   prove every k in 0..before.sets.size + 1 {
     every slot: Slot {
       uses(known, after.lines, k, slot)
@@ -146,9 +123,6 @@ proof fn other_line(known: Names, lines: [List<u8>], line: [u8]) {
     every slot: Slot {
       uses(known, lines + [line], k, slot) == uses(known, lines, k, slot)
     }
-  } by {
-    uses_join(known, lines, [line], k)
-    prove not uses(known, [line], k - headers(lines).size, slot)
   }
 }
 
@@ -183,12 +157,7 @@ proof fn one_more_piece(
     has_added(before, piece, piece.sets.size, after)
   claim are_joined(after, known, lines + piece.lines)
 
-  unfold are_joined(before, known, lines)
-  unfold piece.is_finished(known)
   all = lines + piece.lines
-  prove headers(all) == headers(lines) + headers(piece.lines)
-  prove after.map(trace => trace.launch) == before.map(trace => trace.launch) + piece.launches
-  prove are_launches(after.map(trace => trace.launch), all)
   prove every k, trace in after {
     every slot: Slot { trace.has(slot) == uses(known, all, k + 1, slot) }
   } by {
@@ -196,20 +165,15 @@ proof fn one_more_piece(
   }
 
   uses_join(known, lines, piece.lines, 0)
-  prove every slot: Slot { not uses(known, all, 0, slot) }
 }
 
 proof fn joined_are_the_traces(traces: [Trace], known: Names, lines: [List<u8>]) {
   require are_joined(traces, known, lines)
   claim are_read_from(traces, lines, known.all, known.slots)
 
-  names.slots_are_distinct(known)
-  unfold are_joined(traces, known, lines)
   prove every id, name in known.all {
     every count in 0..traces.size + 1 {
       uses(known, lines, count, known.slots[id]) == trace_format.lists(lines, count, name)
     }
-  } by {
-    prove every n in 0..lines.size { known.has(lines[n], known.slots[id]) == (lines[n] == name) }
   }
 }

@@ -62,7 +62,6 @@ proof fn one_more_bit_through(bits: u64, place: Int, last: Int) {
   if place <= last {
     prove (bits | (u64(1) << place)) <<% (63 - last)
       == shifted | (u64(1) << (place + 63 - last)) by bits
-    prove not has_bit(shifted, place + 63 - last) by bits
     one_more_one(shifted, place + 63 - last)
   } else {
     prove (bits | (u64(1) << place)) <<% (63 - last) == shifted by bits
@@ -71,7 +70,7 @@ proof fn one_more_bit_through(bits: u64, place: Int, last: Int) {
 
 proof fn one_more_one(bits: u64, place: Int) {
   require 0 <= place < 64, not has_bit(bits, place)
-  claim (bits | (u64(1) << place)).count_ones() == bits.count_ones() + 1 by { cases place }
+  claim (bits | (u64(1) << place)).count_ones() == bits.count_ones() + 1
 }
 
 proof fn region_moves(placed: Placement, address: Address, region: Int) {

@@ -30,7 +30,6 @@ pub proof fn original_is_counted(
     pages.are_exact(counts, found, parts.slots, parts.starts, page_size)
   claim are_exact(found.map(trace => trace.launch), counts, file, text, page_size)
 
-  unfold parts.describes(file)
   counts_are_exact(found, parts.slots, file, text, counts, page_size)
 }
 
@@ -47,17 +46,7 @@ proof fn counts_are_exact(
   require pages.are_exact(counts, found, slots, format.function_starts(file), page_size)
   claim are_exact(found.map(trace => trace.launch), counts, file, text, page_size)
 
-  starts = format.function_starts(file)
-  launches = found.map(trace => trace.launch)
-  unfold traces.are_read_from(found, trace_format.lines(text), format.names(file), slots)
-  unfold pages.are_exact(counts, found, slots, starts, page_size)
   prove every index, trace in found { pages.uses(trace, slots) == listed(file, text, index) }
-  prove every n in 0..found.size + 1 {
-    pages.weighted_total(found[..n], slots, starts, page_size)
-      == range_list(0, n).sum(index => launches[index].weight * counts.by_trace[index])
-  }
-
-  prove found[..found.size] == found
 }
 
 pub proof fn outcome_is_right(
@@ -80,7 +69,6 @@ pub proof fn outcome_is_right(
   original_is_counted(parts, found, old_image, text, outcome.before, page_size)
   if outcome.placed is some(placed) {
     slots = reorder.slots_in(placed.order, parts)
-    prove relinking.is_relinked(old_image, new_image, placed.order)
     relinking.stays_valid(old_image, new_image, placed.order)
     moved_names(
       found,
@@ -112,7 +100,5 @@ proof fn moved_names(
 
   (old_names, new_names) = (format.names(old_image), format.names(new_image))
   relinking.names_move(old_image, new_image, order)
-  unfold traces.are_read_from(found, lines, old_names, old_slots)
-  prove every k, id in order { new_names[k] == old_names[id] and slots[k] == old_slots[id] }
   prove every name in old_names { new_names.has(name) }
 }

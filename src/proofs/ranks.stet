@@ -7,25 +7,6 @@ spec fn ids_of(ranks: [Rank]) -> List<Id> { ranks.map(rank => rank.id) }
 proof fn same_ids(a: [Rank], b: [Rank]) {
   require is_permutation(a, b)
   claim is_permutation(ids_of(a), ids_of(b))
-
-  permutation_map(a, b, rank => rank.id)
-}
-
-proof fn still_different(a: [Id], b: [Id]) {
-  require is_permutation(a, b), image.are_different(b)
-  claim image.are_different(a)
-
-  permutation_distinct(a, b, id => id)
-}
-
-proof fn part_is_reordered(before: [Rank], after: [Rank], from: Int, to: Int) {
-  require 0 <= from <= to <= before.size, after.size == before.size
-  require after[..from] == before[..from], after[to..] == before[to..]
-  require is_permutation(ids_of(after[from..to]), ids_of(before[from..to]))
-  claim is_permutation(ids_of(after), ids_of(before))
-
-  prove ids_of(before) == ids_of(before[..from]) + ids_of(before[from..to]) + ids_of(before[to..])
-  prove ids_of(after) == ids_of(before[..from]) + ids_of(after[from..to]) + ids_of(before[to..])
 }
 
 spec fn has_same_ids(a: [Rank], b: [Rank], from: Int, to: Int) -> Bool {
@@ -48,13 +29,7 @@ proof fn parts_are_reordered(a: [Rank], b: [Rank], cuts: [Int], count: Int) {
     (from, to) = (cuts[count - 1], cuts[count])
     prove has_same_ids(a, b, from, to)
     parts_are_reordered(a, b, cuts, count - 1)
-    prove ids_of(a[..to]) == ids_of(a[..from]) + ids_of(a[from..to])
     prove ids_of(b[..to]) == ids_of(b[..from]) + ids_of(b[from..to])
     unfold are_reordered(a[from..to], b[from..to])
   }
-}
-
-proof fn picked_ids(whole: Group, members: [u32]) {
-  require format.is_rising(members), every member in members { member < whole.members.size }
-  claim image.are_different(whole.ids_of(members))
 }

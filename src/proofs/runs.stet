@@ -28,11 +28,7 @@ proof fn packs(from: [Int], order: [Id]) {
   to = packing(from, order).to
   prove to.size == from.size
     and every k in 0..to.size { to[k] == relinking.moved_start(from, order, k) }
-  prove placement.keeps_sizes(from, to, order)
   prove every k in 0..order.size { to[k] < to[k + 1] }
-  prove every j in 0..to.size {
-    every i in 0..j { to[i] < to[j] }
-  }
 }
 
 spec fn are_cuts(cuts: [Size], count: Int) -> Bool {
@@ -129,19 +125,6 @@ proof fn jobs_make_a_window(
   }
 
   claim has_window(move, file, window, first, end)
-
-  prove every k, id in move.order {
-    if first <= k < end { is_old_body(move.from, file, id, window.body(id)) }
-  } by {
-    (job, piece) = (id / job_functions, id / piece_functions % pieces_per_job)
-    first_id = job * job_functions + piece * piece_functions
-    prove id == first_id + id % piece_functions
-    prove has_job(move.from, file, window.jobs[job], positions, job * job_functions, first, end)
-    prove piece < window.jobs[job].size
-      and has_piece(move.from, file, window.jobs[job][piece], positions, first_id, first, end)
-    prove window.body(id) == window.jobs[job][piece].body(id % piece_functions)
-    unfold has_piece(move.from, file, window.jobs[job][piece], positions, first_id, first, end)
-  }
 }
 
 // Whether these are the bytes that the new file should have for its k-th function.
@@ -209,19 +192,6 @@ proof fn runs_join(
     is_run(kind, move, file, a, first, middle),
     is_run(kind, move, file, b, middle, end)
   claim is_run(kind, move, file, a + b, first, end)
-
-  unfold is_run(kind, move, file, a, first, middle)
-  unfold is_run(kind, move, file, b, middle, end)
-  to = move.to
-  prove every k in first..middle {
-    part(a + b, to[k] - to[first], to[k + 1] - to[first])
-      == part(a, to[k] - to[first], to[k + 1] - to[first])
-  }
-
-  prove every k in middle..end {
-    part(a + b, to[k] - to[first], to[k + 1] - to[first])
-      == part(b, to[k] - to[middle], to[k + 1] - to[middle])
-  }
 }
 
 proof fn chunks_join(
@@ -245,7 +215,6 @@ proof fn chunks_join(
 
   if count > 0 {
     chunks_join(kind, move, window, batch, cuts, count - 1)
-    prove joined(batch[..count]) == joined(batch[..count - 1]) + batch[count - 1]
     two_chunks_join(
       kind,
       move,
@@ -273,16 +242,6 @@ proof fn two_chunks_join(
   require is_chunk(kind, move, window, a, first, middle),
     is_chunk(kind, move, window, b, middle, end)
   claim is_chunk(kind, move, window, a + b, first, end)
-
-  prove every file: List<u8> {
-    if has_window(move, file, window, first, end) { is_run(kind, move, file, a + b, first, end) }
-  } by {
-    if has_window(move, file, window, first, end) {
-      prove has_window(move, file, window, first, middle)
-        and has_window(move, file, window, middle, end)
-      runs_join(kind, move, file, a, b, first, middle, end)
-    }
-  }
 }
 
 // Before it's mended, code is copied just as symbols are.
@@ -304,11 +263,6 @@ proof fn copies_make_a_run(move: Move, file: [u8], window: Window, first: Int, e
     copies_make_a_run(move, file, window, first, end - 1)
     earlier = move.order[first..end - 1].flat_map(id => window.body(id))
     body = window.body(move.order[end - 1])
-    prove move.order[first..end] == move.order[first..end - 1] + [move.order[end - 1]]
-    prove move.order[first..end].flat_map(id => window.body(id)) == earlier + body
-    prove is_new_body(:symbols, move, file, end - 1, body)
-    prove body.size == move.to[end] - move.to[end - 1] and part(body, 0, body.size) == body
-    prove is_run(:symbols, move, file, body, end - 1, end)
     runs_join(:symbols, move, file, earlier, body, first, end - 1, end)
   }
 }
@@ -338,20 +292,6 @@ proof fn mending_a_run(move: Move, file: [u8], copied: [u8], mended: [u8], first
   } by {
     (start, size, from) = (to[k] - to[first], to[k + 1] - to[k], move.from[move.order[k]])
     prove 0 <= start and size > 0 and start + size <= copied.size and size % word_size == 0
-    prove is_old_body(move.from, file, move.order[k], copied[start..start + size])
-    format.words_of_a_part(copied, start, start + size)
-    format.words_of_a_part(mended, start, start + size)
-    format.words_of_a_part(file, from, from + size)
-    prove every offset in 0..size {
-      if offset % word_size == 0 {
-        move.keeps_word(
-          word_at(copied, to[k] + offset - to[first]),
-          from + offset,
-          word_at(mended, to[k] + offset - to[first]),
-          to[k] + offset,
-        )
-      }
-    }
 
     prove every offset in 0..size {
       if offset % word_size == 0 {

@@ -53,5 +53,4 @@ proof fn each_once(ids: [Int], count: Int) {
 
   all = range_list(0, count)
   prove every id in 0..count { all[id] == id and all.count_of(id) == 1 }
-  prove every id in 0..count { ids.count_of(id) == 1 }
 }

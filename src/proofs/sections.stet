@@ -22,15 +22,6 @@ spec fn keeps_pointers(move: Move, before: [u8], after: [u8]) -> Bool {
 proof fn pointers_join(move: Move, a: [u8], new_a: [u8], b: [u8], new_b: [u8]) {
   require keeps_pointers(move, a, new_a), keeps_pointers(move, b, new_b)
   claim keeps_pointers(move, a + b, new_a + new_b)
-
-  prove every at in 0..a.size - 3 {
-    word_at(a + b, at) == word_at(a, at) and word_at(new_a + new_b, at) == word_at(new_a, at)
-  }
-
-  prove every at in a.size..a.size + b.size {
-    word_at(a + b, at) == word_at(b, at - a.size)
-      and word_at(new_a + new_b, at) == word_at(new_b, at - a.size)
-  }
 }
 
 proof fn sections_make_the_file(
@@ -62,47 +53,17 @@ proof fn sections_make_the_file(
   claim relinking.is_relinked(before, after, code.order)
     and format.function_starts(after) == code.to
 
-  unfold parts.describes(before)
-  unfold format.is_well_formed(before)
   prove count == format.function_count(before) and code_end == format.code_end(before)
   prove constants_end == format.constants_end(before) and parts.symbol_starts[count] == before.size
   prove written.code.size == code_end - code_start
     and written.pointers.size == parts.pointers_end - code_end
-  prove written.symbols.size == before.size - constants_end
-  prove after.size == before.size
-  prove after[..code_start] == written.header and after[code_start..code_end] == written.code
-  prove after[code_end..parts.pointers_end] == written.pointers
-    and after[constants_end..] == written.symbols
-  prove relinking.are_equal(before, after, parts.pointers_end, constants_end)
-  same_header(code, before, after)
   moved_symbols(before, after, code, symbols)
-  prove Move {
-    from: format.function_starts(before),
-    to: format.function_starts(after),
-    order: code.order,
-  } == code
 
   prove every k in 0..count { code.keeps_function(k, before, after) } by {
     moved_function(before, after, code, k)
   }
 
   moved_pointers(code, before, after, code_end, parts.pointers_end)
-  unfold relinking.is_relinked(before, after, code.order)
-}
-
-proof fn same_header(move: Move, before: [u8], after: [u8]) {
-  require min(before.size, after.size) >= code_start,
-    is_header(move, before[..code_start], after[..code_start])
-  claim relinking.are_equal(before, after, 0, 4), relinking.are_equal(before, after, 8, 24)
-  claim move.keeps_target(format.entry(before), format.entry(after))
-  claim every at in 8..21 { word_at(after, at) == word_at(before, at) }
-
-  format.words_of_a_part(before, 0, code_start)
-  format.words_of_a_part(after, 0, code_start)
-  prove every at in 8..24 {
-    before[at] == before[..code_start][8..24][at - 8]
-      and after[at] == after[..code_start][8..24][at - 8]
-  }
 }
 
 proof fn moved_pointers(move: Move, before: [u8], after: [u8], from: Int, to: Int) {
@@ -110,11 +71,6 @@ proof fn moved_pointers(move: Move, before: [u8], after: [u8], from: Int, to: In
   require keeps_pointers(move, before[from..to], after[from..to])
   claim every at in from..to {
     if at % 4 == 0 { move.keeps_target(word_at(before, at), word_at(after, at)) }
-  }
-
-  prove every at in from..to - 3 {
-    word_at(before, at) == word_at(before[from..to], at - from)
-      and word_at(after, at) == word_at(after[from..to], at - from)
   }
 }
 
@@ -127,15 +83,7 @@ proof fn moved_function(before: [u8], after: [u8], code: Move, k: Int) {
   claim code.keeps_function(k, before, after)
 
   (start, end) = (code.to[k], code.to[k + 1])
-  prove part(after[code_start..code.to[count]], start - code_start, end - code_start)
-    == after[start..end]
   prove is_new_body(:code, code, before, k, after[start..end])
-  unfold is_new_body(:code, code, before, k, after[start..end])
-  prove every offset in 0..end - start {
-    if offset % 4 == 0 {
-      word_at(after, start + offset) == word_at(after[start..end], offset)
-    }
-  }
 }
 
 // Reading the new symbols finds the functions where they were put.
@@ -157,8 +105,6 @@ proof fn moved_symbols(before: [u8], after: [u8], code: Move, symbols: Move) {
 
   prove format.constants_end(after) == format.constants_end(before)
     and format.code_end(after) == format.code_end(before)
-  prove format.function_count(after) == count
-  prove symbols.to[count] == after.size
   prove every k in 0..count {
     is_same_symbol(before, symbols.from[code.order[k]], after, symbols.to[k])
   } by {
@@ -209,14 +155,5 @@ proof fn moved_symbol(before: [u8], after: [u8], symbols: Move, k: Int) {
   claim is_same_symbol(before, symbols.from[symbols.order[k]], after, symbols.to[k])
 
   (id, base, start, end) = (symbols.order[k], symbols.to[0], symbols.to[k], symbols.to[k + 1])
-  from = symbols.from[id]
-  unfold format.symbol_start(before, id + 1)
-  prove base <= start and end <= after.size and end - start == 8 + word_at(before, from + 4)
-  prove part(after[base..], start - base, end - base) == after[start..end]
   prove is_old_body(symbols.from, before, id, after[start..end])
-  format.words_of_a_part(after, start, end)
-  format.words_of_a_part(before, from, from + end - start)
-  prove word_at(after[start..end], 0) == word_at(before, from)
-    and word_at(after[start..end], 4) == word_at(before, from + 4)
-  prove after[start + 8..end] == after[start..end][8..]
 }

@@ -13,12 +13,6 @@ spec fn fill(starts: [Int], end: Int) -> Bool {
 proof fn fills_the_code(file: [u8]) {
   require format.is_well_formed(file)
   claim fill(format.function_starts(file), format.code_end(file))
-
-  starts = format.function_starts(file)
-  format.starts_are_aligned(file)
-  prove every k in 1..starts.size { 24 <= starts[k - 1] < starts[k] <= format.code_end(file) } by {
-    format.is_inside(file, k - 1)
-  }
 }
 
 // The function that has an address.
@@ -50,12 +44,8 @@ proof fn target_stays_inside(move: Move, end: Int, before: Int, after: Int) {
   require move.is_within(end), move.keeps_target(before, after), 24 <= before < end
   claim 24 <= after < end and after % 4 == before % 4
 
-  unfold image.has_each_once(move.order, move.order.size)
   id = function_at(move.from, before)
   prove any k in 0..move.order.size { move.order[k] == id }
-  if move.order.find_where(other => other == id) is some(k) {
-    prove after - move.to[k] == before - move.from[id]
-  }
 }
 
 proof fn code_stays_valid(before: [u8], after: [u8], move: Move) {
@@ -70,12 +60,8 @@ proof fn code_stays_valid(before: [u8], after: [u8], move: Move) {
 
   claim format.has_valid_code(after, 0, count)
 
-  unfold format.has_valid_code(before, 0, count)
   prove format.function_start(before, 0) == 24 and format.function_start(before, count) == end
-  prove format.function_start(after, 0) == 24 and format.function_start(after, count) == end
   prove every k in 0..count { word_at(after, format.function_start(after, k + 1) - 4) == 0 } by {
-    id = move.order[k]
-    prove word_at(before, format.function_start(before, id + 1) - 4) == 0
     kept_word(before, after, move, k, move.to[k + 1] - move.to[k] - 4)
   }
 
@@ -87,7 +73,6 @@ proof fn code_stays_valid(before: [u8], after: [u8], move: Move) {
       from = move.from[move.order[k]] + at - move.to[k]
       kept_word(before, after, move, k, at - move.to[k])
       prove format.stays_in_code(word_at(before, from), from, end)
-      unfold move.keeps_word(word_at(before, from), from, word_at(after, at), at)
       if word_at(before, from) % 4 is 1 | 2 {
         target_stays_inside(
           move,

@@ -31,17 +31,6 @@ spec fn Spans.count(self, is_used: [Bool], count: Int, from: Int, to: Int) -> In
   range_list(from, to).count(page => @touch(is_used, count, page))
 }
 
-proof fn shift_divides(page_size: PageSize) {
-  claim every address in 0..1 << 32 { address >> page_size.trailing_zeros() == address / page_size }
-
-  prove page_size == 1 << page_size.trailing_zeros() and 2 <= page_size.trailing_zeros() <= 30
-}
-
-proof fn division_keeps_order(a: Int, b: Int, size: Int) {
-  require 0 <= a <= b, size > 0
-  claim 0 <= a / size <= b / size
-}
-
 proof fn spans_of_starts(starts: [Int], page_size: Int) {
   spec spans = Spans.of(starts, page_size)
 
@@ -50,17 +39,6 @@ proof fn spans_of_starts(starts: [Int], page_size: Int) {
   claim spans.are_in_order() and spans.firsts.size == starts.size - 1
   claim every k in 0..starts.size - 1 {
     spans.firsts[k] == starts[k] / page_size and spans.lasts[k] == (starts[k + 1] - 1) / page_size
-  }
-
-  unfold Spans.of(starts, page_size)
-  prove every k in 0..starts.size - 1 { 0 <= spans.firsts[k] <= spans.lasts[k] } by {
-    division_keeps_order(starts[k], starts[k + 1] - 1, page_size)
-  }
-
-  prove every k in 0..starts.size - 1 {
-    every j in 0..k { spans.lasts[j] <= spans.firsts[k] }
-  } by {
-    division_keeps_order(starts[j + 1] - 1, starts[k], page_size)
   }
 }
 
@@ -159,16 +137,7 @@ proof fn one_more_function(
 
   claim is_counted(spans, is_used, k + 1, from, to, tallies, latest, number)
 
-  unfold is_counted(spans, is_used, k, from, to, old_tallies, old_latest, number)
   more_pages(spans, is_used, k, from, to)
-  prove is_noted(old_latest, number, first) == spans.touch(is_used, k, first)
-  prove is_noted(old_latest, number, last) == spans.touch(is_used, k, last)
-  prove tally_of(tallies, number) == spans.count(is_used, k + 1, from, to)
-  prove every page in last + 1..to {
-    not is_noted(latest, number, page) and not spans.touch(is_used, k + 1, page)
-  }
-
-  prove spans.touch(is_used, k + 1, last) == (is_used[k] or spans.touch(is_used, k, last))
 }
 
 proof fn more_pages(spans: Spans, is_used: [Bool], k: Int, from: Int, to: Int) {
@@ -187,21 +156,7 @@ proof fn more_pages(spans: Spans, is_used: [Bool], k: Int, from: Int, to: Int) {
         0
       }
 
-  if from < to {
-    more_pages(spans, is_used, k, from, to - 1)
-    one_more_page(spans, is_used, k, from, to)
-    one_more_page(spans, is_used, k + 1, from, to)
-    prove spans.touch(is_used, k + 1, to - 1)
-      == (spans.touch(is_used, k, to - 1)
-        or (is_used[k] and spans.firsts[k] <= to - 1 <= spans.lasts[k]))
-    prove to - 1 <= spans.firsts[k] or not spans.touch(is_used, k, to - 1)
-  }
-}
-
-proof fn one_more_page(spans: Spans, is_used: [Bool], count: Int, from: Int, to: Int) {
-  require from < to
-  claim spans.count(is_used, count, from, to)
-    == spans.count(is_used, count, from, to - 1) + Int(spans.touch(is_used, count, to - 1))
+  if from < to { more_pages(spans, is_used, k, from, to - 1) }
 }
 
 proof fn none_counted_yet(spans: Spans, is_used: [Bool], count: Int, from: Int, to: Int) {
@@ -217,18 +172,12 @@ proof fn none_left_to_count(spans: Spans, is_used: [Bool], count: Int, from: Int
     0 <= count <= spans.firsts.size,
     count == spans.firsts.size or spans.firsts[count] >= to
   claim spans.count(is_used, spans.firsts.size, from, to) == spans.count(is_used, count, from, to)
-
-  prove every page in from..to {
-    spans.touch(is_used, spans.firsts.size, page) == spans.touch(is_used, count, page)
-  }
 }
 
 proof fn counts_join(spans: Spans, is_used: [Bool], count: Int, middle: Int, to: Int) {
   require 0 <= middle <= to
   claim spans.count(is_used, count, 0, to)
     == spans.count(is_used, count, 0, middle) + spans.count(is_used, count, middle, to)
-
-  range_list_join(0, middle, to)
 }
 
 proof fn all_pages_counted(is_used: [Bool], starts: [Int], page_size: Int, to: Int) {
@@ -250,16 +199,10 @@ proof fn all_pages_counted(is_used: [Bool], starts: [Int], page_size: Int, to: I
         and (page <= spans.lasts[k]) == (page * page_size < starts[k + 1])
     } by {
       page_of(starts[k], page, page_size)
-      page_of(starts[k + 1] - 1, page, page_size)
     }
   }
 
-  prove every k in 0..is_used.size { spans.lasts[k] < page_count } by {
-    page_of(starts[k + 1] - 1, page_count, page_size)
-  }
-
   counts_join(spans, is_used, is_used.size, page_count, to)
-  none_counted_yet(spans, is_used, is_used.size, page_count, to)
 }
 
 proof fn page_of(address: Int, page: Int, page_size: Int) {
