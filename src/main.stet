@@ -110,6 +110,11 @@ fn reorder_image(
     }
   }
 
+  // It's the chosen order that's counted, so one that lowers the total is never passed over.
+  claim if succeeds {
+    any reorder.choose(_, _, _) returned choice { result.0.after == choice.after }
+  }
+
   // Only --out is written, and not until both inputs have been accepted.
   claim before output.save(path, _) { path == options.out.path() and read_inputs returned _ }
   claim never uses files except [files.read, output.save, output.Output.add]

@@ -35,6 +35,9 @@ pub fn in_memory(fill: fn(edit Output) fails io.Error) -> List<u8> {
 
 // Returns what the file was given, for claims to speak of.
 pub fn save(path: Path, fill: fn(edit Output) fails io.Error) -> ProofOnly<List<u8>> {
+  claim before file_changes.save_by_writer(to, _, _) { to == path }
+  claim before io.save(to, _, _) { to == path }
+
   var has_begun = false, written: ProofOnly<List<u8>> = proof_only([])
   file_changes.save_by_writer(path, (edit writer) => {
     has_begun = true
