@@ -47,12 +47,18 @@ pub fn save(path: Path, fill: fn(edit Output) fails io.Error) -> ProofOnly<List<
     if take out.sink is :file(filled) { writer = filled }
   }) catch e {
     if has_begun or e.reason is not :invalid { fail e }
-
-    // A device, such as /dev/null, can only be written in one call.
-    bytes = in_memory(fill)
-    io.save(path, bytes)
-    written = proof_only(bytes)
+    written = save_to_device(path, in_memory(fill))
   }
 
   written
+}
+
+// A device, such as /dev/null, can only be written in one call.
+fn save_to_device(path: Path, bytes: [u8]) -> ProofOnly<List<u8>> {
+  claim if succeeds {
+    any io.save(_, saved, _) returned _ { saved == result }
+  }
+
+  io.save(path, bytes)
+  proof_only(bytes)
 }
