@@ -84,8 +84,14 @@ pub fn index(all: [[u8]]) -> (Names, List<Slot>) fails Repeated {
     result.0.all == all and result.0.slots == result.1 and result.1.size == all.size
   }
 
-  var hashed = Table.of(all)
-  found = parallel.map(all, name => hashed.find(name))
+  hashes = parallel.map(all, name => hash(probe_of(name)))
+  var hashed = Table.of(all, hashes)
+  homes = parallel.map(hashes, code => hashed.slot_for(code))
+  found = parallel.filled_by(all.size, id => {
+    if homes.get(id + 16) is some(later) { hashed.keys.prefetch(later) }
+    hashed.find_at(homes[id], all[id], probe_of(all[id]))
+  })
+
   spec made = hashed
   var is_taken = List.filled(hashed.keys.size, false)
   var strays = Map<List<u8>, Slot>()
@@ -141,12 +147,11 @@ pub fn index(all: [[u8]]) -> (Names, List<Slot>) fails Repeated {
   (Names { hashed, strays, all: proof_only(all), slots: proof_only(slots) }, slots)
 }
 
-fn Table.of(all: [[u8]]) -> Table {
-  require all.size <= max_names
+fn Table.of(all: [[u8]], hashes: [u64]) -> Table {
+  require all.size <= max_names, hashes.size == all.size
   claim never panics
 
   shape = Shape.holding(all.size)
-  hashes = parallel.map(all, name => hash(probe_of(name)))
   var ids = List.filled(shape.shards(), List<u32>())
   for id, code in hashes {
     invariant every list in ids {
@@ -205,7 +210,14 @@ fn Table.find(self, name: [u8]) -> Slot? {
   claim result == if @matches(@home(name), name) { some(@home(name)) } else { none }
 
   probe = probe_of(name)
-  slot = @slot_for(hash(probe))
+  @find_at(@slot_for(hash(probe)), name, probe)
+}
+
+inline fn Table.find_at(self, slot: Slot, name: [u8], probe: Key) -> Slot? {
+  proved require slot < @keys.size, is_probe(probe, name)
+  claim never panics
+  claim result == if @matches(slot, name) { some(slot) } else { none }
+
   proof if name.size <= key_size and is_key(@keys[slot], name) {
     one_key_a_name(@keys[slot], probe, name)
   }
