@@ -93,27 +93,45 @@ a third longer. An input that's a pipe is held in memory whole.
 
 ## What's proved, and what's tested
 
-This is proved of the code that the command runs:
-- It chooses the new order only if its count of the weighted total is lower than its count for the
-  original. That those counts are exact is only tested.
-- No file can crash the plain decoder of images, short of running out of memory. `list` uses that
-  decoder, but `order` and `pages` use it only to say what's wrong with an image.
+This is proved of the code that the command runs, from the bytes that it reads to the bytes that it
+saves. It holds for every run of `order` or `pages` that succeeds, if neither input changes
+meanwhile.
+- The new image has every function exactly once, with its name, its size and its plain instructions,
+  and with no gap or overlap. The constants are unchanged.
+- Every call, branch, loaded address and pointer, and the entry point, reaches the same offset in
+  the same function. One that led outside the code still leads to the same address.
+- Each launch has the name and the weight that the trace file gives it. Its page count and the
+  weighted total are exact for the functions listed there, including those that straddle pages. That
+  holds before, for the old image, and after, for the one that's saved.
+- If the weighted total doesn't go down, what's saved is the old image, byte for byte. A proposed
+  order that lowers it is always used.
+- The proposed order has each function exactly once.
+- Both inputs are valid, and so is the new image, so it can be read back.
 
-That the proposed order has each function once is checked on every run, before it's used.
+This is proved of every run:
+- The command's checker of images and the plain decoder, which `list` uses, call an image damaged
+  only if it is, and accept no damaged one, as long as the file doesn't change. No file can crash
+  either of them, short of running out of memory.
+- `order` saves only to `--out`, and not until it has accepted both inputs. `pages` writes no file.
 
-These are proved only of the plain version, for images in memory and every run that finishes:
-- Every function appears exactly once, with its name, its size and its plain instructions, and with
-  no gap or overlap. The constants are unchanged.
-- Every call, branch, loaded address and pointer, and the entry point, reaches the same offset in the
-  same function. One that led outside the code still leads to the same address.
-- Each trace's page count and the weighted total are exact, before and after.
-- The original is kept unless the weighted total goes down, and a proposed order that lowers it is
-  always used.
+The claims are on `reorder_image` and `count_pages` in src/main.stet, `choose` in src/reorder.stet
+and `read_from` in src/layout.stet. src/promises.stet has their words, which rest on
+src/format.stet, src/trace_format.stet and src/relinking.stet. Those restate the formats above, and
+a reader has to judge that they do. It's also proved that `list` decodes and `sample` encodes an
+image as the format says, and that the plain version relinks, counts and chooses correctly for an
+image in memory.
 
-That the fast version agrees with the plain one is only tested, on generated apps and traces: it has
-to refuse the same files, and give the same order, counts and image.
+The proofs stop here, and the rest is only tested:
+- **Saving.** They end at the bytes that are handed to the file's writer. That those reach the file,
+  whole or not at all, is tested, with kills, power cuts and a failing disk.
+- **Printing.** They end at the numbers. The report, the listing, the messages and the exit codes
+  are tested.
+- **Finishing.** Only the readers of images are proved not to crash, and nothing is proved to end.
+  That a valid trace file is accepted, and that reading, ordering and relinking succeed, is tested.
+- **A changing input.** Its size and times are checked at run time, after it's read. A change that
+  leaves those as they were can go unnoticed.
+- **How good and fast the ordering is,** and that it's the plain version's, on generated apps and
+  traces.
 
-The rest is only tested too: that images are read and written correctly and bad ones refused, reading
-traces, the printed report and listing, saving all or nothing, and how good and fast the ordering is.
-The tests compare whole runs with a separate plain linker and page counter (src/model.tests), and
-test/large.sh checks a run on 100,000 functions.
+The tests also compare whole runs with a separate plain linker and page counter (src/model.tests),
+and test/large.sh checks a run on 100,000 functions.

@@ -1,4 +1,4 @@
-// Moves an image's functions, and mends every reference to them. This is the plain, proved version
+// Moves an image's functions, and mends every reference to them. This is the plain version
 // that the tests compare linker.stet with. The command doesn't run it.
 
 part of image
