@@ -195,6 +195,19 @@ test "an invalid input exits with 1, and nothing is written" with scenarios {
   })
 }
 
+test "an image that refers to a function's name is refused" with scenarios {
+  with_tool(() => {
+    // The first loaded address is at 32, and the pointer is at 120. f1's name is at 147 and 148.
+    (at, word) = each((32, u32(148 + 3)), (120, u32(148)))
+    var app = small_app().link(small_app().original_order())
+    app.store_le32(at, word)
+    write_file("app", app)
+    expect run_command("order app traces -o new --page-size 32")
+      == refusal(1, "app: the reference at address {at} leads into the symbols, which have to move")
+    expect read_file_bytes("new") is none
+  })
+}
+
 test "a missing file or a wrong option exits with 2" with scenarios {
   with_tool(() => {
     expect run_command("pages app x") == refusal(2, "\"x\": no such file or folder")
