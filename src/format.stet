@@ -109,6 +109,16 @@ pub spec fn target(word: u32, at: Int) -> Int {
   if word % 4 == 3 { word - 3 } else { (at + word - word % 4) % (1 << 32) }
 }
 
+// Whether the word at `at` is a pointer to this address, or an instruction that loads it.
+pub spec fn holds_address(file: [u8], at: Int, address: Int) -> Bool {
+  at % 4 == 0
+    and if at < code_end(file) {
+      at >= 24 and word_at(file, at) % 4 == 3 and address == word_at(file, at) - 3
+    } else {
+      at < pointers_end(file) and address == word_at(file, at)
+    }
+}
+
 pub spec fn is_name(bytes: [u8]) -> Bool {
   opaque
   is_utf8(bytes) and bytes.size > 0 and bytes[0] != '#' and are_visible(utf8_chars(bytes))

@@ -40,6 +40,16 @@ pub proof fn stays_valid(before: [u8], after: [u8], order: [Id]) {
   code_stays_valid(before, after, move)
 }
 
+// Past the words that are mended, a reference finds the byte that it did. The end of the constants
+// is only a bound, with nothing there to read.
+pub proof fn data_stays(before: [u8], after: [u8], order: [Id], at: Int, address: Int) {
+  require format.is_valid(before), is_relinked(before, after, order)
+  require format.holds_address(before, at, address), address != format.constants_end(before)
+  claim if address >= format.pointers_end(before) { after.get(address) == before.get(address) }
+
+  unfold is_relinked(before, after, order)
+}
+
 // No function is lost, repeated or renamed.
 pub proof fn names_move(before: [u8], after: [u8], order: [Id]) {
   require is_relinked(before, after, order)
