@@ -11,6 +11,9 @@ SPEC.md is a brief, so these were decided here. The owner may want to decide oth
   isn't counted, since traces list only functions.
 - **What if a trace names a function that the image lacks?** It's refused, since a count that
   skipped it wouldn't be exact for the supplied trace.
+- **May a program refer to its own symbols,** as to a function's name? No, such an image is refused,
+  since the symbols are reordered. If the machine doesn't load them, those addresses are free for
+  other uses, and the rule could go.
 - **May one launch get slower?** Yes, if the weighted total goes down. The report shows each launch.
 
 ## Rules that must always hold

@@ -64,9 +64,11 @@ An instruction is one word. Its operand is that word with the low two bits clear
 | 3 | load an address | the operand |
 
 A reference may lead into the middle of any function. Calls, branches and the entry point have to
-lead into the code, and every function has to end with `return`. Names are unique and UTF-8, have no
-spaces or control characters, and don't begin with `#`. A program mustn't keep an address of code in
-its constants, or work out one function's address from another's, since no relinker could see that.
+lead into the code, and every function has to end with `return`. A loaded address or a pointer may
+lead to the end of the constants, but not past it into the symbols, since those are reordered too.
+Names are unique and UTF-8, have no spaces or control characters, and don't begin with `#`. A
+program mustn't keep an address of code in its constants, or work out one function's address from
+another's, since no relinker could see that.
 
 ## How it orders
 
@@ -99,7 +101,8 @@ meanwhile.
 - The new image has every function exactly once, with its name, its size and its plain instructions,
   and with no gap or overlap. The constants are unchanged.
 - Every call, branch, loaded address and pointer, and the entry point, reaches the same offset in
-  the same function. One that led outside the code still leads to the same address.
+  the same function. One that led outside the code still leads to the same address, and none leads
+  into the symbols.
 - Each launch has the name and the weight that the trace file gives it. Its page count and the
   weighted total are exact for the functions listed there, including those that straddle pages. That
   holds before, for the old image, and after, for the one that's saved.

@@ -73,6 +73,7 @@ pub spec fn is_valid(file: [u8]) -> Bool {
     and every each in names(file) { is_name(each) }
     and are_distinct(names(file))
     and has_valid_code(file, 0, function_count(file))
+    and avoids_symbols(file, 24, pointers_end(file))
 }
 
 pub spec fn are_distinct(all: [List<u8>]) -> Bool {
@@ -92,6 +93,22 @@ pub spec fn has_valid_code(file: [u8], first: Int, end: Int) -> Bool {
 
 pub spec fn stays_in_code(word: u32, at: Int, end: Int) -> Bool {
   word % 4 is 0 | 3 or 24 <= target(word, at) < end
+}
+
+// Whether no loaded address or pointer from `from` up to `to` leads past the end of the constants
+// and into the symbols.
+pub spec fn avoids_symbols(file: [u8], from: Int, to: Int) -> Bool {
+  opaque
+  every at in from..to {
+    if at % 4 == 0 {
+      not constants_end(file) < address_in(word_at(file, at), at, code_end(file)) < file.size
+    }
+  }
+}
+
+// The address in a pointer, or in an instruction that loads one. It's 0 for other instructions.
+pub spec fn address_in(word: u32, at: Int, code_end: Int) -> Int {
+  if at >= code_end { word } else if word % 4 == 3 { word - 3 } else { 0 }
 }
 
 // Whether the parts fill the file, and the functions fill the code, each with whole instructions.

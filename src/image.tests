@@ -51,7 +51,7 @@ test "a function can't run into the next one" {
   expect Image(parts) fails :no_return("main")
 }
 
-test "a call or a branch has to stay in the code, but an address may be anywhere" {
+test "a call or a branch has to stay in the code, but an address may lead out of it" {
   var parts = two_functions()
   outside: Address = each(0, 20, 36)
   parts.code[0] = machine.reference(each(:call, :branch), 24, outside)

@@ -16,7 +16,12 @@ import ./machine { word_size }
 
 pub const magic = "WREN"
 
-pub type Damaged = not_an_image | truncated | name_not_utf8(Int) | trailing_bytes
+pub type Damaged =
+  | not_an_image
+  | truncated
+  | name_not_utf8(Int)
+  | trailing_bytes
+  | refers_to_symbols(Int)
 
 Damaged is Shown {
   fn text(self) -> Text {
@@ -25,6 +30,8 @@ Damaged is Shown {
       :truncated => "the image is cut short"
       :name_not_utf8(number) => "function number {number} has a name that isn't UTF-8"
       :trailing_bytes => "there's more data after the last function's name"
+      :refers_to_symbols(at) =>
+        "the reference at address {at} leads into the symbols, which have to move"
     }
   }
 }
@@ -67,7 +74,33 @@ pub fn decode(bytes: [u8]) -> Image {
   if not input.is_at_end() { fail Damaged.trailing_bytes }
   proof parts_of_a_file(bytes, parts)
   program = Image(parts)
+  check_addresses(program, bytes)
   program
+}
+
+// The symbols are in the code's order, so relinking would put something else at an address in them.
+fn check_addresses(program: Image, file: [u8]) {
+  proved require has_data(file, program.entry, program.code, program.pointers, program.constants)
+  claim never panics
+  claim succeeds == format.avoids_symbols(file, 24, format.pointers_end(file))
+
+  code_end = program.code_end()
+  data_end = code_end + word_size * program.pointers.size + program.constants.size
+  for index, word in program.code {
+    invariant format.avoids_symbols(file, 24, 24 + word_size * index)
+
+    if machine.kind(word) is :address and data_end < machine.operand_of(word) < file.size {
+      fail Damaged.refers_to_symbols(image.address_of(index))
+    }
+  }
+
+  for index, pointer in program.pointers {
+    invariant format.avoids_symbols(file, 24, code_end + word_size * index)
+
+    if data_end < pointer < file.size {
+      fail Damaged.refers_to_symbols(code_end + word_size * index)
+    }
+  }
 }
 
 // Nothing is allocated for a count until the bytes that it counts have been found.

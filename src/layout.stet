@@ -7,6 +7,7 @@ part proofs/layout
 import cores
 import io
 import parallel
+import ./addresses { Ends }
 import ./format { word_at }
 import ./image { code_start }
 import ./image_file
@@ -157,6 +158,13 @@ fn read_valid(file: Input) -> (Layout, Names) {
 
   (table_of_names, slots) = index_names(all_names) else fail Refused {}
   if not has_valid_code(file, starts) { fail Refused {} }
+  ends = Ends {
+    code: Address(code_end),
+    pointers: Address(pointers_end),
+    constants: Address(data_end),
+  }
+
+  if not addresses.avoid_symbols(file, ends) { fail Refused {} }
   layout = Layout { header, starts, pointers_end: Address(pointers_end), symbol_starts, slots }
   (layout, table_of_names)
 }

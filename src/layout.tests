@@ -1,3 +1,4 @@
+import ./cases
 import ./model
 import ./sample
 
@@ -54,6 +55,37 @@ test "a mistake is found in any piece, and reported in the plain decoder's words
   function = program.functions[each(0, piece_functions - 1, piece_functions, 2 * piece_functions)]
   bytes.store_le32(Int(function.end) - 4, 4)
   expect read_from(:whole(bytes)) fails image.Invalid.no_return(_)
+}
+
+test "a loaded address or a pointer may lead anywhere but into the symbols" {
+  // The data ends at 36 plus this, and then the one symbol takes 10 bytes.
+  constants = List.filled(each(0..4), u8(7))
+  bodies: List<List<model.Instruction>> = [[:plain(0)]]
+  entry = model.Place { function: 0, instruction: 0 }
+  original = model.Source { bodies, entry, pointers: [:null], constants }.link([0])
+  for address in List.filled_by(60, address => address) + [(1 << 32) - 4] {
+    is_in_symbols = 36 + constants.size < address < 46 + constants.size
+    words = [(32, address, is_in_symbols)].list()
+      + if address % 4 == 0 { [(24, address + 3, is_in_symbols), (24, address, false)] } else { [] }
+    for (at, word, is_refused) in words {
+      var bytes = copy original
+      bytes.store_le32(at, u32(word))
+      if is_refused {
+        expect read_from(:whole(bytes)) fails image_file.Damaged.refers_to_symbols(_)
+      } else {
+        expect_same_as_decode(bytes)
+        expect read_from(:whole(bytes)) succeeds
+      }
+    }
+  }
+}
+
+test "a reference to the symbols is found in any chunk" {
+  size = u32(2 * addresses.chunk_size + 8)
+  var bytes = image_file.encode(cases.blank_image([image.Symbol { name: "main", size }]))
+  at = code_start + each(0, 1, 2) * addresses.chunk_size
+  bytes.store_le32(max(at + each(-4, 0), code_start), u32(bytes.size - 4 + 3))
+  expect read_from(:whole(bytes)) fails image_file.Damaged.refers_to_symbols(_)
 }
 
 fn accepts(name: Str) -> Bool { is_name(name) }

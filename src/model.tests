@@ -31,6 +31,12 @@ fn Source.address_of(self, place: Place, order: [Int]) -> Int {
   @start_of(function, order) + (4 * Int(place.instruction)) % @size_of(function)
 }
 
+// Nothing may refer to the symbols, so an offset that's beyond the data goes beyond the file.
+fn Source.skip_symbols(self, offset: Int) -> Int {
+  if offset <= 4 * @pointers.size + @constants.size { return offset }
+  offset + @original_order().sum(function => 8 + "f{function}".size).round_up(4)
+}
+
 pub fn Source.link(self, order: [Int]) -> List<u8> {
   code_size = order.sum(function => @size_of(function))
   data_start = 24 + code_size
@@ -48,7 +54,7 @@ pub fn Source.link(self, order: [Int]) -> List<u8> {
         :call(place) => @address_of(place, order) - file.size + 1
         :branch(place) => @address_of(place, order) - file.size + 2
         :code_address(place) => @address_of(place, order) + 3
-        :data_address(words_in) => data_start + 4 * Int(words_in) + 3
+        :data_address(words_in) => data_start + @skip_symbols(4 * Int(words_in)) + 3
       }
 
       put(edit file, word)
@@ -61,7 +67,7 @@ pub fn Source.link(self, order: [Int]) -> List<u8> {
     put(edit file, match pointer {
       :null => 0
       :code(place, byte) => @address_of(place, order) + Int(byte) % 4
-      :into_data(bytes_in) => data_start + Int(bytes_in)
+      :into_data(bytes_in) => data_start + @skip_symbols(bytes_in)
     })
   }
 

@@ -38,6 +38,7 @@ pub proof fn stays_valid(before: [u8], after: [u8], order: [Id]) {
   fills_the_code(before)
   target_stays_inside(move, end, format.entry(before), format.entry(after))
   code_stays_valid(before, after, move)
+  symbols_stay_avoided(before, after, move)
 }
 
 // Past the words that are mended, a reference finds the byte that it did. The end of the constants

@@ -1,4 +1,4 @@
-// Why the parts that are read from a file make an image just if the file is valid.
+// Why the parts that are read from a file are accepted just if the file is valid.
 
 part of image_file
 
@@ -37,7 +37,8 @@ proof fn parts_of_a_file(file: [u8], parts: Parts) {
   require has_parts(file, parts),
     file[..4] == magic.bytes,
     format.symbol_start(file, parts.symbols.size) == file.size
-  claim image.are_valid(parts) == format.is_valid(file)
+  claim format.is_valid(file)
+    == (image.are_valid(parts) and format.avoids_symbols(file, 24, format.pointers_end(file)))
   claim if image.are_valid(parts) { format.is_well_formed(file) }
 
   (count, names) = (parts.symbols.size, format.names(file))

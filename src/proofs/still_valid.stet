@@ -1,4 +1,5 @@
-// Why a relinked image's jumps still stay in its code, and its functions still end with a return.
+// Why a relinked image's jumps still stay in its code, its functions still end with a return, and
+// its addresses still avoid its symbols.
 
 part of relinking
 
@@ -83,6 +84,47 @@ proof fn code_stays_valid(before: [u8], after: [u8], move: Move) {
       }
     }
   }
+}
+
+proof fn symbols_stay_avoided(before: [u8], after: [u8], move: Move) {
+  spec end = format.code_end(before)
+  spec pointers_end = format.pointers_end(before)
+  spec data_end = format.constants_end(before)
+
+  require move.is_within(end), format.avoids_symbols(before, 24, pointers_end)
+  require format.code_end(after) == end,
+    format.constants_end(after) == data_end,
+    after.size == before.size
+  require every k in 0..move.order.size { move.keeps_function(k, before, after) }
+  require every at in end..pointers_end {
+    if at % 4 == 0 { move.keeps_target(word_at(before, at), word_at(after, at)) }
+  }
+
+  claim format.avoids_symbols(after, 24, pointers_end)
+
+  prove every at in 24..pointers_end {
+    if at % 4 == 0 {
+      not data_end < format.address_in(word_at(after, at), at, end) < after.size
+    }
+  } by {
+    if at % 4 == 0 and at >= end {
+      prove not data_end < format.address_in(word_at(before, at), at, end) < before.size
+      only_code_moves(move, end, word_at(before, at), word_at(after, at))
+    } else if at % 4 == 0 and word_at(after, at) % 4 == 3 {
+      k = function_at(move.to, at)
+      from = move.from[move.order[k]] + at - move.to[k]
+      kept_word(before, after, move, k, at - move.to[k])
+      prove not data_end < format.address_in(word_at(before, from), from, end) < before.size
+      only_code_moves(move, end, word_at(before, from) - 3, word_at(after, at) - 3)
+    }
+  }
+}
+
+proof fn only_code_moves(move: Move, end: Int, before: Int, after: Int) {
+  require move.is_within(end), move.keeps_target(before, after)
+  claim after < end or after == before
+
+  if 24 <= before < end { target_stays_inside(move, end, before, after) }
 }
 
 proof fn kept_word(before: [u8], after: [u8], move: Move, k: Int, offset: Int) {
