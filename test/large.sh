@@ -49,10 +49,19 @@ cat traces | "$PROGRAM" order old.img /dev/stdin --out /dev/null | cmp report -
 
 # Nothing is written if the image changes after it's checked, which is before the traces are opened.
 mkfifo late
-timeout 20 sh -c 'exec > late; printf x >> old.img; cat traces' &
-code=0
-"$PROGRAM" order old.img late --out changed.img 2> error || code=$?
-wait
-test "$code" = 2
-grep -q changed error
-test ! -e changed.img
+expect_change_noticed() {
+  cp -p old.img changing.img
+  timeout 20 sh -c "exec > late; $1; cat traces" &
+  code=0
+  "$PROGRAM" order changing.img late --out changed.img > report 2> error || code=$?
+  wait
+  test "$code" = 2 || { echo "$1: expected exit code 2, but got $code"; exit 1; }
+  grep -q changed error
+  test ! -e changed.img
+}
+
+expect_change_noticed 'printf x >> changing.img'
+
+# Builds that are meant to be reproducible all have the same date.
+touch -r old.img new.img
+expect_change_noticed 'cp -p new.img changing.img'
