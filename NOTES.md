@@ -28,8 +28,9 @@ SPEC.md is a brief, so these were decided here. The owner may want to decide oth
 ## Other rules
 - `--out` may not be one of the inputs. It's replaced whole or not at all, before the report is
   printed. `sample` replaces its two files too, and fails if they're the same file.
-- `order` and `pages` read a file of 64 KB or more in pieces, and `order` reads the image twice. If
-  such a file changes meanwhile, they exit with 2 and write nothing.
+- `order` and `pages` read a file of 64 KB or more in pieces, and `order` reads the image more than
+  once. If such a file changes meanwhile, even just in its names or permissions, they exit with 2 and
+  write nothing.
 - They refuse an input of more than 2^48 bytes as too large, and exit with 2.
 - A page size is a power of two from 4 to 2^30, and a weight is from 0 to 2^63 - 1.
 - In a trace, the order of the functions doesn't matter, and nor does naming one twice. Traces may

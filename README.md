@@ -131,8 +131,9 @@ The proofs stop here, and the rest is only tested:
   are tested.
 - **Finishing.** Only the readers of images are proved not to crash, and nothing is proved to end.
   That a valid trace file is accepted, and that reading, ordering and relinking succeed, is tested.
-- **A changing input.** Its size and times are checked at run time, after it's read. A change that
-  leaves those as they were can go unnoticed.
+- **A changing input.** Its size and the time of its last change are checked at run time, after
+  it's read. A write that doesn't move that time, as one through a memory mapping may not, can go
+  unnoticed.
 - **How good and fast the ordering is,** and that it's the plain version's, on generated apps and
   traces.
 

@@ -1,11 +1,13 @@
 // A file that several cores can read at once, a piece at a time, so that it's never all in memory.
 
+import file_details
 import io
+import system { FileTime }
 
 // A smaller file is read whole. So is a pipe, which can only be read once.
 const min_size_for_pieces = 64 * 1024
 
-pub type Input = whole(List<u8>) | in_pieces(io.File, opened: Opened)
+pub type Input = whole(List<u8>) | in_pieces(io.File, opened: Opened, changed_at: FileTime)
 
 type Opened = io.Stat where 0 <= it.size <= Size.max_items()
 
@@ -14,12 +16,15 @@ pub fn open(path: Path) -> Input {
   claim if succeeds {
     match result {
       :whole(bytes) => any io.read(from, _) returned got { from == path and got == bytes }
-      :in_pieces(file, _) => file.name == path.display()
+      :in_pieces(file, _, _) => file.name == path.display()
     }
   }
 
   if io.stat(path) is some(stat) and stat.kind is :file and stat.size >= min_size_for_pieces {
-    :in_pieces(io.open(path), Opened.of(stat) else fail io.error(path, :too_large))
+    opened = Opened.of(stat) else fail io.error(path, :too_large)
+    file = io.open(path)
+    changed_at = last_change(file)
+    :in_pieces(file, opened, changed_at)
   } else {
     :whole(io.read(path))
   }
@@ -30,7 +35,7 @@ pub fn open(path: Path) -> Input {
 pub spec fn Input.holds(self, contents: [u8]) -> Bool {
   match self {
     :whole(bytes) => bytes == contents
-    :in_pieces(file, opened) => opened.size == contents.size and io.holds(file.name, contents)
+    :in_pieces(file, opened, _) => opened.size == contents.size and io.holds(file.name, contents)
   }
 }
 
@@ -42,7 +47,7 @@ pub spec fn holds(path: Path, contents: [u8]) -> Bool {
 pub fn Input.size(self) -> Size {
   match self {
     :whole(bytes) => bytes.size
-    :in_pieces(_, opened) => opened.size
+    :in_pieces(_, opened, _) => opened.size
   }
 }
 
@@ -55,7 +60,7 @@ pub fn Input.bytes(self, from: Size, to: Size) -> List<u8> {
 
   match self {
     :whole(bytes) => copy bytes[from..to]
-    :in_pieces(file, _) => file.read_exact(from, to - from) else fail file.error(:changed)
+    :in_pieces(file, _, _) => file.read_exact(from, to - from) else fail file.error(:changed)
   }
 }
 
@@ -67,7 +72,7 @@ pub fn Input.fill(self, at: Size, edit buffer: [u8]) {
 
   match self {
     :whole(bytes) => buffer.copy_from(bytes[at..at + buffer.size])
-    :in_pieces(file, _) => if file.read_at(at, edit buffer) < buffer.size {
+    :in_pieces(file, _, _) => if file.read_at(at, edit buffer) < buffer.size {
       fail file.error(:changed)
     }
   }
@@ -87,5 +92,9 @@ pub fn Input.load(self, from: Size, to: Size, edit buffer: List<u8>) {
 
 // Fails if the pieces that were read may have come from different versions of the file.
 pub fn Input.check_unchanged(self) {
-  if self is :in_pieces(file, opened) and file.stat() != opened { fail file.error(:changed) }
+  :in_pieces(file, opened, changed_at) = self else return
+  if file.stat() != opened or last_change(file) != changed_at { fail file.error(:changed) }
 }
+
+// Unlike the time in a Stat, this one can't be put back, as `cp -p` would.
+fn last_change(file: io.File) -> FileTime { file_details.metadata_of(file).changed }
