@@ -28,6 +28,12 @@ expect_text err 'no such file or folder'
 expect_exit 0 "$PROGRAM" --help
 expect_text out usage
 
+# The report mustn't end up in the image.
+"$PROGRAM" sample app app.traces --functions 300 --launches 2
+expect_exit 2 "$PROGRAM" order app app.traces --out /dev/stdout
+expect_text err '--out is standard output'
+test ! -s out
+
 # A file that's mostly a hole may be larger than any list. Few file systems allow one, but tmpfs does.
 if huge=$(mktemp -p /dev/shm 2> /dev/null); then
   trap 'rm -f "$huge"' EXIT
