@@ -34,6 +34,23 @@ expect_exit 2 "$PROGRAM" order app app.traces --out /dev/stdout
 expect_text err '--out is standard output'
 test ! -s out
 
+# However they're named and joined, the image and the report both arrive whole, or else neither does.
+"$PROGRAM" order app app.traces --out image > report
+ln -s /dev/stdout link
+for name in new out link /dev/stdout /dev/fd/1 /proc/self/fd/1 /dev/stderr; do
+  for joined in '> out 2> new' '>> out 2> new' '> out 2>&1' '2> new | cat > out' '2>&1 | cat > out'; do
+    rm -f new out
+    eval "{ \"\$PROGRAM\" order app app.traces --out $name && echo 0 > code || echo \$? > code; } $joined"
+    case $(cat code) in
+      0) cmp -s image new && cmp -s report out ;;
+      2) ! grep -qs -e WREN -e weighted new out ;;
+      *) false ;;
+    esac || { echo "--out $name $joined: exit code $(cat code), with the wrong output"; exit 1; }
+  done
+done
+
+"$PROGRAM" order app app.traces --out /dev/null > /dev/null
+
 # A file that's mostly a hole may be larger than any list. Few file systems allow one, but tmpfs does.
 if huge=$(mktemp -p /dev/shm 2> /dev/null); then
   trap 'rm -f "$huge"' EXIT
