@@ -26,8 +26,9 @@ SPEC.md is a brief, so these were decided here. The owner may want to decide oth
 6. A hundred thousand functions take seconds.
 
 ## Other rules
-- `--out` may not be one of the inputs. It's replaced whole or not at all, before the report is
-  printed. `sample` replaces its two files too, and fails if they're the same file.
+- `--out` may not be one of the inputs, a named pipe, or the file or pipe that the report is printed
+  to. It's replaced whole or not at all, before the report is printed.
+- `sample` replaces its two files too, and fails if they're the same file.
 - `order` and `pages` read a file of 64 KB or more in pieces, and `order` reads the image more than
   once. If such a file changes meanwhile, even just in its names or permissions, they exit with 2 and
   write nothing.

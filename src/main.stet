@@ -124,6 +124,10 @@ fn reorder_image(
     fail cli.invalid("fnorder", "--out is one of the inputs")
   }
 
+  if is_printed_to(out) {
+    fail cli.invalid("fnorder", "--out is standard output, where the report is printed")
+  }
+
   program = input.open(image_name.path())
   (parts, found, slot_count) = read_inputs(program, image_name, traces_name)
   spec listed = found
@@ -148,6 +152,12 @@ fn reorder_image(
   }
 
   (told, written)
+}
+
+// Whether this is the file or the pipe that's printed to. A device such as /dev/null may be shared.
+fn is_printed_to(path: Path) -> Bool {
+  stat = io.stat(path) else return false
+  stat.kind is not :char_device and io.is_same_file(path, "/dev/stdout")
 }
 
 // This takes `used`, so that it's freed before the image is written.

@@ -39,6 +39,8 @@ test ! -s out
 ln -s /dev/stdout link
 for name in new out link /dev/stdout /dev/fd/1 /proc/self/fd/1 /dev/stderr; do
   for joined in '> out 2> new' '>> out 2> new' '> out 2>&1' '2> new | cat > out' '2>&1 | cat > out'; do
+    # The command can't know where another program writes.
+    case "$name $joined" in out*cat*) continue ;; esac
     rm -f new out
     eval "{ \"\$PROGRAM\" order app app.traces --out $name && echo 0 > code || echo \$? > code; } $joined"
     case $(cat code) in
