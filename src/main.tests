@@ -182,6 +182,14 @@ test "sample writes files that the tool can read" with scenarios {
   })
 }
 
+test "sample leaves a file alone if it refuses to write it" with scenarios {
+  with_tool(() => {
+    expect run_command("sample traces ./traces --functions 30")
+      == refusal(2, "IMAGE and TRACES are the same file (see --help)")
+    expect read_file_bytes("traces") == copy small_traces.bytes
+  })
+}
+
 test "an invalid input exits with 1, and nothing is written" with scenarios {
   with_tool(() => {
     expect run_command("pages traces traces") == refusal(1, "traces: this isn't a Wren image")
