@@ -232,6 +232,11 @@ fn list_image(image_name: cli.File) {
 }
 
 fn write_sample(image_name: cli.File, traces_name: cli.File, options: SampleOptions) {
+  // Neither file is replaced while it's known to be the other one.
+  claim before io.save(_, _, _) {
+    last io.is_same_file(image_name.path(), traces_name.path()) returned false
+  }
+
   made = sample.make(options.functions, options.launches, options.seed)
   io.save(image_name.path(), image_file.encode(made.program))
 
