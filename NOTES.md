@@ -28,7 +28,8 @@ SPEC.md is a brief, so these were decided here. The owner may want to decide oth
 ## Other rules
 - `--out` may not be one of the inputs, a named pipe, or the file or pipe that the report is printed
   to. It's replaced whole or not at all, before the report is printed.
-- `sample` replaces its two files too, and fails if they're the same file.
+- `sample` replaces its two files too, one after the other. If they're the same file it fails, and
+  leaves that as it was, unless it's new.
 - `order` and `pages` read a file of 64 KB or more in pieces, and `order` reads the image more than
   once. If such a file changes meanwhile, even just in its names or permissions, they exit with 2 and
   write nothing.

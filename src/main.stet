@@ -232,20 +232,24 @@ fn list_image(image_name: cli.File) {
 }
 
 fn write_sample(image_name: cli.File, traces_name: cli.File, options: SampleOptions) {
-  // Neither file is replaced while it's known to be the other one.
+  // A file that's named twice is never replaced.
   claim before io.save(_, _, _) {
     last io.is_same_file(image_name.path(), traces_name.path()) returned false
   }
 
+  check_different(image_name, traces_name)
   made = sample.make(options.functions, options.launches, options.seed)
   io.save(image_name.path(), image_file.encode(made.program))
 
-  // Two names can only be compared once the file exists.
+  // Two names for a new file can only be compared now that it exists.
+  check_different(image_name, traces_name)
+  io.save(traces_name.path(), made.traces)
+}
+
+fn check_different(image_name: cli.File, traces_name: cli.File) {
   if io.is_same_file(image_name.path(), traces_name.path()) {
     fail cli.invalid("fnorder", "IMAGE and TRACES are the same file")
   }
-
-  io.save(traces_name.path(), made.traces)
 }
 
 fn run(command: Command) {
