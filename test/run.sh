@@ -59,5 +59,12 @@ if huge=$(mktemp -p /dev/shm 2> /dev/null); then
   if truncate -s 100P "$huge" 2> /dev/null; then
     expect_exit 2 "$PROGRAM" pages "$huge" traces
     expect_text err 'too large'
+
+    # A file that's no image is refused, even if it wouldn't fit in memory.
+    truncate -s 100T "$huge"
+    for command in "order $huge traces --out new" "pages $huge traces" "list $huge"; do
+      expect_exit 1 "$PROGRAM" $command
+      expect_text err "isn't a Wren image"
+    done
   fi
 fi
