@@ -76,6 +76,13 @@ pub fn read_from(file: Input) -> (Layout, Names) {
     if format.is_valid(contents) and file.holds(contents) { succeeds or fails io.Error }
   }
 
+  // Any other kind of file may be huge, so it's refused from its first bytes.
+  claim every contents: List<u8> {
+    if file.holds(contents) and not contents.starts_with(image_file.magic) {
+      every Input.bytes(_, _, to) returned _ { to <= code_start }
+    }
+  }
+
   // The two checkers only disagree if they were given different bytes.
   claim every contents: List<u8> {
     if file.holds(contents) { never fails Changed }
