@@ -30,10 +30,9 @@ SPEC.md is a brief, so these were decided here. The owner may want to decide oth
   to. It's replaced whole or not at all, before the report is printed.
 - `sample` replaces its two files too, one after the other. If they're the same file it fails, and
   leaves that as it was, unless it's new.
-- `order` and `pages` read a file of 64 KB or more in pieces, and `order` reads the image more than
-  once. If such a file changes meanwhile, even just in its names or permissions, they exit with 2 and
-  write nothing.
-- They refuse an input of more than 2^48 bytes as too large, and exit with 2.
+- An input of 64 KB or more is read in pieces, and an image more than once. If such a file changes
+  meanwhile, even just in its names or permissions, the command exits with 2 and writes nothing.
+- An input of more than 2^48 bytes is refused as too large, with exit code 2.
 - A page size is a power of two from 4 to 2^30, and a weight is from 0 to 2^63 - 1.
 - In a trace, the order of the functions doesn't matter, and nor does naming one twice. Traces may
   be empty or share a name.

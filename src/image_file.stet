@@ -10,8 +10,10 @@
 part proofs/decoding, proofs/encoding
 
 import cursor
+import io
 import ./format { word_at }
 import ./image { Function, Image, Parts, Symbol }
+import ./input { Input }
 import ./machine { word_size }
 
 pub const magic = "WREN"
@@ -61,6 +63,31 @@ spec fn has_data(file: [u8], entry: u32, code: [u32], pointers: [u32], constants
 spec fn has_words(file: [u8], from: Int, to: Int, words: [u32]) -> Bool {
   to == from + word_size * words.size
     and every index, word in words { word_at(file, from + word_size * index) == word }
+}
+
+// Reads the whole file, unless its first bytes show that it's of another kind.
+pub fn load(file: Input) -> Image {
+  claim never panics
+  claim every contents: List<u8> {
+    if succeeds and file.holds(contents) {
+      format.is_valid(contents) and is_file_of(contents, result)
+    }
+  }
+
+  claim every contents: List<u8> {
+    if format.is_valid(contents) and file.holds(contents) { succeeds or fails io.Error }
+  }
+
+  claim every contents: List<u8> {
+    if file.holds(contents) and not contents.starts_with(magic) {
+      every Input.bytes(_, _, to) returned _ { to <= magic.size }
+    }
+  }
+
+  if file.bytes(0, min(magic.size, file.size())) != magic.bytes { fail Damaged.not_an_image }
+  bytes = file.bytes(0, file.size())
+  file.check_unchanged()
+  decode(bytes)
 }
 
 pub fn decode(bytes: [u8]) -> Image {

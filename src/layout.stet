@@ -1,6 +1,6 @@
 // Checks an image's file and finds where its parts are, without keeping the code in memory.
 //
-// This only tells a valid image from an invalid one. For the reason, it asks image_file.decode.
+// This only tells a valid image from an invalid one. For the reason, it asks image_file.load.
 
 part proofs/layout
 
@@ -93,9 +93,7 @@ pub fn read_from(file: Input) -> (Layout, Names) {
   }
 
   read_valid(file) catch Refused(_) {
-    bytes = file.bytes(0, file.size())
-    file.check_unchanged()
-    _ = image_file.decode(bytes)
+    _ = image_file.load(file)
     fail Changed {}
   }
 }
@@ -112,6 +110,12 @@ fn read_valid(file: Input) -> (Layout, Names) {
 
   claim every contents: List<u8> {
     if fails Refused and file.holds(contents) { not format.is_valid(contents) }
+  }
+
+  claim every contents: List<u8> {
+    if file.holds(contents) and not contents.starts_with(image_file.magic) {
+      every Input.bytes(_, _, to) returned _ { to <= code_start }
+    }
   }
 
   claim if succeeds {

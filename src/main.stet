@@ -222,8 +222,13 @@ fn count_pages(
 }
 
 fn read_image(file: cli.File) -> Image {
-  bytes = io.read(file.path())
-  image_file.decode(bytes) catch e { fail bad_input(file, "{e}") }
+  image_file.load(input.open(file.path())) catch e {
+    match e {
+      io.Error(error) => fail error
+      image.Invalid(reason) => fail bad_input(file, "{reason}")
+      image_file.Damaged(reason) => fail bad_input(file, "{reason}")
+    }
+  }
 }
 
 fn list_image(image_name: cli.File) {
