@@ -33,7 +33,6 @@ pub fn avoid_symbols(file: Input, ends: Ends) -> Bool {
   count = (Int(ends.pointers) - code_start).ceil_div(chunk_size)
   starts: List<Size> = List.filled_by(count, chunk => code_start + chunk * chunk_size)
   verdicts = cores.map(starts, start => is_valid_chunk(file, start, ends))
-  prove every chunk in 0..verdicts.size { starts[chunk] == code_start + chunk * chunk_size }
   prove every contents: List<u8> {
     if file.holds(contents) {
       every chunk in 0..verdicts.size { is_verdict(contents, starts[chunk], ends, verdicts[chunk]) }
@@ -48,7 +47,6 @@ pub fn avoid_symbols(file: Input, ends: Ends) -> Bool {
   } by {
     if file.holds(contents) and ends.are_of(contents) {
       verdicts_join(contents, ends, verdicts, verdicts.size)
-      prove verdicts[..verdicts.size] == verdicts
     }
   }
 
@@ -86,6 +84,8 @@ simd fn has_address_in(
   var highest: Address = 0, at = start
   for index in 0..words.size / word_size {
     invariant at == start + word_size * index
+
+    // The highest address that's no more than `high` is in the range if any is.
     invariant (highest <= low) == every offset in 0..word_size * index {
       if offset % word_size == 0 {
         not low < format.address_in(word_at(words, offset), start + offset, code_end) <= high

@@ -114,16 +114,12 @@ fn check_addresses(program: Image, file: [u8]) {
   code_end = program.code_end()
   data_end = code_end + word_size * program.pointers.size + program.constants.size
   for index, word in program.code {
-    invariant format.avoids_symbols(file, 24, 24 + word_size * index)
-
     if machine.kind(word) is :address and data_end < machine.operand_of(word) < file.size {
       fail Damaged.refers_to_symbols(image.address_of(index))
     }
   }
 
   for index, pointer in program.pointers {
-    invariant format.avoids_symbols(file, 24, code_end + word_size * index)
-
     if data_end < pointer < file.size {
       fail Damaged.refers_to_symbols(code_end + word_size * index)
     }

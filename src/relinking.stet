@@ -47,8 +47,6 @@ pub proof fn data_stays(before: [u8], after: [u8], order: [Id], at: Int, address
   require format.is_valid(before), is_relinked(before, after, order)
   require format.holds_address(before, at, address), address != format.constants_end(before)
   claim if address >= format.pointers_end(before) { after.get(address) == before.get(address) }
-
-  unfold is_relinked(before, after, order)
 }
 
 // No function is lost, repeated or renamed.

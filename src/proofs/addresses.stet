@@ -21,8 +21,5 @@ proof fn verdicts_join(file: [u8], ends: Ends, verdicts: [Bool], count: Int) {
 
   claim verdicts[..count].all(is_valid => is_valid) == format.avoids_symbols(file, code_start, end)
 
-  if count > 0 {
-    verdicts_join(file, ends, verdicts, count - 1)
-    prove is_verdict(file, code_start + (count - 1) * chunk_size, ends, verdicts[count - 1])
-  }
+  if count > 0 { verdicts_join(file, ends, verdicts, count - 1) }
 }

@@ -108,7 +108,6 @@ proof fn symbols_stay_avoided(before: [u8], after: [u8], move: Move) {
     }
   } by {
     if at % 4 == 0 and at >= end {
-      prove not data_end < format.address_in(word_at(before, at), at, end) < before.size
       only_code_moves(move, end, word_at(before, at), word_at(after, at))
     } else if at % 4 == 0 and word_at(after, at) % 4 == 3 {
       k = function_at(move.to, at)
