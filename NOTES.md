@@ -14,6 +14,13 @@ SPEC.md is a brief, so these were decided here. The owner may want to decide oth
 - **May a program refer to its own symbols,** as to a function's name? No, such an image is refused,
   since the symbols are reordered. If the machine doesn't load them, those addresses are free for
   other uses, and the rule could go.
+- **May a trace file have no traces, or stop early?** Yes, since it has no mark for its end. So if a
+  pipe's writer dies between lines, or both inputs are one pipe, the command succeeds with what it
+  got. It does too if a file begins with a comment and ends its lines with CR alone. Refusing a file
+  with no traces would catch most of these.
+- **What of an image that begins with `WREN` and doesn't fit in memory?** Its symbols are read
+  whole, and so is all of a damaged one, to say what's wrong. So it may run out of memory, and exit
+  with 102, despite rule 5. A limit on an image's size would prevent that, but none was given.
 - **May one launch get slower?** Yes, if the weighted total goes down. The report shows each launch.
 
 ## Rules that must always hold

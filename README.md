@@ -126,7 +126,8 @@ image in memory.
 
 The proofs stop here, and the rest is only tested:
 - **Saving.** They end at the bytes that are handed to the file's writer. That those reach the file,
-  whole or not at all, is tested, with kills, power cuts and a failing disk.
+  whole or not at all, is tested, with kills, power cuts and a failing disk. That `--out` is never
+  an input, or where the report goes, is only tested too.
 - **Printing.** They end at the numbers. The report, the listing, the messages and the exit codes
   are tested.
 - **Finishing.** Only the readers of images are proved not to crash, and nothing is proved to end.
