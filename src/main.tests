@@ -203,6 +203,43 @@ test "an invalid input exits with 1, and nothing is written" with scenarios {
   })
 }
 
+const no_traces = "there are no traces in this file"
+
+test "a trace file with no traces is refused, and --out is left as it was" with scenarios {
+  with_tool(() => {
+    write_file("traces", each("", "\u{feff}# recorded on Monday\n\n  \n# trace home 1\n"))
+    write_file("new", "an earlier image")
+    expect run_command(each("order app traces -o new", "pages app traces"))
+      == refusal(1, "traces: {no_traces}")
+    expect read_file_bytes("new") == copy "an earlier image".bytes
+  })
+}
+
+test "a damaged image, or a mistake on a line, is reported before a lack of traces" with scenarios {
+  with_tool(() => {
+    write_file("traces", "# only a name\nf0\n")
+    expect run_command("pages app traces")
+      == refusal(1, "traces: line 2: expected `trace NAME WEIGHT` before the first function")
+
+    write_file("app", "WREN")
+    write_file("traces", "")
+    expect run_command("pages app traces") == refusal(1, "app: the image is cut short")
+  })
+}
+
+test "one trace is enough, even if it's empty and has no weight" with scenarios {
+  with_tool(() => {
+    write_file("traces", "trace idle 0\n")
+    expected = """
+      trace           weight  pages
+      idle                 0      0
+      weighted total              0
+
+      """
+    expect run_command("pages app traces --page-size 64") == CommandResult { stdout: expected }
+  })
+}
+
 test "an image that refers to a function's name is refused" with scenarios {
   with_tool(() => {
     // The first loaded address is at 32, and the pointer is at 120. f1's name is at 147 and 148.

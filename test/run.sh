@@ -53,6 +53,18 @@ done
 
 "$PROGRAM" order app app.traces --out /dev/null > /dev/null
 
+# A pipe has no traces if its writer failed, or if the image has used it up.
+false | expect_exit 1 "$PROGRAM" order app /dev/stdin --out fast
+expect_text err '/dev/stdin: there are no traces'
+test ! -s out
+cat app | expect_exit 1 "$PROGRAM" order /dev/stdin /dev/stdin --out fast
+expect_text err '/dev/stdin: there are no traces'
+test ! -e fast
+
+# `sample` may still be asked for none.
+expect_exit 0 "$PROGRAM" sample bare bare.traces --functions 300 --launches 0
+test ! -s bare.traces
+
 # A file that's mostly a hole may be larger than any list. Few file systems allow one, but tmpfs does.
 if huge=$(mktemp -p /dev/shm 2> /dev/null); then
   trap 'rm -f "$huge"' EXIT
