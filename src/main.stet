@@ -110,6 +110,9 @@ fn reorder_image(
     }
   }
 
+  // An image never passes for ordered if there was nothing to order it by.
+  claim if succeeds { result.0.launches.size > 0 }
+
   // It's the chosen order that's counted, so one that lowers the total is never passed over.
   claim if succeeds {
     any reorder.choose(_, _, _) returned choice { result.0.after == choice.after }
@@ -201,6 +204,7 @@ fn count_pages(
     }
   }
 
+  claim if succeeds { result.0.size > 0 }
   claim never uses files except [files.read]
 
   (parts, found, slot_count) = read_inputs(input.open(image_name.path()), image_name, traces_name)

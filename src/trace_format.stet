@@ -54,10 +54,12 @@ pub spec fn lists(lines: [List<u8>], count: Int, name: [u8]) -> Bool {
   any n in 0..lines.size { lines[n] == name and headers(lines[..n]).size == count }
 }
 
-// Whether the file names only these functions, and none before its first header. Each header also
-// has to say a name and a weight.
+// Whether the file has a header, and names only these functions, and none before its first header.
+// Each header also has to say a name and a weight.
 pub spec fn is_valid(file: [u8], names: [List<u8>]) -> Bool {
-  has_only(lines(file), names) and every name in names { not lists(lines(file), 0, name) }
+  headers(lines(file)).size > 0
+    and has_only(lines(file), names)
+    and every name in names { not lists(lines(file), 0, name) }
 }
 
 // Whether each line is ignored, a header, or one of these names.

@@ -7,6 +7,7 @@ pub spec fn are_read_from(parts: Layout, found: [Trace], file: [u8], text: [u8])
   opaque
   format.is_valid(file)
     and parts.describes(file)
+    and found.size > 0
     and traces.are_read_from(found, trace_format.lines(text), format.names(file), parts.slots)
 }
 
@@ -41,7 +42,7 @@ proof fn counts_are_exact(
   counts: Counts,
   page_size: Int,
 ) {
-  require format.is_valid(file)
+  require format.is_valid(file), found.size > 0
   require traces.are_read_from(found, trace_format.lines(text), format.names(file), slots)
   require pages.are_exact(counts, found, slots, format.function_starts(file), page_size)
   claim are_exact(found.map(trace => trace.launch), counts, file, text, page_size)
