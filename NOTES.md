@@ -14,10 +14,6 @@ SPEC.md is a brief, so these were decided here. The owner may want to decide oth
 - **May a program refer to its own symbols,** as to a function's name? No, such an image is refused,
   since the symbols are reordered. If the machine doesn't load them, those addresses are free for
   other uses, and the rule could go.
-- **May a trace file have no traces, or stop early?** Yes, since it has no mark for its end. So if a
-  pipe's writer dies between lines, or both inputs are one pipe, the command succeeds with what it
-  got. It does too if a file begins with a comment and ends its lines with CR alone. Refusing a file
-  with no traces would catch most of these.
 - **What of an image that begins with `WREN` and doesn't fit in memory?** Its symbols are read
   whole, and so is all of a damaged one, to say what's wrong. So it may run out of memory, and exit
   with 102, despite rule 5. A limit on an image's size would prevent that, but none was given.
@@ -29,8 +25,10 @@ SPEC.md is a brief, so these were decided here. The owner may want to decide oth
    in the data, and the entry point.
 3. Page counts are exact for the supplied traces, including functions that straddle pages.
 4. The original order is kept unless the weighted total goes down.
-5. A damaged image or trace file is refused with a message, and nothing is written.
+5. A damaged image or trace file is refused with a message, and nothing is written. A refusal leaves
+   `--out` as it was.
 6. A hundred thousand functions take seconds.
+7. `order` and `pages` never succeed with no traces.
 
 ## Other rules
 - `--out` may not be one of the inputs, a named pipe, or the file or pipe that the report is printed
@@ -45,5 +43,7 @@ SPEC.md is a brief, so these were decided here. The owner may want to decide oth
   be empty or share a name.
 - Blank lines, space around a line, CR LF and a byte-order mark are ignored in a trace file. Only its
   first mistake is reported.
+- A damaged image is reported before a mistake on a line, and that before a lack of traces.
+- `sample --launches 0` writes an empty trace file, though `order` and `pages` refuse it.
 - Functions that no weighted trace uses keep their order among themselves.
 - The report's percentage is rounded down.

@@ -41,6 +41,11 @@ names a function. A trace touches every page that holds a byte of one of its fun
 weighted total is the sum of each trace's weight times its pages. A trace of weight 0 is counted but
 doesn't affect the order, so it shows how well the order suits a launch that it wasn't made for.
 
+A file with no `trace` line is refused. One is enough, even if that trace is empty or has weight 0.
+Nothing marks the end of the file, so one that's cut between lines after its first `trace` line
+can't be told from a whole one, and is accepted. If you pipe traces in, check that the program that
+wrote them succeeded.
+
 ## The machine and its images
 
 Wren is an invented machine with 32-bit addresses. An image is mapped at address 0, so an address is
@@ -115,6 +120,7 @@ This is proved of every run:
 - The command's checker of images and the plain decoder, which `list` uses, call an image damaged
   only if it is, and accept no damaged one, as long as the file doesn't change. No file can crash
   either of them, short of running out of memory.
+- `order` and `pages` never succeed with no traces.
 - `order` saves only to `--out`, and not until it has accepted both inputs. `pages` writes no file.
 
 The claims are on `reorder_image` and `count_pages` in src/main.stet, `choose` in src/reorder.stet

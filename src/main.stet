@@ -72,6 +72,8 @@ fn read_inputs(
     }
   }
 
+  claim if succeeds { result.1.size > 0 }
+
   if program.size() >= min_size_for_huge_pages { cores.use_huge_pages() }
   (parts, known) = layout.read_from(program) catch e {
     match e {
@@ -85,6 +87,11 @@ fn read_inputs(
   program.check_unchanged()
   found = traces.read_from(input.open(traces_name.path()), known) catch traces.BadLine(bad) {
     fail bad_input(traces_name, "{bad}")
+  }
+
+  // A pipe whose writer failed looks like an empty file.
+  if found.is_empty() {
+    fail bad_input(traces_name, "there are no traces in this file")
   }
 
   (parts, found, known.slot_count())

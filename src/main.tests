@@ -60,7 +60,7 @@ test "order writes the relinked image and compares the counts" with scenarios {
 
 test "if nothing is gained, the new image is the old one, byte for byte" with scenarios {
   with_tool(() => {
-    write_file("traces", each(small_traces, "", "trace empty 5\n"))
+    write_file("traces", each(small_traces, "trace empty 5\n"))
     result = run_command("order app traces -o new")
     expect result.exit_code == 0
     expect result.stdout.ends_with("\nkept the original order: no better one was found\n")
@@ -85,10 +85,13 @@ test "the image and the counts match the plain linker's" (
   with_tool(() => {
     write_file("app", source.link(original))
     write_file("traces", text)
-    lines = run_command("order app traces -o new --page-size 32").stdout
-      .lines()
-      .map(line => { line.words().list().join(" ") })
+    result = run_command("order app traces -o new --page-size 32")
+    if drawn.is_empty() {
+      expect result == refusal(1, "traces: {no_traces}")
+      return
+    }
 
+    lines = result.stdout.lines().map(line => line.words().list().join(" "))
     order = order_in("new")
     expect order.sorted() == original
     expect read_file_bytes("new") == source.link(order)
@@ -109,7 +112,7 @@ test "the image and the counts match the plain linker's" (
 
 test "files that are read in pieces give the plain version's image and report" with scenarios {
   made = sample.make(2000, 40, 1)
-  text = each(made.traces, "")
+  text = each(made.traces, "trace empty 5\n")
   launches = plain_traces.parse(text, made.program.functions)
   proposed = plain_partition.propose(made.program, launches, 4096)
   expected = plain_reorder.adopt_if_better(made.program, proposed, launches, 4096)
