@@ -3,6 +3,8 @@
 import server/scenarios {
   CommandResult, check_all_or_nothing, read_file_bytes, run_command, start_command, write_file,
 }
+import ./cases
+import ./image { Symbol }
 import ./image_file
 import ./model
 import ./plain/partition as plain_partition
@@ -240,6 +242,52 @@ test "one trace is enough, even if it's empty and has no weight" with scenarios 
 
       """
     expect run_command("pages app traces --page-size 64") == CommandResult { stdout: expected }
+  })
+}
+
+// With pages of 64 bytes, `cold` keeps the other two apart.
+fn write_three_functions() {
+  sizes: List<(Text, u32)> = [("main", 8), ("cold", 64), ("init", 8)]
+  program = cases.blank_image(sizes.map(((name, size)) => Symbol { name, size }))
+  write_file("app", image_file.encode(program))
+}
+
+test "a CR inside a line is a mistake, and is reported if it's the first" with scenarios {
+  stray = "there's a CR inside this line, and only LF ends one"
+  (text, message) = each(
+    ("# launches\rtrace home 3\rmain\rinit\r", "line 1: {stray}"),
+    ("trace home 3\nmain\ninit\n# second file\rtrace rare 1\rcold\r", "line 4: {stray}"),
+    ("trace home 3\r\ntrace\rrare\r1\nmissing\n", "line 2: {stray}"),
+    ("trace home 3\n\r\rmain\rinit\n", "line 2: {stray}"),
+    (
+      "trace home 3\nmissing\n# second file\rtrace rare 1\r",
+      "line 2: the image has no function named missing",
+    ),
+  )
+
+  with_tool(() => {
+    write_three_functions()
+    write_file("traces", text)
+    write_file("new", "an earlier image")
+    expect run_command(each("order app traces -o new", "pages app traces"))
+      == refusal(1, "traces: {message}")
+    expect read_file_bytes("new") == copy "an earlier image".bytes
+  })
+}
+
+test "a CR at either end of a line is ignored" with scenarios {
+  with_tool(() => {
+    write_three_functions()
+    write_file("traces", "# launches \r\n\r# more\r\r\ntrace home 3\r\nmain\r\ninit\r")
+    expected = """
+      trace           weight  before  after
+      home                 3       2      1
+      weighted total               6      3
+      reordered: the weighted total fell by 50.0%
+
+      """
+    expect run_command("order app traces -o new --page-size 64")
+      == CommandResult { stdout: expected }
   })
 }
 
