@@ -62,7 +62,9 @@ pub spec fn is_valid(file: [u8], names: [List<u8>]) -> Bool {
     and every name in names { not lists(lines(file), 0, name) }
 }
 
-// Whether each line is ignored, a header, or one of these names.
+// Whether each line is ignored, a header, or one of these names, and has no CR inside it.
 pub spec fn has_only(lines: [List<u8>], names: [List<u8>]) -> Bool {
-  every line in lines { is_ignored(line) or is_header(line) or names.has(line) }
+  every line in lines {
+    (is_ignored(line) or is_header(line) or names.has(line)) and not line.has('\r')
+  }
 }

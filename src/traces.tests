@@ -83,6 +83,33 @@ test "a file is read as the plain reader reads it, wherever it's cut" (
   expect reading(invalid, sizes) == plain_reading(invalid)
 }
 
+table Ending | text: Str {
+  lf         | "\n"
+  cr_lf      | "\r\n"
+  cr         | "\r"
+}
+
+test "however its lines end, a file is either refused or read with none of them lost" (
+  lines: List<(Line, Ending)>,
+  piece: u8,
+  buffer: u8,
+) {
+  sizes = Sizes { piece: Int(piece) + 1, buffer: Int(buffer) + 1 }
+  var text = "trace first 1\n", meant = "trace first 1\n"
+  for (line, ending) in lines {
+    text.add("{line.text()}{ending.text}")
+    meant.add("{line.text()}\n")
+    found = reading(text, sizes)
+    expect found == plain_reading(text)
+    if found is :refused(_) {
+      expect lines.any(((_, other)) => other is :cr)
+      return
+    }
+
+    expect found == plain_reading(meant)
+  }
+}
+
 test "a line may be longer than a piece, and than the search for its end" {
   text = "trace a 9223372036854775807\n#{"x".repeat(20_000)}\nmain\n{" ".repeat(9000)}trace"
   expect reading(text, Sizes { piece: each(5000, 30_000), buffer: 100 })
