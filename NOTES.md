@@ -28,7 +28,7 @@ SPEC.md is a brief, so these were decided here. The owner may want to decide oth
 5. A damaged image or trace file is refused with a message, and nothing is written. A refusal leaves
    `--out` as it was.
 6. A hundred thousand functions take seconds.
-7. `order` and `pages` never succeed with no traces.
+7. `order` and `pages` never succeed with no traces, and no comment hides a trace.
 
 ## Other rules
 - `--out` may not be one of the inputs, a named pipe, or the file or pipe that the report is printed

@@ -41,6 +41,10 @@ names a function. A trace touches every page that holds a byte of one of its fun
 weighted total is the sum of each trace's weight times its pages. A trace of weight 0 is counted but
 doesn't affect the order, so it shows how well the order suits a launch that it wasn't made for.
 
+Lines end at LF. The space around a line is dropped, with any CR in it, so CR LF works too. A CR
+that's left inside a line is a mistake, even in a comment, which could otherwise swallow the lines
+that end with CR alone.
+
 A file with no `trace` line is refused. One is enough, even if that trace is empty or has weight 0.
 Nothing marks the end of the file, so one that's cut between lines after its first `trace` line
 can't be told from a whole one, and is accepted. If you pipe traces in, check that the program that
@@ -114,7 +118,8 @@ meanwhile.
 - If the weighted total doesn't go down, what's saved is the old image, byte for byte. A proposed
   order that lowers it is always used.
 - The proposed order has each function exactly once.
-- Both inputs are valid, and so is the new image, so it can be read back.
+- Both inputs are valid, so no comment or other line has a CR inside it. The new image is valid too,
+  so it can be read back.
 
 This is proved of every run:
 - The command's checker of images and the plain decoder, which `list` uses, call an image damaged

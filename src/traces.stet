@@ -30,12 +30,20 @@ pub spec fn Trace.has(self, slot: Slot) -> Bool {
   any part in @parts { part.has(slot) }
 }
 
-pub type Problem = not_utf8 | bad_header | bad_weight | no_header | unknown_function(Text)
+pub type Problem =
+  | stray_cr
+  | not_utf8
+  | bad_header
+  | bad_weight
+  | no_header
+  | unknown_function(Text)
+
 pub data BadLine { number: Int, problem: Problem }
 
 BadLine is Shown {
   fn text(self) -> Text {
     reason = match @problem {
+      :stray_cr => "there's a CR inside this line, and only LF ends one"
       :not_utf8 => "this isn't UTF-8"
       :bad_header => "expected one function, or `trace NAME WEIGHT`"
       :bad_weight => "a weight is a whole number from 0 to 2^63 - 1"
@@ -408,6 +416,8 @@ fn Piece.add_line(edit self, line: [u8], known: Names, edit packer: Packer, edit
     return @add_functions([slot], proof_only([line]), known, edit used)
   }
 
+  // Otherwise a comment could swallow lines that end with CR alone.
+  if line.has('\r') { fail :stray_cr }
   proof other_line(known, @lines, line)
   if not line.is_empty() and line[0] != '#' {
     @launches.push(parse_header(line))

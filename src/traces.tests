@@ -61,6 +61,9 @@ const mistakes: List<List<u8>> = [
   copy "trace a".bytes,
   copy "trace a -1".bytes,
   copy "trace a 9223372036854775808".bytes,
+  copy "# more\rtrace a 1".bytes,
+  copy "trace a\r1".bytes,
+  copy "main\rmain".bytes,
   [0xff],
 ]
 

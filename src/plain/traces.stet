@@ -18,12 +18,20 @@ pub type Weight = Int where it >= 0
 // Each function is listed once, however often the file named it.
 pub data Trace { name: Text, weight: Weight, functions: List<Id> }
 
-pub type Problem = not_utf8 | bad_header | bad_weight | no_header | unknown_function(Text)
+pub type Problem =
+  | stray_cr
+  | not_utf8
+  | bad_header
+  | bad_weight
+  | no_header
+  | unknown_function(Text)
+
 pub data BadLine { number: Int, problem: Problem }
 
 BadLine is Shown {
   fn text(self) -> Text {
     reason = match @problem {
+      :stray_cr => "there's a CR inside this line, and only LF ends one"
       :not_utf8 => "this isn't UTF-8"
       :bad_header => "expected one function, or `trace NAME WEIGHT`"
       :bad_weight => "a weight is a whole number from 0 to 2^63 - 1"
@@ -77,6 +85,7 @@ fn parse_piece(text: [u8], ids: Map<[u8], Id>, function_count: Size) -> List<Tra
   for raw_line in text.split('\n') {
     number += 1
     line = raw_line.trim()
+    if line.has('\r') { fail BadLine { number, problem: :stray_cr } }
     if line.is_empty() or line[0] == '#' { continue }
 
     // No function's name has a space, so a header is never taken for one.
