@@ -1,6 +1,7 @@
 #!/bin/sh
 # Tests the output and exit codes of the built program, $PROGRAM. It runs in an empty folder.
 set -eu
+. "$(dirname "$0")/images.sh"
 
 # Runs a command, saves what it prints in the files out and err, and checks its exit code.
 expect_exit() {
@@ -65,6 +66,28 @@ test ! -e fast
 expect_exit 0 "$PROGRAM" sample bare bare.traces --functions 300 --launches 0
 test ! -s bare.traces
 
+expect_too_large() {
+  echo 'an earlier image' > new
+  for command in "order $1 traces --out new" "pages $1 traces" "list $1"; do
+    expect_exit 1 timeout 20 "$PROGRAM" $command
+    expect_text err "$1: the image is larger than 4 GiB"
+    test ! -s out
+    test "$(cat new)" = 'an earlier image'
+  done
+}
+
+# An image has to fit in the machine's addresses, with its symbols. slow/largest_image.sh has more.
+write_image_of_size large 4294967296
+expect_exit 0 "$PROGRAM" pages large traces
+write_image_of_size large 4294967297
+expect_too_large large
+
+# One that wouldn't fit in memory either is refused all the same.
+cp app large
+truncate -s 200G large
+expect_too_large large
+rm large
+
 # A file that's mostly a hole may be larger than any list. Few file systems allow one, but tmpfs does.
 if huge=$(mktemp -p /dev/shm 2> /dev/null); then
   trap 'rm -f "$huge"' EXIT
@@ -78,5 +101,13 @@ if huge=$(mktemp -p /dev/shm 2> /dev/null); then
       expect_exit 1 "$PROGRAM" $command
       expect_text err "isn't a Wren image"
     done
+
+    # An image is too large for the machine up to 2^48 bytes, and after that too large to open.
+    cp app "$huge"
+    truncate -s 256T "$huge"
+    expect_too_large "$huge"
+    truncate -s +1 "$huge"
+    expect_exit 2 "$PROGRAM" list "$huge"
+    expect_text err 'too large'
   fi
 fi
