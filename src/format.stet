@@ -68,12 +68,21 @@ pub spec fn names(file: [u8]) -> List<List<u8>> {
 pub spec fn is_valid(file: [u8]) -> Bool {
   opaque
   is_well_formed(file)
+    and fits_the_machine(file)
     and entry(file) % 4 == 0
     and 24 <= entry(file) < code_end(file)
     and every each in names(file) { is_name(each) }
     and are_distinct(names(file))
     and has_valid_code(file, 0, function_count(file))
     and avoids_symbols(file, 24, pointers_end(file))
+}
+
+// Whether every byte has a 32-bit address, even in the symbols.
+pub spec fn fits_the_machine(file: [u8]) -> Bool { file.size <= 1 << 32 }
+
+// Whether a file has the first bytes and the size of an image.
+pub spec fn looks_like_an_image(file: [u8]) -> Bool {
+  file.starts_with("WREN") and fits_the_machine(file)
 }
 
 pub spec fn are_distinct(all: [List<u8>]) -> Bool {

@@ -79,7 +79,7 @@ pub fn load(file: Input) -> Image {
   }
 
   claim every contents: List<u8> {
-    if file.holds(contents) and not contents.starts_with(magic) {
+    if file.holds(contents) and not format.looks_like_an_image(contents) {
       every Input.bytes(_, _, to) returned _ { to <= magic.size }
     }
   }

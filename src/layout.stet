@@ -76,9 +76,9 @@ pub fn read_from(file: Input) -> (Layout, Names) {
     if format.is_valid(contents) and file.holds(contents) { succeeds or fails io.Error }
   }
 
-  // Any other kind of file may be huge, so it's refused from its first bytes.
+  // Any other file may be huge, so it's refused from its first bytes and its size.
   claim every contents: List<u8> {
-    if file.holds(contents) and not contents.starts_with(image_file.magic) {
+    if file.holds(contents) and not format.looks_like_an_image(contents) {
       every Input.bytes(_, _, to) returned _ { to <= code_start }
     }
   }
@@ -113,7 +113,7 @@ fn read_valid(file: Input) -> (Layout, Names) {
   }
 
   claim every contents: List<u8> {
-    if file.holds(contents) and not contents.starts_with(image_file.magic) {
+    if file.holds(contents) and not format.looks_like_an_image(contents) {
       every Input.bytes(_, _, to) returned _ { to <= code_start }
     }
   }
