@@ -14,9 +14,6 @@ SPEC.md is a brief, so these were decided here. The owner may want to decide oth
 - **May a program refer to its own symbols,** as to a function's name? No, such an image is refused,
   since the symbols are reordered. If the machine doesn't load them, those addresses are free for
   other uses, and the rule could go.
-- **What of an image that begins with `WREN` and doesn't fit in memory?** Its symbols are read
-  whole, and so is all of a damaged one, to say what's wrong. So it may run out of memory, and exit
-  with 102, despite rule 5. A limit on an image's size would prevent that, but none was given.
 - **May one launch get slower?** Yes, if the weighted total goes down. The report shows each launch.
 
 ## Rules that must always hold
@@ -29,6 +26,7 @@ SPEC.md is a brief, so these were decided here. The owner may want to decide oth
    `--out` as it was.
 6. A hundred thousand functions take seconds.
 7. `order` and `pages` never succeed with no traces, and no comment hides a trace.
+8. An image that's larger than the machine's addresses is refused with a message.
 
 ## Other rules
 - `--out` may not be one of the inputs, a named pipe, or the file or pipe that the report is printed
@@ -37,7 +35,8 @@ SPEC.md is a brief, so these were decided here. The owner may want to decide oth
   leaves that as it was, unless it's new.
 - An input of 64 KB or more is read in pieces, and an image more than once. If such a file changes
   meanwhile, even just in its names or permissions, the command exits with 2 and writes nothing.
-- An input of more than 2^48 bytes is refused as too large, with exit code 2.
+- An input of more than 2^48 bytes is refused as too large, with exit code 2. Up to that size, a
+  file that doesn't begin with `WREN` is reported as no image, even if it's larger than 4 GiB.
 - A page size is a power of two from 4 to 2^30, and a weight is from 0 to 2^63 - 1.
 - In a trace, the order of the functions doesn't matter, and nor does naming one twice. Traces may
   be empty or share a name.

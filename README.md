@@ -55,6 +55,9 @@ wrote them succeeded.
 Wren is an invented machine with 32-bit addresses. An image is mapped at address 0, so an address is
 also an offset in the file. Every number is 32 bits, with its lowest byte first.
 
+So an image has at most 4 GiB (4,294,967,296 bytes), with its symbols, and a larger one is refused.
+If it's an ordinary file, that's done at once and in little memory.
+
 | Part | Contents |
 |-|-|
 | header, 24 bytes | `WREN`, the entry point, and the counts of instructions, pointers, bytes of constants, and functions |
@@ -100,7 +103,11 @@ change the ordering, change both.
 | 1,000,000 | 200 | 12 million | 1.1 s | 166 MB |
 
 Those are on a processor with AVX-512. With AVX2 the third, which slow/large_app.sh runs, takes about
-a third longer. An input that's a pipe is held in memory whole.
+a third longer.
+
+An input that's a pipe or a device is held in memory whole, however large it is. So are a damaged
+image of up to 4 GiB, one line of a trace file, an image's symbols, and any image that `list`
+prints. If one doesn't fit, the command stops with exit code 102.
 
 ## What's proved, and what's tested
 
@@ -124,7 +131,7 @@ meanwhile.
 This is proved of every run:
 - The command's checker of images and the plain decoder, which `list` uses, call an image damaged
   only if it is, and accept no damaged one, as long as the file doesn't change. No file can crash
-  either of them, short of running out of memory.
+  either of them, short of running out of memory. An image of more than 4 GiB counts as damaged.
 - `order` and `pages` never succeed with no traces.
 - `order` saves only to `--out`, and not until it has accepted both inputs. `pages` writes no file.
 
@@ -143,6 +150,7 @@ The proofs stop here, and the rest is only tested:
   are tested.
 - **Finishing.** Only the readers of images are proved not to crash, and nothing is proved to end.
   That a valid trace file is accepted, and that reading, ordering and relinking succeed, is tested.
+- **Memory.** That an oversized file is refused without being read into memory is tested.
 - **A changing input.** Its size and the time of its last change are checked at run time, after
   it's read. A write that doesn't move that time, as one through a memory mapping may not, can go
   unnoticed.

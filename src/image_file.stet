@@ -18,8 +18,12 @@ import ./machine { word_size }
 
 pub const magic = "WREN"
 
+// The machine maps the whole file at address 0, and has 32-bit addresses.
+pub const max_size = 1 << 32
+
 pub type Damaged =
   | not_an_image
+  | oversized
   | truncated
   | name_not_utf8(Int)
   | trailing_bytes
@@ -29,6 +33,7 @@ Damaged is Shown {
   fn text(self) -> Text {
     match self {
       :not_an_image => "this isn't a Wren image"
+      :oversized => "the image is larger than 4 GiB, so it doesn't fit in 32-bit addresses"
       :truncated => "the image is cut short"
       :name_not_utf8(number) => "function number {number} has a name that isn't UTF-8"
       :trailing_bytes => "there's more data after the last function's name"
@@ -65,7 +70,7 @@ spec fn has_words(file: [u8], from: Int, to: Int, words: [u32]) -> Bool {
     and every index, word in words { word_at(file, from + word_size * index) == word }
 }
 
-// Reads the whole file, unless its first bytes show that it's of another kind.
+// Reads the whole file, unless its first bytes or its size rule it out.
 pub fn load(file: Input) -> Image {
   claim never panics
   claim every contents: List<u8> {
@@ -84,7 +89,7 @@ pub fn load(file: Input) -> Image {
     }
   }
 
-  if file.bytes(0, min(magic.size, file.size())) != magic.bytes { fail Damaged.not_an_image }
+  check_kind_and_size(file.bytes(0, min(magic.size, file.size())), file.size())
   bytes = file.bytes(0, file.size())
   file.check_unchanged()
   decode(bytes)
@@ -95,14 +100,19 @@ pub fn decode(bytes: [u8]) -> Image {
   claim succeeds == format.is_valid(bytes)
   claim if succeeds { is_file_of(bytes, result) }
 
-  after_magic = bytes.strip_prefix(magic) else fail Damaged.not_an_image
-  var input = cursor.new(after_magic)
+  check_kind_and_size(bytes, bytes.size)
+  var input = cursor.new(bytes[magic.size..])
   parts = read_parts(edit input, proof_only(bytes)) catch cursor.Error(_) { fail Damaged.truncated }
   if not input.is_at_end() { fail Damaged.trailing_bytes }
   proof parts_of_a_file(bytes, parts)
   program = Image(parts)
   check_addresses(program, bytes)
   program
+}
+
+fn check_kind_and_size(first_bytes: [u8], file_size: Size) {
+  if not first_bytes.starts_with(magic) { fail Damaged.not_an_image }
+  if file_size > max_size { fail Damaged.oversized }
 }
 
 // The symbols are in the code's order, so relinking would put something else at an address in them.

@@ -122,7 +122,7 @@ fn read_valid(file: Input) -> (Layout, Names) {
     result.1.slots == result.0.slots and every name in result.1.all { format.is_name(name) }
   }
 
-  if file.size() < code_start { fail Refused {} }
+  if not code_start <= file.size() <= image_file.max_size { fail Refused {} }
   header = file.bytes(0, code_start)
   entry = header.load_le32(4)
   code_end = code_start + word_size * Int(header.load_le32(8))

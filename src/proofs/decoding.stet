@@ -35,6 +35,7 @@ proof fn same_starts(file: [u8], symbols: [Symbol]) {
 
 proof fn parts_of_a_file(file: [u8], parts: Parts) {
   require has_parts(file, parts),
+    format.fits_the_machine(file),
     file[..4] == magic.bytes,
     format.symbol_start(file, parts.symbols.size) == file.size
   claim format.is_valid(file)
