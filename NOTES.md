@@ -11,9 +11,9 @@ SPEC.md is a brief, so these were decided here. The owner may want to decide oth
   isn't counted, since traces list only functions.
 - **What if a trace names a function that the image lacks?** It's refused, since a count that
   skipped it wouldn't be exact for the supplied trace.
-- **May a program refer to its own symbols,** as to a function's name? No, such an image is refused,
-  since the symbols are reordered. If the machine doesn't load them, those addresses are free for
-  other uses, and the rule could go.
+- **May one named pipe be both inputs?** It's opened once for each, so the command waits for a
+  second writer, and never ends if none comes. An unnamed pipe is refused, since it has no
+  traces left.
 - **May one launch get slower?** Yes, if the weighted total goes down. The report shows each launch.
 
 ## Rules that must always hold
@@ -27,6 +27,7 @@ SPEC.md is a brief, so these were decided here. The owner may want to decide oth
 6. A hundred thousand functions take seconds.
 7. `order` and `pages` never succeed with no traces, and no comment hides a trace.
 8. An image that's larger than the machine's addresses is refused with a message.
+9. An image that refers into its symbols is refused, since the machine loads them and they move.
 
 ## Other rules
 - `--out` may not be one of the inputs, a named pipe, or the file or pipe that the report is printed
