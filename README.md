@@ -106,9 +106,9 @@ change the ordering, change both.
 Those are on a processor with AVX-512. With AVX2 the third, which slow/large_app.sh runs, takes about
 a third longer.
 
-An input that's a pipe or a device is held in memory whole, however large it is. So are a damaged
-image of up to 4 GiB, one line of a trace file, an image's symbols, and any image that `list`
-prints. If one doesn't fit, the command stops with exit code 102.
+An input that's a pipe or a device is held in memory whole, however large it is. A damaged image of
+up to 4 GiB may be too, and so are one line of a trace file, an image's symbols, and any image that
+`list` prints. If one doesn't fit, the command stops with exit code 102.
 
 ## What's proved, and what's tested
 
