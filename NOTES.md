@@ -11,9 +11,6 @@ SPEC.md is a brief, so these were decided here. The owner may want to decide oth
   isn't counted, since traces list only functions.
 - **What if a trace names a function that the image lacks?** It's refused, since a count that
   skipped it wouldn't be exact for the supplied trace.
-- **May one named pipe be both inputs?** It's opened once for each, so the command waits for a
-  second writer, and never ends if none comes. An unnamed pipe is refused, since it has no
-  traces left.
 - **May one launch get slower?** Yes, if the weighted total goes down. The report shows each launch.
 
 ## Rules that must always hold
@@ -24,10 +21,17 @@ SPEC.md is a brief, so these were decided here. The owner may want to decide oth
 4. The original order is kept unless the weighted total goes down.
 5. A damaged image or trace file is refused with a message, and nothing is written. A refusal leaves
    `--out` as it was.
-6. A hundred thousand functions take seconds.
-7. `order` and `pages` never succeed with no traces, and no comment hides a trace.
+6. A hundred thousand functions take seconds. So does carrying 1,000 traces between two such images,
+   even if every function is renamed or all have one shape.
+7. `order`, `pages` and `carry` never succeed with no traces, and no comment hides a trace.
 8. An image that's larger than the machine's addresses is refused with a message.
 9. An image that refers into its symbols is refused, since the machine loads them and they move.
+10. `order` and `pages` accept, with NEW, whatever `carry` writes. It has the same traces, names and
+    weights, and a kept function is in a trace exactly when it was before.
+11. `carry` never matches two functions to one, and the order of either image's functions never
+    changes a match or the report.
+12. A trace only ever gains added functions.
+13. `carry` refuses traces if more than `--max-gone` percent of the functions that they list are gone.
 
 ## Other rules
 - `--out` may not be one of the inputs, a named pipe, or the file or pipe that the report is printed
@@ -43,7 +47,9 @@ SPEC.md is a brief, so these were decided here. The owner may want to decide oth
   be empty or share a name.
 - Blank lines, space around a line, CR LF and a byte-order mark are ignored in a trace file. Only its
   first mistake is reported.
-- A damaged image is reported before a mistake on a line, and that before a lack of traces.
-- `sample --launches 0` writes an empty trace file, though `order` and `pages` refuse it.
+- A damaged image is reported before a mistake on a line, and that before a lack of traces. `carry`
+  reports a damaged OLD, then a damaged NEW, then what's wrong with TRACES, then "too different". A
+  file that can't be read is reported in its turn, and an image that changed before "too different".
+- `sample --launches 0` writes an empty trace file, though the other commands refuse it.
 - Functions that no weighted trace uses keep their order among themselves.
 - The report's percentage is rounded down.

@@ -110,6 +110,9 @@ An input that's a pipe or a device is held in memory whole, however large it is.
 up to 4 GiB may be too, and so are one line of a trace file, an image's symbols, and any image that
 `list` prints. If one doesn't fit, the command stops with exit code 102.
 
+A named pipe that's given as two inputs is opened once for each, so the command waits for a second
+writer, and never ends if none comes. An unnamed pipe is refused, since it has nothing left.
+
 ## What's proved, and what's tested
 
 This is proved of the code that the command runs, from the bytes that it reads to the bytes that it
