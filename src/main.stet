@@ -10,6 +10,7 @@ import ./input { Input }
 import ./layout { Layout }
 import ./linker
 import ./listing
+import ./names { Names }
 import ./output
 import ./pages { Counts, PageSize }
 import ./promises { Comparison }
@@ -74,27 +75,47 @@ fn read_inputs(
 
   claim if succeeds { result.1.size > 0 }
 
+  (parts, known) = check_image(program, image_name)
+  (parts, read_traces(traces_name, known), known.slot_count())
+}
+
+fn check_image(program: Input, name: cli.File) -> (Layout, Names) {
   if program.size() >= min_size_for_huge_pages { cores.use_huge_pages() }
   (parts, known) = layout.read_from(program) catch e {
     match e {
       io.Error(error) => fail error
-      layout.Changed(_) => fail io.error(image_name.path(), :changed)
-      image.Invalid(reason) => fail bad_input(image_name, "{reason}")
-      image_file.Damaged(reason) => fail bad_input(image_name, "{reason}")
+      layout.Changed(_) => fail io.error(name.path(), :changed)
+      image.Invalid(reason) => fail bad_input(name, "{reason}")
+      image_file.Damaged(reason) => fail bad_input(name, "{reason}")
     }
   }
 
   program.check_unchanged()
-  found = traces.read_from(input.open(traces_name.path()), known) catch traces.BadLine(bad) {
-    fail bad_input(traces_name, "{bad}")
+  (parts, known)
+}
+
+fn read_traces(name: cli.File, known: Names) -> List<Trace> {
+  proved require traces.has_function_names(known)
+
+  found = traces.read_from(input.open(name.path()), known) catch traces.BadLine(bad) {
+    fail bad_input(name, "{bad}")
   }
 
   // A pipe whose writer failed looks like an empty file.
-  if found.is_empty() {
-    fail bad_input(traces_name, "there are no traces in this file")
+  if found.is_empty() { fail bad_input(name, "there are no traces in this file") }
+  found
+}
+
+fn check_out(out: Path, inputs: [cli.File]) {
+  for name in inputs {
+    if io.is_same_file(out, name.path()) {
+      fail cli.invalid("fnorder", "--out is one of the inputs")
+    }
   }
 
-  (parts, found, known.slot_count())
+  if is_printed_to(out) {
+    fail cli.invalid("fnorder", "--out is standard output, where the report is printed")
+  }
 }
 
 fn print(text: Str) { io.with_stdout(add => add(text)) }
@@ -130,14 +151,7 @@ fn reorder_image(
   claim never uses files except [files.read, output.save, output.Output.add]
 
   out = options.out.path()
-  if io.is_same_file(out, image_name.path()) or io.is_same_file(out, traces_name.path()) {
-    fail cli.invalid("fnorder", "--out is one of the inputs")
-  }
-
-  if is_printed_to(out) {
-    fail cli.invalid("fnorder", "--out is standard output, where the report is printed")
-  }
-
+  check_out(out, [image_name, traces_name])
   program = input.open(image_name.path())
   (parts, found, slot_count) = read_inputs(program, image_name, traces_name)
   spec listed = found
