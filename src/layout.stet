@@ -359,7 +359,7 @@ fn walk(
   (starts, symbol_starts)
 }
 
-fn names_in(symbols: [u8], symbol_starts: [Size]) -> List<[u8]> {
+pub fn names_in(symbols: [u8], symbol_starts: [Size]) -> List<[u8]> {
   proved require symbol_starts.size > 0,
     every k in 0..symbol_starts.size - 1 {
       symbol_starts[0] <= symbol_starts[k]
