@@ -4,12 +4,15 @@ import cli
 import cores
 import io
 import system
+import ./build { Build }
+import ./carry { Summary }
 import ./image { Image }
 import ./image_file
 import ./input { Input }
 import ./layout { Layout }
 import ./linker
 import ./listing
+import ./matching { Matching }
 import ./names { Names }
 import ./output
 import ./pages { Counts, PageSize }
@@ -24,6 +27,8 @@ import ./usage { Usage }
 type Command =
   | order(image: cli.File, traces: cli.File, OrderOptions)  // relink an image in a better order
   | pages(image: cli.File, traces: cli.File, PagesOptions)  // count the pages that traces touch
+  // turn an old image's traces into traces for a new one
+  | carry(old: cli.File, new: cli.File, traces: cli.File, CarryOptions)
   | list(image: cli.File)  // print an image's functions and references
   | sample(image: cli.File, traces: cli.File, SampleOptions)  // write a made-up app and its traces
 
@@ -38,6 +43,10 @@ data PagesOptions {
   page_size: PageSize = default_page_size,  // the size of a page
 }
 
+data CarryOptions {
+  out: cli.File,  // where to write the new traces
+}
+
 data SampleOptions {
   functions: sample.FunctionCount = 100_000,  // how many functions the app has
   launches: Size = 200,                       // how many traces to write
@@ -48,6 +57,7 @@ Command is cli.Cli
 SampleOptions is cli.Cli
 OrderOptions is cli.Cli { out as "-o --out FILE", page_size as "--page-size BYTES" }
 PagesOptions is cli.Cli { page_size as "--page-size BYTES" }
+CarryOptions is cli.Cli { out as "-o --out FILE" }
 
 // An input that was read, but isn't valid.
 data BadInput { message: Text }
@@ -246,6 +256,36 @@ fn count_pages(
   (used.launches, counts)
 }
 
+fn carry_traces(
+  old_name: cli.File,
+  new_name: cli.File,
+  traces_name: cli.File,
+  options: CarryOptions,
+) -> Summary {
+  out = options.out.path()
+  check_out(out, [old_name, new_name, traces_name])
+  (old_build, known) = open_build(old_name)
+  (new_build, _) = open_build(new_name)
+  found = read_traces(traces_name, known)
+  listed = carry.list_functions(found, old_build.parts.slots, known.slot_count())
+  matched = Matching.of(old_build, new_build)
+  new_names = new_build.names()
+
+  // The images have been read again, and only the first readings were checked.
+  old_build.file.check_unchanged()
+  new_build.file.check_unchanged()
+
+  carried = carry.over(listed, matched)
+  _ = output.save(out, (edit new_file) => carry.write(carried, new_names, edit new_file))
+  carry.summarize(listed, carried, matched)
+}
+
+fn open_build(name: cli.File) -> (Build, Names) {
+  file = input.open(name.path())
+  (parts, known) = check_image(file, name)
+  (Build { file, parts }, known)
+}
+
 fn read_image(file: cli.File) -> Image {
   image_file.load(input.open(file.path())) catch e {
     match e {
@@ -292,6 +332,8 @@ fn run(command: Command) {
       (launches, counts) = count_pages(image_name, traces_name, options)
       print(report.page_table(launches, [Column { title: "pages", counts }]))
     }
+    :carry(old_name, new_name, traces_name, options) =>
+      print(report.carried(carry_traces(old_name, new_name, traces_name, options)))
     :list(image_name) => list_image(image_name)
     :sample(image_name, traces_name, options) => write_sample(image_name, traces_name, options)
   }

@@ -1,8 +1,10 @@
 // These tests run the real main on a simulated machine.
 
 import server/scenarios {
-  CommandResult, check_all_or_nothing, read_file_bytes, run_command, start_command, write_file,
+  CommandResult, check_all_or_nothing, read_file, read_file_bytes, run_command, start_command,
+  write_file,
 }
+import ./apps { Function, Instruction, function }
 import ./cases
 import ./image { Symbol }
 import ./image_file
@@ -319,5 +321,130 @@ test "a reader that goes away ends the tool with 141" with scenarios {
     process = start_command("pages app traces")
     process.close_output()
     expect process.wait_for_exit(1m) == 141
+  })
+}
+
+fn with_builds(old_app: [Function], new_app: [Function], old_traces: Str, scene: fn()) {
+  scenarios.run(main, autostart: false, () => {
+    write_file("old.img", apps.link(old_app))
+    write_file("new.img", apps.link(new_app))
+    write_file("old.traces", old_traces)
+    scene()
+  })
+}
+
+const carry_command = "carry old.img new.img old.traces -o new.traces"
+
+// `parse` is renamed, `legacy` is gone, and the new build adds four functions.
+fn with_two_releases(scene: fn()) {
+  old_app = [
+    function("main", [:call("parse", 0)]),
+    function("parse", [:plain(8), :call("draw", 0)]),
+    function("legacy", [:plain(12), :plain(12), :plain(12)]),
+    function("draw", [:plain(16)]),
+    function("cold", [:plain(20)]),
+  ]
+  new_app = [
+    function("main", [
+      :call("parse2", 0),
+      :call("banner", 0),
+      :address("handler", 0),
+      :call("cold", 0),
+    ]),
+    function("parse2", [:plain(8), :call("draw", 0)]),
+    function(
+      "banner",
+      [Instruction.branch("fonts", 4)].list() + List.filled(5, Instruction.plain(24)),
+    ),
+    function("draw", [:plain(16), :plain(16)]),
+    function("cold", [:call("report", 0)]),
+    function("fonts", [:plain(28), :plain(28)]),
+    function("handler", [:plain(32)]),
+    function("report", [:plain(36)]),
+  ]
+  old_traces = """
+    # release 1
+    trace home 70
+    draw
+    main
+    parse
+    legacy
+    parse
+
+    trace idle 0
+    trace home 5
+    cold
+    parse
+
+    """
+  with_builds(old_app, new_app, old_traces, scene)
+}
+
+test "carry keeps, renames and drops each trace's functions" with scenarios {
+  with_two_releases(() => {
+    expected = """
+      trace  weight  kept  renamed  gone  added
+      home       70     2        1     1      0
+      idle        0     0        0     0      0
+      home        5     1        1     0      0
+      functions: 3 kept, 1 renamed, 1 gone, 4 added
+
+      """
+    expect run_command(carry_command) == CommandResult { stdout: expected }
+    expect read_file("new.traces")
+      == "trace home 70\nmain\nparse2\ndraw\ntrace idle 0\ntrace home 5\nparse2\ncold\n"
+  })
+}
+
+test "carrying traces to their own image only tidies them" with scenarios {
+  app = [function("trace"), function("größe#")]
+  old_traces =
+    "\u{feff} trace\t#a\u{1b}\u{a0}b  007 \r\ngröße#\r\ntrace\ntrace trace {Int.max_value()}"
+  with_builds(app, app, old_traces, () => {
+    result = run_command("carry old.img old.img old.traces --out new.traces")
+    expect result.stdout.ends_with("\nfunctions: 2 kept, 0 renamed, 0 gone, 0 added\n")
+    expect read_file("new.traces")
+      == "trace #a\u{1b}\u{a0}b 7\ntrace\ngröße#\ntrace trace {Int.max_value()}\n"
+    expect run_command("pages old.img new.traces") == run_command("pages old.img old.traces")
+  })
+}
+
+test "carry reports a damaged OLD, then a damaged NEW, then the traces" with scenarios {
+  with_two_releases(() => {
+    write_file("new.traces", "earlier traces")
+    for (name, contents, message) in [
+      ("old.traces", "# nothing\n", no_traces),
+      (
+        "old.traces",
+        "trace home 1\nmain\nbanner\n",
+        "line 3: the image has no function named banner",
+      ),
+      ("new.img", "WREN", "the image is cut short"),
+      ("old.img", "", "this isn't a Wren image"),
+    ] {
+      write_file(name, contents)
+      expect run_command(carry_command) == refusal(1, "{name}: {message}")
+    }
+
+    expect run_command("carry old.img missing missing -o new.traces")
+      == refusal(1, "old.img: this isn't a Wren image")
+    expect read_file("new.traces") == "earlier traces"
+  })
+}
+
+test "carry never overwrites an input" with scenarios {
+  with_two_releases(() => {
+    out = each("old.img", "new.img", "./old.traces")
+    had = read_file_bytes(out)
+    expect run_command("carry old.img new.img old.traces --out {out}")
+      == refusal(2, "--out is one of the inputs (see --help)")
+    expect read_file_bytes(out) == had
+  })
+}
+
+test "whatever fails, carry leaves the old file or the whole new one" with scenarios {
+  with_two_releases(() => {
+    write_file("new.traces", "earlier traces")
+    check_all_or_nothing(carry_command)
   })
 }

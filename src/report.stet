@@ -1,6 +1,7 @@
-// Formats page counts for people to read.
+// Formats counts of pages and functions for people to read.
 
 import unicode
+import ./carry { Summary, Tally }
 import ./pages { Counts }
 import ./traces { Launch }
 
@@ -30,7 +31,22 @@ pub fn page_table(launches: [Launch], columns: [Column]) -> Text {
   }
 
   rows.push(row("weighted total", "", columns.map(column => "{column.counts.weighted_total}")))
-  alignments = [unicode.Align.left] + List.filled(1 + columns.size, unicode.Align.right)
+  lined_up(rows)
+}
+
+pub fn carried(summary: Summary) -> Text {
+  var rows = [row("trace", "weight", ["kept", "renamed", "gone", "added"])].list()
+  for (trace, tally) in summary.by_trace {
+    cells = [tally.kept, tally.renamed, tally.gone, tally.added].map(count => "{count}")
+    rows.push(row(trace.name, "{trace.weight}", cells))
+  }
+
+  Tally { kept, renamed, gone, added } = summary.whole
+  lined_up(rows) + "functions: {kept} kept, {renamed} renamed, {gone} gone, {added} added\n"
+}
+
+fn lined_up(rows: [List<Text>]) -> Text {
+  alignments = [unicode.Align.left] + List.filled(rows[0].size - 1, unicode.Align.right)
   unicode.format_table(rows, alignments)
 }
 

@@ -1,0 +1,83 @@
+// Turns the traces of an old build into traces of a new one.
+
+import parallel
+import ./build { Name }
+import ./image { Id }
+import ./matching { Fate, Matching }
+import ./names { Slot }
+import ./output { Output }
+import ./traces { Launch, Trace }
+
+// A trace that has each of its functions once, in its image's order.
+pub data Listed { launch: Launch, functions: List<Id> }
+
+pub data Tally { kept: Size, renamed: Size, gone: Size, added: Size }
+
+// The numbers that `carry` prints.
+pub data Summary { by_trace: List<(Launch, Tally)>, whole: Tally }
+
+// `slots` has each function's slot.
+pub fn list_functions(take found: List<Trace>, slots: [Slot], slot_count: Size) -> List<Listed> {
+  var ids = List<Id?>.filled(slot_count, none)
+  for id, slot in slots { ids[slot] = Id(id) }
+  parallel.map(found, trace => Listed { launch: trace.launch, functions: functions_of(trace, ids) })
+}
+
+fn functions_of(trace: Trace, ids: [Id?]) -> List<Id> {
+  var functions = List<Id>()
+  for part in trace.parts {
+    var cursor = part.cursor()
+    while Slot.of(cursor.slot) is some(slot) {
+      functions.push(ids[slot] else panic("a trace only has the slots of functions"))
+      cursor.advance()
+    }
+  }
+
+  functions.sort()
+  functions.dedup()
+  functions
+}
+
+pub fn over(listed: [Listed], matched: Matching) -> List<Listed> {
+  parallel.map(listed, trace => {
+    Listed { launch: trace.launch, functions: successors(trace.functions, matched) }
+  })
+}
+
+fn successors(old_ids: [Id], matched: Matching) -> List<Id> {
+  var functions = old_ids.filter_map(id => matched.fates[id].new_id())
+  functions.sort()
+  functions
+}
+
+pub fn write(carried: [Listed], new_names: [Name], edit out: Output) {
+  for trace in carried { out.add(text_of(trace, new_names)) }
+}
+
+fn text_of(trace: Listed, new_names: [Name]) -> List<u8> {
+  var text = "trace {trace.launch.name} {trace.launch.weight}\n".into_bytes()
+  for id in trace.functions {
+    text.extend(new_names[id])
+    text.push('\n')
+  }
+
+  text
+}
+
+pub fn summarize(listed: [Listed], carried: [Listed], matched: Matching) -> Summary {
+  by_trace = parallel.filled_by(listed.size, index => {
+    fates = listed[index].functions.map(id => matched.fates[id])
+    (listed[index].launch, tally(fates, carried[index].functions.count(id => matched.is_added[id])))
+  })
+
+  Summary { by_trace, whole: tally(matched.fates, matched.is_added.count(is_added => is_added)) }
+}
+
+fn tally(fates: [Fate], added: Size) -> Tally {
+  Tally {
+    kept: fates.count(fate => fate is :kept(_)),
+    renamed: fates.count(fate => fate is :renamed(_)),
+    gone: fates.count(fate => fate is :gone),
+    added,
+  }
+}
