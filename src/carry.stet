@@ -8,6 +8,8 @@ import ./names { Slot }
 import ./output { Output }
 import ./traces { Launch, Trace }
 
+pub type Depth = Int where 0 <= it <= 1000
+
 // A trace that has each of its functions once, in its image's order.
 pub data Listed { launch: Launch, functions: List<Id> }
 
@@ -38,16 +40,47 @@ fn functions_of(trace: Trace, ids: [Id?]) -> List<Id> {
   functions
 }
 
-pub fn over(listed: [Listed], matched: Matching) -> List<Listed> {
+// `callees` has a list for each function of the new build.
+pub fn over(
+  listed: [Listed],
+  matched: Matching,
+  callees: [List<Id>],
+  depth: Depth,
+) -> List<Listed> {
   parallel.map(listed, trace => {
-    Listed { launch: trace.launch, functions: successors(trace.functions, matched) }
+    Listed { launch: trace.launch, functions: new_ids(trace.functions, matched, callees, depth) }
   })
 }
 
-fn successors(old_ids: [Id], matched: Matching) -> List<Id> {
+fn new_ids(old_ids: [Id], matched: Matching, callees: [List<Id>], depth: Depth) -> List<Id> {
   var functions = old_ids.filter_map(id => matched.fates[id].new_id())
+  var can_gain = copy matched.is_added
+
+  // Only the functions that the last step gained can lead to any more.
+  var latest = copy functions
+  for _ in 0..depth {
+    if latest.is_empty() { break }
+    latest = gain(latest, callees, edit can_gain)
+    functions.extend(latest)
+  }
+
   functions.sort()
   functions
+}
+
+// Returns the callers' callees that can be gained, which then can't be gained again.
+fn gain(callers: [Id], callees: [List<Id>], edit can_gain: [Bool]) -> List<Id> {
+  var gained = List<Id>()
+  for caller in callers {
+    for callee in callees[caller] {
+      if can_gain[callee] {
+        can_gain[callee] = false
+        gained.push(callee)
+      }
+    }
+  }
+
+  gained
 }
 
 pub fn write(carried: [Listed], new_names: [Name], edit out: Output) {

@@ -44,7 +44,8 @@ data PagesOptions {
 }
 
 data CarryOptions {
-  out: cli.File,  // where to write the new traces
+  out: cli.File,           // where to write the new traces
+  depth: carry.Depth = 1,  // how many calls deep a trace gains added functions
 }
 
 data SampleOptions {
@@ -57,7 +58,7 @@ Command is cli.Cli
 SampleOptions is cli.Cli
 OrderOptions is cli.Cli { out as "-o --out FILE", page_size as "--page-size BYTES" }
 PagesOptions is cli.Cli { page_size as "--page-size BYTES" }
-CarryOptions is cli.Cli { out as "-o --out FILE" }
+CarryOptions is cli.Cli { out as "-o --out FILE", depth as "--depth N" }
 
 // An input that was read, but isn't valid.
 data BadInput { message: Text }
@@ -270,12 +271,15 @@ fn carry_traces(
   listed = carry.list_functions(found, old_build.parts.slots, known.slot_count())
   matched = Matching.of(old_build, new_build)
   new_names = new_build.names()
+  callees = List.filled_by(new_names.size, id => new_build.callees(id)) catch layout.Changed(_) {
+    fail io.error(new_name.path(), :changed)
+  }
 
   // The images have been read again, and only the first readings were checked.
   old_build.file.check_unchanged()
   new_build.file.check_unchanged()
 
-  carried = carry.over(listed, matched)
+  carried = carry.over(listed, matched, callees, options.depth)
   _ = output.save(out, (edit new_file) => carry.write(carried, new_names, edit new_file))
   carry.summarize(listed, carried, matched)
 }

@@ -390,9 +390,48 @@ test "carry keeps, renames and drops each trace's functions" with scenarios {
       functions: 3 kept, 1 renamed, 1 gone, 4 added
 
       """
-    expect run_command(carry_command) == CommandResult { stdout: expected }
+    expect run_command("{carry_command} --depth 0") == CommandResult { stdout: expected }
     expect read_file("new.traces")
       == "trace home 70\nmain\nparse2\ndraw\ntrace idle 0\ntrace home 5\nparse2\ncold\n"
+  })
+}
+
+test "a trace gains the added functions that it calls, one call deep by default" with scenarios {
+  with_two_releases(() => {
+    (option, added, gained) = each(("", 1, ""), (" --depth 1000", 2, "fonts\n"))
+    expected = """
+      trace  weight  kept  renamed  gone  added
+      home       70     2        1     1      {added}
+      idle        0     0        0     0      0
+      home        5     1        1     0      1
+      functions: 3 kept, 1 renamed, 1 gone, 4 added
+
+      """
+    expect run_command(carry_command + option) == CommandResult { stdout: expected }
+    expect read_file("new.traces")
+      == "trace home 70\nmain\nparse2\nbanner\ndraw\n{gained}"
+        + "trace idle 0\ntrace home 5\nparse2\ncold\nreport\n"
+    expect run_command("pages new.img new.traces --page-size 4").stdout
+      .ends_with(if added == 1 { " 1295\n" } else { " 1505\n" })
+  })
+}
+
+test "each step gains one more link of a chain, in either order" with scenarios {
+  chain = List.filled_by(5, id => function("f{id}", [:call("f{(id + 1) % 5}", 0)]))
+  new_app = each(chain, chain.reversed())
+  depth = each(0..6)
+  with_builds([function("f0")], new_app, "trace home 1\nf0\n", () => {
+    expect run_command("{carry_command} --depth {depth}").exit_code == 0
+    names = new_app.map(one => one.name).filter(name => name <= "f{depth}")
+    expect read_file("new.traces") == "trace home 1\n{names.join("\n")}\n"
+  })
+}
+
+test "a depth is from 0 to 1000" with scenarios {
+  with_two_releases(() => {
+    result = run_command("{carry_command} --depth {each("-1", "1001", "1.5")}")
+    expect result.exit_code == 2 and result.stderr.contains("--depth")
+    expect read_file("new.traces") is none
   })
 }
 
