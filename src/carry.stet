@@ -9,6 +9,7 @@ import ./output { Output }
 import ./traces { Launch, Trace }
 
 pub type Depth = Int where 0 <= it <= 1000
+pub type Percent = Int where 0 <= it <= 100
 
 // A trace that has each of its functions once, in its image's order.
 pub data Listed { launch: Launch, functions: List<Id> }
@@ -38,6 +39,32 @@ fn functions_of(trace: Trace, ids: [Id?]) -> List<Id> {
   functions.sort()
   functions.dedup()
   functions
+}
+
+pub data TooDifferent { gone: Size, listed: Size }
+
+TooDifferent is Shown {
+  fn text(self) -> Text {
+    "the images are too different: {@gone} of the {@listed} functions in these traces are gone, "
+      + "which is more than --max-gone allows"
+  }
+}
+
+// Each function counts once, however many traces list it and whatever their weights.
+pub fn check_gone(all: [Listed], matched: Matching, max_gone: Percent) fails TooDifferent {
+  var is_listed = List.filled(matched.fates.size, false)
+  for trace in all {
+    for id in trace.functions { is_listed[id] = true }
+  }
+
+  var listed: Size = 0, gone: Size = 0
+  for id, fate in matched.fates {
+    if not is_listed[id] { continue }
+    listed += 1
+    if fate is :gone { gone += 1 }
+  }
+
+  if 100 * gone > max_gone * listed { fail TooDifferent { gone, listed } }
 }
 
 // `callees` has a list for each function of the new build.

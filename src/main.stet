@@ -44,8 +44,9 @@ data PagesOptions {
 }
 
 data CarryOptions {
-  out: cli.File,           // where to write the new traces
-  depth: carry.Depth = 1,  // how many calls deep a trace gains added functions
+  out: cli.File,                 // where to write the new traces
+  depth: carry.Depth = 1,        // how many calls deep a trace gains added functions
+  max_gone: carry.Percent = 50,  // how many of the traced functions may be gone
 }
 
 data SampleOptions {
@@ -58,7 +59,10 @@ Command is cli.Cli
 SampleOptions is cli.Cli
 OrderOptions is cli.Cli { out as "-o --out FILE", page_size as "--page-size BYTES" }
 PagesOptions is cli.Cli { page_size as "--page-size BYTES" }
-CarryOptions is cli.Cli { out as "-o --out FILE", depth as "--depth N" }
+
+CarryOptions is cli.Cli {
+  out as "-o --out FILE", depth as "--depth N", max_gone as "--max-gone PERCENT"
+}
 
 // An input that was read, but isn't valid.
 data BadInput { message: Text }
@@ -278,6 +282,10 @@ fn carry_traces(
   // The images have been read again, and only the first readings were checked.
   old_build.file.check_unchanged()
   new_build.file.check_unchanged()
+
+  carry.check_gone(listed, matched, options.max_gone) catch reason {
+    fail bad_input(traces_name, "{reason}")
+  }
 
   carried = carry.over(listed, matched, callees, options.depth)
   _ = output.save(out, (edit new_file) => carry.write(carried, new_names, edit new_file))

@@ -427,10 +427,89 @@ test "each step gains one more link of a chain, in either order" with scenarios 
   })
 }
 
-test "a depth is from 0 to 1000" with scenarios {
+// Only `d` is renamed. The shapes of `a1`, `a2` and `b` are ambiguous, and `c`'s has changed.
+fn with_lookalikes(old_traces: Str, scene: fn()) {
+  unchanged = [function("same", [:plain(20)]), function("main2")].list()
+  old_app = [
+    function("main", [:call("a1", 0)]),
+    function("a1", [:plain(8)]),
+    function("a2", [:plain(8)]),
+    function("b", [:plain(12)]),
+    function("c", [:call("main2", 0), :plain(16)]),
+    function("d", [:plain(20)]),
+  ]
+  new_app = [
+    function("main", [:call("a", 0)]),
+    function("a", [:plain(8)]),
+    function("b1", [:plain(12)]),
+    function("b2", [:plain(12)]),
+    function("c1", [:branch("main2", 0), :plain(16)]),
+    function("d1", [:plain(20)]),
+  ]
+  with_builds(old_app.list() + unchanged, new_app.list() + unchanged, old_traces, scene)
+}
+
+fn too_different(gone: Int, listed: Int) -> CommandResult {
+  refusal(
+    1,
+    "old.traces: the images are too different: {gone} of the {listed} functions in these traces "
+      + "are gone, which is more than --max-gone allows",
+  )
+}
+
+test "by default, half of the listed functions may be gone" with scenarios {
+  with_lookalikes("trace one 2\nmain\na1\nb\nc\nd\ntrace two 1\nsame\n", () => {
+    expect run_command("{carry_command} --max-gone 49") == too_different(3, 6)
+    expected = """
+      trace  weight  kept  renamed  gone  added
+      one         2     1        1     3      0
+      two         1     1        0     0      0
+      functions: 3 kept, 1 renamed, 4 gone, 4 added
+
+      """
+    expect run_command("{carry_command} --depth 0") == CommandResult { stdout: expected }
+  })
+}
+
+test "each listed function counts once toward too different, at any weight" with scenarios {
+  old_traces = "trace one 9\nmain\nb\ntrace two 9\nmain\ntrace three 9\nmain\ntrace rare 0\nc\n"
+  with_lookalikes(old_traces, () => {
+    write_file("new.traces", "earlier traces")
+    expect run_command(carry_command + each("", " --max-gone 66")) == too_different(2, 3)
+    expect read_file("new.traces") == "earlier traces"
+
+    expected = """
+      trace  weight  kept  renamed  gone  added
+      one         9     1        0     1      1
+      two         9     1        0     0      1
+      three       9     1        0     0      1
+      rare        0     0        0     1      0
+      functions: 3 kept, 1 renamed, 4 gone, 4 added
+
+      """
+    expect run_command("{carry_command} --max-gone 67") == CommandResult { stdout: expected }
+  })
+}
+
+test "traces that list nothing pass, and a mistake comes before too different" with scenarios {
+  with_lookalikes("trace idle 0\n", () => {
+    expect run_command("{carry_command} --max-gone 0").exit_code == 0
+
+    write_file("old.traces", "trace one 1\nb\n")
+    expect run_command("{carry_command} --max-gone 100").exit_code == 0
+    expect read_file("new.traces") == "trace one 1\n"
+
+    write_file("old.traces", "trace one 1\nb\nb1\n")
+    expect run_command(carry_command)
+      == refusal(1, "old.traces: line 3: the image has no function named b1")
+  })
+}
+
+test "a depth is from 0 to 1000, and a percentage from 0 to 100" with scenarios {
   with_two_releases(() => {
-    result = run_command("{carry_command} --depth {each("-1", "1001", "1.5")}")
-    expect result.exit_code == 2 and result.stderr.contains("--depth")
+    (option, too_high) = each(("--depth", "1001"), ("--max-gone", "101"))
+    result = run_command("{carry_command} {option} {each("-1", too_high, "1.5")}")
+    expect result.exit_code == 2 and result.stderr.contains(option)
     expect read_file("new.traces") is none
   })
 }
