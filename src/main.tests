@@ -1,10 +1,12 @@
 // These tests run the real main on a simulated machine.
 
+import random
 import server/scenarios {
   CommandResult, check_all_or_nothing, read_file, read_file_bytes, run_command, start_command,
   write_file,
 }
 import ./apps { Function, Instruction, function }
+import ./carry_model { Releases }
 import ./cases
 import ./image { Symbol }
 import ./image_file
@@ -511,6 +513,37 @@ test "a depth is from 0 to 1000, and a percentage from 0 to 100" with scenarios 
     result = run_command("{carry_command} {option} {each("-1", too_high, "1.5")}")
     expect result.exit_code == 2 and result.stderr.contains(option)
     expect read_file("new.traces") is none
+  })
+}
+
+test "carry agrees with the model, and the images' orders don't change its report" (seed: u32)
+    with scenarios {
+  var rng = random.new(seed)
+  drawn = Releases.drawn(edit rng)
+  (depth, max_gone) = (rng.below(4), [0, 50, 75, 100, 100, 100][rng.below(6)])
+  var shuffled = copy drawn
+  rng.shuffle(edit shuffled.old_app)
+  rng.shuffle(edit shuffled.new_app)
+
+  command = "{carry_command} --depth {depth} --max-gone {max_gone}"
+  (kept, renamed, gone) = drawn.counts(drawn.traces.flat_map(trace => trace.functions))
+  with_builds(drawn.old_app, drawn.new_app, carry_model.text_of(drawn.traces), () => {
+    result = run_command(command)
+    if 100 * gone > max_gone * (kept + renamed + gone) {
+      expect result == too_different(gone, kept + renamed + gone)
+    } else {
+      expect result.stdout.lines().map(line => line.words().list().join(" ")) == drawn.report(depth)
+      expect read_file("new.traces") == carry_model.text_of(drawn.carried(depth))
+      expect run_command("pages new.img new.traces").exit_code == 0
+      expect run_command("order new.img new.traces -o fast.img --page-size 16").exit_code == 0
+    }
+
+    write_file("old.img", apps.link(shuffled.old_app))
+    write_file("new.img", apps.link(shuffled.new_app))
+    expect run_command(command) == result
+    if result.exit_code == 0 {
+      expect read_file("new.traces") == carry_model.text_of(shuffled.carried(depth))
+    }
   })
 }
 
