@@ -91,7 +91,7 @@ fn new_ids(old_ids: [Id], matched: Matching, callees: [List<Id>], depth: Depth) 
     functions.extend(latest)
   }
 
-  functions.sort()
+  functions.sort_by_int(id => id)
   functions
 }
 
@@ -107,6 +107,8 @@ fn gain(callers: [Id], callees: [List<Id>], edit can_gain: [Bool]) -> List<Id> {
     }
   }
 
+  // The next step then reads `callees` in order, which is much quicker.
+  gained.sort_by_int(id => id)
   gained
 }
 
