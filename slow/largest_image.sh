@@ -8,12 +8,15 @@ printf 'trace home 1\nmain\n' > traces
 write_image_of_size old.img 4294967296
 "$PROGRAM" order old.img traces --out new.img > report
 cmp old.img new.img
+"$PROGRAM" carry old.img new.img traces --out new.traces > report
+cmp traces new.traces
 rm new.img
 "$PROGRAM" list old.img > listing
 grep -qx 'function main 24 4' listing
 
 write_image_of_size old.img 4294967297
-for command in 'order /dev/stdin traces --out new.img' 'pages /dev/stdin traces' 'list /dev/stdin'; do
+for command in 'order /dev/stdin traces --out new.img' 'pages /dev/stdin traces' 'list /dev/stdin' \
+  'carry /dev/stdin old.img traces --out new.img'; do
   code=0
   cat old.img | "$PROGRAM" $command > out 2> error || code=$?
   test "$code" = 1
