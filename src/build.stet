@@ -3,6 +3,8 @@
 // The file has been checked, and is read again a function at a time. If it has changed since, the
 // answers mean nothing, so a caller has to ask whether it has.
 
+import ./carrying
+import ./format
 import ./image { Id }
 import ./input { Input }
 import ./layout { Layout }
@@ -10,18 +12,32 @@ import ./machine { Address, word_size }
 
 pub data Build { file: Input, parts: Layout }
 
+// Whether this was read from a valid image with these contents.
+pub spec fn Build.is_of(self, contents: [u8]) -> Bool {
+  @file.holds(contents) and @parts.describes(contents) and format.is_valid(contents)
+}
+
 pub type Name = List<u8>
 
 // A function's instructions, with each reference's operand cleared.
 pub type Shape = List<u32>
 
 pub fn Build.names(self) -> List<Name> {
+  claim every contents: List<u8> {
+    if succeeds and @is_of(contents) { result == format.names(contents) }
+  }
+
   starts = @parts.symbol_starts
   symbols = @file.bytes(starts[0], starts[@parts.count()])
   layout.names_in(symbols, starts).map(name => copy name)
 }
 
 pub fn Build.shape(self, id: Int) -> Shape {
+  require 0 <= id < @parts.count()
+  claim every contents: List<u8> {
+    if succeeds and @is_of(contents) { result == carrying.shape(contents, id) }
+  }
+
   @code(id)
     .load_le32s(word => if machine.kind(word) is :plain { word } else { machine.kind(word).bits })
 }

@@ -35,6 +35,9 @@ pub type Layout {
   claim @header.size == code_start
   claim @starts.size == @slots.size + 1 and format.are_starts(@starts)
   claim @symbol_starts.size == @slots.size + 1 and format.is_rising(@symbol_starts)
+  claim every k in 0..@slots.size {
+    @symbol_starts[k] + symbol_header_size <= @symbol_starts[k + 1]
+  }
   claim @starts[@slots.size] <= @pointers_end <= @symbol_starts[0]
   claim @pointers_end % word_size == 0
 
