@@ -42,26 +42,90 @@ pub fn Build.shape(self, id: Int) -> Shape {
     .load_le32s(word => if machine.kind(word) is :plain { word } else { machine.kind(word).bits })
 }
 
+// Whether these are the functions that the code from `from` up to `to` calls or branches into.
+pub spec fn are_callees(ids: [Id], file: [u8], from: Int, to: Int) -> Bool {
+  opaque
+  every id: Id {
+    ids.has(id) == (id < format.function_count(file) and carrying.jumps_into(file, from, to, id))
+  }
+}
+
 // Returns each function that this one calls or branches into, once.
 pub fn Build.callees(self, id: Int) -> List<Id> {
-  code = @code(id)
-  var callees = List<Id>()
-  for offset in 0..code.size by word_size {
-    word = code.load_le32(offset)
-    if machine.is_jump(word)
-        and machine.target(word, Address(@parts.starts[id] + offset)) is some(target) {
-      callees.push(@function_at(target) else fail layout.Changed {})
+  require 0 <= id < @parts.count()
+  claim every contents: List<u8> {
+    if succeeds and @is_of(contents) {
+      are_callees(
+        result,
+        contents,
+        format.function_start(contents, id),
+        format.function_start(contents, id + 1),
+      )
     }
   }
 
-  callees.sort()
-  callees.dedup()
-  callees
+  (start, code) = (Int(@parts.starts[id]), @code(id))
+  var callees = List<Id>()
+  for index in 0..code.size / word_size {
+    invariant every contents: List<u8> {
+      if @is_of(contents) {
+        are_callees(callees, contents, start, start + word_size * index)
+      }
+    }
+
+    offset = word_size * index
+    word = code.load_le32(offset)
+    spec earlier = callees
+    if machine.is_jump(word) and machine.target(word, Address(start + offset)) is some(target) {
+      callees.push(@function_at(target) else fail layout.Changed {})
+    }
+
+    prove every contents: List<u8> {
+      if @is_of(contents) {
+        are_callees(callees, contents, start, start + offset + word_size)
+      }
+    } by {
+      if @is_of(contents) {
+        prove word == format.word_at(contents, start + offset)
+        prove @parts.starts == format.function_starts(contents)
+        one_more_word(earlier, callees, contents, start, start + offset)
+      }
+    }
+  }
+
+  in_order(callees)
+}
+
+// Returns each id once, from the lowest to the highest.
+pub fn in_order(take ids: List<Id>) -> List<Id> {
+  claim format.is_rising(result) and every id: Id { result.has(id) == (old ids).has(id) }
+
+  ids.sort()
+  ids.dedup()
+  ids
 }
 
 fn Build.code(self, id: Int) -> List<u8> { @file.bytes(@parts.starts[id], @parts.starts[id + 1]) }
 
 fn Build.function_at(self, address: Address) -> Id? {
+  claim every id in 0..@parts.count() {
+    (result is some(found) and found == id)
+      == (@parts.starts[id] <= address < @parts.starts[id + 1])
+  }
+
+  claim if result is some(found) { found < @parts.count() }
+
   if not image.code_start <= address < @parts.code_end() { return none }
   Id(@parts.starts.partition_point(start => start <= address) - 1)
+}
+
+proof fn one_more_word(before: [Id], after: [Id], file: [u8], from: Int, at: Int) {
+  require are_callees(before, file, from, at), from <= at, at % 4 == 0
+  require every id: Id {
+    after.has(id)
+      == (before.has(id)
+        or (id < format.function_count(file) and carrying.is_jump_into(file, at, id)))
+  }
+
+  claim are_callees(after, file, from, at + 4)
 }

@@ -30,3 +30,46 @@ pub spec fn is_renamed(old_image: [u8], i: Int, new_image: [u8], j: Int) -> Bool
     and stands_out(new_image, j, old_image)
     and shape(old_image, i) == shape(new_image, j)
 }
+
+// Whether the old image's i-th function is the new one's j-th.
+pub spec fn became(old_image: [u8], i: Int, new_image: [u8], j: Int) -> Bool {
+  format.name(old_image, i) == format.name(new_image, j) or is_renamed(old_image, i, new_image, j)
+}
+
+pub spec fn is_gone(old_image: [u8], i: Int, new_image: [u8]) -> Bool {
+  every j in 0..function_count(new_image) { not became(old_image, i, new_image, j) }
+}
+
+pub spec fn is_added(old_image: [u8], new_image: [u8], j: Int) -> Bool {
+  every i in 0..function_count(old_image) { not became(old_image, i, new_image, j) }
+}
+
+// Whether the code from `from` up to `to` calls or branches into the j-th function.
+pub spec fn jumps_into(file: [u8], from: Int, to: Int, j: Int) -> Bool {
+  opaque
+  any at in from..to { at % 4 == 0 and is_jump_into(file, at, j) }
+}
+
+pub spec fn is_jump_into(file: [u8], at: Int, j: Int) -> Bool {
+  word = word_at(file, at)
+  word % 4 is 1 | 2
+    and function_start(file, j) <= format.target(word, at) < function_start(file, j + 1)
+}
+
+// Whether a trace has the new image's j-th function after this many steps. `listed` says which of
+// the old image's functions it had.
+pub spec fn has(old_image: [u8], new_image: [u8], listed: [Bool], steps: Int, j: Int) -> Bool {
+  opaque
+
+  decreases steps
+
+  if steps <= 0 {
+    return any i in 0..listed.size { listed[i] and became(old_image, i, new_image, j) }
+  }
+
+  has(old_image, new_image, listed, steps - 1, j)
+    or (is_added(old_image, new_image, j) and any k in 0..function_count(new_image) {
+      has(old_image, new_image, listed, steps - 1, k)
+        and jumps_into(new_image, function_start(new_image, k), function_start(new_image, k + 1), j)
+    })
+}

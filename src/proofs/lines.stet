@@ -25,7 +25,7 @@ proof fn missed_line(text: [u8], bounds: [Size], line: Int) {
   claim every byte in trimmed_line(text, bounds, line) { byte != '\n' }
 }
 
-proof fn lines_join(file: [u8], from: Int, middle: Int, to: Int) {
+pub proof fn lines_join(file: [u8], from: Int, middle: Int, to: Int) {
   require from <= middle <= to
   claim lines_between(file, from, to)
     == lines_between(file, from, middle) + lines_between(file, middle, to)
@@ -73,7 +73,7 @@ proof fn buffered_lines(
   }
 }
 
-proof fn one_line(file: [u8], start: Int, feed: Int, to: Int) {
+pub proof fn one_line(file: [u8], start: Int, feed: Int, to: Int) {
   require is_line_start(file, start), start <= feed <= file.size, start < to <= feed + 1
   require feed == file.size or file[feed] == '\n', every at in start..feed { file[at] != '\n' }
   claim lines_between(file, start, to) == [file[start..feed].trim()]
