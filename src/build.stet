@@ -50,8 +50,25 @@ pub spec fn are_callees(ids: [Id], file: [u8], from: Int, to: Int) -> Bool {
   }
 }
 
+pub spec fn is_call_graph(graph: [List<Id>], file: [u8]) -> Bool {
+  graph.size == format.function_count(file) and every k, ids in graph {
+    are_callees(ids, file, format.function_start(file, k), format.function_start(file, k + 1))
+  }
+}
+
+// Returns each function's callees.
+pub fn Build.call_graph(self) -> List<List<Id>> {
+  claim every contents: List<u8> {
+    if succeeds and @is_of(contents) { is_call_graph(result, contents) }
+  }
+
+  var graph = List<List<Id>>()
+  for id in 0..@parts.count() { graph.push(@callees(id)) }
+  graph
+}
+
 // Returns each function that this one calls or branches into, once.
-pub fn Build.callees(self, id: Int) -> List<Id> {
+fn Build.callees(self, id: Int) -> List<Id> {
   require 0 <= id < @parts.count()
   claim every contents: List<u8> {
     if succeeds and @is_of(contents) {

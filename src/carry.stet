@@ -19,22 +19,32 @@ pub type Percent = Int where 0 <= it <= 100
 // A trace that has each of its functions once, in its image's order.
 pub data Listed { launch: Launch, functions: List<Id> }
 
+pub data Inputs {
+  listed: List<Listed>,  // The old build's traces.
+  matched: Matching,
+  callees: List<List<Id>>,  // For each function of the new build.
+  new_names: List<Name>,
+}
+
 pub data Tally { kept: Size, renamed: Size, gone: Size, added: Size }
 
 // The numbers that `carry` prints.
-pub data Summary { by_trace: List<(Launch, Tally)>, whole: Tally }
+pub data Summary { launches: List<Launch>, by_trace: List<Tally>, whole: Tally }
+
+pub spec fn are_listed(listed: [Listed], found: [Trace], slots: [Slot]) -> Bool {
+  opaque
+  listed.size == found.size and every index, trace in listed {
+    trace.launch == found[index].launch and every id: Id {
+      trace.functions.has(id) == (id < slots.size and found[index].has(slots[id]))
+    }
+  }
+}
 
 // `slots` has each function's slot.
 pub fn list_functions(found: List<Trace>, slots: [Slot], slot_count: Size) -> List<Listed> {
-  claim result.size == found.size and every index, trace in result {
-    trace.launch == found[index].launch
-      and format.is_rising(trace.functions)
-      and if image.are_different(slots) {
-        every id: Id {
-          trace.functions.has(id) == (id < slots.size and found[index].has(slots[id]))
-        }
-      }
-  }
+  proved require image.are_different(slots)
+  claim are_listed(result, found, slots)
+  claim every trace in result { format.is_rising(trace.functions) }
 
   var ids = List<Id?>.filled(slot_count, none)
   for id, slot in slots {
@@ -100,12 +110,15 @@ pub spec fn is_in_any(all: [Listed], id: Int) -> Bool {
   }
 }
 
+pub spec fn has_lost_more(all: [Listed], matched: Matching, max_gone: Int) -> Bool {
+  ids = range_list(0, matched.fates.size)
+  gone = ids.count(id => is_in_any(all, id) and matched.fates.get(id) == :gone)
+  100 * gone > max_gone * ids.count(id => is_in_any(all, id))
+}
+
 // Each function counts once, however many traces list it and whatever their weights.
 pub fn check_gone(all: [Listed], matched: Matching, max_gone: Percent) fails TooDifferent {
-  spec ids = range_list(0, matched.fates.size)
-  claim fails
-    == (100 * ids.count(id => is_in_any(all, id) and matched.fates.get(id) == :gone)
-      > max_gone * ids.count(id => is_in_any(all, id)))
+  claim fails == has_lost_more(all, matched, max_gone)
 
   var is_listed = List.filled(matched.fates.size, false)
   for done, trace in all {
@@ -143,6 +156,7 @@ pub spec fn are_carried(
   callees: [List<Id>],
   depth: Int,
 ) -> Bool {
+  opaque
   carried.size == listed.size and every index, trace in carried {
     trace.launch == listed[index].launch
       and format.is_rising(trace.functions)
@@ -153,7 +167,6 @@ pub spec fn are_carried(
   }
 }
 
-// `callees` has a list for each function of the new build.
 pub fn over(
   listed: [Listed],
   matched: Matching,
@@ -234,12 +247,11 @@ fn gain(callers: [Id], callees: [List<Id>], edit can_gain: [Bool]) -> List<Id> {
 }
 
 pub fn write(carried: [Listed], new_names: [Name], edit out: Output) {
-  claim if succeeds {
-    out.written == old out.written + spelled(lines_of(carried, new_names))
-  }
+  proved require out.written.is_empty()
+  claim if succeeds { is_text_of(out.written, carried, new_names) }
 
   for done, trace in carried {
-    invariant out.written == old out.written + spelled(lines_of(carried[..done], new_names))
+    invariant out.written == spelled(lines_of(carried[..done], new_names))
 
     out.add(text_of(trace, new_names))
   }
@@ -260,12 +272,18 @@ fn text_of(trace: Listed, new_names: [Name]) -> List<u8> {
 }
 
 pub fn summarize(listed: [Listed], carried: [Listed], matched: Matching) -> Summary {
+  claim result.launches == listed.map(trace => trace.launch)
+
   by_trace = parallel.filled_by(listed.size, index => {
     fates = listed[index].functions.map(id => matched.fates[id])
-    (listed[index].launch, tally(fates, carried[index].functions.count(id => matched.is_added[id])))
+    tally(fates, carried[index].functions.count(id => matched.is_added[id]))
   })
 
-  Summary { by_trace, whole: tally(matched.fates, matched.is_added.count(is_added => is_added)) }
+  Summary {
+    launches: listed.map(trace => trace.launch),
+    by_trace,
+    whole: tally(matched.fates, matched.is_added.count(is_added => is_added)),
+  }
 }
 
 fn tally(fates: [Fate], added: Size) -> Tally {

@@ -73,3 +73,44 @@ pub spec fn has(old_image: [u8], new_image: [u8], listed: [Bool], steps: Int, j:
         and jumps_into(new_image, function_start(new_image, k), function_start(new_image, k + 1), j)
     })
 }
+
+// However many steps are taken, a kept function is in a trace exactly when it was before.
+pub proof fn kept_is_as_it_was(
+  old_image: [u8],
+  new_image: [u8],
+  listed: [Bool],
+  steps: Int,
+  i: Int,
+  j: Int,
+) {
+  require format.is_valid(old_image), listed.size == function_count(old_image)
+  require 0 <= i < listed.size, 0 <= j < function_count(new_image)
+  require format.name(old_image, i) == format.name(new_image, j)
+  decreases steps
+  claim has(old_image, new_image, listed, steps, j) == listed[i]
+
+  prove format.names(old_image)[i] == format.name(new_image, j)
+  prove every other in 0..listed.size { became(old_image, other, new_image, j) == (other == i) }
+
+  if steps > 0 {
+    kept_is_as_it_was(old_image, new_image, listed, steps - 1, i, j)
+  }
+}
+
+// A trace loses nothing on the way, and only gains added functions.
+pub proof fn only_added_are_gained(
+  old_image: [u8],
+  new_image: [u8],
+  listed: [Bool],
+  steps: Int,
+  j: Int,
+) {
+  require not is_added(old_image, new_image, j)
+  decreases steps
+  claim has(old_image, new_image, listed, steps, j)
+    == any i in 0..listed.size { listed[i] and became(old_image, i, new_image, j) }
+
+  if steps > 0 {
+    only_added_are_gained(old_image, new_image, listed, steps - 1, j)
+  }
+}

@@ -4,8 +4,9 @@ import cli
 import cores
 import io
 import system
-import ./build { Build }
-import ./carry { Summary }
+import ./build { Build, Name }
+import ./carry { Listed, Summary }
+import ./format
 import ./image { Image }
 import ./image_file
 import ./input { Input }
@@ -20,6 +21,7 @@ import ./promises { Comparison }
 import ./reorder { Outcome }
 import ./report { Column }
 import ./sample
+import ./trace_format
 import ./traces { Launch, Trace }
 import ./usage { Usage }
 
@@ -111,6 +113,12 @@ fn check_image(program: Input, name: cli.File) -> (Layout, Names) {
 
 fn read_traces(name: cli.File, known: Names) -> List<Trace> {
   proved require traces.has_function_names(known)
+  claim if succeeds { result.size > 0 }
+  claim every text: List<u8> {
+    if succeeds and input.holds(name.path(), text) {
+      traces.are_read_from(result, trace_format.lines(text), known.all, known.slots)
+    }
+  }
 
   found = traces.read_from(input.open(name.path()), known) catch traces.BadLine(bad) {
     fail bad_input(name, "{bad}")
@@ -261,21 +269,80 @@ fn count_pages(
   (used.launches, counts)
 }
 
+// Also returns what was saved, for the claim to speak of.
 fn carry_traces(
   old_name: cli.File,
   new_name: cli.File,
   traces_name: cli.File,
   options: CarryOptions,
-) -> Summary {
+) -> (Summary, ProofOnly<List<u8>>) {
+  // What's saved is valid for the new image, and has each trace with the functions that it should.
+  claim every old_image: List<u8> {
+    every new_image: List<u8> {
+      every text: List<u8> {
+        if succeeds
+            and input.holds(old_name.path(), old_image)
+            and input.holds(new_name.path(), new_image)
+            and input.holds(traces_name.path(), text) {
+          promises.is_carried(
+            old_image, new_image, text, options.depth, result.1, result.0.launches,
+          ) and not promises.is_too_different(old_image, new_image, text, options.max_gone)
+        }
+      }
+    }
+  }
+
+  claim if succeeds { result.0.launches.size > 0 }
+
+  // Only --out is written, and not until the inputs have been accepted.
+  claim before output.save(path, _) { path == options.out.path() and carry.check_gone returned _ }
+  claim never uses files except [files.read, output.save, output.Output.add]
+
   out = options.out.path()
   check_out(out, [old_name, new_name, traces_name])
-  (old_build, known) = open_build(old_name)
-  (new_build, _) = open_build(new_name)
+  inputs = read_for_carrying(old_name, new_name, traces_name)
+  carry.check_gone(inputs.listed, inputs.matched, options.max_gone) catch reason {
+    fail bad_input(traces_name, "{reason}")
+  }
+
+  carried = carry.over(inputs.listed, inputs.matched, inputs.callees, options.depth)
+  written = save_traces(out, carried, inputs.new_names)
+  summary = carry.summarize(inputs.listed, carried, inputs.matched)
+  proof promises.carrying_is_right(
+    inputs, carried, options.depth, options.max_gone, written, summary.launches,
+  )
+  (summary, written)
+}
+
+fn read_for_carrying(
+  old_name: cli.File,
+  new_name: cli.File,
+  traces_name: cli.File,
+) -> carry.Inputs {
+  claim every old_image: List<u8> {
+    every new_image: List<u8> {
+      every text: List<u8> {
+        if succeeds
+            and input.holds(old_name.path(), old_image)
+            and input.holds(new_name.path(), new_image)
+            and input.holds(traces_name.path(), text) {
+          promises.are_inputs_from(result, old_image, new_image, text)
+        }
+      }
+    }
+  }
+
+  claim if succeeds {
+    result.listed.size > 0 and every trace in result.listed { format.is_rising(trace.functions) }
+  }
+
+  (old_build, known) = check_build(input.open(old_name.path()), old_name)
+  (new_build, _) = check_build(input.open(new_name.path()), new_name)
   found = read_traces(traces_name, known)
   listed = carry.list_functions(found, old_build.parts.slots, known.slot_count())
   matched = Matching.of(old_build, new_build)
   new_names = new_build.names()
-  callees = List.filled_by(new_names.size, id => new_build.callees(id)) catch layout.Changed(_) {
+  callees = new_build.call_graph() catch layout.Changed(_) {
     fail io.error(new_name.path(), :changed)
   }
 
@@ -283,19 +350,39 @@ fn carry_traces(
   old_build.file.check_unchanged()
   new_build.file.check_unchanged()
 
-  carry.check_gone(listed, matched, options.max_gone) catch reason {
-    fail bad_input(traces_name, "{reason}")
+  proof promises.traces_are_listed(listed, found, old_build.parts.slots)
+  prove every bytes: List<u8> {
+    if input.holds(old_name.path(), bytes) {
+      old_build.is_of(bytes) and known.all == format.names(bytes)
+    }
   }
 
-  carried = carry.over(listed, matched, callees, options.depth)
-  _ = output.save(out, (edit new_file) => carry.write(carried, new_names, edit new_file))
-  carry.summarize(listed, carried, matched)
+  prove every bytes: List<u8> {
+    if input.holds(new_name.path(), bytes) { new_build.is_of(bytes) }
+  }
+
+  carry.Inputs { listed, matched, callees, new_names }
 }
 
-fn open_build(name: cli.File) -> (Build, Names) {
-  file = input.open(name.path())
+fn check_build(take file: Input, name: cli.File) -> (Build, Names) {
+  claim every bytes: List<u8> {
+    if succeeds and result.0.file.holds(bytes) {
+      result.0.is_of(bytes) and result.1.all == format.names(bytes)
+    }
+  }
+
+  claim if succeeds {
+    traces.has_function_names(result.1) and result.1.slots == result.0.parts.slots
+  }
+
   (parts, known) = check_image(file, name)
   (Build { file, parts }, known)
+}
+
+fn save_traces(path: Path, carried: [Listed], new_names: [Name]) -> ProofOnly<List<u8>> {
+  claim if succeeds { carry.is_text_of(result, carried, new_names) }
+
+  output.save(path, (edit new_file) => carry.write(carried, new_names, edit new_file))
 }
 
 fn read_image(file: cli.File) -> Image {
@@ -344,8 +431,10 @@ fn run(command: Command) {
       (launches, counts) = count_pages(image_name, traces_name, options)
       print(report.page_table(launches, [Column { title: "pages", counts }]))
     }
-    :carry(old_name, new_name, traces_name, options) =>
-      print(report.carried(carry_traces(old_name, new_name, traces_name, options)))
+    :carry(old_name, new_name, traces_name, options) => {
+      (summary, _) = carry_traces(old_name, new_name, traces_name, options)
+      print(report.carried(summary))
+    }
     :list(image_name) => list_image(image_name)
     :sample(image_name, traces_name, options) => write_sample(image_name, traces_name, options)
   }

@@ -36,7 +36,8 @@ pub fn page_table(launches: [Launch], columns: [Column]) -> Text {
 
 pub fn carried(summary: Summary) -> Text {
   var rows = [row("trace", "weight", ["kept", "renamed", "gone", "added"])].list()
-  for (trace, tally) in summary.by_trace {
+  for index, trace in summary.launches {
+    tally = summary.by_trace[index]
     cells = [tally.kept, tally.renamed, tally.gone, tally.added].map(count => "{count}")
     rows.push(row(trace.name, "{trace.weight}", cells))
   }

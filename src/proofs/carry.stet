@@ -3,7 +3,7 @@
 part of carry
 
 // This is carrying.has, in terms of what was read from the images.
-spec fn is_reached(
+pub spec fn is_reached(
   old_ids: [Id],
   matched: Matching,
   callees: [List<Id>],
@@ -88,4 +88,47 @@ proof fn nothing_more(
   }
 
   if later > steps { nothing_more(steps, later - 1, old_ids, matched, callees) }
+}
+
+pub proof fn reached_as_the_rules_say(
+  old_ids: [Id],
+  matched: Matching,
+  callees: [List<Id>],
+  steps: Int,
+  old_image: [u8],
+  new_image: [u8],
+  listed: [Bool],
+) {
+  require matched.is_between(old_image, new_image), build.is_call_graph(callees, new_image)
+  require listed.size == format.function_count(old_image), steps >= 0
+  require every id: Id { old_ids.has(id) == (id < listed.size and listed[id]) }
+  decreases steps
+  claim every id: Id {
+    is_reached(old_ids, matched, callees, steps, id)
+      == (id < callees.size and carrying.has(old_image, new_image, listed, steps, id))
+  }
+
+  matching.fates_follow_the_rules(matched, old_image, new_image)
+  if steps > 0 {
+    reached_as_the_rules_say(old_ids, matched, callees, steps - 1, old_image, new_image, listed)
+    prove every k in 0..callees.size {
+      is_reached(old_ids, matched, callees, steps - 1, Id(k))
+        == carrying.has(old_image, new_image, listed, steps - 1, k)
+    }
+
+    prove every k in 0..callees.size {
+      every id: Id {
+        calls(callees, Id(k), id)
+          == (id < callees.size
+            and carrying.jumps_into(
+              new_image,
+              format.function_start(new_image, k),
+              format.function_start(new_image, k + 1),
+              id,
+            ))
+      }
+    }
+  } else {
+    prove every i, is_listed in listed { is_listed == old_ids.has(Id(i)) }
+  }
 }

@@ -68,3 +68,28 @@ proof fn only_ones(all: [Identity], file: [u8], other: [u8]) {
 
   prove format.are_distinct(format.names(file))
 }
+
+pub proof fn fates_follow_the_rules(matched: Matching, old_image: [u8], new_image: [u8]) {
+  require matched.is_between(old_image, new_image)
+  claim matched.fates.size == function_count(old_image)
+    and matched.is_added.size == function_count(new_image)
+  claim every i, fate in matched.fates {
+    every j in 0..matched.is_added.size {
+      (fate.new_id() is some(id) and id == j) == carrying.became(old_image, i, new_image, j)
+    }
+  }
+
+  claim every i, fate in matched.fates {
+    (fate is :gone) == carrying.is_gone(old_image, i, new_image)
+  }
+
+  claim every j, is_added in matched.is_added {
+    is_added == carrying.is_added(old_image, new_image, j)
+  }
+
+  prove every i, fate in matched.fates {
+    if fate.new_id() is some(id) {
+      id < matched.is_added.size and carrying.became(old_image, i, new_image, id)
+    }
+  }
+}

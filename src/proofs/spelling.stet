@@ -100,6 +100,11 @@ pub spec fn are_lines_of(lines: [List<u8>], carried: [Listed], all: [Name]) -> B
 // No list that the program builds is longer than this, but a proof's may be.
 pub spec fn is_short(launch: Launch) -> Bool { header_of(launch).size <= Size.max_items() }
 
+pub spec fn is_text_of(text: [u8], carried: [Listed], all: [Name]) -> Bool {
+  opaque
+  text == spelled(lines_of(carried, all)) and every trace in carried { is_short(trace.launch) }
+}
+
 pub spec fn can_be_written(carried: [Listed], all: [Name]) -> Bool {
   format.are_distinct(all)
     and every name in all { format.is_name(name) }
