@@ -48,7 +48,6 @@ pub fn list_functions(found: List<Trace>, slots: [Slot], slot_count: Size) -> Li
 
   var ids = List<Id?>.filled(slot_count, none)
   for id, slot in slots {
-    invariant ids.size == slot_count
     invariant every other, owner in ids {
       if owner is some(k) { k < id and slots[k] == other }
     }
@@ -70,8 +69,6 @@ fn functions_of(trace: Trace, ids: [Id?]) -> List<Id> {
   var functions = List<Id>()
   spec var seen: List<Slot> = []
   for index, part in trace.parts {
-    invariant seen.size == functions.size
-      and every k, slot in seen { slot < ids.size and ids[slot] == functions[k] }
     invariant every slot: Slot {
       seen.has(slot) == any k in 0..index { trace.parts[k].has(slot) }
     }
@@ -122,11 +119,7 @@ pub fn check_gone(all: [Listed], matched: Matching, max_gone: Percent) fails Too
 
   var is_listed = List.filled(matched.fates.size, false)
   for done, trace in all {
-    invariant is_listed.size == matched.fates.size
-    invariant every id, mark in is_listed { mark == is_in_any(all[..done], id) }
-
     for index, id in trace.functions {
-      invariant is_listed.size == matched.fates.size
       invariant every other, mark in is_listed {
         mark == (is_in_any(all[..done], other) or any k in 0..index { trace.functions[k] == other })
       }
@@ -218,16 +211,11 @@ fn gain(callers: [Id], callees: [List<Id>], edit can_gain: [Bool]) -> List<Id> {
   }
 
   var gained = List<Id>()
-  for done, caller in callers {
+  for caller in callers {
     invariant has_gained(gained, old can_gain, can_gain)
-    invariant every id: Id {
-      gained.has(id)
-        == ((old can_gain).get(id) == true and any k in 0..done { calls(callees, callers[k], id) })
-    }
 
     spec earlier = gained
     for index, callee in callees[caller] {
-      invariant has_gained(gained, old can_gain, can_gain)
       invariant every id: Id {
         gained.has(id)
           == (earlier.has(id)
@@ -250,11 +238,7 @@ pub fn write(carried: [Listed], new_names: [Name], edit out: Output) {
   proved require out.written.is_empty()
   claim if succeeds { is_text_of(out.written, carried, new_names) }
 
-  for done, trace in carried {
-    invariant out.written == spelled(lines_of(carried[..done], new_names))
-
-    out.add(text_of(trace, new_names))
-  }
+  for trace in carried { out.add(text_of(trace, new_names)) }
 }
 
 fn text_of(trace: Listed, new_names: [Name]) -> List<u8> {

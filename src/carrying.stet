@@ -89,9 +89,6 @@ pub proof fn kept_is_as_it_was(
   decreases steps
   claim has(old_image, new_image, listed, steps, j) == listed[i]
 
-  prove format.names(old_image)[i] == format.name(new_image, j)
-  prove every other in 0..listed.size { became(old_image, other, new_image, j) == (other == i) }
-
   if steps > 0 {
     kept_is_as_it_was(old_image, new_image, listed, steps - 1, i, j)
   }

@@ -89,10 +89,6 @@ fn identities(program: Build, names: [Name], other_names: [Name]) -> List<Identi
   others = Set.of(other_names)
   var all = List<Identity>()
   for id, name in names {
-    invariant every contents: List<u8> {
-      if program.is_of(contents) { are_identities(all, names[..id], other_names, contents) }
-    }
-
     all.push(if others.has(name) { :name(name) } else { :shape(program.shape(id)) })
   }
 
@@ -107,7 +103,6 @@ fn pair(take in_old: List<Identity>, take in_new: List<Identity>) -> Matching {
   var fates = List.filled(in_old.size, Fate.gone), is_added = List.filled(in_new.size, true)
   (old_holders, new_holders) = (holders(in_old), holders(in_new))
   for identity, holder in old_holders {
-    invariant fates.size == all_old.size and is_added.size == all_new.size
     invariant every i, fate in fates {
       if fate.new_id() is some(j) {
         is_pair(all_old, i, all_new, j)
@@ -116,10 +111,6 @@ fn pair(take in_old: List<Identity>, take in_new: List<Identity>) -> Matching {
       } else {
         _rest.has(all_old[i]) or every j in 0..all_new.size { not is_pair(all_old, i, all_new, j) }
       }
-    }
-
-    invariant every j in 0..is_added.size {
-      is_added[j] or any i in 0..fates.size { fates[i].new_id() is some(id) and id == j }
     }
 
     if holder is :one(old_id) and new_holders.get(identity) is some(:one(new_id)) {

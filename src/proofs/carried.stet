@@ -82,27 +82,7 @@ proof fn text_is_right(
 
   claim is_carried(old_image, new_image, text, depth, new_text, launches)
 
-  prove has_launches(text, old_image, inputs.listed.map(trace => trace.launch))
-  matching.fates_follow_the_rules(inputs.matched, old_image, new_image)
-  prove every index, trace in carried { carry.is_word(trace.launch.name.bytes) } by {
-    prove trace.launch == launches[index]
-    carry.name_is_a_word(
-      trace_format.headers(trace_format.lines(text))[index],
-      trace.launch.name.bytes,
-      trace.launch.weight,
-    )
-  }
-
-  prove format.are_distinct(inputs.new_names)
-    and every name in inputs.new_names { format.is_name(name) }
-  prove every trace in carried { carry.is_short(trace.launch) }
-  prove every trace in carried {
-    every id in trace.functions { id < inputs.new_names.size }
-  }
-
   carry.text_reads_back(carried, inputs.new_names)
-  prove carry.are_lines_of(trace_format.lines(new_text), carried, inputs.new_names)
-  prove has_launches(new_text, new_image, launches)
   prove every index in 0..launches.size {
     every j, is_listed in listed(new_image, new_text, index) {
       is_listed == carrying.has(old_image, new_image, listed(old_image, text, index), depth, j)
@@ -117,7 +97,6 @@ proof fn text_is_right(
       new_image,
       listed(old_image, text, index),
     )
-    prove is_listed == carried[index].functions.has(Id(j))
   }
 }
 
@@ -131,8 +110,6 @@ proof fn losses_are_counted(
   require are_inputs_from(inputs, old_image, new_image, text)
   claim carry.has_lost_more(inputs.listed, inputs.matched, max_gone)
     == is_too_different(old_image, new_image, text, max_gone)
-
-  prove has_launches(text, old_image, inputs.listed.map(trace => trace.launch))
 
   matching.fates_follow_the_rules(inputs.matched, old_image, new_image)
   prove every id in 0..format.function_count(old_image) {

@@ -111,24 +111,5 @@ pub proof fn reached_as_the_rules_say(
   matching.fates_follow_the_rules(matched, old_image, new_image)
   if steps > 0 {
     reached_as_the_rules_say(old_ids, matched, callees, steps - 1, old_image, new_image, listed)
-    prove every k in 0..callees.size {
-      is_reached(old_ids, matched, callees, steps - 1, Id(k))
-        == carrying.has(old_image, new_image, listed, steps - 1, k)
-    }
-
-    prove every k in 0..callees.size {
-      every id: Id {
-        calls(callees, Id(k), id)
-          == (id < callees.size
-            and carrying.jumps_into(
-              new_image,
-              format.function_start(new_image, k),
-              format.function_start(new_image, k + 1),
-              id,
-            ))
-      }
-    }
-  } else {
-    prove every i, is_listed in listed { is_listed == old_ids.has(Id(i)) }
   }
 }

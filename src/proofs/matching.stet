@@ -65,8 +65,6 @@ proof fn only_ones(all: [Identity], file: [u8], other: [u8]) {
   claim every k in 0..all.size {
     is_only(all, k) == (carrying.is_kept(file, k, other) or carrying.stands_out(file, k, other))
   }
-
-  prove format.are_distinct(format.names(file))
 }
 
 pub proof fn fates_follow_the_rules(matched: Matching, old_image: [u8], new_image: [u8]) {

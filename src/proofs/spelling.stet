@@ -25,23 +25,6 @@ spec fn is_tidy(line: [u8]) -> Bool {
     and every byte in line { byte != '\n' and byte != '\r' }
 }
 
-pub proof fn name_is_a_word(header: [u8], name: [u8], weight: Int) {
-  require trace_format.says(header, name, weight)
-  claim is_word(name)
-
-  words_are_words(header)
-}
-
-proof fn words_are_words(text: [u8]) {
-  claim every word in text.word_list() { is_word(word) }
-}
-
-proof fn first_word(word: [u8], rest: [u8]) {
-  require is_word(word), rest.size == 0 or rest[0] == ' '
-  claim (word + rest).word_list() == [word] + rest.word_list()
-  claim ([' '] + word + rest).word_list() == [word] + rest.word_list()
-}
-
 proof fn header_reads_back(launch: Launch) {
   spec header = header_of(launch)
 
@@ -51,10 +34,6 @@ proof fn header_reads_back(launch: Launch) {
   claim trace_format.says(header, launch.name.bytes, launch.weight)
 
   (name, digits) = (launch.name.bytes, decimal(launch.weight))
-  number_reads_back(launch.weight, 0)
-  first_word(digits, [])
-  first_word(name, [' '] + digits)
-  first_word("trace".bytes, [' '] + name + [' '] + digits)
   prove header == "trace".bytes + ([' '] + name + ([' '] + digits))
   prove header[5].is_space()
 }
@@ -73,7 +52,6 @@ proof fn lines_read_back(file: [u8], lines: [List<u8>], count: Int) {
   if count > 0 {
     (start, line) = (spelled(lines[..count - 1]).size, lines[count - 1])
     lines_read_back(file, lines, count - 1)
-    prove lines == lines[..count - 1] + [line] + lines[count..]
     prove file == spelled(lines[..count - 1]) + line + ['\n'] + spelled(lines[count..])
     prove end == start + line.size + 1 and file[start..end - 1] == line and line.trim() == line
     traces.one_line(file, start, end - 1, end)
@@ -166,7 +144,6 @@ proof fn one_more_trace(
 
   lists_join(lines, more)
   prove headers(lines + more) == headers(lines) + headers(more)
-  prove every name in all { not trace_format.lists(lines, carried.size + 1, name) }
   prove every count in 0..carried.size + 1 {
     every name in all { not trace_format.lists(more, count - carried.size, name) }
   }
@@ -197,7 +174,6 @@ proof fn all_traces(carried: [Listed], all: [Name]) {
       (carried[..carried.size - 1], [header_of(last.launch)] + named(last.functions, all))
     all_traces(earlier, all)
     one_trace(last, all)
-    prove carried == earlier + [last] and lines == lines_of(earlier, all) + more
     one_more_trace(lines_of(earlier, all), earlier, more, last, all)
   }
 }
@@ -213,5 +189,4 @@ pub proof fn text_reads_back(carried: [Listed], all: [Name]) {
   all_traces(carried, all)
   prove lines == [lines[0]] + lines[1..] and file[0] == 't'
   lines_read_back(file, lines, lines.size)
-  prove trace_format.lines(file) == lines
 }
