@@ -27,7 +27,8 @@ If the weighted total wouldn't go down, the output is a byte-for-byte copy of th
     ./fnorder list fast.img | head                           # functions and references, by name
 
 Pages are 4,096 bytes unless `order` or `pages` is given `--page-size`. The exit code is 1 for an
-invalid image or trace file, and 2 for a wrong option or a file that can't be read or written.
+invalid image or trace file, or builds that are too different, and 2 for a wrong option or a file
+that can't be read or written.
 
 ## Traces
 
@@ -50,6 +51,51 @@ A file with no `trace` line is refused. One is enough, even if that trace is emp
 Nothing marks the end of the file, so one that's cut between lines after its first `trace` line
 can't be told from a whole one, and is accepted. If you pipe traces in, check that the program that
 wrote them succeeded.
+
+## From last release's traces to an ordered build
+
+Traces come from the release that people are running, and `order` refuses them if they name a
+function that today's build lacks. So carry them over first:
+
+    ./fnorder carry release.img today.img release.traces --out today.traces
+    ./fnorder order today.img today.traces --out fast.img
+
+```text
+trace  weight  kept  renamed  gone  added
+home       70     2        1     1      1
+idle        0     0        0     0      0
+functions: 3 kept, 1 renamed, 1 gone, 4 added
+```
+
+That's what `carry` prints. A row counts each of a trace's functions once, and the last line counts
+over the whole images.
+
+- A function whose name is in both images is **kept**, whatever its instructions.
+- Two functions have the same shape if they're the same size and, at each offset, have the same
+  plain instruction or the same kind of reference, wherever that leads. Among the functions that
+  aren't kept, if exactly one in each image has some shape, that function was **renamed**.
+- The rest of the old image's are **gone**, and the rest of the new one's are **added**.
+
+A trace keeps its kept functions, has its renamed ones under their new names, and loses those that
+are gone. Then it gains each added function that one of its functions calls or branches into. That
+step is done `--depth N` times, from 0 to 1000 and 1 by default, each time from the functions that
+the trace had when the step began. Loaded addresses and pointers don't count.
+
+**Renamed and added functions are guesses.** Unrelated functions may share a shape, and a launch may
+never make a call that's in its code. Page counts are exact for the carried traces, but those only
+estimate what the new build's launches will use. Record fresh ones when you can.
+
+The new file has every trace in its old order, with its name and weight, and then each of its
+functions once, in the new image's order. Comments and blank lines are dropped.
+
+So that the wrong app's traces don't pass, `carry` refuses them as "too different" if more than
+`--max-gone PERCENT` of the functions that they list are gone. That's from 0 to 100, and 50 by
+default. Each function counts once, at any weight, and traces that list nothing pass. The inputs and
+`--out` have the same rules as for `order`, and the two images may be the same ordinary file.
+
+Carrying 1,000 traces of 5.6 million lines between images of 100,000 functions takes about a second
+and 130 MB, even if nearly all are renamed. If each trace gains all 100,000, through 70 calls in
+every function, it takes 7 s and 500 MB.
 
 ## The machine and its images
 
@@ -108,7 +154,8 @@ a third longer.
 
 An input that's a pipe or a device is held in memory whole, however large it is. A damaged image of
 up to 4 GiB may be too, and so are one line of a trace file, an image's symbols, and any image that
-`list` prints. If one doesn't fit, the command stops with exit code 102.
+`list` prints. `carry` holds its old and new traces, the new image's calls, and the code of the
+functions that aren't kept. If one doesn't fit, the command stops with exit code 102.
 
 A named pipe that's given as two inputs is opened once for each, so the command waits for a second
 writer, and never ends if none comes. An unnamed pipe is refused, since it has nothing left.
@@ -132,28 +179,40 @@ meanwhile.
 - Both inputs are valid, so no comment or other line has a CR inside it. The new image is valid too,
   so it can be read back.
 
+This is proved in the same way of every run of `carry` that succeeds, if no input changes meanwhile:
+- All three inputs are valid, and what's saved is a valid trace file for the new image. It has the
+  same traces in the same order, with their names and weights.
+- Each trace has just the functions that the rules above give it. So a kept function is in a trace
+  exactly when it was before, and only added functions are gained.
+- No two functions are matched to one.
+- No more than `--max-gone` percent of the listed functions are gone.
+
 This is proved of every run:
 - The command's checker of images and the plain decoder, which `list` uses, call an image damaged
   only if it is, and accept no damaged one, as long as the file doesn't change. No file can crash
   either of them, short of running out of memory. An image of more than 4 GiB counts as damaged.
-- `order` and `pages` never succeed with no traces.
-- `order` saves only to `--out`, and not until it has accepted both inputs. `pages` writes no file.
+- `order`, `pages` and `carry` never succeed with no traces.
+- `order` and `carry` save only to `--out`, and not until they've accepted their inputs. `pages`
+  writes no file.
 
-The claims are on `reorder_image` and `count_pages` in src/main.stet, `choose` in src/reorder.stet
-and `read_from` in src/layout.stet. src/promises.stet has their words, which rest on
-src/format.stet, src/trace_format.stet and src/relinking.stet. Those restate the formats above, and
-a reader has to judge that they do. It's also proved that `list` decodes and `sample` encodes an
-image as the format says, and that the plain version relinks, counts and chooses correctly for an
-image in memory.
+The claims are on `reorder_image`, `count_pages` and `carry_traces` in src/main.stet, `choose` in
+src/reorder.stet, `read_from` in src/layout.stet and `Matching` in src/matching.stet.
+src/promises.stet has their words, which rest on src/format.stet, src/trace_format.stet,
+src/relinking.stet and src/carrying.stet. Those restate the formats and rules above, and a reader
+has to judge that they do. It's also proved that `list` decodes and `sample` encodes an image as the
+format says, and that the plain version relinks, counts and chooses correctly for an image in
+memory.
 
 The proofs stop here, and the rest is only tested:
 - **Saving.** They end at the bytes that are handed to the file's writer. That those reach the file,
   whole or not at all, is tested, with kills, power cuts and a failing disk. That `--out` is never
   an input, or where the report goes, is only tested too.
 - **Printing.** They end at the numbers. The report, the listing, the messages and the exit codes
-  are tested.
+  are tested. So are the counts in `carry`'s report, that the order of an image's functions doesn't
+  change them, and the exact layout of the file that it writes.
 - **Finishing.** Only the readers of images are proved not to crash, and nothing is proved to end.
-  That a valid trace file is accepted, and that reading, ordering and relinking succeed, is tested.
+  That a valid trace file is accepted, even one that `carry` wrote, and that reading, ordering,
+  relinking and carrying succeed, is tested.
 - **Memory.** That an oversized file is refused without being read into memory is tested.
 - **A changing input.** Its size and the time of its last change are checked at run time, after
   it's read. A write that doesn't move that time, as one through a memory mapping may not, can go
@@ -162,4 +221,5 @@ The proofs stop here, and the rest is only tested:
   traces.
 
 The tests also compare whole runs with a separate plain linker and page counter (src/model.tests),
-and test/large.sh checks a run on 100,000 functions.
+and with a plain `carry` (src/carry_model.tests). test/large.sh and test/carry.sh check runs on
+100,000 functions.
