@@ -518,6 +518,7 @@ test "a depth is from 0 to 1000, and a percentage from 0 to 100" with scenarios 
 
 test "carry agrees with the model, and the images' orders don't change its report" (seed: u32)
     with scenarios {
+  set_time_limit(120s)
   var rng = random.new(seed)
   drawn = Releases.drawn(edit rng)
   (depth, max_gone) = (rng.below(4), [0, 50, 75, 100, 100, 100][rng.below(6)])
