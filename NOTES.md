@@ -3,6 +3,11 @@
 ## Open questions
 SPEC.md is a brief, so these were decided here. The owner may want to decide otherwise.
 
+- **What if the order that begins with `--first`'s function doesn't lower the weighted total?** The
+  original is kept, as SPEC.md and rule 4 say, even if it begins with another function. The command
+  succeeds, and its report ends with "kept the original order". So `--first` alone doesn't make sure
+  that a crash handler is on the first page, and it may not move one in an image that's already been
+  ordered. To force the move, the owner would have to make an exception to rule 4.
 - **What is the machine?** None was supplied, so README.md invents one, with its image and a text
   format for traces.
 - **What is the weighted total?** Each trace has a whole-number weight, such as how often that launch
@@ -32,6 +37,8 @@ SPEC.md is a brief, so these were decided here. The owner may want to decide oth
     changes a match or the report.
 12. A trace only ever gains added functions.
 13. `carry` refuses traces if more than `--max-gone` percent of the functions that they list are gone.
+14. A reordered image begins with the function that `--first` names. A name that the image lacks is
+    refused, even if the original would have been kept.
 
 ## Other rules
 - `--out` may not be one of the inputs, a named pipe, or the file or pipe that the report is printed
@@ -50,6 +57,8 @@ SPEC.md is a brief, so these were decided here. The owner may want to decide oth
 - A damaged image is reported before a mistake on a line, and that before a lack of traces. `carry`
   reports a damaged OLD, then a damaged NEW, then what's wrong with TRACES, then "too different". A
   file that can't be read is reported in its turn, and an image that changed before "too different".
+- `--first` takes the next argument as the name, even if it begins with a dash, and drops no space
+  around it. An unknown name is reported after anything that's wrong with the image or the traces.
 - `sample --launches 0` writes an empty trace file, though the other commands refuse it.
-- Functions that no weighted trace uses keep their order among themselves.
+- Functions that no weighted trace uses keep their order among themselves, apart from `--first`'s.
 - The report's percentage is rounded down.
