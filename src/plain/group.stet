@@ -21,9 +21,10 @@ pub type Group {
   bounds: List<Size> = [0],
 }
 
-// Returns the functions that are used by a trace with any weight. They're sorted by which traces
-// use them, heaviest first, which is a much better start for swapping than the image's order.
-pub fn Group.of_traced(functions: [Function], launches: [Trace]) -> Group {
+// Returns the functions that are used by a trace with any weight, apart from `left_out`. They're
+// sorted by which traces use them, heaviest first, which is a much better start for swapping than
+// the image's order.
+pub fn Group.of_traced(functions: [Function], launches: [Trace], left_out: Id? = none) -> Group {
   var heaviest_first = List.filled_by(launches.size, index => index)
   heaviest_first.retain(index => launches[index].weight > 0)
   heaviest_first.sort_by(index => -launches[index].weight)
@@ -34,7 +35,7 @@ pub fn Group.of_traced(functions: [Function], launches: [Trace]) -> Group {
   }
 
   var traced = List.filled_by(functions.size, id => Id(id))
-  traced.retain(id => not users[id].is_empty())
+  traced.retain(id => not users[id].is_empty() and id != left_out)
   traced.sort_with((a, b) => users[a] < users[b])
 
   var group = Group {

@@ -13,9 +13,18 @@ import ./traces { Trace }
 // A smaller group takes too little time to be worth another thread.
 const min_parallel_members = 512
 
-// The functions that no weighted trace uses come last, in the order that they had.
-pub fn propose(program: Image, launches: [Trace], page_size: PageSize) -> List<Id> {
-  var order = arrange(Group.of_traced(program.functions, launches), image.code_start, page_size)
+// The order begins with `first`, if there is one. The other functions that no weighted trace uses
+// come last, in the order that they had.
+pub fn propose(
+  program: Image,
+  launches: [Trace],
+  page_size: PageSize,
+  first: Id? = none,
+) -> List<Id> {
+  var order: List<Id> = if first is some(id) { [id] } else { [] }
+  start = image.code_start + order.sum(id => program.functions[id].size())
+  order.append(arrange(Group.of_traced(program.functions, launches, first), start, page_size))
+
   var is_placed = List.filled(program.functions.size, false)
   for id in order { is_placed[id] = true }
   order.append(program.order.filter(id => not is_placed[id]))

@@ -38,6 +38,33 @@ test "functions that no weighted trace uses come last, in their old order" {
   expect propose(program, [], 16) == program.order
 }
 
+test "the chosen function comes first, whether or not a trace lists it" {
+  program = image_with_sizes([8, 8, 8, 8, 8]).relinked([4, 0, 3, 1, 2])
+  launches = [
+    Trace { name: "a", weight: 1, functions: [1] },
+    Trace { name: "b", weight: 0, functions: [2] },
+  ]
+
+  expect propose(program, launches, 16, first: 3) == [3, 1, 4, 0, 2]
+  expect propose(program, launches, 16, first: 2) == [2, 1, 4, 0, 3]
+  expect propose(program, launches, 16, first: 1) == [1, 4, 0, 3, 2]
+  expect propose(program, [], 16, first: 0) == [0, 4, 3, 1, 2]
+}
+
+test "the others are arranged for the pages that they lie in after the chosen function" {
+  // The traced functions would fit in the first page, but the last one pushes half of them out.
+  program = image_with_sizes([4, 4, 4, 4, 32])
+  launches = [
+    Trace { name: "a", weight: 5, functions: [0, 1] },
+    Trace { name: "b", weight: 4, functions: [0, 2] },
+    Trace { name: "c", weight: 4, functions: [1, 3] },
+  ]
+
+  expect propose(program, launches, 64) == [0, 1, 2, 3, 4]
+  relinked = program.relinked(propose(program, launches, 64, first: 4))
+  expect pages.count(relinked, launches, 64).by_trace == [2, 1, 1]
+}
+
 test "launches that are dealt across the whole image are each gathered" {
   // Each launch has 4 pages of code, and the header makes it straddle one more.
   program = image_with_sizes(List.filled(512, u32(64)))
