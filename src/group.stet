@@ -58,11 +58,12 @@ pub inline fn Group.entries_of(self, member: Size) -> [Entry] {
   @entries[@bounds[member]..@bounds[member + 1]]
 }
 
-// Returns the functions that are used by a trace with any weight. They're sorted by which traces
-// use them, heaviest first, which is a much better start for swapping than the image's order.
-pub fn Group.of_traced(parts: Layout, used: Usage) -> Group {
+// Returns the functions that are used by a trace with any weight, apart from `left_out`. They're
+// sorted by which traces use them, heaviest first, which is a much better start for swapping than
+// the image's order.
+pub fn Group.of_traced(parts: Layout, used: Usage, left_out: Id? = none) -> Group {
   band_count = used.weights.size.ceil_div(band_size)
-  ranks = sorted_by_traces(parts, used, band_count)
+  ranks = sorted_by_traces(parts, used, band_count, left_out)
   var bounds = List<Size>.filled(ranks.size + 1, 0)
   for member, rank in ranks { bounds[member + 1] = bounds[member] + rank.entry_count }
 
@@ -98,7 +99,7 @@ pub fn Group.of_traced(parts: Layout, used: Usage) -> Group {
 data Rank { major: u64, minor: u64, id: Id, entry_count: u32 }
 
 // Sorts the traced functions as a dictionary would sort their lists of traces.
-fn sorted_by_traces(parts: Layout, used: Usage, band_count: Size) -> List<Rank> {
+fn sorted_by_traces(parts: Layout, used: Usage, band_count: Size, left_out: Id?) -> List<Rank> {
   claim image.are_different(ids_of(result))
 
   var ranks = parallel.filled_by(parts.count(), id => {
@@ -110,7 +111,7 @@ fn sorted_by_traces(parts: Layout, used: Usage, band_count: Size) -> List<Rank> 
   })
 
   prove every id, rank in ranks { rank.id == id }
-  ranks.retain(rank => rank.entry_count > 0)
+  ranks.retain(rank => rank.entry_count > 0 and rank.id != left_out)
   prove image.are_different(ids_of(ranks))
   spec traced = ranks
   parallel.sort_with(edit ranks, (a, b) => is_before(a, b))

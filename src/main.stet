@@ -166,7 +166,7 @@ fn reorder_image(
 
   // It's the chosen order that's counted, so one that lowers the total is never passed over.
   claim if succeeds {
-    any reorder.choose(_, _, _) returned choice { result.0.after == choice.after }
+    any reorder.choose(_, _, _, _) returned choice { result.0.after == choice.after }
   }
 
   // Only --out is written, and not until both inputs have been accepted.
@@ -209,7 +209,7 @@ fn is_printed_to(path: Path) -> Bool {
 
 // This takes `used`, so that it's freed before the image is written.
 fn choose_order(parts: Layout, take used: Usage, page_size: PageSize) -> (List<Launch>, Outcome) {
-  (used.launches, reorder.choose(parts, used, page_size))
+  (used.launches, reorder.choose(parts, used, page_size, none))
 }
 
 fn save_image(path: Path, program: Input, parts: Layout, outcome: Outcome) -> ProofOnly<List<u8>> {

@@ -4,7 +4,7 @@
 // exact page counts decide whether it's used.
 
 import parallel
-import ./group { Group }
+import ./group { Group, Member }
 import ./image { Id, are_different }
 import ./pages { PageSize }
 import ./savings { Costs, Side }
@@ -32,24 +32,33 @@ spec fn are_apart(a: [Id], b: [Id]) -> Bool {
   every id in a { not b.has(id) }
 }
 
-// The functions that no weighted trace uses come last, in the order that they had.
-pub fn propose(take traced: Group, function_count: Size, page_size: PageSize) -> List<Id> {
+// The order begins with `first`, if there is one. The other functions that no weighted trace uses
+// come last, in the order that they had.
+pub fn propose(
+  take traced: Group,
+  function_count: Size,
+  page_size: PageSize,
+  first: Member?,
+) -> List<Id> {
   claim image.has_each_once(result, function_count)
 
   costs = Costs(traced)
   bytes = traced.members.sum(member => Int(member.size))
   var order = List<Id>()
   order.reserve_exact(function_count)
-  if is_settled(traced.members.size, image.code_start, bytes, page_size) {
-    for done, member in traced.members {
-      invariant order == traced.ids()[..done]
-
-      order.push(member.id)
-    }
-  } else {
-    arrange(:unsettled(traced, image.code_start), page_size, costs, edit order)
+  var start: Int = image.code_start
+  if first is some(chosen) {
+    order.push(chosen.id)
+    start += chosen.size
   }
 
+  run: Run = if is_settled(traced.members.size, start, bytes, page_size) {
+    :settled(traced.members.map(member => member.id))
+  } else {
+    :unsettled(traced, start)
+  }
+
+  arrange(run, page_size, costs, edit order)
   add_the_rest(edit order, function_count)
   order
 }

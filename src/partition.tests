@@ -3,14 +3,23 @@ import ./cases { Case, Recipe }
 import ./image { Symbol }
 import ./plain/partition as plain
 
-fn expect_plain_order(case: Case, page_size: PageSize) {
-  expect propose(Group.of_traced(case.parts, case.used), case.parts.count(), page_size)
-    == plain.propose(case.program, case.launches, page_size)
+fn expect_plain_order(case: Case, page_size: PageSize, first: Id? = none) {
+  traced = Group.of_traced(case.parts, case.used, left_out: first)
+  chosen = first.map(id => Member { id, size: case.parts.size_of(id) })
+  expect propose(traced, case.parts.count(), page_size, chosen)
+    == plain.propose(case.program, case.launches, page_size, first)
 }
 
 test "the order is the plain version's" (recipe: Recipe) {
   case = Case.drawn(recipe)
   for page_size in [4, 256] { expect_plain_order(case, page_size) }
+}
+
+test "the order is the plain version's if any function is put first" (recipe: Recipe, number: u8) {
+  case = Case.drawn(recipe)
+  for page_size in [4, 256] {
+    expect_plain_order(case, page_size, Id(Int(number) % case.parts.count()))
+  }
 }
 
 test "the order is the plain version's for an app that's large enough for bounds and threads" {

@@ -1,7 +1,7 @@
 // Proposes an order, and decides whether it's used.
 
 import parallel
-import ./group { Group }
+import ./group { Group, Member }
 import ./image { Id }
 import ./layout { Layout }
 import ./names { Slot }
@@ -45,26 +45,32 @@ pub spec fn slots_in(order: [Id], parts: Layout) -> List<Slot> {
   order.map(id => parts.slots.get(id) else 0)
 }
 
-pub fn choose(parts: Layout, used: Usage, page_size: PageSize) -> Outcome {
+pub fn choose(parts: Layout, used: Usage, page_size: PageSize, first: Id?) -> Outcome {
   claim result.is_right(parts, used.traces, page_size)
 
   // A proposed order that lowers the weighted total is always used.
-  claim any propose(_, _, _) returned proposal {
+  claim any propose(_, _, _, _) returned proposal {
     result.uses_if_better(proposal.0, parts, used.traces, page_size)
   }
 
-  (order, before) = propose(parts, used, page_size)
+  (order, before) = propose(parts, used, page_size, first)
   adopt_if_better(parts, before, order, used, page_size)
 }
 
 // Also returns the original's counts, since the first halving leaves most cores idle.
-fn propose(parts: Layout, used: Usage, page_size: PageSize) -> (List<Id>, Counts) {
+fn propose(parts: Layout, used: Usage, page_size: PageSize, first: Id?) -> (List<Id>, Counts) {
   claim image.has_each_once(result.0, parts.count())
   claim pages.are_exact(result.1, used.traces, parts.slots, parts.starts, page_size)
 
-  var traced: Group? = Group.of_traced(parts, used)
+  var traced: Group? = Group.of_traced(parts, used, left_out: first)
+  chosen = first.map(id => Member { id, size: parts.size_of(id) })
   parallel.both_complete(
-    () => partition.propose(traced.take() else panic("this runs once"), parts.count(), page_size),
+    () => partition.propose(
+      traced.take() else panic("this runs once"),
+      parts.count(),
+      page_size,
+      chosen,
+    ),
     () => pages.count(used, parts.slots, parts.starts, page_size),
   )
 }
