@@ -9,7 +9,7 @@ import io
 import parallel
 import ./addresses { Ends }
 import ./format { word_at }
-import ./image { code_start }
+import ./image { Id, code_start }
 import ./image_file
 import ./input { Input }
 import ./machine { Address, word_size }
@@ -57,6 +57,13 @@ pub fn Layout.count(self) -> Size { @slots.size }
 pub fn Layout.code_end(self) -> Address { @starts[@count()] }
 
 pub fn Layout.size_of(self, id: Int) -> u32 { @starts[id + 1] - @starts[id] }
+
+// Returns the function that has exactly this name, which may be any bytes.
+pub fn Layout.find(self, name: [u8], known: Names) -> Id? {
+  // The table is made for lines, and would ignore a line feed at the end.
+  if name.has('\n') { return none }
+  @slots.find(try known.find(name)).map(id => Id(id))
+}
 
 data Refused {}
 

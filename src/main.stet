@@ -7,7 +7,7 @@ import system
 import ./build { Build, Name }
 import ./carry { Listed, Summary }
 import ./format
-import ./image { Image }
+import ./image { Id, Image }
 import ./image_file
 import ./input { Input }
 import ./layout { Layout }
@@ -39,6 +39,7 @@ const default_page_size = 4096
 data OrderOptions {
   out: cli.File,                            // where to write the new image
   page_size: PageSize = default_page_size,  // the size of a page
+  first: cli.AnyText?,                      // the function to put first, if the image is reordered
 }
 
 data PagesOptions {
@@ -59,7 +60,11 @@ data SampleOptions {
 
 Command is cli.Cli
 SampleOptions is cli.Cli
-OrderOptions is cli.Cli { out as "-o --out FILE", page_size as "--page-size BYTES" }
+
+OrderOptions is cli.Cli {
+  out as "-o --out FILE", page_size as "--page-size BYTES", first as "--first NAME"
+}
+
 PagesOptions is cli.Cli { page_size as "--page-size BYTES" }
 
 CarryOptions is cli.Cli {
@@ -76,12 +81,14 @@ fn bad_input(file: cli.File, reason: Str) -> BadInput {
 // For a smaller image, huge pages of memory only take more of it.
 const min_size_for_huge_pages = 64 << 20
 
-// Also returns how many slots there are. The table of names is large, and is freed on return.
+// Also returns how many slots there are, and the function that --first names. The table of names is
+// large, and is freed on return.
 fn read_inputs(
   program: Input,
   image_name: cli.File,
   traces_name: cli.File,
-) -> (Layout, List<Trace>, Size) {
+  first_name: cli.AnyText? = none,
+) -> (Layout, List<Trace>, Size, Id?) {
   claim every bytes: List<u8> {
     every text: List<u8> {
       if succeeds and program.holds(bytes) and input.holds(traces_name.path(), text) {
@@ -93,7 +100,16 @@ fn read_inputs(
   claim if succeeds { result.1.size > 0 }
 
   (parts, known) = check_image(program, image_name)
-  (parts, read_traces(traces_name, known), known.slot_count())
+  found = read_traces(traces_name, known)
+  first = first_name.map(name => find_first(name, parts, known))
+  (parts, found, known.slot_count(), first)
+}
+
+fn find_first(name: cli.AnyText, parts: Layout, known: Names) -> Id {
+  parts.find(system.raw_name_bytes(name.text()), known) else {
+    shown = system.unquoted_line(name.text())
+    fail cli.invalid("fnorder", "--first: the image has no function named {shown}")
+  }
 }
 
 fn check_image(program: Input, name: cli.File) -> (Layout, Names) {
@@ -176,9 +192,9 @@ fn reorder_image(
   out = options.out.path()
   check_out(out, [image_name, traces_name])
   program = input.open(image_name.path())
-  (parts, found, slot_count) = read_inputs(program, image_name, traces_name)
+  (parts, found, slot_count, first) = read_inputs(program, image_name, traces_name, options.first)
   spec listed = found
-  (launches, outcome) = choose_order(parts, Usage.of(found, slot_count), options.page_size)
+  (launches, outcome) = choose_order(parts, Usage.of(found, slot_count), options.page_size, first)
   written = save_image(out, program, parts, outcome)
   spec chosen = outcome
   told = Comparison { launches, before: outcome.before, after: outcome.after }
@@ -208,8 +224,13 @@ fn is_printed_to(path: Path) -> Bool {
 }
 
 // This takes `used`, so that it's freed before the image is written.
-fn choose_order(parts: Layout, take used: Usage, page_size: PageSize) -> (List<Launch>, Outcome) {
-  (used.launches, reorder.choose(parts, used, page_size, none))
+fn choose_order(
+  parts: Layout,
+  take used: Usage,
+  page_size: PageSize,
+  first: Id?,
+) -> (List<Launch>, Outcome) {
+  (used.launches, reorder.choose(parts, used, page_size, first))
 }
 
 fn save_image(path: Path, program: Input, parts: Layout, outcome: Outcome) -> ProofOnly<List<u8>> {
@@ -251,7 +272,8 @@ fn count_pages(
   claim if succeeds { result.0.size > 0 }
   claim never uses files except [files.read]
 
-  (parts, found, slot_count) = read_inputs(input.open(image_name.path()), image_name, traces_name)
+  (parts, found, slot_count, _) =
+    read_inputs(input.open(image_name.path()), image_name, traces_name)
   used = Usage.of(found, slot_count)
   counts = pages.count(used, parts.slots, parts.starts, options.page_size)
   prove every bytes: List<u8> {
