@@ -79,8 +79,11 @@ data DrawnTrace { weight: u8, numbers: List<u8> }
 test "the image and the counts match the plain linker's" (
   source: model.Source,
   drawn: List<DrawnTrace>,
+  chosen: u8,
 ) with scenarios {
   original = source.original_order()
+  first: Int? = each(none, Int(chosen) % original.size)
+  option = if first is some(function) { "--first f{function}" } else { "" }
   used = drawn.map(trace => trace.numbers.map(number => Int(number) % original.size))
   var text = ""
   for index, trace in drawn {
@@ -91,7 +94,7 @@ test "the image and the counts match the plain linker's" (
   with_tool(() => {
     write_file("app", source.link(original))
     write_file("traces", text)
-    result = run_command("order app traces -o new --page-size 32")
+    result = run_command("order app traces -o new --page-size 32 {option}")
     if drawn.is_empty() {
       expect result == refusal(1, "traces: {no_traces}")
       return
@@ -113,6 +116,16 @@ test "the image and the counts match the plain linker's" (
 
     expect lines[1 + drawn.size] == "weighted total {total_before} {total_after}"
     expect total_after < total_before or order == original
+
+    if total_after < total_before {
+      var unused = original.filter(function => function != first)
+      for index, trace in drawn {
+        if trace.weight > 0 { unused.retain(function => not used[index].has(function)) }
+      }
+
+      expect first is none or first == order[0]
+      expect order.last_items(unused.size) == unused
+    }
   })
 }
 
@@ -120,13 +133,15 @@ test "files that are read in pieces give the plain version's image and report" w
   made = sample.make(2000, 40, 1)
   text = each(made.traces, "trace empty 5\n")
   launches = plain_traces.parse(text, made.program.functions)
-  proposed = plain_partition.propose(made.program, launches, 4096)
+  first: Id? = each(none, 1234)
+  option = if first is some(id) { "--first {made.program.functions[id].name}" } else { "" }
+  proposed = plain_partition.propose(made.program, launches, 4096, first)
   expected = plain_reorder.adopt_if_better(made.program, proposed, launches, 4096)
   named = launches.map(trace => Launch { name: trace.name, weight: trace.weight })
   with_tool(() => {
     write_file("app", image_file.encode(made.program))
     write_file("traces", text)
-    expect run_command("order app traces -o new")
+    expect run_command("order app traces -o new {option}")
       == CommandResult { stdout: report.comparison(named, expected.before, expected.after) }
     expect read_file_bytes("new") == image_file.encode(expected.program)
   })

@@ -42,6 +42,18 @@ test "$(tail -n 1 after)" -lt "$(($(tail -n 1 before) / 8))"
 # The order is the one that the plain version in src/plain gives.
 test "$(cksum < new.img)" = '434803545 32932058'
 
+# Any function can be put first: one that launches use, or the one that would have gone last.
+for name in $(awk '$1 == "function" { print $2 }' new.list | sed -n '1000p;$p'); do
+  timeout 20 "$PROGRAM" order old.img traces --out first.img --first "$name" > first.report
+  "$PROGRAM" list first.img > first.list
+  test "$(awk '$1 == "function" { print $2, $3; exit }' first.list)" = "$name 24"
+  without_addresses first.list | cmp old.sorted -
+  count_pages first.list > after
+  paste -d ' ' before after > expected
+  sed '1d;$d' first.report | awk '{ print $(NF - 1), $NF }' | cmp expected -
+  test "$(tail -n 1 after)" -lt "$(($(tail -n 1 before) / 8))"
+done
+
 # A pipe can only be read once, and a device can't be replaced.
 cat old.img | "$PROGRAM" order /dev/stdin traces --out piped.img | cmp report -
 cmp new.img piped.img
