@@ -62,6 +62,8 @@ pub inline fn Group.entries_of(self, member: Size) -> [Entry] {
 // sorted by which traces use them, heaviest first, which is a much better start for swapping than
 // the image's order.
 pub fn Group.of_traced(parts: Layout, used: Usage, left_out: Id? = none) -> Group {
+  claim every id in result.ids() { id != left_out }
+
   band_count = used.weights.size.ceil_div(band_size)
   ranks = sorted_by_traces(parts, used, band_count, left_out)
   var bounds = List<Size>.filled(ranks.size + 1, 0)
@@ -101,6 +103,7 @@ data Rank { major: u64, minor: u64, id: Id, entry_count: u32 }
 // Sorts the traced functions as a dictionary would sort their lists of traces.
 fn sorted_by_traces(parts: Layout, used: Usage, band_count: Size, left_out: Id?) -> List<Rank> {
   claim image.are_different(ids_of(result))
+  claim every id in ids_of(result) { id != left_out }
 
   var ranks = parallel.filled_by(parts.count(), id => {
     used.prefetch_ahead(parts.slots, id)

@@ -60,6 +60,9 @@ pub fn Layout.size_of(self, id: Int) -> u32 { @starts[id + 1] - @starts[id] }
 
 // Returns the function that has exactly this name, which may be any bytes.
 pub fn Layout.find(self, name: [u8], known: Names) -> Id? {
+  proved require known.slots == @slots
+  claim if result is some(id) { known.all.get(id) == name } else { not known.all.has(name) }
+
   // The table is made for lines, and would ignore a line feed at the end.
   if name.has('\n') { return none }
   @slots.find(try known.find(name)).map(id => Id(id))

@@ -98,6 +98,13 @@ fn read_inputs(
   }
 
   claim if succeeds { result.1.size > 0 }
+  claim every bytes: List<u8> {
+    if succeeds and program.holds(bytes) and first_name is some(name) {
+      result.0.describes(bytes)
+        and result.3 is some(id)
+        and format.names(bytes).get(id) == as_typed(name)
+    }
+  }
 
   (parts, known) = check_image(program, image_name)
   found = read_traces(traces_name, known)
@@ -105,8 +112,14 @@ fn read_inputs(
   (parts, found, known.slot_count(), first)
 }
 
+fn as_typed(argument: cli.AnyText) -> List<u8> { system.raw_name_bytes(argument.text()) }
+
 fn find_first(name: cli.AnyText, parts: Layout, known: Names) -> Id {
-  parts.find(system.raw_name_bytes(name.text()), known) else {
+  proved require known.slots == parts.slots
+  claim succeeds == known.all.has(as_typed(name))
+  claim if succeeds { known.all.get(result) == as_typed(name) }
+
+  parts.find(as_typed(name), known) else {
     shown = system.unquoted_line(name.text())
     fail cli.invalid("fnorder", "--first: the image has no function named {shown}")
   }
@@ -177,6 +190,13 @@ fn reorder_image(
     }
   }
 
+  // The image has the function that --first names, and if it's reordered, it begins with that.
+  claim every old_image: List<u8> {
+    if succeeds and input.holds(image_name.path(), old_image) and options.first is some(name) {
+      promises.is_put_first(as_typed(name), old_image, result.1)
+    }
+  }
+
   // An image never passes for ordered if there was nothing to order it by.
   claim if succeeds { result.0.launches.size > 0 }
 
@@ -211,6 +231,16 @@ fn reorder_image(
       promises.outcome_is_right(
         parts, listed, chosen, old_image, text, written, told, options.page_size,
       )
+    }
+  }
+
+  prove every old_image: List<u8> {
+    if program.holds(old_image) and options.first is some(name) {
+      promises.is_put_first(as_typed(name), old_image, written)
+    }
+  } by {
+    if program.holds(old_image) and options.first is some(name) and first is some(id) {
+      promises.first_stays_first(chosen, id, as_typed(name), old_image, written)
     }
   }
 

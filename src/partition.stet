@@ -40,7 +40,9 @@ pub fn propose(
   page_size: PageSize,
   first: Member?,
 ) -> List<Id> {
+  proved require if first is some(chosen) { not traced.ids().has(chosen.id) }
   claim image.has_each_once(result, function_count)
+  claim if first is some(chosen) { result.first() == chosen.id }
 
   costs = Costs(traced)
   bytes = traced.members.sum(member => Int(member.size))
@@ -65,7 +67,7 @@ pub fn propose(
 
 fn add_the_rest(edit order: List<Id>, function_count: Size) {
   proved require are_different(order)
-  claim image.has_each_once(order, function_count)
+  claim image.has_each_once(order, function_count) and (old order).is_prefix_of(order)
 
   var is_placed = List.filled(function_count, false)
   for done, id in order {

@@ -37,6 +37,13 @@ pub spec fn is_reordered(
     }
 }
 
+// Whether the old image has this function, and the new one begins with it unless they're the same.
+pub spec fn is_put_first(name: [u8], old_image: [u8], new_image: [u8]) -> Bool {
+  opaque
+  format.names(old_image).has(name)
+    and (new_image == old_image or format.names(new_image).first() == name)
+}
+
 // Whether both files are valid, and these are the launches and the pages that they touch.
 pub spec fn are_exact(
   launches: [Launch],

@@ -48,6 +48,8 @@ pub spec fn slots_in(order: [Id], parts: Layout) -> List<Slot> {
 pub fn choose(parts: Layout, used: Usage, page_size: PageSize, first: Id?) -> Outcome {
   claim result.is_right(parts, used.traces, page_size)
 
+  claim if first is some(id) and result.placed is some(placed) { placed.order.first() == id }
+
   // A proposed order that lowers the weighted total is always used.
   claim any propose(_, _, _, _) returned proposal {
     result.uses_if_better(proposal.0, parts, used.traces, page_size)
@@ -60,6 +62,7 @@ pub fn choose(parts: Layout, used: Usage, page_size: PageSize, first: Id?) -> Ou
 // Also returns the original's counts, since the first halving leaves most cores idle.
 fn propose(parts: Layout, used: Usage, page_size: PageSize, first: Id?) -> (List<Id>, Counts) {
   claim image.has_each_once(result.0, parts.count())
+  claim if first is some(id) { result.0.first() == id }
   claim pages.are_exact(result.1, used.traces, parts.slots, parts.starts, page_size)
 
   var traced: Group? = Group.of_traced(parts, used, left_out: first)
@@ -86,6 +89,7 @@ fn adopt_if_better(
   proved require pages.are_exact(before, used.traces, parts.slots, parts.starts, page_size)
   claim result.is_right(parts, used.traces, page_size)
   claim result.uses_if_better(order, parts, used.traces, page_size)
+  claim if result.placed is some(placed) { placed.order == order }
 
   // The original is kept unless the weighted total goes down.
   claim if result.placed is none {

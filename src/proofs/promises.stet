@@ -84,6 +84,20 @@ pub proof fn outcome_is_right(
   }
 }
 
+pub proof fn first_stays_first(
+  outcome: Outcome,
+  id: Id,
+  name: [u8],
+  old_image: [u8],
+  new_image: [u8],
+) {
+  require is_written_for(outcome, old_image, new_image), format.names(old_image).get(id) == name
+  require if outcome.placed is some(placed) { placed.order.first() == id }
+  claim is_put_first(name, old_image, new_image)
+
+  if outcome.placed is some(placed) { relinking.names_move(old_image, new_image, placed.order) }
+}
+
 // The same traces would be read for the new image, if each name kept its slot.
 proof fn moved_names(
   found: [Trace],
