@@ -94,8 +94,6 @@ pub proof fn first_stays_first(
   require is_written_for(outcome, old_image, new_image), format.names(old_image).get(id) == name
   require if outcome.placed is some(placed) { placed.order.first() == id }
   claim is_put_first(name, old_image, new_image)
-
-  if outcome.placed is some(placed) { relinking.names_move(old_image, new_image, placed.order) }
 }
 
 // The same traces would be read for the new image, if each name kept its slot.
