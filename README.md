@@ -30,6 +30,27 @@ Pages are 4,096 bytes unless `order` or `pages` is given `--page-size`. The exit
 invalid image or trace file, or builds that are too different, and 2 for a wrong option or a file
 that can't be read or written.
 
+## Putting one function first
+
+The first page holds the header, so it's always loaded, which suits a crash handler. `--first NAME`
+begins the new order with any one function, at address 24, whether or not a trace lists it:
+
+    ./fnorder order app.img app.traces --out fast.img --first feature283.routine6.f99999
+    ./fnorder list fast.img | head -n 2
+
+```text
+entry feature173.routine22.f0+0
+function feature283.routine6.f99999 24 104
+```
+
+The rest follow with no gap, grouped as usual. NAME's pages count only for the traces that list it,
+and a large function runs on past the first page. The name has to match exactly, and one that the
+image lacks exits with 2. If the option is given twice, the last one counts.
+
+**The original is still kept unless the weighted total goes down,** and then NAME stays where it
+was. The command succeeds, and the report ends with "kept the original order". So if a build depends
+on the function's place, check that line or the listing.
+
 ## Traces
 
     # A line that begins with # is a comment.
@@ -131,11 +152,12 @@ another's, since no relinker could see that.
 
 ## How it orders
 
-Functions that no weighted trace uses go last. The rest are sorted by which traces use them, and cut
-into two halves of about the same size. Functions are swapped between the halves while that gathers
-traces on one side (src/plain/split.stet). Then each half is divided in the same way, in parallel, until
-it lies in one page or no trace tells its functions apart. It's a heuristic, so a better order may
-exist. The same input always gives the same output.
+The function that `--first` names goes first, and takes no part in what follows. Functions that no
+weighted trace uses go last. The rest are sorted by which traces use them, and cut into two halves
+of about the same size. Functions are swapped between the halves while that gathers traces on one
+side (src/plain/split.stet). Then each half is divided in the same way, in parallel, until it lies
+in one page or no trace tells its functions apart. It's a heuristic, so a better order may exist.
+The same input always gives the same output.
 
 There are two versions of the reading, ordering, counting and relinking, and they give the same
 answers. The plain one (src/plain and src/relink.stet) is the one to read first, and only the tests
@@ -176,6 +198,8 @@ meanwhile.
 - If the weighted total doesn't go down, what's saved is the old image, byte for byte. A proposed
   order that lowers it is always used.
 - The proposed order has each function exactly once.
+- With `--first`, the image has a function of exactly that name. What's saved begins with it, or else
+  is the old image, byte for byte.
 - Both inputs are valid, so no comment or other line has a CR inside it. The new image is valid too,
   so it can be read back.
 
@@ -217,8 +241,10 @@ The proofs stop here, and the rest is only tested:
 - **A changing input.** Its size and the time of its last change are checked at run time, after
   it's read. A write that doesn't move that time, as one through a memory mapping may not, can go
   unnoticed.
-- **How good and fast the ordering is,** and that it's the plain version's, on generated apps and
-  traces.
+- **Options.** They begin at the parsed command line. That the last `--first` counts, and that an
+  unknown name is reported after the inputs' mistakes, is tested.
+- **How good and fast the ordering is,** that unused functions go last, and that it's the plain
+  version's, on generated apps and traces.
 
 The tests also compare whole runs with a separate plain linker and page counter (src/model.tests),
 and with a plain `carry` (src/carry_model.tests). test/large.sh and test/carry.sh check runs on
