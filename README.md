@@ -184,26 +184,26 @@ writer, and never ends if none comes. An unnamed pipe is refused, since it has n
 
 ## What's proved, and what's tested
 
-This is proved of the code that the command runs, from the bytes that it reads to the bytes that it
-saves. It holds for every run of `order` or `pages` that succeeds, if neither input changes
-meanwhile.
+The proofs cover the code that the command runs, from the bytes that it reads to the bytes that it
+hands over for saving and the numbers that it hands over for printing. They assume that no input
+changes during the run.
+
+When `order` succeeds, this is proved. What's said of the inputs and counts holds for `pages` too.
 - The new image has every function exactly once, with its name, its size and its plain instructions,
   and with no gap or overlap. The constants are unchanged.
 - Every call, branch, loaded address and pointer, and the entry point, reaches the same offset in
   the same function. One that led outside the code still leads to the same address, and none leads
   into the symbols.
-- Each launch has the name and the weight that the trace file gives it. Its page count and the
-  weighted total are exact for the functions listed there, including those that straddle pages. That
-  holds before, for the old image, and after, for the one that's saved.
-- If the weighted total doesn't go down, what's saved is the old image, byte for byte. A proposed
-  order that lowers it is always used.
-- The proposed order has each function exactly once.
-- With `--first`, the image has a function of exactly that name. What's saved begins with it, or else
-  is the old image, byte for byte.
-- Both inputs are valid, so no comment or other line has a CR inside it. The new image is valid too,
-  so it can be read back.
+- Each trace has the name and the weight that its file gives it. Its page count and the weighted
+  total are exact for the functions listed there, including those that straddle pages. That holds
+  before, for the old image, and after, for the one that's saved.
+- The order that the command works out is used if it lowers the weighted total. Otherwise what's
+  saved is the old image, byte for byte.
+- With `--first NAME`, the image has a function of exactly that name, and a reordered image begins
+  with it. If the original is kept, NAME may be anywhere.
+- Both inputs follow the formats above. So does the new image, so it can be read back.
 
-This is proved in the same way of every run of `carry` that succeeds, if no input changes meanwhile:
+When `carry` succeeds, this is proved:
 - All three inputs are valid, and what's saved is a valid trace file for the new image. It has the
   same traces in the same order, with their names and weights.
 - Each trace has just the functions that the rules above give it. So a kept function is in a trace
@@ -212,9 +212,8 @@ This is proved in the same way of every run of `carry` that succeeds, if no inpu
 - No more than `--max-gone` percent of the listed functions are gone.
 
 This is proved of every run:
-- The command's checker of images and the plain decoder, which `list` uses, call an image damaged
-  only if it is, and accept no damaged one, as long as the file doesn't change. No file can crash
-  either of them, short of running out of memory. An image of more than 4 GiB counts as damaged.
+- An image is called damaged exactly when it breaks the format above, as one of more than 4 GiB
+  does. No file can crash that check, short of running out of memory.
 - `order`, `pages` and `carry` never succeed with no traces.
 - `order` and `carry` save only to `--out`, and not until they've accepted their inputs. `pages`
   writes no file.
@@ -228,23 +227,23 @@ format says, and that the plain version relinks, counts and chooses correctly fo
 memory.
 
 The proofs stop here, and the rest is only tested:
-- **Saving.** They end at the bytes that are handed to the file's writer. That those reach the file,
-  whole or not at all, is tested, with kills, power cuts and a failing disk. That `--out` is never
-  an input, or where the report goes, is only tested too.
-- **Printing.** They end at the numbers. The report, the listing, the messages and the exit codes
-  are tested. So are the counts in `carry`'s report, that the order of an image's functions doesn't
-  change them, and the exact layout of the file that it writes.
+- **A good order.** Nothing proves that a better order is ever found. How good and fast the ordering
+  is, that unused functions go last, and that both versions agree, is tested on generated apps.
+- **Saving.** That the bytes reach the file, whole or not at all, is tested with kills, power cuts
+  and a failing disk. It doesn't hold for a file that's named as `/dev/fd/N` (see REVIEWS.md). That
+  `--out` is never an input, or where the report goes, is only tested too.
+- **Printing.** The reports, with their "kept the original order" line, the listing, the messages
+  and the exit codes are tested. So are the counts in `carry`'s report, that the order of an image's
+  functions doesn't change them, and the exact layout of the file that it writes.
 - **Finishing.** Only the readers of images are proved not to crash, and nothing is proved to end.
   That a valid trace file is accepted, even one that `carry` wrote, and that reading, ordering,
   relinking and carrying succeed, is tested.
 - **Memory.** That an oversized file is refused without being read into memory is tested.
-- **A changing input.** Its size and the time of its last change are checked at run time, after
-  it's read. A write that doesn't move that time, as one through a memory mapping may not, can go
-  unnoticed.
-- **Options.** They begin at the parsed command line. That the last `--first` counts, and that an
-  unknown name is reported after the inputs' mistakes, is tested.
-- **How good and fast the ordering is,** that unused functions go last, and that it's the plain
-  version's, on generated apps and traces.
+- **A changing input.** After an ordinary file of 64 KB or more is read, its size and the time of
+  its last change are checked. Smaller files and pipes are read once, with no such check. A write
+  through a memory mapping may not move that time, and `order` can then save a damaged image.
+- **Options.** Reading the command line is tested. So is that the last `--first` counts, and that an
+  unknown name is reported after the inputs' mistakes.
 
 The tests also compare whole runs with a separate plain linker and page counter (src/model.tests),
 and with a plain `carry` (src/carry_model.tests). test/large.sh and test/carry.sh check runs on
