@@ -2,9 +2,10 @@
 
 import random
 import server/scenarios {
-  CommandResult, check_all_or_nothing, read_file, read_file_bytes, run_command, start_command,
-  write_file,
+  CommandResult, check_all_or_nothing, main_host, read_file, read_file_bytes, run_command,
+  start_command, write_file,
 }
+import sim
 import ./apps { Function, Instruction, function }
 import ./carry_model { Releases }
 import ./cases
@@ -774,5 +775,39 @@ test "whatever fails, carry leaves the old file or the whole new one" with scena
   with_two_releases(() => {
     write_file("new.traces", "earlier traces")
     check_all_or_nothing(carry_command)
+  })
+}
+
+// Large enough to be read in pieces. Each function has instructions of its own.
+fn large_app(prefix: Str = "f") -> List<Function> {
+  List.filled_by(70, id => {
+    function("{prefix}{id}", List.filled(249, Instruction.plain(u32(4 * id))))
+  })
+}
+
+// As with a mapping, or a long write that's already under way, the file's times stay as they are.
+fn overwrite_unseen(path: Str, contents: [u8]) {
+  main_host().edit_disk(disk => { disk.files[path] = copy contents })
+}
+
+fn changed(path: Str) -> CommandResult { refusal(2, "\"{path}\": it has changed") }
+
+test "an image that's overwritten by a build in the opposite order isn't miscounted"
+    with scenarios {
+  with_app(large_app(), "trace home 1\nf0\nf20\nf40\n", () => {
+    (result, _) = sim.pause_at_file_operation(
+      each(1..=50),
+      1m,
+      () => run_command("order app traces -o new"),
+      _ => overwrite_unseen("app", apps.link(large_app().reversed())),
+    )
+
+    if result.exit_code == 0 {
+      expect result.stdout.lines()[1].ends_with(" 1")
+      expect run_command("pages new traces").stdout.ends_with(" 1\n")
+    } else {
+      expect result == changed("app")
+      expect read_file_bytes("new") is none
+    }
   })
 }
