@@ -811,3 +811,60 @@ test "an image that's overwritten by a build in the opposite order isn't miscoun
     }
   })
 }
+
+// What a user is left with after a command whose --out, if it has one, is `new`.
+data Ending { result: CommandResult, saved: List<u8>? }
+
+const earlier_file = "an earlier file"
+
+fn ending_of(command: Str) -> Ending {
+  write_file("new", earlier_file)
+  result = run_command(command)
+  Ending { result, saved: read_file_bytes("new") }
+}
+
+test "whenever an image is overwritten, a command answers for one version or says that it changed"
+    with scenarios {
+  set_time_limit(120s)
+
+  // Every function is renamed in `next`, so `carry` reads all the code again.
+  command = each(
+    "order app traces -o new",
+    "order app idle -o new",
+    "pages app traces",
+    "carry app next traces -o new",
+    "carry next app next.traces -o new",
+    "carry app app traces -o new",
+  )
+
+  original = apps.link(large_app())
+  var damaged = copy original
+  damaged.store_le32(24 + 996, 4)
+  renamed = large_app().map(one => if one.name == "f20" { function("h20", one.body) } else { one })
+  later = each(apps.link(large_app().reversed()), apps.link(renamed), damaged)
+  with_app(large_app(), "trace home 1\nf0\nf20\nf40\n", () => {
+    write_file("idle", "trace idle 0\n")
+    write_file("next", apps.link(large_app("g")))
+    write_file("next.traces", "trace home 1\ng0\ng20\ng40\n")
+    var allowed = [Ending { result: changed("app"), saved: copy earlier_file.bytes }].list()
+    for version in [original, later] {
+      overwrite_unseen("app", version)
+      allowed.push(ending_of(command))
+    }
+
+    var operation = 1
+    loop {
+      overwrite_unseen("app", original)
+      (ending, overwritten) = sim.pause_at_file_operation(
+        operation,
+        1m,
+        () => ending_of(command),
+        _ => overwrite_unseen("app", later),
+      )
+
+      expect allowed.has(ending)
+      if overwritten is none { break }
+      operation += 1
+    }
+  })
+}
