@@ -39,14 +39,17 @@ SPEC.md is a brief, so these were decided here. The owner may want to decide oth
 13. `carry` refuses traces if more than `--max-gone` percent of the functions that they list are gone.
 14. A reordered image begins with the function that `--first` names. A name that the image lacks is
     refused, even if the original would have been kept.
+15. When `order` succeeds, it has saved the relinking, or the copy, of the very bytes that it checked
+    and counted, however the image was written to. No command mixes two differing readings of a file.
 
 ## Other rules
 - `--out` may not be one of the inputs, a named pipe, or the file or pipe that the report is printed
   to. It's replaced whole or not at all, before the report is printed.
 - `sample` replaces its two files too, one after the other. If they're the same file it fails, and
   leaves that as it was, unless it's new.
-- An input of 64 KB or more is read in pieces, and an image more than once. If such a file changes
-  meanwhile, even just in its names or permissions, the command exits with 2 and writes nothing.
+- An input of 64 KB or more is read in pieces, and more than once. If two readings differ, or the
+  file's size or times move, even just for its names or permissions, the command exits with 2 and
+  writes nothing. That goes for trace files too, and for `pages` and `list`.
 - An input of more than 2^48 bytes is refused as too large, with exit code 2. Up to that size, a
   file that doesn't begin with `WREN` is reported as no image, even if it's larger than 4 GiB.
 - A page size is a power of two from 4 to 2^30, and a weight is from 0 to 2^63 - 1.

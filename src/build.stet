@@ -1,7 +1,6 @@
 // Reads the names, shapes and calls of an image's functions, for comparing one build with another.
 //
-// The file has been checked, and is read again a function at a time. If it has changed since, the
-// answers mean nothing, so a caller has to ask whether it has.
+// The file has been checked, and is read again a function at a time.
 
 import ./carrying
 import ./format

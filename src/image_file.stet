@@ -70,6 +70,8 @@ spec fn has_words(file: [u8], from: Int, to: Int, words: [u32]) -> Bool {
     and every index, word in words { word_at(file, from + word_size * index) == word }
 }
 
+pub fn open(path: Path) -> Input { input.open(path, magic, max_size) }
+
 // Reads the whole file, unless its first bytes or its size rule it out.
 pub fn load(file: Input) -> Image {
   claim never panics

@@ -1,22 +1,37 @@
 // A file that several cores can read at once, a piece at a time, so that it's never all in memory.
+//
+// Another program may write to it meanwhile, and needn't move its times. So opening it takes a
+// checksum of each block, and every later read fails unless its blocks still have those.
 
+import cores
 import file_details
 import io
 import system { FileTime }
+import xxh
 
 // A smaller file is read whole. So is a pipe, which can only be read once.
 const min_size_for_pieces = 64 * 1024
 
-pub type Input = whole(List<u8>) | in_pieces(io.File, opened: Opened, changed_at: FileTime)
+// `carry` reads one function at a time, so a block is small. The checksums take 1/128 of the file.
+const block_size = 1024
+
+// A core takes the checksums of this many bytes at a time, which fit in its cache.
+const job_size = 256 * block_size
+
+pub type Input = whole(List<u8>) | in_pieces(Blocks)
+
+type Blocks { file: io.File, opened: Opened, changed_at: FileTime, checksums: List<u64> }
 
 type Opened = io.Stat where 0 <= it.size <= Size.max_items()
 
-pub fn open(path: Path) -> Input {
+// A large file that doesn't begin with `magic`, or has more than `max_size` bytes, isn't read
+// through. Only its first block can be read then, which is enough to refuse it.
+pub fn open(path: Path, magic: Str = "", max_size: Size = Size.largest()) -> Input {
   claim never panics
   claim if succeeds {
     match result {
       :whole(bytes) => any io.read(from, _) returned got { from == path and got == bytes }
-      :in_pieces(file, _, _) => file.name == path.display()
+      :in_pieces(blocks) => blocks.file.name == path.display()
     }
   }
 
@@ -24,10 +39,31 @@ pub fn open(path: Path) -> Input {
     opened = Opened.of(stat) else fail io.error(path, :too_large)
     file = io.open(path)
     changed_at = last_change(file)
-    :in_pieces(file, opened, changed_at)
+    first = read_exact(file, 0, block_size)
+    var checksums = checksums_of(first)
+    if first.starts_with(magic) and opened.size <= max_size {
+      checksums.append(read_checksums(file, block_size, opened.size))
+    }
+
+    :in_pieces(Blocks { file, opened, changed_at, checksums })
   } else {
     :whole(io.read(path))
   }
+}
+
+fn read_checksums(file: io.File, from: Size, to: Size) -> List<u64> {
+  starts = List.filled_by((to - from).ceil_div(job_size), job => from + job * job_size)
+  jobs =
+    cores.map(starts, start => checksums_of(read_exact(file, start, min(start + job_size, to))))
+  jobs.join([])
+}
+
+fn checksums_of(bytes: [u8]) -> List<u64> {
+  bytes.chunks(block_size).map(block => xxh.xxh64(block))
+}
+
+fn read_exact(file: io.File, from: Int, to: Int) -> List<u8> {
+  file.read_exact(from, to - from) else fail file.error(:changed)
 }
 
 // Whether all that has been read of the file so far agrees with `contents`. Another program may
@@ -35,19 +71,20 @@ pub fn open(path: Path) -> Input {
 pub spec fn Input.holds(self, contents: [u8]) -> Bool {
   match self {
     :whole(bytes) => bytes == contents
-    :in_pieces(file, opened, _) => opened.size == contents.size and io.holds(file.name, contents)
+    :in_pieces(blocks) =>
+      blocks.opened.size == contents.size and io.holds(blocks.file.name, contents)
   }
 }
 
 // The same, for the file that was opened by this path.
 pub spec fn holds(path: Path, contents: [u8]) -> Bool {
-  every open(from) returned file { from != path or file.holds(contents) }
+  every open(from, _, _) returned file { from != path or file.holds(contents) }
 }
 
 pub fn Input.size(self) -> Size {
   match self {
     :whole(bytes) => bytes.size
-    :in_pieces(_, opened, _) => opened.size
+    :in_pieces(blocks) => blocks.opened.size
   }
 }
 
@@ -60,7 +97,7 @@ pub fn Input.bytes(self, from: Size, to: Size) -> List<u8> {
 
   match self {
     :whole(bytes) => copy bytes[from..to]
-    :in_pieces(file, _, _) => file.read_exact(from, to - from) else fail file.error(:changed)
+    :in_pieces(blocks) => blocks.bytes(from, to)
   }
 }
 
@@ -72,9 +109,7 @@ pub fn Input.fill(self, at: Size, edit buffer: [u8]) {
 
   match self {
     :whole(bytes) => buffer.copy_from(bytes[at..at + buffer.size])
-    :in_pieces(file, _, _) => if file.read_at(at, edit buffer) < buffer.size {
-      fail file.error(:changed)
-    }
+    :in_pieces(blocks) => blocks.fill(at, edit buffer)
   }
 }
 
@@ -90,9 +125,38 @@ pub fn Input.load(self, from: Size, to: Size, edit buffer: List<u8>) {
   @fill(from, edit buffer[..to - from])
 }
 
-// Fails if the pieces that were read may have come from different versions of the file.
+fn Blocks.bytes(self, from: Size, to: Size) -> List<u8> {
+  if from == to { return [] }
+  start = from - from % block_size
+  var bytes = read_exact(@file, start, min(to.round_up(block_size), @opened.size))
+  @check(start, bytes)
+  bytes.truncate(to - start)
+  bytes.remove_range(0, from - start)
+  bytes
+}
+
+// The whole blocks are read straight into the buffer, and only its ends are copied.
+fn Blocks.fill(self, at: Size, edit buffer: [u8]) {
+  head = min(at.round_up(block_size) - at, buffer.size)
+  tail = buffer.size - (buffer.size - head) % block_size
+  buffer[..head].copy_from(@bytes(at, at + head))
+  if @file.read_at(at + head, edit buffer[head..tail]) < tail - head { fail @file.error(:changed) }
+  @check(at + head, buffer[head..tail])
+  buffer[tail..].copy_from(@bytes(at + tail, at + buffer.size))
+}
+
+// Fails unless these are the blocks from `start` on, as they were when the file was opened.
+fn Blocks.check(self, start: Size, bytes: [u8]) {
+  var index = start / block_size
+  for block in bytes.chunks(block_size) {
+    if @checksums.get(index) != xxh.xxh64(block) { fail @file.error(:changed) }
+    index += 1
+  }
+}
+
+// Fails if the file's size or times have moved, even by a write to a part that isn't read again.
 pub fn Input.check_unchanged(self) {
-  :in_pieces(file, opened, changed_at) = self else return
+  :in_pieces(Blocks { file, opened, changed_at, .. }) = self else return
   if file.stat() != opened or last_change(file) != changed_at { fail file.error(:changed) }
 }
 

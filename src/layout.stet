@@ -70,7 +70,7 @@ pub fn Layout.find(self, name: [u8], known: Names) -> Id? {
 
 data Refused {}
 
-// Two readings of the file differed, though its size and times are as they were.
+// Two readings of the file differed, though their checksums were the same.
 pub data Changed {}
 
 pub fn read_from(file: Input) -> (Layout, Names) {

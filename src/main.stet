@@ -211,7 +211,7 @@ fn reorder_image(
 
   out = options.out.path()
   check_out(out, [image_name, traces_name])
-  program = input.open(image_name.path())
+  program = image_file.open(image_name.path())
   (parts, found, slot_count, first) = read_inputs(program, image_name, traces_name, options.first)
   spec listed = found
   (launches, outcome) = choose_order(parts, Usage.of(found, slot_count), options.page_size, first)
@@ -278,7 +278,6 @@ fn save_image(path: Path, program: Input, parts: Layout, outcome: Outcome) -> Pr
       linker.write_copy(program, edit new_file)
     }
 
-    // The image has been read twice, and only the first reading was checked.
     program.check_unchanged()
   })
 }
@@ -303,7 +302,7 @@ fn count_pages(
   claim never uses files except [files.read]
 
   (parts, found, slot_count, _) =
-    read_inputs(input.open(image_name.path()), image_name, traces_name)
+    read_inputs(image_file.open(image_name.path()), image_name, traces_name)
   used = Usage.of(found, slot_count)
   counts = pages.count(used, parts.slots, parts.starts, options.page_size)
   prove every bytes: List<u8> {
@@ -388,8 +387,8 @@ fn read_for_carrying(
     result.listed.size > 0 and every trace in result.listed { format.is_rising(trace.functions) }
   }
 
-  (old_build, known) = check_build(input.open(old_name.path()), old_name)
-  (new_build, _) = check_build(input.open(new_name.path()), new_name)
+  (old_build, known) = check_build(image_file.open(old_name.path()), old_name)
+  (new_build, _) = check_build(image_file.open(new_name.path()), new_name)
   found = read_traces(traces_name, known)
   listed = carry.list_functions(found, old_build.parts.slots, known.slot_count())
   matched = Matching.of(old_build, new_build)
@@ -398,7 +397,6 @@ fn read_for_carrying(
     fail io.error(new_name.path(), :changed)
   }
 
-  // The images have been read again, and only the first readings were checked.
   old_build.file.check_unchanged()
   new_build.file.check_unchanged()
 
@@ -438,7 +436,7 @@ fn save_traces(path: Path, carried: [Listed], new_names: [Name]) -> ProofOnly<Li
 }
 
 fn read_image(file: cli.File) -> Image {
-  image_file.load(input.open(file.path())) catch e {
+  image_file.load(image_file.open(file.path())) catch e {
     match e {
       io.Error(error) => fail error
       image.Invalid(reason) => fail bad_input(file, "{reason}")

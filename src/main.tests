@@ -790,7 +790,9 @@ fn overwrite_unseen(path: Str, contents: [u8]) {
   main_host().edit_disk(disk => { disk.files[path] = copy contents })
 }
 
-fn changed(path: Str) -> CommandResult { refusal(2, "\"{path}\": it has changed") }
+fn changed(path: Str) -> CommandResult {
+  refusal(2, "\"{path}\": it has changed since it was read")
+}
 
 test "an image that's overwritten by a build in the opposite order isn't miscounted"
     with scenarios {
