@@ -778,9 +778,9 @@ test "whatever fails, carry leaves the old file or the whole new one" with scena
   })
 }
 
-// Large enough to be read in pieces. Each function has instructions of its own.
-fn large_app(prefix: Str = "f") -> List<Function> {
-  List.filled_by(70, id => {
+// With 70 functions it's read in pieces. Each has 1,000 bytes of instructions of its own.
+fn numbered_app(count: Size, prefix: Str = "f") -> List<Function> {
+  List.filled_by(count, id => {
     function("{prefix}{id}", List.filled(249, Instruction.plain(u32(4 * id))))
   })
 }
@@ -796,12 +796,13 @@ fn changed(path: Str) -> CommandResult {
 
 test "an image that's overwritten by a build in the opposite order isn't miscounted"
     with scenarios {
-  with_app(large_app(), "trace home 1\nf0\nf20\nf40\n", () => {
+  app = numbered_app(70)
+  with_app(app, "trace home 1\nf0\nf20\nf40\n", () => {
     (result, _) = sim.pause_at_file_operation(
       each(1..=50),
       1m,
       () => run_command("order app traces -o new"),
-      _ => overwrite_unseen("app", apps.link(large_app().reversed())),
+      _ => overwrite_unseen("app", apps.link(app.reversed())),
     )
 
     if result.exit_code == 0 {
@@ -839,14 +840,15 @@ test "whenever an image is overwritten, a command answers for one version or say
     "carry app app traces -o new",
   )
 
-  original = apps.link(large_app())
+  app = numbered_app(each(41, 70))
+  original = apps.link(app)
   var damaged = copy original
   damaged.store_le32(24 + 996, 4)
-  renamed = large_app().map(one => if one.name == "f20" { function("h20", one.body) } else { one })
-  later = each(apps.link(large_app().reversed()), apps.link(renamed), damaged)
-  with_app(large_app(), "trace home 1\nf0\nf20\nf40\n", () => {
+  renamed = app.map(one => if one.name == "f20" { function("h20", one.body) } else { one })
+  later = each(apps.link(app.reversed()), apps.link(renamed), damaged)
+  with_app(app, "trace home 1\nf0\nf20\nf40\n", () => {
     write_file("idle", "trace idle 0\n")
-    write_file("next", apps.link(large_app("g")))
+    write_file("next", apps.link(numbered_app(app.size, "g")))
     write_file("next.traces", "trace home 1\ng0\ng20\ng40\n")
     var allowed = [Ending { result: changed("app"), saved: copy earlier_file.bytes }].list()
     for version in [original, later] {
