@@ -49,7 +49,8 @@ SPEC.md is a brief, so these were decided here. The owner may want to decide oth
   leaves that as it was, unless it's new.
 - An input of 64 KB or more is read in pieces, and more than once. If two readings differ, or the
   file's size or times move, even just for its names or permissions, the command exits with 2 and
-  writes nothing. That goes for trace files too, and for `pages` and `list`.
+  writes nothing. That goes for trace files too, and for `pages` and `list`. If `carry`'s two images
+  are one ordinary file, of any size, it has to read the same both times.
 - An input of more than 2^48 bytes is refused as too large, with exit code 2. Up to that size, a
   file that doesn't begin with `WREN` is reported as no image, even if it's larger than 4 GiB.
 - A page size is a power of two from 4 to 2^30, and a weight is from 0 to 2^63 - 1.

@@ -154,6 +154,14 @@ fn Blocks.check(self, start: Size, bytes: [u8]) {
   }
 }
 
+// Whether both had the same bytes when they were opened.
+pub fn Input.agrees_with(self, other: Input) -> Bool {
+  match self {
+    :whole(bytes) => other is :whole(others) and bytes == others
+    :in_pieces(blocks) => other is :in_pieces(others) and blocks.checksums == others.checksums
+  }
+}
+
 // Fails if the file's size or times have moved, even by a write to a part that isn't read again.
 pub fn Input.check_unchanged(self) {
   :in_pieces(Blocks { file, opened, changed_at, .. }) = self else return

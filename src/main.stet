@@ -388,7 +388,12 @@ fn read_for_carrying(
   }
 
   (old_build, known) = check_build(image_file.open(old_name.path()), old_name)
-  (new_build, _) = check_build(image_file.open(new_name.path()), new_name)
+  new_file = image_file.open(new_name.path())
+  if are_one_ordinary_file(old_name, new_name) and not new_file.agrees_with(old_build.file) {
+    fail io.error(new_name.path(), :changed)
+  }
+
+  (new_build, _) = check_build(new_file, new_name)
   found = read_traces(traces_name, known)
   listed = carry.list_functions(found, old_build.parts.slots, known.slot_count())
   matched = Matching.of(old_build, new_build)
@@ -412,6 +417,11 @@ fn read_for_carrying(
   }
 
   carry.Inputs { listed, matched, callees, new_names }
+}
+
+// A named pipe may give each reader a different image.
+fn are_one_ordinary_file(first: cli.File, second: cli.File) -> Bool {
+  io.stat(first.path())?.kind is some(:file) and io.is_same_file(first.path(), second.path())
 }
 
 fn check_build(take file: Input, name: cli.File) -> (Build, Names) {
