@@ -458,6 +458,32 @@ test "the original is kept if the order with --first is no better" with scenario
   })
 }
 
+fn stays_at(name: Str, address: Int) -> Text {
+  "fnorder: warning: --first: {name} stays at address {address}, since the original order was kept\n"
+}
+
+test "there's a warning if the original is kept and doesn't begin with --first's function"
+    with scenarios {
+  app = [
+    function("main", [:call("init", 0)]),
+    sized("cold", 64),
+    sized("init", 8),
+    sized("crash", 32),
+  ]
+  with_app(app, "trace home 10\nmain\ninit\n", () => {
+    expected = """
+      trace           weight  before  after
+      home                10       2      2
+      weighted total              20     20
+      kept the original order: no better one was found
+
+      """
+    expect run_command("{order_command} --first crash")
+      == CommandResult { stdout: expected, stderr: stays_at("crash", 104) }
+    expect read_file_bytes("new") == read_file_bytes("app")
+  })
+}
+
 test "--first takes any name that an image can have" with scenarios {
   name = each("-[App.crash]", "--out", "trace", "падение", "n".repeat(32), "n".repeat(100))
   with_app(app_with_handler(name), home_trace, () => {
