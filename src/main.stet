@@ -197,6 +197,16 @@ fn reorder_image(
     }
   }
 
+  // There's a warning exactly if the saved image doesn't begin with it, and not before it's saved.
+  claim every old_image: List<u8> {
+    if succeeds and input.holds(image_name.path(), old_image) {
+      (io.print_error called)
+        == (options.first is some(name) and format.names(result.1).first() != as_typed(name))
+    }
+  }
+
+  claim before io.print_error(_) { output.save returned _ }
+
   // An image never passes for ordered if there was nothing to order it by.
   claim if succeeds { result.0.launches.size > 0 }
 

@@ -117,6 +117,12 @@ test "the image and the counts match the plain linker's" (
 
     expect lines[1 + drawn.size] == "weighted total {total_before} {total_after}"
     expect total_after < total_before or order == original
+    expect result.stderr
+      == if first is some(function) and function != order[0] {
+        stays_at("f{function}", image_file.decode(source.link(order)).functions[function].start)
+      } else {
+        ""
+      }
 
     if total_after < total_before {
       var unused = original.filter(function => function != first)
