@@ -3,11 +3,9 @@
 ## Open questions
 SPEC.md is a brief, so these were decided here. The owner may want to decide otherwise.
 
-- **What if the order that begins with `--first`'s function doesn't lower the weighted total?** The
-  original is kept, as SPEC.md and rule 4 say, even if it begins with another function. The command
-  succeeds, and its report ends with "kept the original order". So `--first` alone doesn't make sure
-  that a crash handler is on the first page, and it may not move one in an image that's already been
-  ordered. To force the move, the owner would have to make an exception to rule 4.
+- **What if `--first` needs its warning, and `--out` is the pipe that standard error goes to?** The
+  warning would become part of the image and damage it. So just that case is refused, with exit code
+  2, though a pipe is otherwise written to and a kept original otherwise exits with 0.
 - **What is the machine?** None was supplied, so README.md invents one, with its image and a text
   format for traces.
 - **What is the weighted total?** Each trace has a whole-number weight, such as how often that launch
@@ -37,8 +35,8 @@ SPEC.md is a brief, so these were decided here. The owner may want to decide oth
     changes a match or the report.
 12. A trace only ever gains added functions.
 13. `carry` refuses traces if more than `--max-gone` percent of the functions that they list are gone.
-14. A reordered image begins with the function that `--first` names. A name that the image lacks is
-    refused, even if the original would have been kept.
+14. The saved image begins with the function that `--first` names, or else the original was kept and
+    there's a warning. A name that the image lacks is refused, even if it would have been kept.
 15. When `order` succeeds, it has saved the relinking, or the copy, of the very bytes that it checked
     and counted, however the image was written to. No command mixes two differing readings of a file.
 
@@ -63,6 +61,7 @@ SPEC.md is a brief, so these were decided here. The owner may want to decide oth
   file that can't be read is reported in its turn, and an image that changed before "too different".
 - `--first` takes the next argument as the name, even if it begins with a dash, and drops no space
   around it. An unknown name is reported after anything that's wrong with the image or the traces.
+- `--first`'s warning is printed after the image is saved, and before the report.
 - `sample --launches 0` writes an empty trace file, though the other commands refuse it.
 - Functions that no weighted trace uses keep their order among themselves, apart from `--first`'s.
 - The report's percentage is rounded down.

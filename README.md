@@ -48,8 +48,12 @@ and a large function runs on past the first page. The name has to match exactly,
 image lacks exits with 2. If the option is given twice, the last one counts.
 
 **The original is still kept unless the weighted total goes down,** and then NAME stays where it
-was. The command succeeds, and the report ends with "kept the original order". So if a build depends
-on the function's place, check that line or the listing.
+was. The command succeeds, and the report ends with "kept the original order". Unless NAME was
+already first, there's also a warning on standard error:
+
+```text
+fnorder: warning: --first: crash stays at address 104, since the original order was kept
+```
 
 ## Traces
 

@@ -100,7 +100,8 @@ fn read_inputs(
   claim if succeeds { result.1.size > 0 }
   claim every bytes: List<u8> {
     if succeeds and program.holds(bytes) and first_name is some(name) {
-      result.0.describes(bytes)
+      format.is_valid(bytes)
+        and result.0.describes(bytes)
         and result.3 is some(id)
         and format.names(bytes).get(id) == as_typed(name)
     }
@@ -225,7 +226,13 @@ fn reorder_image(
   (parts, found, slot_count, first) = read_inputs(program, image_name, traces_name, options.first)
   spec listed = found
   (launches, outcome) = choose_order(parts, Usage.of(found, slot_count), options.page_size, first)
+  warning = first_warning(options.first, first, parts, outcome)
+  if warning is not none and is_error_pipe(out) {
+    fail cli.invalid("fnorder", "--out is standard error, where --first's warning would be printed")
+  }
+
   written = save_image(out, program, parts, outcome)
+  if warning is some(text) { io.print_error(text) }
   spec chosen = outcome
   told = Comparison { launches, before: outcome.before, after: outcome.after }
   prove every old_image: List<u8> {
@@ -247,6 +254,7 @@ fn reorder_image(
   prove every old_image: List<u8> {
     if program.holds(old_image) and options.first is some(name) {
       promises.is_put_first(as_typed(name), old_image, written)
+        and (format.names(written).first() == as_typed(name)) == (warning is none)
     }
   } by {
     if program.holds(old_image) and options.first is some(name) and first is some(id) {
@@ -261,6 +269,20 @@ fn reorder_image(
 fn is_printed_to(path: Path) -> Bool {
   stat = io.stat(path) else return false
   stat.kind is not :char_device and io.is_same_file(path, "/dev/stdout")
+}
+
+// Whether a warning would end up in what's saved to this path.
+fn is_error_pipe(path: Path) -> Bool {
+  stat = io.stat(path) else return false
+  stat.kind is not :char_device | :file and io.is_same_file(path, "/dev/stderr")
+}
+
+// Returns a warning if the function that --first names isn't going to be first.
+fn first_warning(name: cli.AnyText?, first: Id?, parts: Layout, outcome: Outcome) -> Text? {
+  (shown, id) = ((try name).text(), try first)
+  if id == 0 or outcome.placed is not none { return none }
+  "fnorder: warning: --first: {shown} stays at address {parts.starts[id]}, "
+    + "since the original order was kept"
 }
 
 // This takes `used`, so that it's freed before the image is written.

@@ -145,11 +145,17 @@ test "files that are read in pieces give the plain version's image and report" w
   proposed = plain_partition.propose(made.program, launches, 4096, first)
   expected = plain_reorder.adopt_if_better(made.program, proposed, launches, 4096)
   named = launches.map(trace => Launch { name: trace.name, weight: trace.weight })
+  stderr = if first is some(id) and expected.program.order[0] != id {
+    stays_at(made.program.functions[id].name, made.program.functions[id].start)
+  } else {
+    ""
+  }
+
   with_tool(() => {
     write_file("app", image_file.encode(made.program))
     write_file("traces", text)
     expect run_command("order app traces -o new {option}")
-      == CommandResult { stdout: report.comparison(named, expected.before, expected.after) }
+      == CommandResult { stdout: report.comparison(named, expected.before, expected.after), stderr }
     expect read_file_bytes("new") == image_file.encode(expected.program)
   })
 }
@@ -458,8 +464,10 @@ test "the original is kept if the order with --first is no better" with scenario
       kept the original order: no better one was found
 
       """
-    expect run_command("{order_command} --first crash") == CommandResult { stdout: expected }
+    expect run_command("{order_command} --first crash")
+      == CommandResult { stdout: expected, stderr: stays_at("crash", 40) }
     expect read_file_bytes("new") == read_file_bytes("app")
+    expect run_command("{order_command} --first main") == CommandResult { stdout: expected }
     expect run_command("{order_command} --first missing") == no_function("missing")
   })
 }
@@ -487,6 +495,15 @@ test "there's a warning if the original is kept and doesn't begin with --first's
     expect run_command("{order_command} --first crash")
       == CommandResult { stdout: expected, stderr: stays_at("crash", 104) }
     expect read_file_bytes("new") == read_file_bytes("app")
+  })
+}
+
+test "the warning has the whole name, and only comes once the image is saved" with scenarios {
+  name = each("-[App.crash]", "падение", "n".repeat(2000))
+  with_app(app_with_handler(name), "trace idle 0\n", () => {
+    expect run_command("{order_command} --first '{name}'").stderr == stays_at(name, 104)
+    expect run_command("order app traces -o missing/new --first '{name}'")
+      == refusal(2, "\"missing/new\": no such file or folder")
   })
 }
 

@@ -54,6 +54,17 @@ done
 
 "$PROGRAM" order app app.traces --out /dev/null > /dev/null
 
+# The warning for --first mustn't end up in the image, or be lost along with the report.
+name=$("$PROGRAM" list app | awk '$1 == "function" { name = $2 } END { print name }')
+"$PROGRAM" order app traces --out /dev/stderr 2>&1 > out | cmp app -
+"$PROGRAM" order app traces --out /dev/stderr --first "$name" 2>&1 > out | cat > err
+expect_text err '--out is standard error'
+test "$(wc -l < err)" = 1
+test ! -s out
+"$PROGRAM" order app traces --out /dev/null --first "$name" > out 2> /dev/null
+expect_exit 2 sh -c '"$0" order app traces --out new --first "$1" > /dev/full' "$PROGRAM" "$name"
+expect_text err "warning: --first: $name stays at address"
+
 # A pipe has no traces if its writer failed, or if the image has used it up.
 false | expect_exit 1 "$PROGRAM" order app /dev/stdin --out fast
 expect_text err '/dev/stdin: there are no traces'

@@ -93,7 +93,9 @@ pub proof fn first_stays_first(
 ) {
   require is_written_for(outcome, old_image, new_image), format.names(old_image).get(id) == name
   require if outcome.placed is some(placed) { placed.order.first() == id }
+  require format.is_valid(old_image)
   claim is_put_first(name, old_image, new_image)
+  claim (format.names(new_image).first() == name) == (id == 0 or outcome.placed is not none)
 }
 
 // The same traces would be read for the new image, if each name kept its slot.
