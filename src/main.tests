@@ -227,6 +227,20 @@ test "sample leaves a file alone if it refuses to write it" with scenarios {
   })
 }
 
+fn would_replace(path: Str) -> CommandResult {
+  refusal(2, "{path} already exists and isn't empty: use --force to replace it (see --help)")
+}
+
+test "sample doesn't replace an image or its traces" with scenarios {
+  with_tool(() => {
+    had = read_file_bytes("app")
+    expect run_command("sample app traces --functions 5 --launches 1") == would_replace("app")
+    expect run_command("sample new traces --functions 5 --launches 1") == would_replace("traces")
+    expect read_file_bytes("app") == had and read_file("traces") == small_traces
+    expect read_file_bytes("new") is none
+  })
+}
+
 test "an invalid input exits with 1, and nothing is written" with scenarios {
   with_tool(() => {
     expect run_command("pages traces traces") == refusal(1, "traces: this isn't a Wren image")
