@@ -1,5 +1,6 @@
 // These tests run the real main on a simulated machine.
 
+import file_details
 import random
 import server/scenarios {
   CommandResult, check_all_or_nothing, main_host, read_file, read_file_bytes, run_command,
@@ -238,6 +239,61 @@ test "sample doesn't replace an image or its traces" with scenarios {
     expect run_command("sample new traces --functions 5 --launches 1") == would_replace("traces")
     expect read_file_bytes("app") == had and read_file("traces") == small_traces
     expect read_file_bytes("new") is none
+  })
+}
+
+type Holding = missing | empty | precious
+
+// Makes `name`, or else a link of that name to another file. Returns the file.
+fn prepare(name: Path, holding: Holding, is_linked: Bool) -> Text {
+  target: Path = if is_linked { "{name}.target" } else { "{name}" }
+  if is_linked {
+    main_host().run_function(() => file_details.make_symlink(target, name) catch e { panic("{e}") })
+  }
+
+  if holding is not :missing {
+    write_file(target.display(), if holding is :empty { "" } else { "precious" })
+  }
+
+  target.display()
+}
+
+test "whatever is there, sample writes both files or neither, and only --force loses anything"
+    with scenarios {
+  with_tool(() => {
+    holdings = [each(Holding.all), each(Holding.all)]
+    files = [
+      prepare("a", holdings[0], each(false, true)),
+      prepare("b", holdings[1], each(false, true)),
+    ]
+    had = files.map(file => read_file_bytes(file))
+    option = each("", "--force")
+    result = run_command("sample a b --functions 5 --launches 1 {option}")
+    if option.is_empty() and holdings.find(:precious) is some(index) {
+      expect result == would_replace(["a", "b"][index])
+      expect files.map(file => read_file_bytes(file)) == had
+    } else {
+      made = sample.make(5, 1, 1)
+      expect result == CommandResult {}
+      expect read_file_bytes(files[0]) == image_file.encode(made.program)
+      expect read_file(files[1]) == made.traces
+    }
+  })
+}
+
+test "sample doesn't replace a file that another program makes meanwhile" with scenarios {
+  with_tool(() => {
+    (name, operation) = (each("a", "b"), each(1..=60))
+    (result, made) = sim.pause_at_file_operation(
+      operation,
+      1m,
+      () => run_command("sample a b --functions 5 --launches 1"),
+      _ => write_file(name, "precious"),
+    )
+
+    if operation == 60 { expect made is none }
+    if made is not none { expect read_file(name) == "precious" }
+    expect result == CommandResult {} or result == would_replace(name)
   })
 }
 
