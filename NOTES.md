@@ -39,12 +39,14 @@ SPEC.md is a brief, so these were decided here. The owner may want to decide oth
     there's a warning. A name that the image lacks is refused, even if it would have been kept.
 15. When `order` succeeds, it has saved the relinking, or the copy, of the very bytes that it checked
     and counted, however the image was written to. No command mixes two differing readings of a file.
+16. `sample` destroys nothing without `--force`.
 
 ## Other rules
 - `--out` may not be one of the inputs, a named pipe, or the file or pipe that the report is printed
   to. It's replaced whole or not at all, before the report is printed.
-- `sample` replaces its two files too, one after the other. If they're the same file it fails, and
-  leaves that as it was, unless it's new.
+- `sample` saves its two files whole too, one after the other. If they're the same file it fails,
+  even with `--force`, and leaves that as it was, unless it's new. That's reported before a need for
+  `--force`, and IMAGE before TRACES. If TRACES only appears during the run, IMAGE is still written.
 - An input of 64 KB or more is read in pieces, and more than once. If two readings differ, or the
   file's size or times move, even just for its names or permissions, the command exits with 2 and
   writes nothing. That goes for trace files too, and for `pages` and `list`. If `carry`'s two images

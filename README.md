@@ -26,6 +26,9 @@ If the weighted total wouldn't go down, the output is a byte-for-byte copy of th
     ./fnorder pages fast.img app.traces --page-size 16384    # only counts
     ./fnorder list fast.img | head                           # functions and references, by name
 
+`sample` writes neither of its files if one is already an ordinary file that isn't empty, even
+through a link. It exits with 2, unless `--force` tells it to replace them.
+
 Pages are 4,096 bytes unless `order` or `pages` is given `--page-size`. The exit code is 1 for an
 invalid image or trace file, or builds that are too different, and 2 for a wrong option or a file
 that can't be read or written.

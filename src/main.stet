@@ -2,6 +2,7 @@
 
 import cli
 import cores
+import file_details
 import io
 import system
 import ./build { Build, Name }
@@ -56,6 +57,7 @@ data SampleOptions {
   functions: sample.FunctionCount = 100_000,  // how many functions the app has
   launches: Size = 200,                       // how many traces to write
   seed: Int = 1,                              // another seed gives another app
+  force: Bool,                                // replace IMAGE and TRACES even if they aren't empty
 }
 
 Command is cli.Cli
@@ -499,12 +501,38 @@ fn write_sample(image_name: cli.File, traces_name: cli.File, options: SampleOpti
   }
 
   check_different(image_name, traces_name)
+  if not options.force {
+    check_nothing_to_lose(image_name)
+    check_nothing_to_lose(traces_name)
+  }
+
   made = sample.make(options.functions, options.launches, options.seed)
-  io.save(image_name.path(), image_file.encode(made.program))
+  save_sample(image_name, image_file.encode(made.program), options.force)
 
   // Two names for a new file can only be compared now that it exists.
   check_different(image_name, traces_name)
-  io.save(traces_name.path(), made.traces)
+  save_sample(traces_name, made.traces, options.force)
+}
+
+// Making a sample takes a while, so this looks again at what's there.
+fn save_sample(name: cli.File, bytes: [u8], force: Bool) {
+  path = name.path()
+  if force { return io.save(path, bytes) }
+  if file_details.metadata(path, follow: false) is none and save_if_free(path, bytes) { return }
+  check_nothing_to_lose(name)
+  io.save(path, bytes)
+}
+
+fn save_if_free(path: Path, bytes: [u8]) -> Bool {
+  io.save_new(path, bytes) catch io.Error { reason: :exists, .. } { return false }
+  true
+}
+
+fn check_nothing_to_lose(name: cli.File) {
+  if io.stat(name.path()) is some(stat) and stat.kind is :file and stat.size > 0 {
+    shown = system.unquoted_line(name.text())
+    fail cli.invalid("fnorder", "{shown} already exists and isn't empty: use --force to replace it")
+  }
 }
 
 fn check_different(image_name: cli.File, traces_name: cli.File) {
