@@ -38,6 +38,11 @@ pub fn save(path: Path, fill: fn(edit Output) fails io.Error) -> ProofOnly<List<
   claim before file_changes.save_by_writer(to, _, _) { to == path }
   claim before io.save(to, _, _) { to == path }
 
+  // That call writes in place to any name in /dev, so it's never made for an ordinary file.
+  claim before io.save(_, _, _) {
+    any io.stat(asked) returned stat { asked == path and stat?.kind is not some(:file) }
+  }
+
   var has_begun = false, written: ProofOnly<List<u8>> = proof_only([])
   file_changes.save_by_writer(path, (edit writer) => {
     has_begun = true
