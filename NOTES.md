@@ -40,10 +40,14 @@ SPEC.md is a brief, so these were decided here. The owner may want to decide oth
 15. When `order` succeeds, it has saved the relinking, or the copy, of the very bytes that it checked
     and counted, however the image was written to. No command mixes two differing readings of a file.
 16. `sample` destroys nothing without `--force`.
+17. A refusal or a failed save never loses the file that `--out` names.
 
 ## Other rules
 - `--out` may not be one of the inputs, a named pipe, or the file or pipe that the report is printed
   to. It's replaced whole or not at all, before the report is printed.
+- An ordinary file can't be replaced through /dev, as `/dev/fd/N`, `/dev/fd/N/NAME`, `/dev/stdin` or
+  `/dev/stderr`, so that `--out` is refused, even if the file is empty. That's found when it's time
+  to save, so anything that's wrong with the inputs is reported first.
 - `sample` saves its two files whole too, one after the other. If they're the same file it fails,
   even with `--force`, and leaves that as it was, unless it's new. That's reported before a need for
   `--force`, and IMAGE before TRACES. If TRACES only appears during the run, IMAGE is still written.

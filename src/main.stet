@@ -566,6 +566,10 @@ fn main() -> u8 {
     return match e {
       BadInput(bad) => io.report(1, "fnorder: {system.unquoted_line(bad.message)}")
       cli.Error(error) => cli.report(error)
+      output.NotItsOwnName(_) => io.report(
+        2,
+        "fnorder: --out can't safely replace an ordinary file by that path: give the file's own name",
+      )
       io.Error(error) => io.report(2, "fnorder: {error}")
     }
   }

@@ -33,6 +33,9 @@ pub fn in_memory(fill: fn(edit Output) fails io.Error) -> List<u8> {
   bytes
 }
 
+// The path leads to an ordinary file as /dev/fd/3 may, so there's no name to replace it by.
+pub data NotItsOwnName {}
+
 // Returns what the file was given, for claims to speak of.
 pub fn save(path: Path, fill: fn(edit Output) fails io.Error) -> ProofOnly<List<u8>> {
   claim before file_changes.save_by_writer(to, _, _) { to == path }
@@ -52,6 +55,7 @@ pub fn save(path: Path, fill: fn(edit Output) fails io.Error) -> ProofOnly<List<
     if take out.sink is :file(filled) { writer = filled }
   }) catch e {
     if has_begun or e.reason is not :invalid { fail e }
+    if io.stat(path)?.kind is some(:file) { fail NotItsOwnName {} }
     written = save_to_device(path, in_memory(fill))
   }
 
