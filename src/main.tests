@@ -393,6 +393,28 @@ test "a CR at either end of a line is ignored" with scenarios {
   })
 }
 
+fn no_lf(line: Int) -> CommandResult {
+  refusal(1, "traces: line {line}: the last line has no LF, so the file may be cut short")
+}
+
+test "a trace file whose last line has no LF is refused, and nothing is written" with scenarios {
+  (text, line) = each(
+    ("trace home 70\nmain\nload", 3),
+    ("trace home 7", 1),
+    ("trace home 70\nmain\n\n# end", 4),
+    ("trace home 70\nmain\n ", 3),
+    ("# launches \r\n\r# more\r\r\ntrace home 3\r\nmain\r\ncold\r", 5),
+  )
+
+  app = [sized("load", 8), sized("cold", 64), sized("load_config", 8), sized("main", 8)]
+  with_app(app, text, () => {
+    write_file("new", "an earlier file")
+    command = each("order app traces -o new", "pages app traces", "carry app app traces -o new")
+    expect run_command(command) == no_lf(line)
+    expect read_file("new") == "an earlier file"
+  })
+}
+
 test "an image that refers to a function's name is refused" with scenarios {
   with_tool(() => {
     // The first loaded address is at 32, and the pointer is at 120. f1's name is at 147 and 148.
