@@ -55,9 +55,10 @@ pub spec fn lists(lines: [List<u8>], count: Int, name: [u8]) -> Bool {
 }
 
 // Whether the file has a header, and names only these functions, and none before its first header.
-// Each header also has to say a name and a weight.
+// It has to end with LF, and each header also has to say a name and a weight.
 pub spec fn is_valid(file: [u8], names: [List<u8>]) -> Bool {
   headers(lines(file)).size > 0
+    and file.last() == '\n'
     and has_only(lines(file), names)
     and every name in names { not lists(lines(file), 0, name) }
 }

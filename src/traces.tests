@@ -113,6 +113,27 @@ test "however its lines end, a file is either refused or read with none of them 
   }
 }
 
+test "wherever a file is cut inside a line, that line is refused" (
+  lines: List<Line>,
+  piece: u8,
+  buffer: u8,
+) {
+  sizes = Sizes { piece: Int(piece) + 1, buffer: Int(buffer) + 1 }
+  var text = copy "trace first 1\n".bytes
+  for line in lines.first_items(12) {
+    expect reading(text, sizes) is :traces(_)
+    for byte in line.text().bytes {
+      text.push(byte)
+      found = reading(text, sizes)
+      expect found is :refused(message)
+        and message.starts_with("line {text.count(b => b == '\n') + 1}: ")
+      expect found == plain_reading(text)
+    }
+
+    text.push('\n')
+  }
+}
+
 test "a line may be longer than a piece, and than the search for its end" {
   text = "trace a 9223372036854775807\n#{"x".repeat(20_000)}\nmain\n{" ".repeat(9000)}trace"
   expect reading(text, Sizes { piece: each(5000, 30_000), buffer: 100 })
