@@ -26,7 +26,8 @@ SPEC.md is a brief, so these were decided here. The owner may want to decide oth
    `--out` as it was.
 6. A hundred thousand functions take seconds. So does carrying 1,000 traces between two such images,
    even if every function is renamed or all have one shape.
-7. `order`, `pages` and `carry` never succeed with no traces, and no comment hides a trace.
+7. `order`, `pages` and `carry` never succeed with no traces, or with a trace file that doesn't end
+   with LF. No comment hides a trace, unless files were joined without an LF between them.
 8. An image that's larger than the machine's addresses is refused with a message.
 9. An image that refers into its symbols is refused, since the machine loads them and they move.
 10. `order` and `pages` accept, with NEW, whatever `carry` writes. It has the same traces, names and
@@ -62,9 +63,10 @@ SPEC.md is a brief, so these were decided here. The owner may want to decide oth
   be empty or share a name.
 - Blank lines, space around a line, CR LF and a byte-order mark are ignored in a trace file. Only its
   first mistake is reported.
-- A damaged image is reported before a mistake on a line, and that before a lack of traces. `carry`
-  reports a damaged OLD, then a damaged NEW, then what's wrong with TRACES, then "too different". A
-  file that can't be read is reported in its turn, and an image that changed before "too different".
+- A damaged image is reported first, then a mistake on a line, even the last, then a lack of traces,
+  and then a missing last LF. `carry` reports a damaged OLD, then a damaged NEW, then what's wrong
+  with TRACES, then "too different". A file that can't be read is reported in its turn, and an image
+  that changed before "too different".
 - `--first` takes the next argument as the name, even if it begins with a dash, and drops no space
   around it. An unknown name is reported after anything that's wrong with the image or the traces.
 - `--first`'s warning is printed after the image is saved, and before the report.

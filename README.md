@@ -72,8 +72,11 @@ doesn't affect the order, so it shows how well the order suits a launch that it 
 
 Lines end at LF. The space around a line is dropped, with any CR in it, so CR LF works too. A CR
 that's left inside a line is a mistake, even in a comment, which could otherwise swallow the lines
-that end with CR alone. If you join files, end each with LF, or a comment on its last line takes in
-the next file's first line.
+that end with CR alone.
+
+The file has to end with LF, whatever its last line holds, or it's refused as possibly cut short.
+Files that were joined without an LF between them can't be told from one file, and a comment on the
+last line of one then takes in the first line of the next.
 
 A file with no `trace` line is refused. One is enough, even if that trace is empty or has weight 0.
 Nothing marks the end of the file, so one that's cut between lines after its first `trace` line

@@ -149,6 +149,7 @@ fn read_traces(name: cli.File, known: Names) -> List<Trace> {
   claim every text: List<u8> {
     if succeeds and input.holds(name.path(), text) {
       traces.are_read_from(result, trace_format.lines(text), known.all, known.slots)
+        and text.last() == '\n'
     }
   }
 

@@ -380,7 +380,7 @@ test "a CR inside a line is a mistake, and is reported if it's the first" with s
 test "a CR at either end of a line is ignored" with scenarios {
   with_tool(() => {
     write_three_functions()
-    write_file("traces", "# launches \r\n\r# more\r\r\ntrace home 3\r\nmain\r\ninit\r")
+    write_file("traces", "# launches \r\n\r# more\r\r\ntrace home 3\r\nmain\r\ninit\r\n")
     expected = """
       trace           weight  before  after
       home                 3       2      1
@@ -412,6 +412,22 @@ test "a trace file whose last line has no LF is refused, and nothing is written"
     command = each("order app traces -o new", "pages app traces", "carry app app traces -o new")
     expect run_command(command) == no_lf(line)
     expect read_file("new") == "an earlier file"
+  })
+}
+
+test "a missing LF is reported after the file's other mistakes, and before anything else"
+    with scenarios {
+  with_app(app_with_handler(), "trace home 3\nmain\nini", () => {
+    expect run_command("pages app traces")
+      == refusal(1, "traces: line 3: the image has no function named ini")
+
+    write_file("traces", each("# nothing", "\u{feff}", " "))
+    expect run_command("pages app traces") == refusal(1, "traces: {no_traces}")
+
+    write_file("traces", "trace home 3\ninit")
+    write_file("other", apps.link([function("other")]))
+    expect run_command("{order_command} --first missing") == no_lf(2)
+    expect run_command("carry app other traces -o new --max-gone 0") == no_lf(2)
   })
 }
 
@@ -869,7 +885,7 @@ test "carry agrees with the model, and the images' orders don't change its repor
 test "carrying traces to their own image only tidies them" with scenarios {
   app = [function("trace"), function("größe#")]
   old_traces =
-    "\u{feff} trace\t#a\u{1b}\u{a0}b  007 \r\ngröße#\r\ntrace\ntrace trace {Int.max_value()}"
+    "\u{feff} trace\t#a\u{1b}\u{a0}b  007 \r\ngröße#\r\ntrace\ntrace trace {Int.max_value()}\n"
   with_builds(app, app, old_traces, () => {
     result = run_command("carry old.img old.img old.traces --out new.traces")
     expect result.stdout.ends_with("\nfunctions: 2 kept, 0 renamed, 0 gone, 0 added\n")

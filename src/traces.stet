@@ -37,6 +37,7 @@ pub type Problem =
   | bad_weight
   | no_header
   | unknown_function(Text)
+  | no_lf
 
 pub data BadLine { number: Int, problem: Problem }
 
@@ -49,6 +50,7 @@ BadLine is Shown {
       :bad_weight => "a weight is a whole number from 0 to 2^63 - 1"
       :no_header => "expected `trace NAME WEIGHT` before the first function"
       :unknown_function(name) => "the image has no function named {name}"
+      :no_lf => "the last line has no LF, so the file may be cut short"
     }
 
     "line {@number}: {reason}"
@@ -103,6 +105,7 @@ pub fn read_from(file: Input, known: Names, sizes: Sizes = Sizes {}) -> List<Tra
   claim every contents: List<u8> {
     if succeeds and file.holds(contents) {
       are_read_from(result, trace_format.lines(contents), known.all, known.slots)
+        and (result.is_empty() or contents.last() == '\n')
     }
   }
 
@@ -111,7 +114,15 @@ pub fn read_from(file: Input, known: Names, sizes: Sizes = Sizes {}) -> List<Tra
 
   pieces = read_pieces(file, cut_evenly(text_start, file.size(), sizes.piece), known, sizes.buffer)
   file.check_unchanged()
-  join(pieces, proof_only(known))
+  line_count = pieces.sum(piece => piece.line_count)
+  traces = join(pieces, proof_only(known))
+
+  // A lack of traces comes first, and is for the caller to report.
+  if not traces.is_empty() and file.bytes(file.size() - 1, file.size())[0] != '\n' {
+    fail BadLine { number: line_count, problem: :no_lf }
+  }
+
+  traces
 }
 
 // Returns offsets that run from `start` to `end`, at most `size` apart.

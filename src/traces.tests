@@ -77,9 +77,11 @@ test "a file is read as the plain reader reads it, wherever it's cut" (
   sizes = Sizes { piece: Int(piece) + 1, buffer: Int(buffer) + 1 }
   start = ["trace first 1\n", "\u{feff}trace first 1\r\n", "", "\u{feff}"][opening % 4]
   var texts = lines.map(line => line.text().into_bytes())
-  valid = concat([start, texts.join("\n")])
-  expect reading(valid, sizes) == plain_reading(valid)
-  expect reading(valid, Sizes {}) == plain_reading(valid)
+  for ending in ["\n", ""] {
+    text = concat([start, texts.join("\n"), ending])
+    expect reading(text, sizes) == plain_reading(text)
+    expect reading(text, Sizes {}) == plain_reading(text)
+  }
 
   texts.insert(Int(mistake.0) % (texts.size + 1), mistakes[Int(mistake.1) % mistakes.size])
   invalid = concat([start, texts.join("\n"), "\ndarw\n"])
@@ -102,8 +104,10 @@ test "however its lines end, a file is either refused or read with none of them 
   for (line, ending) in lines {
     text.add("{line.text()}{ending.text}")
     meant.add("{line.text()}\n")
-    found = reading(text, sizes)
-    expect found == plain_reading(text)
+    expect reading(text, sizes) == plain_reading(text)
+
+    // The file itself has to end with LF.
+    found = reading(if ending is :cr { "{text}\n" } else { text }, sizes)
     if found is :refused(_) {
       expect lines.any(((_, other)) => other is :cr)
       return
@@ -135,7 +139,7 @@ test "wherever a file is cut inside a line, that line is refused" (
 }
 
 test "a line may be longer than a piece, and than the search for its end" {
-  text = "trace a 9223372036854775807\n#{"x".repeat(20_000)}\nmain\n{" ".repeat(9000)}trace"
+  text = "trace a 9223372036854775807\n#{"x".repeat(20_000)}\nmain\n{" ".repeat(9000)}trace\n"
   expect reading(text, Sizes { piece: each(5000, 30_000), buffer: 100 })
     == :traces([("a", Int.max_value(), [0, 1])])
 }

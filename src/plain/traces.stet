@@ -25,6 +25,7 @@ pub type Problem =
   | bad_weight
   | no_header
   | unknown_function(Text)
+  | no_lf
 
 pub data BadLine { number: Int, problem: Problem }
 
@@ -37,6 +38,7 @@ BadLine is Shown {
       :bad_weight => "a weight is a whole number from 0 to 2^63 - 1"
       :no_header => "expected `trace NAME WEIGHT` before the first function"
       :unknown_function(name) => "the image has no function named {name}"
+      :no_lf => "the last line has no LF, so the file may be cut short"
     }
 
     "line {@number}: {reason}"
@@ -59,6 +61,10 @@ pub fn parse(file: [u8], functions: [Function]) -> List<Trace> {
 
   var traces = List<Trace>()
   for piece in take pieces { traces.append(piece) }
+  if not traces.is_empty() and not text.ends_with("\n") {
+    fail BadLine { number: text.count(byte => byte == '\n') + 1, problem: :no_lf }
+  }
+
   traces
 }
 

@@ -13,17 +13,18 @@ test "traces have a name, a weight and functions" {
 }
 
 test "comments, blank lines, spacing, CR LF and a byte-order mark are ignored" {
-  expect parsed("\u{feff}# launches\r\n\r\n trace\tcold  1 \r\n  main\r\n  # more\ndraw")
+  expect parsed("\u{feff}# launches\r\n\r\n trace\tcold  1 \r\n  main\r\n  # more\ndraw\n")
     == [Trace { name: "cold", weight: 1, functions: [0, 1] }]
 }
 
 test "a function that's named again is listed once in each trace" {
-  expect parsed("trace a 1\ndraw\nmain\ndraw\ntrace b 1\ndraw\ndraw").map(trace => trace.functions)
+  expect parsed("trace a 1\ndraw\nmain\ndraw\ntrace b 1\ndraw\ndraw\n")
+      .map(trace => trace.functions)
     == [[1, 0], [1]]
 }
 
 test "a function may be named trace" {
-  expect parsed("trace trace 1\ntrace") == [Trace { name: "trace", weight: 1, functions: [2] }]
+  expect parsed("trace trace 1\ntrace\n") == [Trace { name: "trace", weight: 1, functions: [2] }]
 }
 
 test "a mistake is reported with its line" {
@@ -38,7 +39,7 @@ test "a mistake is reported with its line" {
 }
 
 test "a weight is a whole number that fits in 63 bits" {
-  expect parsed("trace a 9223372036854775807")[0].weight == Int.max_value()
+  expect parsed("trace a 9223372036854775807\n")[0].weight == Int.max_value()
   weight = each("-1", "1.5", "x", "9223372036854775808")
   expect parsed("trace a {weight}") fails BadLine { number: 1, problem: :bad_weight }
 }
@@ -53,13 +54,13 @@ table Line | text: Str {
 }
 
 test "cutting the file into pieces changes nothing" (lines: List<Line>) {
-  text = "trace first 1\n" + lines.map(line => line.text).join("\n")
+  text = "trace first 1\n" + lines.map(line => "{line.text}\n").join("")
   ids = Map.of_pairs([("main".bytes, Id(0)), ("trace".bytes, Id(2))])
   expect parsed(text) == parse_piece(text, ids, 3)
 
   // The first mistake is the one that's reported, whichever piece it's in.
-  number = text.count("\n") + 2
-  _ = parsed(text + "\nmian\ntrace last 1\ndarw") catch bad {
+  number = text.count("\n") + 1
+  _ = parsed(text + "mian\ntrace last 1\ndarw") catch bad {
     expect bad == BadLine { number, problem: :unknown_function("mian") }
     return
   }

@@ -18,7 +18,8 @@ pub proof fn traces_are_listed(all: [Listed], found: [Trace], slots: [Slot]) {
   claim all.size > 0
   claim every file: List<u8> {
     every text: List<u8> {
-      if traces.are_read_from(found, trace_format.lines(text), format.names(file), slots) {
+      if traces.are_read_from(found, trace_format.lines(text), format.names(file), slots)
+          and text.last() == '\n' {
         are_listed_in(all, file, text)
       }
     }

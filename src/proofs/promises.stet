@@ -8,6 +8,7 @@ pub spec fn are_read_from(parts: Layout, found: [Trace], file: [u8], text: [u8])
   format.is_valid(file)
     and parts.describes(file)
     and found.size > 0
+    and text.last() == '\n'
     and traces.are_read_from(found, trace_format.lines(text), format.names(file), parts.slots)
 }
 
@@ -42,7 +43,7 @@ proof fn counts_are_exact(
   counts: Counts,
   page_size: Int,
 ) {
-  require format.is_valid(file), found.size > 0
+  require format.is_valid(file), found.size > 0, text.last() == '\n'
   require traces.are_read_from(found, trace_format.lines(text), format.names(file), slots)
   require pages.are_exact(counts, found, slots, format.function_starts(file), page_size)
   claim are_exact(found.map(trace => trace.launch), counts, file, text, page_size)

@@ -183,7 +183,7 @@ pub proof fn text_reads_back(carried: [Listed], all: [Name]) {
 
   require can_be_written(carried, all), carried.size > 0
 
-  claim are_lines_of(trace_format.lines(file), carried, all)
+  claim are_lines_of(trace_format.lines(file), carried, all) and file.last() == '\n'
 
   lines = lines_of(carried, all)
   all_traces(carried, all)
