@@ -33,6 +33,14 @@ Pages are 4,096 bytes unless `order` or `pages` is given `--page-size`. The exit
 invalid image or trace file, or builds that are too different, and 2 for a wrong option or a file
 that can't be read or written.
 
+`--out` is replaced whole or not at all, which takes the file's own name. An ordinary file that's
+named as `/dev/fd/N`, `/dev/stdin` or `/dev/stderr` is refused, with exit code 2.
+
+If an input is written to during a run, by any means, the command either answers for the bytes that
+it first read, or exits with 2, says that the file changed, and leaves `--out` as it was. **A
+half-written input that's valid, and reads the same whenever it's read, can't be told from a whole
+one.** So let a build finish before you order it.
+
 ## Putting one function first
 
 The first page holds the header, so it's always loaded, which suits a crash handler. `--first NAME`
@@ -176,10 +184,10 @@ change the ordering, change both.
 
 | Functions | Traces | Lines of traces | Time on 4 cores | Memory |
 |-:|-:|-:|-:|-:|
-| 100,000 | 200 | 1.1 million | 0.1 s | 42 MB |
+| 100,000 | 200 | 1.1 million | 0.1 s | 44 MB |
 | 100,000 | 1,000 | 5.6 million | 0.2 s | 45 MB |
-| 500,000 | 1,000 | 31 million | 1.1 s | 103 MB |
-| 1,000,000 | 200 | 12 million | 1.1 s | 166 MB |
+| 500,000 | 1,000 | 31 million | 0.9 s | 111 MB |
+| 1,000,000 | 200 | 12 million | 0.8 s | 172 MB |
 
 Those are on a processor with AVX-512. With AVX2 the third, which slow/large_app.sh runs, takes about
 a third longer.
@@ -187,7 +195,8 @@ a third longer.
 An input that's a pipe or a device is held in memory whole, however large it is. A damaged image of
 up to 4 GiB may be too, and so are one line of a trace file, an image's symbols, and any image that
 `list` prints. `carry` holds its old and new traces, the new image's calls, and the code of the
-functions that aren't kept. If one doesn't fit, the command stops with exit code 102.
+functions that aren't kept. A large file's checksums take 1/128 of its size, and briefly twice
+that. If something doesn't fit, the command stops with exit code 102.
 
 A named pipe that's given as two inputs is opened once for each, so the command waits for a second
 writer, and never ends if none comes. An unnamed pipe is refused, since it has nothing left.
@@ -195,8 +204,8 @@ writer, and never ends if none comes. An unnamed pipe is refused, since it has n
 ## What's proved, and what's tested
 
 The proofs cover the code that the command runs, from the bytes that it reads to the bytes that it
-hands over for saving and the numbers that it hands over for printing. They assume that no input
-changes during the run.
+hands over for saving and the numbers that it hands over for printing. They assume that all the
+readings of a file agree. The command checks that as it reads, and the check is only tested.
 
 When `order` succeeds, this is proved. What's said of the inputs and counts holds for `pages` too.
 - The new image has every function exactly once, with its name, its size and its plain instructions,
@@ -210,8 +219,10 @@ When `order` succeeds, this is proved. What's said of the inputs and counts hold
 - The order that the command works out is used if it lowers the weighted total. Otherwise what's
   saved is the old image, byte for byte.
 - With `--first NAME`, the image has a function of exactly that name, and a reordered image begins
-  with it. If the original is kept, NAME may be anywhere.
-- Both inputs follow the formats above. So does the new image, so it can be read back.
+  with it. A warning is handed over for printing exactly if the saved image doesn't begin with NAME,
+  and only after the save.
+- Both inputs follow the formats above, so the trace file ends with LF. The new image follows its
+  format too, so it can be read back.
 
 When `carry` succeeds, this is proved:
 - All three inputs are valid, and what's saved is a valid trace file for the new image. It has the
@@ -227,31 +238,36 @@ This is proved of every run:
 - `order`, `pages` and `carry` never succeed with no traces.
 - `order` and `carry` save only to `--out`, and not until they've accepted their inputs. `pages`
   writes no file.
+- `--out` is only written in place after a look at it has found no ordinary file there.
 
 The claims are on `reorder_image`, `count_pages` and `carry_traces` in src/main.stet, `choose` in
-src/reorder.stet, `read_from` in src/layout.stet and `Matching` in src/matching.stet.
-src/promises.stet has their words, which rest on src/format.stet, src/trace_format.stet,
-src/relinking.stet and src/carrying.stet. Those restate the formats and rules above, and a reader
-has to judge that they do. It's also proved that `list` decodes and `sample` encodes an image as the
-format says, and that the plain version relinks, counts and chooses correctly for an image in
-memory.
+src/reorder.stet, `read_from` in src/layout.stet, `Matching` in src/matching.stet and `save` in
+src/output.stet. src/promises.stet has their words, which rest on src/format.stet,
+src/trace_format.stet, src/relinking.stet and src/carrying.stet. Those restate the formats and rules
+above, and a reader has to judge that they do. It's also proved that `list` decodes and `sample`
+encodes an image as the format says, and that the plain version relinks, counts and chooses
+correctly for an image in memory.
 
 The proofs stop here, and the rest is only tested:
 - **A good order.** Nothing proves that a better order is ever found. How good and fast the ordering
   is, that unused functions go last, and that both versions agree, is tested on generated apps.
 - **Saving.** That the bytes reach the file, whole or not at all, is tested with kills, power cuts
-  and a failing disk. It doesn't hold for a file that's named as `/dev/fd/N` (see REVIEWS.md). That
-  `--out` is never an input, or where the report goes, is only tested too.
-- **Printing.** The reports, with their "kept the original order" line, the listing, the messages
-  and the exit codes are tested. So are the counts in `carry`'s report, that the order of an image's
-  functions doesn't change them, and the exact layout of the file that it writes.
+  and a failing disk. That `--out` is never an input, or where the report goes, is only tested too.
+  So is that `sample` destroys nothing without `--force`. It could still replace an empty file, or
+  a link's missing target, that another program fills just as it's being saved.
+- **Printing.** The reports, with their "kept the original order" line, the listing, the messages,
+  the warning's words and the exit codes are tested. So are the counts in `carry`'s report, that the
+  order of an image's functions doesn't change them, and the exact layout of the file that it writes.
+  If standard error can't be written, the warning is lost.
 - **Finishing.** Only the readers of images are proved not to crash, and nothing is proved to end.
   That a valid trace file is accepted, even one that `carry` wrote, and that reading, ordering,
   relinking and carrying succeed, is tested.
 - **Memory.** That an oversized file is refused without being read into memory is tested.
-- **A changing input.** After an ordinary file of 64 KB or more is read, its size and the time of
-  its last change are checked. Smaller files and pipes are read once, with no such check. A write
-  through a memory mapping may not move that time, and `order` can then save a damaged image.
+- **A changing input.** An ordinary file of 64 KB or more is read through first, for a 64-bit
+  checksum of each 1 KB, and every later reading has to match those. Its size and times have to stay
+  the same too. The checksum is xxHash, so a change that's crafted to match it would pass. Smaller
+  files and pipes are read once. The tests overwrite an image before each file operation in turn,
+  and through a real memory mapping (test/mapping.sh, which needs Python 3).
 - **Options.** Reading the command line is tested. So is that the last `--first` counts, and that an
   unknown name is reported after the inputs' mistakes.
 
