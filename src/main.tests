@@ -222,7 +222,7 @@ test "sample writes files that the tool can read" with scenarios {
 
 test "sample leaves a file alone if it refuses to write it" with scenarios {
   with_tool(() => {
-    expect run_command("sample traces ./traces --functions 30")
+    expect run_command("sample traces ./traces --functions 30 {each("", "--force")}")
       == refusal(2, "IMAGE and TRACES are the same file (see --help)")
     expect read_file_bytes("traces") == copy small_traces.bytes
   })
@@ -447,7 +447,7 @@ test "an image that refers to a function's name is refused" with scenarios {
 test "a missing file or a wrong option exits with 2" with scenarios {
   with_tool(() => {
     expect run_command("pages app x") == refusal(2, "\"x\": no such file or folder")
-    for size in ["0", "2", "4000", "2147483648"] {
+    for size in ["0", "2", "48", "4000", "2147483648"] {
       result = run_command("pages app traces --page-size {size}")
       expect result.exit_code == 2 and result.stderr.contains("must be a power of two")
     }
@@ -1027,5 +1027,133 @@ test "whenever an image is overwritten, a command answers for one version or say
       if overwritten is none { break }
       operation += 1
     }
+  })
+}
+
+test "if carry's one image stops being an image after it's read as OLD, it has changed"
+    with scenarios {
+  app = numbered_app(each(41, 70))
+  original = apps.link(app)
+  with_app(app, "trace home 1\nf0\n", () => {
+    var endings = List<Ending>(), operation = 1
+    loop {
+      overwrite_unseen("app", original)
+      (ending, overwritten) = sim.pause_at_file_operation(
+        operation,
+        1m,
+        () => ending_of("carry app app traces -o new"),
+        _ => overwrite_unseen("app", concat(["LARK", original[4..]])),
+      )
+
+      endings.push(ending)
+      if overwritten is none { break }
+      operation += 1
+    }
+
+    endings.dedup()
+    expect endings.size == 3 and endings[2].result.exit_code == 0
+    expect endings[0].result == refusal(1, "app: this isn't a Wren image")
+    expect endings[1].result == changed("app")
+  })
+}
+
+// `cold` is at 24, `main` at 56 and `help` at 76. The pointers are at 84, and the data ends at 98.
+fn hand_made_image() -> List<u8> {
+  image_file.encode(Image(image.Parts {
+    entry: 60,
+    code: [33, 4, 4, 4, 4, 4, 4, 0, 21, 10, 83, 99, 0, 8, 0],
+    pointers: [0, 65, 98],
+    constants: copy "hi".bytes,
+    symbols: [
+      Symbol { name: "cold", size: 32 },
+      Symbol { name: "main", size: 20 },
+      Symbol { name: "help", size: 8 },
+    ],
+  }))
+}
+
+test "every kind of reference reaches the same target, worked by hand" with scenarios {
+  with_tool(() => {
+    write_file("app", hand_made_image())
+    write_file("traces", "trace home 4\nmain\n")
+    expected = """
+      trace           weight  before  after
+      home                 4       2      1
+      weighted total               8      4
+      reordered: the weighted total fell by 50.0%
+
+      """
+    expect run_command(order_command) == CommandResult { stdout: expected }
+
+    listed = """
+      entry main+4
+      function main 24 20
+      call main+0 help+0
+      branch main+4 main+12
+      address main+8 help+4
+      address main+12 96
+      function cold 44 32
+      call cold+0 main+0
+      function help 76 8
+      pointer 0 0
+      pointer 1 main+9
+      pointer 2 98
+
+      """
+    expect run_command("list new") == CommandResult { stdout: listed }
+  })
+}
+
+test "a pointer may not lead even one byte past the constants" with scenarios {
+  with_tool(() => {
+    var app = hand_made_image()
+    app.store_le32(92, 99)
+    write_file("app", app)
+    write_file("traces", "trace home 1\nmain\n")
+    expect run_command("order app traces -o new")
+      == refusal(1, "app: the reference at address 92 leads into the symbols, which have to move")
+    expect read_file_bytes("new") is none
+  })
+}
+
+test "the largest weights add up exactly, however the lines are spaced" with scenarios {
+  most = Int.max_value()
+  text = "\u{feff}trace trace {most}\r\ntrace\r\n\ttrace\n\ntrace  trace  0{most}\ninit\nmain\n"
+  with_app([sized("main", 8), sized("trace", 64), sized("init", 8)], text, () => {
+    expected = """
+      trace                        weight                  pages
+      trace           9223372036854775807                     16
+      trace           9223372036854775807                      4
+      weighted total                       184467440737095516140
+
+      """
+    expect run_command("pages app traces --page-size 4") == CommandResult { stdout: expected }
+  })
+}
+
+test "even the smallest gain is used" with scenarios {
+  app = [sized("main", 8), sized("cold", 64), sized("init", 8)]
+  with_app(app, "trace home 999\nmain\ntrace rare 1\nmain\ninit\n", () => {
+    expected = """
+      trace           weight  before  after
+      home               999       1      1
+      rare                 1       2      1
+      weighted total            1001   1000
+      reordered: the weighted total fell by less than 0.1%
+
+      """
+    expect run_command(order_command) == CommandResult { stdout: expected }
+  })
+}
+
+test "a mistake in NEW's code is reported before the traces' mistakes" with scenarios {
+  new_app = [sized("main", 8), sized("init", 8)]
+  with_builds(app_with_handler(), new_app, "trace home 1\ntypo", () => {
+    var damaged = apps.link(new_app)
+    damaged.store_le32(36, 8)
+    write_file("new.img", damaged)
+    expect run_command(carry_command)
+      == refusal(1, "new.img: init doesn't end with a return, so it would run into its neighbor")
+    expect read_file_bytes("new.traces") is none
   })
 }

@@ -55,7 +55,17 @@ for command in 'order app.img app.traces' 'carry app.img app.img app.traces'; do
     grep -qF "the file's own name" log
   done
 
-  # A device or a pipe has nothing to lose.
+  # A device, or standard error's pipe, has nothing to lose.
   "$PROGRAM" $command --out /dev/fd/3 3> /dev/null > report
   "$PROGRAM" $command --out /dev/stderr 2>&1 > report | cmp new -
+  "$PROGRAM" $command --out /dev/fd/3 2>&1 3>&1 > report | cmp new -
+
+  # Any other pipe is refused.
+  {
+    code=0
+    "$PROGRAM" $command --out /dev/fd/3 3>&1 > report 2> error || code=$?
+    echo "$code"
+  } | cat > piped
+  test "$(cat piped)" = 2
+  grep -qF "a pipe, a socket or a device that can't be used here" error
 done
