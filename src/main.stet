@@ -162,18 +162,6 @@ fn read_traces(name: cli.File, known: Names) -> List<Trace> {
   found
 }
 
-fn check_out(out: Path, inputs: [cli.File]) {
-  for name in inputs {
-    if io.is_same_file(out, name.path()) {
-      fail cli.invalid("fnorder", "--out is one of the inputs")
-    }
-  }
-
-  if is_printed_to(out) {
-    fail cli.invalid("fnorder", "--out is standard output, where the report is printed")
-  }
-}
-
 fn print(text: Str) { io.with_stdout(add => add(text)) }
 
 // Also returns what was saved, for the claim to speak of.
@@ -224,16 +212,13 @@ fn reorder_image(
   claim never uses files except [files.read, output.save, output.Output.add]
 
   out = options.out.path()
-  check_out(out, [image_name, traces_name])
+  output.check_path(out, [image_name, traces_name])
   program = image_file.open(image_name.path())
   (parts, found, slot_count, first) = read_inputs(program, image_name, traces_name, options.first)
   spec listed = found
   (launches, outcome) = choose_order(parts, Usage.of(found, slot_count), options.page_size, first)
   warning = first_warning(options.first, first, parts, outcome)
-  if warning is not none and is_error_pipe(out) {
-    fail cli.invalid("fnorder", "--out is standard error, where --first's warning would be printed")
-  }
-
+  if warning is not none { output.check_apart_from_warning(out) }
   written = save_image(out, program, parts, outcome)
   if warning is some(text) { io.print_error(text) }
   spec chosen = outcome
@@ -266,18 +251,6 @@ fn reorder_image(
   }
 
   (told, written)
-}
-
-// Whether this is the file or the pipe that's printed to. A device such as /dev/null may be shared.
-fn is_printed_to(path: Path) -> Bool {
-  stat = io.stat(path) else return false
-  stat.kind is not :char_device and io.is_same_file(path, "/dev/stdout")
-}
-
-// Whether a warning would end up in what's saved to this path.
-fn is_error_pipe(path: Path) -> Bool {
-  stat = io.stat(path) else return false
-  stat.kind is not :char_device | :file and io.is_same_file(path, "/dev/stderr")
 }
 
 // Returns a warning if the function that --first names isn't going to be first.
@@ -385,7 +358,7 @@ fn carry_traces(
   claim never uses files except [files.read, output.save, output.Output.add]
 
   out = options.out.path()
-  check_out(out, [old_name, new_name, traces_name])
+  output.check_path(out, [old_name, new_name, traces_name])
   inputs = read_for_carrying(old_name, new_name, traces_name)
   carry.check_gone(inputs.listed, inputs.matched, options.max_gone) catch reason {
     fail bad_input(traces_name, "{reason}")
@@ -567,10 +540,7 @@ fn main() -> u8 {
     return match e {
       BadInput(bad) => io.report(1, "fnorder: {system.unquoted_line(bad.message)}")
       cli.Error(error) => cli.report(error)
-      output.NotItsOwnName(_) => io.report(
-        2,
-        "fnorder: --out can't safely replace an ordinary file by that path: give the file's own name",
-      )
+      output.NotItsOwnName(reason) => io.report(2, "fnorder: {reason}")
       io.Error(error) => io.report(2, "fnorder: {error}")
     }
   }

@@ -1,10 +1,39 @@
-// Saves a file whole or not at all. Unlike the function that io.save_with passes, an Output can be
-// added to while other cores work. Add to it only on main's core: there the runtime starts the disk
-// early, and elsewhere the final sync has the whole file to wait for.
+// Decides what --out may be, and saves it whole or not at all.
 
+import cli
 import file_changes { Writer }
 import io
 
+// Refuses an --out that would replace an input, or be mixed with the report.
+pub fn check_path(out: Path, inputs: [cli.File]) {
+  for name in inputs {
+    if io.is_same_file(out, name.path()) {
+      fail cli.invalid("fnorder", "--out is one of the inputs")
+    }
+  }
+
+  if is_printed_to(out) {
+    fail cli.invalid("fnorder", "--out is standard output, where the report is printed")
+  }
+}
+
+// Whether this is the file or the pipe that's printed to. A device such as /dev/null may be shared.
+fn is_printed_to(path: Path) -> Bool {
+  stat = io.stat(path) else return false
+  stat.kind is not :char_device and io.is_same_file(path, "/dev/stdout")
+}
+
+// Refuses an --out that a warning would end up in.
+pub fn check_apart_from_warning(out: Path) {
+  stat = io.stat(out) else return
+  if stat.kind is not :char_device | :file and io.is_same_file(out, "/dev/stderr") {
+    fail cli.invalid("fnorder", "--out is standard error, where --first's warning would be printed")
+  }
+}
+
+// Unlike the function that io.save_with passes, an Output can be added to while other cores work.
+// Add to it only on main's core: there the runtime starts the disk early, and elsewhere the final
+// sync has the whole file to wait for.
 pub type Output { sink: Sink, pub readonly written: ProofOnly<List<u8>> = proof_only([]) }
   claim if @sink is :memory(all) { all == @written }
 
@@ -33,8 +62,15 @@ pub fn in_memory(fill: fn(edit Output) fails io.Error) -> List<u8> {
   bytes
 }
 
-// The path leads to an ordinary file as /dev/fd/3 may, so there's no name to replace it by.
+// The path leads to an ordinary file as /dev/fd/3 may, so there's no name to replace it by. That
+// only shows when it's time to save.
 pub data NotItsOwnName {}
+
+NotItsOwnName is Shown {
+  fn text(self) -> LogLine {
+    "--out can't safely replace an ordinary file by that path: give the file's own name"
+  }
+}
 
 // Returns what the file was given, for claims to speak of.
 pub fn save(path: Path, fill: fn(edit Output) fails io.Error) -> ProofOnly<List<u8>> {
