@@ -2,7 +2,6 @@
 
 import cli
 import cores
-import file_details
 import io
 import system
 import ./build { Build, Name }
@@ -21,7 +20,7 @@ import ./pages { Counts, PageSize }
 import ./promises { Comparison }
 import ./reorder { Outcome }
 import ./report { Column }
-import ./sample
+import ./commands/sample
 import ./trace_format
 import ./traces { Launch, Trace }
 import ./usage { Usage }
@@ -33,7 +32,7 @@ type Command =
   // turn an old image's traces into traces for a new one
   | carry(old: cli.File, new: cli.File, traces: cli.File, CarryOptions)
   | list(image: cli.File)  // print an image's functions and references
-  | sample(image: cli.File, traces: cli.File, SampleOptions)  // write a made-up app and its traces
+  | sample(image: cli.File, traces: cli.File, sample.Options)  // write a made-up app and its traces
 
 const default_page_size = 4096
 
@@ -53,15 +52,7 @@ data CarryOptions {
   max_gone: carry.Percent = 50,  // how many of the traced functions may be gone
 }
 
-data SampleOptions {
-  functions: sample.FunctionCount = 100_000,  // how many functions the app has
-  launches: Size = 200,                       // how many traces to write
-  seed: Int = 1,                              // another seed gives another app
-  force: Bool,                                // replace IMAGE and TRACES even if they aren't empty
-}
-
 Command is cli.Cli
-SampleOptions is cli.Cli
 
 OrderOptions is cli.Cli {
   out as "-o --out FILE", page_size as "--page-size BYTES", first as "--first NAME"
@@ -468,53 +459,6 @@ fn list_image(image_name: cli.File) {
   io.with_stdout(add => listing.write(program, add))
 }
 
-fn write_sample(image_name: cli.File, traces_name: cli.File, options: SampleOptions) {
-  // A file that's named twice is never replaced.
-  claim before io.save(_, _, _) {
-    last io.is_same_file(image_name.path(), traces_name.path()) returned false
-  }
-
-  check_different(image_name, traces_name)
-  if not options.force {
-    check_nothing_to_lose(image_name)
-    check_nothing_to_lose(traces_name)
-  }
-
-  made = sample.make(options.functions, options.launches, options.seed)
-  save_sample(image_name, image_file.encode(made.program), options.force)
-
-  // Two names for a new file can only be compared now that it exists.
-  check_different(image_name, traces_name)
-  save_sample(traces_name, made.traces, options.force)
-}
-
-// Making a sample takes a while, so this looks again at what's there.
-fn save_sample(name: cli.File, bytes: [u8], force: Bool) {
-  path = name.path()
-  if force { return io.save(path, bytes) }
-  if file_details.metadata(path, follow: false) is none and save_if_free(path, bytes) { return }
-  check_nothing_to_lose(name)
-  io.save(path, bytes)
-}
-
-fn save_if_free(path: Path, bytes: [u8]) -> Bool {
-  io.save_new(path, bytes) catch io.Error { reason: :exists, .. } { return false }
-  true
-}
-
-fn check_nothing_to_lose(name: cli.File) {
-  if io.stat(name.path()) is some(stat) and stat.kind is :file and stat.size > 0 {
-    shown = system.unquoted_line(name.text())
-    fail cli.invalid("fnorder", "{shown} already exists and isn't empty: use --force to replace it")
-  }
-}
-
-fn check_different(image_name: cli.File, traces_name: cli.File) {
-  if io.is_same_file(image_name.path(), traces_name.path()) {
-    fail cli.invalid("fnorder", "IMAGE and TRACES are the same file")
-  }
-}
-
 fn run(command: Command) {
   match command {
     :order(image_name, traces_name, options) => {
@@ -530,7 +474,7 @@ fn run(command: Command) {
       print(report.carried(summary))
     }
     :list(image_name) => list_image(image_name)
-    :sample(image_name, traces_name, options) => write_sample(image_name, traces_name, options)
+    :sample(image_name, traces_name, options) => sample.run(image_name, traces_name, options)
   }
 }
 

@@ -16,6 +16,7 @@ import ./model
 import ./plain/partition as plain_partition
 import ./plain/reorder as plain_reorder
 import ./plain/traces as plain_traces
+import ./sample as made_up
 
 // Six functions of 16 bytes, from address 24. Each calls the one two after it.
 fn small_app() -> model.Source {
@@ -138,7 +139,7 @@ test "the image and the counts match the plain linker's" (
 }
 
 test "files that are read in pieces give the plain version's image and report" with scenarios {
-  made = sample.make(2000, 40, 1)
+  made = made_up.make(2000, 40, 1)
   text = each(made.traces, "trace empty 5\n")
   launches = plain_traces.parse(text, made.program.functions)
   first: Id? = each(none, 1234)
@@ -273,7 +274,7 @@ test "whatever is there, sample writes both files or neither, and only --force l
       expect result == would_replace(["a", "b"][index])
       expect files.map(file => read_file_bytes(file)) == had
     } else {
-      made = sample.make(5, 1, 1)
+      made = made_up.make(5, 1, 1)
       expect result == CommandResult {}
       expect read_file_bytes(files[0]) == image_file.encode(made.program)
       expect read_file(files[1]) == made.traces
