@@ -1,0 +1,130 @@
+// Reads the images and the traces that a command is given, and says which file a mistake is in.
+
+import cli
+import cores
+import io
+import system
+import /src/build { Build }
+import /src/format
+import /src/image { Id, Image }
+import /src/image_file
+import /src/input { Input }
+import /src/layout { Layout }
+import /src/names { Names }
+import /src/promises
+import /src/trace_format
+import /src/traces { Trace }
+
+// An input that was read, but isn't valid.
+pub data BadInput { message: Text }
+
+pub fn bad_input(file: cli.File, reason: Str) -> BadInput {
+  BadInput { message: "{file.text()}: {reason}" }
+}
+
+// For a smaller image, huge pages of memory only take more of it.
+const min_size_for_huge_pages = 64 << 20
+
+// Also returns how many slots there are, and the function that --first names. The table of names is
+// large, and is freed on return.
+pub fn read_inputs(
+  program: Input,
+  image_name: cli.File,
+  traces_name: cli.File,
+  first_name: cli.AnyText? = none,
+) -> (Layout, List<Trace>, Size, Id?) {
+  claim every bytes: List<u8> {
+    every text: List<u8> {
+      if succeeds and program.holds(bytes) and input.holds(traces_name.path(), text) {
+        promises.are_read_from(result.0, result.1, bytes, text)
+      }
+    }
+  }
+
+  claim if succeeds { result.1.size > 0 }
+  claim every bytes: List<u8> {
+    if succeeds and program.holds(bytes) and first_name is some(name) {
+      format.is_valid(bytes)
+        and result.0.describes(bytes)
+        and result.3 is some(id)
+        and format.names(bytes).get(id) == as_typed(name)
+    }
+  }
+
+  (parts, known) = check_image(program, image_name)
+  found = read_traces(traces_name, known)
+  first = first_name.map(name => find_first(name, parts, known))
+  (parts, found, known.slot_count(), first)
+}
+
+pub fn as_typed(argument: cli.AnyText) -> List<u8> { system.raw_name_bytes(argument.text()) }
+
+fn find_first(name: cli.AnyText, parts: Layout, known: Names) -> Id {
+  proved require known.slots == parts.slots
+  claim succeeds == known.all.has(as_typed(name))
+  claim if succeeds { known.all.get(result) == as_typed(name) }
+
+  parts.find(as_typed(name), known) else {
+    shown = system.unquoted_line(name.text())
+    fail cli.invalid("fnorder", "--first: the image has no function named {shown}")
+  }
+}
+
+fn check_image(program: Input, name: cli.File) -> (Layout, Names) {
+  if program.size() >= min_size_for_huge_pages { cores.use_huge_pages() }
+  (parts, known) = layout.read_from(program) catch e {
+    match e {
+      io.Error(error) => fail error
+      layout.Changed(_) => fail io.error(name.path(), :changed)
+      image.Invalid(reason) => fail bad_input(name, "{reason}")
+      image_file.Damaged(reason) => fail bad_input(name, "{reason}")
+    }
+  }
+
+  program.check_unchanged()
+  (parts, known)
+}
+
+pub fn check_build(take file: Input, name: cli.File) -> (Build, Names) {
+  claim every bytes: List<u8> {
+    if succeeds and result.0.file.holds(bytes) {
+      result.0.is_of(bytes) and result.1.all == format.names(bytes)
+    }
+  }
+
+  claim if succeeds {
+    traces.has_function_names(result.1) and result.1.slots == result.0.parts.slots
+  }
+
+  (parts, known) = check_image(file, name)
+  (Build { file, parts }, known)
+}
+
+pub fn read_image(file: cli.File) -> Image {
+  image_file.load(image_file.open(file.path())) catch e {
+    match e {
+      io.Error(error) => fail error
+      image.Invalid(reason) => fail bad_input(file, "{reason}")
+      image_file.Damaged(reason) => fail bad_input(file, "{reason}")
+    }
+  }
+}
+
+pub fn read_traces(name: cli.File, known: Names) -> List<Trace> {
+  proved require traces.has_function_names(known)
+  claim if succeeds { result.size > 0 }
+  claim every text: List<u8> {
+    if succeeds and input.holds(name.path(), text) {
+      traces.are_read_from(result, trace_format.lines(text), known.all, known.slots)
+        and text.last() == '\n'
+    }
+  }
+
+  found = traces.read_from(input.open(name.path()), known) catch traces.BadLine(bad) {
+    fail bad_input(name, "{bad}")
+  }
+
+  // A pipe whose writer failed looks like an empty file.
+  if found.is_empty() { fail bad_input(name, "there are no traces in this file") }
+  found
+}
