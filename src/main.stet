@@ -3,23 +3,19 @@
 import cli
 import io
 import system
-import ./build { Build, Name }
-import ./carry { Listed, Summary }
 import ./format
 import ./image { Id, Image }
 import ./image_file
 import ./input { Input }
 import ./layout { Layout }
 import ./linker
-import ./listing
-import ./matching { Matching }
-import ./names { Names }
 import ./output
 import ./pages { Counts, PageSize }
 import ./promises { Comparison }
 import ./reorder { Outcome }
 import ./report { Column }
-import ./commands/inputs { BadInput, as_typed, bad_input, check_build, read_inputs, read_traces }
+import ./commands/carry
+import ./commands/inputs { BadInput, as_typed, read_inputs }
 import ./commands/list
 import ./commands/sample
 import ./traces { Launch, Trace }
@@ -30,7 +26,7 @@ type Command =
   | order(image: cli.File, traces: cli.File, OrderOptions)  // relink an image in a better order
   | pages(image: cli.File, traces: cli.File, PagesOptions)  // count the pages that traces touch
   // turn an old image's traces into traces for a new one
-  | carry(old: cli.File, new: cli.File, traces: cli.File, CarryOptions)
+  | carry(old: cli.File, new: cli.File, traces: cli.File, carry.Options)
   | list(image: cli.File)  // print an image's functions and references
   | sample(image: cli.File, traces: cli.File, sample.Options)  // write a made-up app and its traces
 
@@ -46,12 +42,6 @@ data PagesOptions {
   page_size: PageSize = default_page_size,  // the size of a page
 }
 
-data CarryOptions {
-  out: cli.File,                 // where to write the new traces
-  depth: carry.Depth = 1,        // how many calls deep a trace gains added functions
-  max_gone: carry.Percent = 50,  // how many of the traced functions may be gone
-}
-
 Command is cli.Cli
 
 OrderOptions is cli.Cli {
@@ -59,12 +49,6 @@ OrderOptions is cli.Cli {
 }
 
 PagesOptions is cli.Cli { page_size as "--page-size BYTES" }
-
-CarryOptions is cli.Cli {
-  out as "-o --out FILE", depth as "--depth N", max_gone as "--max-gone PERCENT"
-}
-
-fn print(text: Str) { io.with_stdout(add => add(text)) }
 
 // Also returns what was saved, for the claim to speak of.
 fn reorder_image(
@@ -230,130 +214,18 @@ fn count_pages(
   (used.launches, counts)
 }
 
-// Also returns what was saved, for the claim to speak of.
-fn carry_traces(
-  old_name: cli.File,
-  new_name: cli.File,
-  traces_name: cli.File,
-  options: CarryOptions,
-) -> (Summary, ProofOnly<List<u8>>) {
-  // What's saved is valid for the new image, and has each trace with the functions that it should.
-  claim every old_image: List<u8> {
-    every new_image: List<u8> {
-      every text: List<u8> {
-        if succeeds
-            and input.holds(old_name.path(), old_image)
-            and input.holds(new_name.path(), new_image)
-            and input.holds(traces_name.path(), text) {
-          promises.is_carried(
-            old_image, new_image, text, options.depth, result.1, result.0.launches,
-          ) and not promises.is_too_different(old_image, new_image, text, options.max_gone)
-        }
-      }
-    }
-  }
-
-  claim if succeeds { result.0.launches.size > 0 }
-
-  // Only --out is written, and not until the inputs have been accepted.
-  claim before output.save(path, _) { path == options.out.path() and carry.check_gone returned _ }
-  claim never uses files except [files.read, output.save, output.Output.add]
-
-  out = options.out.path()
-  output.check_path(out, [old_name, new_name, traces_name])
-  inputs = read_for_carrying(old_name, new_name, traces_name)
-  carry.check_gone(inputs.listed, inputs.matched, options.max_gone) catch reason {
-    fail bad_input(traces_name, "{reason}")
-  }
-
-  carried = carry.over(inputs.listed, inputs.matched, inputs.callees, options.depth)
-  written = save_traces(out, carried, inputs.new_names)
-  summary = carry.summarize(inputs.listed, carried, inputs.matched)
-  proof promises.carrying_is_right(
-    inputs, carried, options.depth, options.max_gone, written, summary.launches,
-  )
-  (summary, written)
-}
-
-fn read_for_carrying(
-  old_name: cli.File,
-  new_name: cli.File,
-  traces_name: cli.File,
-) -> carry.Inputs {
-  claim every old_image: List<u8> {
-    every new_image: List<u8> {
-      every text: List<u8> {
-        if succeeds
-            and input.holds(old_name.path(), old_image)
-            and input.holds(new_name.path(), new_image)
-            and input.holds(traces_name.path(), text) {
-          promises.are_inputs_from(result, old_image, new_image, text)
-        }
-      }
-    }
-  }
-
-  claim if succeeds {
-    result.listed.size > 0 and every trace in result.listed { format.is_rising(trace.functions) }
-  }
-
-  (old_build, known) = check_build(image_file.open(old_name.path()), old_name)
-  new_file = image_file.open(new_name.path())
-  if are_one_ordinary_file(old_name, new_name) and not new_file.agrees_with(old_build.file) {
-    fail io.error(new_name.path(), :changed)
-  }
-
-  (new_build, _) = check_build(new_file, new_name)
-  found = read_traces(traces_name, known)
-  listed = carry.list_functions(found, old_build.parts.slots, known.slot_count())
-  matched = Matching.of(old_build, new_build)
-  new_names = new_build.names()
-  callees = new_build.call_graph() catch layout.Changed(_) {
-    fail io.error(new_name.path(), :changed)
-  }
-
-  old_build.file.check_unchanged()
-  new_build.file.check_unchanged()
-
-  proof promises.traces_are_listed(listed, found, old_build.parts.slots)
-  prove every bytes: List<u8> {
-    if input.holds(old_name.path(), bytes) {
-      old_build.is_of(bytes) and known.all == format.names(bytes)
-    }
-  }
-
-  prove every bytes: List<u8> {
-    if input.holds(new_name.path(), bytes) { new_build.is_of(bytes) }
-  }
-
-  carry.Inputs { listed, matched, callees, new_names }
-}
-
-// A named pipe may give each reader a different image.
-fn are_one_ordinary_file(first: cli.File, second: cli.File) -> Bool {
-  io.stat(first.path())?.kind is some(:file) and io.is_same_file(first.path(), second.path())
-}
-
-fn save_traces(path: Path, carried: [Listed], new_names: [Name]) -> ProofOnly<List<u8>> {
-  claim if succeeds { carry.is_text_of(result, carried, new_names) }
-
-  output.save(path, (edit new_file) => carry.write(carried, new_names, edit new_file))
-}
-
 fn run(command: Command) {
   match command {
     :order(image_name, traces_name, options) => {
       (told, _) = reorder_image(image_name, traces_name, options)
-      print(report.comparison(told.launches, told.before, told.after))
+      report.print(report.comparison(told.launches, told.before, told.after))
     }
     :pages(image_name, traces_name, options) => {
       (launches, counts) = count_pages(image_name, traces_name, options)
-      print(report.page_table(launches, [Column { title: "pages", counts }]))
+      report.print(report.page_table(launches, [Column { title: "pages", counts }]))
     }
-    :carry(old_name, new_name, traces_name, options) => {
-      (summary, _) = carry_traces(old_name, new_name, traces_name, options)
-      print(report.carried(summary))
-    }
+    :carry(old_name, new_name, traces_name, options) =>
+      carry.run(old_name, new_name, traces_name, options)
     :list(image_name) => list.run(image_name)
     :sample(image_name, traces_name, options) => sample.run(image_name, traces_name, options)
   }

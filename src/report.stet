@@ -1,11 +1,14 @@
-// Formats counts of pages and functions for people to read.
+// Formats and prints counts of pages and functions, for people to read.
 
+import io
 import unicode
 import ./carry { Summary, Tally }
 import ./pages { Counts }
 import ./traces { Launch }
 
 pub data Column { title: Text, counts: Counts }
+
+pub fn print(text: Str) { io.with_stdout(add => add(text)) }
 
 pub fn comparison(launches: [Launch], before: Counts, after: Counts) -> Text {
   columns = [Column { title: "before", counts: before }, Column { title: "after", counts: after }]
