@@ -1,229 +1,31 @@
-// The command line.
+// Reads the command line, runs a command from commands/, and turns a failure into an exit code.
 
 import cli
 import io
 import system
-import ./format
-import ./image { Id, Image }
-import ./image_file
-import ./input { Input }
-import ./layout { Layout }
-import ./linker
-import ./output
-import ./pages { Counts, PageSize }
-import ./promises { Comparison }
-import ./reorder { Outcome }
-import ./report { Column }
 import ./commands/carry
-import ./commands/inputs { BadInput, as_typed, read_inputs }
+import ./commands/inputs { BadInput }
 import ./commands/list
+import ./commands/order
+import ./commands/pages
 import ./commands/sample
-import ./traces { Launch, Trace }
-import ./usage { Usage }
+import ./output
 
 // Orders a program's functions so that its launches touch few pages.
 type Command =
-  | order(image: cli.File, traces: cli.File, OrderOptions)  // relink an image in a better order
-  | pages(image: cli.File, traces: cli.File, PagesOptions)  // count the pages that traces touch
+  | order(image: cli.File, traces: cli.File, order.Options)  // relink an image in a better order
+  | pages(image: cli.File, traces: cli.File, pages.Options)  // count the pages that traces touch
   // turn an old image's traces into traces for a new one
   | carry(old: cli.File, new: cli.File, traces: cli.File, carry.Options)
   | list(image: cli.File)  // print an image's functions and references
   | sample(image: cli.File, traces: cli.File, sample.Options)  // write a made-up app and its traces
 
-const default_page_size = 4096
-
-data OrderOptions {
-  out: cli.File,                            // where to write the new image
-  page_size: PageSize = default_page_size,  // the size of a page
-  first: cli.AnyText?,                      // the function to put first, if the image is reordered
-}
-
-data PagesOptions {
-  page_size: PageSize = default_page_size,  // the size of a page
-}
-
 Command is cli.Cli
-
-OrderOptions is cli.Cli {
-  out as "-o --out FILE", page_size as "--page-size BYTES", first as "--first NAME"
-}
-
-PagesOptions is cli.Cli { page_size as "--page-size BYTES" }
-
-// Also returns what was saved, for the claim to speak of.
-fn reorder_image(
-  image_name: cli.File,
-  traces_name: cli.File,
-  options: OrderOptions,
-) -> (Comparison, ProofOnly<List<u8>>) {
-  // Every function appears exactly once, and every reference reaches the same target. The counts
-  // are exact, and the original is kept unless the weighted total goes down.
-  claim every old_image: List<u8> {
-    every text: List<u8> {
-      if succeeds
-          and input.holds(image_name.path(), old_image)
-          and input.holds(traces_name.path(), text) {
-        promises.is_reordered(old_image, text, options.page_size, result.1, result.0)
-      }
-    }
-  }
-
-  // The image has the function that --first names, and if it's reordered, it begins with that.
-  claim every old_image: List<u8> {
-    if succeeds and input.holds(image_name.path(), old_image) and options.first is some(name) {
-      promises.is_put_first(as_typed(name), old_image, result.1)
-    }
-  }
-
-  // There's a warning exactly if the saved image doesn't begin with it, and not before it's saved.
-  claim every old_image: List<u8> {
-    if succeeds and input.holds(image_name.path(), old_image) {
-      (io.print_error called)
-        == (options.first is some(name) and format.names(result.1).first() != as_typed(name))
-    }
-  }
-
-  claim before io.print_error(_) { output.save returned _ }
-
-  // An image never passes for ordered if there was nothing to order it by.
-  claim if succeeds { result.0.launches.size > 0 }
-
-  // It's the chosen order that's counted, so one that lowers the total is never passed over.
-  claim if succeeds {
-    any reorder.choose(_, _, _, _) returned choice { result.0.after == choice.after }
-  }
-
-  // Only --out is written, and not until both inputs have been accepted.
-  claim before output.save(path, _) { path == options.out.path() and read_inputs returned _ }
-  claim never uses files except [files.read, output.save, output.Output.add]
-
-  out = options.out.path()
-  output.check_path(out, [image_name, traces_name])
-  program = image_file.open(image_name.path())
-  (parts, found, slot_count, first) = read_inputs(program, image_name, traces_name, options.first)
-  spec listed = found
-  (launches, outcome) = choose_order(parts, Usage.of(found, slot_count), options.page_size, first)
-  warning = first_warning(options.first, first, parts, outcome)
-  if warning is not none { output.check_apart_from_warning(out) }
-  written = save_image(out, program, parts, outcome)
-  if warning is some(text) { io.print_error(text) }
-  spec chosen = outcome
-  told = Comparison { launches, before: outcome.before, after: outcome.after }
-  prove every old_image: List<u8> {
-    every text: List<u8> {
-      if promises.are_read_from(parts, listed, old_image, text)
-          and promises.is_written_for(chosen, old_image, written) {
-        promises.is_reordered(old_image, text, options.page_size, written, told)
-      }
-    }
-  } by {
-    if promises.are_read_from(parts, listed, old_image, text)
-        and promises.is_written_for(chosen, old_image, written) {
-      promises.outcome_is_right(
-        parts, listed, chosen, old_image, text, written, told, options.page_size,
-      )
-    }
-  }
-
-  prove every old_image: List<u8> {
-    if program.holds(old_image) and options.first is some(name) {
-      promises.is_put_first(as_typed(name), old_image, written)
-        and (format.names(written).first() == as_typed(name)) == (warning is none)
-    }
-  } by {
-    if program.holds(old_image) and options.first is some(name) and first is some(id) {
-      promises.first_stays_first(chosen, id, as_typed(name), old_image, written)
-    }
-  }
-
-  (told, written)
-}
-
-// Returns a warning if the function that --first names isn't going to be first.
-fn first_warning(name: cli.AnyText?, first: Id?, parts: Layout, outcome: Outcome) -> Text? {
-  (shown, id) = ((try name).text(), try first)
-  if id == 0 or outcome.placed is not none { return none }
-  "fnorder: warning: --first: {shown} stays at address {parts.starts[id]}, "
-    + "since the original order was kept"
-}
-
-// This takes `used`, so that it's freed before the image is written.
-fn choose_order(
-  parts: Layout,
-  take used: Usage,
-  page_size: PageSize,
-  first: Id?,
-) -> (List<Launch>, Outcome) {
-  (used.launches, reorder.choose(parts, used, page_size, first))
-}
-
-fn save_image(path: Path, program: Input, parts: Layout, outcome: Outcome) -> ProofOnly<List<u8>> {
-  proved require if outcome.placed is some(placed) { placed.old_starts == parts.starts }
-  claim every bytes: List<u8> {
-    if succeeds and program.holds(bytes) and parts.describes(bytes) {
-      promises.is_written_for(outcome, bytes, result)
-    }
-  }
-
-  output.save(path, (edit new_file) => {
-    if outcome.placed is some(placed) {
-      linker.write_relinked(program, parts, placed, linker.Sizes {}, edit new_file)
-    } else {
-      linker.write_copy(program, edit new_file)
-    }
-
-    program.check_unchanged()
-  })
-}
-
-fn count_pages(
-  image_name: cli.File,
-  traces_name: cli.File,
-  options: PagesOptions,
-) -> (List<Launch>, Counts) {
-  // The counts are exact.
-  claim every bytes: List<u8> {
-    every text: List<u8> {
-      if succeeds
-          and input.holds(image_name.path(), bytes)
-          and input.holds(traces_name.path(), text) {
-        promises.are_exact(result.0, result.1, bytes, text, options.page_size)
-      }
-    }
-  }
-
-  claim if succeeds { result.0.size > 0 }
-  claim never uses files except [files.read]
-
-  (parts, found, slot_count, _) =
-    read_inputs(image_file.open(image_name.path()), image_name, traces_name)
-  used = Usage.of(found, slot_count)
-  counts = pages.count(used, parts.slots, parts.starts, options.page_size)
-  prove every bytes: List<u8> {
-    every text: List<u8> {
-      if promises.are_read_from(parts, used.traces, bytes, text) {
-        promises.are_exact(used.launches, counts, bytes, text, options.page_size)
-      }
-    }
-  } by {
-    if promises.are_read_from(parts, used.traces, bytes, text) {
-      promises.original_is_counted(parts, used.traces, bytes, text, counts, options.page_size)
-    }
-  }
-
-  (used.launches, counts)
-}
 
 fn run(command: Command) {
   match command {
-    :order(image_name, traces_name, options) => {
-      (told, _) = reorder_image(image_name, traces_name, options)
-      report.print(report.comparison(told.launches, told.before, told.after))
-    }
-    :pages(image_name, traces_name, options) => {
-      (launches, counts) = count_pages(image_name, traces_name, options)
-      report.print(report.page_table(launches, [Column { title: "pages", counts }]))
-    }
+    :order(image_name, traces_name, options) => order.run(image_name, traces_name, options)
+    :pages(image_name, traces_name, options) => pages.run(image_name, traces_name, options)
     :carry(old_name, new_name, traces_name, options) =>
       carry.run(old_name, new_name, traces_name, options)
     :list(image_name) => list.run(image_name)

@@ -10,13 +10,15 @@ import sim
 import ./apps { Function, Instruction, function }
 import ./carry_model { Releases }
 import ./cases
-import ./image { Symbol }
+import ./image { Id, Image, Symbol }
 import ./image_file
 import ./model
 import ./plain/partition as plain_partition
 import ./plain/reorder as plain_reorder
 import ./plain/traces as plain_traces
+import ./report
 import ./sample as made_up
+import ./traces { Launch }
 
 // Six functions of 16 bytes, from address 24. Each calls the one two after it.
 fn small_app() -> model.Source {

@@ -13,6 +13,8 @@ import ./usage { Usage }
 pub type PageSize = Int
   where 4 <= it <= 1 << 30 and it.is_power_of_two(), "must be a power of two from 4 to 2^30"
 
+pub const default_page_size = 4096
+
 // How many pages each trace touches, and the sum of those times the traces' weights.
 pub data Counts { by_trace: List<Size>, weighted_total: i128 }
 

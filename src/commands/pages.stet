@@ -1,0 +1,60 @@
+// `fnorder pages` counts the pages of an image that traces touch.
+
+import cli
+import /src/image_file
+import /src/input
+import /src/pages { Counts, PageSize }
+import /src/promises
+import /src/report { Column }
+import /src/traces { Launch }
+import /src/usage { Usage }
+import ./inputs
+
+pub data Options {
+  page_size: PageSize = pages.default_page_size,  // the size of a page
+}
+
+pub Options is cli.Cli { page_size as "--page-size BYTES" }
+
+pub fn run(image_name: cli.File, traces_name: cli.File, options: Options) {
+  (launches, counts) = count_pages(image_name, traces_name, options)
+  report.print(report.page_table(launches, [Column { title: "pages", counts }]))
+}
+
+fn count_pages(
+  image_name: cli.File,
+  traces_name: cli.File,
+  options: Options,
+) -> (List<Launch>, Counts) {
+  // The counts are exact.
+  claim every bytes: List<u8> {
+    every text: List<u8> {
+      if succeeds
+          and input.holds(image_name.path(), bytes)
+          and input.holds(traces_name.path(), text) {
+        promises.are_exact(result.0, result.1, bytes, text, options.page_size)
+      }
+    }
+  }
+
+  claim if succeeds { result.0.size > 0 }
+  claim never uses files except [files.read]
+
+  (parts, found, slot_count, _) =
+    inputs.read_inputs(image_file.open(image_name.path()), image_name, traces_name)
+  used = Usage.of(found, slot_count)
+  counts = pages.count(used, parts.slots, parts.starts, options.page_size)
+  prove every bytes: List<u8> {
+    every text: List<u8> {
+      if promises.are_read_from(parts, used.traces, bytes, text) {
+        promises.are_exact(used.launches, counts, bytes, text, options.page_size)
+      }
+    }
+  } by {
+    if promises.are_read_from(parts, used.traces, bytes, text) {
+      promises.original_is_counted(parts, used.traces, bytes, text, counts, options.page_size)
+    }
+  }
+
+  (used.launches, counts)
+}
