@@ -3,10 +3,9 @@
 import cli
 import cores
 import io
-import system
 import /src/build { Build }
 import /src/format
-import /src/image { Id, Image }
+import /src/image { Image }
 import /src/image_file
 import /src/input { Input }
 import /src/layout { Layout }
@@ -14,6 +13,7 @@ import /src/names { Names }
 import /src/promises
 import /src/trace_format
 import /src/traces { Trace }
+import ./first_option { First, as_typed }
 
 // An input that was read, but isn't valid.
 pub data BadInput { message: Text }
@@ -25,49 +25,40 @@ pub fn bad_input(file: cli.File, reason: Str) -> BadInput {
 // For a smaller image, huge pages of memory only take more of it.
 const min_size_for_huge_pages = 64 << 20
 
-// Also returns how many slots there are, and the function that --first names. The table of names is
-// large, and is freed on return.
-pub fn read_inputs(
-  program: Input,
+// What `order` and `pages` work on. It leaves out the table of names, so that that's freed early.
+pub data TracedImage { program: Build, found: List<Trace>, slot_count: Size, first: First? }
+
+pub fn read_traced_image(
   image_name: cli.File,
   traces_name: cli.File,
   first_name: cli.AnyText? = none,
-) -> (Layout, List<Trace>, Size, Id?) {
+) -> TracedImage {
   claim every bytes: List<u8> {
     every text: List<u8> {
-      if succeeds and program.holds(bytes) and input.holds(traces_name.path(), text) {
-        promises.are_read_from(result.0, result.1, bytes, text)
+      if succeeds
+          and input.holds(image_name.path(), bytes)
+          and input.holds(traces_name.path(), text) {
+        promises.are_read_from(result.program.parts, result.found, bytes, text)
       }
     }
   }
 
-  claim if succeeds { result.1.size > 0 }
+  claim if succeeds { result.found.size > 0 }
   claim every bytes: List<u8> {
-    if succeeds and program.holds(bytes) and first_name is some(name) {
-      format.is_valid(bytes)
-        and result.0.describes(bytes)
-        and result.3 is some(id)
-        and format.names(bytes).get(id) == as_typed(name)
+    if succeeds and input.holds(image_name.path(), bytes) {
+      result.program.is_of(bytes)
+        and if first_name is some(name) {
+          result.first is some(first) and format.names(bytes).get(first.id) == as_typed(name)
+        } else {
+          result.first is none
+        }
     }
   }
 
-  (parts, known) = check_image(program, image_name)
+  (program, known) = check_build(image_file.open(image_name.path()), image_name)
   found = read_traces(traces_name, known)
-  first = first_name.map(name => find_first(name, parts, known))
-  (parts, found, known.slot_count(), first)
-}
-
-pub fn as_typed(argument: cli.AnyText) -> List<u8> { system.raw_name_bytes(argument.text()) }
-
-fn find_first(name: cli.AnyText, parts: Layout, known: Names) -> Id {
-  proved require known.slots == parts.slots
-  claim succeeds == known.all.has(as_typed(name))
-  claim if succeeds { known.all.get(result) == as_typed(name) }
-
-  parts.find(as_typed(name), known) else {
-    shown = system.unquoted_line(name.text())
-    fail cli.invalid("fnorder", "--first: the image has no function named {shown}")
-  }
+  first = first_name.map(name => First.find(name, program.parts, known))
+  TracedImage { program, found, slot_count: known.slot_count(), first }
 }
 
 fn check_image(program: Input, name: cli.File) -> (Layout, Names) {

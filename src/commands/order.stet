@@ -2,10 +2,10 @@
 
 import cli
 import io
+import /src/build { Build }
 import /src/format
 import /src/image { Id }
-import /src/image_file
-import /src/input { Input }
+import /src/input
 import /src/layout { Layout }
 import /src/linker
 import /src/output
@@ -15,7 +15,8 @@ import /src/reorder { Outcome }
 import /src/report
 import /src/traces { Launch }
 import /src/usage { Usage }
-import ./inputs { as_typed }
+import ./first_option { as_typed }
+import ./inputs { TracedImage }
 
 pub data Options {
   out: cli.File,  // where to write the new image
@@ -76,58 +77,53 @@ fn reorder_image(
   }
 
   // Only --out is written, and not until both inputs have been accepted.
-  claim before output.save(path, _) { path == options.out.path() and inputs.read_inputs returned _ }
+  claim before output.save(path, _) {
+    path == options.out.path() and inputs.read_traced_image returned _
+  }
+
   claim never uses files except [files.read, output.save, output.Output.add]
 
   out = options.out.path()
   output.check_path(out, [image_name, traces_name])
-  program = image_file.open(image_name.path())
-  (parts, found, slot_count, first) =
-    inputs.read_inputs(program, image_name, traces_name, options.first)
+  given = inputs.read_traced_image(image_name, traces_name, options.first)
+  TracedImage { program, found, slot_count, first } = take given
   spec listed = found
-  (launches, outcome) = choose_order(parts, Usage.of(found, slot_count), options.page_size, first)
-  warning = first_warning(options.first, first, parts, outcome)
+  (launches, outcome) =
+    choose_order(program.parts, Usage.of(found, slot_count), options.page_size, first?.id)
+  warning = first?.warning(program.parts, outcome)
   if warning is not none { output.check_apart_from_warning(out) }
-  written = save_image(out, program, parts, outcome)
+  written = save_image(out, program, outcome)
   if warning is some(text) { io.print_error(text) }
   spec chosen = outcome
   told = Comparison { launches, before: outcome.before, after: outcome.after }
   prove every old_image: List<u8> {
     every text: List<u8> {
-      if promises.are_read_from(parts, listed, old_image, text)
+      if promises.are_read_from(program.parts, listed, old_image, text)
           and promises.is_written_for(chosen, old_image, written) {
         promises.is_reordered(old_image, text, options.page_size, written, told)
       }
     }
   } by {
-    if promises.are_read_from(parts, listed, old_image, text)
+    if promises.are_read_from(program.parts, listed, old_image, text)
         and promises.is_written_for(chosen, old_image, written) {
       promises.outcome_is_right(
-        parts, listed, chosen, old_image, text, written, told, options.page_size,
+        program.parts, listed, chosen, old_image, text, written, told, options.page_size,
       )
     }
   }
 
   prove every old_image: List<u8> {
-    if program.holds(old_image) and options.first is some(name) {
+    if program.is_of(old_image) and options.first is some(name) {
       promises.is_put_first(as_typed(name), old_image, written)
         and (format.names(written).first() == as_typed(name)) == (warning is none)
     }
   } by {
-    if program.holds(old_image) and options.first is some(name) and first is some(id) {
-      promises.first_stays_first(chosen, id, as_typed(name), old_image, written)
+    if program.is_of(old_image) and options.first is some(name) and first is some(function) {
+      promises.first_stays_first(chosen, function.id, as_typed(name), old_image, written)
     }
   }
 
   (told, written)
-}
-
-// Returns a warning if the function that --first names isn't going to be first.
-fn first_warning(name: cli.AnyText?, first: Id?, parts: Layout, outcome: Outcome) -> Text? {
-  (shown, id) = ((try name).text(), try first)
-  if id == 0 or outcome.placed is not none { return none }
-  "fnorder: warning: --first: {shown} stays at address {parts.starts[id]}, "
-    + "since the original order was kept"
 }
 
 // This takes `used`, so that it's freed before the image is written.
@@ -140,21 +136,19 @@ fn choose_order(
   (used.launches, reorder.choose(parts, used, page_size, first))
 }
 
-fn save_image(path: Path, program: Input, parts: Layout, outcome: Outcome) -> ProofOnly<List<u8>> {
-  proved require if outcome.placed is some(placed) { placed.old_starts == parts.starts }
+fn save_image(path: Path, program: Build, outcome: Outcome) -> ProofOnly<List<u8>> {
+  proved require if outcome.placed is some(placed) { placed.old_starts == program.parts.starts }
   claim every bytes: List<u8> {
-    if succeeds and program.holds(bytes) and parts.describes(bytes) {
-      promises.is_written_for(outcome, bytes, result)
-    }
+    if succeeds and program.is_of(bytes) { promises.is_written_for(outcome, bytes, result) }
   }
 
   output.save(path, (edit new_file) => {
     if outcome.placed is some(placed) {
-      linker.write_relinked(program, parts, placed, linker.Sizes {}, edit new_file)
+      linker.write_relinked(program.file, program.parts, placed, linker.Sizes {}, edit new_file)
     } else {
-      linker.write_copy(program, edit new_file)
+      linker.write_copy(program.file, edit new_file)
     }
 
-    program.check_unchanged()
+    program.file.check_unchanged()
   })
 }

@@ -1,14 +1,14 @@
 // `fnorder pages` counts the pages of an image that traces touch.
 
 import cli
-import /src/image_file
+import /src/build { Build }
 import /src/input
 import /src/pages { Counts, PageSize }
 import /src/promises
 import /src/report { Column }
 import /src/traces { Launch }
 import /src/usage { Usage }
-import ./inputs
+import ./inputs { TracedImage }
 
 pub data Options {
   page_size: PageSize = pages.default_page_size,  // the size of a page
@@ -40,8 +40,8 @@ fn count_pages(
   claim if succeeds { result.0.size > 0 }
   claim never uses files except [files.read]
 
-  (parts, found, slot_count, _) =
-    inputs.read_inputs(image_file.open(image_name.path()), image_name, traces_name)
+  given = inputs.read_traced_image(image_name, traces_name)
+  TracedImage { program: Build { parts, .. }, found, slot_count, .. } = take given
   used = Usage.of(found, slot_count)
   counts = pages.count(used, parts.slots, parts.starts, options.page_size)
   prove every bytes: List<u8> {
