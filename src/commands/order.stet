@@ -96,33 +96,8 @@ fn reorder_image(
   if warning is some(text) { io.print_error(text) }
   spec chosen = outcome
   told = Comparison { launches, before: outcome.before, after: outcome.after }
-  prove every old_image: List<u8> {
-    every text: List<u8> {
-      if promises.are_read_from(program.parts, listed, old_image, text)
-          and promises.is_written_for(chosen, old_image, written) {
-        promises.is_reordered(old_image, text, options.page_size, written, told)
-      }
-    }
-  } by {
-    if promises.are_read_from(program.parts, listed, old_image, text)
-        and promises.is_written_for(chosen, old_image, written) {
-      promises.outcome_is_right(
-        program.parts, listed, chosen, old_image, text, written, told, options.page_size,
-      )
-    }
-  }
-
-  prove every old_image: List<u8> {
-    if program.is_of(old_image) and options.first is some(name) {
-      promises.is_put_first(as_typed(name), old_image, written)
-        and (format.names(written).first() == as_typed(name)) == (warning is none)
-    }
-  } by {
-    if program.is_of(old_image) and options.first is some(name) and first is some(function) {
-      promises.first_stays_first(chosen, function.id, as_typed(name), old_image, written)
-    }
-  }
-
+  proof promises.ordering_is_right(program.parts, listed, chosen, written, told, options.page_size)
+  proof if first is some(function) { promises.first_stays_first(chosen, function.id, written) }
   (told, written)
 }
 

@@ -44,17 +44,6 @@ fn count_pages(
   TracedImage { program: Build { parts, .. }, found, slot_count, .. } = take given
   used = Usage.of(found, slot_count)
   counts = pages.count(used, parts.slots, parts.starts, options.page_size)
-  prove every bytes: List<u8> {
-    every text: List<u8> {
-      if promises.are_read_from(parts, used.traces, bytes, text) {
-        promises.are_exact(used.launches, counts, bytes, text, options.page_size)
-      }
-    }
-  } by {
-    if promises.are_read_from(parts, used.traces, bytes, text) {
-      promises.original_is_counted(parts, used.traces, bytes, text, counts, options.page_size)
-    }
-  }
-
+  proof promises.counting_is_right(parts, used.traces, counts, options.page_size)
   (used.launches, counts)
 }

@@ -20,19 +20,22 @@ pub spec fn is_written_for(outcome: Outcome, old_image: [u8], new_image: [u8]) -
     and format.function_starts(new_image) == placed.starts
 }
 
-pub proof fn original_is_counted(
-  parts: Layout,
-  found: [Trace],
-  file: [u8],
-  text: [u8],
-  counts: Counts,
-  page_size: Int,
-) {
-  require are_read_from(parts, found, file, text),
-    pages.are_exact(counts, found, parts.slots, parts.starts, page_size)
-  claim are_exact(found.map(trace => trace.launch), counts, file, text, page_size)
+pub proof fn counting_is_right(parts: Layout, found: [Trace], counts: Counts, page_size: Int) {
+  spec launches = found.map(trace => trace.launch)
 
-  counts_are_exact(found, parts.slots, file, text, counts, page_size)
+  require pages.are_exact(counts, found, parts.slots, parts.starts, page_size)
+
+  claim every file: List<u8> {
+    every text: List<u8> {
+      if are_read_from(parts, found, file, text) {
+        are_exact(launches, counts, file, text, page_size)
+      }
+    }
+  } by {
+    if are_read_from(parts, found, file, text) {
+      counts_are_exact(found, parts.slots, file, text, counts, page_size)
+    }
+  }
 }
 
 proof fn counts_are_exact(
@@ -51,7 +54,34 @@ proof fn counts_are_exact(
   prove every index, trace in found { pages.uses(trace, slots) == listed(file, text, index) }
 }
 
-pub proof fn outcome_is_right(
+pub proof fn ordering_is_right(
+  parts: Layout,
+  found: [Trace],
+  outcome: Outcome,
+  new_image: [u8],
+  told: Comparison,
+  page_size: Int,
+) {
+  require outcome.is_right(parts, found, page_size)
+  require told.launches == found.map(trace => trace.launch),
+    told.before == outcome.before,
+    told.after == outcome.after
+  claim every old_image: List<u8> {
+    every text: List<u8> {
+      if are_read_from(parts, found, old_image, text)
+          and is_written_for(outcome, old_image, new_image) {
+        is_reordered(old_image, text, page_size, new_image, told)
+      }
+    }
+  } by {
+    if are_read_from(parts, found, old_image, text)
+        and is_written_for(outcome, old_image, new_image) {
+      outcome_is_right(parts, found, outcome, old_image, text, new_image, told, page_size)
+    }
+  }
+}
+
+proof fn outcome_is_right(
   parts: Layout,
   found: [Trace],
   outcome: Outcome,
@@ -68,7 +98,7 @@ pub proof fn outcome_is_right(
     told.after == outcome.after
   claim is_reordered(old_image, text, page_size, new_image, told)
 
-  original_is_counted(parts, found, old_image, text, outcome.before, page_size)
+  counts_are_exact(found, parts.slots, old_image, text, outcome.before, page_size)
   if outcome.placed is some(placed) {
     slots = reorder.slots_in(placed.order, parts)
     relinking.stays_valid(old_image, new_image, placed.order)
@@ -85,18 +115,16 @@ pub proof fn outcome_is_right(
   }
 }
 
-pub proof fn first_stays_first(
-  outcome: Outcome,
-  id: Id,
-  name: [u8],
-  old_image: [u8],
-  new_image: [u8],
-) {
-  require is_written_for(outcome, old_image, new_image), format.names(old_image).get(id) == name
+pub proof fn first_stays_first(outcome: Outcome, id: Id, new_image: [u8]) {
   require if outcome.placed is some(placed) { placed.order.first() == id }
-  require format.is_valid(old_image)
-  claim is_put_first(name, old_image, new_image)
-  claim (format.names(new_image).first() == name) == (id == 0 or outcome.placed is not none)
+  claim every old_image: List<u8> {
+    if format.is_valid(old_image)
+        and is_written_for(outcome, old_image, new_image)
+        and format.names(old_image).get(id) is some(name) {
+      is_put_first(name, old_image, new_image)
+        and (format.names(new_image).first() == name) == (id == 0 or outcome.placed is not none)
+    }
+  }
 }
 
 // The same traces would be read for the new image, if each name kept its slot.
