@@ -46,7 +46,7 @@ pub fn link(app: [Function]) -> List<u8> {
 }
 
 pub fn build_of(app: [Function]) -> Build {
-  file = input.Input.whole(link(app))
+  file = input.in_memory(link(app))
   (parts, _) = layout.read_from(file)
   Build { file, parts }
 }

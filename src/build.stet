@@ -93,7 +93,7 @@ fn Build.callees(self, id: Int) -> List<Id> {
     word = code.load_le32(offset)
     spec earlier = callees
     if machine.is_jump(word) and machine.target(word, Address(start + offset)) is some(target) {
-      callees.push(@function_at(target) else fail layout.Changed {})
+      callees.push(@function_at(target) else fail @file.changed())
     }
 
     prove every contents: List<u8> {

@@ -1,3 +1,4 @@
+import io
 import ./apps { function }
 
 fn small_build() -> Build {
@@ -25,10 +26,9 @@ test "a callee is called or branched into at any offset, and not just loaded or 
 }
 
 test "a call that has left the code since it was checked means that the file changed" {
-  var changed = small_build()
-  if edit changed.file is :whole(bytes) {
-    bytes.store_le32(24, machine.reference(:call, 24, each(20, changed.parts.code_end())))
-  }
-
-  expect changed.callees(0) fails layout.Changed {}
+  Build { file, parts } = small_build()
+  var bytes = file.bytes(0, file.size())
+  bytes.store_le32(24, machine.reference(:call, 24, each(20, parts.code_end())))
+  changed = Build { file: input.in_memory(bytes, "app"), parts }
+  expect changed.callees(0) fails io.Error { path: "app", reason: :changed, .. }
 }

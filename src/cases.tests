@@ -3,6 +3,7 @@
 import random
 import ./image { Id, Image, Parts, Symbol }
 import ./image_file
+import ./input
 import ./layout { Layout }
 import ./plain/traces as plain_traces
 import ./sample
@@ -12,10 +13,10 @@ import ./usage { Usage }
 pub data Case { program: Image, launches: List<plain_traces.Trace>, parts: Layout, used: Usage }
 
 pub fn Case.of(program: Image, text: Str) -> Case {
-  (parts, known) = layout.read_from(:whole(image_file.encode(program)))
+  (parts, known) = layout.read_from(input.in_memory(image_file.encode(program)))
 
   // With pieces this small, many traces are in several parts.
-  found = traces.read_from(:whole(copy text.bytes), known, traces.Sizes { piece: 2000 })
+  found = traces.read_from(input.in_memory(copy text.bytes), known, traces.Sizes { piece: 2000 })
   Case {
     program,
     launches: plain_traces.parse(text, program.functions),

@@ -18,7 +18,9 @@ const block_size = 1024
 // A core takes the checksums of this many bytes at a time, which fit in its cache.
 const job_size = 256 * block_size
 
-pub type Input = whole(List<u8>) | in_pieces(Blocks)
+pub type Input { name: Text, source: Source }
+
+type Source = whole(List<u8>) | in_pieces(Blocks)
 
 type Blocks { file: io.File, opened: Opened, changed_at: FileTime, checksums: List<u64> }
 
@@ -29,7 +31,7 @@ type Opened = io.Stat where 0 <= it.size <= Size.max_items()
 pub fn open(path: Path, magic: Str = "", max_size: Size = Size.largest()) -> Input {
   claim never panics
   claim if succeeds {
-    match result {
+    match result.source {
       :whole(bytes) => any io.read(from, _) returned got { from == path and got == bytes }
       :in_pieces(blocks) => blocks.file.name == path.display()
     }
@@ -45,10 +47,17 @@ pub fn open(path: Path, magic: Str = "", max_size: Size = Size.largest()) -> Inp
       checksums.append(read_checksums(file, block_size, opened.size))
     }
 
-    :in_pieces(Blocks { file, opened, changed_at, checksums })
+    Input {
+      name: path.display(),
+      source: :in_pieces(Blocks { file, opened, changed_at, checksums }),
+    }
   } else {
-    :whole(io.read(path))
+    in_memory(io.read(path), path.display())
   }
+}
+
+pub fn in_memory(take bytes: List<u8>, take name: Text = "memory") -> Input {
+  Input { name, source: :whole(bytes) }
 }
 
 fn read_checksums(file: io.File, from: Size, to: Size) -> List<u64> {
@@ -69,7 +78,7 @@ fn read_exact(file: io.File, from: Int, to: Int) -> List<u8> {
 // Whether all that has been read of the file so far agrees with `contents`. Another program may
 // write to a file at any time, so claims about what's read have this as their condition.
 pub spec fn Input.holds(self, contents: [u8]) -> Bool {
-  match self {
+  match @source {
     :whole(bytes) => bytes == contents
     :in_pieces(blocks) =>
       blocks.opened.size == contents.size and io.holds(blocks.file.name, contents)
@@ -82,7 +91,7 @@ pub spec fn holds(path: Path, contents: [u8]) -> Bool {
 }
 
 pub fn Input.size(self) -> Size {
-  match self {
+  match @source {
     :whole(bytes) => bytes.size
     :in_pieces(blocks) => blocks.opened.size
   }
@@ -95,7 +104,7 @@ pub fn Input.bytes(self, from: Size, to: Size) -> List<u8> {
     if succeeds and @holds(contents) { result == contents[from..to] }
   }
 
-  match self {
+  match @source {
     :whole(bytes) => copy bytes[from..to]
     :in_pieces(blocks) => blocks.bytes(from, to)
   }
@@ -107,7 +116,7 @@ pub fn Input.fill(self, at: Size, edit buffer: [u8]) {
     if succeeds and @holds(contents) { buffer == contents[at..at + buffer.size] }
   }
 
-  match self {
+  match @source {
     :whole(bytes) => buffer.copy_from(bytes[at..at + buffer.size])
     :in_pieces(blocks) => blocks.fill(at, edit buffer)
   }
@@ -154,17 +163,21 @@ fn Blocks.check(self, start: Size, bytes: [u8]) {
   }
 }
 
+// For a reader that finds something that an earlier reading had ruled out.
+pub fn Input.changed(self) -> io.Error { io.Error { path: @name, reason: :changed } }
+
 // Whether both had the same bytes when they were opened.
 pub fn Input.agrees_with(self, other: Input) -> Bool {
-  match self {
-    :whole(bytes) => other is :whole(others) and bytes == others
-    :in_pieces(blocks) => other is :in_pieces(others) and blocks.checksums == others.checksums
+  match @source {
+    :whole(bytes) => other.source is :whole(others) and bytes == others
+    :in_pieces(blocks) =>
+      other.source is :in_pieces(others) and blocks.checksums == others.checksums
   }
 }
 
 // Fails if the file's size or times have moved, even by a write to a part that isn't read again.
 pub fn Input.check_unchanged(self) {
-  :in_pieces(Blocks { file, opened, changed_at, .. }) = self else return
+  :in_pieces(Blocks { file, opened, changed_at, .. }) = @source else return
   if file.stat() != opened or last_change(file) != changed_at { fail file.error(:changed) }
 }
 

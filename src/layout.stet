@@ -70,9 +70,6 @@ pub fn Layout.find(self, name: [u8], known: Names) -> Id? {
 
 data Refused {}
 
-// Two readings of the file differed, though their checksums were the same.
-pub data Changed {}
-
 pub fn read_from(file: Input) -> (Layout, Names) {
   claim never panics
   claim never uses files except [files.read]
@@ -98,7 +95,7 @@ pub fn read_from(file: Input) -> (Layout, Names) {
 
   // The two checkers only disagree if they were given different bytes.
   claim every contents: List<u8> {
-    if file.holds(contents) { never fails Changed }
+    if file.holds(contents) { Input.changed never called }
   }
 
   claim if succeeds {
@@ -107,7 +104,7 @@ pub fn read_from(file: Input) -> (Layout, Names) {
 
   read_valid(file) catch Refused(_) {
     _ = image_file.load(file)
-    fail Changed {}
+    fail file.changed()
   }
 }
 

@@ -5,11 +5,11 @@ import ./sample
 // The two readers have to accept the same files, and find the same functions in them.
 fn expect_same_as_decode(bytes: [u8]) {
   program = image_file.decode(bytes) catch _ {
-    expect read_valid(:whole(copy bytes)) fails Refused {}
+    expect read_valid(input.in_memory(copy bytes)) fails Refused {}
     return
   }
 
-  (layout, found) = read_from(:whole(copy bytes))
+  (layout, found) = read_from(input.in_memory(copy bytes))
   expect layout.count() == program.functions.size and layout.code_end() == program.code_end()
   expect layout.pointers_end == program.code_end() + 4 * program.pointers.size
   for id, function in program.functions {
@@ -54,7 +54,7 @@ test "a mistake is found in any piece, and reported in the plain decoder's words
 
   function = program.functions[each(0, piece_functions - 1, piece_functions, 2 * piece_functions)]
   bytes.store_le32(Int(function.end) - 4, 4)
-  expect read_from(:whole(bytes)) fails image.Invalid.no_return(_)
+  expect read_from(input.in_memory(bytes)) fails image.Invalid.no_return(_)
 }
 
 test "a loaded address or a pointer may lead anywhere but into the symbols" {
@@ -71,10 +71,10 @@ test "a loaded address or a pointer may lead anywhere but into the symbols" {
       var bytes = copy original
       bytes.store_le32(at, u32(word))
       if is_refused {
-        expect read_from(:whole(bytes)) fails image_file.Damaged.refers_to_symbols(_)
+        expect read_from(input.in_memory(bytes)) fails image_file.Damaged.refers_to_symbols(_)
       } else {
         expect_same_as_decode(bytes)
-        expect read_from(:whole(bytes)) succeeds
+        expect read_from(input.in_memory(bytes)) succeeds
       }
     }
   }
@@ -85,7 +85,7 @@ test "a reference to the symbols is found in any chunk" {
   var bytes = image_file.encode(cases.blank_image([image.Symbol { name: "main", size }]))
   at = code_start + each(0, 1, 2) * addresses.chunk_size
   bytes.store_le32(max(at + each(-4, 0), code_start), u32(bytes.size - 4 + 3))
-  expect read_from(:whole(bytes)) fails image_file.Damaged.refers_to_symbols(_)
+  expect read_from(input.in_memory(bytes)) fails image_file.Damaged.refers_to_symbols(_)
 }
 
 fn accepts(name: Str) -> Bool { is_name(name) }

@@ -5,7 +5,7 @@ import ./output
 import ./sample
 
 fn relinked(bytes: [u8], order: [Id], sizes: Sizes) -> List<u8> {
-  file = Input.whole(copy bytes)
+  file = input.in_memory(copy bytes)
   (parts, _) = layout.read_from(file)
   output.in_memory(
     (edit out) => write_relinked(file, parts, Placement(parts, copy order), sizes, edit out)

@@ -7,7 +7,6 @@ import /src/carry { Listed, Summary }
 import /src/format
 import /src/image_file
 import /src/input
-import /src/layout
 import /src/matching { Matching }
 import /src/output
 import /src/promises
@@ -99,7 +98,7 @@ fn read_for_carrying(
   (old_build, known) = inputs.check_build(image_file.open(old_name.path()), old_name)
   new_file = image_file.open(new_name.path())
   if are_one_ordinary_file(old_name, new_name) and not new_file.agrees_with(old_build.file) {
-    fail io.error(new_name.path(), :changed)
+    fail new_file.changed()
   }
 
   (new_build, _) = inputs.check_build(new_file, new_name)
@@ -107,10 +106,7 @@ fn read_for_carrying(
   listed = carry.list_functions(found, old_build.parts.slots, known.slot_count())
   matched = Matching.of(old_build, new_build)
   new_names = new_build.names()
-  callees = new_build.call_graph() catch layout.Changed(_) {
-    fail io.error(new_name.path(), :changed)
-  }
-
+  callees = new_build.call_graph()
   old_build.file.check_unchanged()
   new_build.file.check_unchanged()
 

@@ -66,7 +66,6 @@ fn check_image(program: Input, name: cli.File) -> (Layout, Names) {
   (parts, known) = layout.read_from(program) catch e {
     match e {
       io.Error(error) => fail error
-      layout.Changed(_) => fail io.error(name.path(), :changed)
       image.Invalid(reason) => fail bad_input(name, "{reason}")
       image_file.Damaged(reason) => fail bad_input(name, "{reason}")
     }
