@@ -70,7 +70,21 @@ spec fn has_words(file: [u8], from: Int, to: Int, words: [u32]) -> Bool {
     and every index, word in words { word_at(file, from + word_size * index) == word }
 }
 
-pub fn open(path: Path) -> Input { input.open(path, magic, max_size) }
+// A large file isn't read through if its first bytes or its size rule it out.
+pub fn open(path: Path) -> Input {
+  claim never panics
+
+  // A valid image is never called damaged.
+  claim every contents: List<u8> {
+    if format.is_valid(contents)
+        and io.holds(path.display(), contents)
+        and every io.stat(_) returned stat { stat?.size == contents.size } {
+      never fails Damaged
+    }
+  }
+
+  input.open(path, check_kind_and_size)
+}
 
 // Reads the whole file, unless its first bytes or its size rule it out.
 pub fn load(file: Input) -> Image {

@@ -1,7 +1,15 @@
 // A file that several cores can read at once, a piece at a time, so that it's never all in memory.
 //
-// Another program may write to it meanwhile, and needn't move its times. So opening it takes a
-// checksum of each block, and every later read fails unless its blocks still have those.
+// Another program may write to it meanwhile. Every failure that says so comes from this module,
+// which has four ways to notice:
+// - Opening a large file takes a checksum of each block, and every later read has to match those.
+//   That's what keeps two versions from being mixed, since a write needn't move the file's times.
+// - `check_unchanged` looks at its size and times. Only that sees a write to a part that isn't read
+//   again, or one that comes after the last read.
+// - `open_again` is for a file that's given as two inputs. Each Input has its own checksums, or its
+//   own copy if it's small, so only that compares the two.
+// - `changed` is for a reader that's handed bytes which contradict what it has already checked. It
+//   only happens if different blocks have the same checksum.
 
 import cores
 import file_details
@@ -26,9 +34,9 @@ type Blocks { file: io.File, opened: Opened, changed_at: FileTime, checksums: Li
 
 type Opened = io.Stat where 0 <= it.size <= Size.max_items()
 
-// A large file that doesn't begin with `magic`, or has more than `max_size` bytes, isn't read
-// through. Only its first block can be read then, which is enough to refuse it.
-pub fn open(path: Path, magic: Str = "", max_size: Size = Size.largest()) -> Input {
+// Taking a large file's checksums takes a while. So `screen` is first given its first block and its
+// size, and may refuse it.
+pub fn open<E>(path: Path, screen: fn([u8], Size) fails E = accept_any) -> Input {
   claim never panics
   claim if succeeds {
     match result.source {
@@ -42,17 +50,32 @@ pub fn open(path: Path, magic: Str = "", max_size: Size = Size.largest()) -> Inp
     file = io.open(path)
     changed_at = last_change(file)
     first = read_exact(file, 0, block_size)
-    var checksums = checksums_of(first)
-    if first.starts_with(magic) and opened.size <= max_size {
-      checksums.append(read_checksums(file, block_size, opened.size))
-    }
-
+    screen(first, opened.size)
+    checksums = checksums_of(first) + read_checksums(file, block_size, opened.size)
     Input {
       name: path.display(),
       source: :in_pieces(Blocks { file, opened, changed_at, checksums }),
     }
   } else {
     in_memory(io.read(path), path.display())
+  }
+}
+
+pub fn accept_any(_first_block: [u8], _size: Size) {}
+
+// Opens the same ordinary file by this path, and fails unless it still has the same bytes.
+pub fn Input.open_again(self, path: Path) -> Input {
+  again = open(path, (_, size) => if size != @size() { fail io.error(path, :changed) })
+  if not again.agrees_with(self) { fail again.changed() }
+  again
+}
+
+// Whether both had the same bytes when they were opened.
+fn Input.agrees_with(self, other: Input) -> Bool {
+  match @source {
+    :whole(bytes) => other.source is :whole(others) and bytes == others
+    :in_pieces(blocks) =>
+      other.source is :in_pieces(others) and blocks.checksums == others.checksums
   }
 }
 
@@ -87,7 +110,7 @@ pub spec fn Input.holds(self, contents: [u8]) -> Bool {
 
 // The same, for the file that was opened by this path.
 pub spec fn holds(path: Path, contents: [u8]) -> Bool {
-  every open(from, _, _) returned file { from != path or file.holds(contents) }
+  every open(from, _) returned file { from != path or file.holds(contents) }
 }
 
 pub fn Input.size(self) -> Size {
@@ -165,15 +188,6 @@ fn Blocks.check(self, start: Size, bytes: [u8]) {
 
 // For a reader that finds something that an earlier reading had ruled out.
 pub fn Input.changed(self) -> io.Error { io.Error { path: @name, reason: :changed } }
-
-// Whether both had the same bytes when they were opened.
-pub fn Input.agrees_with(self, other: Input) -> Bool {
-  match @source {
-    :whole(bytes) => other.source is :whole(others) and bytes == others
-    :in_pieces(blocks) =>
-      other.source is :in_pieces(others) and blocks.checksums == others.checksums
-  }
-}
 
 // Fails if the file's size or times have moved, even by a write to a part that isn't read again.
 pub fn Input.check_unchanged(self) {

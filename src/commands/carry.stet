@@ -5,7 +5,6 @@ import io
 import /src/build { Name }
 import /src/carry { Listed, Summary }
 import /src/format
-import /src/image_file
 import /src/input
 import /src/matching { Matching }
 import /src/output
@@ -95,10 +94,11 @@ fn read_for_carrying(
     result.listed.size > 0 and every trace in result.listed { format.is_rising(trace.functions) }
   }
 
-  (old_build, known) = inputs.check_build(image_file.open(old_name.path()), old_name)
-  new_file = image_file.open(new_name.path())
-  if are_one_ordinary_file(old_name, new_name) and not new_file.agrees_with(old_build.file) {
-    fail new_file.changed()
+  (old_build, known) = inputs.check_build(inputs.open_image(old_name), old_name)
+  new_file = if are_one_ordinary_file(old_name, new_name) {
+    old_build.file.open_again(new_name.path())
+  } else {
+    inputs.open_image(new_name)
   }
 
   (new_build, _) = inputs.check_build(new_file, new_name)
@@ -107,6 +107,8 @@ fn read_for_carrying(
   matched = Matching.of(old_build, new_build)
   new_names = new_build.names()
   callees = new_build.call_graph()
+
+  // Both images have been read again since they were checked.
   old_build.file.check_unchanged()
   new_build.file.check_unchanged()
 

@@ -8,7 +8,7 @@ import /src/format
 import /src/image { Image }
 import /src/image_file
 import /src/input { Input }
-import /src/layout { Layout }
+import /src/layout
 import /src/names { Names }
 import /src/promises
 import /src/trace_format
@@ -21,9 +21,6 @@ pub data BadInput { message: Text }
 pub fn bad_input(file: cli.File, reason: Str) -> BadInput {
   BadInput { message: "{file.text()}: {reason}" }
 }
-
-// For a smaller image, huge pages of memory only take more of it.
-const min_size_for_huge_pages = 64 << 20
 
 // What `order` and `pages` work on. It leaves out the table of names, so that that's freed early.
 pub data TracedImage { program: Build, found: List<Trace>, slot_count: Size, first: First? }
@@ -55,25 +52,18 @@ pub fn read_traced_image(
     }
   }
 
-  (program, known) = check_build(image_file.open(image_name.path()), image_name)
+  (program, known) = check_build(open_image(image_name), image_name)
   found = read_traces(traces_name, known)
   first = first_name.map(name => First.find(name, program.parts, known))
   TracedImage { program, found, slot_count: known.slot_count(), first }
 }
 
-fn check_image(program: Input, name: cli.File) -> (Layout, Names) {
-  if program.size() >= min_size_for_huge_pages { cores.use_huge_pages() }
-  (parts, known) = layout.read_from(program) catch e {
-    match e {
-      io.Error(error) => fail error
-      image.Invalid(reason) => fail bad_input(name, "{reason}")
-      image_file.Damaged(reason) => fail bad_input(name, "{reason}")
-    }
-  }
-
-  program.check_unchanged()
-  (parts, known)
+pub fn open_image(name: cli.File) -> Input {
+  naming_damage(name, () => image_file.open(name.path()))
 }
+
+// For a smaller image, huge pages of memory only take more of it.
+const min_size_for_huge_pages = 64 << 20
 
 pub fn check_build(take file: Input, name: cli.File) -> (Build, Names) {
   claim every bytes: List<u8> {
@@ -86,16 +76,28 @@ pub fn check_build(take file: Input, name: cli.File) -> (Build, Names) {
     traces.has_function_names(result.1) and result.1.slots == result.0.parts.slots
   }
 
-  (parts, known) = check_image(file, name)
+  if file.size() >= min_size_for_huge_pages { cores.use_huge_pages() }
+  (parts, known) = naming_damage(name, () => layout.read_from(file))
+  file.check_unchanged()
   (Build { file, parts }, known)
 }
 
-pub fn read_image(file: cli.File) -> Image {
-  image_file.load(image_file.open(file.path())) catch e {
+// Reads a whole image into memory.
+pub fn load_image(name: cli.File) -> Image {
+  file = open_image(name)
+  naming_damage(name, () => image_file.load(file))
+}
+
+// Runs a reader of the named image, and turns any damage that it finds into a message.
+fn naming_damage<T>(
+  name: cli.File,
+  reader: fn() -> T fails io.Error | image.Invalid | image_file.Damaged,
+) -> T {
+  reader() catch e {
     match e {
       io.Error(error) => fail error
-      image.Invalid(reason) => fail bad_input(file, "{reason}")
-      image_file.Damaged(reason) => fail bad_input(file, "{reason}")
+      image.Invalid(reason) => fail bad_input(name, "{reason}")
+      image_file.Damaged(reason) => fail bad_input(name, "{reason}")
     }
   }
 }

@@ -6,6 +6,6 @@ import /src/listing
 import ./inputs
 
 pub fn run(image_name: cli.File) {
-  program = inputs.read_image(image_name)
+  program = inputs.load_image(image_name)
   io.with_stdout(add => listing.write(program, add))
 }
