@@ -12,14 +12,23 @@ import ./usage { Usage }
 
 pub data Case { program: Image, launches: List<plain_traces.Trace>, parts: Layout, used: Usage }
 
+// The text may have no traces. The readers refuse that, but what comes after them is tried on it.
 pub fn Case.of(program: Image, text: Str) -> Case {
   (parts, known) = layout.read_from(input.in_memory(image_file.encode(program)))
 
   // With pieces this small, many traces are in several parts.
-  found = traces.read_from(input.in_memory(copy text.bytes), known, traces.Sizes { piece: 2000 })
+  sizes = traces.Sizes { piece: 2000 }
+  found = traces.read_from(
+    input.in_memory(copy text.bytes),
+    known,
+    sizes,
+  ) catch traces.NoTraces(_) {
+    []
+  }
+
   Case {
     program,
-    launches: plain_traces.parse(text, program.functions),
+    launches: plain_traces.parse(text, program.functions) catch plain_traces.NoTraces(_) { [] },
     parts,
     used: Usage.of(found, known.slot_count()),
   }

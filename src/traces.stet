@@ -57,6 +57,12 @@ BadLine is Shown {
   }
 }
 
+pub data NoTraces {}
+
+NoTraces is Shown {
+  fn text(self) -> Text { "there are no traces in this file" }
+}
+
 // These are only parameters so that tests can make them tiny.
 pub data Sizes { piece: Size = 4 << 20, buffer: Size = 128 << 10 } where piece > 0, buffer > 0
 
@@ -74,9 +80,16 @@ data Piece {
   lines: ProofOnly<List<List<u8>>> = proof_only([]),
 }
 
+// Whether the file is whole, and these are its traces, for functions with these names and slots.
+pub spec fn are_read_from(traces: [Trace], file: [u8], all: [List<u8>], slots: [Slot]) -> Bool {
+  traces.size > 0
+    and file.last() == '\n'
+    and match_lines(traces, trace_format.lines(file), all, slots)
+}
+
 // Whether these are the traces that the lines give, for functions with these names and slots, and
 // the lines have nothing else.
-pub spec fn are_read_from(
+pub spec fn match_lines(
   traces: [Trace],
   lines: [List<u8>],
   all: [List<u8>],
@@ -102,11 +115,9 @@ pub spec fn has_function_names(known: Names) -> Bool {
 pub fn read_from(file: Input, known: Names, sizes: Sizes = Sizes {}) -> List<Trace> {
   proved require has_function_names(known)
   claim never uses files except [files.read]
+  claim if succeeds { result.size > 0 }
   claim every contents: List<u8> {
-    if succeeds and file.holds(contents) {
-      are_read_from(result, trace_format.lines(contents), known.all, known.slots)
-        and (result.is_empty() or contents.last() == '\n')
-    }
+    if succeeds and file.holds(contents) { are_read_from(result, contents, known.all, known.slots) }
   }
 
   has_mark = file.bytes(0, min(byte_order_mark.size, file.size())) == byte_order_mark.bytes
@@ -117,8 +128,9 @@ pub fn read_from(file: Input, known: Names, sizes: Sizes = Sizes {}) -> List<Tra
   line_count = pieces.sum(piece => piece.line_count)
   traces = join(pieces, proof_only(known))
 
-  // A lack of traces comes first, and is for the caller to report.
-  if not traces.is_empty() and file.bytes(file.size() - 1, file.size())[0] != '\n' {
+  // A pipe whose writer failed looks like an empty file.
+  if traces.is_empty() { fail NoTraces {} }
+  if file.bytes(file.size() - 1, file.size())[0] != '\n' {
     fail BadLine { number: line_count, problem: :no_lf }
   }
 
@@ -176,7 +188,7 @@ fn read_pieces(file: Input, cuts: [Size], known: Names, buffer_size: Size) -> Li
 fn join(take pieces: List<Piece>, known: ProofOnly<Names>) -> List<Trace> {
   proved require every piece in pieces { piece.mistake is not none or piece.is_finished(known) }
   claim if succeeds {
-    are_read_from(result, all_lines(pieces), known.all, known.slots)
+    match_lines(result, all_lines(pieces), known.all, known.slots)
       and every piece in pieces { piece.mistake is none }
   }
 

@@ -22,7 +22,7 @@ fn plain_reading(text: [u8]) -> Reading {
 
 fn reading(text: [u8], sizes: Sizes) -> Reading {
   (known, slots) = names.index(all_names.map(name => name.bytes))
-  traces = read_from(input.in_memory(copy text), known, sizes) catch BadLine(bad) {
+  traces = read_from(input.in_memory(copy text), known, sizes) catch bad {
     return :refused("{bad}")
   }
 

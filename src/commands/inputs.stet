@@ -11,7 +11,6 @@ import /src/input { Input }
 import /src/layout
 import /src/names { Names }
 import /src/promises
-import /src/trace_format
 import /src/traces { Trace }
 import ./first_option { First, as_typed }
 
@@ -107,16 +106,15 @@ pub fn read_traces(name: cli.File, known: Names) -> List<Trace> {
   claim if succeeds { result.size > 0 }
   claim every text: List<u8> {
     if succeeds and input.holds(name.path(), text) {
-      traces.are_read_from(result, trace_format.lines(text), known.all, known.slots)
-        and text.last() == '\n'
+      traces.are_read_from(result, text, known.all, known.slots)
     }
   }
 
-  found = traces.read_from(input.open(name.path()), known) catch traces.BadLine(bad) {
-    fail bad_input(name, "{bad}")
+  traces.read_from(input.open(name.path()), known) catch e {
+    match e {
+      io.Error(error) => fail error
+      traces.BadLine(reason) => fail bad_input(name, "{reason}")
+      traces.NoTraces(reason) => fail bad_input(name, "{reason}")
+    }
   }
-
-  // A pipe whose writer failed looks like an empty file.
-  if found.is_empty() { fail bad_input(name, "there are no traces in this file") }
-  found
 }

@@ -45,6 +45,12 @@ BadLine is Shown {
   }
 }
 
+pub data NoTraces {}
+
+NoTraces is Shown {
+  fn text(self) -> Text { "there are no traces in this file" }
+}
+
 // Looking up the names is the slow part, so the file is cut into pieces that are read in parallel.
 pub fn parse(file: [u8], functions: [Function]) -> List<Trace> {
   var ids = Map<[u8], Id>()
@@ -61,7 +67,8 @@ pub fn parse(file: [u8], functions: [Function]) -> List<Trace> {
 
   var traces = List<Trace>()
   for piece in take pieces { traces.append(piece) }
-  if not traces.is_empty() and not text.ends_with("\n") {
+  if traces.is_empty() { fail NoTraces {} }
+  if not text.ends_with("\n") {
     fail BadLine { number: text.count(byte => byte == '\n') + 1, problem: :no_lf }
   }
 

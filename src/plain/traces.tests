@@ -9,7 +9,7 @@ test "traces have a name, a weight and functions" {
     Trace { name: "empty", weight: 0, functions: [] },
     Trace { name: "warm", weight: 5, functions: [1] },
   ]
-  expect parsed("") == []
+  expect parsed("") fails NoTraces {}
 }
 
 test "comments, blank lines, spacing, CR LF and a byte-order mark are ignored" {
@@ -60,7 +60,7 @@ test "cutting the file into pieces changes nothing" (lines: List<Line>) {
 
   // The first mistake is the one that's reported, whichever piece it's in.
   number = text.count("\n") + 1
-  _ = parsed(text + "mian\ntrace last 1\ndarw") catch bad {
+  _ = parsed(text + "mian\ntrace last 1\ndarw") catch BadLine(bad) {
     expect bad == BadLine { number, problem: :unknown_function("mian") }
     return
   }

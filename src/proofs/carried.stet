@@ -18,8 +18,7 @@ pub proof fn traces_are_listed(all: [Listed], found: [Trace], slots: [Slot]) {
   claim all.size > 0
   claim every file: List<u8> {
     every text: List<u8> {
-      if traces.are_read_from(found, trace_format.lines(text), format.names(file), slots)
-          and text.last() == '\n' {
+      if traces.are_read_from(found, text, format.names(file), slots) {
         are_listed_in(all, file, text)
       }
     }

@@ -169,7 +169,7 @@ proof fn one_more_piece(
 
 proof fn joined_are_the_traces(traces: [Trace], known: Names, lines: [List<u8>]) {
   require are_joined(traces, known, lines)
-  claim are_read_from(traces, lines, known.all, known.slots)
+  claim match_lines(traces, lines, known.all, known.slots)
 
   prove every id, name in known.all {
     every count in 0..traces.size + 1 {

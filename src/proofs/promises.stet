@@ -7,9 +7,7 @@ pub spec fn are_read_from(parts: Layout, found: [Trace], file: [u8], text: [u8])
   opaque
   format.is_valid(file)
     and parts.describes(file)
-    and found.size > 0
-    and text.last() == '\n'
-    and traces.are_read_from(found, trace_format.lines(text), format.names(file), parts.slots)
+    and traces.are_read_from(found, text, format.names(file), parts.slots)
 }
 
 // Whether this is the file that's written for an outcome.
@@ -46,8 +44,8 @@ proof fn counts_are_exact(
   counts: Counts,
   page_size: Int,
 ) {
-  require format.is_valid(file), found.size > 0, text.last() == '\n'
-  require traces.are_read_from(found, trace_format.lines(text), format.names(file), slots)
+  require format.is_valid(file)
+  require traces.are_read_from(found, text, format.names(file), slots)
   require pages.are_exact(counts, found, slots, format.function_starts(file), page_size)
   claim are_exact(found.map(trace => trace.launch), counts, file, text, page_size)
 
@@ -102,15 +100,7 @@ proof fn outcome_is_right(
   if outcome.placed is some(placed) {
     slots = reorder.slots_in(placed.order, parts)
     relinking.stays_valid(old_image, new_image, placed.order)
-    moved_names(
-      found,
-      trace_format.lines(text),
-      parts.slots,
-      old_image,
-      new_image,
-      placed.order,
-      slots,
-    )
+    moved_names(found, text, parts.slots, old_image, new_image, placed.order, slots)
     counts_are_exact(found, slots, new_image, text, outcome.after, page_size)
   }
 }
@@ -130,17 +120,17 @@ pub proof fn first_stays_first(outcome: Outcome, id: Id, new_image: [u8]) {
 // The same traces would be read for the new image, if each name kept its slot.
 proof fn moved_names(
   found: [Trace],
-  lines: [List<u8>],
+  text: [u8],
   old_slots: [Slot],
   old_image: [u8],
   new_image: [u8],
   order: [Id],
   slots: [Slot],
 ) {
-  require traces.are_read_from(found, lines, format.names(old_image), old_slots),
+  require traces.are_read_from(found, text, format.names(old_image), old_slots),
     relinking.is_relinked(old_image, new_image, order)
   require slots == order.map(id => old_slots.get(id) else 0)
-  claim traces.are_read_from(found, lines, format.names(new_image), slots)
+  claim traces.are_read_from(found, text, format.names(new_image), slots)
 
   (old_names, new_names) = (format.names(old_image), format.names(new_image))
   relinking.names_move(old_image, new_image, order)
