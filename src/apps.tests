@@ -1,4 +1,4 @@
-// Apps whose references go by name, for the tests of `carry`. They can be linked in any order.
+// Apps for tests, whose references go by name, so that they can be linked in any order.
 
 import ./build { Build }
 import ./image { Image, Parts, Symbol }
@@ -17,6 +17,11 @@ pub type Instruction =
 pub data Function { name: Text, body: List<Instruction> }
 
 pub fn function(name: Text, body: List<Instruction> = []) -> Function { Function { name, body } }
+
+// A function of this many bytes, which refers to nothing.
+pub fn sized(name: Text, bytes: Int) -> Function {
+  function(name, List.filled(bytes / 4 - 1, Instruction.plain(4)))
+}
 
 // The image also has a pointer to each function.
 pub fn link(app: [Function]) -> List<u8> {

@@ -7,10 +7,13 @@ import server/scenarios {
   start_command, write_file,
 }
 import sim
-import ./apps { Function, Instruction, function }
+import ./apps { Function, Instruction, function, sized }
 import ./carry_model { Releases }
-import ./cases
-import ./image { Id, Image, Symbol }
+import ./commands/tool {
+  Files, app_files, app_with_handler, hand_made_image, image_files, no_traces, order_command,
+  refusal, small_app, small_files, small_traces, stays_at, three_functions, with_files,
+}
+import ./image { Id }
 import ./image_file
 import ./model
 import ./plain/partition as plain_partition
@@ -20,32 +23,6 @@ import ./report
 import ./sample as made_up
 import ./traces { Launch }
 
-// Six functions of 16 bytes, from address 24. Each calls the one two after it.
-fn small_app() -> model.Source {
-  bodies = List.filled_by(6, number => {
-    callee = model.Place { function: u8(number + 2), instruction: 0 }
-    [model.Instruction.plain(u16(number)), :call(callee), :data_address(0)].list()
-  })
-
-  entry = model.Place { function: 0, instruction: 0 }
-  pointers: List<model.Pointer> = [:code(model.Place { function: 3, instruction: 1 }, 0)]
-  model.Source { bodies, entry, pointers, constants: copy "hello".bytes }
-}
-
-const small_traces = "trace home 3\nf0\nf2\nf4\ntrace search 1\nf1\nf5\n"
-
-fn with_tool(scene: fn()) {
-  scenarios.run(main, autostart: false, () => {
-    write_file("app", small_app().link(small_app().original_order()))
-    write_file("traces", small_traces)
-    scene()
-  })
-}
-
-fn refusal(exit_code: Int, message: Str) -> CommandResult {
-  CommandResult { exit_code, stderr: "fnorder: {message}\n" }
-}
-
 // Returns the numbers of the functions in a saved image, in their order there.
 fn order_in(path: Str) -> List<Int> {
   program = image_file.decode(read_file_bytes(path) else panic("{path} is missing"))
@@ -53,7 +30,7 @@ fn order_in(path: Str) -> List<Int> {
 }
 
 test "order writes the relinked image and compares the counts" with scenarios {
-  with_tool(() => {
+  with_files(small_files(), () => {
     expected = """
       trace           weight  before  after
       home                 3       4      3
@@ -70,7 +47,7 @@ test "order writes the relinked image and compares the counts" with scenarios {
 }
 
 test "if nothing is gained, the new image is the old one, byte for byte" with scenarios {
-  with_tool(() => {
+  with_files(small_files(), () => {
     write_file("traces", each(small_traces, "trace empty 5\n"))
     result = run_command("order app traces -o new")
     expect result.exit_code == 0
@@ -96,9 +73,7 @@ test "the image and the counts match the plain linker's" (
     for function in used[index] { text.add("f{function}\n") }
   }
 
-  with_tool(() => {
-    write_file("app", source.link(original))
-    write_file("traces", text)
+  with_files(image_files(source.link(original), text), () => {
     result = run_command("order app traces -o new --page-size 32 {option}")
     if drawn.is_empty() {
       expect result == refusal(1, "traces: {no_traces}")
@@ -155,9 +130,7 @@ test "files that are read in pieces give the plain version's image and report" w
     ""
   }
 
-  with_tool(() => {
-    write_file("app", image_file.encode(made.program))
-    write_file("traces", text)
+  with_files(image_files(image_file.encode(made.program), text), () => {
     expect run_command("order app traces -o new {option}")
       == CommandResult { stdout: report.comparison(named, expected.before, expected.after), stderr }
     expect read_file_bytes("new") == image_file.encode(expected.program)
@@ -165,7 +138,7 @@ test "files that are read in pieces give the plain version's image and report" w
 }
 
 test "an input is never overwritten" with scenarios {
-  with_tool(() => {
+  with_files(small_files(), () => {
     out = each("app", "./traces")
     had = read_file_bytes(out)
     result = run_command("order app traces -o {out} --page-size 32")
@@ -175,14 +148,14 @@ test "an input is never overwritten" with scenarios {
 }
 
 test "whatever fails, the output is the old file or the whole new one" with scenarios {
-  with_tool(() => {
+  with_files(small_files(), () => {
     write_file("new", "an earlier image")
     check_all_or_nothing("order app traces -o new --page-size 32")
   })
 }
 
 test "pages prints each trace's count and the weighted total" with scenarios {
-  with_tool(() => {
+  with_files(small_files(), () => {
     expected = """
       trace           weight  pages
       home                 3      4
@@ -196,7 +169,7 @@ test "pages prints each trace's count and the weighted total" with scenarios {
 }
 
 test "list names each reference's target" with scenarios {
-  with_tool(() => {
+  with_files(small_files(), () => {
     write_file("app", model.Source { ..small_app(), bodies: small_app().bodies[..2] }.link([1, 0]))
     expected = """
       entry f0+0
@@ -214,7 +187,7 @@ test "list names each reference's target" with scenarios {
 }
 
 test "sample writes files that the tool can read" with scenarios {
-  with_tool(() => {
+  with_files(small_files(), () => {
     expect run_command("sample made made.traces --functions 30 --launches 2") == CommandResult {}
     expect run_command("pages made made.traces").stdout.contains("search-1")
 
@@ -224,7 +197,7 @@ test "sample writes files that the tool can read" with scenarios {
 }
 
 test "sample leaves a file alone if it refuses to write it" with scenarios {
-  with_tool(() => {
+  with_files(small_files(), () => {
     expect run_command("sample traces ./traces --functions 30 {each("", "--force")}")
       == refusal(2, "IMAGE and TRACES are the same file (see --help)")
     expect read_file_bytes("traces") == copy small_traces.bytes
@@ -236,7 +209,7 @@ fn would_replace(path: Str) -> CommandResult {
 }
 
 test "sample doesn't replace an image or its traces" with scenarios {
-  with_tool(() => {
+  with_files(small_files(), () => {
     had = read_file_bytes("app")
     expect run_command("sample app traces --functions 5 --launches 1") == would_replace("app")
     expect run_command("sample new traces --functions 5 --launches 1") == would_replace("traces")
@@ -263,7 +236,7 @@ fn prepare(name: Path, holding: Holding, is_linked: Bool) -> Text {
 
 test "whatever is there, sample writes both files or neither, and only --force loses anything"
     with scenarios {
-  with_tool(() => {
+  with_files(small_files(), () => {
     holdings = [each(Holding.all), each(Holding.all)]
     files = [
       prepare("a", holdings[0], each(false, true)),
@@ -285,7 +258,7 @@ test "whatever is there, sample writes both files or neither, and only --force l
 }
 
 test "sample doesn't replace a file that another program makes meanwhile" with scenarios {
-  with_tool(() => {
+  with_files(small_files(), () => {
     (name, operation) = (each("a", "b"), each(1..=60))
     (result, made) = sim.pause_at_file_operation(
       operation,
@@ -301,7 +274,7 @@ test "sample doesn't replace a file that another program makes meanwhile" with s
 }
 
 test "an invalid input exits with 1, and nothing is written" with scenarios {
-  with_tool(() => {
+  with_files(small_files(), () => {
     expect run_command("pages traces traces") == refusal(1, "traces: this isn't a Wren image")
 
     write_file("stale", "trace home 1\nf6\n")
@@ -313,10 +286,8 @@ test "an invalid input exits with 1, and nothing is written" with scenarios {
   })
 }
 
-const no_traces = "there are no traces in this file"
-
 test "a trace file with no traces is refused, and --out is left as it was" with scenarios {
-  with_tool(() => {
+  with_files(small_files(), () => {
     write_file("traces", each("", "\u{feff}# recorded on Monday\n\n  \n# trace home 1\n"))
     write_file("new", "an earlier image")
     expect run_command(each("order app traces -o new", "pages app traces"))
@@ -326,7 +297,7 @@ test "a trace file with no traces is refused, and --out is left as it was" with 
 }
 
 test "a damaged image, or a mistake on a line, is reported before a lack of traces" with scenarios {
-  with_tool(() => {
+  with_files(small_files(), () => {
     write_file("traces", "# only a name\nf0\n")
     expect run_command("pages app traces")
       == refusal(1, "traces: line 2: expected `trace NAME WEIGHT` before the first function")
@@ -338,7 +309,7 @@ test "a damaged image, or a mistake on a line, is reported before a lack of trac
 }
 
 test "one trace is enough, even if it's empty and has no weight" with scenarios {
-  with_tool(() => {
+  with_files(small_files(), () => {
     write_file("traces", "trace idle 0\n")
     expected = """
       trace           weight  pages
@@ -348,13 +319,6 @@ test "one trace is enough, even if it's empty and has no weight" with scenarios 
       """
     expect run_command("pages app traces --page-size 64") == CommandResult { stdout: expected }
   })
-}
-
-// With pages of 64 bytes, `cold` keeps the other two apart.
-fn write_three_functions() {
-  sizes: List<(Text, u32)> = [("main", 8), ("cold", 64), ("init", 8)]
-  program = cases.blank_image(sizes.map(((name, size)) => Symbol { name, size }))
-  write_file("app", image_file.encode(program))
 }
 
 test "a CR inside a line is a mistake, and is reported if it's the first" with scenarios {
@@ -370,9 +334,7 @@ test "a CR inside a line is a mistake, and is reported if it's the first" with s
     ),
   )
 
-  with_tool(() => {
-    write_three_functions()
-    write_file("traces", text)
+  with_files(app_files(three_functions(), text), () => {
     write_file("new", "an earlier image")
     expect run_command(each("order app traces -o new", "pages app traces"))
       == refusal(1, "traces: {message}")
@@ -381,9 +343,8 @@ test "a CR inside a line is a mistake, and is reported if it's the first" with s
 }
 
 test "a CR at either end of a line is ignored" with scenarios {
-  with_tool(() => {
-    write_three_functions()
-    write_file("traces", "# launches \r\n\r# more\r\r\ntrace home 3\r\nmain\r\ninit\r\n")
+  text = "# launches \r\n\r# more\r\r\ntrace home 3\r\nmain\r\ninit\r\n"
+  with_files(app_files(three_functions(), text), () => {
     expected = """
       trace           weight  before  after
       home                 3       2      1
@@ -410,7 +371,7 @@ test "a trace file whose last line has no LF is refused, and nothing is written"
   )
 
   app = [sized("load", 8), sized("cold", 64), sized("load_config", 8), sized("main", 8)]
-  with_app(app, text, () => {
+  with_files(app_files(app, text), () => {
     write_file("new", "an earlier file")
     command = each("order app traces -o new", "pages app traces", "carry app app traces -o new")
     expect run_command(command) == no_lf(line)
@@ -420,7 +381,7 @@ test "a trace file whose last line has no LF is refused, and nothing is written"
 
 test "a missing LF is reported after the file's other mistakes, and before anything else"
     with scenarios {
-  with_app(app_with_handler(), "trace home 3\nmain\nini", () => {
+  with_files(app_files(app_with_handler(), "trace home 3\nmain\nini"), () => {
     expect run_command("pages app traces")
       == refusal(1, "traces: line 3: the image has no function named ini")
 
@@ -435,7 +396,7 @@ test "a missing LF is reported after the file's other mistakes, and before anyth
 }
 
 test "an image that refers to a function's name is refused" with scenarios {
-  with_tool(() => {
+  with_files(small_files(), () => {
     // The first loaded address is at 32, and the pointer is at 120. f1's name is at 147 and 148.
     (at, word) = each((32, u32(148 + 3)), (120, u32(148)))
     var app = small_app().link(small_app().original_order())
@@ -448,7 +409,7 @@ test "an image that refers to a function's name is refused" with scenarios {
 }
 
 test "a missing file or a wrong option exits with 2" with scenarios {
-  with_tool(() => {
+  with_files(small_files(), () => {
     expect run_command("pages app x") == refusal(2, "\"x\": no such file or folder")
     for size in ["0", "2", "48", "4000", "2147483648"] {
       result = run_command("pages app traces --page-size {size}")
@@ -458,32 +419,14 @@ test "a missing file or a wrong option exits with 2" with scenarios {
 }
 
 test "a reader that goes away ends the tool with 141" with scenarios {
-  with_tool(() => {
+  with_files(small_files(), () => {
     process = start_command("pages app traces")
     process.close_output()
     expect process.wait_for_exit(1m) == 141
   })
 }
 
-fn with_app(app: [Function], listed: Str, scene: fn()) {
-  scenarios.run(main, autostart: false, () => {
-    write_file("app", apps.link(app))
-    write_file("traces", listed)
-    scene()
-  })
-}
-
-fn sized(name: Text, bytes: Int) -> Function {
-  function(name, List.filled(bytes / 4 - 1, Instruction.plain(4)))
-}
-
-// With pages of 64 bytes, `cold` keeps `main` and `init` apart.
-fn app_with_handler(handler: Text = "crash") -> List<Function> {
-  [function("main", [:call("init", 0)]), sized("cold", 64), sized("init", 8), sized(handler, 8)]
-}
-
 const home_trace = "trace home 3\nmain\ninit\n"
-const order_command = "order app traces -o new --page-size 64"
 
 // Returns each function of the new image with its address, as in "main 24, init 32".
 fn new_addresses() -> Text {
@@ -496,7 +439,7 @@ fn no_function(name: Str) -> CommandResult {
 }
 
 test "--first puts a function straight after the header, and the last one counts" with scenarios {
-  with_app(app_with_handler(), home_trace, () => {
+  with_files(app_files(app_with_handler(), home_trace), () => {
     expected = """
       trace           weight  before  after
       home                 3       2      1
@@ -514,7 +457,7 @@ test "--first puts a function straight after the header, and the last one counts
 
 test "--first may name a function that no weighted trace uses" with scenarios {
   app = [sized("cold", 32), sized("main", 16), sized("help", 8), sized("crash", 8)]
-  with_app(app, "trace home 2\nmain\ntrace probe 0\ncrash\nmain\n", () => {
+  with_files(app_files(app, "trace home 2\nmain\ntrace probe 0\ncrash\nmain\n"), () => {
     expected = """
       trace           weight  before  after
       home                 2       2      1
@@ -537,7 +480,7 @@ test "the counts are for the image that begins with --first's function" with sce
     sized("draw", 8),
   ]
   (name, after, fall) = each(("crash", 2, "33.3"), ("main", 1, "66.6"))
-  with_app(app, "trace home 5\nmain\ninit\ndraw\n", () => {
+  with_files(app_files(app, "trace home 5\nmain\ninit\ndraw\n"), () => {
     expected = """
       trace           weight  before  after
       home                 5       3      {after}
@@ -551,7 +494,7 @@ test "the counts are for the image that begins with --first's function" with sce
 
 test "the pages of --first's function count only for the traces that list it" with scenarios {
   app = [sized("main", 8), sized("cold", 64), sized("init", 8), sized("crash", 168)]
-  with_app(app, "{home_trace}trace probe 0\ncrash\n", () => {
+  with_files(app_files(app, "{home_trace}trace probe 0\ncrash\n"), () => {
     expected = """
       trace           weight  before  after
       home                 3       2      1
@@ -567,24 +510,23 @@ test "the pages of --first's function count only for the traces that list it" wi
 
 test "the original is kept if the order with --first is no better" with scenarios {
   // Putting `crash` first would change nothing, or else push `init` into a second page.
-  with_app([sized("main", 8), sized("init", 8), sized("crash", each(8, 32))], home_trace, () => {
-    expected = """
-      trace           weight  before  after
-      home                 3       1      1
-      weighted total               3      3
-      kept the original order: no better one was found
+  with_files(
+    app_files([sized("main", 8), sized("init", 8), sized("crash", each(8, 32))], home_trace),
+    () => {
+      expected = """
+        trace           weight  before  after
+        home                 3       1      1
+        weighted total               3      3
+        kept the original order: no better one was found
 
-      """
-    expect run_command("{order_command} --first crash")
-      == CommandResult { stdout: expected, stderr: stays_at("crash", 40) }
-    expect read_file_bytes("new") == read_file_bytes("app")
-    expect run_command("{order_command} --first main") == CommandResult { stdout: expected }
-    expect run_command("{order_command} --first missing") == no_function("missing")
-  })
-}
-
-fn stays_at(name: Str, address: Int) -> Text {
-  "fnorder: warning: --first: {name} stays at address {address}, since the original order was kept\n"
+        """
+      expect run_command("{order_command} --first crash")
+        == CommandResult { stdout: expected, stderr: stays_at("crash", 40) }
+      expect read_file_bytes("new") == read_file_bytes("app")
+      expect run_command("{order_command} --first main") == CommandResult { stdout: expected }
+      expect run_command("{order_command} --first missing") == no_function("missing")
+    },
+  )
 }
 
 test "there's a warning if the original is kept and doesn't begin with --first's function"
@@ -595,7 +537,7 @@ test "there's a warning if the original is kept and doesn't begin with --first's
     sized("init", 8),
     sized("crash", 32),
   ]
-  with_app(app, "trace home 10\nmain\ninit\n", () => {
+  with_files(app_files(app, "trace home 10\nmain\ninit\n"), () => {
     expected = """
       trace           weight  before  after
       home                10       2      2
@@ -611,7 +553,7 @@ test "there's a warning if the original is kept and doesn't begin with --first's
 
 test "the warning has the whole name, and only comes once the image is saved" with scenarios {
   name = each("-[App.crash]", "падение", "n".repeat(2000))
-  with_app(app_with_handler(name), "trace idle 0\n", () => {
+  with_files(app_files(app_with_handler(name), "trace idle 0\n"), () => {
     expect run_command("{order_command} --first '{name}'").stderr == stays_at(name, 104)
     expect run_command("order app traces -o missing/new --first '{name}'")
       == refusal(2, "\"missing/new\": no such file or folder")
@@ -620,7 +562,7 @@ test "the warning has the whole name, and only comes once the image is saved" wi
 
 test "--first takes any name that an image can have" with scenarios {
   name = each("-[App.crash]", "--out", "trace", "падение", "n".repeat(32), "n".repeat(100))
-  with_app(app_with_handler(name), home_trace, () => {
+  with_files(app_files(app_with_handler(name), home_trace), () => {
     expect run_command("{order_command} --first '{name}'").exit_code == 0
     expect new_addresses() == "{name} 24, main 32, init 40, cold 48"
   })
@@ -629,7 +571,7 @@ test "--first takes any name that an image can have" with scenarios {
 test "--first refuses a name that isn't exactly a function's, and --out is left as it was"
     with scenarios {
   name = each("Init", "ini", "init2", " init", "init ", "init\n", "init\r", "")
-  with_app(app_with_handler(), home_trace, () => {
+  with_files(app_files(app_with_handler(), home_trace), () => {
     write_file("new", "an earlier image")
     shown = name.replace("\n", "\\x0a").replace("\r", "\\x0d")
     expect run_command("{order_command} --first '{name}'") == no_function(shown)
@@ -639,7 +581,7 @@ test "--first refuses a name that isn't exactly a function's, and --out is left 
 
 test "a damaged image, or anything wrong with the traces, is reported before --first"
     with scenarios {
-  with_app(app_with_handler(), "trace home 3\nmain\ntypo\n", () => {
+  with_files(app_files(app_with_handler(), "trace home 3\nmain\ntypo\n"), () => {
     command = "{order_command} --first Init"
     expect run_command(command)
       == refusal(1, "traces: line 3: the image has no function named typo")
@@ -655,7 +597,7 @@ test "a damaged image, or anything wrong with the traces, is reported before --f
 }
 
 test "only order takes --first" with scenarios {
-  with_app(app_with_handler(), home_trace, () => {
+  with_files(app_files(app_with_handler(), home_trace), () => {
     expect run_command("order --help").stdout.contains("\n  --first NAME ")
     command = each("pages app traces", "carry app app traces -o new", "list app", "sample new more")
     expect run_command("{command} --first main")
@@ -663,19 +605,18 @@ test "only order takes --first" with scenarios {
   })
 }
 
-fn with_builds(old_app: [Function], new_app: [Function], old_traces: Str, scene: fn()) {
-  scenarios.run(main, autostart: false, () => {
-    write_file("old.img", apps.link(old_app))
-    write_file("new.img", apps.link(new_app))
-    write_file("old.traces", old_traces)
-    scene()
-  })
+fn release_files(old_app: [Function], new_app: [Function], old_traces: Str) -> Files {
+  [
+    ("old.img", apps.link(old_app)),
+    ("new.img", apps.link(new_app)),
+    ("old.traces", copy old_traces.bytes),
+  ]
 }
 
 const carry_command = "carry old.img new.img old.traces -o new.traces"
 
 // `parse` is renamed, `legacy` is gone, and the new build adds four functions.
-fn with_two_releases(scene: fn()) {
+fn two_releases() -> Files {
   old_app = [
     function("main", [:call("parse", 0)]),
     function("parse", [:plain(8), :call("draw", 0)]),
@@ -716,11 +657,11 @@ fn with_two_releases(scene: fn()) {
     parse
 
     """
-  with_builds(old_app, new_app, old_traces, scene)
+  release_files(old_app, new_app, old_traces)
 }
 
 test "carry keeps, renames and drops each trace's functions" with scenarios {
-  with_two_releases(() => {
+  with_files(two_releases(), () => {
     expected = """
       trace  weight  kept  renamed  gone  added
       home       70     2        1     1      0
@@ -736,7 +677,7 @@ test "carry keeps, renames and drops each trace's functions" with scenarios {
 }
 
 test "a trace gains the added functions that it calls, one call deep by default" with scenarios {
-  with_two_releases(() => {
+  with_files(two_releases(), () => {
     (option, added, gained) = each(("", 1, ""), (" --depth 1000", 2, "fonts\n"))
     expected = """
       trace  weight  kept  renamed  gone  added
@@ -759,7 +700,7 @@ test "each step gains one more link of a chain, in either order" with scenarios 
   chain = List.filled_by(5, id => function("f{id}", [:call("f{(id + 1) % 5}", 0)]))
   new_app = each(chain, chain.reversed())
   depth = each(0..6)
-  with_builds([function("f0")], new_app, "trace home 1\nf0\n", () => {
+  with_files(release_files([function("f0")], new_app, "trace home 1\nf0\n"), () => {
     expect run_command("{carry_command} --depth {depth}").exit_code == 0
     names = new_app.map(one => one.name).filter(name => name <= "f{depth}")
     expect read_file("new.traces") == "trace home 1\n{names.join("\n")}\n"
@@ -767,7 +708,7 @@ test "each step gains one more link of a chain, in either order" with scenarios 
 }
 
 // Only `d` is renamed. The shapes of `a1`, `a2` and `b` are ambiguous, and `c`'s has changed.
-fn with_lookalikes(old_traces: Str, scene: fn()) {
+fn lookalikes(old_traces: Str) -> Files {
   unchanged = [function("same", [:plain(20)]), function("main2")].list()
   old_app = [
     function("main", [:call("a1", 0)]),
@@ -785,7 +726,7 @@ fn with_lookalikes(old_traces: Str, scene: fn()) {
     function("c1", [:branch("main2", 0), :plain(16)]),
     function("d1", [:plain(20)]),
   ]
-  with_builds(old_app.list() + unchanged, new_app.list() + unchanged, old_traces, scene)
+  release_files(old_app.list() + unchanged, new_app.list() + unchanged, old_traces)
 }
 
 fn too_different(gone: Int, listed: Int) -> CommandResult {
@@ -797,7 +738,7 @@ fn too_different(gone: Int, listed: Int) -> CommandResult {
 }
 
 test "by default, half of the listed functions may be gone" with scenarios {
-  with_lookalikes("trace one 2\nmain\na1\nb\nc\nd\ntrace two 1\nsame\n", () => {
+  with_files(lookalikes("trace one 2\nmain\na1\nb\nc\nd\ntrace two 1\nsame\n"), () => {
     expect run_command("{carry_command} --max-gone 49") == too_different(3, 6)
     expected = """
       trace  weight  kept  renamed  gone  added
@@ -812,7 +753,7 @@ test "by default, half of the listed functions may be gone" with scenarios {
 
 test "each listed function counts once toward too different, at any weight" with scenarios {
   old_traces = "trace one 9\nmain\nb\ntrace two 9\nmain\ntrace three 9\nmain\ntrace rare 0\nc\n"
-  with_lookalikes(old_traces, () => {
+  with_files(lookalikes(old_traces), () => {
     write_file("new.traces", "earlier traces")
     expect run_command(carry_command + each("", " --max-gone 66")) == too_different(2, 3)
     expect read_file("new.traces") == "earlier traces"
@@ -831,7 +772,7 @@ test "each listed function counts once toward too different, at any weight" with
 }
 
 test "traces that list nothing pass, and a mistake comes before too different" with scenarios {
-  with_lookalikes("trace idle 0\n", () => {
+  with_files(lookalikes("trace idle 0\n"), () => {
     expect run_command("{carry_command} --max-gone 0").exit_code == 0
 
     write_file("old.traces", "trace one 1\nb\n")
@@ -845,7 +786,7 @@ test "traces that list nothing pass, and a mistake comes before too different" w
 }
 
 test "a depth is from 0 to 1000, and a percentage from 0 to 100" with scenarios {
-  with_two_releases(() => {
+  with_files(two_releases(), () => {
     (option, too_high) = each(("--depth", "1001"), ("--max-gone", "101"))
     result = run_command("{carry_command} {option} {each("-1", too_high, "1.5")}")
     expect result.exit_code == 2 and result.stderr.contains(option)
@@ -865,7 +806,7 @@ test "carry agrees with the model, and the images' orders don't change its repor
 
   command = "{carry_command} --depth {depth} --max-gone {max_gone}"
   (kept, renamed, gone) = drawn.counts(drawn.traces.flat_map(trace => trace.functions))
-  with_builds(drawn.old_app, drawn.new_app, carry_model.text_of(drawn.traces), () => {
+  with_files(release_files(drawn.old_app, drawn.new_app, carry_model.text_of(drawn.traces)), () => {
     result = run_command(command)
     if 100 * gone > max_gone * (kept + renamed + gone) {
       expect result == too_different(gone, kept + renamed + gone)
@@ -889,7 +830,7 @@ test "carrying traces to their own image only tidies them" with scenarios {
   app = [function("trace"), function("größe#")]
   old_traces =
     "\u{feff} trace\t#a\u{1b}\u{a0}b  007 \r\ngröße#\r\ntrace\ntrace trace {Int.max_value()}\n"
-  with_builds(app, app, old_traces, () => {
+  with_files(release_files(app, app, old_traces), () => {
     result = run_command("carry old.img old.img old.traces --out new.traces")
     expect result.stdout.ends_with("\nfunctions: 2 kept, 0 renamed, 0 gone, 0 added\n")
     expect read_file("new.traces")
@@ -899,7 +840,7 @@ test "carrying traces to their own image only tidies them" with scenarios {
 }
 
 test "carry reports a damaged OLD, then a damaged NEW, then the traces" with scenarios {
-  with_two_releases(() => {
+  with_files(two_releases(), () => {
     write_file("new.traces", "earlier traces")
     for (name, contents, message) in [
       ("old.traces", "# nothing\n", no_traces),
@@ -922,7 +863,7 @@ test "carry reports a damaged OLD, then a damaged NEW, then the traces" with sce
 }
 
 test "carry never overwrites an input" with scenarios {
-  with_two_releases(() => {
+  with_files(two_releases(), () => {
     out = each("old.img", "new.img", "./old.traces")
     had = read_file_bytes(out)
     expect run_command("carry old.img new.img old.traces --out {out}")
@@ -932,7 +873,7 @@ test "carry never overwrites an input" with scenarios {
 }
 
 test "whatever fails, carry leaves the old file or the whole new one" with scenarios {
-  with_two_releases(() => {
+  with_files(two_releases(), () => {
     write_file("new.traces", "earlier traces")
     check_all_or_nothing(carry_command)
   })
@@ -957,7 +898,7 @@ fn changed(path: Str) -> CommandResult {
 test "an image that's overwritten by a build in the opposite order isn't miscounted"
     with scenarios {
   app = numbered_app(70)
-  with_app(app, "trace home 1\nf0\nf20\nf40\n", () => {
+  with_files(app_files(app, "trace home 1\nf0\nf20\nf40\n"), () => {
     (result, _) = sim.pause_at_file_operation(
       each(1..=50),
       1m,
@@ -1006,7 +947,7 @@ test "whenever an image is overwritten, a command answers for one version or say
   damaged.store_le32(24 + 996, 4)
   renamed = app.map(one => if one.name == "f20" { function("h20", one.body) } else { one })
   later = each(apps.link(app.reversed()), apps.link(renamed), damaged)
-  with_app(app, "trace home 1\nf0\nf20\nf40\n", () => {
+  with_files(app_files(app, "trace home 1\nf0\nf20\nf40\n"), () => {
     write_file("idle", "trace idle 0\n")
     write_file("next", apps.link(numbered_app(app.size, "g")))
     write_file("next.traces", "trace home 1\ng0\ng20\ng40\n")
@@ -1037,7 +978,7 @@ test "if carry's one image stops being an image after it's read as OLD, it has c
     with scenarios {
   app = numbered_app(each(41, 70))
   original = apps.link(app)
-  with_app(app, "trace home 1\nf0\n", () => {
+  with_files(app_files(app, "trace home 1\nf0\n"), () => {
     var endings = List<Ending>(), operation = 1
     loop {
       overwrite_unseen("app", original)
@@ -1060,25 +1001,8 @@ test "if carry's one image stops being an image after it's read as OLD, it has c
   })
 }
 
-// `cold` is at 24, `main` at 56 and `help` at 76. The pointers are at 84, and the data ends at 98.
-fn hand_made_image() -> List<u8> {
-  image_file.encode(Image(image.Parts {
-    entry: 60,
-    code: [33, 4, 4, 4, 4, 4, 4, 0, 21, 10, 83, 99, 0, 8, 0],
-    pointers: [0, 65, 98],
-    constants: copy "hi".bytes,
-    symbols: [
-      Symbol { name: "cold", size: 32 },
-      Symbol { name: "main", size: 20 },
-      Symbol { name: "help", size: 8 },
-    ],
-  }))
-}
-
 test "every kind of reference reaches the same target, worked by hand" with scenarios {
-  with_tool(() => {
-    write_file("app", hand_made_image())
-    write_file("traces", "trace home 4\nmain\n")
+  with_files(image_files(hand_made_image(), "trace home 4\nmain\n"), () => {
     expected = """
       trace           weight  before  after
       home                 4       2      1
@@ -1108,11 +1032,9 @@ test "every kind of reference reaches the same target, worked by hand" with scen
 }
 
 test "a pointer may not lead even one byte past the constants" with scenarios {
-  with_tool(() => {
-    var app = hand_made_image()
-    app.store_le32(92, 99)
-    write_file("app", app)
-    write_file("traces", "trace home 1\nmain\n")
+  var app = hand_made_image()
+  app.store_le32(92, 99)
+  with_files(image_files(app, "trace home 1\nmain\n"), () => {
     expect run_command("order app traces -o new")
       == refusal(1, "app: the reference at address 92 leads into the symbols, which have to move")
     expect read_file_bytes("new") is none
@@ -1122,7 +1044,7 @@ test "a pointer may not lead even one byte past the constants" with scenarios {
 test "the largest weights add up exactly, however the lines are spaced" with scenarios {
   most = Int.max_value()
   text = "\u{feff}trace trace {most}\r\ntrace\r\n\ttrace\n\ntrace  trace  0{most}\ninit\nmain\n"
-  with_app([sized("main", 8), sized("trace", 64), sized("init", 8)], text, () => {
+  with_files(app_files([sized("main", 8), sized("trace", 64), sized("init", 8)], text), () => {
     expected = """
       trace                        weight                  pages
       trace           9223372036854775807                     16
@@ -1135,23 +1057,25 @@ test "the largest weights add up exactly, however the lines are spaced" with sce
 }
 
 test "even the smallest gain is used" with scenarios {
-  app = [sized("main", 8), sized("cold", 64), sized("init", 8)]
-  with_app(app, "trace home 999\nmain\ntrace rare 1\nmain\ninit\n", () => {
-    expected = """
-      trace           weight  before  after
-      home               999       1      1
-      rare                 1       2      1
-      weighted total            1001   1000
-      reordered: the weighted total fell by less than 0.1%
+  with_files(
+    app_files(three_functions(), "trace home 999\nmain\ntrace rare 1\nmain\ninit\n"),
+    () => {
+      expected = """
+        trace           weight  before  after
+        home               999       1      1
+        rare                 1       2      1
+        weighted total            1001   1000
+        reordered: the weighted total fell by less than 0.1%
 
-      """
-    expect run_command(order_command) == CommandResult { stdout: expected }
-  })
+        """
+      expect run_command(order_command) == CommandResult { stdout: expected }
+    },
+  )
 }
 
 test "a mistake in NEW's code is reported before the traces' mistakes" with scenarios {
   new_app = [sized("main", 8), sized("init", 8)]
-  with_builds(app_with_handler(), new_app, "trace home 1\ntypo", () => {
+  with_files(release_files(app_with_handler(), new_app, "trace home 1\ntypo"), () => {
     var damaged = apps.link(new_app)
     damaged.store_le32(36, 8)
     write_file("new.img", damaged)
