@@ -3,15 +3,15 @@
 import file_details
 import random
 import server/scenarios {
-  CommandResult, check_all_or_nothing, main_host, read_file, read_file_bytes, run_command,
-  start_command, write_file,
+  CommandResult, main_host, read_file, read_file_bytes, run_command, start_command, write_file,
 }
 import sim
 import ./apps { Function, Instruction, function, sized }
 import ./carry_model { Releases }
 import ./commands/tool {
-  Files, app_files, app_with_handler, hand_made_image, image_files, no_traces, order_command,
-  refusal, small_app, small_files, small_traces, stays_at, three_functions, with_files,
+  Files, app_files, app_with_handler, earlier_file, expect_refusal, expect_whole_save,
+  hand_made_image, image_files, no_traces, order_command, refusal, small_app, small_files,
+  small_traces, stays_at, three_functions, with_files,
 }
 import ./image { Id }
 import ./image_file
@@ -148,10 +148,7 @@ test "an input is never overwritten" with scenarios {
 }
 
 test "whatever fails, the output is the old file or the whole new one" with scenarios {
-  with_files(small_files(), () => {
-    write_file("new", "an earlier image")
-    check_all_or_nothing("order app traces -o new --page-size 32")
-  })
+  with_files(small_files(), () => { expect_whole_save("order app traces -o new --page-size 32") })
 }
 
 test "pages prints each trace's count and the weighted total" with scenarios {
@@ -275,24 +272,22 @@ test "sample doesn't replace a file that another program makes meanwhile" with s
 
 test "an invalid input exits with 1, and nothing is written" with scenarios {
   with_files(small_files(), () => {
-    expect run_command("pages traces traces") == refusal(1, "traces: this isn't a Wren image")
+    for command in ["pages traces traces", "order traces traces -o new"] {
+      expect_refusal(command, refusal(1, "traces: this isn't a Wren image"))
+    }
 
     write_file("stale", "trace home 1\nf6\n")
-    expect run_command("pages app stale")
-      == refusal(1, "stale: line 2: the image has no function named f6")
-
-    expect run_command(each("order traces traces -o new", "order app stale -o new")).exit_code == 1
-    expect read_file_bytes("new") is none
+    for command in ["pages app stale", "order app stale -o new"] {
+      expect_refusal(command, refusal(1, "stale: line 2: the image has no function named f6"))
+    }
   })
 }
 
 test "a trace file with no traces is refused, and --out is left as it was" with scenarios {
   with_files(small_files(), () => {
     write_file("traces", each("", "\u{feff}# recorded on Monday\n\n  \n# trace home 1\n"))
-    write_file("new", "an earlier image")
-    expect run_command(each("order app traces -o new", "pages app traces"))
-      == refusal(1, "traces: {no_traces}")
-    expect read_file_bytes("new") == copy "an earlier image".bytes
+    command = each("order app traces -o new", "pages app traces")
+    expect_refusal(command, refusal(1, "traces: {no_traces}"))
   })
 }
 
@@ -335,10 +330,8 @@ test "a CR inside a line is a mistake, and is reported if it's the first" with s
   )
 
   with_files(app_files(three_functions(), text), () => {
-    write_file("new", "an earlier image")
-    expect run_command(each("order app traces -o new", "pages app traces"))
-      == refusal(1, "traces: {message}")
-    expect read_file_bytes("new") == copy "an earlier image".bytes
+    command = each("order app traces -o new", "pages app traces")
+    expect_refusal(command, refusal(1, "traces: {message}"))
   })
 }
 
@@ -372,10 +365,8 @@ test "a trace file whose last line has no LF is refused, and nothing is written"
 
   app = [sized("load", 8), sized("cold", 64), sized("load_config", 8), sized("main", 8)]
   with_files(app_files(app, text), () => {
-    write_file("new", "an earlier file")
     command = each("order app traces -o new", "pages app traces", "carry app app traces -o new")
-    expect run_command(command) == no_lf(line)
-    expect read_file("new") == "an earlier file"
+    expect_refusal(command, no_lf(line))
   })
 }
 
@@ -402,9 +393,8 @@ test "an image that refers to a function's name is refused" with scenarios {
     var app = small_app().link(small_app().original_order())
     app.store_le32(at, word)
     write_file("app", app)
-    expect run_command("order app traces -o new --page-size 32")
-      == refusal(1, "app: the reference at address {at} leads into the symbols, which have to move")
-    expect read_file_bytes("new") is none
+    message = "app: the reference at address {at} leads into the symbols, which have to move"
+    expect_refusal("order app traces -o new --page-size 32", refusal(1, message))
   })
 }
 
@@ -572,10 +562,8 @@ test "--first refuses a name that isn't exactly a function's, and --out is left 
     with scenarios {
   name = each("Init", "ini", "init2", " init", "init ", "init\n", "init\r", "")
   with_files(app_files(app_with_handler(), home_trace), () => {
-    write_file("new", "an earlier image")
     shown = name.replace("\n", "\\x0a").replace("\r", "\\x0d")
-    expect run_command("{order_command} --first '{name}'") == no_function(shown)
-    expect read_file("new") == "an earlier image"
+    expect_refusal("{order_command} --first '{name}'", no_function(shown))
   })
 }
 
@@ -754,9 +742,7 @@ test "by default, half of the listed functions may be gone" with scenarios {
 test "each listed function counts once toward too different, at any weight" with scenarios {
   old_traces = "trace one 9\nmain\nb\ntrace two 9\nmain\ntrace three 9\nmain\ntrace rare 0\nc\n"
   with_files(lookalikes(old_traces), () => {
-    write_file("new.traces", "earlier traces")
-    expect run_command(carry_command + each("", " --max-gone 66")) == too_different(2, 3)
-    expect read_file("new.traces") == "earlier traces"
+    expect_refusal(carry_command + each("", " --max-gone 66"), too_different(2, 3), "new.traces")
 
     expected = """
       trace  weight  kept  renamed  gone  added
@@ -841,7 +827,6 @@ test "carrying traces to their own image only tidies them" with scenarios {
 
 test "carry reports a damaged OLD, then a damaged NEW, then the traces" with scenarios {
   with_files(two_releases(), () => {
-    write_file("new.traces", "earlier traces")
     for (name, contents, message) in [
       ("old.traces", "# nothing\n", no_traces),
       (
@@ -853,12 +838,11 @@ test "carry reports a damaged OLD, then a damaged NEW, then the traces" with sce
       ("old.img", "", "this isn't a Wren image"),
     ] {
       write_file(name, contents)
-      expect run_command(carry_command) == refusal(1, "{name}: {message}")
+      expect_refusal(carry_command, refusal(1, "{name}: {message}"), "new.traces")
     }
 
-    expect run_command("carry old.img missing missing -o new.traces")
-      == refusal(1, "old.img: this isn't a Wren image")
-    expect read_file("new.traces") == "earlier traces"
+    command = "carry old.img missing missing -o new.traces"
+    expect_refusal(command, refusal(1, "old.img: this isn't a Wren image"), "new.traces")
   })
 }
 
@@ -873,10 +857,7 @@ test "carry never overwrites an input" with scenarios {
 }
 
 test "whatever fails, carry leaves the old file or the whole new one" with scenarios {
-  with_files(two_releases(), () => {
-    write_file("new.traces", "earlier traces")
-    check_all_or_nothing(carry_command)
-  })
+  with_files(two_releases(), () => { expect_whole_save(carry_command, "new.traces") })
 }
 
 // With 70 functions it's read in pieces. Each has 1,000 bytes of instructions of its own.
@@ -918,8 +899,6 @@ test "an image that's overwritten by a build in the opposite order isn't miscoun
 
 // What a user is left with after a command whose --out, if it has one, is `new`.
 data Ending { result: CommandResult, saved: List<u8>? }
-
-const earlier_file = "an earlier file"
 
 fn ending_of(command: Str) -> Ending {
   write_file("new", earlier_file)
@@ -1035,9 +1014,8 @@ test "a pointer may not lead even one byte past the constants" with scenarios {
   var app = hand_made_image()
   app.store_le32(92, 99)
   with_files(image_files(app, "trace home 1\nmain\n"), () => {
-    expect run_command("order app traces -o new")
-      == refusal(1, "app: the reference at address 92 leads into the symbols, which have to move")
-    expect read_file_bytes("new") is none
+    message = "app: the reference at address 92 leads into the symbols, which have to move"
+    expect_refusal("order app traces -o new", refusal(1, message))
   })
 }
 
@@ -1079,8 +1057,7 @@ test "a mistake in NEW's code is reported before the traces' mistakes" with scen
     var damaged = apps.link(new_app)
     damaged.store_le32(36, 8)
     write_file("new.img", damaged)
-    expect run_command(carry_command)
-      == refusal(1, "new.img: init doesn't end with a return, so it would run into its neighbor")
-    expect read_file_bytes("new.traces") is none
+    message = "new.img: init doesn't end with a return, so it would run into its neighbor"
+    expect_refusal(carry_command, refusal(1, message), "new.traces")
   })
 }

@@ -1,6 +1,9 @@
 // What the commands' tests share. They run the real main on a simulated machine.
 
-import server/scenarios { CommandResult, write_file }
+import server/scenarios {
+  CommandResult, check_all_or_nothing, read_file, read_file_bytes, remove_file, run_command,
+  write_file,
+}
 import /src/apps { Function, function, sized }
 import /src/image { Image, Parts, Symbol }
 import /src/image_file
@@ -75,4 +78,24 @@ pub const no_traces = "there are no traces in this file"
 
 pub fn stays_at(name: Str, address: Int) -> Text {
   "fnorder: warning: --first: {name} stays at address {address}, since the original order was kept\n"
+}
+
+// What --out names before a command runs.
+pub const earlier_file = "an earlier file"
+
+// Expects a refusal that leaves `out` as it was, both when that's missing and when it exists.
+pub fn expect_refusal(command: Str, expected: CommandResult, out: Str = "new") {
+  expect run_command(command) == expected
+  expect read_file_bytes(out) is none
+
+  write_file(out, earlier_file)
+  expect run_command(command) == expected
+  expect read_file(out) == earlier_file
+  remove_file(out)
+}
+
+// Expects `out` to be the earlier file or the whole new one, whatever fails.
+pub fn expect_whole_save(command: Str, out: Str = "new") {
+  write_file(out, earlier_file)
+  check_all_or_nothing(command)
 }
