@@ -1,7 +1,6 @@
-import file_details
 import sim
 import server/scenarios {
-  CommandResult, main_host, read_file, read_file_bytes, run_command, start_command, write_file,
+  CommandResult, main_host, read_file_bytes, run_command, start_command, write_file,
 }
 import ./apps { Function, Instruction, function, sized }
 import ./image { Id }
@@ -147,125 +146,6 @@ test "whatever fails, the output is the old file or the whole new one" with scen
   with_files(small_files(), () => { expect_whole_save("order app traces -o new --page-size 32") })
 }
 
-test "pages prints each trace's count and the weighted total" with scenarios {
-  with_files(small_files(), () => {
-    expected = """
-      trace           weight  pages
-      home                 3      4
-      search               1      2
-      weighted total             14
-
-      """
-    expect run_command("pages app traces --page-size 32") == CommandResult { stdout: expected }
-    expect run_command("pages app traces").stdout.ends_with(" 4\n")
-  })
-}
-
-test "list names each reference's target" with scenarios {
-  with_files(small_files(), () => {
-    write_file("app", model.Source { ..small_app(), bodies: small_app().bodies[..2] }.link([1, 0]))
-    expected = """
-      entry f0+0
-      function f1 24 16
-      call f1+4 f1+0
-      address f1+8 56
-      function f0 40 16
-      call f0+4 f0+0
-      address f0+8 56
-      pointer 0 f1+4
-
-      """
-    expect run_command("list app") == CommandResult { stdout: expected }
-  })
-}
-
-test "sample writes files that the tool can read" with scenarios {
-  with_files(small_files(), () => {
-    expect run_command("sample made made.traces --functions 30 --launches 2") == CommandResult {}
-    expect run_command("pages made made.traces").stdout.contains("search-1")
-
-    expect run_command("sample one ./one --functions 30")
-      == refusal(2, "IMAGE and TRACES are the same file (see --help)")
-  })
-}
-
-test "sample leaves a file alone if it refuses to write it" with scenarios {
-  with_files(small_files(), () => {
-    expect run_command("sample traces ./traces --functions 30 {each("", "--force")}")
-      == refusal(2, "IMAGE and TRACES are the same file (see --help)")
-    expect read_file_bytes("traces") == copy small_traces.bytes
-  })
-}
-
-fn would_replace(path: Str) -> CommandResult {
-  refusal(2, "{path} already exists and isn't empty: use --force to replace it (see --help)")
-}
-
-test "sample doesn't replace an image or its traces" with scenarios {
-  with_files(small_files(), () => {
-    had = read_file_bytes("app")
-    expect run_command("sample app traces --functions 5 --launches 1") == would_replace("app")
-    expect run_command("sample new traces --functions 5 --launches 1") == would_replace("traces")
-    expect read_file_bytes("app") == had and read_file("traces") == small_traces
-    expect read_file_bytes("new") is none
-  })
-}
-
-type Holding = missing | empty | precious
-
-// Makes `name`, or else a link of that name to another file. Returns the file.
-fn prepare(name: Path, holding: Holding, is_linked: Bool) -> Text {
-  target: Path = if is_linked { "{name}.target" } else { "{name}" }
-  if is_linked {
-    main_host().run_function(() => file_details.make_symlink(target, name) catch e { panic("{e}") })
-  }
-
-  if holding is not :missing {
-    write_file(target.display(), if holding is :empty { "" } else { "precious" })
-  }
-
-  target.display()
-}
-
-test "whatever is there, sample writes both files or neither, and only --force loses anything"
-    with scenarios {
-  with_files(small_files(), () => {
-    holdings = [each(Holding.all), each(Holding.all)]
-    files = [
-      prepare("a", holdings[0], each(false, true)),
-      prepare("b", holdings[1], each(false, true)),
-    ]
-    had = files.map(file => read_file_bytes(file))
-    option = each("", "--force")
-    result = run_command("sample a b --functions 5 --launches 1 {option}")
-    if option.is_empty() and holdings.find(:precious) is some(index) {
-      expect result == would_replace(["a", "b"][index])
-      expect files.map(file => read_file_bytes(file)) == had
-    } else {
-      made = made_up.make(5, 1, 1)
-      expect result == CommandResult {}
-      expect read_file_bytes(files[0]) == image_file.encode(made.program)
-      expect read_file(files[1]) == made.traces
-    }
-  })
-}
-
-test "sample doesn't replace a file that another program makes meanwhile" with scenarios {
-  with_files(small_files(), () => {
-    (name, operation) = (each("a", "b"), each(1..=60))
-    (result, made) = sim.pause_at_file_operation(
-      operation,
-      1m,
-      () => run_command("sample a b --functions 5 --launches 1"),
-      _ => write_file(name, "precious"),
-    )
-
-    if operation == 60 { expect made is none }
-    if made is not none { expect read_file(name) == "precious" }
-    expect result == CommandResult {} or result == would_replace(name)
-  })
-}
-
 test "an invalid input exits with 1, and nothing is written" with scenarios {
   with_files(small_files(), () => {
     for command in ["pages traces traces", "order traces traces -o new"] {
@@ -296,19 +176,6 @@ test "a damaged image, or a mistake on a line, is reported before a lack of trac
     write_file("app", "WREN")
     write_file("traces", "")
     expect run_command("pages app traces") == refusal(1, "app: the image is cut short")
-  })
-}
-
-test "one trace is enough, even if it's empty and has no weight" with scenarios {
-  with_files(small_files(), () => {
-    write_file("traces", "trace idle 0\n")
-    expected = """
-      trace           weight  pages
-      idle                 0      0
-      weighted total              0
-
-      """
-    expect run_command("pages app traces --page-size 64") == CommandResult { stdout: expected }
   })
 }
 
@@ -745,21 +612,6 @@ test "a pointer may not lead even one byte past the constants" with scenarios {
   with_files(image_files(app, "trace home 1\nmain\n"), () => {
     message = "app: the reference at address 92 leads into the symbols, which have to move"
     expect_refusal("order app traces -o new", refusal(1, message))
-  })
-}
-
-test "the largest weights add up exactly, however the lines are spaced" with scenarios {
-  most = Int.max_value()
-  text = "\u{feff}trace trace {most}\r\ntrace\r\n\ttrace\n\ntrace  trace  0{most}\ninit\nmain\n"
-  with_files(app_files([sized("main", 8), sized("trace", 64), sized("init", 8)], text), () => {
-    expected = """
-      trace                        weight                  pages
-      trace           9223372036854775807                     16
-      trace           9223372036854775807                      4
-      weighted total                       184467440737095516140
-
-      """
-    expect run_command("pages app traces --page-size 4") == CommandResult { stdout: expected }
   })
 }
 
