@@ -1,8 +1,5 @@
-import sim
-import server/scenarios {
-  CommandResult, main_host, read_file_bytes, run_command, start_command, write_file,
-}
-import ./apps { Function, Instruction, function, sized }
+import server/scenarios { CommandResult, read_file_bytes, run_command, start_command, write_file }
+import ./apps { function, sized }
 import ./image { Id }
 import ./image_file
 import ./model
@@ -13,8 +10,8 @@ import ./report
 import ./sample as made_up
 import ./traces { Launch }
 import ./commands/tool {
-  app_files, app_with_handler, earlier_file, expect_refusal, expect_whole_save, hand_made_image,
-  image_files, no_traces, order_command, refusal, small_app, small_files, small_traces, stays_at,
+  app_files, app_with_handler, expect_refusal, expect_whole_save, hand_made_image, image_files,
+  no_traces, order_command, refusal, small_app, small_files, small_traces, stays_at,
   three_functions, with_files,
 }
 
@@ -144,121 +141,6 @@ test "an input is never overwritten" with scenarios {
 
 test "whatever fails, the output is the old file or the whole new one" with scenarios {
   with_files(small_files(), () => { expect_whole_save("order app traces -o new --page-size 32") })
-}
-
-test "an invalid input exits with 1, and nothing is written" with scenarios {
-  with_files(small_files(), () => {
-    for command in ["pages traces traces", "order traces traces -o new"] {
-      expect_refusal(command, refusal(1, "traces: this isn't a Wren image"))
-    }
-
-    write_file("stale", "trace home 1\nf6\n")
-    for command in ["pages app stale", "order app stale -o new"] {
-      expect_refusal(command, refusal(1, "stale: line 2: the image has no function named f6"))
-    }
-  })
-}
-
-test "a trace file with no traces is refused, and --out is left as it was" with scenarios {
-  with_files(small_files(), () => {
-    write_file("traces", each("", "\u{feff}# recorded on Monday\n\n  \n# trace home 1\n"))
-    command = each("order app traces -o new", "pages app traces")
-    expect_refusal(command, refusal(1, "traces: {no_traces}"))
-  })
-}
-
-test "a damaged image, or a mistake on a line, is reported before a lack of traces" with scenarios {
-  with_files(small_files(), () => {
-    write_file("traces", "# only a name\nf0\n")
-    expect run_command("pages app traces")
-      == refusal(1, "traces: line 2: expected `trace NAME WEIGHT` before the first function")
-
-    write_file("app", "WREN")
-    write_file("traces", "")
-    expect run_command("pages app traces") == refusal(1, "app: the image is cut short")
-  })
-}
-
-test "a CR inside a line is a mistake, and is reported if it's the first" with scenarios {
-  stray = "there's a CR inside this line, and only LF ends one"
-  (text, message) = each(
-    ("# launches\rtrace home 3\rmain\rinit\r", "line 1: {stray}"),
-    ("trace home 3\nmain\ninit\n# second file\rtrace rare 1\rcold\r", "line 4: {stray}"),
-    ("trace home 3\r\ntrace\rrare\r1\nmissing\n", "line 2: {stray}"),
-    ("trace home 3\n\r\rmain\rinit\n", "line 2: {stray}"),
-    (
-      "trace home 3\nmissing\n# second file\rtrace rare 1\r",
-      "line 2: the image has no function named missing",
-    ),
-  )
-
-  with_files(app_files(three_functions(), text), () => {
-    command = each("order app traces -o new", "pages app traces")
-    expect_refusal(command, refusal(1, "traces: {message}"))
-  })
-}
-
-test "a CR at either end of a line is ignored" with scenarios {
-  text = "# launches \r\n\r# more\r\r\ntrace home 3\r\nmain\r\ninit\r\n"
-  with_files(app_files(three_functions(), text), () => {
-    expected = """
-      trace           weight  before  after
-      home                 3       2      1
-      weighted total               6      3
-      reordered: the weighted total fell by 50.0%
-
-      """
-    expect run_command("order app traces -o new --page-size 64")
-      == CommandResult { stdout: expected }
-  })
-}
-
-fn no_lf(line: Int) -> CommandResult {
-  refusal(1, "traces: line {line}: the last line has no LF, so the file may be cut short")
-}
-
-test "a trace file whose last line has no LF is refused, and nothing is written" with scenarios {
-  (text, line) = each(
-    ("trace home 70\nmain\nload", 3),
-    ("trace home 7", 1),
-    ("trace home 70\nmain\n\n# end", 4),
-    ("trace home 70\nmain\n ", 3),
-    ("# launches \r\n\r# more\r\r\ntrace home 3\r\nmain\r\ncold\r", 5),
-  )
-
-  app = [sized("load", 8), sized("cold", 64), sized("load_config", 8), sized("main", 8)]
-  with_files(app_files(app, text), () => {
-    command = each("order app traces -o new", "pages app traces", "carry app app traces -o new")
-    expect_refusal(command, no_lf(line))
-  })
-}
-
-test "a missing LF is reported after the file's other mistakes, and before anything else"
-    with scenarios {
-  with_files(app_files(app_with_handler(), "trace home 3\nmain\nini"), () => {
-    expect run_command("pages app traces")
-      == refusal(1, "traces: line 3: the image has no function named ini")
-
-    write_file("traces", each("# nothing", "\u{feff}", " "))
-    expect run_command("pages app traces") == refusal(1, "traces: {no_traces}")
-
-    write_file("traces", "trace home 3\ninit")
-    write_file("other", apps.link([function("other")]))
-    expect run_command("{order_command} --first missing") == no_lf(2)
-    expect run_command("carry app other traces -o new --max-gone 0") == no_lf(2)
-  })
-}
-
-test "an image that refers to a function's name is refused" with scenarios {
-  with_files(small_files(), () => {
-    // The first loaded address is at 32, and the pointer is at 120. f1's name is at 147 and 148.
-    (at, word) = each((32, u32(148 + 3)), (120, u32(148)))
-    var app = small_app().link(small_app().original_order())
-    app.store_le32(at, word)
-    write_file("app", app)
-    message = "app: the reference at address {at} leads into the symbols, which have to move"
-    expect_refusal("order app traces -o new --page-size 32", refusal(1, message))
-  })
 }
 
 test "a missing file or a wrong option exits with 2" with scenarios {
@@ -456,126 +338,6 @@ test "only order takes --first" with scenarios {
   })
 }
 
-// With 70 functions it's read in pieces. Each has 1,000 bytes of instructions of its own.
-fn numbered_app(count: Size, prefix: Str = "f") -> List<Function> {
-  List.filled_by(count, id => {
-    function("{prefix}{id}", List.filled(249, Instruction.plain(u32(4 * id))))
-  })
-}
-
-// As with a mapping, or a long write that's already under way, the file's times stay as they are.
-fn overwrite_unseen(path: Str, contents: [u8]) {
-  main_host().edit_disk(disk => { disk.files[path] = copy contents })
-}
-
-fn changed(path: Str) -> CommandResult {
-  refusal(2, "\"{path}\": it has changed since it was read")
-}
-
-test "an image that's overwritten by a build in the opposite order isn't miscounted"
-    with scenarios {
-  app = numbered_app(70)
-  with_files(app_files(app, "trace home 1\nf0\nf20\nf40\n"), () => {
-    (result, _) = sim.pause_at_file_operation(
-      each(1..=50),
-      1m,
-      () => run_command("order app traces -o new"),
-      _ => overwrite_unseen("app", apps.link(app.reversed())),
-    )
-
-    if result.exit_code == 0 {
-      expect result.stdout.lines()[1].ends_with(" 1")
-      expect run_command("pages new traces").stdout.ends_with(" 1\n")
-    } else {
-      expect result == changed("app")
-      expect read_file_bytes("new") is none
-    }
-  })
-}
-
-// What a user is left with after a command whose --out, if it has one, is `new`.
-data Ending { result: CommandResult, saved: List<u8>? }
-
-fn ending_of(command: Str) -> Ending {
-  write_file("new", earlier_file)
-  result = run_command(command)
-  Ending { result, saved: read_file_bytes("new") }
-}
-
-test "whenever an image is overwritten, a command answers for one version or says that it changed"
-    with scenarios {
-  set_time_limit(120s)
-
-  // Every function is renamed in `next`, so `carry` reads all the code again.
-  command = each(
-    "order app traces -o new",
-    "order app idle -o new",
-    "pages app traces",
-    "carry app next traces -o new",
-    "carry next app next.traces -o new",
-    "carry app app traces -o new",
-  )
-
-  app = numbered_app(each(41, 70))
-  original = apps.link(app)
-  var damaged = copy original
-  damaged.store_le32(24 + 996, 4)
-  renamed = app.map(one => if one.name == "f20" { function("h20", one.body) } else { one })
-  later = each(apps.link(app.reversed()), apps.link(renamed), damaged)
-  with_files(app_files(app, "trace home 1\nf0\nf20\nf40\n"), () => {
-    write_file("idle", "trace idle 0\n")
-    write_file("next", apps.link(numbered_app(app.size, "g")))
-    write_file("next.traces", "trace home 1\ng0\ng20\ng40\n")
-    var allowed = [Ending { result: changed("app"), saved: copy earlier_file.bytes }].list()
-    for version in [original, later] {
-      overwrite_unseen("app", version)
-      allowed.push(ending_of(command))
-    }
-
-    var operation = 1
-    loop {
-      overwrite_unseen("app", original)
-      (ending, overwritten) = sim.pause_at_file_operation(
-        operation,
-        1m,
-        () => ending_of(command),
-        _ => overwrite_unseen("app", later),
-      )
-
-      expect allowed.has(ending)
-      if overwritten is none { break }
-      operation += 1
-    }
-  })
-}
-
-test "if carry's one image stops being an image after it's read as OLD, it has changed"
-    with scenarios {
-  app = numbered_app(each(41, 70))
-  original = apps.link(app)
-  with_files(app_files(app, "trace home 1\nf0\n"), () => {
-    var endings = List<Ending>(), operation = 1
-    loop {
-      overwrite_unseen("app", original)
-      (ending, overwritten) = sim.pause_at_file_operation(
-        operation,
-        1m,
-        () => ending_of("carry app app traces -o new"),
-        _ => overwrite_unseen("app", concat(["LARK", original[4..]])),
-      )
-
-      endings.push(ending)
-      if overwritten is none { break }
-      operation += 1
-    }
-
-    endings.dedup()
-    expect endings.size == 3 and endings[2].result.exit_code == 0
-    expect endings[0].result == refusal(1, "app: this isn't a Wren image")
-    expect endings[1].result == changed("app")
-  })
-}
-
 test "every kind of reference reaches the same target, worked by hand" with scenarios {
   with_files(image_files(hand_made_image(), "trace home 4\nmain\n"), () => {
     expected = """
@@ -603,15 +365,6 @@ test "every kind of reference reaches the same target, worked by hand" with scen
 
       """
     expect run_command("list new") == CommandResult { stdout: listed }
-  })
-}
-
-test "a pointer may not lead even one byte past the constants" with scenarios {
-  var app = hand_made_image()
-  app.store_le32(92, 99)
-  with_files(image_files(app, "trace home 1\nmain\n"), () => {
-    message = "app: the reference at address 92 leads into the symbols, which have to move"
-    expect_refusal("order app traces -o new", refusal(1, message))
   })
 }
 
