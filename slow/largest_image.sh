@@ -2,6 +2,7 @@
 # Runs each command on an image of exactly 4 GiB, and pipes in one that's a byte larger.
 # It needs 5 GB of disk and 9 GB of memory. Run it as large_app.sh is run.
 set -eu
+. "$(dirname "$0")/../test/expect.sh"
 . "$(dirname "$0")/../test/images.sh"
 
 printf 'trace home 1\nmain\n' > traces
@@ -15,12 +16,7 @@ rm new.img
 grep -qx 'function main 24 4' listing
 
 write_image_of_size old.img 4294967297
-for command in 'order /dev/stdin traces --out new.img' 'pages /dev/stdin traces' 'list /dev/stdin' \
-  'carry /dev/stdin old.img traces --out new.img'; do
-  code=0
-  cat old.img | "$PROGRAM" $command > out 2> error || code=$?
-  test "$code" = 1
-  grep -q 'larger than 4 GiB' error
-  test ! -s out
-  test ! -e new.img
+for command in 'order /dev/stdin traces --out refused' 'pages /dev/stdin traces' 'list /dev/stdin' \
+  'carry /dev/stdin old.img traces --out refused'; do
+  cat old.img | expect_refusal 1 'larger than 4 GiB' "$PROGRAM" $command
 done

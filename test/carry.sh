@@ -1,13 +1,15 @@
 #!/bin/sh
 # Carries 1,000 traces between images of 100,000 functions, and tries pipes and changing files.
 set -eu
+. "$(dirname "$0")/expect.sh"
 export LC_ALL=C
 
 # Each of these takes about a second. The limit leaves room for a slow and busy machine.
-carry() { timeout 30 "$PROGRAM" carry "$@" > report; }
+carry() { timeout 30 "$PROGRAM" carry "$@"; }
 
 expect_last_line() {
-  test "$(tail -n 1 report)" = "$1" || { echo "expected '$1', but got: $(tail -n 1 report)"; exit 1; }
+  last=$(tail -n 1 printed)
+  test "$last" = "$1" || { echo "expected '$1', but got: $last"; exit 1; }
 }
 
 # The functions are `main`, PREFIX1, PREFIX2 and so on, and each calls the next. Their plain
@@ -40,60 +42,52 @@ print_traces old 4000 24 > old.traces
 # Every function but `main` is renamed.
 write_chain old.img old 4
 write_chain new.img new 4
-carry old.img new.img old.traces --out new.traces
+expect_exit 0 carry old.img new.img old.traces --out new.traces
 expect_last_line 'functions: 1 kept, 99999 renamed, 0 gone, 0 added'
 print_traces new 4000 24 | cmp - new.traces
 "$PROGRAM" order new.img new.traces --out fast.img > /dev/null
 
 # Ordering the new build doesn't change the report.
-mv report expected
-carry old.img fast.img old.traces --out /dev/null
-cmp expected report
+mv printed expected
+expect_exit 0 carry old.img fast.img old.traces --out /dev/null
+cmp expected printed
 
 # With one shape nothing is renamed, and each trace gains the chain's first 1,000 links.
 write_chain old.img old 0
 write_chain new.img new 0
-carry old.img new.img old.traces --out new.traces --max-gone 100 --depth 1000
+expect_exit 0 carry old.img new.img old.traces --out new.traces --max-gone 100 --depth 1000
 expect_last_line 'functions: 1 kept, 0 renamed, 99999 gone, 99999 added'
 print_traces new 1000 1 | cmp - new.traces
 
 # Any input may be a pipe.
 "$PROGRAM" sample app.img app.traces --functions 2000 --launches 8
-carry app.img app.img app.traces --out expected
+expect_exit 0 carry app.img app.img app.traces --out expected
 for inputs in '/dev/stdin app.img app.traces' 'app.img /dev/stdin app.traces'; do
-  cat app.img | carry $inputs --out piped
+  cat app.img | expect_exit 0 carry $inputs --out piped
   cmp expected piped
 done
-cat app.traces | carry app.img app.img /dev/stdin --out piped
+cat app.traces | expect_exit 0 carry app.img app.img /dev/stdin --out piped
 cmp expected piped
 
-expect_refusal() {
-  expected_code=$1 message=$2
-  shift 2
-  code=0
-  carry "$@" 2> error || code=$?
-  test "$code" = "$expected_code" && grep -qF -- "$message" error && test ! -s report \
-    && test ! -e refused || { echo "carry $*: exit code $code: $(cat error)"; exit 1; }
-}
-
-expect_refusal 1 'too different: 96000 of the 96001' old.img new.img old.traces --out refused
-expect_refusal 2 '--out is standard output' app.img app.img app.traces --out /dev/stdout
-cat app.img | expect_refusal 1 "isn't a Wren image" /dev/stdin /dev/stdin app.traces --out refused
+expect_refusal 1 'too different: 96000 of the 96001' carry old.img new.img old.traces --out refused
+expect_refusal 2 '--out is standard output' carry app.img app.img app.traces --out /dev/stdout
+cat app.img | expect_refusal 1 "isn't a Wren image" carry /dev/stdin /dev/stdin app.traces -o refused
 
 cp app.img large.img
 truncate -s 200G large.img
-expect_refusal 1 'large.img: the image is larger than 4 GiB' app.img large.img app.traces -o refused
+expect_refusal 1 'large.img: the image is larger than 4 GiB' \
+  carry app.img large.img app.traces -o refused
 rm large.img
 
 # Nothing is written if an image changes after it's checked, which is before the traces are opened.
 mkfifo late
-expect_refusal 2 late app.img app.img app.traces --out late
+expect_refusal 2 late carry app.img app.img app.traces --out late
 for name in first.img second.img; do
   for change in "printf x >> $name" ": > $name" "tr '\\0' '\\377' < app.img > $name"; do
     cp app.img first.img
     cp app.img second.img
     timeout 20 sh -c "exec > late; $change; cat app.traces" &
-    expect_refusal 2 "$name\": it has changed" first.img second.img late --out refused
+    expect_refusal 2 "$name\": it has changed" carry first.img second.img late --out refused
     wait
   done
 done

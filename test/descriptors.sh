@@ -1,21 +1,16 @@
 #!/bin/sh
 # Names --out by a descriptor, as /dev/fd/3, which can't be replaced whole.
 set -eu
+. "$(dirname "$0")/expect.sh"
 
 "$PROGRAM" sample app.img app.traces --functions 2000 --launches 3
 "$PROGRAM" order app.img app.traces --out old > report
 
-# Runs a line of shell in which `out` is reached, and expects that to be left as it was.
-expect_refusal() {
-  cp old out
-  code=0
-  (eval "$1") > report 2> error || code=$?
-  test "$code" = 2 && cmp -s old out && grep -qF "the file's own name" error && test ! -s report \
-    || { echo "$1: exit code $code, $(wc -c < out) bytes: $(cat error)"; exit 1; }
-}
-
-expect_refusal 'ulimit -f 100; "$PROGRAM" order app.img app.traces --out /dev/fd/3 3<> out'
-expect_refusal '"$PROGRAM" carry app.img app.img app.traces --out /dev/fd/3 3>> out'
+own_name="the file's own name"
+cp old refused
+expect_refusal 2 "$own_name" \
+  sh -c 'ulimit -f 100; "$PROGRAM" order app.img app.traces --out /dev/fd/3 3<> refused'
+expect_refusal 2 "$own_name" "$PROGRAM" carry app.img app.img app.traces --out /dev/fd/3 3>> refused
 
 # However an ordinary file is reached, it's either refused or replaced by a whole new file. A second
 # name for the old one shows whether that was written to. The inputs are open too, under numbers
@@ -43,7 +38,7 @@ for command in 'order app.img app.traces' 'carry app.img app.img app.traces'; do
   done
 
   for name in /dev/stdin /dev/fd/0; do
-    expect_refusal "\"\$PROGRAM\" $command --out $name < out"
+    expect_refusal 2 "$own_name" "$PROGRAM" $command --out $name < refused
   done
 
   # Standard error gains the message, and nothing else.
@@ -52,7 +47,7 @@ for command in 'order app.img app.traces' 'carry app.img app.img app.traces'; do
     "$PROGRAM" $command --out $name 2>> log > report && exit 1
     test "$(head -n 1 log)" = earlier
     test "$(wc -l < log)" = 2
-    grep -qF "the file's own name" log
+    expect_text log "$own_name"
   done
 
   # A device, or standard error's pipe, has nothing to lose.
@@ -61,11 +56,7 @@ for command in 'order app.img app.traces' 'carry app.img app.img app.traces'; do
   "$PROGRAM" $command --out /dev/fd/3 2>&1 3>&1 > report | cmp new -
 
   # Any other pipe is refused.
-  {
-    code=0
-    "$PROGRAM" $command --out /dev/fd/3 3>&1 > report 2> error || code=$?
-    echo "$code"
-  } | cat > piped
-  test "$(cat piped)" = 2
-  grep -qF "a pipe, a socket or a device that can't be used here" error
+  { expect_refusal 2 "can't be used here" "$PROGRAM" $command --out /dev/fd/3 3>&1; echo end; } \
+    | cat > piped
+  echo end | cmp - piped || { head -c 200 piped; exit 1; }
 done

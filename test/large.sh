@@ -1,6 +1,7 @@
 #!/bin/sh
 # Orders a hundred thousand functions with the built program, and checks the result from listings.
 set -eu
+. "$(dirname "$0")/expect.sh"
 export LC_ALL=C
 
 "$PROGRAM" sample old.img traces --functions 100000 --launches 200
@@ -61,19 +62,10 @@ cat traces | "$PROGRAM" order old.img /dev/stdin --out /dev/null | cmp report -
 
 # Nothing is written if the image changes after it's checked, which is before the traces are opened.
 mkfifo late
-expect_change_noticed() {
+touch -r old.img new.img # Builds that are meant to be reproducible all have the same date.
+for change in 'printf x >> changing.img' 'cp -p new.img changing.img'; do
   cp -p old.img changing.img
-  timeout 20 sh -c "exec > late; $1; cat traces" &
-  code=0
-  "$PROGRAM" order changing.img late --out changed.img > report 2> error || code=$?
+  timeout 20 sh -c "exec > late; $change; cat traces" &
+  expect_refusal 2 changed "$PROGRAM" order changing.img late --out refused
   wait
-  test "$code" = 2 || { echo "$1: expected exit code 2, but got $code"; exit 1; }
-  grep -q changed error
-  test ! -e changed.img
-}
-
-expect_change_noticed 'printf x >> changing.img'
-
-# Builds that are meant to be reproducible all have the same date.
-touch -r old.img new.img
-expect_change_noticed 'cp -p new.img changing.img'
+done

@@ -1,39 +1,19 @@
 #!/bin/sh
 # Tests the output and exit codes of the built program, $PROGRAM. It runs in an empty folder.
 set -eu
+. "$(dirname "$0")/expect.sh"
 . "$(dirname "$0")/images.sh"
 
-# Runs a command, saves what it prints in the files out and err, and checks its exit code.
-expect_exit() {
-  expected_code=$1
-  shift
-  code=0
-  "$@" > out 2> err || code=$?
-  if [ "$code" != "$expected_code" ]; then
-    echo "$*: expected exit code $expected_code, but got $code: $(cat err)"
-    exit 1
-  fi
-}
-
-expect_text() {
-  grep -qF -- "$2" "$1" || { echo "expected '$2' in $1, but got: $(cat "$1")"; exit 1; }
-}
-
 echo 'trace home 1' > traces
-expect_exit 1 "$PROGRAM" pages traces traces
-expect_text err "isn't a Wren image"
-
-expect_exit 2 "$PROGRAM" pages missing traces
-expect_text err 'no such file or folder'
+expect_refusal 1 "isn't a Wren image" "$PROGRAM" pages traces traces
+expect_refusal 2 'no such file or folder' "$PROGRAM" pages missing traces
 
 expect_exit 0 "$PROGRAM" --help
-expect_text out usage
+expect_text printed usage
 
 # The report mustn't end up in the image.
 "$PROGRAM" sample app app.traces --functions 300 --launches 2
-expect_exit 2 "$PROGRAM" order app app.traces --out /dev/stdout
-expect_text err '--out is standard output'
-test ! -s out
+expect_refusal 2 '--out is standard output' "$PROGRAM" order app app.traces --out /dev/stdout
 
 # However they're named and joined, the image and the report both arrive whole, or else neither does.
 "$PROGRAM" order app app.traces --out image > report
@@ -63,27 +43,21 @@ test "$(wc -l < err)" = 1
 test ! -s out
 "$PROGRAM" order app traces --out /dev/null --first "$name" > out 2> /dev/null
 expect_exit 2 sh -c '"$0" order app traces --out new --first "$1" > /dev/full' "$PROGRAM" "$name"
-expect_text err "warning: --first: $name stays at address"
+expect_text errors "warning: --first: $name stays at address"
 
 # A pipe has no traces if its writer failed, or if the image has used it up.
-false | expect_exit 1 "$PROGRAM" order app /dev/stdin --out fast
-expect_text err '/dev/stdin: there are no traces'
-test ! -s out
-cat app | expect_exit 1 "$PROGRAM" order /dev/stdin /dev/stdin --out fast
-expect_text err '/dev/stdin: there are no traces'
-test ! -e fast
+no_traces='/dev/stdin: there are no traces'
+false | expect_refusal 1 "$no_traces" "$PROGRAM" order app /dev/stdin --out refused
+cat app | expect_refusal 1 "$no_traces" "$PROGRAM" order /dev/stdin /dev/stdin --out refused
 
-# `sample` may still be asked for none.
+# `sample` may be asked for none.
 expect_exit 0 "$PROGRAM" sample bare bare.traces --functions 300 --launches 0
 test ! -s bare.traces
 
 expect_too_large() {
-  echo 'an earlier image' > new
-  for command in "order $1 traces --out new" "pages $1 traces" "list $1"; do
-    expect_exit 1 timeout 20 "$PROGRAM" $command
-    expect_text err "$1: the image is larger than 4 GiB"
-    test ! -s out
-    test "$(cat new)" = 'an earlier image'
+  echo 'an earlier image' > refused
+  for command in "order $1 traces --out refused" "pages $1 traces" "list $1"; do
+    expect_refusal 1 "$1: the image is larger than 4 GiB" timeout 20 "$PROGRAM" $command
   done
 }
 
@@ -103,14 +77,12 @@ rm large
 if huge=$(mktemp -p /dev/shm 2> /dev/null); then
   trap 'rm -f "$huge"' EXIT
   if truncate -s 100P "$huge" 2> /dev/null; then
-    expect_exit 2 "$PROGRAM" pages "$huge" traces
-    expect_text err 'too large'
+    expect_refusal 2 'too large' "$PROGRAM" pages "$huge" traces
 
     # A file that's no image is refused, even if it wouldn't fit in memory.
     truncate -s 100T "$huge"
-    for command in "order $huge traces --out new" "pages $huge traces" "list $huge"; do
-      expect_exit 1 "$PROGRAM" $command
-      expect_text err "isn't a Wren image"
+    for command in "order $huge traces --out refused" "pages $huge traces" "list $huge"; do
+      expect_refusal 1 "isn't a Wren image" "$PROGRAM" $command
     done
 
     # An image is too large for the machine up to 2^48 bytes, and after that too large to open.
@@ -118,7 +90,6 @@ if huge=$(mktemp -p /dev/shm 2> /dev/null); then
     truncate -s 256T "$huge"
     expect_too_large "$huge"
     truncate -s +1 "$huge"
-    expect_exit 2 "$PROGRAM" list "$huge"
-    expect_text err 'too large'
+    expect_refusal 2 'too large' "$PROGRAM" list "$huge"
   fi
 fi
