@@ -8,6 +8,7 @@ import ./image { Id }
 import ./input { Input }
 import ./layout { Layout }
 import ./machine { Address, word_size }
+import ./id_lists
 
 pub data Build { file: Input, parts: Layout }
 
@@ -108,16 +109,7 @@ fn Build.callees(self, id: Int) -> List<Id> {
     }
   }
 
-  in_order(callees)
-}
-
-// Returns each id once, from the lowest to the highest.
-pub fn in_order(take ids: List<Id>) -> List<Id> {
-  claim format.is_rising(result) and every id: Id { result.has(id) == (old ids).has(id) }
-
-  ids.sort()
-  ids.dedup()
-  ids
+  id_lists.in_order(callees)
 }
 
 fn Build.code(self, id: Int) -> List<u8> { @file.bytes(@parts.starts[id], @parts.starts[id + 1]) }

@@ -12,6 +12,7 @@ import ./names { Slot }
 import ./output { Output }
 import ./trace_format { headers, is_header }
 import ./traces { Launch, Trace }
+import ./id_lists
 
 pub type Depth = Int where 0 <= it <= 1000
 pub type Percent = Int where 0 <= it <= 100
@@ -42,7 +43,7 @@ pub spec fn are_listed(listed: [Listed], found: [Trace], slots: [Slot]) -> Bool 
 
 // `slots` has each function's slot.
 pub fn list_functions(found: List<Trace>, slots: [Slot], slot_count: Size) -> List<Listed> {
-  proved require image.are_different(slots)
+  proved require id_lists.are_different(slots)
   claim are_listed(result, found, slots)
   claim every trace in result { format.is_rising(trace.functions) }
 
@@ -89,7 +90,7 @@ fn functions_of(trace: Trace, ids: [Id?]) -> List<Id> {
     }
   }
 
-  build.in_order(functions)
+  id_lists.in_order(functions)
 }
 
 pub data TooDifferent { gone: Size, listed: Size }

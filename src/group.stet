@@ -13,6 +13,7 @@ import ./image { Id }
 import ./layout { Layout }
 import ./packing { Packing }
 import ./usage { Usage }
+import ./id_lists
 
 // How many functions are enough to be worth a core's attention.
 const part_size = 1024
@@ -37,7 +38,7 @@ pub type Group {
   pub readonly entries: List<Entry>,
   pub readonly bounds: List<Size>,
 }
-  claim image.are_different(@ids())
+  claim id_lists.are_different(@ids())
 
 pub spec fn Group.ids(self) -> List<Id> { @members.map(member => member.id) }
 
@@ -102,7 +103,7 @@ data Rank { major: u64, minor: u64, id: Id, entry_count: u32 }
 
 // Sorts the traced functions as a dictionary would sort their lists of traces.
 fn sorted_by_traces(parts: Layout, used: Usage, band_count: Size, left_out: Id?) -> List<Rank> {
-  claim image.are_different(ids_of(result))
+  claim id_lists.are_different(ids_of(result))
   claim every id in ids_of(result) { id != left_out }
 
   var ranks = parallel.filled_by(parts.count(), id => {
@@ -115,7 +116,7 @@ fn sorted_by_traces(parts: Layout, used: Usage, band_count: Size, left_out: Id?)
 
   prove every id, rank in ranks { rank.id == id }
   ranks.retain(rank => rank.entry_count > 0 and rank.id != left_out)
-  prove image.are_different(ids_of(ranks))
+  prove id_lists.are_different(ids_of(ranks))
   spec traced = ranks
   parallel.sort_with(edit ranks, (a, b) => is_before(a, b))
   proof same_ids(ranks, traced)

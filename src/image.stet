@@ -8,6 +8,7 @@ part relink, same_program, proofs/code_size, proofs/parts
 
 import ./format
 import ./machine { Address, word_size }
+import ./id_lists
 
 pub const code_start = 24
 
@@ -33,28 +34,11 @@ pub type Image {
   pub readonly order: List<Id>,  // The functions, from the lowest address to the highest.
 }
   claim code_start + word_size * (@code.size + @pointers.size) + @constants.size <= memory_size
-  claim has_each_once(@order, @functions.size)
+  claim id_lists.has_each_once(@order, @functions.size)
   claim is_packed(@functions, @order, code_start + word_size * @code.size)
   claim every function in @functions {
     code_start <= function.start and function.end <= code_start + word_size * @code.size
   }
-
-pub spec fn has_each_once(order: [Id], count: Int) -> Bool {
-  order.size == count
-    and every id in order { id < count }
-    and every id in 0..count {
-      any k in 0..order.size { order[k] == id }
-    }
-    and every j in 0..order.size {
-      every k in 0..j { order[k] != order[j] }
-    }
-}
-
-pub spec fn are_different(ids: [Id]) -> Bool {
-  every j in 0..ids.size {
-    every k in 0..j { ids[k] != ids[j] }
-  }
-}
 
 // Whether the functions, in this order, fill the code up to `end` with no gap or overlap.
 spec fn is_packed(functions: [Function], order: [Id], end: Int) -> Bool {

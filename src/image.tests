@@ -88,12 +88,3 @@ test "relinking gives what linking the source in that order would" (
     expect image_file.encode(program) == source.link(order)
   }
 }
-
-test is_order_of {
-  [2, 0, 1], 3    => true
-  [], 0           => true
-  [0, 1], 3       => false
-  [0, 1, 1], 3    => false
-  [0, 1, 3], 3    => false
-  [0, 1, 2, 0], 3 => false
-}

@@ -5,10 +5,11 @@
 
 import parallel
 import ./group { Group, Member }
-import ./image { Id, are_different }
+import ./image { Id }
 import ./pages { PageSize }
 import ./savings { Costs, Side }
 import ./split { Split }
+import ./id_lists
 
 // A smaller group takes too little time to be worth another thread.
 const min_parallel_members = 512
@@ -25,7 +26,7 @@ spec fn Run.ids(self) -> List<Id> {
 
 // Whether these are some of those ids, with none twice.
 spec fn are_among(ids: [Id], all: [Id]) -> Bool {
-  are_different(ids) and every id in ids { all.has(id) }
+  id_lists.are_different(ids) and every id in ids { all.has(id) }
 }
 
 spec fn are_apart(a: [Id], b: [Id]) -> Bool {
@@ -41,7 +42,7 @@ pub fn propose(
   first: Member?,
 ) -> List<Id> {
   proved require if first is some(chosen) { not traced.ids().has(chosen.id) }
-  claim image.has_each_once(result, function_count)
+  claim id_lists.has_each_once(result, function_count)
   claim if first is some(chosen) { result.first() == chosen.id }
 
   costs = Costs(traced)
@@ -66,8 +67,8 @@ pub fn propose(
 }
 
 fn add_the_rest(edit order: List<Id>, function_count: Size) {
-  proved require are_different(order)
-  claim image.has_each_once(order, function_count) and (old order).is_prefix_of(order)
+  proved require id_lists.are_different(order)
+  claim id_lists.has_each_once(order, function_count) and (old order).is_prefix_of(order)
 
   var is_placed = List.filled(function_count, false)
   for done, id in order {
@@ -79,13 +80,13 @@ fn add_the_rest(edit order: List<Id>, function_count: Size) {
   }
 
   for id, placed in is_placed {
-    invariant are_different(order)
+    invariant id_lists.are_different(order)
       and every other in order { other < function_count and (other < id or is_placed[other]) }
 
     if not placed { order.push(Id(id)) }
   }
 
-  proof image.as_many(order, function_count)
+  proof id_lists.as_many(order, function_count)
 }
 
 // Whether these are a single function, or lie in one page.
@@ -96,7 +97,7 @@ fn is_settled(member_count: Size, start: Int, bytes: Int, page_size: PageSize) -
 // Adds a run's functions to the order.
 fn arrange(take run: Run, page_size: PageSize, costs: Costs, edit order: List<Id>) {
   claim (old order).is_prefix_of(order)
-  claim if are_different(run.ids()) { are_among(order[old order.size..], run.ids()) }
+  claim if id_lists.are_different(run.ids()) { are_among(order[old order.size..], run.ids()) }
 
   match take run {
     :settled(ids) => order.extend(ids)
@@ -144,7 +145,7 @@ fn halves(take group: Group, start: Int, page_size: PageSize, costs: Costs) -> (
 }
 
 fn half(group: Group, halved: Split, side: Side, start: Int, page_size: PageSize) -> Run {
-  claim are_different(result.ids())
+  claim id_lists.are_different(result.ids())
   claim every id in result.ids() {
     any member: u32 { halved.has(side, member) and group.ids().get(member) == id }
   }

@@ -10,6 +10,7 @@ import ./image { Id, code_start }
 import ./layout { Layout }
 import ./machine { Address, word_size }
 import ./relinking { Move, moved_start }
+import ./id_lists
 
 const stretch_size = 64 * word_size
 
@@ -34,7 +35,7 @@ pub type Placement {
 pub spec fn Placement.move(self) -> Move { Move { from: @old_starts, to: @starts, order: @order } }
 
 pub proof fn has_each_once(placed: Placement) {
-  claim image.has_each_once(placed.order, placed.order.size)
+  claim id_lists.has_each_once(placed.order, placed.order.size)
 
   prove every id in 0..placed.order.size { placed.order[placed.positions[id]] == id }
 }
@@ -57,8 +58,8 @@ pub spec fn keeps_sizes(from: [Int], to: [Int], order: [Id]) -> Bool {
 data Stretch { beginnings: [u32; 2], earlier_region: u32 }
 
 pub fn Placement.new(parts: Layout, take order: List<Id>) -> Placement {
-  require image.is_order_of(order, parts.count())
-  proved require image.has_each_once(order, parts.count())
+  require id_lists.is_order_of(order, parts.count())
+  proved require id_lists.has_each_once(order, parts.count())
   claim result.order == order and result.old_starts == parts.starts
   claim result.starts == relinking.moved_starts(parts.starts, order)
 

@@ -5,7 +5,7 @@ part of image
 
 // Returns the same program with its functions in the given order.
 pub fn Image.relinked(self, order: [Id]) -> Image {
-  require is_order_of(order, @functions.size)
+  require id_lists.is_order_of(order, @functions.size)
   claim result.order == order
   claim is_same_program(self, result)
 
@@ -45,33 +45,9 @@ pub fn Image.relinked(self, order: [Id]) -> Image {
   }
 }
 
-// Whether `order` has each of `count` ids exactly once.
-pub fn is_order_of(order: [Id], count: Size) -> Bool {
-  claim if result { has_each_once(order, count) }
-
-  var is_listed = List.filled(count, false)
-  for done, id in order {
-    invariant every k in 0..done { order[k] < count and is_listed[order[k]] }
-    invariant every other, listed in is_listed {
-      if listed {
-        any k in 0..done { order[k] == other }
-      }
-    }
-
-    invariant every j in 0..done {
-      every k in 0..j { order[k] != order[j] }
-    }
-
-    if id >= count or is_listed[id] { return false }
-    is_listed[id] = true
-  }
-
-  order.size == count and is_listed.all(listed => listed)
-}
-
 // Packs the functions from the start of the code, in the given order.
 fn Image.moved_functions(self, order: [Id]) -> List<Function> {
-  proved require has_each_once(order, @functions.size)
+  proved require id_lists.has_each_once(order, @functions.size)
   claim Move { from: @functions, to: result, code_words: @code.size }.keeps_names_and_sizes()
   claim is_packed(result, order, @code_end())
   claim every function in result { code_start <= function.start and function.end <= @code_end() }

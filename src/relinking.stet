@@ -4,6 +4,7 @@ part proofs/same_total, proofs/still_valid
 
 import ./format { function_count, word_at }
 import ./image { Id }
+import ./id_lists
 
 // Whether `after` is the program `before`, and its k-th function is that one's order[k]-th.
 pub spec fn is_relinked(before: [u8], after: [u8], order: [Id]) -> Bool {
@@ -14,7 +15,7 @@ pub spec fn is_relinked(before: [u8], after: [u8], order: [Id]) -> Bool {
     and format.is_well_formed(after)
     and after.size == before.size
     and are_equal(before, after, 8, 24)
-    and image.has_each_once(order, function_count(before))
+    and id_lists.has_each_once(order, function_count(before))
     and every k, id in order {
       format.name(after, k) == format.name(before, id) and move.keeps_function(k, before, after)
     }
@@ -53,7 +54,7 @@ pub proof fn data_stays(before: [u8], after: [u8], order: [Id], at: Int, address
 pub proof fn names_move(before: [u8], after: [u8], order: [Id]) {
   require is_relinked(before, after, order)
   claim function_count(after) == function_count(before)
-    and image.has_each_once(order, function_count(before))
+    and id_lists.has_each_once(order, function_count(before))
   claim every k, id in order { format.names(after)[k] == format.names(before)[id] }
 }
 

@@ -11,6 +11,7 @@ import ./placement { Placement }
 import ./relinking
 import ./traces { Trace }
 import ./usage { Usage }
+import ./id_lists
 
 // With no placement, the original is kept, and `after` counts its pages too.
 pub data Outcome { placed: Placement?, before: Counts, after: Counts }
@@ -61,7 +62,7 @@ pub fn choose(parts: Layout, used: Usage, page_size: PageSize, first: Id?) -> Ou
 
 // Also returns the original's counts, since the first halving leaves most cores idle.
 fn propose(parts: Layout, used: Usage, page_size: PageSize, first: Id?) -> (List<Id>, Counts) {
-  claim image.has_each_once(result.0, parts.count())
+  claim id_lists.has_each_once(result.0, parts.count())
   claim if first is some(id) { result.0.first() == id }
   claim pages.are_exact(result.1, used.traces, parts.slots, parts.starts, page_size)
 
@@ -85,7 +86,7 @@ fn adopt_if_better(
   used: Usage,
   page_size: PageSize,
 ) -> Outcome {
-  proved require image.has_each_once(order, parts.count())
+  proved require id_lists.has_each_once(order, parts.count())
   proved require pages.are_exact(before, used.traces, parts.slots, parts.starts, page_size)
   claim result.is_right(parts, used.traces, page_size)
   claim result.uses_if_better(order, parts, used.traces, page_size)

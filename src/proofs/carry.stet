@@ -2,6 +2,8 @@
 
 part of carry
 
+import ../id_lists
+
 // This is carrying.has, in terms of what was read from the images.
 pub spec fn is_reached(
   old_ids: [Id],
@@ -42,7 +44,7 @@ spec fn is_after(
   callees: [List<Id>],
 ) -> Bool {
   opaque
-  image.are_different(functions)
+  id_lists.are_different(functions)
     and can_gain.size == matched.is_added.size
     and every id: Id {
       functions.has(id) == is_reached(old_ids, matched, callees, steps, id)
@@ -60,7 +62,7 @@ spec fn is_after(
 }
 
 spec fn has_gained(gained: [Id], could_gain: [Bool], can_gain: [Bool]) -> Bool {
-  image.are_different(gained)
+  id_lists.are_different(gained)
     and can_gain.size == could_gain.size
     and every id in gained { id < could_gain.size and could_gain[id] }
     and every id: Id {

@@ -15,22 +15,8 @@ proof fn packed_size(functions: [Function], order: [Id], end: Int, count: Int) {
 }
 
 proof fn same_total_size(functions: [Function], a: [Id], b: [Id]) {
-  require has_each_once(a, functions.size), has_each_once(b, functions.size)
+  require id_lists.has_each_once(a, functions.size), id_lists.has_each_once(b, functions.size)
   claim total_size(functions, a) == total_size(functions, b)
 
   prove is_permutation(a, b)
-}
-
-// A list that has every id below `count`, no other and none twice, has that many.
-pub proof fn as_many(order: [Id], count: Int) {
-  require count >= 0, are_different(order), every id in order { id < count }
-  require every id in 0..count {
-    any k in 0..order.size { order[k] == id }
-  }
-
-  claim has_each_once(order, count)
-
-  pigeonhole_in_range(order, id => Int(id), 0, count)
-  places = range_list(0, count).map(id => order.find_where(other => other == id) else 0)
-  pigeonhole_in_range(places, place => place, 0, order.size)
 }

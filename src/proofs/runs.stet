@@ -2,10 +2,12 @@
 
 part of linker
 
+import ../id_lists
+
 // Whether the move packs the same parts in the same place, in another order.
 spec fn is_packing(move: Move) -> Bool {
   move.is_whole()
-    and image.has_each_once(move.order, move.order.size)
+    and id_lists.has_each_once(move.order, move.order.size)
     and move.to[0] == move.from[0]
     and move.to[move.order.size] == move.from[move.order.size]
     and format.is_rising(move.from)
@@ -19,7 +21,7 @@ spec fn packing(from: [Int], order: [Id]) -> Move {
 }
 
 proof fn packs(from: [Int], order: [Id]) {
-  require format.is_rising(from), image.has_each_once(order, from.size - 1)
+  require format.is_rising(from), id_lists.has_each_once(order, from.size - 1)
   claim is_packing(packing(from, order)),
     packing(from, order).from == from,
     packing(from, order).order == order

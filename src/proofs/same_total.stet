@@ -2,6 +2,8 @@
 
 part of relinking
 
+import ../id_lists
+
 pub spec fn size_in(starts: [Int], id: Int) -> Int {
   if 0 <= id < starts.size - 1 { starts[id + 1] - starts[id] } else { 0 }
 }
@@ -21,7 +23,7 @@ pub spec fn moved_starts(starts: [Int], order: [Id]) -> List<Int> {
 }
 
 pub proof fn packed_in_order(starts: [Int], order: [Id]) {
-  require image.has_each_once(order, starts.size - 1)
+  require id_lists.has_each_once(order, starts.size - 1)
   claim moved_start(starts, order, 0) == starts[0]
   claim every position, id in order {
     moved_start(starts, order, position + 1)

@@ -3,6 +3,8 @@
 
 part of relinking
 
+import ../id_lists
+
 spec fn fill(starts: [Int], end: Int) -> Bool {
   starts.size > 0
     and starts[0] == 24
@@ -37,7 +39,7 @@ spec fn Move.is_within(self, end: Int) -> Bool {
   @is_whole()
     and fill(@from, end)
     and fill(@to, end)
-    and image.has_each_once(@order, @order.size)
+    and id_lists.has_each_once(@order, @order.size)
     and every k, id in @order { @to[k + 1] - @to[k] == @from[id + 1] - @from[id] }
 }
 
