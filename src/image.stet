@@ -4,7 +4,7 @@
 // the header, and is all functions, with no gaps. So the code is the same size in any order, and
 // the data after it never moves.
 
-part relink, same_program, proofs/code_size, proofs/parts
+part plain/relink, plain/same_program, proofs/code_size, proofs/parts
 
 import ./format
 import ./machine { Address, word_size }

@@ -2,6 +2,8 @@
 //
 // A group numbers its own members and traces from 0, and keeps only the traces that tell its
 // members apart. So its tables shrink with each halving, and soon fit in the processor's cache.
+//
+// This is the plain version of src/group.stet, and only the tests run it.
 
 import /src/image { Function, Id }
 import ./traces { Trace }

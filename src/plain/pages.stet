@@ -1,4 +1,6 @@
 // Counts the pages of an image that traces touch.
+//
+// This is the plain version of src/pages.stet, and only the tests run it.
 
 import parallel
 import /src/image { Function, Id, Image }

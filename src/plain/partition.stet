@@ -2,6 +2,8 @@
 //
 // This is a heuristic, and nothing trusts it. Relinking checks that the order has each function
 // once, and exact page counts decide whether it's used.
+//
+// This is the plain version of src/partition.stet, and only the tests run it.
 
 import parallel
 import ./group { Group }

@@ -1,4 +1,6 @@
 // Decides whether a proposed order is used.
+//
+// This is the plain version of src/reorder.stet, and only the tests run it.
 
 import /src/image { Id, Image }
 import /src/pages as fast { Counts, PageSize }

@@ -5,6 +5,8 @@
 // them. A trace that uses l functions on the left and r on the right costs its weight times
 // sqrt(l) + sqrt(r), which is least when they're all on one side. On the sample apps, that gives
 // slightly fewer pages than the usual cost, l log l + r log r.
+//
+// This is the plain version of src/split.stet, and only the tests run it.
 
 import ./group { Group }
 

@@ -6,6 +6,8 @@
 //   load_config
 //
 // A `trace` line gives a name and a weight, and each line after it names one function.
+//
+// This is the plain version of src/traces.stet, and only the tests run it.
 
 import parallel
 import /src/image { Function, Id }

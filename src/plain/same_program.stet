@@ -1,4 +1,6 @@
 // What it means for relinking to leave a program the same. None of this is compiled.
+//
+// The plain version's claims use this. The command's use src/relinking.stet, which is about files.
 
 part of image
 

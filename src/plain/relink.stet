@@ -1,5 +1,7 @@
-// Moves an image's functions, and mends every reference to them. This is the plain version
-// that the tests compare linker.stet with. The command doesn't run it.
+// Moves an image's functions, and mends every reference to them.
+//
+// This is the plain version of src/linker.stet, and only the tests run it. It's a part of
+// src/image.stet because no other module can build an Image from its fields.
 
 part of image
 
