@@ -9,11 +9,7 @@
 //
 // This is the plain version of src/traces.stet, and only the tests run it.
 
-import parallel
 import /src/image { Function, Id }
-
-// Enough to keep the cores busy when some pieces are longer than others.
-const piece_count = 16
 
 pub type Weight = Int where it >= 0
 
@@ -53,50 +49,14 @@ NoTraces is Shown {
   fn text(self) -> Text { "there are no traces in this file" }
 }
 
-// Looking up the names is the slow part, so the file is cut into pieces that are read in parallel.
 pub fn parse(file: [u8], functions: [Function]) -> List<Trace> {
   var ids = Map<[u8], Id>()
   for id, function in functions { ids[function.name.bytes] = Id(id) }
 
-  text = file.strip_prefix("\u{feff}") else file
-  cuts = cuts_between_traces(text)
-  pieces = parallel.filled_by(cuts.size - 1, index => {
-    parse_piece(text[cuts[index]..cuts[index + 1]], ids, functions.size) catch bad {
-      lines_before = text[..cuts[index]].count(byte => byte == '\n')
-      fail BadLine { ..bad, number: lines_before + bad.number }
-    }
-  })
-
-  var traces = List<Trace>()
-  for piece in take pieces { traces.append(piece) }
-  if traces.is_empty() { fail NoTraces {} }
-  if not text.ends_with("\n") {
-    fail BadLine { number: text.count(byte => byte == '\n') + 1, problem: :no_lf }
-  }
-
-  traces
-}
-
-// Returns offsets that run from the start of the text to its end. The inner ones begin a header.
-fn cuts_between_traces(text: [u8]) -> List<Int> {
-  var cuts: List<Int> = [0], at = text.size / piece_count
-  while text[at..].find_bytes("\ntrace ") is some(distance) {
-    at += distance + 1
-
-    // With no more words, the line names a function.
-    if text[at..].cut('\n').0.words().count() > 1 {
-      cuts.push(at)
-      at = min(at + text.size / piece_count, text.size)
-    }
-  }
-
-  cuts + [text.size]
-}
-
-fn parse_piece(text: [u8], ids: Map<[u8], Id>, function_count: Size) -> List<Trace> {
   // For each function, the number of the latest trace that lists it, counting from 1.
-  var listed_in = List.filled(function_count, 0)
+  var listed_in = List.filled(functions.size, 0)
   var traces = List<Trace>(), number = 0
+  text = file.strip_prefix("\u{feff}") else file
   for raw_line in text.split('\n') {
     number += 1
     line = raw_line.trim()
@@ -114,6 +74,8 @@ fn parse_piece(text: [u8], ids: Map<[u8], Id>, function_count: Size) -> List<Tra
     }
   }
 
+  if traces.is_empty() { fail NoTraces {} }
+  if not text.ends_with("\n") { fail BadLine { number, problem: :no_lf } }
   traces
 }
 

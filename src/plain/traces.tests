@@ -53,12 +53,10 @@ table Line | text: Str {
   blank    | ""
 }
 
-test "cutting the file into pieces changes nothing" (lines: List<Line>) {
+test "each header begins a trace, and only the first mistake is reported" (lines: List<Line>) {
   text = "trace first 1\n" + lines.map(line => "{line.text}\n").join("")
-  ids = Map.of_pairs([("main".bytes, Id(0)), ("trace".bytes, Id(2))])
-  expect parsed(text) == parse_piece(text, ids, 3)
+  expect parsed(text).size == 1 + lines.count(line => line is :header | :indented)
 
-  // The first mistake is the one that's reported, whichever piece it's in.
   number = text.count("\n") + 1
   _ = parsed(text + "mian\ntrace last 1\ndarw") catch BadLine(bad) {
     expect bad == BadLine { number, problem: :unknown_function("mian") }
