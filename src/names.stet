@@ -13,6 +13,7 @@ import masks
 import parallel
 import cpu/simd512
 import ./format { are_distinct }
+import ./line_bounds { are_lines, line_at, line_of }
 
 pub type Slot = u32
 
@@ -32,9 +33,6 @@ const free_key: Key = [0, 0, 0, 1]
 
 // The key of a longer name says where that is in its shard's `long_names`.
 fn long_key(start: Size, size: Size) -> Key { [0, u64(start), u64(size), 2] }
-
-// How many bytes have to follow the text that's passed to `find_lines`. They may be anything.
-pub const margin = 64
 
 // Lines are hashed this many at a time, in vectors.
 const batch_size = 64
@@ -228,7 +226,8 @@ inline fn Table.find_at(self, slot: Slot, name: [u8], probe: Key) -> Slot? {
 
 // Looks up many lines at once, so that their cache misses overlap. Line i runs from bounds[i] to
 // the LF or CR LF before bounds[i + 1]. It gets its slot in slots[i], or else i goes in `misses`.
-// A stray is a miss too, so a caller has to try those again with `find`.
+// A stray is a miss too, so a caller has to try those again with `find`. The text has to be
+// followed by line_bounds.margin more bytes.
 pub simd fn Names.find_lines(
   self,
   text: [u8],
@@ -403,75 +402,6 @@ simd fn Table.compare(
   }
 
   unequal
-}
-
-// Sets `bounds` to 0, and then the offset after each line feed in the first `size` bytes.
-pub simd fn find_line_bounds(text: [u8], size: Size, edit bounds: List<Size>) {
-  require size + margin <= text.size
-  claim bounds.size > 0 and bounds[0] == 0 and has_every_line(text, bounds, size)
-  claim are_lines(text, bounds) and every bound in bounds { bound <= size }
-
-  bounds.clear()
-  bounds.push(0)
-  for row in 0..size.ceil_div(64) {
-    invariant bounds.size > 0
-      and bounds[0] == 0
-      and has_every_line(text, bounds, min(64 * row, size))
-
-    at = 64 * row
-    var feeds = masks.bitmask_x64(k => text[at + k] == '\n')
-    if size - at < 64 { feeds &= (u64(1) << (size - at)) - 1 }
-    spec var next = at
-    while feeds != 0 {
-      invariant at <= next <= min(at + 64, size)
-      invariant every k in 0..64 {
-        has_bit(feeds, k) == (next <= at + k < size and text[at + k] == '\n')
-      }
-
-      feed = at + masks.first_set_bit(feeds)
-      prove every skipped in next..feed {
-        not has_bit(feeds, skipped - at) and text[skipped] != '\n'
-      }
-
-      bounds.push(feed + 1)
-      spec next = feed + 1
-      feeds = masks.clear_first_set_bit(feeds)
-    }
-  }
-}
-
-// Whether the text from each bound to the next is one line, with its line feed.
-pub spec fn are_lines(text: [u8], bounds: [Size]) -> Bool {
-  every line in 0..bounds.size - 1 { is_line(text, bounds[line], bounds[line + 1]) }
-}
-
-pub spec fn is_line(text: [u8], start: Int, next: Int) -> Bool {
-  0 <= start < next <= text.size
-    and text[next - 1] == '\n'
-    and every at in start..next - 1 { text[at] != '\n' }
-}
-
-spec fn has_every_line(text: [u8], bounds: [Size], end: Int) -> Bool {
-  are_lines(text, bounds)
-    and bounds.last() is some(last)
-    and last <= end <= text.size
-    and every at in last..end { text[at] != '\n' }
-    and format.is_rising(bounds)
-}
-
-// A line, without its LF or CR LF.
-pub spec fn line_of(text: [u8], bounds: [Size], line: Int) -> [u8] {
-  if not (0 <= line < bounds.size - 1 and bounds[line] < bounds[line + 1] <= text.size) {
-    return []
-  }
-
-  (start, end) = (bounds[line], bounds[line + 1] - 1)
-  if start < end and text[end - 1] == '\r' { text[start..end - 1] } else { text[start..end] }
-}
-
-inline fn line_at(text: [u8], start: Size, next: Size) -> [u8] {
-  line = text[start..next - 1]
-  line.strip_suffix("\r") else line
 }
 
 fn Table.has_long(self, slot: Slot, name: [u8]) -> Bool {

@@ -2,9 +2,9 @@ fn index_of(all: [Text]) -> (Names, List<Slot>) { index(all.map(name => name.byt
 
 // Looks up each line as a reader of traces does.
 fn Names.find_each(self, lines: [Text], ending: Str) -> List<Slot?> {
-  text = concat([lines.map(line => line + ending).join(""), "\n".repeat(margin)])
+  text = concat([lines.map(line => line + ending).join(""), "\n".repeat(line_bounds.margin)])
   var bounds = List<Size>(), slots = List.filled(lines.size, Slot(0)), misses = List<Size>()
-  find_line_bounds(text, text.size - margin, edit bounds)
+  line_bounds.find(text, text.size - line_bounds.margin, edit bounds)
   @find_lines(text, bounds, edit slots, edit misses)
   expect misses.all(line => @find(lines[line]) is none or @strays.has(lines[line].bytes))
   List.filled_by(lines.size, line => if misses.has(line) {

@@ -15,6 +15,7 @@ part proofs/lines, proofs/pieces
 import cores
 import ./format
 import ./input { Input }
+import ./line_bounds
 import ./names { Names, Slot }
 import ./slot_set { Packer, SlotSet }
 import ./trace_format { headers, is_header, is_line_start, lines_between }
@@ -296,7 +297,7 @@ fn read_piece(
     }
 
     size = load(file, at, wanted, edit buffer)
-    names.find_line_bounds(buffer, size, edit bounds)
+    line_bounds.find(buffer, size, edit bounds)
     line_count = bounds[..bounds.size - 1].partition_point(bound => at + bound < end)
     wanted = if line_count == 0 { 2 * wanted } else { buffer_size }
     bounds.truncate(line_count + 1)
@@ -343,7 +344,7 @@ fn load(file: Input, at: Size, wanted: Size, edit buffer: List<u8>) -> Size {
   }
 
   size = min(wanted, file.size() - at)
-  buffer.grow_to(size + 1 + names.margin, 0)
+  buffer.grow_to(size + 1 + line_bounds.margin, 0)
   file.fill(at, edit buffer[..size])
   if at + size < file.size() { return size }
   buffer[size] = '\n'
@@ -362,10 +363,10 @@ fn Piece.add_lines(
   edit used: List<Slot>,
 ) fails Problem {
   proved require has_function_names(known), @is_right(known, used)
-  proved require names.are_lines(text, bounds), bounds.size == slots.size + 1
+  proved require line_bounds.are_lines(text, bounds), bounds.size == slots.size + 1
   proved require format.is_rising(misses), every line in misses { line < slots.size }
   proved require every line in 0..slots.size {
-    misses.has(line) or known.has(names.line_of(text, bounds, line), slots[line])
+    misses.has(line) or known.has(line_bounds.line_of(text, bounds, line), slots[line])
   }
 
   claim if succeeds {
@@ -376,7 +377,7 @@ fn Piece.add_lines(
     misses.has(line) or known.has(trimmed_line(text, bounds, line), slots[line])
   } by {
     if not misses.has(line) {
-      is_no_header(known, names.line_of(text, bounds, line), slots[line])
+      is_no_header(known, line_bounds.line_of(text, bounds, line), slots[line])
     }
   }
 

@@ -20,7 +20,7 @@ spec fn trimmed_line(text: [u8], bounds: [Size], line: Int) -> [u8] {
 }
 
 proof fn missed_line(text: [u8], bounds: [Size], line: Int) {
-  require names.are_lines(text, bounds), 0 <= line < bounds.size - 1
+  require line_bounds.are_lines(text, bounds), 0 <= line < bounds.size - 1
   claim text[bounds[line]..bounds[line + 1]].trim() == trimmed_line(text, bounds, line)
   claim every byte in trimmed_line(text, bounds, line) { byte != '\n' }
 }
@@ -55,7 +55,7 @@ proof fn buffered_lines(
   end: Int,
 ) {
   require is_loaded(buffer, size, file, at), is_line_start(file, at), at < end <= file.size
-  require names.are_lines(buffer, bounds),
+  require line_bounds.are_lines(buffer, bounds),
     0 <= count < bounds.size,
     bounds[0] == 0,
     bounds[count] <= size
