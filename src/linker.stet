@@ -158,7 +158,7 @@ fn mend_pointers(placed: Placement, edit pointers: [u8]) {
     }
 
     at = word_size * index
-    placement.store_word(edit pointers, at, placed.destination(pointers.load_le32(at)))
+    machine.store_word(edit pointers, at, placed.destination(pointers.load_le32(at)))
   }
 }
 

@@ -6,6 +6,8 @@
 
 must not panic
 
+import ./format { word_at }
+
 pub const word_size = 4
 
 // The plain instruction that ends every function.
@@ -71,4 +73,15 @@ pub inline fn operand_of(word: u32) -> u32 {
   claim result == word - word % 4
 
   word & ~kind_mask
+}
+
+pub inline fn store_word(edit bytes: [u8], at: Int, word: u32) {
+  require 0 <= at <= bytes.size - word_size
+  proved require at % word_size == 0
+  claim word_at(bytes, at) == word
+  claim every other in 0..bytes.size {
+    if other % word_size == 0 and other != at { word_at(bytes, other) == word_at(old bytes, other) }
+  }
+
+  bytes.store_le32(at, word)
 }

@@ -236,7 +236,7 @@ pub simd fn Placement.mend(self, edit code: [u8], first: Size, end: Size) {
       regions[index],
       mended,
     )
-    store_word(edit code, reference.offset, mended)
+    machine.store_word(edit code, reference.offset, mended)
   }
 
   prove every position in first..end {
@@ -264,16 +264,6 @@ inline fn origin(word: u32, at: Address) -> Address {
   claim result == if word % 4 is 1 | 2 { at } else { 0 }
 
   u32(Int(machine.is_jump(word))) * at
-}
-
-pub inline fn store_word(edit bytes: [u8], at: Int, word: u32) {
-  proved require at % word_size == 0
-  claim word_at(bytes, at) == word
-  claim every other in 0..bytes.size {
-    if other % word_size == 0 and other != at { word_at(bytes, other) == word_at(old bytes, other) }
-  }
-
-  bytes.store_le32(at, word)
 }
 
 // Leaves out a function's jumps within itself, since their distances don't change.
