@@ -43,16 +43,16 @@ const nobody = Candidate { gain: Int.min_value(), member: 0 }
 pub fn Candidate.exists(self) -> Bool { @gain != nobody.gain }
 
 // `waiting` has a bit for each member that's still in each side's queue. The tile's blocks are
-// those from `first_block` up to `end_block` in its section.
+// those from `first_block` up to `end_block` in its panel.
 data Tile { waiting: [u32; 2], is_scored: Bool, first_block: u32, end_block: u32 }
 
-// The tiles of a large group are in sections of this many, which are worked on in parallel.
-const section_tiles = 256
+// The tiles of a large group are in panels of this many, which are worked on in parallel.
+const panel_tiles = 256
 
 // In a larger group few tiles are ever scored, so their words aren't worth keeping.
 const max_members_to_keep_words = 32 * 1024
 
-data Section {
+data Panel {
   tiles: List<Tile>,
   gains: List<[Int; tile_size]>,  // One for each tile.
   blocks: List<Block>,
@@ -64,7 +64,7 @@ data Section {
 }
 
 pub type Candidates {
-  sections: List<Section>,
+  panels: List<Panel>,
 
   // A knockout tournament for each side. Node n has the better of nodes 2n and 2n + 1, and the
   // second half has each tile's best.
@@ -73,20 +73,20 @@ pub type Candidates {
 
 pub fn Candidates.new(group: Group) -> Candidates {
   tile_count = group.members.size.ceil_div(tile_size)
-  var sections = List<Section>()
-  if tile_count <= section_tiles {
-    sections.push(Section(group, 0, tile_count))
+  var panels = List<Panel>()
+  if tile_count <= panel_tiles {
+    panels.push(Panel(group, 0, tile_count))
   } else {
-    sections = parallel.filled_by(tile_count.ceil_div(section_tiles), index => {
-      Section(group, index * section_tiles, min((index + 1) * section_tiles, tile_count))
+    panels = parallel.filled_by(tile_count.ceil_div(panel_tiles), index => {
+      Panel(group, index * panel_tiles, min((index + 1) * panel_tiles, tile_count))
     })
   }
 
   leaf_count = 1 << (tile_count - 1).bit_width()
-  Candidates { sections, winners: List.filled(2 * leaf_count, [nobody; 2]) }
+  Candidates { panels, winners: List.filled(2 * leaf_count, [nobody; 2]) }
 }
 
-simd fn Section.new(group: Group, first_tile: Size, end_tile: Size) -> Section {
+simd fn Panel.new(group: Group, first_tile: Size, end_tile: Size) -> Panel {
   var tiles = List<Tile>(), blocks = List<Block>()
   tiles.reserve_exact(end_tile - first_tile)
   var is_present = List.filled(group.bands.size.ceil_div(64), [false; 64])
@@ -128,7 +128,7 @@ simd fn Section.new(group: Group, first_tile: Size, end_tile: Size) -> Section {
   }
 
   keeps_words = group.members.size <= max_members_to_keep_words
-  var section = Section {
+  var panel = Panel {
     gains: List.filled(tiles.size, [0; tile_size]),
     words: List.filled(if keeps_words { blocks.size } else { 0 }, [u64(0); tile_size]),
     keeps_words,
@@ -137,19 +137,19 @@ simd fn Section.new(group: Group, first_tile: Size, end_tile: Size) -> Section {
     blocks,
   }
 
-  for index in 0..section.tiles.size {
-    first = section.set_words(index, entries_in(group, first_tile + index))
-    tile = section.tiles[index]
-    for k, edit block in section.blocks[tile.first_block..tile.end_block] {
-      block.summarize(section.words[first + k])
+  for index in 0..panel.tiles.size {
+    first = panel.set_words(index, entries_in(group, first_tile + index))
+    tile = panel.tiles[index]
+    for k, edit block in panel.blocks[tile.first_block..tile.end_block] {
+      block.summarize(panel.words[first + k])
     }
   }
 
-  section
+  panel
 }
 
 // Puts a tile's entries in the words of its blocks, and returns where the first of those is.
-inline fn Section.set_words(edit self, index: Size, entries: [Entry]) -> Size {
+inline fn Panel.set_words(edit self, index: Size, entries: [Entry]) -> Size {
   tile = @tiles[index]
   blocks = @blocks[tile.first_block..tile.end_block]
   if blocks.is_empty() { return 0 }
@@ -186,17 +186,17 @@ inline fn entries_in(group: Group, tile: Size) -> [Entry] {
 pub fn Candidates.restart(edit self, group: Group, sides: [[u32; 2]], pulls: [Pulls]) {
   leaf_count = @winners.size / 2
   edit leaves = @winners[leaf_count..]
-  edit sections = @sections[..]
-  if sections.size == 1 {
-    sections[0].restart(0, group, sides, pulls, edit leaves)
+  edit panels = @panels[..]
+  if panels.size == 1 {
+    panels[0].restart(0, group, sides, pulls, edit leaves)
   } else {
-    parallel.each_index(sections.size, index => {
-      sections[index].restart(
-        index * section_tiles,
+    parallel.each_index(panels.size, index => {
+      panels[index].restart(
+        index * panel_tiles,
         group,
         sides,
         pulls,
-        edit leaves.chunk(index, section_tiles),
+        edit leaves.chunk(index, panel_tiles),
       )
     })
   }
@@ -210,7 +210,7 @@ pub fn Candidates.restart(edit self, group: Group, sides: [[u32; 2]], pulls: [Pu
   }
 }
 
-simd fn Section.restart(
+simd fn Panel.restart(
   edit self,
   first_tile: Size,
   group: Group,
@@ -246,7 +246,7 @@ pub simd fn Candidates.remove_first(edit self, side: Int, group: Group, pulls: [
 
   member = Size(@first(side).member)
   tile = member / tile_size
-  edit waiting = @sections[tile / section_tiles].tiles[tile % section_tiles].waiting[side]
+  edit waiting = @panels[tile / panel_tiles].tiles[tile % panel_tiles].waiting[side]
   waiting &= ~(u32(1) << (member % tile_size))
   @replay(tile, side)
   if @first(side).member < 0 { @settle(side, group, pulls) }
@@ -258,9 +258,9 @@ simd fn Candidates.settle(edit self, side: Int, group: Group, pulls: [Pulls]) {
 
   while @first(side).member < 0 {
     tile = Size(-1 - @first(side).member)
-    edit section = @sections[tile / section_tiles]
-    if not section.tiles[tile % section_tiles].is_scored {
-      section.score(tile % section_tiles, entries_in(group, tile), pulls)
+    edit panel = @panels[tile / panel_tiles]
+    if not panel.tiles[tile % panel_tiles].is_scored {
+      panel.score(tile % panel_tiles, entries_in(group, tile), pulls)
     }
 
     @replay(tile, side)
@@ -269,7 +269,7 @@ simd fn Candidates.settle(edit self, side: Int, group: Group, pulls: [Pulls]) {
 
 // Updates the tournament after a change to one tile.
 inline fn Candidates.replay(edit self, tile: Size, side: Int) {
-  var node = @winners.size / 2 + tile, best = @sections[tile / section_tiles].best(tile, side)
+  var node = @winners.size / 2 + tile, best = @panels[tile / panel_tiles].best(tile, side)
   while node > 1 {
     @winners[node][side] = best
     rival = @winners[node ^ 1][side]
@@ -293,8 +293,8 @@ inline fn Candidates.play(edit self, node: Size, side: Int) {
 }
 
 // `tile` is the tile's number in the whole group.
-inline fn Section.best(self, tile: Size, side: Int) -> Candidate {
-  (waiting, gains) = (@tiles[tile % section_tiles].waiting[side], @gains[tile % section_tiles])
+inline fn Panel.best(self, tile: Size, side: Int) -> Candidate {
+  (waiting, gains) = (@tiles[tile % panel_tiles].waiting[side], @gains[tile % panel_tiles])
   if waiting == 0 { return nobody }
   var most = [nobody.gain; 8]
   for row in 0..4 {
@@ -313,7 +313,7 @@ inline fn Section.best(self, tile: Size, side: Int) -> Candidate {
 }
 
 // Works out every member's gain. This has to come before any of them leaves its queue.
-simd fn Section.score(edit self, index: Size, entries: [Entry], pulls: [Pulls]) {
+simd fn Panel.score(edit self, index: Size, entries: [Entry], pulls: [Pulls]) {
   tile = @tiles[index]
   first: Size = if @keeps_words { tile.first_block } else { @set_words(index, entries) }
   (blocks, words) = (@blocks[tile.first_block..tile.end_block], @words[first..])

@@ -27,10 +27,10 @@ pub data Inputs {
   new_names: List<Name>,
 }
 
-pub data Tally { kept: Size, renamed: Size, gone: Size, added: Size }
+pub data Changes { kept: Size, renamed: Size, gone: Size, added: Size }
 
 // The numbers that `carry` prints.
-pub data Summary { launches: List<Launch>, by_trace: List<Tally>, whole: Tally }
+pub data Summary { launches: List<Launch>, by_trace: List<Changes>, whole: Changes }
 
 pub spec fn are_listed(listed: [Listed], found: [Trace], slots: [Slot]) -> Bool {
   opaque
@@ -261,18 +261,18 @@ pub fn summarize(listed: [Listed], carried: [Listed], matched: Matching) -> Summ
 
   by_trace = parallel.filled_by(listed.size, index => {
     fates = listed[index].functions.map(id => matched.fates[id])
-    tally(fates, carried[index].functions.count(id => matched.is_added[id]))
+    count_changes(fates, carried[index].functions.count(id => matched.is_added[id]))
   })
 
   Summary {
     launches: listed.map(trace => trace.launch),
     by_trace,
-    whole: tally(matched.fates, matched.is_added.count(is_added => is_added)),
+    whole: count_changes(matched.fates, matched.is_added.count(is_added => is_added)),
   }
 }
 
-fn tally(fates: [Fate], added: Size) -> Tally {
-  Tally {
+fn count_changes(fates: [Fate], added: Size) -> Changes {
+  Changes {
     kept: fates.count(fate => fate is :kept(_)),
     renamed: fates.count(fate => fate is :renamed(_)),
     gone: fates.count(fate => fate is :gone),

@@ -214,12 +214,12 @@ pub simd fn Group.subgroup(self, members: [u32], counts: [Tally], others: Int) -
   claim result.ids() == @ids_of(members) and every member in members { member < @members.size }
 
   (size, other_size) = (u32(members.size), F64(@members.size - members.size))
-  var traces = List<Band>(), fates = List<Fate>(), trace_count = 0
+  var traces = List<Band>(), kept_traces = List<KeptTraces>(), trace_count = 0
   traces.reserve_exact(@bands.size)
   for index, old_band in @bands {
     kept = counts[index]
     live = masks.bitmask_x64(k => (kept[k] > 0) & (kept[k] < size))
-    fates.push(Fate { live, band: u32(traces.size) })
+    kept_traces.push(KeptTraces { live, band: u32(traces.size) })
     if live == 0 { continue }
 
     trace_count += live.count_ones()
@@ -238,30 +238,34 @@ pub simd fn Group.subgroup(self, members: [u32], counts: [Tally], others: Int) -
   // Renumbering the traces is slow, so it waits until it would save a third of the bands.
   picked = members.map(member => @members[member])
   if trace_count > 0 and 3 * trace_count.ceil_div(band_size) <= 2 * traces.size {
-    (entries, bounds) = @packed_entries(members, fates)
+    (entries, bounds) = @packed_entries(members, kept_traces)
     Group { members: picked, bands: packed_bands(traces, trace_count), entries, bounds }
   } else {
-    (entries, bounds) = @masked_entries(members, fates)
+    (entries, bounds) = @masked_entries(members, kept_traces)
     Group { members: picked, bands: traces, entries, bounds }
   }
 }
 
 // Which of a band's traces a subgroup keeps, and the band's number there if they aren't renumbered.
-data Fate { live: u64, band: u32 }
+data KeptTraces { live: u64, band: u32 }
 
 fn Group.entry_count(self, members: [u32]) -> Size {
   members.sum(member => @bounds[Int(member) + 1] - @bounds[member])
 }
 
 // Returns the members' entries without the traces that are dropped, and the bounds of those.
-fn Group.masked_entries(self, members: [u32], fates: [Fate]) -> (List<Entry>, List<Size>) {
+fn Group.masked_entries(
+  self,
+  members: [u32],
+  kept_traces: [KeptTraces],
+) -> (List<Entry>, List<Size>) {
   var entries = List<Entry>(), bounds = List<Size>.filled(members.size + 1, 0)
   entries.reserve_exact(@entry_count(members))
   for number, member in members {
     for entry in @entries_of(member) {
-      fate = fates[entry.band()]
-      bits = entry.bits() & fate.live
-      if bits != 0 { entries.push(Entry(bits, fate.band, number)) }
+      kept = kept_traces[entry.band()]
+      bits = entry.bits() & kept.live
+      if bits != 0 { entries.push(Entry(bits, kept.band, number)) }
     }
 
     bounds[number + 1] = entries.size
@@ -271,11 +275,15 @@ fn Group.masked_entries(self, members: [u32], fates: [Fate]) -> (List<Entry>, Li
 }
 
 // The same, but with the traces renumbered so that there are no gaps between them.
-simd fn Group.packed_entries(self, members: [u32], fates: [Fate]) -> (List<Entry>, List<Size>) {
+simd fn Group.packed_entries(
+  self,
+  members: [u32],
+  kept_traces: [KeptTraces],
+) -> (List<Entry>, List<Size>) {
   var packings = List<Packing>(), trace_count: Size = 0
-  for fate in fates {
-    packings.push(Packing(fate.live, trace_count))
-    trace_count += fate.live.count_ones()
+  for kept in kept_traces {
+    packings.push(Packing(kept.live, trace_count))
+    trace_count += kept.live.count_ones()
   }
 
   room = min(2 * @entry_count(members), members.size * trace_count.ceil_div(band_size)) + 1

@@ -49,10 +49,12 @@ pub type Names {
 }
   claim is_index(@hashed, @strays, @all, @slots)
 
-data Table { shape: Shape, pilots: List<u8>, keys: List<Key>, long_names: List<List<u8>> }
-  where pilots.size == shape.buckets, keys.size == shape.slots(), long_names.size == shape.shards()
+data Table { dimensions: Dimensions, pilots: List<u8>, keys: List<Key>, long_names: List<List<u8>> }
+  where pilots.size == dimensions.buckets,
+    keys.size == dimensions.slots(),
+    long_names.size == dimensions.shards()
 
-data Shape { buckets: u32, slots_per_shard: u32 }
+data Dimensions { buckets: u32, slots_per_shard: u32 }
   where 1 <= buckets <= max_names / names_per_bucket + 1,
     1 <= slots_per_shard <= max_slots_per_shard
 
@@ -149,25 +151,29 @@ fn Table.of(all: [[u8]], hashes: [u64]) -> Table {
   require all.size <= max_names, hashes.size == all.size
   claim never panics
 
-  shape = Shape.holding(all.size)
-  var ids = List.filled(shape.shards(), List<u32>())
+  dimensions = Dimensions.holding(all.size)
+  var ids = List.filled(dimensions.shards(), List<u32>())
   for id, code in hashes {
     invariant every list in ids {
       list.size <= id and every other in list { other < id }
     }
 
     invariant every shard, list in ids {
-      every other in list { shape.bucket(hashes[other]) / buckets_per_shard == shard }
+      every other in list {
+        dimensions.bucket(hashes[other]) / buckets_per_shard == shard
+      }
     }
 
-    ids[shape.bucket(code) / buckets_per_shard].push(u32(id))
+    ids[dimensions.bucket(code) / buckets_per_shard].push(u32(id))
   }
 
-  var keys = List.filled(shape.slots(), [u64(0); 4]), pilots = List.filled(shape.buckets, u8(0))
+  var keys = List.filled(dimensions.slots(), [u64(0); 4])
+  var pilots = List.filled(dimensions.buckets, u8(0))
   var long_names = List.filled(ids.size, List<u8>())
-  slots_per_shard = Int(shape.slots_per_shard)
+  slots_per_shard = Int(dimensions.slots_per_shard)
   parallel.each_index(ids.size, shard => {
-    owners = place(ids[shard], hashes, shape, edit pilots.chunk_up_to(shard, buckets_per_shard))
+    owners =
+      place(ids[shard], hashes, dimensions, edit pilots.chunk_up_to(shard, buckets_per_shard))
     edit shard_keys = keys.chunk(shard, slots_per_shard)
     edit shard_names = long_names[shard]
     for slot, owner in owners {
@@ -175,12 +181,12 @@ fn Table.of(all: [[u8]], hashes: [u64]) -> Table {
     }
   })
 
-  Table { shape, pilots, keys, long_names }
+  Table { dimensions, pilots, keys, long_names }
 }
 
 fn Table.free_others(edit self, is_taken: [Bool]) {
   require is_taken.size == @keys.size
-  claim @shape == old @shape and @pilots == old @pilots and @long_names == old @long_names
+  claim @dimensions == old @dimensions and @pilots == old @pilots and @long_names == old @long_names
   claim every slot, taken in is_taken {
     @keys[slot] == if taken { (old @keys)[slot] } else { free_key }
   }
@@ -375,11 +381,11 @@ simd fn Table.slots_for(
     for k in 0..8 { codes[8 * row + k] = scramble(sums[k]) }
   }
 
-  (shape, pilots) = (@shape, @pilots[..])
+  (dimensions, pilots) = (@dimensions, @pilots[..])
   var buckets = [u64(0); batch_size], chosen = [u8(0); batch_size]
-  for k in 0..batch_size { buckets[k] = shape.bucket(codes[k]) }
+  for k in 0..batch_size { buckets[k] = dimensions.bucket(codes[k]) }
   for k, bucket in buckets[..count] { chosen[k] = pilots[bucket] }
-  for k in 0..batch_size { slots[k] = shape.slot(codes[k], chosen[k]) }
+  for k in 0..batch_size { slots[k] = dimensions.slot(codes[k], chosen[k]) }
 }
 
 // Returns a bit for each slot that doesn't hold its probe, and starts to fetch the next slots.
@@ -421,37 +427,37 @@ fn Table.long_name(self, slot: Slot) -> [u8]? {
   key = @keys[slot]
   (start, size) = (try Size.of(key[1]), try Size.of(key[2]))
   if key != long_key(start, size) { return none }
-  @long_names[slot / @shape.slots_per_shard].slice(start, start + size)
+  @long_names[slot / @dimensions.slots_per_shard].slice(start, start + size)
 }
 
 inline fn Table.slot_for(self, code: u64) -> Slot {
   claim never panics
   claim result < @keys.size
 
-  @shape.slot(code, @pilots[@shape.bucket(code)])
+  @dimensions.slot(code, @pilots[@dimensions.bucket(code)])
 }
 
-inline fn Shape.slot(self, code: u64, pilot: u8) -> Slot {
+inline fn Dimensions.slot(self, code: u64, pilot: u8) -> Slot {
   Slot(@bucket(code) / buckets_per_shard * @slots_per_shard + @spot(code, pilot))
 }
 
 // A tenth of the slots stay free, so that the last buckets still find room.
-fn Shape.holding(count: Size) -> Shape {
+fn Dimensions.holding(count: Size) -> Dimensions {
   require count <= max_names
 
   buckets = count / names_per_bucket + 1
   slots_per_shard = min(buckets, buckets_per_shard) * names_per_bucket * 10 / 9
-  Shape { buckets: u32(buckets), slots_per_shard: u32(slots_per_shard) }
+  Dimensions { buckets: u32(buckets), slots_per_shard: u32(slots_per_shard) }
 }
 
-fn Shape.shards(self) -> Size { Int(@buckets).ceil_div(buckets_per_shard) }
+fn Dimensions.shards(self) -> Size { Int(@buckets).ceil_div(buckets_per_shard) }
 
-fn Shape.slots(self) -> Size { @shards() * @slots_per_shard }
+fn Dimensions.slots(self) -> Size { @shards() * @slots_per_shard }
 
-inline fn Shape.bucket(self, code: u64) -> u64 { ((code >> 32) * @buckets) >> 32 }
+inline fn Dimensions.bucket(self, code: u64) -> u64 { ((code >> 32) * @buckets) >> 32 }
 
 // Where a pilot sends a hash, within its shard.
-inline fn Shape.spot(self, code: u64, pilot: u8) -> u64 {
+inline fn Dimensions.spot(self, code: u64, pilot: u8) -> u64 {
   claim result < @slots_per_shard
 
   mixed = ((code & 0xffff_ffff) ^ ((u64(pilot) * 0x2722_0a95) & 0xffff_ffff)) * 0x9e37_79b1
@@ -459,30 +465,30 @@ inline fn Shape.spot(self, code: u64, pilot: u8) -> u64 {
 }
 
 // Chooses one shard's pilots. Returns the id in each of its slots. Some ids may get none.
-fn place(ids: [u32], hashes: [u64], shape: Shape, edit pilots: [u8]) -> List<u32?> {
+fn place(ids: [u32], hashes: [u64], dimensions: Dimensions, edit pilots: [u8]) -> List<u32?> {
   proved require ids.size <= max_names
   proved require every id in ids {
-    id < hashes.size and shape.bucket(hashes[id]) % buckets_per_shard < pilots.size
+    id < hashes.size and dimensions.bucket(hashes[id]) % buckets_per_shard < pilots.size
   }
 
   claim never panics
-  claim result.size == shape.slots_per_shard and are_below(result, hashes.size)
+  claim result.size == dimensions.slots_per_shard and are_below(result, hashes.size)
 
   var entries = ids.map(id => (hashes[id], id))
-  entries.sort_by_int(entry => Int(shape.bucket(entry.0)))
+  entries.sort_by_int(entry => Int(dimensions.bucket(entry.0)))
 
   // The fullest buckets are the hardest to fit, so they go first.
-  var buckets = entries.chunks_by(entry => shape.bucket(entry.0))
+  var buckets = entries.chunks_by(entry => dimensions.bucket(entry.0))
   buckets.sort_by_int(bucket => -bucket.size)
 
-  var owners = List<u32?>.filled(shape.slots_per_shard, none)
+  var owners = List<u32?>.filled(dimensions.slots_per_shard, none)
   for bucket in buckets {
     prove bucket.size > 0 and every entry in bucket {
       entries.has(entry) and ids.has(entry.1) and entry.0 == hashes[entry.1]
     }
 
-    if take_spots(bucket, shape, edit owners) is some(pilot) {
-      pilots[shape.bucket(bucket[0].0) % buckets_per_shard] = pilot
+    if take_spots(bucket, dimensions, edit owners) is some(pilot) {
+      pilots[dimensions.bucket(bucket[0].0) % buckets_per_shard] = pilot
     }
   }
 
@@ -496,8 +502,8 @@ spec fn are_below(owners: [u32?], count: Int) -> Bool {
 }
 
 // Returns the first pilot that gives each of a bucket's names a free slot, and takes those slots.
-fn take_spots(bucket: [(u64, u32)], shape: Shape, edit owners: [u32?]) -> u8? {
-  proved require owners.size == shape.slots_per_shard
+fn take_spots(bucket: [(u64, u32)], dimensions: Dimensions, edit owners: [u32?]) -> u8? {
+  proved require owners.size == dimensions.slots_per_shard
   claim never panics
   claim every spot, owner in owners {
     owner is none or owner == (old owners)[spot] or any entry in bucket { owner == entry.1 }
@@ -506,20 +512,23 @@ fn take_spots(bucket: [(u64, u32)], shape: Shape, edit owners: [u32?]) -> u8? {
   for number in 0..256 {
     pilot = u8(number)
     var clashes = 0
-    for (code, _) in bucket { clashes += Int(owners[shape.spot(code, pilot)] is not none) }
+    for (code, _) in bucket {
+      clashes += Int(owners[dimensions.spot(code, pilot)] is not none)
+    }
+
     if clashes > 0 { continue }
 
     // The names may still clash with each other.
     var taken = 0
     for (code, id) in bucket {
-      edit owner = owners[shape.spot(code, pilot)]
+      edit owner = owners[dimensions.spot(code, pilot)]
       if owner is not none { break }
       owner = id
       taken += 1
     }
 
     if taken == bucket.size { return pilot }
-    for (code, _) in bucket[..taken] { owners[shape.spot(code, pilot)] = none }
+    for (code, _) in bucket[..taken] { owners[dimensions.spot(code, pilot)] = none }
   }
 
   none

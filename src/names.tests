@@ -32,7 +32,7 @@ test "each name has its own slot, and nothing else has one" (drawn: List<(u8, u8
 test "a table of several shards has few strays" {
   all = List.filled_by(20_000, id => "{"module.".repeat(id % 7)}f{id}")
   (names, slots) = index_of(all)
-  expect names.hashed.shape.shards() > 1 and names.strays.size < 100
+  expect names.hashed.dimensions.shards() > 1 and names.strays.size < 100
   expect Set.of(slots).size == all.size
   for id, found in names.find_each(all, "\n") { expect found == slots[id] }
 }

@@ -2,16 +2,19 @@
 
 import io
 import unicode
-import ./carry { Summary, Tally }
+import ./carry { Summary, Changes }
 import ./pages { Counts }
 import ./traces { Launch }
 
-pub data Column { title: Text, counts: Counts }
+pub data TitledCounts { title: Text, counts: Counts }
 
 pub fn print(text: Str) { io.with_stdout(add => add(text)) }
 
 pub fn comparison(launches: [Launch], before: Counts, after: Counts) -> Text {
-  columns = [Column { title: "before", counts: before }, Column { title: "after", counts: after }]
+  columns = [
+    TitledCounts { title: "before", counts: before },
+    TitledCounts { title: "after", counts: after },
+  ]
   page_table(launches, columns) + verdict(before.weighted_total, after.weighted_total)
 }
 
@@ -26,7 +29,7 @@ fn verdict(before: i128, after: i128) -> Text {
 }
 
 // Returns a row for each trace and one for the weighted total, with a column for each count.
-pub fn page_table(launches: [Launch], columns: [Column]) -> Text {
+pub fn page_table(launches: [Launch], columns: [TitledCounts]) -> Text {
   var rows = [row("trace", "weight", columns.map(column => column.title))].list()
   for index, trace in launches {
     cells = columns.map(column => "{column.counts.by_trace[index]}")
@@ -40,12 +43,12 @@ pub fn page_table(launches: [Launch], columns: [Column]) -> Text {
 pub fn carried(summary: Summary) -> Text {
   var rows = [row("trace", "weight", ["kept", "renamed", "gone", "added"])].list()
   for index, trace in summary.launches {
-    tally = summary.by_trace[index]
-    cells = [tally.kept, tally.renamed, tally.gone, tally.added].map(count => "{count}")
+    changes = summary.by_trace[index]
+    cells = [changes.kept, changes.renamed, changes.gone, changes.added].map(count => "{count}")
     rows.push(row(trace.name, "{trace.weight}", cells))
   }
 
-  Tally { kept, renamed, gone, added } = summary.whole
+  Changes { kept, renamed, gone, added } = summary.whole
   lined_up(rows) + "functions: {kept} kept, {renamed} renamed, {gone} gone, {added} added\n"
 }
 

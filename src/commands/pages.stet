@@ -5,7 +5,7 @@ import /src/build { Build }
 import /src/input
 import /src/pages { Counts, PageSize }
 import /src/promises
-import /src/report { Column }
+import /src/report { TitledCounts }
 import /src/traces { Launch }
 import /src/usage { Usage }
 import ./inputs { TracedImage }
@@ -18,7 +18,7 @@ pub Options is cli.Cli { page_size as "--page-size BYTES" }
 
 pub fn run(image_name: cli.File, traces_name: cli.File, options: Options) {
   (launches, counts) = count_pages(image_name, traces_name, options)
-  report.print(report.page_table(launches, [Column { title: "pages", counts }]))
+  report.print(report.page_table(launches, [TitledCounts { title: "pages", counts }]))
 }
 
 fn count_pages(

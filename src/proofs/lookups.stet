@@ -89,7 +89,7 @@ proof fn freeing_makes_an_index(
   found: [Slot?],
   slots: [Slot],
 ) {
-  require after.shape == before.shape,
+  require after.dimensions == before.dimensions,
     after.pilots == before.pilots,
     after.long_names == before.long_names
   require is_taken.size == before.keys.size,
