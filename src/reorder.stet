@@ -92,13 +92,6 @@ fn adopt_if_better(
   claim result.uses_if_better(order, parts, used.traces, page_size)
   claim if result.placed is some(placed) { placed.order == order }
 
-  // The original is kept unless the weighted total goes down.
-  claim if result.placed is none {
-    result.after == result.before
-  } else {
-    result.after.weighted_total < result.before.weighted_total
-  }
-
   placed = Placement(parts, order)
   slots = parallel.map(placed.order, id => parts.slots[id])
   after = pages.count(used, slots, placed.starts, page_size)

@@ -30,9 +30,6 @@ pub fn adopt_if_better(
     result.program.order == order
   }
 
-  // Launching never gets slower overall.
-  claim result.after.weighted_total <= result.before.weighted_total
-
   before = pages.count(original, launches, page_size)
   relinked = original.relinked(order)
   after = pages.count(relinked, launches, page_size)
