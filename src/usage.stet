@@ -116,8 +116,7 @@ pub inline fn Usage.entries_of(self, slot: Slot) -> [Entry] {
   claim are_entries(result, @traces, @numbers, slot)
 
   block = @blocks[slot / block_slots]
-  entries = block.entries[block.bounds[slot % block_slots]..block.bounds[slot % block_slots + 1]]
-  entries
+  block.entries[block.bounds[slot % block_slots]..block.bounds[slot % block_slots + 1]]
 }
 
 // Slots are in no useful order, so a loop that has reached slots[k] should fetch some later ones.
@@ -346,8 +345,7 @@ fn Block.across(columns: [Column], block: Size) -> Block {
     }
   }
 
-  made = Block { entries, bounds }
-  made
+  Block { entries, bounds }
 }
 
 inline fn count_places(places: [u16], edit counts: [u32]) {
