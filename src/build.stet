@@ -4,11 +4,11 @@
 
 import ./carrying
 import ./format
+import ./id_lists
 import ./image { Id }
 import ./input { Input }
 import ./layout { Layout }
 import ./machine { Address, word_size }
-import ./id_lists
 
 pub data Build { file: Input, parts: Layout }
 

@@ -6,13 +6,13 @@ import parallel
 import ./build { Name }
 import ./carrying
 import ./format
+import ./id_lists
 import ./image { Id }
 import ./matching { Fate, Matching }
 import ./names { Slot }
 import ./output { Output }
 import ./trace_format { headers, is_header }
 import ./traces { Launch, Trace }
-import ./id_lists
 
 pub type Depth = Int where 0 <= it <= 1000
 pub type Percent = Int where 0 <= it <= 100

@@ -9,11 +9,11 @@ import masks
 import parallel
 import ./bands { Entry, Tally, band_size, no_entry }
 import ./format
+import ./id_lists
 import ./image { Id }
 import ./layout { Layout }
 import ./packing { Packing }
 import ./usage { Usage }
-import ./id_lists
 
 // How many functions are enough to be worth a core's attention.
 const part_size = 1024

@@ -7,8 +7,8 @@
 part plain/relink, plain/same_program, proofs/code_size, proofs/parts
 
 import ./format
-import ./machine { Address, word_size }
 import ./id_lists
+import ./machine { Address, word_size }
 
 pub const code_start = 24
 

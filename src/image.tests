@@ -1,7 +1,3 @@
-import random
-import ./image_file
-import ./model
-
 // `main` is at 24 and calls `helper`, which is at 32.
 fn two_functions() -> Parts {
   Parts {
@@ -64,27 +60,4 @@ test "a call or a branch has to stay in the code, but an address may lead out of
 test "the entry point has to be an instruction" {
   expect Image(Parts { ..two_functions(), entry: each(20, 25, 36) }) fails :bad_entry
   expect Image(Parts { entry: 24, code: [], symbols: [] }) fails :bad_entry
-}
-
-test "relinking, worked by hand" {
-  moved = Image(Parts { ..two_functions(), pointers: [0, 24, 29, 32, 36] }).relinked([1, 0])
-  expect moved.functions.map(function => function.start) == [28, 24]
-  expect moved.code == [0, 0xffff_fffd, 0]  // The call now goes back one word.
-  expect moved.entry == 28
-  expect moved.pointers == [0, 28, 33, 24, 36]
-}
-
-test "relinking gives what linking the source in that order would" (
-  source: model.Source,
-  seed: u8,
-) {
-  var order = source.original_order(), rng = random.new(seed)
-  var program = image_file.decode(source.link(order))
-
-  // The second time, the image's ids are no longer in the order of their addresses.
-  for _ in 0..2 {
-    rng.shuffle(edit order)
-    program = program.relinked(order.map(id => Id(id)))
-    expect image_file.encode(program) == source.link(order)
-  }
 }

@@ -10,6 +10,7 @@ part proofs/runs, proofs/sections
 import cores
 import parallel
 import ./format { word_at }
+import ./id_lists
 import ./image { Id, code_start }
 import ./input { Input }
 import ./layout { Layout, job_functions, piece_functions, pieces_per_job }

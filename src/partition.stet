@@ -5,11 +5,11 @@
 
 import parallel
 import ./group { Group, Member }
+import ./id_lists
 import ./image { Id }
 import ./pages { PageSize }
 import ./savings { Costs, Side }
 import ./split { Split }
-import ./id_lists
 
 // A smaller group takes too little time to be worth another thread.
 const min_parallel_members = 512

@@ -6,11 +6,11 @@ import masks
 import parallel
 import cpu/simd512
 import ./format { word_at }
+import ./id_lists
 import ./image { Id, code_start }
 import ./layout { Layout }
 import ./machine { Address, word_size }
 import ./relinking { Move, moved_start }
-import ./id_lists
 
 const stretch_size = 64 * word_size
 

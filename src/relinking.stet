@@ -3,8 +3,8 @@
 part proofs/same_total, proofs/still_valid
 
 import ./format { function_count, word_at }
-import ./image { Id }
 import ./id_lists
+import ./image { Id }
 
 // Whether `after` is the program `before`, and its k-th function is that one's order[k]-th.
 pub spec fn is_relinked(before: [u8], after: [u8], order: [Id]) -> Bool {

@@ -2,6 +2,7 @@
 
 import parallel
 import ./group { Group, Member }
+import ./id_lists
 import ./image { Id }
 import ./layout { Layout }
 import ./names { Slot }
@@ -11,7 +12,6 @@ import ./placement { Placement }
 import ./relinking
 import ./traces { Trace }
 import ./usage { Usage }
-import ./id_lists
 
 // With no placement, the original is kept, and `after` counts its pages too.
 pub data Outcome { placed: Placement?, before: Counts, after: Counts }

@@ -2,8 +2,6 @@
 
 part of carry
 
-import ../id_lists
-
 // This is carrying.has, in terms of what was read from the images.
 pub spec fn is_reached(
   old_ids: [Id],

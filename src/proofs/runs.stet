@@ -2,8 +2,6 @@
 
 part of linker
 
-import ../id_lists
-
 // Whether the move packs the same parts in the same place, in another order.
 spec fn is_packing(move: Move) -> Bool {
   move.is_whole()

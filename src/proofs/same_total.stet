@@ -2,8 +2,6 @@
 
 part of relinking
 
-import ../id_lists
-
 pub spec fn size_in(starts: [Int], id: Int) -> Int {
   if 0 <= id < starts.size - 1 { starts[id + 1] - starts[id] } else { 0 }
 }

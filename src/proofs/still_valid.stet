@@ -3,8 +3,6 @@
 
 part of relinking
 
-import ../id_lists
-
 spec fn fill(starts: [Int], end: Int) -> Bool {
   starts.size > 0
     and starts[0] == 24
