@@ -65,6 +65,8 @@ pub fn accept_any(_first_block: [u8], _size: Size) {}
 
 // Opens the same ordinary file by this path, and fails unless it still has the same bytes.
 pub fn Input.open_again(self, path: Path) -> Input {
+  claim if succeeds { result.is_from(path) }
+
   again = open(path, (_, size) => if size != @size() { fail io.error(path, :changed) })
   if not again.agrees_with(self) { fail again.changed() }
   again
@@ -111,6 +113,11 @@ pub spec fn Input.holds(self, contents: [u8]) -> Bool {
 // The same, for the file that was opened by this path.
 pub spec fn holds(path: Path, contents: [u8]) -> Bool {
   every open(from, _) returned file { from != path or file.holds(contents) }
+}
+
+// Whether this is what opening that path gave.
+pub spec fn Input.is_from(self, path: Path) -> Bool {
+  any open(from, _) returned file { from == path and identical(file, self) }
 }
 
 pub fn Input.size(self) -> Size {

@@ -39,7 +39,10 @@ pub fn read_traced_image(
     }
   }
 
-  claim if succeeds { result.found.size > 0 }
+  claim if succeeds {
+    result.program.file.is_from(image_name.path()) and result.found.size > 0
+  }
+
   claim every bytes: List<u8> {
     if succeeds and input.holds(image_name.path(), bytes) {
       result.program.is_of(bytes)
@@ -58,6 +61,8 @@ pub fn read_traced_image(
 }
 
 pub fn open_image(name: cli.File) -> Input {
+  claim if succeeds { result.is_from(name.path()) }
+
   naming_damage(name, () => image_file.open(name.path()))
 }
 
@@ -71,6 +76,7 @@ pub fn check_build(take file: Input, name: cli.File) -> (Build, Names) {
     }
   }
 
+  claim if succeeds { identical(result.0.file, old file) }
   claim if succeeds {
     traces.has_function_names(result.1) and result.1.slots == result.0.parts.slots
   }
