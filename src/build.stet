@@ -103,7 +103,6 @@ fn Build.callees(self, id: Int) -> List<Id> {
       }
     } by {
       if @is_of(contents) {
-        prove @parts.starts == format.function_starts(contents)
         one_more_word(earlier, callees, contents, start, start + offset)
       }
     }

@@ -183,10 +183,6 @@ fn place(symbols: [Symbol], code: [u32]) -> List<Function> fails Invalid {
     invariant functions.size == done
       and are_placed(functions, symbols)
       and start == start_of(symbols, done)
-    invariant every k in 0..done {
-      format.is_size(symbols[k].size)
-        and code.get((start_of(symbols, k + 1) - code_start) / word_size - 1) == 0
-    }
 
     invariant address_of(0) + word_size * functions.size <= start <= code_end
 

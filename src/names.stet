@@ -109,20 +109,12 @@ pub fn index(all: [[u8]]) -> (Names, List<Slot>) fails Repeated {
       }
     }
 
-    invariant every slot, taken in is_taken {
-      not taken or any k in 0..id { found[k] == Slot(slot) }
-    }
-
     invariant every stray, slot in strays {
       any k in 0..id { all[k] == stray and slots[k] == slot }
     }
 
     invariant every j in 0..id {
       every i in 0..j { slots[i] != slots[j] }
-    }
-
-    prove every k in 0..id {
-      if all[k] == name { found[k] == found[id] }
     }
 
     if found[id] is some(slot) {
@@ -221,10 +213,6 @@ inline fn Table.find_at(self, slot: Slot, name: [u8], probe: Key) -> Slot? {
   proved require slot < @keys.size, is_probe(probe, name)
   claim never panics
   claim result == if @matches(slot, name) { some(slot) } else { none }
-
-  proof if name.size <= key_size and is_key(@keys[slot], name) {
-    one_key_a_name(@keys[slot], probe, name)
-  }
 
   is_there = if name.size > key_size { @has_long(slot, name) } else { @keys[slot] == probe }
   if is_there { slot } else { none }

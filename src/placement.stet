@@ -283,7 +283,6 @@ simd fn Placement.references_in(self, code: [u8], first: Size, end: Size) -> Lis
     if position + 8 < @order.size { @distances.prefetch(Int(@order[position + 8]) + 1) }
     var offset = 0
     while offset < size {
-      invariant offset >= 0 and offset % word_size == 0
       invariant @are_references(found, code, @starts[first], start + min(offset, size))
 
       var unvisited = outward_bits(code[start + offset..], u32(offset), size)

@@ -33,7 +33,6 @@ pub proof fn stays_valid(before: [u8], after: [u8], order: [Id]) {
 
   move = Move { from: format.function_starts(before), to: format.function_starts(after), order }
   (count, end) = (function_count(before), format.code_end(before))
-  unfold is_relinked(before, after, order)
   same_counts(before, after)
   names_move(before, after, order)
   fills_the_code(before)

@@ -157,7 +157,6 @@ simd fn Column.of(edit lanes: [List<SlotSet>], block_count: Size) -> Column {
   var cursors = sets.map(pair => pair.1.cursor()), words = [u64(0); block_slots], column = Column {}
   for block in 0..block_count {
     invariant column.is_whole() and column.all_words.size == block
-    invariant every k in 0..block { are_words(column.all_words[k], sets, sets.size, k) }
 
     var is_used = false
     for index in 0..cursors.size {
@@ -275,7 +274,6 @@ inline fn take_words(
   spec var new_words: List<u64> = []
   spec var new_places: List<u16> = []
   for row in 0..block_slots / 64 {
-    invariant taken == old taken + new_words and places == old places + new_places
     invariant is_row(new_words, new_places, old words, 64 * row)
 
     first = 64 * row
@@ -321,7 +319,6 @@ fn Block.across(columns: [Column], block: Size) -> Block {
 
   spec counts = bounds
   for place in 0..block_slots {
-    invariant bounds.size == block_slots + 1 and bounds[0] == counts[0]
     invariant every k in 0..place { bounds[k + 1] == bounds[k] + counts[k + 1] }
     invariant every j in 0..place + 1 {
       every i in 0..j { bounds[i] <= bounds[j] }

@@ -113,11 +113,6 @@ fn read_for_carrying(
   new_build.file.check_unchanged()
 
   proof promises.traces_are_listed(listed, found, old_build.parts.slots)
-  prove every bytes: List<u8> {
-    if input.holds(old_name.path(), bytes) {
-      old_build.is_of(bytes) and known.all == format.names(bytes)
-    }
-  }
 
   prove every bytes: List<u8> {
     if input.holds(new_name.path(), bytes) { new_build.is_of(bytes) }

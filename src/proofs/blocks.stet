@@ -195,7 +195,6 @@ proof fn one_more_band(
     (from, to) = (old_bounds[place], ends[place])
     prove entries[from..to] == old_entries[from..to]
     if columns[band].word(block, place) != 0 {
-      prove entries[from - 1..to] == [entries[from - 1]] + entries[from..to]
       one_more_entry(entries[from - 1], entries[from..to], columns, block, place, band)
     }
   }

@@ -22,8 +22,6 @@ spec fn has_parts(file: [u8], parts: Parts) -> Bool {
 proof fn valid_symbol(file: [u8], k: Int) {
   require format.is_valid(file), 0 <= k < format.function_count(file)
   claim format.symbol_start(file, k + 1) <= file.size and is_utf8(format.name(file, k))
-
-  prove format.is_name(format.names(file)[k])
 }
 
 proof fn same_starts(file: [u8], symbols: [Symbol]) {
@@ -43,7 +41,6 @@ proof fn parts_of_a_file(file: [u8], parts: Parts) {
   claim if image.are_valid(parts) { format.is_well_formed(file) }
 
   (count, names) = (parts.symbols.size, format.names(file))
-  same_starts(file, parts.symbols)
   prove every k, symbol in parts.symbols { names[k] == symbol.name.bytes }
 
   if format.is_well_formed(file) { code_of_a_file(file, parts) }
@@ -59,9 +56,6 @@ proof fn code_of_a_file(file: [u8], parts: Parts) {
   same_starts(file, parts.symbols)
   end = format.code_end(file)
   prove format.function_start(file, 0) == 24 and format.function_start(file, count) == end
-  prove every at in 24..end {
-    if at % 4 == 0 { word_at(file, at) == parts.code[(at - 24) / 4] }
-  }
 
   format.starts_are_aligned(file)
   prove every k in 0..count {

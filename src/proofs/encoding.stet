@@ -40,7 +40,6 @@ proof fn encoded_file(head: [u8], file: [u8], starts: [Int], program: Image) {
 
   claim is_file_of(file, program)
 
-  format.words_of_a_part(file, 0, head.size)
   prove every k in 0..count + 1 {
     format.symbol_start(file, k) == starts[k]
       and format.function_start(file, k)

@@ -66,18 +66,6 @@ proof fn one_name_a_key(key: Key, a: [u8], b: [u8]) {
   prove every at in 0..a.size { a[at] ^ '\n' == b[at] ^ '\n' and a[at] == b[at] }
 }
 
-proof fn one_key_a_name(a: Key, b: Key, name: [u8]) {
-  require is_key(a, name), is_key(b, name)
-  claim a == b
-
-  prove every k in 0..4 { a[k] == b[k] } by { same_bytes(a[k], b[k]) }
-}
-
-proof fn same_bytes(a: u64, b: u64) {
-  require every j in 0..8 { byte_of(a, j) == byte_of(b, j) }
-  claim a == b by bits
-}
-
 // Only an empty line has a key that begins with 0, and that's all 0.
 proof fn first_word(key: Key, name: [u8]) {
   require is_key(key, name), every byte in name { byte != '\n' }

@@ -117,12 +117,6 @@ proof fn inward_is_kept(placed: Placement, position: Int, offset: Int, word: u32
   claim placed.keeps(start + offset, word, word)
 
   old_addresses(placed, position)
-  old_start = placed.old_starts[placed.order[position]]
-  if word % 4 != 0 {
-    inside = (offset + word - word % 4) % (1 << 32)
-    prove format.target(word, old_start + offset) == old_start + inside
-    prove format.target(word, start + offset) == start + inside
-  }
 }
 
 proof fn aimed_is_kept(

@@ -95,8 +95,6 @@ proof fn more_functions(
     every other: Slot { known.has(line, other) == (other == slots[k]) }
   }
 
-  prove headers(lines) == []
-
   prove every k in 0..before.sets.size + 1 {
     every slot: Slot {
       uses(known, after.lines, k, slot)

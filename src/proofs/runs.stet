@@ -291,7 +291,6 @@ proof fn mending_a_run(move: Move, file: [u8], copied: [u8], mended: [u8], first
     is_new_body(:code, move, file, k, part(mended, to[k] - to[first], to[k + 1] - to[first]))
   } by {
     (start, size, from) = (to[k] - to[first], to[k + 1] - to[k], move.from[move.order[k]])
-    prove 0 <= start and size > 0 and start + size <= copied.size and size % word_size == 0
 
     prove every offset in 0..size {
       if offset % word_size == 0 {

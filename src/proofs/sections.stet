@@ -116,9 +116,7 @@ proof fn moved_symbols(before: [u8], after: [u8], code: Move, symbols: Move) {
   } by {
     if k > 0 {
       id = code.order[k - 1]
-      prove is_same_symbol(before, symbols.from[id], after, symbols.to[k - 1])
       unfold format.symbol_start(after, k)
-      unfold format.function_start(after, k)
       unfold format.symbol_start(before, id + 1)
       unfold format.function_start(before, id + 1)
     }
@@ -128,14 +126,6 @@ proof fn moved_symbols(before: [u8], after: [u8], code: Move, symbols: Move) {
     format.is_size(word_at(after, format.symbol_start(after, k)))
   } by {
     prove is_same_symbol(before, symbols.from[code.order[k]], after, symbols.to[k])
-    prove format.is_size(word_at(before, format.symbol_start(before, code.order[k])))
-  }
-
-  prove every k, id in code.order { format.name(after, k) == format.name(before, id) } by {
-    prove is_same_symbol(before, symbols.from[id], after, symbols.to[k])
-    unfold format.symbol_start(before, id + 1)
-    unfold format.name(after, k)
-    unfold format.name(before, id)
   }
 }
 

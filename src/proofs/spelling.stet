@@ -32,10 +32,6 @@ proof fn header_reads_back(launch: Launch) {
 
   claim is_tidy(header) and is_header(header) and header[0] == 't'
   claim trace_format.says(header, launch.name.bytes, launch.weight)
-
-  (name, digits) = (launch.name.bytes, decimal(launch.weight))
-  prove header == "trace".bytes + ([' '] + name + ([' '] + digits))
-  prove header[5].is_space()
 }
 
 // The file begins with the first `count` lines.
@@ -53,7 +49,6 @@ proof fn lines_read_back(file: [u8], lines: [List<u8>], count: Int) {
     (start, line) = (spelled(lines[..count - 1]).size, lines[count - 1])
     lines_read_back(file, lines, count - 1)
     prove file == spelled(lines[..count - 1]) + line + ['\n'] + spelled(lines[count..])
-    prove end == start + line.size + 1 and file[start..end - 1] == line and line.trim() == line
     traces.one_line(file, start, end - 1, end)
     traces.lines_join(file, 0, start, end)
   }
