@@ -11,8 +11,8 @@ There are none.
 4. The original order is kept unless the weighted total goes down.
 5. An input that breaks its format is refused with a message, and nothing is written. That includes
    an image that's larger than the machine's addresses or refers into its symbols, and a trace file
-   that has no traces or doesn't end with LF. No refusal or failed save changes the file that
-   `--out` names.
+   that has no traces or doesn't end with LF. Any refusal leaves `--out` as it was, and a failed
+   save never loses the file that it names.
 6. No comment hides a trace, unless files were joined without an LF between them.
 7. No command mixes two differing readings of a file. So what `order` saves is the relinking, or the
    copy, of the very bytes that it checked and counted, however the image was written to.
@@ -23,7 +23,8 @@ There are none.
    added functions.
 10. `carry` never matches two functions to one, and the order of either image's functions never
     changes a match or the report.
-11. `carry` refuses traces if more than `--max-gone` percent of the functions that they list are gone.
+11. `carry` refuses traces if more than `--max-gone` percent of the functions that they list are
+    gone.
 12. `sample` destroys nothing without `--force`.
 13. A hundred thousand functions take seconds. So does carrying 1,000 traces between two such images,
     even if every function is renamed or all have one shape.
@@ -45,15 +46,13 @@ There are none.
 - `sample` saves each of its two files whole, one after the other. If they're the same file it fails,
   even with `--force`, and leaves that as it was, unless it's new. That's reported before a need for
   `--force`, and IMAGE before TRACES. If TRACES only appears during the run, IMAGE is still written.
-- `sample --launches 0` writes an empty trace file, though the other commands refuse it.
 
 ### Reading
-- An input of 64 KB or more counts as changed if its size or times move during the run, even just
-  for its names or permissions. If `carry`'s two images are one ordinary file, of any size, it has
-  to read the same both times.
-- An input of more than 2^48 bytes is refused as too large, with exit code 2. Up to that size, a
-  file that doesn't begin with `WREN` is reported as no image, even if it's larger than 4 GiB.
-- A page size is a power of two from 4 to 2^30, and a weight is from 0 to 2^63 - 1.
+- An input of 64 KB or more counts as changed even if its times only move for its names or
+  permissions. If `carry`'s two images are one ordinary file, of any size, it has to read the same
+  both times.
+- Up to 2^48 bytes, a file that doesn't begin with `WREN` is reported as no image, even if it's
+  larger than 4 GiB.
 - In a trace, the order of the functions doesn't matter, and nor does naming one twice. Traces may
   share a name. Blank lines are ignored, and so is a byte-order mark at the start of the file.
 - A damaged image is reported first, then the first mistake on a line, even the last line, then a
