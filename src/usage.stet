@@ -274,6 +274,7 @@ inline fn take_words(
   spec var new_words: List<u64> = []
   spec var new_places: List<u16> = []
   for row in 0..block_slots / 64 {
+    // What has been taken so far is just the words of the earlier rows that aren't 0.
     invariant is_row(new_words, new_places, old words, 64 * row)
 
     first = 64 * row

@@ -114,10 +114,6 @@ fn read_for_carrying(
 
   proof promises.traces_are_listed(listed, found, old_build.parts.slots)
 
-  prove every bytes: List<u8> {
-    if input.holds(new_name.path(), bytes) { new_build.is_of(bytes) }
-  }
-
   carry.Inputs { listed, matched, callees, new_names }
 }
 

@@ -40,9 +40,6 @@ proof fn parts_of_a_file(file: [u8], parts: Parts) {
     == (image.are_valid(parts) and format.avoids_symbols(file, 24, format.pointers_end(file)))
   claim if image.are_valid(parts) { format.is_well_formed(file) }
 
-  (count, names) = (parts.symbols.size, format.names(file))
-  prove every k, symbol in parts.symbols { names[k] == symbol.name.bytes }
-
   if format.is_well_formed(file) { code_of_a_file(file, parts) }
 }
 
